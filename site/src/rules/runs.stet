@@ -1,0 +1,119 @@
+// A run is a set of a journal's months, kept as the unbroken stretches that make it up. All that
+// the page says about coverage and losses is arithmetic on runs.
+import ./months { Month }
+
+// Both ends are included.
+pub data Stretch { first: Month, last: Month } where first <= last
+
+pub fn Stretch.has(self, month: Int) -> Bool { @first <= month <= @last }
+
+pub fn Stretch.length(self) -> Int { @last - @first + 1 }
+
+// The stretches are in order, and at least one month is missing between any two of them. So every
+// break that's shown is a real gap.
+pub type Run { pub readonly stretches: List<Stretch> }
+  claim every later in 0..@stretches.size {
+    every earlier in 0..later { @stretches[earlier].last + 1 < @stretches[later].first }
+  }
+
+pub fn Run.has(self, month: Int) -> Bool { @stretches.any(stretch => stretch.has(month)) }
+
+pub fn Run.is_empty(self) -> Bool {
+  claim result == every month: Int { not @has(month) }
+
+  prove if @stretches.size > 0 { @has(@stretches[0].first) }
+  @stretches.is_empty()
+}
+
+pub fn Run.length(self) -> Int { @stretches.sum(stretch => stretch.length()) }
+
+pub fn empty() -> Run { Run { stretches: [] } }
+
+// The run is empty if `last` comes before `first`.
+pub fn between(first: Month, last: Month) -> Run {
+  claim every month: Int { result.has(month) == (first <= month <= last) }
+
+  if first > last { empty() } else { Run { stretches: [Stretch { first, last }] } }
+}
+
+// Stretches are joined only if they touch or overlap, so a gap of even one month stays a gap.
+pub fn of(stretches: [Stretch]) -> Run {
+  claim every month: Int {
+    result.has(month) == stretches.any(stretch => stretch.has(month))
+  }
+
+  sorted = stretches.sorted_by(it => it.first)
+  var joined = List<Stretch>()
+  for at, stretch in sorted {
+    invariant every month: Int {
+      joined.any(it => it.has(month)) == sorted[..at].any(it => it.has(month))
+    }
+
+    invariant every it in joined {
+      every later in sorted[at..] { it.first <= later.first }
+    }
+
+    invariant every later in 0..joined.size {
+      every earlier in 0..later { joined[earlier].last + 1 < joined[later].first }
+    }
+
+    if joined.last() is some(previous) and stretch.first <= previous.last + 1 {
+      joined[joined.size - 1] = Stretch {
+        first: previous.first,
+        last: max(previous.last, stretch.last),
+      }
+    } else {
+      joined.push(stretch)
+    }
+  }
+
+  Run { stretches: joined }
+}
+
+pub fn Run.plus(self, other: Run) -> Run {
+  claim every month: Int { result.has(month) == (@has(month) or other.has(month)) }
+
+  of(@stretches + other.stretches)
+}
+
+// Every month that this run doesn't have.
+pub fn Run.opposite(self) -> Run {
+  claim every month: Month { result.has(month) != @has(month) }
+
+  var missing = List<Stretch>(), next: Int = months.earliest
+  for stretch in @stretches {
+    if next < stretch.first {
+      missing.push(Stretch { first: next, last: stretch.first - 1 })
+    }
+
+    next = stretch.last + 1
+  }
+
+  if next <= months.latest { missing.push(Stretch { first: next, last: months.latest }) }
+  Run { stretches: missing }
+}
+
+pub fn Run.minus(self, other: Run) -> Run {
+  claim every month: Int { result.has(month) == (@has(month) and not other.has(month)) }
+
+  @opposite().plus(other).opposite()
+}
+
+pub fn Run.shared_with(self, other: Run) -> Run {
+  claim every month: Int { result.has(month) == (@has(month) and other.has(month)) }
+
+  @minus(other.opposite())
+}
+
+// The months that are missing between the run's first and its last.
+pub fn Run.gaps(self) -> Run {
+  claim every month: Int {
+    result.has(month)
+      == (not @has(month)
+        and @stretches.any(it => it.last < month)
+        and @stretches.any(it => it.first > month))
+  }
+
+  (some(first), some(last)) = (@stretches.first(), @stretches.last()) else return empty()
+  between(first.first, last.last).minus(self)
+}
