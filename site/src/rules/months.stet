@@ -31,10 +31,10 @@ pub fn a_year_after(month: Month) -> Month {
   min(month + 12, latest)
 }
 
+pub fn short_name(month: Month) -> Text { time.month_names[number_of(month) - 1].first_bytes(3) }
+
 // Gives "Mar 1994".
-pub fn text(month: Month) -> Text {
-  "{time.month_names[number_of(month) - 1].first_bytes(3)} {year_of(month)}"
-}
+pub fn text(month: Month) -> Text { "{short_name(month)} {year_of(month)}" }
 
 // Gives "2 years 3 months". It never rounds, so one lost month always shows.
 pub fn length_text(count: Int) -> Text {
