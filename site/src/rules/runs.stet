@@ -16,6 +16,13 @@ pub type Run { pub readonly stretches: List<Stretch> }
     every earlier in 0..later { @stretches[earlier].last + 1 < @stretches[later].first }
   }
 
+// A run is saved as its stretches, and is put in order again as it's loaded.
+pub Run is StandIn {
+  fn stand_in(self) -> List<Stretch> { @stretches }
+
+  fn from_stand_in(take stretches: List<Stretch>) -> Run? { of(stretches) }
+}
+
 pub fn Run.has(self, month: Int) -> Bool { @stretches.any(stretch => stretch.has(month)) }
 
 pub fn Run.is_empty(self) -> Bool {
@@ -74,6 +81,12 @@ pub fn Run.plus(self, other: Run) -> Run {
   claim every month: Int { result.has(month) == (@has(month) or other.has(month)) }
 
   of(@stretches + other.stretches)
+}
+
+pub fn union(parts: [Run]) -> Run {
+  claim every month: Int { result.has(month) == parts.any(part => part.has(month)) }
+
+  of(parts.flat_map(part => part.stretches))
 }
 
 // Every month that this run doesn't have.

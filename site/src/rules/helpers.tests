@@ -1,0 +1,35 @@
+// Short ways to write the journals that the rules' tests need.
+import ./holdings { Holding, PackageId, Terms, Wall }
+import ./journals { Journal, JournalId, Name }
+import ./months { Month }
+import ./notation
+
+pub fn month(text: Str) -> Month {
+  (notation.read_date(text) else panic("that's no date")).first
+}
+
+pub fn in_package(
+  id: Int,
+  years: Str,
+  withholds: Wall? = none,
+  offers_only: Wall? = none,
+) -> Holding {
+  terms = Terms { package: PackageId(id), withholds, offers_only }
+  Holding { source: :package(terms), years: notation.read_run(years) }
+}
+
+pub fn on_shelf(years: Str) -> Holding {
+  Holding { source: :shelf("Stacks"), years: notation.read_run(years) }
+}
+
+pub fn owned(years: Str) -> Holding {
+  Holding { source: :owned("Archive"), years: notation.read_run(years) }
+}
+
+pub fn journal_with(take holdings: List<Holding>, title: Str = "Tides", id: Int = 1) -> Journal {
+  Journal { id: JournalId(id), first_name: Name { title }, holdings }
+}
+
+pub fn in_months(length: holdings.WallLength) -> Wall { Wall { length, unit: :months } }
+
+pub fn in_years(length: holdings.WallLength) -> Wall { Wall { length, unit: :years } }

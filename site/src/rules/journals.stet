@@ -1,0 +1,111 @@
+// A journal is one record through all its changes of name, and its holdings belong to that record.
+import ./holdings { Holding, PackageId, offers }
+import ./months { Month }
+import ./runs { Run }
+
+pub type JournalId = distinct Int
+
+// A journal usually gets new ISSNs with a new title, one for print and one for online.
+pub data Name { title: Text, issns: List<Text> = [] }
+
+pub data Rename { since: Month, name: Name }
+
+// `began` is none if nobody has recorded it, and `ceased` while the journal is still published.
+pub data Journal {
+  key id: JournalId,
+  first_name: Name,
+  renames: List<Rename> = [],
+  began: Month? = none,
+  ceased: Month? = none,
+  holdings: List<Holding> = [],
+}
+
+// The renames, from the earliest to the latest.
+pub fn Journal.history(self) -> List<Rename> { @renames.sorted_by(rename => rename.since) }
+
+// Every name that the journal has had, beginning with its first.
+pub fn Journal.names(self) -> List<Name> {
+  claim result.has(@first_name) and every rename in @renames { result.has(rename.name) }
+
+  [@first_name] + @history().map(rename => rename.name)
+}
+
+pub fn Journal.name_in(self, month: Month) -> Name {
+  @history().last_where(rename => rename.since <= month)?.name else @first_name
+}
+
+// The latest of its titles.
+pub fn Journal.title(self) -> Text { @name_in(months.latest).title }
+
+pub spec fn is_published(journal: Journal, month: Month, today: Month) -> Bool {
+  month <= today
+    and (if journal.began is some(began) { began <= month })
+    and (if journal.ceased is some(ceased) { month <= ceased })
+}
+
+// The months that have come out by `today`. No others can be read, or lost.
+pub fn Journal.published(self, today: Month) -> Run {
+  claim every month: Month { result.has(month) == is_published(self, month, today) }
+
+  runs.between(@began else months.earliest, min(@ceased else today, today))
+}
+
+// The months that can be read through one holding.
+pub fn Journal.supplied_by(self, holding: Holding, today: Month) -> Run {
+  claim every month: Month {
+    result.has(month) == (is_published(self, month, today) and offers(holding, month, today))
+  }
+
+  holding.offered(today).shared_with(@published(today))
+}
+
+pub fn is_canceled(holding: Holding, canceled: [PackageId]) -> Bool {
+  claim result == (holding.source is :package(terms) and canceled.has(terms.package))
+
+  canceled.has(holding.package() else return false)
+}
+
+pub spec fn can_read(journal: Journal, month: Month, today: Month, canceled: [PackageId]) -> Bool {
+  is_published(journal, month, today) and any holding in journal.holdings {
+    not is_canceled(holding, canceled) and offers(holding, month, today)
+  }
+}
+
+// The months that can be read somewhere, once the `canceled` packages have gone.
+pub fn Journal.readable(self, today: Month, canceled: [PackageId] = []) -> Run {
+  claim every month: Month { result.has(month) == can_read(self, month, today, canceled) }
+
+  kept = @holdings.filter(holding => not is_canceled(holding, canceled))
+  runs.union(kept.map(holding => holding.offered(today))).shared_with(@published(today))
+}
+
+// The published months that can't be read anywhere. If it isn't known when the journal began, they
+// are counted from the first month that any holding records.
+pub fn Journal.missing(self, today: Month) -> Run {
+  claim every month: Month {
+    if result.has(month) {
+      is_published(self, month, today) and not can_read(self, month, today, [])
+    }
+  }
+
+  claim every earlier: Month {
+    every month: Month {
+      if can_read(self, earlier, today, [])
+          and earlier < month
+          and is_published(self, month, today) {
+        result.has(month) != can_read(self, month, today, [])
+      }
+    }
+  }
+
+  first = @first_known() else return runs.empty()
+  runs.between(first, today).shared_with(@published(today)).minus(@readable(today))
+}
+
+pub fn Journal.first_known(self) -> Month? {
+  @began else @holdings.flat_map(holding => holding.years.stretches).map(it => it.first).min()
+}
+
+pub fn Journal.is_in(self, package: PackageId) -> Bool {
+  @holdings.any(holding => holding.package() == package)
+}
