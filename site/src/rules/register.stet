@@ -1,0 +1,136 @@
+// The library's journals and packages. This is the value that's saved.
+import json { Json }
+import ./holdings { Holding, PackageId }
+import ./journals { Journal, JournalId, Name }
+import ./notation { Mistake }
+
+pub type Money = Decimal(2)
+pub type Price = Money where 0 <= it <= 1_000_000_000
+pub type Currency = usd | eur | gbp | cad | aud | nzd | chf | sek | inr | zar
+
+pub data Package { key id: PackageId, name: Text, yearly_price: Price }
+
+pub type Register {
+  pub readonly journals: Map<JournalId, Journal> = Map(),
+  pub readonly packages: Map<PackageId, Package> = Map(),
+  pub currency: Currency = :usd,
+  next_id: Int,
+}
+  claim every id, journal in @journals { journal.id == id and Int(id) < @next_id }
+  claim every id, package in @packages { package.id == id and Int(id) < @next_id }
+  // Nothing is ever read through a package that has been deleted.
+  // allow(slow-guard): the two loops visit each holding once between them.
+  claim every _, journal in @journals { has_known_packages(journal, @packages) }
+
+pub Register is Json
+
+fn has_known_packages(journal: Journal, packages: Map<PackageId, Package>) -> Bool {
+  journal.holdings.all(
+    holding => holding.source is not :package(terms) or packages.has(terms.package)
+  )
+}
+
+pub fn empty() -> Register { Register { next_id: 1 } }
+
+pub fn Register.is_empty(self) -> Bool { @journals.is_empty() and @packages.is_empty() }
+
+// Another tab may have deleted what a form is about.
+pub fn gone(thing: Str) -> Mistake {
+  Mistake { message: "That {thing} is no longer in the register." }
+}
+
+pub fn Register.add_journal(edit self, take first_name: Name) -> JournalId {
+  claim not (old @journals).has(result) and @journals.has(result)
+
+  id = JournalId(@next_id)
+  @next_id += 1
+  @journals[id] = Journal { id, first_name }
+  id
+}
+
+pub fn Register.journal(self, id: JournalId) -> Journal {
+  @journals.get(id) else fail gone("journal")
+}
+
+// Replaces the journal that has the same id.
+pub fn Register.save_journal(edit self, take journal: Journal) {
+  claim if fails { identical(self, old self) } else { @journals.get(journal.id) == journal }
+
+  if not @journals.has(journal.id) { fail gone("journal") }
+  if not has_known_packages(journal, @packages) { fail gone("package") }
+  id = journal.id
+  @journals[id] = journal
+}
+
+pub fn Register.add_holding(edit self, id: JournalId, take holding: Holding) {
+  var journal = @journal(id)
+  journal.holdings.push(holding)
+  @save_journal(journal)
+}
+
+pub fn Register.remove_journal(edit self, id: JournalId) {
+  @journals.retain((other, _) => other != id)
+}
+
+pub fn Register.add_package(edit self, name: Str, yearly_price: Price) -> PackageId {
+  claim not (old @packages).has(result) and @packages.has(result)
+
+  id = PackageId(@next_id)
+  @next_id += 1
+  @packages[id] = Package { id, name, yearly_price }
+  id
+}
+
+pub fn Register.save_package(edit self, take package: Package) {
+  if not @packages.has(package.id) { fail gone("package") }
+  id = package.id
+  @packages[id] = package
+}
+
+// Takes a package's years off every journal, and leaves all the other holdings as they were.
+pub fn Register.empty_package(edit self, package: PackageId) {
+  claim @packages == old @packages
+  claim every id, before in old @journals { @journals.get(id) == without_package(before, package) }
+  claim every _, journal in @journals { not journal.is_in(package) }
+
+  for _, edit journal in @journals {
+    journal.holdings.retain(holding => holding.package() != package)
+  }
+}
+
+spec fn without_package(journal: Journal, package: PackageId) -> Journal {
+  Journal { ..journal, holdings: journal.holdings.filter(holding => holding.package() != package) }
+}
+
+pub fn Register.remove_package(edit self, package: PackageId) {
+  // Owned and shelved years outlast the package, even once it's deleted.
+  claim every id, before in old @journals {
+    every holding in before.holdings {
+      if holding.source is :owned(_) | :shelf(_) {
+        @journals.get(id) is some(after) and after.holdings.has(holding)
+      }
+    }
+  }
+
+  @empty_package(package)
+  @packages.retain((other, _) => other != package)
+}
+
+// What canceling would save in a year. A package counts once, however often it's listed.
+pub fn Register.saving(self, canceled: [PackageId]) -> Money {
+  claim result.units
+    == @packages.values().filter(it => canceled.has(it.id)).sum(it => it.yearly_price.units)
+
+  Money.units(@packages.values().filter(it => canceled.has(it.id)).sum(it => it.yearly_price.units))
+}
+
+pub fn Register.yearly_spend(self) -> Money { @saving(@packages.keys()) }
+
+// What a holding is called: its package's name, or else its place.
+pub fn Register.label(self, holding: Holding) -> Text {
+  match holding.source {
+    :package(terms) => (@packages.get(terms.package) else panic("the package is unknown")).name
+    :shelf(place) => if place.is_empty() { "On the shelf" } else { place }
+    :owned(place) => if place.is_empty() { "Owned permanently" } else { place }
+  }
+}
