@@ -37,6 +37,10 @@ pub fn Journal.name_in(self, month: Month) -> Name {
 // The latest of its titles.
 pub fn Journal.title(self) -> Text { @name_in(months.latest).title }
 
+pub fn Journal.former_titles(self) -> List<Text> {
+  @names().map(name => name.title).filter(title => title != @title())
+}
+
 pub spec fn is_published(journal: Journal, month: Month, today: Month) -> Bool {
   month <= today
     and (if journal.began is some(began) { began <= month })

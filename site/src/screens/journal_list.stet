@@ -1,0 +1,77 @@
+import fields
+import extra/data_table
+import ../calendar
+import ../library
+import ../parts/timeline { Legend, OverviewBars, Ruler, Track }
+import ../rules/journals { Journal, JournalId }
+import ../rules/months { Month }
+import ../rules/overview
+import ./layout { Layout }
+
+// `former` and `issns` are there so that the table's search finds a journal under any of them.
+data Row { id: Int, title: Text, former: Text, issns: Text, gaps: Int }
+Row is fields.Fields
+
+fn row_for(journal: Journal, today: Month) -> Row {
+  Row {
+    id: Int(journal.id),
+    title: journal.title(),
+    former: journal.former_titles().join(", "),
+    issns: journal.names().flat_map(name => name.issns).join(" "),
+    gaps: journal.missing(today).stretches.size,
+  }
+}
+
+pub view JournalList() at "/journals" in Layout {
+  live axis = overview.axis_for(library.journals, calendar.today)
+  live rows = library.journals.map(journal => row_for(journal, calendar.today))
+  live columns = [
+    data_table.column("title", "Journal", cell_class: "wrap", also_shows: ["former", "issns"]),
+    data_table.column("coverage", "Coverage", cell_class: "coverage", has_data: false),
+    data_table.column("gaps", "Gaps", searchable: false),
+  ]
+  live table = data_table.table(@rows, row => "{row.id}", @columns, default_sort: "title")
+
+  <title>"Journals · Coverage Register"</title>
+  <header>
+    <hgroup>
+      <h1>"Journals"</h1>
+      <p>"Every year that can be read today, and every year that can't."</p>
+    </hgroup>
+  </header>
+  <div class="row spread">
+    <data_table.Search table={@table} label="Search titles and ISSNs"/>
+    <Legend inks={[:owned, :shelf, :package, :missing]}/>
+  </div>
+  <data_table.Table
+    table={@table}
+    label="Journals"
+    empty="There are no journals yet."
+    class="journal-table"
+  >
+    view header(index, column) {
+      if column.field == "coverage" {
+        <th scope="col" aria-label="Coverage"><Ruler axis={@axis}/></th>
+      } else {
+        <data_table.Header table={@table} index={index} column={column}/>
+      }
+    }
+    view cell(row, field) {
+      match field {
+        "title" => <Titles row={row}/>
+        "coverage" => if library.register.journals.get(JournalId(row.id)) is some(journal) {
+          <Track axis={@axis}><OverviewBars axis={@axis} journal={journal}/></Track>
+        }
+        else => "{row.gaps}"
+      }
+    }
+  </data_table.Table>
+  <data_table.Footer table={@table}/>
+}
+
+view Titles(row: Row) {
+  <div class="titles">
+    <a class="journal-title" href="/journals/{row.id}">{row.title}</a>
+    if not row.former.is_empty() { <small class="muted">"Formerly {row.former}"</small> }
+  </div>
+}
