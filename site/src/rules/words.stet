@@ -1,0 +1,80 @@
+// Splits titles and citations into words that can be compared, whatever their case and accents.
+import text_search
+import unicode
+
+// `before` is the punctuation and space between this word and the one before it.
+pub data Word { text: Text, before: Text }
+
+// Citations often drop or change these, so titles are compared without them.
+const minor_words: List<Text> = [
+  "the", "of", "and", "for", "in", "on", "d", "l", "de", "des", "du", "la", "le", "et", "der",
+  "und", "fur",
+]
+
+// A word is all letters or all digits, so "1994a" is two.
+pub fn of(text: Str) -> List<Word> {
+  var found = List<Word>(), gap = ""
+  for letter in text_search.fold(text).chars {
+    if not (unicode.is_letter(letter) or letter.is_digit()) {
+      gap.push_char(letter)
+    } else if gap.is_empty() and found.last()?.is_number() == letter.is_digit() {
+      found[found.size - 1].text.push_char(letter)
+    } else {
+      found.push(Word { text: "{letter}", before: replace(edit gap, "") })
+    }
+  }
+
+  without_minor(found)
+}
+
+fn without_minor(all: [Word]) -> List<Word> {
+  var kept = List<Word>(), gap = ""
+  for at, word in all {
+    gap.add(word.before)
+    if word.is_minor(all.get(at + 1)) { continue }
+    kept.push(Word { text: word.text, before: replace(edit gap, "") })
+  }
+
+  kept
+}
+
+// The "d" of "d'histoire" is minor, but that of "Physical Review D" isn't.
+fn Word.is_minor(self, next: Word?) -> Bool {
+  minor_words.has(@text) and (@text.size > 1 or next is some(after) and after.before is "'" | "’")
+}
+
+pub fn Word.is_number(self) -> Bool { @text.bytes.all(byte => byte.is_digit()) }
+
+pub fn Word.follows(self, marks: Str) -> Bool {
+  for mark in marks.chars {
+    if @before.contains("{mark}") { return true }
+  }
+
+  false
+}
+
+// Two titles with the same key are taken to be the same.
+pub fn key(title: Str) -> Text {
+  joined = of(title).map(word => word.text).join(" ")
+  if joined.is_empty() { text_search.fold(title.trim()) } else { joined }
+}
+
+// Reads an ISSN, with or without its hyphen, if its check digit is right.
+pub fn read_issn(text: Str) -> Text? {
+  code = text.trim().replace("-", "").replace("–", "").upper_ascii()
+  if code.size != 8 { return none }
+
+  var sum = 0
+  for at, byte in code.bytes {
+    digit: Int = if at == 7 and byte == 'X' { 10 } else { try byte.to_digit(10) }
+    sum += digit * (8 - at)
+  }
+
+  if sum % 11 != 0 { return none }
+  "{code.first_bytes(4)}-{try code.slice(4, 8)}"
+}
+
+expect key("The Journal of Art & Design") == key("journal of art and design")
+expect key("Revue d’Économie rurale") == "revue economie rurale"
+expect key("Physical Review D") != key("Physical Review")
+expect read_issn(" 9900707x") == "9900-707X" and read_issn("9900-7071") is none
