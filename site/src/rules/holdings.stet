@@ -83,6 +83,24 @@ pub fn Holding.offered(self, today: Month) -> Run {
   @years.minus(@withheld(today)).minus(@dropped(today))
 }
 
+// When a package that withholds its latest issues first offers `month`, if it ever does.
+pub fn Holding.opens(self, month: Month) -> Month? {
+  claim if result is some(opening) {
+    offers(self, month, opening) and every before: Month {
+      if before < opening { not offers(self, month, before) }
+    }
+  }
+
+  :package(terms) = @source else return none
+  wall = try terms.withholds
+  opening = try Month.of(match wall.unit {
+    :months => month + wall.length
+    :years => (months.year_of(month) + wall.length) * 12
+  })
+
+  if @offered(opening).has(month) { opening } else { none }
+}
+
 pub spec fn offers(holding: Holding, month: Int, today: Month) -> Bool {
   holding.years.has(month)
     and not is_withheld(month, holding.source, today)

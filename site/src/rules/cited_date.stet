@@ -1,0 +1,74 @@
+// Picks a citation's date out from among its volumes, pages and other numbers.
+import ./months { Month }
+import ./notation
+import ./runs { Stretch }
+import ./titles { Sighting }
+import ./words { Word }
+
+// A larger number is more likely to be a page than an article that's still to appear.
+const years_ahead = 5
+
+// The date is a whole year, or one month if the citation names it. `title` is where the journal's
+// name was seen, since that may have a number of its own.
+pub fn find(citation: Str, title: Sighting, today: Month) -> Stretch? {
+  cited = words.of(citation)
+  var best: Stretch? = none, best_weight = 0
+  for at, word in cited {
+    if title.start <= at < title.end or word.text.size != 4 { continue }
+    year = word.text.parse_digits(10) else continue
+    if year > months.year_of(today) + years_ahead or is_another_number(cited, at, title) {
+      continue
+    }
+
+    date = date_around(cited, at, year) else continue
+    weight = weigh(cited, at, title)
+    if weight > best_weight { (best, best_weight) = (date, weight) }
+  }
+
+  best
+}
+
+// Whether four digits are a page, an issue, part of an ISSN or a link, or when it was looked up.
+fn is_another_number(cited: [Word], at: Size, title: Sighting) -> Bool {
+  if cited.get(at + 1) is some(next) and next.is_number() and is_dash(next.before) { return true }
+  if at == 0 { return false }
+
+  (word, previous) = (cited[at], cited[at - 1])
+  is_joined = not word.follows(" \n")
+  if previous.is_number() and (word.follows(":") or is_dash(word.before)) { return true }
+  if is_joined and (previous.is_number() or word.before is "" | "." | "/" | "-") { return true }
+
+  // Before the journal's name, "P." is an author's initial.
+  is_labeled = previous.text is "p" | "pp" | "no" | "vol" and word.before.trim() is "" | "."
+  if is_labeled and at >= title.end { return true }
+  cited[max(0, at - 3)..at].any(it => it.text is "accessed" | "retrieved" | "cited")
+}
+
+fn is_dash(gap: Str) -> Bool { gap.trim() is "-" | "–" | "—" }
+
+// A year in parentheses is surest. Next comes the first after the journal's name, and last comes
+// one in the middle of a phrase, as in an article called "The 1918 pandemic".
+fn weigh(cited: [Word], at: Size, title: Sighting) -> Int {
+  word = cited[at]
+  is_dated = at > 0 and notation.month_number(cited[at - 1].text) is not none
+  if word.follows("(") or (is_dated and cited[at - 1].follows("(")) { return 5 }
+
+  ends_phrase = cited.get(at + 1) is not some(next) or not next.before.is_blank()
+  if at < title.start and word.follows(".,") and ends_phrase { return 4 }
+  if title.end > 0 and at >= title.end { return 3 }
+  if is_dated or word.follows(".,") { 2 } else { 1 }
+}
+
+// The month may come before the year, with or without a day, or just after it.
+fn date_around(cited: [Word], at: Size, year: Int) -> Stretch? {
+  month_at = if at >= 2 and is_day(cited[at - 1]) { at - 2 } else { at - 1 }
+  before = if cited[at].follows("(") { none } else { month_of(cited, month_at) }
+  after = if cited.get(at + 1)?.follows(".)") == true { none } else { month_of(cited, at + 1) }
+
+  number = before else after else return notation.whole_year(year)
+  notation.one_month(try months.of(year, number))
+}
+
+fn is_day(word: Word) -> Bool { word.is_number() and word.text.size <= 2 }
+
+fn month_of(cited: [Word], at: Int) -> Int? { notation.month_number((try cited.get(at)).text) }

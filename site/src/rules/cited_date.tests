@@ -1,0 +1,41 @@
+import ./helpers { journal_with, month }
+
+fn date_in(citation: Str, title: Str = "Tides") -> Text {
+  found = titles.find([journal_with([], title)], citation).first() else return "no journal"
+  notation.stretch_text(find(citation, found.sighting, month("Mar 2027")) else return "no date")
+}
+
+test "the date is found in each of the usual styles" {
+  expect date_in("Ray, P. (1994a). Waves. Tides, 12(3), 1845.") == "1994"
+  expect date_in("Ray, P. (1994, March 12). Waves. Tides, 12.") == "Mar 1994"
+  expect date_in("Ray, P. “Waves.” Tides, vol. 12, no. 3, Sept. 1994, pp. 1845-67.") == "Sep 1994"
+  expect date_in("Ray P. Waves. Tides. 1994 Sep 3;12(1845):1990-2004.") == "Sep 1994"
+  expect date_in("Ray, P. 1994. Waves. Tides 12, 1845.") == "1994"
+  expect date_in("P. Ray, Tides 12, 1845 (June 1994)") == "Jun 1994"
+  expect date_in("Tides, June 3, 1994") == "Jun 1994"
+  expect date_in("1994 tides") == "1994"
+}
+
+test "a year in the article's or the journal's title isn't the date" {
+  expect date_in("Ray P. The 1918 pandemic. Tides. 1994;12:1") == "1994"
+  expect date_in("Ray P. 1918 and after. Tides. 1994;12:1") == "1994"
+  expect date_in("Science 2000, 1994", title: "Science 2000") == "1994"
+}
+
+test "an author called May isn't a month" {
+  expect date_in("May (1976). Chaos. Tides, 261.") == "1976"
+  expect date_in("Ray (1976). May flies. Tides, 261.") == "1976"
+}
+
+test "pages, issues, links and days of access are never taken for the date" {
+  for citation in [
+    "Tides 12: 1845", "Tides 12(1845)", "Tides, 1990-2004", "Tides, p. 1990", "Tides, e1994",
+    "Tides, doi:10.1999/tid.2001.12", "Tides. Accessed 3 May 2020", "Tides 2450",
+  ] {
+    expect date_in(citation) == "no date"
+  }
+}
+
+test "no citation makes the reader panic" (citation: Text) {
+  _ = date_in("{citation}, Tides, {citation}")
+}
