@@ -10,17 +10,31 @@
   --package: light-dark(#5b88bd, #6f9bd1);
   --shelf: light-dark(#d5a03f, #d3a650);
   --owned: light-dark(#2c6e55, #4fae89);
+  --readable: light-dark(#4d5561, #aab1bc);
   --lost: light-dark(#bf3427, #f2796b);
   --lost-wash: light-dark(#fdeeea, #3a1f1c);
-  --paper: light-dark(#faf7f0, #191816);
+  --background: light-dark(#faf7f0, #191816);
   --sheet: light-dark(#ffffff, #22211e);
 }
 
-body { background: var(--paper) }
 h1 { font-size: 2.1rem; font-weight: 600; letter-spacing: -0.01em; overflow-wrap: anywhere }
-h2 { font-size: 1.3rem; font-weight: 600 }
+h2 { font: 600 1.35rem / 1.25 var(--font-heading) }
 .brand { font-family: var(--font-heading); font-size: 1.15rem }
 .spread { justify-content: space-between }
+
+.sheet {
+  display: grid;
+  grid-template-columns: minmax(0, 1fr);
+  gap: 1rem;
+  padding: clamp(1rem, 2.5vw, 1.5rem);
+  border: 1px solid var(--border);
+  border-radius: 0.6rem;
+  background: var(--sheet);
+  box-shadow: 0 1px 2px rgb(60 45 20 / 6%);
+}
+
+.sheet > *, .sheet :is(h2, h3, p, ul, dl) { margin: 0 }
+h2 .journal-title { font-size: 1.45rem }
 
 .journal-title {
   color: inherit;

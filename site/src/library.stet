@@ -7,6 +7,7 @@ import ./rules/journals { Journal }
 live saved = storage.slot("register", example.library())
 
 pub live register = @saved.value
+pub live is_example = @register.is_example
 pub live journals = by_title(@register.journals.values())
 
 fn by_title(take all: List<Journal>) -> List<Journal> {

@@ -1,6 +1,7 @@
 .timeline {
+  position: relative;
   display: grid;
-  grid-template-columns: minmax(10rem, 17rem) minmax(0, 1fr);
+  grid-template-columns: minmax(10rem, var(--label-width, 20rem)) minmax(0, 1fr);
   column-gap: 1.25rem;
 }
 
@@ -17,6 +18,17 @@
   font-size: 0.9rem;
   line-height: 1.3;
   overflow-wrap: anywhere;
+}
+
+.marks { position: absolute; z-index: 2; inset: 1.4rem 0 0; grid-column: -2 / -1; pointer-events: none }
+
+.marks span {
+  position: absolute;
+  inset-block: 0;
+  min-width: 3px;
+  border-radius: 2px;
+  outline: 1.5px solid var(--foreground);
+  background: color-mix(in srgb, var(--foreground) 7%, transparent);
 }
 
 .ruler {
@@ -59,6 +71,7 @@
 
 .ink-package { background: var(--package) }
 .ink-shelf { background: var(--shelf) }
+.ink-readable { background: var(--readable) }
 .ink-owned { background: var(--owned) }
 
 .ink-withheld {

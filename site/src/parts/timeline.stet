@@ -12,11 +12,21 @@ pub table Ink | label: Str {
   shelf       | "On the shelf"
   owned       | "Owned permanently"
   withheld    | "Withheld for now"
+  readable    | "Readable"
   missing     | "Can't be read"
 }
 
-pub view Timeline(axis: Axis, children: view()) {
+// The `marked` months are picked out across every lane.
+pub view Timeline(axis: Axis, marked: Run = runs.empty(), children: view()) {
   <div class="timeline">
+    <div class="marks">
+      for stretch in marked.stretches if axis.width(stretch) > 0.0 key stretch.first {
+        <span
+          style.left="{axis.percent(stretch.first)}%"
+          style.width="{axis.width(stretch)}%"
+        ></span>
+      }
+    </div>
     <div class="lane"><div></div><Ruler axis={axis}/></div>
     children()
   </div>

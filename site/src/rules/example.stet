@@ -5,11 +5,20 @@ import ./months { Month }
 import ./notation
 import ./register { Register }
 
-pub const citations: List<Text> = [
-  "Okafor, N. (1989). Salt wedges in the Niger delta. Estuarine Research Quarterly, 18(2), 45–67.",
-  "Ann. Appl. Acoust. 1983 Sep;25(9):1990-2004",
-  "Lindqvist, “Rents and Tithes,” Agrarian History Review of the North 16 (1976): 201–19.",
-]
+// Citations to try, each with what it shows.
+pub fn citations(today: Month) -> List<(Text, Text)> {
+  [
+    (
+      "a renamed journal",
+      "Okafor, N. (1993). Salt wedges. Estuarine Research Quarterly, 22(2), 45–67.",
+    ),
+    ("a gap on the shelf", "Haas R. Echoes in empty halls. Ann Appl Acoust. 1983;25:1990-2004."),
+    (
+      "a recent article",
+      "Ito, K. “Fever Clinics.” Global Health Practice ({months.text(today)}): 12–30.",
+    ),
+  ]
+}
 
 pub fn library() -> Register {
   build() catch _ { panic("the example has a mistake") }
@@ -17,6 +26,7 @@ pub fn library() -> Register {
 
 fn build() -> Register {
   var library = register.empty()
+  library.is_example = true
   meridian = library.add_package("Meridian Science Complete", 48_500)
   omnia = library.add_package("Omnia Academic Search", 21_900)
   lantern = library.add_package("Lantern Archive", 9_400)

@@ -1,7 +1,7 @@
 // A journal is one record through all its changes of name, and its holdings belong to that record.
 import ./holdings { Holding, PackageId, offers }
 import ./months { Month }
-import ./runs { Run }
+import ./runs { Run, Stretch }
 
 pub type JournalId = distinct Int
 
@@ -39,6 +39,18 @@ pub fn Journal.title(self) -> Text { @name_in(months.latest).title }
 
 pub fn Journal.former_titles(self) -> List<Text> {
   @names().map(name => name.title).filter(title => title != @title())
+}
+
+// Each name, with the months so far in which it was used.
+pub fn Journal.eras(self, today: Month) -> List<(Name, Stretch)> {
+  starts = [@first_known() else today] + @history().map(rename => rename.since)
+  var eras = List<(Name, Stretch)>()
+  for at, name in @names() {
+    last: Int = if starts.get(at + 1) is some(next) { next - 1 } else { @ceased else today }
+    if starts[at] <= last { eras.push((name, Stretch { first: starts[at], last })) }
+  }
+
+  eras
 }
 
 pub spec fn is_published(journal: Journal, month: Month, today: Month) -> Bool {

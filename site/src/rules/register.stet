@@ -14,6 +14,7 @@ pub type Register {
   pub readonly journals: Map<JournalId, Journal> = Map(),
   pub readonly packages: Map<PackageId, Package> = Map(),
   pub currency: Currency = :usd,
+  pub is_example: Bool = false,
   next_id: Int,
 }
   claim every id, journal in @journals { journal.id == id and Int(id) < @next_id }

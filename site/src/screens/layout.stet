@@ -9,6 +9,9 @@ pub view Layout(children: view()) {
     <header>
       <a class="brand" href="/"><Icon name={icons.library_big}/>"Coverage Register"</a>
       <nav>
+        <a href="/" aria-current={if @section == "" { "page" }}>
+          <Icon name={icons.search}/>"Find"
+        </a>
         <a href="/journals" aria-current={if @section == "journals" { "page" }}>
           <Icon name={icons.book_open}/>"Journals"
         </a>

@@ -1,5 +1,5 @@
-// The tests' clock starts on March 1, 2027, and a first visit shows the example library.
 import test_tabs { css, open_tab, wait }
+import ../steps { has_bar }
 
 with test_tabs
 
@@ -31,7 +31,7 @@ test "a journal's line shows how each year is held, where it falls on the axis" 
     "On the shelf: 1972–1984", "Can't be read: 1985–1986", "On the shelf: 1987–1995",
     "In a package: 1996–2004", "Owned permanently: 2005–2014", "In a package: Jan 2015–Mar 2027",
   ] {
-    expect tab.count(css(".bar[aria-label='{words.replace("'", "\\'")}']")) == 1
+    expect has_bar(tab, words)
   }
 
   // The axis has the 78 years from 1950 to 2027.

@@ -1,0 +1,75 @@
+import test_tabs { css, open_tab, wait }
+import ../steps { has_bar, look_up }
+
+with test_tabs
+
+test "a citation under a former title lists every place that has its year" {
+  tab = open_tab("/")
+  tab.click("a renamed journal")
+  expect tab.texts(css("article h2")) == ["Coastal Systems"]
+  expect tab.is_visible("Found under its former title, Estuarine Research Quarterly")
+  expect tab.is_visible("1993 can be read today")
+  expect tab.texts(css(".route strong")) == ["Omnia Academic Search", "Level 2, GC96 .E8"]
+  expect tab.texts(css(".route small")) == ["Online, 1993", "In print, 1993"]
+  expect look_up(tab, "Coastal Systems 1993") == "1993 can be read today"
+}
+
+test "four missing months make a year partly readable, until the month is given" {
+  tab = open_tab("/")
+  tab.click("a gap on the shelf")
+  expect tab.is_visible("Only part of 1983 can be read")
+  expect tab.is_visible("Nothing has Jul–Oct 1983. Check the article's month.")
+  expect tab.texts(css(".route small")) == ["In print, Jan–Jun 1983, Nov–Dec 1983"]
+
+  tab.type("Cited date", "Sep 1983")
+  expect tab.is_visible("Sep 1983 can't be read here today") and tab.count(css(".route")) == 0
+  tab.type("Cited date", "Nov 1983")
+  expect tab.is_visible("Nov 1983 can be read today")
+}
+
+test "a package that withholds the month says when it opens, and is drawn short" {
+  tab = open_tab("/")
+  tab.click("a recent article")
+  expect tab.texts(css(".route strong")) == ["Meridian Science Complete", "Current Issues Online"]
+  expect tab.texts(css(".wait small")) == ["Withholds Mar 2027, opening from Mar 2028"]
+  expect has_bar(tab, "In a package: Jan 1996–Mar 2026")
+  expect has_bar(tab, "Withheld for now: Apr 2026–Mar 2027")
+  expect has_bar(tab, "In a package: Jan 2023–Mar 2027")
+  expect tab.attribute(css(".era", text: "Tropical Health"), "data-tip")
+    == "Tropical Health, Jan 1989–Jun 2011"
+}
+
+test "the answer moves with the calendar while the page is open" {
+  tab = open_tab("/")
+  expect look_up(tab, "Coastal Systems, April 2027") == "There's no issue from Apr 2027"
+  wait(24h * 32)
+  expect tab.is_visible("Apr 2027 can be read today")
+}
+
+test "a citation with no year, a year too early or an unknown journal is told so" {
+  tab = open_tab("/")
+  expect look_up(tab, "revue d'economie").starts_with("Which year?")
+  expect tab.is_visible("Readable today: 1968–1980, 1982–1993, Jan 1999–Mar 2027.")
+  _ = look_up(tab, "Coastal Systems 1960")
+  expect tab.is_visible("The journal began in 1972.")
+  expect look_up(tab, "Coral Notes 1990") == "No journal in the register has that title."
+}
+
+test "a title inside a longer one is offered, and answered only once it's picked" {
+  tab = open_tab("/")
+  expect look_up(tab, "Wu (2001). Sand. Arctic Coastal Systems, 3.")
+    == "No journal in the register has that title."
+  tab.click("Coastal Systems")
+  expect tab.is_visible("2001 can be read today")
+}
+
+test "a corrected date doesn't outlast its citation, and the citation outlasts a reload" {
+  tab = open_tab("/")
+  _ = look_up(tab, "Coastal Systems 1990")
+  tab.type("Cited date", "1985")
+  tab.type("Where can I read it?", "Coastal Systems 1991")
+  expect tab.value("Cited date") == "1991"
+  wait(1s)
+  tab.reload()
+  expect tab.is_visible("1991 can be read today")
+}

@@ -1,0 +1,14 @@
+// Steps and questions that the page tests share. Their clock starts on March 1, 2027, and a first
+// visit shows the example library.
+import test_tabs { BrowserTab, css }
+
+pub fn look_up(tab: BrowserTab, citation: Str) -> Text {
+  tab.visit("/")
+  tab.type("Where can I read it?", citation)
+  tab.texts(css(".verdict h3, .empty strong")).join("")
+}
+
+// Whether exactly one bar inside `within` is described by these words.
+pub fn has_bar(tab: BrowserTab, words: Str, within: Str = "") -> Bool {
+  tab.count(css("{within} .bar[aria-label=\"{words}\"]")) == 1
+}
