@@ -1,6 +1,7 @@
 // A library's register of journals, packages and print runs. The rules are in rules/, the saved
 // state is in library.stet, and each file in screens/ draws one address.
 import calls { CallError }
+import ./screens/cancel
 import ./screens/find
 import ./screens/journal_list
 import ./screens/layout { Layout }

@@ -12,3 +12,6 @@ pub fn look_up(tab: BrowserTab, citation: Str) -> Text {
 pub fn has_bar(tab: BrowserTab, words: Str, within: Str = "") -> Bool {
   tab.count(css("{within} .bar[aria-label=\"{words}\"]")) == 1
 }
+
+// The saving and the losses, from the top of the cancellation screen.
+pub fn summary(tab: BrowserTab) -> List<Text> { tab.texts(css(".summary dd")) }

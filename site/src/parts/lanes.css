@@ -18,6 +18,9 @@ strong { font-weight: 600 }
 .source-shelf { --tint: var(--shelf) }
 .source-owned { --tint: var(--owned) }
 
+.is-canceled strong { color: var(--muted-foreground); text-decoration: line-through }
+.is-canceled .source-icon { --tint: var(--lost) }
+
 .sum-lane { border-top: 1px solid var(--border) }
 
 .era {

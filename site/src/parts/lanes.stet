@@ -37,13 +37,20 @@ pub fn terms_text(holding: Holding) -> Text {
   parts.join(" · ")
 }
 
-// `children` goes at the end of the label, and is for a button or a badge.
-pub view HoldingLane(axis: Axis, journal: Journal, holding: Holding, children: view(), ...Lane) {
+// `children` goes at the end of the label, and is for a button.
+pub view HoldingLane(
+  axis: Axis,
+  journal: Journal,
+  holding: Holding,
+  is_canceled: Bool = false,
+  children: view(),
+) {
+  live supplied = journal.supplied_by(holding, calendar.today)
   live withheld = holding.withheld(calendar.today).shared_with(journal.published(calendar.today))
 
-  <Lane axis={axis} class="holding-lane" ...>
+  <Lane axis={axis}>
     view label() {
-      <div class="holding">
+      <div class="holding" class.is-canceled={is_canceled}>
         <SourceIcon source={holding.source}/>
         <div>
           <strong>{library.register.label(holding)}</strong>
@@ -52,12 +59,12 @@ pub view HoldingLane(axis: Axis, journal: Journal, holding: Holding, children: v
         children()
       </div>
     }
-    <Bars
-      axis={axis}
-      run={journal.supplied_by(holding, calendar.today)}
-      ink={ink_of(holding.source)}
-    />
-    <Bars axis={axis} run={@withheld} ink={:withheld}/>
+    if is_canceled {
+      <Bars axis={axis} run={@supplied} ink={:canceled}/>
+    } else {
+      <Bars axis={axis} run={@supplied} ink={ink_of(holding.source)}/>
+      <Bars axis={axis} run={@withheld} ink={:withheld}/>
+    }
   </Lane>
 }
 

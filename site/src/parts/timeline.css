@@ -62,7 +62,7 @@
 }
 
 /* On a long axis a month is thinner than a pixel, and a gap must still be seen. */
-.bar.ink-missing {
+.bar.ink-missing, .bar.ink-lost {
   z-index: 1;
   top: calc(50% - 0.65rem);
   height: 1.3rem;
@@ -72,6 +72,8 @@
 .ink-package { background: var(--package) }
 .ink-shelf { background: var(--shelf) }
 .ink-readable { background: var(--readable) }
+.ink-lost { background: var(--lost) }
+.ink-canceled { background: var(--lost-wash); outline: 1px dashed var(--lost); outline-offset: -1px }
 .ink-owned { background: var(--owned) }
 
 .ink-withheld {

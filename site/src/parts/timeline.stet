@@ -13,7 +13,9 @@ pub table Ink | label: Str {
   owned       | "Owned permanently"
   withheld    | "Withheld for now"
   readable    | "Readable"
-  missing     | "Can't be read"
+  canceled    | "Canceled"
+  lost        | "Lost"
+  missing     | "Gap"
 }
 
 // The `marked` months are picked out across every lane.

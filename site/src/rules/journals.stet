@@ -75,6 +75,10 @@ pub fn Journal.supplied_by(self, holding: Holding, today: Month) -> Run {
   holding.offered(today).shared_with(@published(today))
 }
 
+pub fn Journal.supplied_where(self, today: Month, is_wanted: fn(Holding) -> Bool) -> Run {
+  runs.union(@holdings.filter(is_wanted).map(holding => @supplied_by(holding, today)))
+}
+
 pub fn is_canceled(holding: Holding, canceled: [PackageId]) -> Bool {
   claim result == (holding.source is :package(terms) and canceled.has(terms.package))
 

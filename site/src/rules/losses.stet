@@ -1,5 +1,6 @@
 // What canceling a selection of packages would lose. A loss is always worked out for the whole
 // selection at once, and never by adding up what each package would lose alone.
+import ./axis { Axis }
 import ./holdings { PackageId, offers }
 import ./journals { Journal, can_read, is_published }
 import ./months { Month }
@@ -113,6 +114,12 @@ pub fn Loss.movement(self, canceled: [PackageId], today: Month) -> Movement {
   }
 }
 
+// The months that a canceled package supplies today, and that stay because they're owned.
+pub fn Loss.owned_through_it(self, canceled: [PackageId], today: Month) -> Run {
+  owned = @journal.supplied_where(today, holding => holding.source is :owned(_))
+  owned.shared_with(@journal.supplied_where(today, it => journals.is_canceled(it, canceled)))
+}
+
 // A number of months, and the number of journals that they're from.
 pub data Tally { months: Int, journals: Int }
 pub data Totals { now: Tally, next_year: Tally }
@@ -144,4 +151,11 @@ pub fn at_stake(all: [Journal], package: PackageId, others: [PackageId], today: 
       carried.map(it => it.readable(later, without).minus(it.readable(later, with_it)))
     ),
   }
+}
+
+// An axis that reaches from the first lost month to the end of next year's losses, so that a short
+// recent loss isn't dwarfed by the decades before it.
+pub fn Loss.axis(self, today: Month) -> Axis {
+  first = @now.plus(@next_year).stretches.first()?.first else today
+  axis.covering(max(first - 24, months.earliest), months.a_year_after(today))
 }

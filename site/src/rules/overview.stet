@@ -1,6 +1,5 @@
 // A journal's coverage in one line: how safely each month is held.
 import ./axis { Axis }
-import ./holdings { Holding }
 import ./journals { Journal }
 import ./months { Month }
 import ./runs { Run }
@@ -9,14 +8,10 @@ import ./runs { Run }
 pub data Overview { owned: Run, shelved: Run, licensed: Run, missing: Run }
 
 pub fn of(journal: Journal, today: Month) -> Overview {
-  owned = supplied(journal, today, holding => holding.source is :owned(_))
-  shelved = supplied(journal, today, holding => holding.source is :shelf(_)).minus(owned)
+  owned = journal.supplied_where(today, holding => holding.source is :owned(_))
+  shelved = journal.supplied_where(today, holding => holding.source is :shelf(_)).minus(owned)
   licensed = journal.readable(today).minus(owned).minus(shelved)
   Overview { owned, shelved, licensed, missing: journal.missing(today) }
-}
-
-fn supplied(journal: Journal, today: Month, is_wanted: fn(Holding) -> Bool) -> Run {
-  runs.union(journal.holdings.filter(is_wanted).map(it => journal.supplied_by(it, today)))
 }
 
 // An axis on which all of these journals fit, up to today.

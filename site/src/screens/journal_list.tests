@@ -28,7 +28,7 @@ test "a journal's line shows how each year is held, where it falls on the axis" 
   wait(1s)
   expect tab.count(css(".bar")) == 6
   for words in [
-    "On the shelf: 1972–1984", "Can't be read: 1985–1986", "On the shelf: 1987–1995",
+    "On the shelf: 1972–1984", "Gap: 1985–1986", "On the shelf: 1987–1995",
     "In a package: 1996–2004", "Owned permanently: 2005–2014", "In a package: Jan 2015–Mar 2027",
   ] {
     expect has_bar(tab, words)

@@ -12,6 +12,9 @@ pub view Layout(children: view()) {
         <a href="/" aria-current={if @section == "" { "page" }}>
           <Icon name={icons.search}/>"Find"
         </a>
+        <a href="/cancel" aria-current={if @section == "cancel" { "page" }}>
+          <Icon name={icons.scissors}/>"Cancellations"
+        </a>
         <a href="/journals" aria-current={if @section == "journals" { "page" }}>
           <Icon name={icons.book_open}/>"Journals"
         </a>

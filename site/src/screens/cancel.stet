@@ -1,0 +1,151 @@
+// Packages are ticked on one side, and what the whole selection would lose is on the other.
+import icons { Icon }
+import ../calendar
+import ../library
+import ../parts/timeline { Legend }
+import ../rules/losses { Loss, Tally, Totals }
+import ../rules/months
+import ../rules/register { Package }
+import ../selection
+import ./layout { Layout }
+import ./loss_card { LossCard }
+
+const cards_at_a_time = 20
+
+pub view Cancel() at "/cancel" in Layout {
+  live report = losses.report(library.journals, selection.canceled, calendar.today)
+
+  <title>"Cancellations · Coverage Register"</title>
+  <header>
+    <hgroup>
+      <h1>"What would canceling lose?"</h1>
+      <p>"Tick packages to try it out. Nothing in the register changes."</p>
+    </hgroup>
+  </header>
+  if library.packages.is_empty() {
+    <div class="empty">
+      <strong>"There's nothing to cancel."</strong>
+      <p><a href="/packages">"Add a package"</a> " first."</p>
+    </div>
+    return
+  }
+
+  <div class="planner">
+    <div class="choices" role="group" aria-label="Packages to cancel">
+      for package in library.packages { <Choice package={package}/> }
+      <button class="ghost" disabled={selection.canceled.is_empty()} on.click={selection.clear()}>
+        "Untick all"
+      </button>
+    </div>
+    <div class="outcome">
+      <Summary totals={losses.totals(@report)}/>
+      <Losses report={@report}/>
+    </div>
+  </div>
+}
+
+view Choice(package: Package) {
+  live is_ticked = selection.canceled.has(package.id)
+  live stake = losses.at_stake(library.journals, package.id, selection.canceled, calendar.today)
+  live is_free = @stake.now.months == 0 and @stake.next_year.months == 0
+
+  <label class="choice" class.is-ticked={@is_ticked}>
+    <input
+      type="checkbox"
+      aria-label={package.name}
+      checked={@is_ticked}
+      on.change={selection.set_canceled(package.id, checked)}
+    />
+    <strong>{package.name}</strong>
+    <span class="price">{library.money_text(package.yearly_price)}</span>
+    <small class="stake" class.is-free={@is_free}>
+      {stake_text(@stake, @is_ticked, selection.canceled.size)}
+    </small>
+  </label>
+}
+
+// What ticking or unticking this one package would change, given all the other ticks.
+fn stake_text(stake: Totals, is_ticked: Bool, ticks: Int) -> Text {
+  (now, later) = (stake.now.months, stake.next_year.months)
+  if now == 0 and later == 0 {
+    return if is_ticked {
+      "Keeping it would rescue nothing"
+    } else if ticks == 0 {
+      "Would lose nothing by itself"
+    } else {
+      "Would lose nothing more"
+    }
+  }
+
+  amount = if now > 0 {
+    months.length_text(now)
+  } else {
+    "nothing today, but {months.length_text(later)} next year"
+  }
+
+  if is_ticked {
+    "Keeping it would rescue {amount}"
+  } else if ticks == 0 {
+    "Would lose {amount}"
+  } else {
+    "Would also lose {amount}"
+  }
+}
+
+view Summary(totals: Totals) {
+  live saving = library.register.saving(selection.canceled)
+
+  <dl class="summary" aria-live="polite">
+    <div class="saving">
+      <dt>"Saved each year"</dt>
+      <dd class="figure">{library.money_text(@saving)}</dd>
+      <dd>"of {library.money_text(library.register.yearly_spend())} spent"</dd>
+    </div>
+    <Lost label="Lost today" tally={totals.now}/>
+    <Lost
+      label="Lost in {months.text(months.a_year_after(calendar.today))}"
+      tally={totals.next_year}
+    />
+  </dl>
+}
+
+view Lost(label: Str, tally: Tally) {
+  <div class.losing={tally.months > 0}>
+    <dt>{label}</dt>
+    <dd class="figure">
+      if tally.months == 0 { "Nothing" } else { {months.length_text(tally.months)} }
+    </dd>
+    if tally.journals > 0 {
+      <dd>"from {tally.journals.with_noun("journal", "journals")}"</dd>
+    }
+  </div>
+}
+
+view Losses(report: [Loss]) {
+  var shown = cards_at_a_time
+  live largest_first = report.sorted_by(loss => (-loss.now.length(), -loss.next_year.length()))
+
+  if selection.canceled.is_empty() {
+    <div class="empty">
+      <Icon name={icons.scissors}/>
+      <strong>"Tick a package to see the exact stretches that would vanish."</strong>
+      <p>"Then tick another. Two that are safe to cancel alone may not be safe together."</p>
+    </div>
+  } else if report.is_empty() {
+    <div class="empty">
+      <Icon name={icons.shield_check}/>
+      <strong>"Nothing would be lost, today or a year from now."</strong>
+      <p>"Every month in the selection is also owned, on a shelf, or in a package that stays."</p>
+    </div>
+  } else {
+    <Legend inks={[:lost, :canceled, :readable, :missing]}/>
+    for loss in @largest_first[..min(@shown, report.size)] key loss.journal.id {
+      <LossCard loss={loss}/>
+    }
+    if report.size > @shown {
+      <button on.click={@shown += cards_at_a_time}>
+        "Show more ({report.size - @shown} to go)"
+      </button>
+    }
+  }
+}

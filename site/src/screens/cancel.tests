@@ -1,0 +1,99 @@
+// Every figure here was worked out by hand from rules/example.stet, for March 2027.
+import test_tabs { BrowserTab, css, open_tab }
+import ../steps { has_bar, summary }
+
+with test_tabs
+
+fn stakes(tab: BrowserTab) -> List<Text> { tab.texts(css(".stake")) }
+
+fn stretches(tab: BrowserTab, card: Int) -> List<Text> {
+  ["first", "last"].map(
+    row => tab.texts(css(".loss:nth-of-type({card}) .stretches > :{row}-child dd")).join(", ")
+  )
+}
+
+test "with nothing ticked, each package says what it would lose by itself" {
+  tab = open_tab("/cancel")
+  expect summary(tab) == ["$0", "of $100,850 spent", "Nothing", "Nothing"]
+  expect stakes(tab) == [
+    "Would lose nothing by itself",
+    // Agrarian 2023 on is 51 months, Poetics 2024 on is 39, and Revue 2009 on is 219.
+    "Would lose 25 years 9 months",
+    // Acoustics 1959–74, Agrarian 1975–77 and 1991–99, and Poetics 1978–97.
+    "Would lose 48 years",
+    // Coastal 18 months, Acoustics 339, Global Health 84, and Materials 180 and 123.
+    "Would lose 62 years",
+    // Coastal 1996, and Revue 1999–2003.
+    "Would lose 6 years",
+  ]
+}
+
+test "a package that others cover loses nothing, and saves its price" {
+  tab = open_tab("/cancel")
+  tab.click("Current Issues Online")
+  expect summary(tab) == ["$6,800", "of $100,850 spent", "Nothing", "Nothing"]
+  expect tab.is_visible("Nothing would be lost, today or a year from now.")
+}
+
+test "losses are listed largest first, now and next year" {
+  tab = open_tab("/cancel")
+  tab.click("Meridian Science Complete")
+  expect summary(tab) == [
+    "$48,500", "of $100,850 spent", "62 years", "from 4 journals", "64 years", "from 4 journals",
+  ]
+  expect tab.texts(css(".loss h2")) == [
+    "Annals of Applied Acoustics",
+    "Materials Letters and Methods",
+    "Global Health Practice",
+    "Coastal Systems",
+  ]
+  expect stretches(tab, 2) == ["1986–2000, Jan 2017–Mar 2027", "1986–2000, Jan 2017–Mar 2028"]
+  expect stretches(tab, 4) == ["Oct 2025–Mar 2027", "Oct 2026–Mar 2028"]
+  expect tab.texts(css(".loss:nth-of-type(4) .notes li")) == [
+    "Owned permanently, so it stays: 2005–2014",
+    "Back within a year, as an embargo moves on: Oct 2025–Sep 2026",
+    "Newly lost a year from now: Apr 2027–Mar 2028",
+  ]
+  expect has_bar(
+    tab,
+    "Lost: Oct 2025–Mar 2027",
+    within: ".loss:nth-of-type(4) .lane:nth-last-child(2)",
+  )
+  expect has_bar(tab, "Lost: Oct 2026–Mar 2028", within: ".loss:nth-of-type(4) .lane:last-child")
+  expect has_bar(
+    tab,
+    "Readable: Jan 1987–Sep 2026",
+    within: ".loss:nth-of-type(4) .lane:last-child",
+  )
+  expect has_bar(tab, "Canceled: Jan 1997–Mar 2027", within: ".loss:nth-of-type(4)")
+
+  // Current Issues Online was free to cancel, but is now all that has 12 and 6 embargoed months.
+  expect stakes(tab)[0] == "Would also lose 1 year 6 months"
+  expect stakes(tab)[3] == "Keeping it would rescue 62 years"
+}
+
+test "two canceled packages don't cover for each other, and owned years survive both" {
+  tab = open_tab("/cancel")
+  tab.click("Meridian Science Complete")
+  tab.click("Omnia Academic Search")
+  expect summary(tab)[0] == "$70,400"
+  expect tab.texts(css(".loss h2"))[..3]
+    == ["Global Health Practice", "Urban Transport Studies", "Materials Letters and Methods"]
+
+  // Only Current Issues Online is left, and its window rolls past 2023 next year.
+  expect stretches(tab, 2) == ["1991–2022", "1991–2023"]
+  expect stretches(tab, 3) == ["1986–2004, Jan 2015–Mar 2027", "1986–2004, Jan 2015–Mar 2028"]
+  expect tab.is_visible("Lost only because these packages go together: 2001–2004, 2015–2016")
+}
+
+test "the ticks outlast a reload, show in another tab, and can be cleared" {
+  (tab, other) = (open_tab("/cancel"), open_tab("/cancel"))
+  tab.click("Lantern Archive")
+  other.click("Harbor Humanities")
+  tab.reload()
+  expect summary(tab)[0] == "$23,650"
+  tab.click("Lantern Archive")
+  expect summary(tab)[0] == "$14,250"
+  tab.click("Untick all")
+  expect summary(other)[0] == "$0" and tab.count(css(".loss")) == 0
+}
