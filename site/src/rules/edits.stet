@@ -1,0 +1,98 @@
+// The changes that the forms make to a journal. Each is refused if it would contradict the rest of
+// the register. What's being replaced is found by its value, since another tab may have moved it.
+import ./holdings { Holding }
+import ./journals { Journal, JournalId, Name, Rename }
+import ./months { Month }
+import ./notation { Mistake }
+import ./register { Register, gone }
+import ./words
+
+pub data Details { name: Name, began: Month? = none, ceased: Month? = none }
+
+// Different journals can share a title, and are then told apart by their ISSNs.
+pub fn are_same(a: Name, b: Name) -> Bool {
+  if a.issns.any(issn => b.issns.has(issn)) { return true }
+  (a.issns.is_empty() or b.issns.is_empty()) and words.key(a.title) == words.key(b.title)
+}
+
+// Another journal that has, or once had, this name.
+pub fn namesake(library: Register, name: Name, besides: JournalId?) -> Journal? {
+  for id, journal in library.journals {
+    if id != besides and journal.names().any(other => are_same(other, name)) { return journal }
+  }
+
+  none
+}
+
+fn check_name(library: Register, name: Name, owner: JournalId?) {
+  other = namesake(library, name, owner) else return
+  fail Mistake { message: "That title or ISSN is already in the register, under {other.title()}." }
+}
+
+fn check_dates(journal: Journal) {
+  (began, ceased) = (journal.began else months.earliest, journal.ceased else months.latest)
+  if ceased < began {
+    fail Mistake { message: "A journal can't cease before it begins." }
+  }
+
+  for rename in journal.renames {
+    when = notation.start_text(rename.since)
+    if rename.since <= began or rename.since > ceased {
+      fail Mistake {
+        message: "The name change in {when} has to come after the journal began, and before it ceased.",
+      }
+    }
+
+    if journal.renames.count(other => other.since == rename.since) > 1 {
+      fail Mistake { message: "There's already a name change in {when}." }
+    }
+  }
+}
+
+fn with_details(journal: Journal, details: Details) -> Journal {
+  Journal { ..journal, first_name: details.name, began: details.began, ceased: details.ceased }
+}
+
+pub fn add_journal(edit library: Register, details: Details) -> JournalId {
+  check_name(library, details.name, none)
+  check_dates(with_details(Journal { id: JournalId(0), first_name: details.name }, details))
+  id = library.add_journal(details.name)
+  library.save_journal(with_details(library.journal(id), details))
+  id
+}
+
+pub fn set_details(edit library: Register, id: JournalId, details: Details) {
+  journal = library.journal(id)
+  if details.name != journal.first_name { check_name(library, details.name, id) }
+  changed = with_details(journal, details)
+  check_dates(changed)
+  library.save_journal(changed)
+}
+
+// With no `before`, this adds a name change, and with no `after` it removes one.
+pub fn replace_rename(edit library: Register, id: JournalId, before: Rename?, after: Rename?) {
+  if after is some(rename) and rename.name != before?.name { check_name(library, rename.name, id) }
+
+  var journal = library.journal(id)
+  if not swap_in(edit journal.renames, before, after) { fail gone("name change") }
+  check_dates(journal)
+  library.save_journal(journal)
+}
+
+pub fn replace_holding(edit library: Register, id: JournalId, before: Holding?, after: Holding?) {
+  var journal = library.journal(id)
+  if not swap_in(edit journal.holdings, before, after) { fail gone("holding") }
+  library.save_journal(journal)
+}
+
+// Returns false if `before` isn't there.
+fn swap_in<T: Equal + Copy + Owned>(edit items: List<T>, before: T?, after: T?) -> Bool {
+  var at = items.size
+  if before is some(previous) {
+    at = items.find(previous) else return false
+    _ = items.remove(at)
+  }
+
+  if after is some(next) { items.insert(at, next) }
+  true
+}

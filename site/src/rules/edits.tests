@@ -1,0 +1,70 @@
+import ./helpers { month, on_shelf, owned }
+
+fn details(title: Str, issns: List<Text> = []) -> Details {
+  Details { name: Name { title, issns } }
+}
+
+fn renamed(since: Str, title: Str) -> Rename {
+  Rename { since: month(since), name: Name { title } }
+}
+
+test "a journal can't be entered twice, under any of its names" {
+  var library = register.empty()
+  id = add_journal(edit library, details("The Tides", ["9900-1012"]))
+  replace_rename(edit library, id, none, renamed("1990", "Waves"))
+  for again in [details("tides"), details("WAVES"), details("Other", ["9900-1012"])] {
+    expect add_journal(edit library, again) fails Mistake { .. }
+  }
+
+  _ = add_journal(edit library, details("Tides", ["9900-1020"]))
+  expect library.journals.size == 2
+}
+
+test "a journal may go back to a title that it had before" {
+  var library = register.empty()
+  id = add_journal(edit library, details("Tides"))
+  replace_rename(edit library, id, none, renamed("1990", "Waves"))
+  replace_rename(edit library, id, none, renamed("1995", "Tides"))
+  expect library.journal(id).former_titles() == ["Waves"]
+}
+
+test "dates that contradict each other are refused, and change nothing" {
+  var library = register.empty()
+  id = add_journal(edit library, Details {
+    ..details("Tides"),
+    began: month("1980"),
+    ceased: month("2000"),
+  })
+
+  replace_rename(edit library, id, none, renamed("1990", "Waves"))
+
+  before = copy library
+  for since in ["1980", "1990", "2001"] {
+    expect replace_rename(edit library, id, none, renamed(since, "Surf")) fails Mistake { .. }
+  }
+
+  expect set_details(edit library, id, Details {
+    ..details("Tides"),
+    began: month("1991"),
+  }) fails Mistake { .. }
+
+  expect add_journal(edit library, Details {
+    ..details("Surf"),
+    began: month("1991"),
+    ceased: month("1990"),
+  }) fails Mistake { .. }
+
+  expect library == before
+}
+
+test "a holding is replaced where it was, unless it has already changed" {
+  var library = register.empty()
+  id = add_journal(edit library, details("Tides"))
+  for holding in [on_shelf("1980"), owned("1990")] {
+    replace_holding(edit library, id, none, holding)
+  }
+
+  replace_holding(edit library, id, on_shelf("1980"), on_shelf("1981"))
+  expect replace_holding(edit library, id, on_shelf("1980"), none) fails Mistake { .. }
+  expect library.journal(id).holdings == [on_shelf("1981"), owned("1990")]
+}
