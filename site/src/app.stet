@@ -4,6 +4,7 @@ import calls { CallError }
 import ./screens/cancel
 import ./screens/find
 import ./screens/journal_list
+import ./screens/journal_page
 import ./screens/layout { Layout }
 
 view NotFound(error: CallError) at else in Layout {

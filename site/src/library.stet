@@ -1,16 +1,50 @@
-// The register, which is saved in the browser.
+// The register, which is saved in the browser, and the way to change it.
 import locale
 import storage
+import extra/undo
+import widgets/toasts
 import ./rules/example
 import ./rules/journals { Journal }
-import ./rules/register { Money, Package }
+import ./rules/notation { Mistake }
+import ./rules/register { Money, Package, Register }
 
-live saved = storage.slot("register", example.library())
+// Each step is a whole copy of the register.
+const undo_steps = 30
 
+var history = undo.History<Register>.new(undo_steps)
+
+// Undo mustn't erase what another tab has done.
+live saved = storage.slot("register", example.library(), on.outside_change: @history.clear())
+
+pub live can_undo = @history.can_undo()
+pub live can_redo = @history.can_redo()
 pub live register = @saved.value
 pub live is_example = @register.is_example
 pub live journals = by_title(@register.journals.values())
 pub live packages = by_name(@register.packages.values())
+
+// Makes a change as one step for Undo, and announces it as `done`. If it fails, nothing changes.
+pub fn change<R: Owned>(done: Str, make_change: pure fn(edit Register) -> R fails Mistake) -> R {
+  (before, outcome) = @saved.change(current => {
+    var changed = copy current
+    made = make_change(edit changed)
+    (replace(edit current, changed), made)
+  })
+
+  if before != @register { @history.record(before) }
+  toasts.show(done, kind: :success)
+  outcome
+}
+
+pub fn undo_change() {
+  var current = copy @register
+  if @history.undo(edit current) { @saved.set(current) }
+}
+
+pub fn redo_change() {
+  var current = copy @register
+  if @history.redo(edit current) { @saved.set(current) }
+}
 
 // Cents are shown only if there are some.
 pub fn money_text(amount: Money) -> Text {

@@ -15,3 +15,19 @@ pub fn has_bar(tab: BrowserTab, words: Str, within: Str = "") -> Bool {
 
 // The saving and the losses, from the top of the cancellation screen.
 pub fn summary(tab: BrowserTab) -> List<Text> { tab.texts(css(".summary dd")) }
+
+// Fills in the open form, and saves it.
+pub fn save(tab: BrowserTab, entries: [(Text, Text)]) {
+  for (label, text) in entries { tab.type(label, text) }
+  tab.click("Save")
+}
+
+pub fn problem(tab: BrowserTab) -> Text { tab.texts(css("dialog [role=alert]")).join("") }
+
+pub fn open_journal(tab: BrowserTab, title: Str) {
+  tab.visit("/journals")
+  tab.click(title)
+}
+
+// What's readable, the gaps, and what's safe from any cancellation.
+pub fn coverage(tab: BrowserTab) -> List<Text> { tab.texts(css(".facts dd")) }

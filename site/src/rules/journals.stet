@@ -129,3 +129,13 @@ pub fn Journal.first_known(self) -> Month? {
 pub fn Journal.is_in(self, package: PackageId) -> Bool {
   @holdings.any(holding => holding.package() == package)
 }
+
+// Months that a holding records from before the journal began, or after it ceased. They aren't
+// counted, and one of the two dates is probably wrong. A run that has no end just stops with it.
+pub fn Journal.stray(self) -> Run {
+  recorded = @holdings.flat_map(holding => holding.years.stretches).map(it => {
+    if it.last < months.latest { it } else { Stretch { first: it.first, last: it.first } }
+  })
+
+  runs.of(recorded).minus(@published(months.latest))
+}

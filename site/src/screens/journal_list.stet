@@ -1,6 +1,8 @@
 import fields
+import icons { Icon }
 import extra/data_table
 import ../calendar
+import ../forms/journal_form { JournalForm }
 import ../library
 import ../parts/timeline { Legend, OverviewBars, Ruler, Track }
 import ../rules/journals { Journal, JournalId }
@@ -23,6 +25,7 @@ fn row_for(journal: Journal, today: Month) -> Row {
 }
 
 pub view JournalList() at "/journals" in Layout {
+  var is_adding = false
   live axis = overview.axis_for(library.journals, calendar.today)
   live rows = library.journals.map(journal => row_for(journal, calendar.today))
   live columns = [
@@ -38,7 +41,13 @@ pub view JournalList() at "/journals" in Layout {
       <h1>"Journals"</h1>
       <p>"Every year that can be read today, and every year that can't."</p>
     </hgroup>
+    <button class="primary" on.click={@is_adding = true}>
+      <Icon name={icons.plus}/>"Add journal"
+    </button>
   </header>
+  if @is_adding {
+    <JournalForm key="new" journal={none} on.close={@is_adding = false}/>
+  }
   <div class="row spread">
     <data_table.Search table={@table} label="Search titles and ISSNs"/>
     <Legend inks={[:owned, :shelf, :package, :missing]}/>

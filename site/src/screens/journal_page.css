@@ -1,0 +1,7 @@
+.columns { --gap: 1.5rem }
+.sheet { align-content: start }
+
+.facts { display: grid; gap: 0.8rem }
+.facts > div { display: block }
+.facts dt { color: var(--muted-foreground) }
+.facts dd { margin: 0; font-size: 1.05rem; font-weight: 600 }

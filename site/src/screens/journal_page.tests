@@ -1,0 +1,94 @@
+import test_tabs { css, open_tab }
+import ../steps { coverage, look_up, open_journal, problem, save }
+
+with test_tabs
+
+test "a journal's page gives its coverage, its gaps and its names" {
+  tab = open_tab("/")
+  open_journal(tab, "Coastal Systems")
+  expect coverage(tab)
+    == ["1972–1984, Jan 1987–Mar 2027", "1985–1986", "1972–1984, 1987–1995, 2005–2014"]
+  expect tab.texts(css(".names small"))
+    == ["At first · ISSN 9900-1012", "From 1998 · ISSN 9900-1020"]
+}
+
+test "a new journal that's renamed is found under both names, after a reload too" {
+  tab = open_tab("/journals")
+  tab.click("Add journal")
+  save(tab, [("Title", "Peat Notes"), ("Began", "1980")])
+  expect coverage(tab) == ["None", "Jan 1980–Mar 2027", "None"]
+  tab.click("Record a name change")
+  save(tab, [("New title", "Wetland Science"), ("First used in", "Jul 2001")])
+  expect tab.texts(css("h1")) == ["Wetland Science"]
+
+  tab.reload()
+  for citation in ["Peat Notes 1990", "Wetland Science 1990"] {
+    expect look_up(tab, citation) == "1990 can't be read here today"
+    expect tab.texts(css("article h2")) == ["Wetland Science"]
+  }
+}
+
+test "a form that's refused says why and keeps its entries, and one that's closed forgets them" {
+  tab = open_tab("/journals")
+  tab.click("Add journal")
+  save(tab, [])
+  expect problem(tab) == "Enter the journal's title."
+  save(tab, [("Title", "tropical health")])
+  expect problem(tab)
+    == "That title or ISSN is already in the register, under Global Health Practice."
+  save(tab, [("Title", "Peat Notes"), ("Began", "1990"), ("Ceased", "1980")])
+  expect problem(tab) == "A journal can't cease before it begins."
+    and tab.value("Title") == "Peat Notes"
+
+  tab.press("escape")
+  expect tab.count(css("tbody .journal-title")) == 8 and tab.is_disabled("Undo")
+  tab.click("Add journal")
+  expect tab.value("Title") == "" and problem(tab) == ""
+}
+
+test "ceasing a journal ends its coverage, and points out years that no longer fit" {
+  tab = open_tab("/")
+  open_journal(tab, "Coastal Systems")
+  tab.click("Edit details")
+  save(tab, [("Ceased", "2012")])
+  expect coverage(tab)[0] == "1972–1984, 1987–2012"
+  expect tab.is_visible(
+    "2013–2014 is recorded but not counted, since the journal wasn't published then."
+  )
+}
+
+test "a name change can be corrected or deleted" {
+  tab = open_tab("/")
+  open_journal(tab, "Coastal Systems")
+  tab.click("Edit the name Coastal Systems")
+  save(tab, [("First used in", "Mar 1999")])
+  expect tab.texts(css(".names small"))[1] == "From Mar 1999 · ISSN 9900-1020"
+  tab.click("Edit the name Coastal Systems")
+  tab.click("Delete name change")
+  expect tab.texts(css("h1")) == ["Estuarine Research Quarterly"]
+}
+
+test "deleting a journal can be undone and redone" {
+  tab = open_tab("/")
+  open_journal(tab, "Coastal Systems")
+  tab.click("Edit details")
+  tab.click("Delete journal")
+  expect tab.count(css("tbody .journal-title")) == 7
+  tab.click("Undo")
+  expect tab.is_visible("Coastal Systems") and tab.is_disabled("Undo")
+  tab.click("Redo")
+  expect tab.count(css("tbody .journal-title")) == 7
+}
+
+test "two tabs keep each other's changes, and Undo can't erase them" {
+  (tab, other) = (open_tab("/journals"), open_tab("/journals"))
+  for each in [tab, other] { each.click("Add journal") }
+  save(tab, [("Title", "Peat Notes")])
+  save(other, [("Title", "Peat Notes")])
+  expect problem(other).starts_with("That title or ISSN is already")
+  save(other, [("Title", "Reed Notes")])
+
+  expect tab.is_disabled("Undo")
+  tab.visit("/journals")
+  expect tab.count(css("tbody .journal-title")) == 10
+}
