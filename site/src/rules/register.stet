@@ -37,7 +37,7 @@ pub fn Register.is_empty(self) -> Bool { @journals.is_empty() and @packages.is_e
 
 // Another tab may have deleted what a form is about.
 pub fn gone(thing: Str) -> Mistake {
-  Mistake { message: "That {thing} is no longer in the register." }
+  Mistake { message: "That {thing} has been changed or deleted in another tab." }
 }
 
 pub fn Register.add_journal(edit self, take first_name: Name) -> JournalId {

@@ -1,17 +1,19 @@
 // One journal: its holdings on a timeline, its gaps and its names.
 import icons { Icon }
 import ../calendar
+import ../forms/holding_form { HoldingForm }
 import ../forms/journal_form { JournalForm, RenameForm }
 import ../library
 import ../parts/lanes { HoldingLane, NameLane, ReadableLane }
 import ../parts/timeline { Legend, Timeline }
+import ../rules/holdings { Holding }
 import ../rules/journals { Journal, JournalId, Name, Rename }
 import ../rules/notation
 import ../rules/overview
 import ./layout { Layout }
 
 // The form that's open. One that holds none is adding something.
-type Editing = details | rename(Rename?)
+type Editing = details | rename(Rename?) | holding(Holding?)
 
 pub view JournalPage(id: Int) at "/journals/{id}" in Layout {
   if library.register.journals.get(JournalId(id)) is some(journal) {
@@ -34,7 +36,7 @@ view Record(journal: Journal) {
     </hgroup>
     <button on.click={@editing = :details}><Icon name={icons.pencil}/>"Edit details"</button>
   </header>
-  <Holdings journal={journal}/>
+  <Holdings journal={journal} on.open={@editing = value}/>
   <div class="columns">
     <Coverage journal={journal}/>
     <Names journal={journal} on.open={@editing = value}/>
@@ -45,6 +47,12 @@ view Record(journal: Journal) {
       key={rename?.since}
       id={journal.id}
       rename={rename}
+      on.close={@editing = none}
+    />
+    some(:holding(holding)) => <HoldingForm
+      key={journal.id}
+      journal={journal}
+      holding={holding}
       on.close={@editing = none}
     />
     none => {}
@@ -60,12 +68,15 @@ fn life_text(journal: Journal) -> Text {
   }
 }
 
-view Holdings(journal: Journal) {
+view Holdings(journal: Journal, on.open: Editing) {
   live axis = overview.axis_for([journal], calendar.today)
 
   <div class="sheet">
     <div class="row spread">
       <h2>"Holdings"</h2>
+      <button class="primary" on.click={on.open(:holding(none))}>
+        <Icon name={icons.plus}/>"Add holding"
+      </button>
     </div>
     if journal.holdings.is_empty() {
       <p class="empty">
@@ -75,7 +86,12 @@ view Holdings(journal: Journal) {
       <Timeline axis={@axis}>
         <NameLane axis={@axis} journal={journal}/>
         for index, holding in journal.holdings key index {
-          <HoldingLane axis={@axis} journal={journal} holding={holding}/>
+          <HoldingLane axis={@axis} journal={journal} holding={holding}>
+            <EditButton
+              label="Edit {library.register.label(holding)}"
+              on.click={on.open(:holding(holding))}
+            />
+          </HoldingLane>
         }
         <ReadableLane axis={@axis} journal={journal}/>
       </Timeline>
@@ -141,8 +157,10 @@ view NameRow(name: Name, when: Str, on.open) {
         {when} if not name.issns.is_empty() { " · ISSN {name.issns.join(", ")}" }
       </small>
     </div>
-    <button class="ghost icon small" aria-label="Edit the name {name.title}" on.click={on.open()}>
-      <Icon name={icons.pencil}/>
-    </button>
+    <EditButton label="Edit the name {name.title}" on.click={on.open()}/>
   </li>
+}
+
+view EditButton(label: Str, ...button) {
+  <button class="ghost icon small" aria-label={label} ...><Icon name={icons.pencil}/></button>
 }
