@@ -6,6 +6,8 @@ import ./screens/find
 import ./screens/journal_list
 import ./screens/journal_page
 import ./screens/layout { Layout }
+import ./screens/package_list
+import ./screens/package_page
 
 view NotFound(error: CallError) at else in Layout {
   <title>"Not found · Coverage Register"</title>

@@ -20,6 +20,7 @@ pub live can_undo = @history.can_undo()
 pub live can_redo = @history.can_redo()
 pub live register = @saved.value
 pub live is_example = @register.is_example
+pub live currency_code = @register.currency.name.upper_ascii()
 pub live journals = by_title(@register.journals.values())
 pub live packages = by_name(@register.packages.values())
 
@@ -49,7 +50,7 @@ pub fn redo_change() {
 // Cents are shown only if there are some.
 pub fn money_text(amount: Money) -> Text {
   decimals = if amount.units % 100 == 0 { 0 } else { 2 }
-  locale.money(amount, @register.currency.name.upper_ascii(), decimals: decimals)
+  locale.money(amount, @currency_code, decimals: decimals)
 }
 
 fn by_name(take all: List<Package>) -> List<Package> {

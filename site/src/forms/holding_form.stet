@@ -104,7 +104,7 @@ pub view HoldingForm(journal: Journal, holding: Holding?, on.close) {
     <Field
       label="Years"
       text={edit @entry.years}
-      hint="Leave out the gaps, as in 1971–1984, Jun 1987–1990, 1995–present."
+      hint="List each unbroken stretch, as in 1971–1984, Jun 1987–1990, 1995–present."
     />
     if @entry.kind is :package {
       <div class="pair">

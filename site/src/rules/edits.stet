@@ -1,10 +1,10 @@
-// The changes that the forms make to a journal. Each is refused if it would contradict the rest of
-// the register. What's being replaced is found by its value, since another tab may have moved it.
-import ./holdings { Holding }
+// The changes that the forms make. Each is refused if it would contradict the rest of the register.
+// What's being replaced is found by its value, since another tab may have moved it.
+import ./holdings { Holding, PackageId }
 import ./journals { Journal, JournalId, Name, Rename }
 import ./months { Month }
 import ./notation { Mistake }
-import ./register { Register, gone }
+import ./register { Package, Price, Register, gone }
 import ./words
 
 pub data Details { name: Name, began: Month? = none, ceased: Month? = none }
@@ -83,6 +83,22 @@ pub fn replace_holding(edit library: Register, id: JournalId, before: Holding?, 
   var journal = library.journal(id)
   if not swap_in(edit journal.holdings, before, after) { fail gone("holding") }
   library.save_journal(journal)
+}
+
+// With no `id`, this adds a package. Packages are shown only by name, so no two may share one.
+pub fn put_package(
+  edit library: Register,
+  id: PackageId?,
+  name: Str,
+  yearly_price: Price,
+) -> PackageId {
+  if library.packages.any((other, it) => other != id and words.key(it.name) == words.key(name)) {
+    fail Mistake { message: "There's already a package with that name." }
+  }
+
+  existing = id else return library.add_package(name, yearly_price)
+  library.save_package(Package { id: existing, name, yearly_price })
+  existing
 }
 
 // Returns false if `before` isn't there.

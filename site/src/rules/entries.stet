@@ -24,6 +24,12 @@ pub fn name(title: Str, issns: Str) -> Name {
   Name { title: trimmed, issns: codes }
 }
 
+pub fn package_name(text: Str) -> Text {
+  trimmed = unicode.trim(text)
+  if trimmed.is_empty() { fail Mistake { message: "Enter the package's name." } }
+  trimmed
+}
+
 // A year or a month, or none if the field is blank.
 pub fn date(text: Str) -> Stretch? {
   if text.is_blank() { return none }

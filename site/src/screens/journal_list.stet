@@ -4,6 +4,7 @@ import extra/data_table
 import ../calendar
 import ../forms/journal_form { JournalForm }
 import ../library
+import ../parts/journal_link { JournalLink }
 import ../parts/timeline { Legend, OverviewBars, Ruler, Track }
 import ../rules/journals { Journal, JournalId }
 import ../rules/months { Month }
@@ -67,7 +68,7 @@ pub view JournalList() at "/journals" in Layout {
     }
     view cell(row, field) {
       match field {
-        "title" => <Titles row={row}/>
+        "title" => <JournalLink id={row.id} title={row.title} former={row.former}/>
         "coverage" => if library.register.journals.get(JournalId(row.id)) is some(journal) {
           <Track axis={@axis}><OverviewBars axis={@axis} journal={journal}/></Track>
         }
@@ -76,11 +77,4 @@ pub view JournalList() at "/journals" in Layout {
     }
   </data_table.Table>
   <data_table.Footer table={@table}/>
-}
-
-view Titles(row: Row) {
-  <div class="titles">
-    <a class="journal-title" href="/journals/{row.id}">{row.title}</a>
-    if not row.former.is_empty() { <small class="muted">"Formerly {row.former}"</small> }
-  </div>
 }

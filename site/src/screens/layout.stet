@@ -6,21 +6,14 @@ import widgets/tooltips
 import ../library
 
 pub view Layout(children: view()) {
-  live section = router.segments().first() else ""
-
   <div class="shell">
     <header>
       <a class="brand" href="/"><Icon name={icons.library_big}/>"Coverage Register"</a>
       <nav>
-        <a href="/" aria-current={if @section == "" { "page" }}>
-          <Icon name={icons.search}/>"Find"
-        </a>
-        <a href="/cancel" aria-current={if @section == "cancel" { "page" }}>
-          <Icon name={icons.scissors}/>"Cancellations"
-        </a>
-        <a href="/journals" aria-current={if @section == "journals" { "page" }}>
-          <Icon name={icons.book_open}/>"Journals"
-        </a>
+        <Section href="/" segment="" icon={icons.search}>"Find"</Section>
+        <Section href="/cancel" segment="cancel" icon={icons.scissors}>"Cancellations"</Section>
+        <Section href="/journals" segment="journals" icon={icons.book_open}>"Journals"</Section>
+        <Section href="/packages" segment="packages" icon={icons.package}>"Packages"</Section>
       </nav>
       <div class="row tools">
         <button
@@ -48,4 +41,10 @@ pub view Layout(children: view()) {
     <toasts.ToastList/>
     <tooltips.Tooltips/>
   </div>
+}
+
+view Section(href: Href, segment: Str, icon: icons.Drawing, children: view()) {
+  <a href={href} aria-current={if (router.segments().first() else "") == segment { "page" }}>
+    <Icon name={icon}/>children()
+  </a>
 }

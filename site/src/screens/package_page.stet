@@ -1,0 +1,99 @@
+// One package, and what it brings of each journal.
+import fields
+import icons { Icon }
+import router
+import extra/data_table
+import ../calendar
+import ../forms/package_form { PackageForm }
+import ../library
+import ../parts/journal_link { JournalLink }
+import ../parts/lanes
+import ../rules/holdings { PackageId }
+import ../rules/journals { Journal }
+import ../rules/losses
+import ../rules/months { Month }
+import ../rules/notation
+import ../rules/register { Package }
+import ../selection
+import ./layout { Layout }
+
+data Row { id: Int, title: Text, former: Text, terms: Text, only_here: Text }
+Row is fields.Fields
+
+fn row_for(journal: Journal, package: PackageId, today: Month) -> Row {
+  Row {
+    id: Int(journal.id),
+    title: journal.title(),
+    former: journal.former_titles().join(", "),
+    terms: journal.holdings.filter(it => it.package() == package).map(lanes.terms_text).join("; "),
+    only_here: notation.run_text(losses.lost(journal, [package], today)),
+  }
+}
+
+pub view PackagePage(id: Int) at "/packages/{id}" in Layout {
+  if library.register.packages.get(PackageId(id)) is some(package) {
+    <Record key={id} package={package}/>
+  } else {
+    <title>"Not found · Coverage Register"</title>
+    <h1>"That package isn't in the register."</h1>
+    <p><a href="/packages">"See the packages"</a></p>
+  }
+}
+
+view Record(package: Package) {
+  var is_editing = false
+  live carried = library.journals.filter(journal => journal.is_in(package.id))
+
+  fn try_canceling() {
+    selection.set_canceled(package.id, true)
+    router.push("/cancel")
+  }
+
+  <title>"{package.name} · Coverage Register"</title>
+  <header>
+    <hgroup>
+      <h1>{package.name}</h1>
+      <p>
+        "{library.money_text(package.yearly_price)} a year for {@carried.size.with_noun("journal", "journals")}"
+      </p>
+    </hgroup>
+    <div class="row">
+      <button on.click={@is_editing = true}><Icon name={icons.pencil}/>"Edit details"</button>
+      <button on.click={try_canceling()}><Icon name={icons.scissors}/>"Try canceling"</button>
+    </div>
+  </header>
+  if @is_editing {
+    <PackageForm key={package.id} package={package} on.close={@is_editing = false}/>
+  }
+  <Titles package={package.id} carried={@carried}/>
+}
+
+view Titles(package: PackageId, carried: [Journal]) {
+  live rows = carried.map(journal => row_for(journal, package, calendar.today))
+  live columns = [
+    data_table.column("title", "Journal", cell_class: "wrap", also_shows: ["former"]),
+    data_table.column("terms", "Years in this package", sortable: false, cell_class: "wrap"),
+    data_table.column("only_here", "Found nowhere else", sortable: false, cell_class: "wrap"),
+  ]
+  live table = data_table.table(@rows, row => "{row.id}", @columns, default_sort: "title")
+
+  <div class="row"><data_table.Search table={@table} label="Search its titles"/></div>
+  <data_table.Table
+    table={@table}
+    label="Its journals"
+    empty="It has no journals yet. Add a holding on a journal's page."
+  >
+    view cell(row, field) {
+      match field {
+        "title" => <JournalLink id={row.id} title={row.title} former={row.former}/>
+        "terms" => "{row.terms}"
+        else => if row.only_here.is_empty() {
+          <span class="muted">"Nothing"</span>
+        } else {
+          {row.only_here}
+        }
+      }
+    }
+  </data_table.Table>
+  <data_table.Footer table={@table}/>
+}
