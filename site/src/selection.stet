@@ -1,19 +1,22 @@
 // The packages that are ticked for cancellation. Ticking one changes nothing in the register.
+import json { Json }
 import storage
 import ./library
 import ./rules/holdings { PackageId }
 
-live saved = storage.slot("selection", List<Int>())
+data Selection { ticked: List<PackageId> = [] }
+Selection is Json
+
+live saved = storage.slot("selection", Selection {})
 
 // A package that was ticked may since have been deleted.
-pub live canceled =
-  library.packages.map(package => package.id).filter(id => @saved.value.has(Int(id)))
+pub live canceled = library.packages.map(it => it.id).filter(id => @saved.value.ticked.has(id))
 
 pub fn set_canceled(id: PackageId, is_canceled: Bool) {
-  @saved.change(ids => {
-    ids.retain(other => other != Int(id))
-    if is_canceled { ids.push(Int(id)) }
+  @saved.change(selection => {
+    selection.ticked.retain(other => other != id)
+    if is_canceled { selection.ticked.push(id) }
   })
 }
 
-pub fn clear() { @saved.set([]) }
+pub fn clear() { @saved.set(Selection {}) }

@@ -33,3 +33,9 @@ pub fn journal_with(take holdings: List<Holding>, title: Str = "Tides", id: Int 
 pub fn in_months(length: holdings.WallLength) -> Wall { Wall { length, unit: :months } }
 
 pub fn in_years(length: holdings.WallLength) -> Wall { Wall { length, unit: :years } }
+
+// A KBART file, from lines whose cells are separated by "|".
+pub fn title_list(lines: [Text]) -> Text {
+  header = "publication_title|print_identifier|date_first_issue_online|date_last_issue_online|embargo_info|coverage_depth"
+  "\u{feff}{header}\r\n{lines.join("\r\n")}\r\n".replace("|", "\t")
+}

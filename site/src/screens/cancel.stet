@@ -103,7 +103,7 @@ view Summary(totals: Totals) {
     </div>
     <Lost label="Lost today" tally={totals.now}/>
     <Lost
-      label="Lost in {months.text(months.a_year_after(calendar.today))}"
+      label="Lost next year ({months.text(months.a_year_after(calendar.today))})"
       tally={totals.next_year}
     />
   </dl>

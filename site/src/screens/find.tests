@@ -1,4 +1,4 @@
-import test_tabs { css, open_tab, wait }
+import test_tabs { css, open_blank_tab, open_tab, wait }
 import ../steps { has_bar, look_up }
 
 with test_tabs
@@ -40,9 +40,10 @@ test "a package that withholds the month says when it opens, and is drawn short"
 }
 
 test "the answer moves with the calendar while the page is open" {
-  tab = open_tab("/")
+  tab = open_blank_tab()
+  wait(24h * 30)
   expect look_up(tab, "Coastal Systems, April 2027") == "There's no issue from Apr 2027"
-  wait(24h * 32)
+  wait(16h)
   expect tab.is_visible("Apr 2027 can be read today")
 }
 

@@ -42,7 +42,11 @@ view Record(journal: Journal) {
     <Names journal={journal} on.open={@editing = value}/>
   </div>
   match @editing {
-    some(:details) => <JournalForm key={journal.id} journal={journal} on.close={@editing = none}/>
+    some(:details) => <JournalForm
+      key={journal.id}
+      journal={copy journal}
+      on.close={@editing = none}
+    />
     some(:rename(rename)) => <RenameForm
       key={rename?.since}
       id={journal.id}
