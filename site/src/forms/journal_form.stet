@@ -1,9 +1,11 @@
 // The forms for a journal's own details and for its changes of name.
 import router
+import widgets/dialog
 import ../library
 import ../rules/edits { Details }
 import ../rules/entries
 import ../rules/journals { Journal, JournalId, Rename }
+import ../rules/months { Month }
 import ../rules/notation { Mistake }
 import ./form_dialog { Field, FormDialog }
 
@@ -77,7 +79,23 @@ pub view RenameForm(id: JournalId, rename: Rename?, on.close) {
     name = entries.name(@title, @issns)
     start = entries.date(@since)
       else fail Mistake { message: "Enter when the new title was first used." }
-    replace_with(Rename { since: start.first, name }, "Saved the name change.")
+
+    if rename is none and edits.namesake(library.register, name, id) is some(successor) {
+      await offer_to_join(copy successor, start.first)
+    } else {
+      replace_with(Rename { since: start.first, name }, "Saved the name change.")
+    }
+  }
+
+  // Title lists give a journal's old and new titles a line each, so both may have a record.
+  fn offer_to_join(successor: Journal, start: Month) {
+    (earlier, later) = (id, successor.id)
+    question = "{successor.title()} already has a record. Join the two?"
+    detail = "They'll be one journal, with the names and the holdings of both."
+    if not await dialog.confirm(question, detail: detail, accept: "Join them") { return }
+
+    library.change("Joined the two records.", it => edits.join(edit it, earlier, later, start))
+    await on.close()
   }
 
   fn replace_with(after: Rename?, done: Str) {
@@ -90,7 +108,7 @@ pub view RenameForm(id: JournalId, rename: Rename?, on.close) {
     title="Name change"
     problem={@problem}
     remove={if rename is not none { "Delete name change" } else { none }}
-    on.save={save() catch mistake { @problem = mistake.message }}
+    on.save={await save() catch Mistake(mistake) { @problem = mistake.message }}
     on.remove={replace_with(none, "Deleted the name change.") catch mistake {
       @problem = mistake.message
     }}

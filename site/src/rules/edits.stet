@@ -1,6 +1,7 @@
 // The changes that the forms make. Each is refused if it would contradict the rest of the register.
 // What's being replaced is found by its value, since another tab may have moved it.
 import ./holdings { Holding, PackageId }
+import ./joining
 import ./journals { Journal, JournalId, Name, Rename }
 import ./months { Month }
 import ./notation { Mistake }
@@ -77,6 +78,15 @@ pub fn replace_rename(edit library: Register, id: JournalId, before: Rename?, af
   if not swap_in(edit journal.renames, before, after) { fail gone("name change") }
   check_dates(journal)
   library.save_journal(journal)
+}
+
+pub fn join(edit library: Register, earlier: JournalId, later: JournalId, since: Month) {
+  require earlier != later
+
+  journal = joining.joined(library.journal(earlier), library.journal(later), since)
+  check_dates(journal)
+  library.save_journal(journal)
+  library.remove_journal(later)
 }
 
 pub fn replace_holding(edit library: Register, id: JournalId, before: Holding?, after: Holding?) {

@@ -68,6 +68,27 @@ test "a name change can be corrected or deleted" {
   expect tab.texts(css("h1")) == ["Estuarine Research Quarterly"]
 }
 
+test "a change to a title that has its own record joins the two, without inventing years" {
+  tab = open_tab("/")
+  open_journal(tab, "Annals of Applied Acoustics")
+  tab.click("Edit details")
+  save(tab, [("Ceased", "1999")])
+  tab.click("Record a name change")
+  save(tab, [("New title", "revue d'economie rurale"), ("First used in", "2000")])
+  tab.click("Cancel")
+  expect tab.texts(css("h1")) == ["Annals of Applied Acoustics"]
+
+  tab.click("Save")
+  tab.click("Join them")
+  expect tab.texts(css("h1")) == ["Revue d’économie rurale"] and tab.count(css("dialog")) == 0
+  expect coverage(tab)[..2] == ["Jan 1959–Mar 2027", "None"]
+
+  // Meridian had the Annals from 1995 "to the present", which ended when they ceased.
+  expect tab.is_visible("1995–1999")
+  tab.visit("/journals")
+  expect tab.count(css("tbody .journal-title")) == 7
+}
+
 test "deleting a journal can be undone and redone" {
   tab = open_tab("/")
   open_journal(tab, "Coastal Systems")
