@@ -51,6 +51,6 @@ a.journal-title:hover { text-decoration: underline }
 .journal-table .track { min-height: 3.2rem }
 
 .tools { --gap: 0.1rem; flex-wrap: nowrap }
-.crumb { display: inline-flex; align-items: center; gap: 0.2rem; color: var(--muted-foreground); text-decoration: none }
 .pair { display: grid; grid-template-columns: 1fr 1fr; align-items: start; gap: 1rem }
 .pair > * { margin: 0 }
+.example-note { max-width: none; margin-top: 2rem; color: var(--muted-foreground); text-align: center }

@@ -1,6 +1,9 @@
 // A library's register of journals, packages and print runs. The rules are in rules/, the saved
 // state is in library.stet, and each file in screens/ draws one address.
 import calls { CallError }
+import widgets/dialog
+import ./library
+import ./screens/backup
 import ./screens/cancel
 import ./screens/find
 import ./screens/journal_list
@@ -8,6 +11,9 @@ import ./screens/journal_page
 import ./screens/layout { Layout }
 import ./screens/package_list
 import ./screens/package_page
+
+// An empty register, the example or a backup takes the place of someone's work only if they agree.
+claim before library.replace_all(_) { dialog.confirm returned true }
 
 view NotFound(error: CallError) at else in Layout {
   <title>"Not found · Coverage Register"</title>

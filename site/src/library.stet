@@ -14,8 +14,15 @@ const undo_steps = 30
 var history = undo.History<Register>.new(undo_steps)
 
 // Undo mustn't erase what another tab has done.
-live saved = storage.slot("register", example.library(), on.outside_change: @history.clear())
+live saved = storage.slot(
+  "register",
+  example.library(),
+  shows_notice: false,
+  on.outside_change: @history.clear(),
+)
 
+pub live is_unreadable = @saved.is_unreadable
+pub live has_save_failed = @saved.has_failed
 pub live can_undo = @history.can_undo()
 pub live can_redo = @history.can_redo()
 pub live register = @saved.value
@@ -33,8 +40,12 @@ pub fn change<R: Owned>(done: Str, make_change: pure fn(edit Register) -> R fail
   })
 
   if before != @register { @history.record(before) }
-  toasts.show(done, kind: :success)
+  if not @has_save_failed { toasts.show(done, kind: :success) }
   outcome
+}
+
+pub fn replace_all(replacement: Register) {
+  change("Replaced the register.", it => it = copy replacement)
 }
 
 pub fn undo_change() {

@@ -31,3 +31,9 @@ pub fn open_journal(tab: BrowserTab, title: Str) {
 
 // What's readable, the gaps, and what's safe from any cancellation.
 pub fn coverage(tab: BrowserTab) -> List<Text> { tab.texts(css(".facts dd")) }
+
+// Chooses a file with the screen's one file button.
+pub fn choose_file(tab: BrowserTab, contents: [u8]) {
+  tab.add_file("chosen.txt", "text/plain", contents)
+  tab.type(css("input[type=file]"), "chosen.txt")
+}

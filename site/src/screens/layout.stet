@@ -4,6 +4,7 @@ import widgets/dialog
 import widgets/toasts
 import widgets/tooltips
 import ../library
+import ./backup
 
 pub view Layout(children: view()) {
   <div class="shell">
@@ -14,6 +15,7 @@ pub view Layout(children: view()) {
         <Section href="/cancel" segment="cancel" icon={icons.scissors}>"Cancellations"</Section>
         <Section href="/journals" segment="journals" icon={icons.book_open}>"Journals"</Section>
         <Section href="/packages" segment="packages" icon={icons.package}>"Packages"</Section>
+        <Section href="/backup" segment="backup" icon={icons.archive}>"Backup"</Section>
       </nav>
       <div class="row tools">
         <button
@@ -36,7 +38,20 @@ pub view Layout(children: view()) {
         </button>
       </div>
     </header>
-    <main class="flow">children()</main>
+    <main class="flow">
+      if library.is_unreadable {
+        <p class="alert danger" role="alert">
+          "The saved register couldn't be read, so this is the example. Restore a backup if you have one."
+        </p>
+      }
+      if library.has_save_failed {
+        <p class="alert danger" role="alert">
+          "This browser couldn't save the latest changes. Download a backup before you close the page."
+        </p>
+      }
+      children()
+      if library.is_example { <ExampleNote/> }
+    </main>
     <dialog.ConfirmDialog/>
     <toasts.ToastList/>
     <tooltips.Tooltips/>
@@ -47,4 +62,11 @@ view Section(href: Href, segment: Str, icon: icons.Drawing, children: view()) {
   <a href={href} aria-current={if (router.segments().first() else "") == segment { "page" }}>
     <Icon name={icon}/>children()
   </a>
+}
+
+view ExampleNote() {
+  <p class="example-note">
+    "This library is invented, for you to explore. "
+    <button class="link" on.click={await backup.start_empty()}>"Start your own register"</button>
+  </p>
 }

@@ -1,0 +1,84 @@
+import test_tabs { css, open_tab }
+import ../steps { choose_file, coverage, look_up, open_journal, save, summary }
+
+with test_tabs
+
+test "a backup carries the register to another browser" {
+  tab = open_tab("/")
+  open_journal(tab, "Coastal Systems")
+  tab.click("Edit Level 2, GC96 .E8")
+  save(tab, [("Years", "1972-1985, 1987-1995")])
+  tab.click("Backup")
+  tab.click("Download a backup")
+  [file] = tab.downloads() else panic("nothing was downloaded")
+  expect file.name == "coverage-register-2027-03-01.json"
+
+  other = open_tab("/cancel", browser: "laptop")
+  other.click("Lantern Archive")
+  other.click("Backup")
+  choose_file(other, file.body)
+  expect other.is_visible("Restore 8 journals and 5 packages?")
+  other.click("Replace")
+  other.click("Coastal Systems")
+  expect coverage(other)[1] == "1986"
+  other.click("Cancellations")
+  expect summary(other)[0] == "$0"
+}
+
+test "a file that isn't a backup replaces nothing" {
+  tab = open_tab("/backup")
+  for contents in ["\{}", "[1, 2]", "title,from", `{"next_id":1,"journals":7}`] {
+    choose_file(tab, contents.bytes)
+    expect tab.count(css("dialog")) == 0 and tab.is_disabled("Undo")
+  }
+
+  expect tab.has_text(css(".toasts"), "That file isn't a backup of a register.")
+}
+
+test "starting empty asks first, and every screen then says what to do" {
+  tab = open_tab("/")
+  tab.click("Start your own register")
+  tab.click("Cancel")
+  expect tab.is_visible("Coastal Systems")
+  tab.click("Start your own register")
+  tab.click("Replace")
+  expect tab.is_visible("There are no journals yet.")
+    and not tab.is_visible("Start your own register")
+
+  for (address, words) in [
+    ("/", "The register is empty."),
+    ("/cancel", "There's nothing to cancel."),
+    ("/packages", "There are no packages yet."),
+    ("/journals/6", "That journal isn't in the register."),
+    ("/packages/1", "That package isn't in the register."),
+  ] {
+    tab.visit(address)
+    expect tab.is_visible(words)
+  }
+
+  expect look_up(tab, "Coastal Systems 1990") == "No journal in the register has that title."
+}
+
+test "the page says so if what was saved is damaged" {
+  tab = open_tab("/")
+  tab.store(:local, "register", "\{\"journals\":")
+  tab.reload()
+  expect tab.has_text(css("main [role=alert]"), "The saved register couldn't be read")
+}
+
+test "a change that can't be saved isn't announced as done" {
+  tab = open_tab("/journals")
+  tab.set_storage_full(true)
+  tab.click("Add journal")
+  save(tab, [("Title", "Peat Notes")])
+  expect tab.has_text(css("main [role=alert]"), "This browser couldn't save")
+  expect not tab.has_text(css("body"), "Added Peat Notes.")
+
+  tab.set_storage_full(false)
+  tab.click("Journals")
+  tab.click("Add journal")
+  save(tab, [("Title", "Reed Notes")])
+  expect tab.has_text(css("body"), "Added Reed Notes.") and tab.count(css("main [role=alert]")) == 0
+  tab.visit("/journals")
+  expect tab.count(css("tbody .journal-title")) == 10
+}
