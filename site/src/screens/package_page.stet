@@ -4,6 +4,7 @@ import icons { Icon }
 import router
 import extra/data_table
 import ../calendar
+import ../forms/import_form { ImportButton }
 import ../forms/package_form { PackageForm }
 import ../library
 import ../parts/journal_link { JournalLink }
@@ -77,11 +78,14 @@ view Titles(package: PackageId, carried: [Journal]) {
   ]
   live table = data_table.table(@rows, row => "{row.id}", @columns, default_sort: "title")
 
-  <div class="row"><data_table.Search table={@table} label="Search its titles"/></div>
+  <div class="row spread">
+    <data_table.Search table={@table} label="Search its titles"/>
+    <ImportButton package={package}/>
+  </div>
   <data_table.Table
     table={@table}
     label="Its journals"
-    empty="It has no journals yet. Add a holding on a journal's page."
+    empty="It has no journals yet. Import its KBART title list, or add a holding on a journal's page."
   >
     view cell(row, field) {
       match field {
