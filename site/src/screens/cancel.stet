@@ -1,8 +1,10 @@
 // Packages are ticked on one side, and what the whole selection would lose is on the other.
+import browser
 import icons { Icon }
 import ../calendar
 import ../library
 import ../parts/timeline { Legend }
+import ../rules/loss_sheet
 import ../rules/losses { Loss, Tally, Totals }
 import ../rules/months
 import ../rules/register { Package }
@@ -138,7 +140,12 @@ view Losses(report: [Loss]) {
       <p>"Every month in the selection is also owned, on a shelf, or in a package that stays."</p>
     </div>
   } else {
-    <Legend inks={[:lost, :canceled, :readable, :missing]}/>
+    <div class="row spread">
+      <Legend inks={[:lost, :canceled, :readable, :missing]}/>
+      <button class="small" on.click={download(@largest_first)}>
+        <Icon name={icons.download}/>"Download as a spreadsheet"
+      </button>
+    </div>
     for loss in @largest_first[..min(@shown, report.size)] key loss.journal.id {
       <LossCard loss={loss}/>
     }
@@ -148,4 +155,11 @@ view Losses(report: [Loss]) {
       </button>
     }
   }
+}
+
+fn download(report: [Loss]) {
+  names = library.packages.filter(it => selection.canceled.has(it.id)).map(it => it.name)
+
+  // The byte order mark tells Excel that the titles are UTF-8.
+  Files.download(File(["\u{feff}{loss_sheet.write(report, names, calendar.today)}"], "losses.csv"))
 }

@@ -97,3 +97,15 @@ test "the ticks outlast a reload, show in another tab, and can be cleared" {
   tab.click("Untick all")
   expect summary(other)[0] == "$0" and tab.count(css(".loss")) == 0
 }
+
+test "the spreadsheet has a row for each stretch, now and next year" {
+  tab = open_tab("/cancel")
+  tab.click("Omnia Academic Search")
+  tab.click("Download as a spreadsheet")
+  expect tab.downloads()[0].text().lines()[1..] == [
+    "Revue d’économie rurale,9900-8084,Mar 2027,Jan 1999,Dec 2003,60,Omnia Academic Search",
+    "Revue d’économie rurale,9900-8084,Mar 2028,Jan 1999,Dec 2003,60,Omnia Academic Search",
+    "Coastal Systems,9900-1012 9900-1020,Mar 2027,Jan 1996,Dec 1996,12,Omnia Academic Search",
+    "Coastal Systems,9900-1012 9900-1020,Mar 2028,Jan 1996,Dec 1996,12,Omnia Academic Search",
+  ]
+}
