@@ -50,6 +50,11 @@ a.journal-title:hover { text-decoration: underline }
 .journal-table td.coverage { width: 58%; padding-block: 0 }
 .journal-table .track { min-height: 3.2rem }
 
+@media (width < 48rem) {
+  .journal-table td.coverage { grid-column: 1 / -1; width: 100% }
+  .journal-table .track { min-height: 1.8rem }
+}
+
 .tools { --gap: 0.1rem; flex-wrap: nowrap }
 .pair { display: grid; grid-template-columns: 1fr 1fr; align-items: start; gap: 1rem }
 .pair > * { margin: 0 }

@@ -65,6 +65,7 @@ pub view HoldingLane(
       <Bars axis={axis} run={@supplied} ink={ink_of(holding.source)}/>
       <Bars axis={axis} run={@withheld} ink={:withheld}/>
     }
+    <Bars axis={axis} run={@supplied.gaps()} ink={:break_in_run}/>
   </Lane>
 }
 

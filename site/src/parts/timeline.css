@@ -69,6 +69,8 @@
   min-width: 4px;
 }
 
+.bar.ink-break_in_run { min-width: 3px; border-radius: 0; background: linear-gradient(var(--border) 0 0) center / 100% 2px no-repeat var(--sheet) }
+
 .ink-package { background: var(--package) }
 .ink-shelf { background: var(--shelf) }
 .ink-readable { background: var(--readable) }
@@ -104,7 +106,7 @@
 
 @media (width < 44rem) {
   .timeline { grid-template-columns: minmax(0, 1fr) }
-  .lane-label { padding-block: 0.4rem 0 }
+  .lane-label { z-index: 3; padding-block: 0.4rem 0.15rem; background: var(--sheet) }
   .lane .track { min-height: 1.6rem }
   .ruler { font-size: 0.68rem }
 }

@@ -7,15 +7,16 @@ import ../rules/notation
 import ../rules/overview
 import ../rules/runs { Run }
 
-pub table Ink | label: Str {
-  package     | "In a package"
-  shelf       | "On the shelf"
-  owned       | "Owned permanently"
-  withheld    | "Withheld for now"
-  readable    | "Readable"
-  canceled    | "Canceled"
-  lost        | "Lost"
-  missing     | "Gap"
+pub table Ink  | label: Str {
+  package      | "In a package"
+  shelf        | "On the shelf"
+  owned        | "Owned permanently"
+  withheld     | "Withheld for now"
+  readable     | "Readable"
+  canceled     | "Canceled"
+  lost         | "Lost"
+  break_in_run | "Missing from this run"
+  missing      | "Gap"
 }
 
 // The `marked` months are picked out across every lane.

@@ -26,7 +26,7 @@
 
 .summary {
   display: grid;
-  grid-template-columns: repeat(auto-fit, minmax(11rem, 1fr));
+  grid-template-columns: repeat(3, minmax(0, 1fr));
   gap: 1px;
   overflow: hidden;
   margin: 0;
@@ -47,6 +47,10 @@
 
 @media (width < 60rem) {
   .planner { grid-template-columns: minmax(0, 1fr) }
+}
+
+@media (width < 44rem) {
+  .summary { grid-template-columns: minmax(0, 1fr) }
 }
 
 @media print {

@@ -151,7 +151,7 @@ view Losses(report: [Loss]) {
     }
     if report.size > @shown {
       <button on.click={@shown += cards_at_a_time}>
-        "Show more ({report.size - @shown} to go)"
+        "Show more ({(report.size - @shown).with_commas()} to go)"
       </button>
     }
   }

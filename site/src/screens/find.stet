@@ -68,7 +68,7 @@ view Results(citation: Str, matches: [Match]) {
       <span class="muted">"Did you mean"</span>
       for other in @others[..min(@others.size, most_suggestions)] key other.journal.id {
         <button class="small" on.click={@picked = other.journal.id}>
-          {other.sighting.name.title}
+          {suggestion(other, matches)}
         </button>
       }
       if @others.size > most_suggestions {
@@ -76,6 +76,13 @@ view Results(citation: Str, matches: [Match]) {
       }
     </div>
   }
+}
+
+// Different journals that share a title are told apart by an ISSN.
+fn suggestion(found: Match, all: [Match]) -> Text {
+  name = found.sighting.name
+  is_shared = all.count(other => other.sighting.name.title == name.title) > 1
+  if is_shared and name.issns.first() is some(issn) { "{name.title} ({issn})" } else { name.title }
 }
 
 view Glance() {

@@ -32,7 +32,7 @@ pub view JournalList() at "/journals" in Layout {
   live columns = [
     data_table.column("title", "Journal", cell_class: "wrap", also_shows: ["former", "issns"]),
     data_table.column("coverage", "Coverage", cell_class: "coverage", has_data: false),
-    data_table.column("gaps", "Gaps", searchable: false),
+    data_table.column("gaps", "Gaps", cell_class: "wide-only", searchable: false),
   ]
   live table = data_table.table(@rows, row => "{row.id}", @columns, default_sort: "title")
 
@@ -70,6 +70,7 @@ pub view JournalList() at "/journals" in Layout {
       match field {
         "title" => <JournalLink id={row.id} title={row.title} former={row.former}/>
         "coverage" => if library.register.journals.get(JournalId(row.id)) is some(journal) {
+          <div class="narrow-only"><Ruler axis={@axis}/></div>
           <Track axis={@axis}><OverviewBars axis={@axis} journal={journal}/></Track>
         }
         else => "{row.gaps}"

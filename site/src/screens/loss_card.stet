@@ -37,14 +37,14 @@ pub view LossCard(loss: Loss) {
         />
       }
       <AfterLane
-        label="Left today"
+        label="If canceled today"
         axis={@axis}
         journal={@journal}
         month={calendar.today}
         lost={loss.now}
       />
       <AfterLane
-        label="Left next year"
+        label="A year later"
         axis={@axis}
         journal={@journal}
         month={@next_year}
