@@ -46,17 +46,23 @@ fn is_another_number(cited: [Word], at: Size, title: Sighting) -> Bool {
 
 fn is_dash(gap: Str) -> Bool { gap.trim() is "-" | "–" | "—" }
 
-// A year in parentheses is surest. Next comes the first after the journal's name, and last comes
-// one in the middle of a phrase, as in an article called "The 1918 pandemic".
+// The surest year is one that's set out as a date after the journal's name, and then one that
+// follows the authors. The least sure is inside a phrase, as in "The 1918 pandemic".
 fn weigh(cited: [Word], at: Size, title: Sighting) -> Int {
-  word = cited[at]
-  is_dated = at > 0 and notation.month_number(cited[at - 1].text) is not none
-  if word.follows("(") or (is_dated and cited[at - 1].follows("(")) { return 5 }
+  (word, next) = (cited[at], cited.get(at + 1))
+  has_month = month_of(cited, at - 1) is not none
+  is_bracketed = word.follows("(") or (has_month and cited[at - 1].follows("("))
 
-  ends_phrase = cited.get(at + 1) is not some(next) or not next.before.is_blank()
+  if title.end > 0 and at >= title.end {
+    has_volume = cited[title.end..at].any(it => it.text == "vol")
+    is_set_out = is_bracketed or has_month or has_volume or at == title.end
+    return if is_set_out { 6 } else { 3 }
+  }
+
+  ends_phrase = next?.before.is_blank() != true
+  if is_bracketed { return 5 }
   if at < title.start and word.follows(".,") and ends_phrase { return 4 }
-  if title.end > 0 and at >= title.end { return 3 }
-  if is_dated or word.follows(".,") { 2 } else { 1 }
+  if has_month or word.follows(".,") { 2 } else { 1 }
 }
 
 // The month may come before the year, with or without a day, or just after it.

@@ -19,6 +19,8 @@ test "the date is found in each of the usual styles" {
 test "a year in the article's or the journal's title isn't the date" {
   expect date_in("Ray P. The 1918 pandemic. Tides. 1994;12:1") == "1994"
   expect date_in("Ray P. 1918 and after. Tides. 1994;12:1") == "1994"
+  expect date_in("Ray, P. The flood (1953) revisited. Tides, vol. 12, 1994.") == "1994"
+  expect date_in("Ray P. Waves, 1914. Tides. 1994;12:3") == "1994"
   expect date_in("Science 2000, 1994", title: "Science 2000") == "1994"
 }
 
