@@ -1,6 +1,7 @@
 // Every figure here was worked out by hand from rules/example.stet, for March 2027.
 import test_tabs { BrowserTab, css, open_tab }
-import ../steps { has_bar, summary }
+import ../rules/helpers { title_list }
+import ../steps { choose_file, has_bar, open_journal, summary }
 
 with test_tabs
 
@@ -108,4 +109,40 @@ test "the spreadsheet has a row for each stretch, now and next year" {
     "Coastal Systems,9900-1012 9900-1020,Mar 2027,Jan 1996,Dec 1996,12,Omnia Academic Search",
     "Coastal Systems,9900-1012 9900-1020,Mar 2028,Jan 1996,Dec 1996,12,Omnia Academic Search",
   ]
+}
+
+// Urban Transport Studies is left with just Current Issues Online, which has it from 2023 for now.
+fn open_with_only_the_window() -> BrowserTab {
+  tab = open_tab("/")
+  open_journal(tab, "Urban Transport Studies")
+  for package in ["Meridian Science Complete", "Omnia Academic Search"] {
+    tab.click("Edit {package}")
+    tab.click("Delete holding")
+  }
+
+  tab
+}
+
+test "a rolling window that's the only other source makes a loss that starts next year" {
+  tab = open_with_only_the_window()
+  tab.visit("/packages/3")
+  choose_file(tab, title_list(["Urban Transport Studies||2023|2023|"]).bytes)
+  tab.click("Save")
+
+  tab.click("Cancellations")
+  expect stakes(tab)[2] == "Would lose nothing today, but 1 year next year"
+  tab.click("Lantern Archive")
+  expect summary(tab)[2..] == ["Nothing", "1 year", "from 1 journal"]
+  expect stretches(tab, 1) == ["Nothing", "2023"]
+
+  // With both gone 2023 is lost today, but next year Lantern alone would have had it.
+  tab.click("Current Issues Online")
+  expect stretches(tab, 1) == ["Jan 2023–Mar 2027", "Jan 2023–Mar 2028"]
+}
+
+test "years that a canceled window was about to drop are pointed out" {
+  tab = open_with_only_the_window()
+  tab.click("Cancellations")
+  tab.click("Current Issues Online")
+  expect tab.is_visible("Would have rolled out of the package within a year anyway: 2023")
 }

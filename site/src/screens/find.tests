@@ -74,3 +74,17 @@ test "a corrected date doesn't outlast its citation, and the citation outlasts a
   tab.reload()
   expect tab.is_visible("1991 can be read today")
 }
+
+test "the cited year, the names and the readable years are drawn where they belong" {
+  tab = open_tab("/")
+  tab.resize(1280, 900)
+  tab.click("a renamed journal")
+  expect has_bar(tab, "Readable: 1972–1984") and has_bar(tab, "Readable: Jan 1987–Mar 2027")
+
+  // The axis has the 58 years from 1970 to 2027.
+  track = tab.bounding_box(css(".sum-lane .track"))
+  drawn = tab.bounding_boxes(css(".marks span")) + tab.bounding_boxes(css(".era"))
+  expect drawn.map(box => (1970.0 + (box.x - track.x) / track.width * 58.0).round())
+    == [1993.0, 1972.0, 1998.0]
+  expect drawn.map(box => (box.width / track.width * 58.0).round()) == [1.0, 26.0, 29.0]
+}
