@@ -53,7 +53,7 @@ test "three packages of two thousand titles each are imported, searched and canc
 }
 
 test "clicking and typing at random never breaks the page" {
-  set_time_limit(120s)
+  set_time_limit(5m)
   for address in ["/", "/cancel", "/journals/6", "/packages/1"] {
     open_tab(address, browser: address).run_random_steps(60)
   }

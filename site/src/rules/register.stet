@@ -33,8 +33,6 @@ fn has_known_packages(journal: Journal, packages: Map<PackageId, Package>) -> Bo
 
 pub fn empty() -> Register { Register { next_id: 1 } }
 
-pub fn Register.is_empty(self) -> Bool { @journals.is_empty() and @packages.is_empty() }
-
 // Another tab may have deleted what a form is about.
 pub fn gone(thing: Str) -> Mistake {
   Mistake { message: "That {thing} has been changed or deleted in another tab." }

@@ -135,7 +135,7 @@ test "a rolling window that's the only other source makes a loss that starts nex
   expect summary(tab)[2..] == ["Nothing", "1 year", "from 1 journal"]
   expect stretches(tab, 1) == ["Nothing", "2023"]
 
-  // With both gone 2023 is lost today, but next year Lantern alone would have had it.
+  // With both gone, 2023 is lost today, and next year too, when Lantern would still have had it.
   tab.click("Current Issues Online")
   expect stretches(tab, 1) == ["Jan 2023–Mar 2027", "Jan 2023–Mar 2028"]
 }
