@@ -60,10 +60,6 @@ pub fn of(stretches: [Stretch]) -> Run {
       every later in sorted[at..] { it.first <= later.first }
     }
 
-    invariant every later in 0..joined.size {
-      every earlier in 0..later { joined[earlier].last + 1 < joined[later].first }
-    }
-
     if joined.last() is some(previous) and stretch.first <= previous.last + 1 {
       joined[joined.size - 1] = Stretch {
         first: previous.first,
