@@ -23,12 +23,12 @@ A first visit shows an invented library. "Start your own register", at the foot 
 
 These are proved for every register, selection and date, of the code in site/src/rules.
 
-- **Owned years survive any cancellation,** and so do shelved ones. They also stay in the register when a package is deleted. (losses.stet, register.stet)
+- **Owned years survive any cancellation,** and so do shelved ones: each such month that has been published stays readable. They also stay in the register when a package is deleted. (losses.stet, register.stet)
 - **Losses are for the whole selection.** A month is lost exactly when it can be read with every package, and can't without the selected ones. If a readable month isn't called lost, a holding that stays really offers it, so two canceled packages never cover for each other. No journal that loses a month, today or next year, is left out of the report. (losses.stet)
 - **The saving** is the sum of the selected packages' prices, each counted once. (register.stet)
 - **A renamed journal is found under each of its titles,** when the title is entered just as it's recorded. Finding one inside a citation, in other case or accents, abbreviated or by ISSN is only tested, and so is which match comes first. (titles.stet)
 - **Gaps are never smoothed over.** Combining holdings adds no month and drops none, and a year with one unreadable month is never called readable. Joining two records keeps just the months that one of them had, within the dates of the joined journal. (runs.stet, journals.stet, access.stet, joining.stet)
-- **A citation's months** are offered through exactly the holdings that have them today, and an embargo's opening month is the first in which the package offers them. Reading the date out of the citation is only tested. (access.stet, holdings.stet)
+- **A citation's months** are offered through exactly the holdings that have them today. Reading the date out of the citation is only tested, and so is the list of embargoes that will lift. (access.stet)
 
 It's also proved, in app.stet, that the function which swaps in a backup, the example or an empty register is only called after a yes.
 

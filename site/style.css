@@ -19,12 +19,13 @@
 
 h1 { font-size: 2.1rem; font-weight: 600; letter-spacing: -0.01em; overflow-wrap: anywhere }
 h2 { font: 600 1.35rem / 1.25 var(--font-heading) }
-.brand { font-family: var(--font-heading); font-size: 1.15rem }
+.brand { font-family: var(--font-heading); font-size: 1.15rem; line-height: 1 }
 .spread { justify-content: space-between }
 
 .sheet {
   display: grid;
   grid-template-columns: minmax(0, 1fr);
+  align-content: start;
   gap: 1rem;
   padding: clamp(1rem, 2.5vw, 1.5rem);
   border: 1px solid var(--border);

@@ -24,9 +24,7 @@ pub view Backup() at "/backup" in Layout {
   <div class="columns">
     <div class="sheet">
       <h2>"Keep a copy"</h2>
-      <p>
-        "One file has {contents(library.register)}. Clearing this browser's data would erase them here."
-      </p>
+      <p>"Clearing this browser's data would erase its {contents(library.register)}."</p>
       <div class="row">
         <button class="primary" on.click={download()}>
           <Icon name={icons.download}/>"Download a backup"

@@ -1,5 +1,4 @@
 .columns { --gap: 1.5rem }
-.sheet { align-content: start }
 
 .facts { display: grid; gap: 0.8rem }
 .facts > div { display: block }
