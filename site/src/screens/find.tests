@@ -1,7 +1,32 @@
-import test_tabs { css, open_blank_tab, open_tab, wait }
-import ../steps { has_bar, look_up }
+import test_tabs { BrowserTab, css, open_blank_tab, open_tab, wait }
+import ../rules/helpers { title_list }
+import ../steps { choose_file, has_bar, look_up }
 
 with test_tabs
+
+const not_sure = "Not sure which journal this is."
+
+const well_known: List<Text> = [
+  "Brain",
+  "Cancer",
+  "Cell",
+  "JAMA",
+  "The Lancet",
+  "New England Journal of Medicine",
+  "Public Health",
+]
+
+// Adds these journals, each in a package from 1950 to the present.
+fn open_with(titles: [Text]) -> BrowserTab {
+  tab = open_tab("/packages/1")
+  choose_file(tab, title_list(titles.map(title => "{title}||1950||")).bytes)
+  tab.click("Save")
+  tab
+}
+
+fn answered(tab: BrowserTab) -> List<Text> { tab.texts(css("article h2")) }
+
+fn offers(tab: BrowserTab) -> List<Text> { tab.texts(css(".suggestions button")) }
 
 test "a citation under a former title lists every place that has its year" {
   tab = open_tab("/")
@@ -62,6 +87,46 @@ test "a title inside a longer one is offered, and answered only once it's picked
     == "No journal in the register has that title."
   tab.click("Coastal Systems")
   expect tab.is_visible("2001 can be read today")
+}
+
+test "a title that ends another journal's abbreviation is only offered" {
+  tab = open_with(well_known)
+  expect look_up(tab, "Lee, K. Tumor margins. Br. J. Cancer 107, 1–9 (2012).") == not_sure
+  expect answered(tab) == [] and offers(tab) == ["Cancer"]
+  expect look_up(tab, "Lee, K. Tumor margins. Mol. Cell 48, 1–9 (2012).") == not_sure
+  expect answered(tab) == [] and offers(tab) == ["Cell"]
+  expect look_up(tab, "Lee, K. Tumor margins. Cancer 118, 1–9 (2012).") == "2012 can be read today"
+  expect answered(tab) == ["Cancer"] and offers(tab) == []
+}
+
+test "a title that begins another journal's is only offered" {
+  tab = open_with(well_known)
+  expect look_up(tab, "Lee, K. (2012). Stress in mice. Brain, Behavior, and Immunity, 26(1), 1–9.")
+    == not_sure
+  expect answered(tab) == [] and offers(tab) == ["Brain"]
+  expect look_up(tab, "Lee, K. (2012). Reefs and rain. Coral Notes, 2.")
+    == "No journal in the register has that title."
+  expect offers(tab) == []
+}
+
+test "a title inside the article's is only offered, and the journal's is answered" {
+  tab = open_with(well_known)
+  expect look_up(tab, "Lee K. Obesity, public health, and the law. JAMA. 2007;297(1):87-90.")
+    == "2007 can be read today"
+  expect answered(tab) == ["JAMA"] and offers(tab) == ["Public Health"]
+}
+
+test "a one-word article costs a click, and typing a title doesn't" {
+  tab = open_with(well_known)
+  expect look_up(tab, "Haslam DW. Obesity. Lancet. 2005;366:1197-209.") == not_sure
+  expect answered(tab) == [] and offers(tab) == ["The Lancet"]
+  tab.click("The Lancet")
+  expect answered(tab) == ["The Lancet"] and tab.is_visible("2005 can be read today")
+
+  expect look_up(tab, "Lancet 2005") == "2005 can be read today"
+  expect answered(tab) == ["The Lancet"]
+  expect look_up(tab, "new eng med 2020") == "2020 can be read today"
+  expect answered(tab) == ["New England Journal of Medicine"]
 }
 
 test "a corrected date doesn't outlast its citation, and the citation outlasts a reload" {
