@@ -53,6 +53,113 @@ test "the journal wins over an article that's called after another" {
   expect found_in(all, "physical review")[0] == "Physical Review (title)"
 }
 
+// The titles that would be answered unasked.
+fn trusted_in(all: [Journal], citation: Str) -> List<Text> {
+  find(all, citation).filter(it => it.is_trusted()).map(it => it.sighting.name.title)
+}
+
+// What may come before a title, and whether a journal's whole title can be seen to begin there.
+table Lead            | text: Str                        | is_clear: Bool {
+  nothing             | ""                               | true
+  article             | "Lee, K. Tumor margins. "        | true
+  quoted_article      | "Lee, K. “Tumor margins.” "      | true
+  article_and_comma   | "Lee, K. Tumor margins, "        | true
+  question            | "Lee, K. Why? "                  | true
+  minor_word_last     | "Lee, K. Moving on. "            | true
+  minor_word_first    | "Lee, K. The margins. "          | true
+  number              | "Lee K. COVID-19. "              | true
+  lettered_year       | "Lee, K. 2012a. "                | true
+  author              | "Lee K. "                        | true
+  authors             | "Lee, K., et al. "               | true
+  initial             | "Lee, K. "                       | false
+  one_word            | "Lee K. Obesity. "               | false
+  one_quoted_word     | "Lee K. “Obesity.” "             | false
+  abbreviation        | "Lee K. Tumor margins. Br. J. "  | false
+  without_spaces      | "Lee K. Tumor margins. Br.J."    | false
+  in_other_letters    | "Lee K. Tumor margins. Журн. "   | false
+  and_a_minor_word    | "Lee K. Tumor margins. J. of "   | false
+  first_abbreviation  | "Mol. "                          | false
+  like_a_minor_word   | "For. "                          | false
+  like_a_month        | "Mar. "                          | false
+  like_the_title      | "C. "                            | false
+  start_of_long_title | "Lee K. Tumor margins. Applied " | false
+}
+
+// What may come after a title, and whether it can be seen to end there.
+table Tail          | text: Str                          | is_clear: Bool {
+  nothing           | ""                                 | true
+  period            | "."                                | true
+  volume            | " 118, 1–9 (2012)."                | true
+  year              | ". 2012;118(3):1-9."               | true
+  bracketed_year    | " (2012): 1–9."                    | true
+  month             | ", March 3, 2012."                 | true
+  two_months        | " (Mar./Apr. 2012)"                | true
+  season            | " (Spring 2012)"                   | true
+  volume_label      | ", vol. 118, 2012."                | true
+  roman_volume      | ", Volume XII, 2012."              | true
+  number_label      | ", no. 3, 2012."                   | true
+  issue_label       | ", issue 3, 2012."                 | true
+  issn_label        | ", ISSN 0028-0836"                 | true
+  issn              | ", 0028-0836"                      | true
+  list              | ", Behavior, and Immunity, 26(1)." | false
+  next_sentence     | ". Coral Notes, 2."                | false
+  brackets          | " (Basel) 4, 2012."                | false
+  minor_words       | ", and the 2008 crisis. Tides, 2." | false
+  like_a_label      | ", no longer rare. Tides, 2."      | false
+  like_a_volume     | " volume in mice. Tides, 2."       | false
+  like_a_month      | ", Marburg and Ebola. Tides, 2."   | false
+  month_with_no_day | ", may we hope? Tides, 2."         | false
+  end_of_long_title | " Letters 3, 2012."                | false
+}
+
+table Cited        | title: Str                       | text: Str {
+  one_word         | "Cancer"                         | "Cancer"
+  two_words        | "Public Health"                  | "public health"
+  with_the         | "The Lancet"                     | "The Lancet"
+  without_the      | "The Lancet"                     | "Lancet"
+  abbreviated      | "Journal of Comparative Poetics" | "J. Comp. Poet"
+  minor_word_first | "La. Bar Journal"                | "La. Bar Journal"
+  minor_word_last  | "Hands On"                       | "Hands On"
+}
+
+test "a title is answered unasked just when both of its ends are clear, and is otherwise offered" {
+  var misread = List<Text>()
+  for cited in Cited.all {
+    for lead in Lead.all {
+      for tail in Tail.all {
+        citation = "{lead.text}{cited.text}{tail.text}"
+        trusts = find(titled([cited.title]), citation).map(it => it.is_trusted())
+        if trusts != [lead.is_clear and tail.is_clear] { misread.push(citation) }
+      }
+    }
+  }
+
+  expect misread == []
+}
+
+test "doubt about a journal's title doesn't hand the answer to a less likely one" {
+  all = titled(["Brain, Behavior, and Immunity", "Immunity", "Cancer"])
+  for citation in [
+    "Lee K. Stress. Brain, Behavior, and Immunity, 26.",
+    "Lee K. Cancer, 1990 to now. Review. Immunity. 2005;3:1.",
+  ] {
+    expect trusted_in(all, citation) == []
+  }
+
+  expect trusted_in(all, "Lee, K. Immunity, 1990 to now. Cancer. 2005;3:1.") == ["Cancer"]
+}
+
+test "a title that's typed alone is answered, however its date is written" {
+  for cited in Cited.all {
+    for (before, after) in [
+      ("", ""), ("", " 2012"), ("", " in 2012"), ("", ", Mar. 2012"), ("", " March"), ("2012 ", ""),
+      ("Mar. 2012, ", ""), ("2012 Mar. ", ""), ("March ", " 2012"),
+    ] {
+      expect trusted_in(titled([cited.title]), "{before}{cited.text}{after}") == [cited.title]
+    }
+  }
+}
+
 test "no citation makes the search panic" (citation: Text, title: Text) {
   _ = find(titled([title]), citation)
 }
