@@ -19,6 +19,23 @@ A first visit shows an invented library. "Start your own register", at the foot 
 - **Packages.** Record prices, and import a publisher's KBART title list, which replaces that package's years.
 - **Backup.** The register is kept only in this browser, which has room for about 5 MB, so download a copy. Undo goes back 30 changes, until the page is reloaded or another tab makes one.
 
+## When a citation is answered
+
+An ISSN is answered at once, and so is just a title or the beginnings of its words, with or without a date. A title that's seen inside a citation, in full or abbreviated, is answered unasked only if all of these hold:
+
+- It's set apart from the words around it by punctuation or a number.
+- Straight after it, apart from punctuation, comes a number, a volume or issue label, a date, an ISSN or the end of the text. A label that's also an ordinary word, such as "volume" or "no", needs its number, and so does a month or a season.
+- Straight before it there's no lone word ending in a period, such as "J." or "Mol.". A lone word is made of letters, and has punctuation or the start of the text just before it. A minor word in between, as in "J. of Cancer", doesn't hide it.
+- No likelier title, which takes it in or comes after it, was held back just by a lone word. The longer title is the likelier, and then the later.
+
+Any other title that's seen is only offered under "Did you mean", and is answered once it's picked. So a one-word article title may cost a click. With offers and no answer, the page says "Not sure which journal this is."
+
+These can still be misread, when the journal that's cited isn't in the register:
+
+- The end of a longer title, after a comma or after a period that ends no lone word. "Brain, Behavior, and Immunity, 26" is answered for *Immunity*, and "Br J. Cancer 107" for *Cancer*.
+- A title in the article's own, with a number after it, as in "Lee K. Cancer, 1990 to now." That can also win over a journal that is in the register and has a shorter title.
+- A citation with no author or article, whose words all begin those of another title. "J. Appl. Phys. 48" is answered for *Japanese Journal of Applied Physics*, and the page calls that a guess.
+
 ## The rules, and what's proved
 
 These are proved for every register, selection and date, of the code in site/src/rules.
@@ -26,7 +43,7 @@ These are proved for every register, selection and date, of the code in site/src
 - **Owned years survive any cancellation,** and so do shelved ones: each such month that has been published stays readable. They also stay in the register when a package is deleted. (losses.stet, register.stet)
 - **Losses are for the whole selection.** A month is lost exactly when it can be read with every package, and can't without the selected ones. If a readable month isn't called lost, a holding that stays really offers it, so two canceled packages never cover for each other. No journal that loses a month, today or next year, is left out of the report. (losses.stet)
 - **The saving** is the sum of the selected packages' prices, each counted once. (register.stet)
-- **A renamed journal is found under each of its titles,** when the title is entered just as it's recorded. Finding one inside a citation, in other case or accents, abbreviated or by ISSN is only tested, and so is which match comes first. (titles.stet)
+- **A renamed journal is found under each of its titles,** when the title is entered just as it's recorded. Finding one inside a citation, in other case or accents, abbreviated or by ISSN is only tested, and so are which match comes first and whether it's answered or only offered. (titles.stet)
 - **Gaps are never smoothed over.** Combining holdings adds no month and drops none, and a year with one unreadable month is never called readable. Joining two records keeps just the months that one of them had, within the dates of the joined journal. (runs.stet, journals.stet, access.stet, joining.stet)
 - **A citation's months** are offered through exactly the holdings that have them today. Reading the date out of the citation is only tested, and so is the list of embargoes that will lift. (access.stet)
 

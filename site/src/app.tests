@@ -39,7 +39,7 @@ test "three packages of two thousand titles each are imported, searched and canc
     tab.click("Save")
   }
 
-  expect look_up(tab, "Ray (2015). Waves. Journal of Subject 1234 Studies, 3.")
+  expect look_up(tab, "Ray (2015). Tall waves. Journal of Subject 1234 Studies, 3.")
     == "2015 can be read today"
   expect tab.texts(css(".route strong")) == ["Omnia Academic Search"]
 

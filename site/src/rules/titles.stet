@@ -1,21 +1,28 @@
 // Finds the journal that a citation, or a few typed words, refers to.
+import ./edges
 import ./journals { Journal, Name }
 import ./notation
 import ./words { Word }
 
-// How a name was recognized. One that's only `mentioned` is part of a longer phrase, as Hydrology
-// is in Journal of Applied Hydrology, so it may be another journal and is only ever suggested.
+// How a name was recognized. With no trust it may be another journal, and is only ever offered.
+// One that's `doubted` stands where a journal's title would, but after a lone word, as Cancer does
+// in "Br. J. Cancer 107". One that's `mentioned` is part of a longer phrase, as Hydrology is in
+// "Journal of Applied Hydrology".
 pub table Basis | trust: Int {
   issn          | 3
   title         | 2
   abbreviated   | 2
   begun         | 1
+  doubted       | 0
   mentioned     | 0
 }
 
 // The name takes up the citation's words from `start` to just before `end`.
 pub data Sighting { name: Name, basis: Basis, start: Size = 0, end: Size = 0 }
 pub data Match { journal: Journal, sighting: Sighting }
+
+// A citation's text, its words, and its words with the minor ones left in.
+type Citation { text: Str, cited: List<Word>, all: List<Word> }
 
 pub fn Match.is_trusted(self) -> Bool { @sighting.basis.trust > 0 }
 
@@ -29,47 +36,105 @@ pub fn find(all: [Journal], citation: Str) -> List<Match> {
     }
   }
 
-  cited = words.of(citation)
-  all
-    .filter_map(journal => best_match(journal, citation, cited))
-    .sorted_by(it => it.sighting.rank())
+  read = Citation { text: citation, cited: words.of(citation), all: words.with_minor(citation) }
+  matches = all.filter_map(journal => best_match(journal, read))
+  doubted = matches.filter(it => it.sighting.basis is :doubted).map(it => it.sighting)
+  matches.map(it => it.yielding_to(doubted, citation)).sorted_by(it => it.sighting.rank())
 }
 
-fn best_match(journal: Journal, citation: Str, cited: [Word]) -> Match? {
-  claim if journal.names().any(name => name.title == citation) {
-    result is some(found) and found.journal == journal and found.is_trusted()
+fn best_match(journal: Journal, citation: Citation) -> Match? {
+  claim if journal.names().any(name => name.title == citation.text) {
+    result is some(found)
+      and found.journal == journal
+      and found.is_trusted()
+      and found.sighting.name.title == citation.text
   }
 
   names = journal.names()
-  if names.first_where(name => name.title == citation) is some(name) {
-    return Match { journal, sighting: Sighting { name, basis: :title, end: cited.size } }
+  if names.first_where(name => name.title == citation.text) is some(name) {
+    return Match { journal, sighting: Sighting { name, basis: :title, end: citation.cited.size } }
   }
 
-  sighting = try names.filter_map(name => sight(name, citation, cited)).min_by(it => it.rank())
+  sighting = try names.filter_map(name => sight(name, citation)).min_by(it => it.rank())
   Match { journal, sighting }
 }
+
+// Doubt about the likeliest title mustn't hand the answer to a less likely one that ends inside it
+// or before it, such as Immunity in "Stress. Brain, Behavior, and Immunity, 26".
+fn Match.yielding_to(self, doubted: [Sighting], citation: Str) -> Match {
+  seen = @sighting
+  if seen.basis is :issn or not @is_trusted() or seen.name.title == citation { return self }
+
+  is_outdone =
+    doubted.any(it => it.end >= seen.end and (it.length(), it.end) > (seen.length(), seen.end))
+  if is_outdone {
+    Match { ..self, sighting: Sighting { ..seen, basis: :mentioned } }
+  } else {
+    self
+  }
+}
+
+fn Sighting.length(self) -> Int { Int(@end) - @start }
 
 // Smaller is likelier. Of two titles, the longer wins, and then the later, since a citation names
 // the article before the journal.
 fn Sighting.rank(self) -> (Int, Int, Int, Int) {
-  (-@basis.trust, Int(@start) - @end, Int(@basis), -Int(@start))
+  (-@basis.trust, -@length(), Int(@basis), -Int(@start))
 }
 
-fn sight(name: Name, citation: Str, cited: [Word]) -> Sighting? {
-  if name.issns.any(issn => has_issn(citation, issn)) { return Sighting { name, basis: :issn } }
-
-  title = words.of(name.title)
-  if title.is_empty() { return none }
-
-  var seen = List<Sighting>()
-  for start in 0..cited.size {
-    if basis_at(title, cited, start) is some(basis) {
-      seen.push(Sighting { name, basis, start, end: start + title.size })
-    }
+fn sight(name: Name, citation: Citation) -> Sighting? {
+  if name.issns.any(issn => has_issn(citation.text, issn)) {
+    return Sighting { name, basis: :issn }
   }
 
-  if is_begun(title, cited) { seen.push(Sighting { name, basis: :begun }) }
+  (title, cited) = (words.of(name.title), citation.cited)
+  if title.is_empty() { return none }
+
+  var seen = List<Sighting>(), is_inside_citation = false
+  for start in 0..cited.size {
+    end = start + title.size
+    found = basis_at(title, cited, start) else continue
+    (first, after) = extent(name, title, citation, start)
+    is_after_lone_word = edges.follows_lone_word(citation.all, first)
+    is_typed_alone = not is_after_lone_word
+      and cited[..start].all(edges.is_date_part)
+      and cited[end..].all(edges.is_date_part)
+    if not is_typed_alone { is_inside_citation = true }
+
+    is_ended = is_typed_alone or edges.can_follow_title(citation.all[after..])
+    seen.push(Sighting { name, basis: cautious(found, is_ended, is_after_lone_word), start, end })
+  }
+
+  // "Phys. Chem. Chem. Phys." isn't Chemical Physics, though each word begins one of that title's.
+  if not is_inside_citation and is_begun(title, cited) {
+    seen.push(Sighting { name, basis: :begun })
+  }
+
   seen.min_by(sighting => sighting.rank())
+}
+
+table cautious(found: Basis, is_ended: Bool, is_after_lone_word: Bool) -> Basis {
+  :mentioned | _     | _     => :mentioned
+  _          | false | _     => :mentioned
+  _          | true  | true  => :doubted
+  _          | true  | false => found
+}
+
+// Where a title that's seen at `start` begins and ends among all the citation's words. Its own
+// minor words, as in "La. Bar Journal" or "Hands On", are part of it.
+fn extent(name: Name, title: [Word], citation: Citation, start: Size) -> (Size, Size) {
+  (own, last) = (words.with_minor(name.title), title.size - 1)
+  var first = citation.cited[start].position
+  for word in reverse own[..title[0].position] {
+    if first > 0 and citation.all[first - 1].text == word.text { first -= 1 }
+  }
+
+  var after: Size = citation.cited[start + last].position + 1
+  for word in own[title[last].position + 1..] {
+    if citation.all.get(after)?.text == word.text { after += 1 }
+  }
+
+  (first, after)
 }
 
 fn has_issn(citation: Str, issn: Str) -> Bool {

@@ -2,8 +2,9 @@
 import text_search
 import unicode
 
-// `before` is the punctuation and space between this word and the one before it.
-pub data Word { text: Text, before: Text }
+// `before` is the punctuation and space between this word and the one before it. `position`
+// counts all the words before it, even minor ones.
+pub data Word { text: Text, before: Text, position: Size }
 
 // Citations often drop or change these, so titles are compared without them.
 const minor_words: List<Text> = [
@@ -11,8 +12,10 @@ const minor_words: List<Text> = [
   "und", "fur",
 ]
 
+pub fn of(text: Str) -> List<Word> { without_minor(with_minor(text)) }
+
 // A word is all letters or all digits, so "1994a" is two.
-pub fn of(text: Str) -> List<Word> {
+pub fn with_minor(text: Str) -> List<Word> {
   var found = List<Word>(), gap = ""
   for letter in text_search.fold(text).chars {
     if not (unicode.is_letter(letter) or letter.is_digit()) {
@@ -20,11 +23,11 @@ pub fn of(text: Str) -> List<Word> {
     } else if gap.is_empty() and found.last()?.is_number() == letter.is_digit() {
       found[found.size - 1].text.push_char(letter)
     } else {
-      found.push(Word { text: "{letter}", before: replace(edit gap, "") })
+      found.push(Word { text: "{letter}", before: replace(edit gap, ""), position: found.size })
     }
   }
 
-  without_minor(found)
+  found
 }
 
 fn without_minor(all: [Word]) -> List<Word> {
@@ -32,14 +35,14 @@ fn without_minor(all: [Word]) -> List<Word> {
   for at, word in all {
     gap.add(word.before)
     if word.is_minor(all.get(at + 1)) { continue }
-    kept.push(Word { text: word.text, before: replace(edit gap, "") })
+    kept.push(Word { ..word, before: replace(edit gap, "") })
   }
 
   kept
 }
 
 // The "d" of "d'histoire" is minor, but that of "Physical Review D" isn't.
-fn Word.is_minor(self, next: Word?) -> Bool {
+pub fn Word.is_minor(self, next: Word?) -> Bool {
   minor_words.has(@text) and (@text.size > 1 or next is some(after) and after.before is "'" | "’")
 }
 

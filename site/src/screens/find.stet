@@ -57,6 +57,11 @@ view Results(citation: Str, matches: [Match]) {
 
   if @shown is some(found) {
     <Answer key={found.journal.id} citation={citation} found={found}/>
+  } else if not matches.is_empty() {
+    <div class="empty" role="status">
+      <strong>"Not sure which journal this is."</strong>
+      <p>"Pick one below if it's the journal that's cited, or try its ISSN."</p>
+    </div>
   } else {
     <div class="empty" role="status">
       <strong>"No journal in the register has that title."</strong>

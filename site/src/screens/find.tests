@@ -83,8 +83,7 @@ test "a citation with no year, a year too early or an unknown journal is told so
 
 test "a title inside a longer one is offered, and answered only once it's picked" {
   tab = open_tab("/")
-  expect look_up(tab, "Wu (2001). Sand. Arctic Coastal Systems, 3.")
-    == "No journal in the register has that title."
+  expect look_up(tab, "Wu (2001). Sand. Arctic Coastal Systems, 3.") == not_sure
   tab.click("Coastal Systems")
   expect tab.is_visible("2001 can be read today")
 }
