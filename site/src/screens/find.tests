@@ -128,6 +128,14 @@ test "a one-word article costs a click, and typing a title doesn't" {
   expect answered(tab) == ["New England Journal of Medicine"]
 }
 
+test "an abbreviation with single letters is offered, and answered once it's picked" {
+  tab = open_with(well_known)
+  expect look_up(tab, "Lee K. A vaccine trial. N Engl J Med. 2020;383(27):2603-15.") == not_sure
+  expect answered(tab) == [] and offers(tab) == ["New England Journal of Medicine"]
+  tab.click("New England Journal of Medicine")
+  expect tab.is_visible("2020 can be read today")
+}
+
 test "a corrected date doesn't outlast its citation, and the citation outlasts a reload" {
   tab = open_tab("/")
   _ = look_up(tab, "Coastal Systems 1990")
