@@ -168,6 +168,54 @@ test "a title that's typed alone is answered, however its date is written" {
   }
 }
 
+// "Design" and "Forest" can be cut to words that are otherwise minor.
+table TitleWord | text: Str {
+  new           | "New"
+  england       | "England"
+  journal       | "Journal"
+  medicine      | "Medicine"
+  design        | "Design"
+  forest        | "Forest"
+}
+
+type Letters = Int where 1 <= it <= 8
+data Cut { word: TitleWord, letters: Letters, is_after_of: Bool }
+
+fn Cut.text(self) -> Str { @word.text.first_bytes(@letters) }
+
+test "a title is offered however its words are cut, if one keeps three letters" (
+  first: Cut,
+  second: Cut,
+  more: List<Cut>,
+  keeps_of: Bool,
+) {
+  cuts = [first, second] + more
+  title = cuts.map(it => "{if it.is_after_of { "of " } else { "" }}{it.word.text}").join(" ")
+  short = cuts.map(it => "{if it.is_after_of and keeps_of { "of " } else { "" }}{it.text()}.")
+  matches = find(titled([title]), "Wu K. A vaccine trial. {short.join(" ")} 2020;383:1.")
+
+  expect matches.size == if cuts.any(it => it.text().size >= 3) { 1 } else { 0 }
+  if cuts.any(it => it.letters < 3 and it.text() != "J") {
+    expect not matches.any(it => it.is_trusted())
+  }
+}
+
+test "cut words aren't offered out of order, apart, or for a title of one word" {
+  all = titled([
+    "New England Journal of Medicine",
+    "The Lancet",
+    "Theory and Practice",
+    "Science 2000",
+    "Новый мир",
+  ])
+  for cited in [
+    "N J Engl Med", "N Engl Dent J Med", "N Engl J", "N Engl J Meds", "N E J M", "Lanc",
+    "The Practice", "Sci 20", "S 2000", "Но м",
+  ] {
+    expect found_in(all, "Wu K. A vaccine trial. {cited}. 2020;383:1.") == []
+  }
+}
+
 test "no citation makes the search panic" (citation: Text, title: Text) {
   _ = find(titled([title]), citation)
 }
