@@ -30,6 +30,8 @@ An ISSN is answered at once, and so is just a title or the beginnings of its wor
 
 Any other title that's seen is only offered under "Did you mean", and is answered once it's picked. So a one-word article title may cost a click. With offers and no answer, the page says "Not sure which journal this is."
 
+A title of several words is also offered when they appear in order and side by side, each whole or cut short, even to one letter, and one keeps three letters or more, as in "N Engl J Med". Minor words such as "of" are ignored, unless one begins the title's next word and has a period or nothing after it, as in "Mater. Des." Inside a citation, an abbreviation that only this rule knows is never answered unasked.
+
 These can still be misread, when the journal that's cited isn't in the register:
 
 - The end of a longer title, after a comma or after a period that ends no lone word. "Brain, Behavior, and Immunity, 26" is answered for *Immunity*, and "Br J. Cancer 107" for *Cancer*.

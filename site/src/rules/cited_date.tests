@@ -14,6 +14,7 @@ test "the date is found in each of the usual styles" {
   expect date_in("P. Ray, Tides 12, 1845 (June 1994)") == "Jun 1994"
   expect date_in("Tides, June 3, 1994") == "Jun 1994"
   expect date_in("1994 tides") == "1994"
+  expect date_in("Ray P. The flood (1953). T Res. 1994;12:1", title: "Tidal Research") == "1994"
 }
 
 test "a year in the article's or the journal's title isn't the date" {

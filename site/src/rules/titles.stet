@@ -7,7 +7,8 @@ import ./words { Word }
 // How a name was recognized. With no trust it may be another journal, and is only ever offered.
 // One that's `doubted` stands where a journal's title would, but after a lone word, as Cancer does
 // in "Br. J. Cancer 107". One that's `mentioned` is part of a longer phrase, as Hydrology is in
-// "Journal of Applied Hydrology".
+// "Journal of Applied Hydrology". One that's `clipped` has words so short that they could be an
+// author's initials, as in "N Engl J Med".
 pub table Basis | trust: Int {
   issn          | 3
   title         | 2
@@ -15,6 +16,7 @@ pub table Basis | trust: Int {
   begun         | 1
   doubted       | 0
   mentioned     | 0
+  clipped       | 0
 }
 
 // The name takes up the citation's words from `start` to just before `end`.
@@ -110,7 +112,41 @@ fn sight(name: Name, citation: Citation) -> Sighting? {
     seen.push(Sighting { name, basis: :begun })
   }
 
-  seen.min_by(sighting => sighting.rank())
+  seen.min_by(sighting => sighting.rank()) else sight_clipped(name, title, citation)
+}
+
+fn sight_clipped(name: Name, title: [Word], citation: Citation) -> Sighting? {
+  if title.size < 2 { return none }
+
+  for first in reverse 0..citation.all.size {
+    after = clipped_end(title, citation.all, first) else continue
+    start = citation.cited.count(word => word.position < first)
+    end = citation.cited.count(word => word.position < after)
+    return Sighting { name, basis: :clipped, start, end }
+  }
+
+  none
+}
+
+// Where the title ends, if its words stand side by side from `first`, each whole or cut short, and
+// one keeps three letters. What looks like a minor word may be one of them, as in "Mater. Des."
+fn clipped_end(title: [Word], all: [Word], first: Size) -> Size? {
+  var matched = 0, has_stem = false
+  for at in first..all.size {
+    (given, next, word) = (all[at], all.get(at + 1), title[matched])
+    is_cut = word.text.starts_with(given.text) and (given.text == word.text or not word.is_number())
+    if not is_cut and matched == 0 { return none }
+    if given.is_minor(next) and not (is_cut and next?.before.starts_with(".") != false) { continue }
+    if not is_cut { return none }
+
+    if given.text.char_count() >= 3 and not given.is_number() { has_stem = true }
+    matched += 1
+    if matched == title.size {
+      return if has_stem { at + 1 } else { none }
+    }
+  }
+
+  none
 }
 
 table cautious(found: Basis, is_ended: Bool, is_after_lone_word: Bool) -> Basis {

@@ -63,7 +63,7 @@ fn recognition(found: Match) -> Text {
     :issn => if is_former { "Found by the ISSN of {which}" } else { "Found by its ISSN" }
     :title => "Found under {which}"
     :abbreviated => "Found as an abbreviation of {which}"
-    :begun | :doubted | :mentioned => "A guess, from words in {which}"
+    :begun | :doubted | :mentioned | :clipped => "A guess, from words in {which}"
   }
 }
 
