@@ -47,6 +47,7 @@ pub view Find(edit citation: Text = "") at "/" in Layout {
 
 view Results(citation: Str, matches: [Match]) {
   var picked: JournalId? = none
+  var shows_all = false
   live shown = matches.first_where(it => if @picked is some(id) {
     it.journal.id == id
   } else {
@@ -54,6 +55,7 @@ view Results(citation: Str, matches: [Match]) {
   })
 
   live others = matches.filter(it => it.journal.id != @shown?.journal.id)
+  live offered = if @shows_all { @others.size } else { min(@others.size, most_suggestions) }
 
   if @shown is some(found) {
     <Answer key={found.journal.id} citation={citation} found={found}/>
@@ -71,13 +73,15 @@ view Results(citation: Str, matches: [Match]) {
   if not @others.is_empty() {
     <div class="row suggestions">
       <span class="muted">"Did you mean"</span>
-      for other in @others[..min(@others.size, most_suggestions)] key other.journal.id {
+      for other in @others[..@offered] key other.journal.id {
         <button class="small" on.click={@picked = other.journal.id}>
           {suggestion(other, matches)}
         </button>
       }
-      if @others.size > most_suggestions {
-        <span class="muted">"or {@others.size - most_suggestions} more?"</span>
+      if @others.size > @offered {
+        <button class="link" on.click={@shows_all = true}>
+          "or {@others.size - @offered} more?"
+        </button>
       }
     </div>
   }

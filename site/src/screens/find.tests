@@ -136,6 +136,16 @@ test "an abbreviation with single letters is offered, and answered once it's pic
   expect tab.is_visible("2020 can be read today")
 }
 
+test "a journal can be picked even if six others are offered before it" {
+  tab = open_with(["Reefs", "Tides", "Waves", "Sand", "Mud", "Salt", "Rain"])
+  expect look_up(tab, "Wu (2001). Rain, salt, mud, sand, waves, tides and reefs again.") == not_sure
+  expect offers(tab) == ["Reefs", "Tides", "Waves", "Sand", "Mud", "Salt", "or 1 more?"]
+  tab.click("or 1 more?")
+  expect offers(tab) == ["Reefs", "Tides", "Waves", "Sand", "Mud", "Salt", "Rain"]
+  tab.click("Rain")
+  expect answered(tab) == ["Rain"] and tab.is_visible("2001 can be read today")
+}
+
 test "a corrected date doesn't outlast its citation, and the citation outlasts a reload" {
   tab = open_tab("/")
   _ = look_up(tab, "Coastal Systems 1990")
