@@ -1,10 +1,25 @@
-import test_tabs { css, open_tab }
-import ../rules/helpers { title_list }
+import test_tabs { BrowserTab, css, open_tab }
+import ../rules/helpers { title_list, title_list_with_online }
 import ../steps { choose_file, problem }
 
 with test_tabs
 
 const lantern = "/packages/3"
+const harbor = "/packages/4"
+const with_both_issns = "Urban Transport Studies|9900-707X|9900-7088|1991|1995|"
+const with_online_issn = "Urban Transport Studies||9900-7088|1991||"
+
+fn choose_lines(tab: BrowserTab, package: Str, lines: [Text]) {
+  tab.visit(package)
+  choose_file(tab, title_list_with_online(lines).bytes)
+}
+
+fn journal_count(tab: BrowserTab) -> Int {
+  tab.visit("/journals")
+  tab.count(css("tbody .journal-title"))
+}
+
+fn warnings(tab: BrowserTab) -> List<Text> { tab.texts(css(".namesakes li")) }
 
 test "a title list is previewed, changes nothing until it's saved, and can be undone" {
   tab = open_tab(lantern)
@@ -39,4 +54,42 @@ test "the wrong file, or a list with nothing usable, leaves the package alone" {
   tab.click("Save")
   expect problem(tab) == "No line can be used, so the package was left as it is."
   expect tab.count(css("tbody .journal-title")) == 3
+}
+
+test "a journal that two lists give different ISSNs for stays one, and loses nothing" {
+  tab = open_tab("/")
+  choose_lines(tab, lantern, [with_both_issns])
+  tab.click("Save")
+  choose_lines(tab, harbor, [with_online_issn])
+  expect tab.texts(css(".changes b"))[..2] == ["1", "0"] and warnings(tab) == []
+  tab.click("Save")
+  expect journal_count(tab) == 8
+
+  tab.click("Cancellations")
+  tab.click("Meridian Science Complete")
+  tab.click("Omnia Academic Search")
+  losers = tab.texts(css(".loss h2"))
+  expect losers.has("Coastal Systems") and not losers.has("Urban Transport Studies")
+}
+
+test "an ISSN that a list brought finds its journal, until the import is undone" {
+  tab = open_tab("/")
+  choose_lines(tab, lantern, [with_both_issns])
+  tab.click("Save")
+  tab.click("Find")
+  tab.type("Where can I read it?", "9900-7088 1993")
+  expect tab.texts(css("article h2")) == ["Urban Transport Studies"]
+  expect tab.is_visible("1993 can be read today")
+  tab.click("Undo")
+  expect tab.is_visible("No journal in the register has that title.")
+}
+
+test "the preview says which line will be a second journal with its title" {
+  tab = open_tab("/")
+  choose_lines(tab, harbor, [with_online_issn])
+  expect tab.texts(css(".changes b"))[..2] == ["0", "1"]
+  expect warnings(tab)
+    == ["Line 2, Urban Transport Studies, will be a second journal with that title."]
+  tab.click("Save")
+  expect journal_count(tab) == 9
 }

@@ -35,7 +35,14 @@ pub fn in_months(length: holdings.WallLength) -> Wall { Wall { length, unit: :mo
 pub fn in_years(length: holdings.WallLength) -> Wall { Wall { length, unit: :years } }
 
 // A KBART file, from lines whose cells are separated by "|".
-pub fn title_list(lines: [Text]) -> Text {
-  header = "publication_title|print_identifier|date_first_issue_online|date_last_issue_online|embargo_info|coverage_depth"
+pub fn title_list(lines: [Text]) -> Text { kbart_file("print_identifier", lines) }
+
+// The same, with a cell for the online ISSN after the print one's.
+pub fn title_list_with_online(lines: [Text]) -> Text {
+  kbart_file("print_identifier|online_identifier", lines)
+}
+
+fn kbart_file(identifiers: Str, lines: [Text]) -> Text {
+  header = "publication_title|{identifiers}|date_first_issue_online|date_last_issue_online|embargo_info|coverage_depth"
   "\u{feff}{header}\r\n{lines.join("\r\n")}\r\n".replace("|", "\t")
 }
