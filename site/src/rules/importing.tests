@@ -1,5 +1,6 @@
 import ./example
-import ./helpers { month, title_list }
+import ./helpers { month, on_shelf, owned, title_list, title_list_with_online }
+import ./journals { Journal, Rename }
 import ./notation
 
 const lantern = PackageId(3)
@@ -38,4 +39,96 @@ test "journals that share a title are told apart by ISSN, or else left out" {
     bring_in(edit library, ["Coastal Systems|0028-0836|1950|1960|", "Coastal Systems||1985|1986|"])
   expect outcome.added == 1 and outcome.known == 0
   expect outcome.skipped == [Skipped { number: 3, reason: "It matches more than one journal." }]
+}
+
+// With so few titles and ISSNs, drawn lines often meet.
+type Title = tides | reefs | peat
+
+table Issn | text: Str {
+  a        | "9900-1012"
+  b        | "9900-1020"
+  c        | "9900-2027"
+  d        | "9900-3031"
+  e        | "9900-4046"
+}
+
+data Listed { title: Title, print: Issn?, online: Issn? }
+data Recorded { first: Listed, later: Listed? }
+
+fn Listed.name(self) -> Name {
+  issns = Set.of([@print, @online].filter_map(it => it)).keys()
+  Name { title: @title.name, issns: issns.map(it => "{it.text}") }
+}
+
+fn Listed.line(self) -> Text {
+  "{@title.name}|{@print?.text else ""}|{@online?.text else "n/a"}|1990|1999|"
+}
+
+// What the forms would make of these, leaving out what they refuse.
+fn register_of(recorded: [Recorded]) -> Register {
+  var library = register.empty()
+  for name in ["One", "Two"] { _ = library.add_package(name, 1) }
+  for entry in recorded {
+    id = edits.add_journal(edit library, edits.Details { name: entry.first.name() }) catch _ {
+      continue
+    }
+
+    library.add_holding(id, on_shelf("1970-1979"))
+    library.add_holding(id, owned("1980-1989"))
+    rename = Rename { since: month("1985"), name: (entry.later else continue).name() }
+    edits.replace_rename(edit library, id, none, rename) catch _ { continue }
+  }
+
+  library
+}
+
+// A plain version of an import, which has each journal's names and its number of lines.
+data Model { names: List<Name>, lines: Int = 0 }
+
+fn shares_issn(a: Name, b: Name) -> Bool { a.issns.any(issn => b.issns.has(issn)) }
+
+fn take_line(edit all: List<Model>, line: Name) {
+  is_match = all.map(
+    journal => journal.names.any(
+      name => shares_issn(name, line)
+        or name.title == line.title and (name.issns.is_empty() or line.issns.is_empty())
+    )
+  )
+  if is_match.count(it => it) > 1 { return }
+
+  at = is_match.find(true) else return all.push(Model { names: [line], lines: 1 })
+  edit journal = all[at]
+  journal.lines += 1
+  gainer = journal.names.find_where(name => shares_issn(name, line) and name.title == line.title)
+    else journal.names.find_where(name => shares_issn(name, line))
+    else return
+  for issn in line.issns {
+    if not journal.names.any(name => name.issns.has(issn)) {
+      journal.names[gainer].issns.push(issn)
+    }
+  }
+}
+
+fn lines_in(journal: Journal, package: PackageId) -> Int {
+  journal.holdings.count(it => it.package() == package)
+}
+
+test "a run of lists gives the same journals and ISSNs as a plain version" (
+  recorded: List<Recorded>,
+  lists: List<List<Listed>>,
+) {
+  var library = register_of(recorded)
+  for turn, lines in lists {
+    package = PackageId(turn % 2 + 1)
+    var model = library.journals.values().map(it => Model { names: it.names() })
+    for line in lines { take_line(edit model, line.name()) }
+
+    list = kbart.read(title_list_with_online(lines.map(it => it.line())), package)
+    _ = replace_titles(edit library, package, list)
+    journals = library.journals.values()
+    expect journals.map(it => Model { names: it.names(), lines: lines_in(it, package) }) == model
+    for issn in Issn.all {
+      expect journals.count(it => it.names().any(name => name.issns.has(issn.text))) <= 1
+    }
+  }
 }
