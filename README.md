@@ -38,6 +38,12 @@ These can still be misread, when the journal that's cited isn't in the register:
 - A title in the article's own, with a number after it, as in "Lee K. Cancer, 1990 to now." That can also win over a journal that is in the register and has a shorter title.
 - A citation with no author or article, whose words all begin those of another title. "J. Appl. Phys. 48" is answered for *Japanese Journal of Applied Physics*, and the page calls that a guess.
 
+## How a title list is matched
+
+A line belongs to the journal that has one of its ISSNs, or that has its title if either of them has no ISSN. A line that matches two journals is left out, and the preview says so.
+
+When a line shares an ISSN with one of a journal's names, that name gains the line's other valid ISSN, unless the journal already has it. If several names share it, the one with the line's title gains, or else the earliest. The new ISSN counts for later lines, later lists and searches, and Undo takes it back with the import. A line that's matched by title alone adds no ISSN.
+
 ## The rules, and what's proved
 
 These are proved for every register, selection and date, of the code in site/src/rules.

@@ -51,6 +51,7 @@ pub fn replace_titles(edit library: Register, package: PackageId, list: TitleLis
 
     id = found.first() else library.add_journal(line.name)
     if found.is_empty() { index.add(id, line.name) }
+    if library.learn_issns(id, line.name) is some(fuller) { index.add(id, fuller) }
     library.add_holding(id, line.holding)
     listed.add(id)
   }

@@ -2,6 +2,7 @@
 import ./holdings { Holding, PackageId, offers }
 import ./months { Month }
 import ./runs { Run, Stretch }
+import ./words
 
 pub type JournalId = distinct Int
 
@@ -39,6 +40,29 @@ pub fn Journal.title(self) -> Text { @name_in(months.latest).title }
 
 pub fn Journal.former_titles(self) -> List<Text> {
   @names().map(name => name.title).filter(title => title != @title())
+}
+
+pub fn Journal.has_issn(self, issn: Str) -> Bool {
+  @first_name.issns.has(issn) or @renames.any(rename => rename.name.issns.has(issn))
+}
+
+// Gives the ISSNs that the journal lacks to the name that shares one with `listed`, and returns
+// that name if it gained any. Of several such names, one with the listed title comes first.
+pub fn Journal.learn_issns(edit self, listed: Name) -> Name? {
+  lacking = listed.issns.filter(issn => not @has_issn(issn))
+  if lacking.is_empty() { return none }
+
+  sharing = @names().filter(name => name.issns.any(issn => listed.issns.has(issn)))
+  name = try sharing.min_by(it => words.key(it.title) != words.key(listed.title))
+  fuller = Name { ..name, issns: name.issns + lacking }
+  if @first_name == name {
+    @first_name = fuller
+  } else {
+    at = @renames.find_where(rename => rename.name == name) else panic("the name is unknown")
+    @renames[at].name = fuller
+  }
+
+  fuller
 }
 
 // Each name, with the months so far in which it was used.

@@ -67,6 +67,13 @@ pub fn Register.add_holding(edit self, id: JournalId, take holding: Holding) {
   @save_journal(journal)
 }
 
+pub fn Register.learn_issns(edit self, id: JournalId, listed: Name) -> Name? {
+  var journal = @journal(id)
+  fuller = try journal.learn_issns(listed)
+  @save_journal(journal)
+  fuller
+}
+
 pub fn Register.remove_journal(edit self, id: JournalId) {
   @journals.retain((other, _) => other != id)
 }
