@@ -44,6 +44,8 @@ A line belongs to the journal that has one of its ISSNs, or that has its title i
 
 When a line shares an ISSN with one of a journal's names, that name gains the line's other valid ISSN, unless the journal already has it. If several names share it, the one with the line's title gains, or else the earliest. The new ISSN counts for later lines, later lists and searches, and Undo takes it back with the import. A line that's matched by title alone adds no ISSN.
 
+A line whose title is in the register, but whose ISSNs all differ, may really be another journal, so it's added as one. The preview lists each line that will do that, by number and title. If it's the same journal, close the preview and add the ISSN on the journal's page first. Otherwise the two records won't cover for each other, and a cancellation may show a loss that isn't real.
+
 ## The rules, and what's proved
 
 These are proved for every register, selection and date, of the code in site/src/rules.

@@ -7,32 +7,32 @@ import ../rules/holdings { PackageId }
 import ../rules/importing { Outcome }
 import ../rules/kbart { TitleList }
 import ../rules/notation { Mistake }
+import ../rules/register { Register }
 import ./form_dialog { FormDialog }
 
 const most_reasons = 50
 
-data Pending { list: TitleList, outcome: Outcome }
-
 pub view ImportButton(package: PackageId) {
-  var pending: Pending? = none
+  var pending: TitleList? = none
   var problem: Text? = none
+
+  // The preview follows the register, which another tab may change before the list is saved.
+  live outcome = @pending.map(list => try_out(library.register, package, list)) else none
 
   action open(file: File) {
     restart if running
 
     text = await Files.read_text(file)
-    try_out(text) catch mistake { toasts.show(mistake.message, kind: :error) }
+    read(text) catch mistake { toasts.show(mistake.message, kind: :error) }
   }
 
-  fn try_out(text: Text?) {
+  fn read(text: Text?) {
     list = kbart.read(text else fail Mistake { message: "That file isn't UTF-8 text." }, package)
-    var trial = copy library.register
-    outcome = importing.replace_titles(edit trial, package, list)
-    (@pending, @problem) = (Pending { list, outcome }, none)
+    (@pending, @problem) = (list, none)
   }
 
   fn save() {
-    (id, list) = (package, copy (@pending else return).list)
+    (id, list) = (package, copy (@pending else return))
     if list.lines.is_empty() {
       fail Mistake { message: "No line can be used, so the package was left as it is." }
     }
@@ -51,16 +51,22 @@ pub view ImportButton(package: PackageId) {
   >
     <Icon name={icons.file_up}/>"Import title list"
   </uploads.FileButton>
-  if @pending is some(waiting) {
+  if @outcome is some(outcome) {
     <FormDialog
       title="Replace this package's years?"
       problem={@problem}
       on.save={save() catch mistake { @problem = mistake.message }}
       on.close={@pending = none}
     >
-      <Preview outcome={waiting.outcome}/>
+      <Preview outcome={outcome}/>
     </FormDialog>
   }
+}
+
+// There's no outcome if the package has been deleted.
+fn try_out(register: Register, package: PackageId, list: TitleList) -> Outcome? {
+  var trial = copy register
+  some(importing.replace_titles(edit trial, package, list)) catch _ { none }
 }
 
 view Preview(outcome: Outcome) {
@@ -75,6 +81,20 @@ view Preview(outcome: Outcome) {
       <div>"Journals that will leave this package"</div><b>{outcome.dropped.with_commas()}</b>
     </li>
   </ul>
+  if not outcome.namesakes.is_empty() {
+    <div class="alert warning namesakes">
+      <p>
+        "These titles are in the register with other ISSNs. If one is the same journal, close this and add its ISSN on the journal's page first."
+      </p>
+      <ul>
+        for line in outcome.namesakes key line.number {
+          <li>
+            "Line {line.number}, {line.name.title}, will be a second journal with that title."
+          </li>
+        }
+      </ul>
+    </div>
+  }
   if not @skipped.is_empty() {
     <details>
       <summary>"{@skipped.size.with_noun("line", "lines")} will be left out"</summary>

@@ -1,5 +1,6 @@
-import test_tabs { BrowserTab, css, open_tab }
+import test_tabs { BrowserTab, css, open_tab, wait }
 import ../rules/helpers { title_list, title_list_with_online }
+import ../rules/words
 import ../steps { choose_file, problem }
 
 with test_tabs
@@ -92,4 +93,25 @@ test "the preview says which line will be a second journal with its title" {
     == ["Line 2, Urban Transport Studies, will be a second journal with that title."]
   tab.click("Save")
   expect journal_count(tab) == 9
+}
+
+test "every such line is listed, however many there are, and under a former title too" {
+  tab = open_tab("/")
+  issns = List.filled_by(999, number => "9911{number.zero_pad(4)}").filter_map(words.read_issn)
+  choose_lines(tab, harbor, issns.map(issn => "tropical health||{issn}|1991||"))
+  expect issns.size > most_reasons
+  expect warnings(tab) == List.filled_by(
+    issns.size,
+    at => "Line {at + 2}, tropical health, will be a second journal with that title.",
+  )
+}
+
+test "the preview warns of a journal that another tab adds while it's open" {
+  (tab, other) = (open_tab("/"), open_tab("/"))
+  choose_lines(tab, harbor, ["Peat Notes||9900-7088|1991||"])
+  expect warnings(tab) == []
+  choose_lines(other, lantern, ["Peat Notes|0028-0836||1991||"])
+  other.click("Save")
+  wait(1s)
+  expect warnings(tab) == ["Line 2, Peat Notes, will be a second journal with that title."]
 }

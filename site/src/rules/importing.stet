@@ -2,13 +2,19 @@
 import ./edits
 import ./holdings { PackageId }
 import ./journals { JournalId, Name }
-import ./kbart { Skipped, TitleList }
+import ./kbart { Line, Skipped, TitleList }
 import ./register { Register, gone }
 import ./words
 
 // The package ends up with `known` journals that the register had and `added` new ones, and no
-// longer has the `dropped` ones.
-pub data Outcome { known: Int, added: Int, dropped: Int, skipped: List<Skipped> }
+// longer has the `dropped` ones. Each of the `namesakes` added a journal whose title another has.
+pub data Outcome {
+  known: Int,
+  added: Int,
+  dropped: Int,
+  skipped: List<Skipped>,
+  namesakes: List<Line> = [],
+}
 
 // The journals' names, under each ISSN and each title's key. A list may have thousands of lines.
 type Index { entries: Map<Text, List<(JournalId, Name)>> = Map() }
@@ -41,7 +47,7 @@ pub fn replace_titles(edit library: Register, package: PackageId, list: TitleLis
 
   library.empty_package(package)
   size_before = library.journals.size
-  var listed = Set<JournalId>(), skipped = copy list.skipped
+  var listed = Set<JournalId>(), skipped = copy list.skipped, namesakes = List<Line>()
   for line in list.lines {
     found = index.find(line.name)
     if found.size > 1 {
@@ -50,7 +56,11 @@ pub fn replace_titles(edit library: Register, package: PackageId, list: TitleLis
     }
 
     id = found.first() else library.add_journal(line.name)
-    if found.is_empty() { index.add(id, line.name) }
+    if found.is_empty() {
+      if index.entries.has(words.key(line.name.title)) { namesakes.push(line) }
+      index.add(id, line.name)
+    }
+
     if library.learn_issns(id, line.name) is some(fuller) { index.add(id, fuller) }
     library.add_holding(id, line.holding)
     listed.add(id)
@@ -62,5 +72,6 @@ pub fn replace_titles(edit library: Register, package: PackageId, list: TitleLis
     added,
     dropped: carried.count(id => not listed.has(id)),
     skipped: skipped.sorted_by(it => it.number),
+    namesakes,
   }
 }

@@ -121,10 +121,16 @@ test "a run of lists gives the same journals and ISSNs as a plain version" (
   for turn, lines in lists {
     package = PackageId(turn % 2 + 1)
     var model = library.journals.values().map(it => Model { names: it.names() })
-    for line in lines { take_line(edit model, line.name()) }
+    var namesakes = List<Int>()
+    for at, line in lines {
+      size_before = model.size
+      take_line(edit model, line.name())
+      is_shared = model.count(it => it.names.any(name => name.title == line.title.name)) > 1
+      if model.size > size_before and is_shared { namesakes.push(at + 2) }
+    }
 
     list = kbart.read(title_list_with_online(lines.map(it => it.line())), package)
-    _ = replace_titles(edit library, package, list)
+    expect replace_titles(edit library, package, list).namesakes.map(it => it.number) == namesakes
     journals = library.journals.values()
     expect journals.map(it => Model { names: it.names(), lines: lines_in(it, package) }) == model
     for issn in Issn.all {
