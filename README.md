@@ -54,6 +54,7 @@ These are proved for every register, selection and date, of the code in site/src
 - **Losses are for the whole selection.** A month is lost exactly when it can be read with every package, and can't without the selected ones. If a readable month isn't called lost, a holding that stays really offers it, so two canceled packages never cover for each other. No journal that loses a month, today or next year, is left out of the report. (losses.stet)
 - **The saving** is the sum of the selected packages' prices, each counted once. (register.stet)
 - **A renamed journal is found under each of its titles,** when the title is entered just as it's recorded. Finding one inside a citation, in other case or accents, abbreviated or by ISSN is only tested, and so are which match comes first and whether it's answered or only offered. (titles.stet)
+- **An import never gives one ISSN to two journals,** and takes no name, ISSN, shelf, owned year or other package's year from any. Which journal a line goes to, which name gains its ISSN and which lines get a warning are only tested, against a plain version. (importing.stet)
 - **Gaps are never smoothed over.** Combining holdings adds no month and drops none, and a year with one unreadable month is never called readable. Joining two records keeps just the months that one of them had, within the dates of the joined journal. (runs.stet, journals.stet, access.stet, joining.stet)
 - **A citation's months** are offered through exactly the holdings that have them today. Reading the date out of the citation is only tested, and so is the list of embargoes that will lift. (access.stet)
 

@@ -21,7 +21,8 @@ pub fn follows_lone_word(all: [Word], at: Size) -> Bool {
 // Whether `rest` is empty, or begins with a number, a label, a date or an ISSN.
 pub fn can_follow_title(rest: [Word]) -> Bool {
   first = rest.first() else return true
-  is_label(first, rest.get(1)) or rest.first_where(word => not is_time_of_year(word))?.is_number() == true
+  is_label(first, rest.get(1))
+    or rest.first_where(word => not is_time_of_year(word))?.is_number() == true
 }
 
 // Most labels are ordinary words too, as in "Brain volume in mice", so they need their number.

@@ -1,7 +1,7 @@
 // Replaces a package's years with those of a title list.
 import ./edits
 import ./holdings { PackageId }
-import ./journals { JournalId, Name }
+import ./journals { JournalId, Name, is_canceled, keeps_names }
 import ./kbart { Line, Skipped, TitleList }
 import ./register { Register, gone }
 import ./words
@@ -21,14 +21,45 @@ type Index { entries: Map<Text, List<(JournalId, Name)>> = Map() }
 
 fn keys_of(name: Name) -> List<Text> { name.issns + [words.key(name.title)] }
 
+spec fn is_indexed(index: Index, issn: Text, id: JournalId) -> Bool {
+  index.entries.get(issn) is some(named) and named.any(it => it.0 == id and it.1.issns.has(issn))
+}
+
 fn Index.add(edit self, id: JournalId, name: Name) {
+  claim every issn in name.issns { is_indexed(self, issn, id) }
+  claim every issn: Text {
+    every other: JournalId {
+      if is_indexed(old self, issn, other) { is_indexed(self, issn, other) }
+    }
+  }
+
   for key in keys_of(name) { @entries.get_or_insert(key, []).push((id, name)) }
 }
 
 fn Index.find(self, name: Name) -> List<JournalId> {
+  claim every issn in name.issns {
+    every id: JournalId {
+      if is_indexed(self, issn, id) { result.has(id) }
+    }
+  }
+
   var found = Set<JournalId>()
-  for key in keys_of(name) {
-    for (id, other) in @entries.get(key) else continue {
+  keys = keys_of(name)
+  for at, key in keys {
+    invariant every issn in keys[..at] {
+      every id: JournalId {
+        if name.issns.has(issn) and is_indexed(self, issn, id) { found.has(id) }
+      }
+    }
+
+    named = @entries.get(key) else continue
+    spec earlier = found
+    for done, (id, other) in named {
+      invariant every it in earlier { found.has(it) }
+      invariant every it in named[..done] {
+        if name.issns.has(key) and it.1.issns.has(key) { found.has(it.0) }
+      }
+
       if edits.are_same(name, other) { found.add(id) }
     }
   }
@@ -36,34 +67,102 @@ fn Index.find(self, name: Name) -> List<JournalId> {
   found.keys()
 }
 
+spec fn has_issn(library: Register, id: JournalId, issn: Text) -> Bool {
+  library.journals.get(id) is some(journal)
+    and (journal.first_name.issns.has(issn)
+      or any rename in journal.renames { rename.name.issns.has(issn) })
+}
+
+spec fn covers(index: Index, library: Register) -> Bool {
+  every issn: Text {
+    every id: JournalId {
+      if has_issn(library, id, issn) { is_indexed(index, issn, id) }
+    }
+  }
+}
+
+fn index_of(library: Register) -> Index {
+  claim covers(result, library)
+
+  var index = Index {}
+  for id, journal in library.journals {
+    invariant every issn: Text {
+      every done: JournalId {
+        if has_issn(library, done, issn) and not _rest.has(done) { is_indexed(index, issn, done) }
+      }
+    }
+
+    names = journal.names()
+    spec earlier = index
+    for at, name in names {
+      invariant every issn: Text {
+        every other: JournalId {
+          if is_indexed(earlier, issn, other) { is_indexed(index, issn, other) }
+        }
+      }
+
+      invariant every it in names[..at] {
+        every issn in it.issns { is_indexed(index, issn, id) }
+      }
+
+      index.add(id, name)
+    }
+  }
+
+  index
+}
+
+// Whether any two journals that share an ISSN `after` already shared it `before`.
+spec fn shares_no_more(before: Register, after: Register) -> Bool {
+  every issn: Text {
+    every a: JournalId {
+      every b: JournalId {
+        if a != b and has_issn(after, a, issn) and has_issn(after, b, issn) {
+          has_issn(before, a, issn) and has_issn(before, b, issn)
+        }
+      }
+    }
+  }
+}
+
+// Whether each journal still has its names, its ISSNs, and every holding outside those packages.
+spec fn loses_nothing(before: Register, after: Register, emptied: [PackageId]) -> Bool {
+  every id, journal in before.journals {
+    after.journals.get(id) is some(kept)
+      and keeps_names(journal, kept)
+      and every holding in journal.holdings {
+        is_canceled(holding, emptied) or kept.holdings.has(holding)
+      }
+  }
+}
+
 pub fn replace_titles(edit library: Register, package: PackageId, list: TitleList) -> Outcome {
+  claim shares_no_more(old library, library)
+  claim loses_nothing(old library, library, [package])
+
   if not library.packages.has(package) { fail gone("package") }
 
-  var index = Index {}, carried = List<JournalId>()
+  var carried = List<JournalId>()
   for id, journal in library.journals {
-    for name in journal.names() { index.add(id, name) }
     if journal.is_in(package) { carried.push(id) }
   }
 
   library.empty_package(package)
+  var index = index_of(library)
   size_before = library.journals.size
   var listed = Set<JournalId>(), skipped = copy list.skipped, namesakes = List<Line>()
   for line in list.lines {
+    invariant covers(index, library) and shares_no_more(old library, library)
+    invariant loses_nothing(old library, library, [package])
+
     found = index.find(line.name)
     if found.size > 1 {
       skipped.push(Skipped { number: line.number, reason: "It matches more than one journal." })
       continue
     }
 
-    id = found.first() else library.add_journal(line.name)
-    if found.is_empty() {
-      if index.entries.has(words.key(line.name.title)) { namesakes.push(line) }
-      index.add(id, line.name)
-    }
-
-    if library.learn_issns(id, line.name) is some(fuller) { index.add(id, fuller) }
-    library.add_holding(id, line.holding)
-    listed.add(id)
+    if found.is_empty() and index.entries.has(words.key(line.name.title)) { namesakes.push(line) }
+    listed.add(use_line(edit library, edit index, line, found.first()))
   }
 
   added = library.journals.size - size_before
@@ -74,4 +173,29 @@ pub fn replace_titles(edit library: Register, package: PackageId, list: TitleLis
     skipped: skipped.sorted_by(it => it.number),
     namesakes,
   }
+}
+
+// Adds the line to the journal that it matched, or else to a new one.
+fn use_line(
+  edit library: Register,
+  edit index: Index,
+  line: Line,
+  matched: JournalId?,
+) -> JournalId {
+  proved require covers(index, library)
+  proved require every issn in line.name.issns {
+    every id: JournalId {
+      if has_issn(library, id, issn) { matched == id }
+    }
+  }
+
+  claim if succeeds { covers(index, library) }
+  claim shares_no_more(old library, library)
+  claim loses_nothing(old library, library, [])
+
+  id = matched else library.add_journal(line.name)
+  if matched is none { index.add(id, line.name) }
+  if library.learn_issns(id, line.name) is some(fuller) { index.add(id, fuller) }
+  library.add_holding(id, line.holding)
+  id
 }

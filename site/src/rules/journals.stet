@@ -46,9 +46,32 @@ pub fn Journal.has_issn(self, issn: Str) -> Bool {
   @first_name.issns.has(issn) or @renames.any(rename => rename.name.issns.has(issn))
 }
 
+// Whether `after` has each name of `before`, with its date and all its ISSNs.
+pub spec fn keeps_names(before: Journal, after: Journal) -> Bool {
+  keeps_name(before.first_name, after.first_name)
+    and after.renames.size == before.renames.size
+    and every at in 0..before.renames.size {
+      after.renames[at].since == before.renames[at].since
+        and keeps_name(before.renames[at].name, after.renames[at].name)
+    }
+}
+
+spec fn keeps_name(before: Name, after: Name) -> Bool {
+  after.title == before.title and every issn in before.issns { after.issns.has(issn) }
+}
+
 // Gives the ISSNs that the journal lacks to the name that shares one with `listed`, and returns
 // that name if it gained any. Of several such names, one with the listed title comes first.
 pub fn Journal.learn_issns(edit self, listed: Name) -> Name? {
+  claim keeps_names(old self, self)
+  claim self == Journal { ..old self, first_name: @first_name, renames: @renames }
+  claim if result is none { self == old self }
+  claim every issn: Text {
+    if @has_issn(issn) and not (old self).has_issn(issn) {
+      listed.issns.has(issn) and result is some(fuller) and fuller.issns.has(issn)
+    }
+  }
+
   lacking = listed.issns.filter(issn => not @has_issn(issn))
   if lacking.is_empty() { return none }
 
