@@ -73,6 +73,7 @@ spec fn has_issn(library: Register, id: JournalId, issn: Text) -> Bool {
       or any rename in journal.renames { rename.name.issns.has(issn) })
 }
 
+// Whether every journal can be looked up by each of its ISSNs.
 spec fn covers(index: Index, library: Register) -> Bool {
   every issn: Text {
     every id: JournalId {
@@ -152,6 +153,7 @@ pub fn replace_titles(edit library: Register, package: PackageId, list: TitleLis
   size_before = library.journals.size
   var listed = Set<JournalId>(), skipped = copy list.skipped, namesakes = List<Line>()
   for line in list.lines {
+    // The index knows each ISSN's journals, so a line that would share one out matches two.
     invariant covers(index, library) and shares_no_more(old library, library)
     invariant loses_nothing(old library, library, [package])
 
@@ -183,6 +185,8 @@ fn use_line(
   matched: JournalId?,
 ) -> JournalId {
   proved require covers(index, library)
+
+  // No other journal has any of the line's ISSNs.
   proved require every issn in line.name.issns {
     every id: JournalId {
       if has_issn(library, id, issn) { matched == id }
