@@ -25,17 +25,17 @@ An ISSN is answered at once, and so is just a title or the beginnings of its wor
 
 - It's set apart from the words around it by punctuation or a number.
 - Straight after it, apart from punctuation, comes a number, a volume or issue label, a date, an ISSN or the end of the text. A label that's also an ordinary word, such as "volume" or "no", needs its number, and so does a month or a season.
-- Straight before it there's no lone word ending in a period, such as "J." or "Mol.". A lone word is made of letters, and has punctuation or the start of the text just before it. A minor word in between, as in "J. of Cancer", doesn't hide it.
+- Straight before it there's no lone word ending in a period, such as "J." or "Mol.". A lone word is made of letters, and has punctuation or the start of the text just before it. A minor word in between, as in "J. of Cancer", doesn't hide it, and it counts even if it could be a month, as in "Mar. Drugs 2014".
 - No likelier title, which takes it in or comes after it, was held back just by a lone word. The longer title is the likelier, and then the later.
 
 Any other title that's seen is only offered under "Did you mean", and is answered once it's picked. So a one-word article title may cost a click. With offers and no answer, the page says "Not sure which journal this is."
 
 A title of several words is also offered when they appear in order and side by side, each whole or cut short, even to one letter, and one keeps three letters or more, as in "N Engl J Med". Minor words such as "of" are ignored, unless one begins the title's next word and has a period or nothing after it, as in "Mater. Des." Inside a citation, an abbreviation that only this rule knows is never answered unasked.
 
-These can still be misread, when the journal that's cited isn't in the register:
+These can still be misread, mostly when the cited journal isn't in the register:
 
 - The end of a longer title, after a comma or after a period that ends no lone word. "Brain, Behavior, and Immunity, 26" is answered for *Immunity*, and "Br J. Cancer 107" for *Cancer*.
-- A title in the article's own, with a number after it, as in "Lee K. Cancer, 1990 to now." That can also win over a journal that is in the register and has a shorter title.
+- A title in the article's own, with a number after it, as in "Lee K. Cancer, 1990 to now." That can also win over a journal in the register whose title is shorter, or is only offered.
 - A citation with no author or article, whose words all begin those of another title. "J. Appl. Phys. 48" is answered for *Japanese Journal of Applied Physics*, and the page calls that a guess.
 
 ## How a title list is matched

@@ -115,40 +115,6 @@ fn sight(name: Name, citation: Citation) -> Sighting? {
   seen.min_by(sighting => sighting.rank()) else sight_clipped(name, title, citation)
 }
 
-fn sight_clipped(name: Name, title: [Word], citation: Citation) -> Sighting? {
-  if title.size < 2 { return none }
-
-  for first in reverse 0..citation.all.size {
-    after = clipped_end(title, citation.all, first) else continue
-    start = citation.cited.count(word => word.position < first)
-    end = citation.cited.count(word => word.position < after)
-    return Sighting { name, basis: :clipped, start, end }
-  }
-
-  none
-}
-
-// Where the title ends, if its words stand side by side from `first`, each whole or cut short, and
-// one keeps three letters. What looks like a minor word may be one of them, as in "Mater. Des."
-fn clipped_end(title: [Word], all: [Word], first: Size) -> Size? {
-  var matched = 0, has_stem = false
-  for at in first..all.size {
-    (given, next, word) = (all[at], all.get(at + 1), title[matched])
-    is_cut = word.text.starts_with(given.text) and (given.text == word.text or not word.is_number())
-    if not is_cut and matched == 0 { return none }
-    if given.is_minor(next) and not (is_cut and next?.before.starts_with(".") != false) { continue }
-    if not is_cut { return none }
-
-    if given.text.char_count() >= 3 and not given.is_number() { has_stem = true }
-    matched += 1
-    if matched == title.size {
-      return if has_stem { at + 1 } else { none }
-    }
-  }
-
-  none
-}
-
 table cautious(found: Basis, is_ended: Bool, is_after_lone_word: Bool) -> Basis {
   :mentioned | _     | _     => :mentioned
   _          | false | _     => :mentioned
@@ -171,6 +137,40 @@ fn extent(name: Name, title: [Word], citation: Citation, start: Size) -> (Size, 
   }
 
   (first, after)
+}
+
+fn sight_clipped(name: Name, title: [Word], citation: Citation) -> Sighting? {
+  if title.size < 2 { return none }
+
+  for first in reverse 0..citation.all.size {
+    if not title[0].text.starts_with(citation.all[first].text) { continue }
+    after = clipped_end(title, citation.all, first) else continue
+    start = citation.cited.count(word => word.position < first)
+    end = citation.cited.count(word => word.position < after)
+    return Sighting { name, basis: :clipped, start, end }
+  }
+
+  none
+}
+
+// Where the title ends, if its words stand side by side from `first`, each whole or cut short, and
+// one keeps three letters. What looks like a minor word may be one of them, as in "Mater. Des."
+fn clipped_end(title: [Word], all: [Word], first: Size) -> Size? {
+  var matched = 0, has_stem = false
+  for at in first..all.size {
+    (given, next, word) = (all[at], all.get(at + 1), title[matched])
+    is_cut = word.text.starts_with(given.text) and (given.text == word.text or not word.is_number())
+    if given.is_minor(next) and not (is_cut and next?.before.starts_with(".") != false) { continue }
+    if not is_cut { return none }
+
+    if given.text.char_count() >= 3 and not given.is_number() { has_stem = true }
+    matched += 1
+    if matched == title.size {
+      return if has_stem { at + 1 } else { none }
+    }
+  }
+
+  none
 }
 
 fn has_issn(citation: Str, issn: Str) -> Bool {
