@@ -1,5 +1,5 @@
 // Where the months that a citation names can be read today.
-import ./holdings { Holding, offers }
+import ./holdings { Holding, is_withheld, offers, opens_in }
 import ./journals { Journal, can_read, is_published }
 import ./months { Month }
 import ./runs { Run }
@@ -21,6 +21,13 @@ pub fn verdict(journal: Journal, cited: Run, today: Month) -> Verdict {
 
   claim (result is :readable | :partly)
     == any month: Month { cited.has(month) and can_read(journal, month, today, []) }
+
+  // Nobody is warned off a year unless a month of it has really come out and can't be read.
+  claim (result is :partly | :unreadable) == any month: Month {
+    cited.has(month)
+      and is_published(journal, month, today)
+      and not can_read(journal, month, today, [])
+  }
 
   if cited.shared_with(journal.readable(today)).is_empty() {
     if cited.shared_with(journal.published(today)).is_empty() { :unpublished } else { :unreadable }
@@ -44,6 +51,7 @@ pub fn unreadable(journal: Journal, cited: Run, today: Month) -> Run {
 pub data Route { holding: Holding, months: Run }
 
 pub fn routes(journal: Journal, cited: Run, today: Month) -> List<Route> {
+  claim every route in result { not route.months.is_empty() }
   claim every route in result {
     journal.holdings.has(route.holding) and every month: Month {
       route.months.has(month)
@@ -71,16 +79,61 @@ fn route_through(journal: Journal, holding: Holding, cited: Run, today: Month) -
   if supplied.is_empty() { none } else { Route { holding, months: supplied } }
 }
 
-// Cited months that a package is withholding, and when it will offer the first of them.
+// Cited months that a package is withholding and will offer later, and when it will offer the
+// first.
 pub data Wait { holding: Holding, months: Run, opens: Month }
 
 pub fn waits(journal: Journal, cited: Run, today: Month) -> List<Wait> {
+  claim every wait in result {
+    journal.holdings.has(wait.holding) and every month: Month {
+      wait.months.has(month)
+        == (cited.has(month)
+          and is_published(journal, month, today)
+          and is_awaited(wait.holding, month, today))
+    }
+  }
+
+  // The date that's promised is still to come, and is when the first of those months opens.
+  claim every wait in result {
+    wait.months.stretches.first() is some(stretch)
+      and today < wait.opens
+      and opens_in(wait.holding, stretch.first, wait.opens)
+  }
+
+  claim every holding in journal.holdings {
+    every month: Month {
+      if cited.has(month)
+          and is_published(journal, month, today)
+          and is_awaited(holding, month, today) {
+        any wait in result { wait.holding == holding }
+      }
+    }
+  }
+
   wanted = cited.shared_with(journal.published(today))
   journal.holdings.filter_map(holding => wait_for(holding, wanted, today))
 }
 
+spec fn is_awaited(holding: Holding, month: Month, today: Month) -> Bool {
+  is_withheld(month, holding.source, today) and any later: Month { offers(holding, month, later) }
+}
+
 fn wait_for(holding: Holding, wanted: Run, today: Month) -> Wait? {
+  claim every month: Month {
+    (result is some(wait) and wait.months.has(month))
+      == (wanted.has(month) and is_awaited(holding, month, today))
+  }
+
+  claim if result is some(wait) {
+    wait.holding == holding
+      and wait.months.stretches.first() is some(stretch)
+      and today < wait.opens
+      and opens_in(holding, stretch.first, wait.opens)
+  }
+
+  // A rolling window may drop a month before its embargo lifts.
   withheld = holding.withheld(today).shared_with(wanted)
-  opens = try holding.opens((try withheld.stretches.first()).first)
-  Wait { holding, months: withheld, opens }
+  awaited = withheld.filter(month => holding.opens(month) is not none)
+  opens = try holding.opens((try awaited.stretches.first()).first)
+  Wait { holding, months: awaited, opens }
 }

@@ -32,3 +32,15 @@ test "each package that withholds the cited months says when it will open them" 
       .map(it => "{run_text(it.months)} from {months.text(it.opens)}")
     == ["Oct–Dec 2025 from Apr 2027", "2025 from Jan 2028"]
 }
+
+test "a month that leaves a rolling window before its embargo lifts isn't waited for" {
+  journal =
+    journal_with([in_package(1, "2000-", withholds: in_months(6), offers_only: in_years(1))])
+  shown = [("2026-2027", "Mar 2027"), ("2027", "Sep 2027"), ("Aug 2027", "Sep 2027")].map(
+    ((cited, today)) => waits(journal, read_run(cited), month(today))
+      .map(it => "{run_text(it.months)} from {months.text(it.opens)}")
+      .join("")
+  )
+
+  expect shown == ["Jan–Mar 2027 from Jul 2027", "Apr–Jun 2027 from Oct 2027", ""]
+}

@@ -85,10 +85,9 @@ pub fn Holding.offered(self, today: Month) -> Run {
 
 // When a package that withholds its latest issues first offers `month`, if it ever does.
 pub fn Holding.opens(self, month: Month) -> Month? {
-  claim if result is some(opening) {
-    offers(self, month, opening) and every before: Month {
-      if before < opening { not offers(self, month, before) }
-    }
+  claim if result is some(opening) { opens_in(self, month, opening) }
+  claim if result is none and @source is :package(terms) and terms.withholds is not none {
+    every on: Month { not offers(self, month, on) }
   }
 
   :package(terms) = @source else return none
@@ -98,7 +97,14 @@ pub fn Holding.opens(self, month: Month) -> Month? {
     :years => (months.year_of(month) + wall.length) * 12
   })
 
-  if @offered(opening).has(month) { opening } else { none }
+  if terms.offers_only is some(window) and month < window.first_recent(opening) { return none }
+  if @years.has(month) { opening } else { none }
+}
+
+pub spec fn opens_in(holding: Holding, month: Month, opening: Month) -> Bool {
+  offers(holding, month, opening) and every before: Month {
+    if before < opening { not offers(holding, month, before) }
+  }
 }
 
 pub spec fn offers(holding: Holding, month: Int, today: Month) -> Bool {

@@ -114,6 +114,28 @@ pub fn Run.shared_with(self, other: Run) -> Run {
   @minus(other.opposite())
 }
 
+// The months that pass a test. It asks about each one, so it's only for short runs.
+pub fn Run.filter(self, is_wanted: pure fn(Month) -> Bool) -> Run {
+  claim every month: Month { result.has(month) == (@has(month) and is_wanted(month)) }
+
+  var kept = List<Stretch>()
+  for at, stretch in @stretches {
+    invariant every month: Month {
+      kept.any(it => it.has(month)) == (@stretches[..at].any(it => it.has(month)) and is_wanted(month))
+    }
+
+    for next in Int(stretch.first)..stretch.last + 1 {
+      invariant every month: Month {
+        kept.any(it => it.has(month)) == ((@stretches[..at].any(it => it.has(month)) or stretch.first <= month < next) and is_wanted(month))
+      }
+
+      if is_wanted(next) { kept.push(Stretch { first: next, last: next }) }
+    }
+  }
+
+  of(kept)
+}
+
 // The months that are missing between the run's first and its last.
 pub fn Run.gaps(self) -> Run {
   claim every month: Int {
