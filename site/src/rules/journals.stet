@@ -134,7 +134,8 @@ pub fn is_canceled(holding: Holding, canceled: [PackageId]) -> Bool {
 
 pub spec fn can_read(journal: Journal, month: Month, today: Month, canceled: [PackageId]) -> Bool {
   is_published(journal, month, today) and any holding in journal.holdings {
-    not is_canceled(holding, canceled) and offers(holding, month, today)
+    offers(holding, month, today)
+      and not (holding.source is :package(terms) and canceled.has(terms.package))
   }
 }
 

@@ -11,6 +11,9 @@ pub const latest = last_year * 12 + 11
 // The number of months since January of the year 0, so that neighbors differ by one.
 pub type Month = Int where earliest <= it <= latest
 
+// Every month that there is, for claims that count them one at a time.
+pub spec fn all() -> [Int] { range_list(earliest, latest + 1) }
+
 // `number` is 1 for January.
 pub fn of(year: Int, number: Int) -> Month? {
   claim if result is some(month) { year_of(month) == year and number_of(month) == number }

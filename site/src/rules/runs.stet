@@ -32,7 +32,43 @@ pub fn Run.is_empty(self) -> Bool {
   @stretches.is_empty()
 }
 
-pub fn Run.length(self) -> Int { @stretches.sum(stretch => stretch.length()) }
+// How many months a run has, when they're counted one at a time.
+pub spec fn count_of(run: Run) -> Int { months.all().count(month => run.has(month)) }
+
+pub fn Run.length(self) -> Int {
+  claim result == count_of(self)
+
+  proof lengths_count_months(@stretches)
+  @stretches.sum(stretch => stretch.length())
+}
+
+// No month is in two stretches, so adding up their lengths counts each month once.
+proof fn lengths_count_months(stretches: [Stretch]) {
+  require every later in 0..stretches.size {
+    every earlier in 0..later { stretches[earlier].last < stretches[later].first }
+  }
+
+  claim stretches.sum(it => it.length())
+    == months.all().count(month => stretches.any(it => it.has(month)))
+
+  if stretches.last() is some(last) {
+    rest = stretches[..stretches.size - 1]
+    lengths_count_months(rest)
+    counted_before(last, months.latest + 1)
+    prove months.all().count(month => stretches.any(it => it.has(month)))
+      == months.all().count(month => rest.any(it => it.has(month)))
+        + months.all().count(month => last.has(month))
+  }
+}
+
+proof fn counted_before(stretch: Stretch, end: Int) {
+  require end >= months.earliest
+  claim range_list(months.earliest, end).count(month => stretch.has(month))
+    == max(0, min(end, stretch.last + 1) - stretch.first)
+  decreases end
+
+  if end > months.earliest { counted_before(stretch, end - 1) }
+}
 
 pub fn empty() -> Run { Run { stretches: [] } }
 
@@ -121,12 +157,15 @@ pub fn Run.filter(self, is_wanted: pure fn(Month) -> Bool) -> Run {
   var kept = List<Stretch>()
   for at, stretch in @stretches {
     invariant every month: Month {
-      kept.any(it => it.has(month)) == (@stretches[..at].any(it => it.has(month)) and is_wanted(month))
+      kept.any(it => it.has(month))
+        == (@stretches[..at].any(it => it.has(month)) and is_wanted(month))
     }
 
     for next in Int(stretch.first)..stretch.last + 1 {
       invariant every month: Month {
-        kept.any(it => it.has(month)) == ((@stretches[..at].any(it => it.has(month)) or stretch.first <= month < next) and is_wanted(month))
+        kept.any(it => it.has(month))
+          == ((@stretches[..at].any(it => it.has(month)) or stretch.first <= month < next)
+            and is_wanted(month))
       }
 
       if is_wanted(next) { kept.push(Stretch { first: next, last: next }) }
