@@ -23,7 +23,7 @@ pub table Ink  | label: Str {
 pub view Timeline(axis: Axis, marked: Run = runs.empty(), children: view()) {
   <div class="timeline">
     <div class="marks">
-      for stretch in marked.stretches if axis.width(stretch) > 0.0 key stretch.first {
+      for stretch in axis.shown(marked) key stretch.first {
         <span
           style.left="{axis.percent(stretch.first)}%"
           style.width="{axis.width(stretch)}%"
@@ -56,7 +56,7 @@ pub view Track(axis: Axis, children: view()) {
 }
 
 pub view Bars(axis: Axis, run: Run, ink: Ink) {
-  for stretch in run.stretches if axis.width(stretch) > 0.0 key stretch.first {
+  for stretch in axis.shown(run) key stretch.first {
     words = "{ink.label}: {notation.stretch_text(stretch)}"
     <span
       class="bar ink-{ink.name}"

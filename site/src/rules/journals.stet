@@ -166,11 +166,28 @@ pub fn Journal.missing(self, today: Month) -> Run {
     }
   }
 
+  claim every month: Month {
+    result.has(month)
+      == (is_expected(self, month)
+        and is_published(self, month, today)
+        and not can_read(self, month, today, []))
+  }
+
   first = @first_known() else return runs.empty()
   runs.between(first, today).shared_with(@published(today)).minus(@readable(today))
 }
 
+// Whether the journal is known to have begun by then.
+pub spec fn is_expected(journal: Journal, month: Month) -> Bool {
+  if journal.began is some(began) { return began <= month }
+  any holding in journal.holdings { holding.years.stretches.any(it => it.first <= month) }
+}
+
 pub fn Journal.first_known(self) -> Month? {
+  claim every month: Month {
+    is_expected(self, month) == (result is some(first) and first <= month)
+  }
+
   @began else @holdings.flat_map(holding => holding.years.stretches).map(it => it.first).min()
 }
 

@@ -257,6 +257,13 @@ fn stake_in(all: [Journal], package: PackageId, others: [PackageId], on: Month) 
 // An axis that reaches from the first lost month to the end of next year's losses, so that a short
 // recent loss isn't dwarfed by the decades before it.
 pub fn Loss.axis(self, today: Month) -> Axis {
+  // No lost month falls off either end.
+  claim every month: Month {
+    if (@now.has(month) or @next_year.has(month)) and month <= months.a_year_after(today) {
+      result.has(month)
+    }
+  }
+
   first = @now.plus(@next_year).stretches.first()?.first else today
   axis.covering(max(first - 24, months.earliest), months.a_year_after(today))
 }

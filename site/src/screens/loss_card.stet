@@ -55,9 +55,7 @@ pub view LossCard(loss: Loss) {
   </article>
 }
 
-fn is_on(axis: Axis, years: Run) -> Bool {
-  years.stretches.any(stretch => axis.width(stretch) > 0.0)
-}
+fn is_on(axis: Axis, years: Run) -> Bool { not axis.shown(years).is_empty() }
 
 view Stretches(label: Str, lost: Run) {
   <div>
