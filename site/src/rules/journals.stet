@@ -196,11 +196,33 @@ pub fn Journal.is_in(self, package: PackageId) -> Bool {
 }
 
 // Months that a holding records from before the journal began, or after it ceased. They aren't
-// counted, and one of the two dates is probably wrong. A run that has no end just stops with it.
+// counted, and one of the two dates is probably wrong.
 pub fn Journal.stray(self) -> Run {
-  recorded = @holdings.flat_map(holding => holding.years.stretches).map(it => {
-    if it.last < months.latest { it } else { Stretch { first: it.first, last: it.first } }
+  claim every month: Month {
+    result.has(month) == any holding in @holdings { is_stray(self, holding.years, month) }
+  }
+
+  runs.union(@holdings.map(holding => @stray_in(holding.years)))
+}
+
+// A run that has no end just stops with the journal, unless it only starts after that.
+pub spec fn is_stray(journal: Journal, years: Run, month: Month) -> Bool {
+  any stretch in years.stretches {
+    stretch.has(month)
+      and (journal.began is some(began) and month < began
+        or journal.ceased is some(ceased)
+          and month > ceased
+          and (stretch.last < months.latest or month == stretch.first))
+  }
+}
+
+pub fn Journal.stray_in(self, years: Run) -> Run {
+  claim every month: Month { result.has(month) == is_stray(self, years, month) }
+
+  stated = years.stretches.map(it => {
+    if it.last < months.latest { return it }
+    Stretch { first: it.first, last: max(it.first, (@began else it.first) - 1) }
   })
 
-  runs.of(recorded).minus(@published(months.latest))
+  runs.of(stated).minus(@published(months.latest))
 }

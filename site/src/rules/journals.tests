@@ -60,3 +60,17 @@ test "a journal has the name that it had at the time, however the renames were e
   expect journal.name_in(month("Jul 1995")).title == "Second"
   expect journal.title() == "Third"
 }
+
+test "all of an open run's months from before the journal began are pointed out" {
+  stray = ["1980-", "1995-", "2015-", "1985-2012"].map(
+    years => run_text(
+      Journal {
+        ..journal_with([on_shelf(years)]),
+        began: month("1990"),
+        ceased: month("Dec 2010"),
+      }.stray()
+    )
+  )
+
+  expect stray == ["1980–1989", "", "Jan 2015", "1985–1989, 2011–2012"]
+}
