@@ -83,10 +83,55 @@ pub fn replace_rename(edit library: Register, id: JournalId, before: Rename?, af
 pub fn join(edit library: Register, earlier: JournalId, later: JournalId, since: Month) {
   require earlier != later
 
-  journal = joining.joined(library.journal(earlier), library.journal(later), since)
+  claim if fails { identical(library, old library) }
+  claim library.packages == (old library).packages
+  claim every id: JournalId {
+    if id != earlier and id != later { library.journals.get(id) == (old library).journals.get(id) }
+  }
+
+  claim if succeeds {
+    (old library).journals.get(earlier) is some(first)
+      and (old library).journals.get(later) is some(second)
+      and library.journals.get(earlier) is some(whole)
+      and not library.journals.has(later)
+      and whole == joining.joined(first, second, since)
+      and keeps_lasting(first, whole)
+      and keeps_lasting(second, whole)
+  }
+
+  (first, second) = (library.journal(earlier), library.journal(later))
+  journal = joining.joined(first, second, since)
   check_dates(journal)
+  check_nothing_stranded(first, journal)
+  check_nothing_stranded(second, journal)
   library.save_journal(journal)
   library.remove_journal(later)
+}
+
+// Whether each owned or shelved month of a record still counts in the `whole` journal. Only a run
+// with no end may be cut short, where one of them ceased.
+spec fn keeps_lasting(record: Journal, whole: Journal) -> Bool {
+  every holding in record.holdings {
+    every stretch in holding.years.stretches {
+      every month: Month {
+        if holding.source is :owned(_) | :shelf(_) and stretch.has(month) {
+          joining.counts(whole, holding.source, month)
+            or stretch.last == months.latest
+              and month > min(record.ceased else months.latest, whole.ceased else months.latest)
+        }
+      }
+    }
+  }
+}
+
+fn check_nothing_stranded(record: Journal, whole: Journal) {
+  stranded = joining.stranded(record, whole)
+  if stranded.is_empty() { return }
+
+  years = notation.run_text(stranded)
+  fail Mistake {
+    message: "Joining would lose {years}, which {record.title()} has owned or shelved. Correct the holding, or when the records began and ceased, and try again.",
+  }
 }
 
 pub fn replace_holding(edit library: Register, id: JournalId, before: Holding?, after: Holding?) {

@@ -1,9 +1,25 @@
 // Joins two records that turn out to be one journal, before and after a change of name.
-import ./holdings { Holding, PackageId }
-import ./journals { Journal, Rename, can_read, is_published }
+import ./holdings { Holding, PackageId, Source }
+import ./journals { Journal, Rename, can_read, is_published, is_stray }
 import ./months { Month }
+import ./runs { Run }
 
 pub fn joined(earlier: Journal, later: Journal, since: Month) -> Journal {
+  // Whatever the joined dates are, each source has just the months that it had in one of the
+  // records.
+  claim every source: Source {
+    every month: Month {
+      records(result, source, month)
+        == (counts(earlier, source, month) or counts(later, source, month))
+    }
+  }
+
+  claim result.first_name == earlier.first_name
+  claim result.renames.has(Rename { since, name: later.first_name })
+  claim every rename in earlier.renames { result.renames.has(rename) }
+  claim every rename in later.renames { result.renames.has(rename) }
+  claim result.id == earlier.id and result.began == earlier.began and result.ceased == later.ceased
+
   Journal {
     ..earlier,
     renames: earlier.renames + [Rename { since, name: later.first_name }] + later.renames,
@@ -12,8 +28,37 @@ pub fn joined(earlier: Journal, later: Journal, since: Month) -> Journal {
   }
 }
 
+pub spec fn records(journal: Journal, source: Source, month: Month) -> Bool {
+  any holding in journal.holdings { holding.source == source and holding.years.has(month) }
+}
+
+pub spec fn counts(journal: Journal, source: Source, month: Month) -> Bool {
+  records(journal, source, month) and is_published(journal, month, months.latest)
+}
+
+// The owned and shelved months of one record that wouldn't count in the `whole` journal. No title
+// list can bring those back.
+pub fn stranded(record: Journal, whole: Journal) -> Run {
+  claim every month: Month {
+    result.has(month) == any holding in record.holdings {
+      holding.source is not :package(_)
+        and (is_stray(record, holding.years, month) or is_stray(whole, holding.years, month))
+    }
+  }
+
+  lasting = record.holdings.filter(holding => holding.source is not :package(_))
+  runs.union(lasting.map(it => record.stray_in(it.years).plus(whole.stray_in(it.years))))
+}
+
 // A run "to the present" of a title that has ceased mustn't spread over its successor's years.
 fn within_life(journal: Journal) -> List<Holding> {
+  claim every source: Source {
+    every month: Month {
+      result.any(it => it.source == source and it.years.has(month))
+        == counts(journal, source, month)
+    }
+  }
+
   life = journal.published(months.latest)
   journal.holdings
     .map(it => Holding { ..it, years: it.years.shared_with(life) })

@@ -89,6 +89,26 @@ test "a change to a title that has its own record joins the two, without inventi
   expect tab.count(css("tbody .journal-title")) == 7
 }
 
+test "a join that would erase owned years is refused, and goes through once the date is mended" {
+  tab = open_tab("/")
+  open_journal(tab, "Materials Letters and Methods")
+  tab.click("Edit details")
+  save(tab, [("Ceased", "2009")])
+  tab.click("Record a name change")
+  save(tab, [("New title", "Urban Transport Studies"), ("First used in", "2010")])
+  tab.click("Join them")
+  expect problem(tab)
+    .starts_with("Joining would lose 2010–2014, which Materials Letters and Methods has owned")
+
+  tab.press("escape")
+  tab.click("Edit details")
+  save(tab, [("Ceased", "")])
+  tab.click("Record a name change")
+  save(tab, [("New title", "Urban Transport Studies"), ("First used in", "2010")])
+  tab.click("Join them")
+  expect tab.texts(css("h1")) == ["Urban Transport Studies"] and coverage(tab)[2] == "2005–2014"
+}
+
 test "deleting a journal can be undone and redone" {
   tab = open_tab("/")
   open_journal(tab, "Coastal Systems")

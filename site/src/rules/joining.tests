@@ -1,0 +1,67 @@
+import ./edits
+import ./helpers { in_package, journal_with, month, on_shelf, owned }
+import ./notation { Mistake, run_text }
+import ./register
+
+// A record's dates are written as a run, such as "1980-1999", or are blank if they aren't known.
+fn record(title: Str, dates: Str, take held: List<Holding>) -> Journal {
+  journal = journal_with(held, title)
+  if dates.is_empty() { return journal }
+  life = notation.read_run(dates).stretches[0]
+  Journal {
+    ..journal,
+    began: life.first,
+    ceased: if life.last < months.latest { life.last } else { none },
+  }
+}
+
+// Joins the two as the form does, with the new title used from 2000.
+fn join(earlier: Journal, later: Journal) -> Journal {
+  var library = register.empty()
+  _ = library.add_package("Large", 1)
+  (first, second) = (library.add_journal(earlier.first_name), library.add_journal(later.first_name))
+  library.save_journal(Journal { ..earlier, id: first })
+  library.save_journal(Journal { ..later, id: second })
+  edits.join(edit library, first, second, month("2000"))
+  library.journal(first)
+}
+
+fn refusal(earlier: Journal, later: Journal) -> Text {
+  _ = join(earlier, later) catch Mistake(mistake) { return mistake.message.cut('.').0 }
+  "They were joined."
+}
+
+test "a join is refused if it would erase years that are owned or shelved" {
+  expect refusal(record("Tides", "1980-1999", [owned("1990-2005")]), record("Waves", "2000-", []))
+    == "Joining would lose 2000–2005, which Tides has owned or shelved"
+  expect refusal(record("Tides", "1980-1999", []), record("Waves", "2000-", [on_shelf("1995-")]))
+    == "Joining would lose 1995–1999, which Waves has owned or shelved"
+}
+
+test "a join is refused if such years would fall outside the joined journal's dates" {
+  expect refusal(record("Tides", "1980-", []), record("Waves", "", [owned("1975-1984")]))
+    == "Joining would lose 1975–1979, which Waves has owned or shelved"
+  expect refusal(record("Tides", "", [on_shelf("1990-2012")]), record("Waves", "2000-2010", []))
+    == "Joining would lose 2011–2012, which Tides has owned or shelved"
+}
+
+test "a run with no end stops with its own record, or with the joined journal" {
+  ceased = join(
+    record("Tides", "1980-1999", [on_shelf("1990-")]),
+    record("Waves", "2000-", [owned("2005")]),
+  )
+  expect ceased.holdings == [on_shelf("1990-1999"), owned("2005")]
+
+  open = join(record("Tides", "", [on_shelf("1990-")]), record("Waves", "2000-2010", []))
+  expect run_text(open.readable(month("Mar 2027"))) == "1990–2010" and open.stray().is_empty()
+}
+
+test "a package's years are cut to their record's dates, and pointed out beyond the joined ones" {
+  journal = join(
+    record("Tides", "1980-1999", [in_package(1, "1990-2005")]),
+    record("Waves", "", [in_package(1, "1975-1984")]),
+  )
+
+  expect journal.holdings == [in_package(1, "1990-1999"), in_package(1, "1975-1984")]
+  expect run_text(journal.stray()) == "1975–1979"
+}
