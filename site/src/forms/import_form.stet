@@ -17,7 +17,7 @@ pub view ImportButton(package: PackageId) {
   var problem: Text? = none
 
   // The preview follows the register, which another tab may change before the list is saved.
-  live outcome = @pending.map(list => try_out(library.register, package, list)) else none
+  live outcome = @pending.map(list => try_out(library.register, list)) else none
 
   action open(file: File) {
     restart if running
@@ -32,15 +32,12 @@ pub view ImportButton(package: PackageId) {
   }
 
   fn save() {
-    (id, list) = (package, copy (@pending else return))
+    list = copy (@pending else return)
     if list.lines.is_empty() {
       fail Mistake { message: "No line can be used, so the package was left as it is." }
     }
 
-    _ = library.change(
-      "Imported the title list.",
-      it => importing.replace_titles(edit it, id, list),
-    )
+    _ = library.change("Imported the title list.", it => importing.replace_titles(edit it, list))
     @pending = none
   }
 
@@ -64,9 +61,9 @@ pub view ImportButton(package: PackageId) {
 }
 
 // There's no outcome if the package has been deleted.
-fn try_out(register: Register, package: PackageId, list: TitleList) -> Outcome? {
+fn try_out(register: Register, list: TitleList) -> Outcome? {
   var trial = copy register
-  some(importing.replace_titles(edit trial, package, list)) catch _ { none }
+  some(importing.replace_titles(edit trial, list)) catch _ { none }
 }
 
 view Preview(outcome: Outcome) {

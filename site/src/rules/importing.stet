@@ -1,7 +1,7 @@
 // Replaces a package's years with those of a title list.
 import ./edits
-import ./holdings { PackageId }
-import ./journals { JournalId, Name, is_canceled, keeps_names }
+import ./holdings { Holding, PackageId }
+import ./journals { Journal, JournalId, Name, is_canceled, keeps_names }
 import ./kbart { Line, Skipped, TitleList }
 import ./register { Register, gone }
 import ./words
@@ -137,10 +137,30 @@ spec fn loses_nothing(before: Register, after: Register, emptied: [PackageId]) -
   }
 }
 
-pub fn replace_titles(edit library: Register, package: PackageId, list: TitleList) -> Outcome {
-  claim shares_no_more(old library, library)
-  claim loses_nothing(old library, library, [package])
+spec fn outside(journal: Journal, package: PackageId) -> [Holding] {
+  journal.holdings.filter(holding => holding.package() != package)
+}
 
+// Whether each journal has just the dates and holdings that it had, outside the package. A new one
+// has none.
+spec fn adds_nothing_else(before: Register, after: Register, package: PackageId) -> Bool {
+  after.packages == before.packages and every id, journal in after.journals {
+    if before.journals.get(id) is some(earlier) {
+      outside(journal, package) == outside(earlier, package)
+        and journal.began == earlier.began
+        and journal.ceased == earlier.ceased
+    } else {
+      outside(journal, package).size == 0 and journal.began is none and journal.ceased is none
+    }
+  }
+}
+
+pub fn replace_titles(edit library: Register, list: TitleList) -> Outcome {
+  claim shares_no_more(old library, library)
+  claim loses_nothing(old library, library, [list.package])
+  claim adds_nothing_else(old library, library, list.package)
+
+  package = list.package
   if not library.packages.has(package) { fail gone("package") }
 
   var carried = List<JournalId>()
@@ -156,6 +176,7 @@ pub fn replace_titles(edit library: Register, package: PackageId, list: TitleLis
     // The index knows each ISSN's journals, so a line that would share one out matches two.
     invariant covers(index, library) and shares_no_more(old library, library)
     invariant loses_nothing(old library, library, [package])
+    invariant adds_nothing_else(old library, library, package)
 
     found = index.find(line.name)
     if found.size > 1 {
@@ -196,6 +217,9 @@ fn use_line(
   claim if succeeds { covers(index, library) }
   claim shares_no_more(old library, library)
   claim loses_nothing(old library, library, [])
+  claim if line.holding.package() is some(package) {
+    adds_nothing_else(old library, library, package)
+  }
 
   id = matched else library.add_journal(line.name)
   if matched is none { index.add(id, line.name) }

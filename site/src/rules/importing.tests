@@ -6,7 +6,7 @@ import ./notation
 const lantern = PackageId(3)
 
 fn bring_in(edit library: Register, lines: [Text]) -> Outcome {
-  replace_titles(edit library, lantern, kbart.read(title_list(lines), lantern))
+  replace_titles(edit library, kbart.read(title_list(lines), lantern))
 }
 
 fn readable(library: Register, title: Str) -> Text {
@@ -130,7 +130,7 @@ test "a run of lists gives the same journals and ISSNs as a plain version" (
     }
 
     list = kbart.read(title_list_with_online(lines.map(it => it.line())), package)
-    expect replace_titles(edit library, package, list).namesakes.map(it => it.number) == namesakes
+    expect replace_titles(edit library, list).namesakes.map(it => it.number) == namesakes
     journals = library.journals.values()
     expect journals.map(it => Model { names: it.names(), lines: lines_in(it, package) }) == model
     for issn in Issn.all {

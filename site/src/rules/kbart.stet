@@ -12,7 +12,13 @@ pub data Line { number: Int, name: Name, holding: Holding }
 // A line that wasn't used, and why.
 pub data Skipped { key number: Int, reason: Text }
 
-pub data TitleList { lines: List<Line> = [], skipped: List<Skipped> = [] }
+pub type TitleList {
+  pub readonly package: PackageId,
+  pub readonly lines: List<Line>,
+  pub readonly skipped: List<Skipped>,
+}
+  // A list has only its own package's years, and never a shelf or an owned year.
+  claim every line in @lines { line.holding.package() == @package }
 
 // A line's cells, by the names of their columns.
 type Cells = Map<Text, Text>
@@ -23,6 +29,8 @@ const needed_columns: List<Text> = [
 ]
 
 pub fn read(text: Str, package: PackageId) -> TitleList {
+  claim if succeeds { result.package == package }
+
   // KBART never quotes a cell, so this needs no CSV reader.
   rows = (text.strip_prefix("\u{feff}") else text).lines()
   columns = (rows.first() else "").split('\t').list().map(it => it.trim().lower_ascii())
@@ -30,18 +38,18 @@ pub fn read(text: Str, package: PackageId) -> TitleList {
     fail Mistake { message: "That isn't a KBART title list. It has no column called {missing}." }
   }
 
-  var list = TitleList {}
+  var lines = List<Line>(), skipped = List<Skipped>()
   for index, row in rows {
     if index == 0 or row.is_blank() { continue }
     line = read_line(cells_of(row, columns), index + 1, package) catch mistake {
-      list.skipped.push(Skipped { number: index + 1, reason: mistake.message })
+      skipped.push(Skipped { number: index + 1, reason: mistake.message })
       continue
     }
 
-    list.lines.push(line)
+    lines.push(line)
   }
 
-  list
+  TitleList { package, lines, skipped }
 }
 
 fn cells_of(row: Str, columns: [Text]) -> Cells {
@@ -54,6 +62,8 @@ fn cells_of(row: Str, columns: [Text]) -> Cells {
 fn cell(cells: Cells, column: Str) -> Str { cells.get(column) else "" }
 
 fn read_line(cells: Cells, number: Int, package: PackageId) -> Line {
+  claim if succeeds { result.holding.package() == package }
+
   if cell(cells, "publication_type").lower_ascii() == "monograph" {
     fail Mistake { message: "It's a book." }
   }
