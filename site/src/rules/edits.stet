@@ -2,7 +2,7 @@
 // What's being replaced is found by its value, since another tab may have moved it.
 import ./holdings { Holding, PackageId }
 import ./joining
-import ./journals { Journal, JournalId, Name, Rename }
+import ./journals { Journal, JournalId, Name, Rename, are_alike }
 import ./months { Month }
 import ./notation { Mistake }
 import ./register { Package, Price, Register, gone }
@@ -12,6 +12,8 @@ pub data Details { name: Name, began: Month? = none, ceased: Month? = none }
 
 // Different journals can share a title, and are then told apart by their ISSNs.
 pub fn are_same(a: Name, b: Name) -> Bool {
+  claim result == are_alike(a, b)
+
   if a.issns.any(issn => b.issns.has(issn)) { return true }
   (a.issns.is_empty() or b.issns.is_empty()) and words.key(a.title) == words.key(b.title)
 }

@@ -1,10 +1,9 @@
 // Replaces a package's years with those of a title list.
-import ./edits
 import ./holdings { Holding, PackageId }
 import ./journals { Journal, JournalId, Name, is_canceled, keeps_names }
 import ./kbart { Line, Skipped, TitleList }
+import ./name_index { Index, is_match, mirrors }
 import ./register { Register, gone }
-import ./words
 
 // The package ends up with `known` journals that the register had and `added` new ones, and no
 // longer has the `dropped` ones. Each of the `namesakes` added a journal whose title another has.
@@ -16,101 +15,10 @@ pub data Outcome {
   namesakes: List<Line> = [],
 }
 
-// The journals' names, under each ISSN and each title's key. A list may have thousands of lines.
-type Index { entries: Map<Text, List<(JournalId, Name)>> = Map() }
-
-fn keys_of(name: Name) -> List<Text> { name.issns + [words.key(name.title)] }
-
-spec fn is_indexed(index: Index, issn: Text, id: JournalId) -> Bool {
-  index.entries.get(issn) is some(named) and named.any(it => it.0 == id and it.1.issns.has(issn))
-}
-
-fn Index.add(edit self, id: JournalId, name: Name) {
-  claim every issn in name.issns { is_indexed(self, issn, id) }
-  claim every issn: Text {
-    every other: JournalId {
-      if is_indexed(old self, issn, other) { is_indexed(self, issn, other) }
-    }
-  }
-
-  for key in keys_of(name) { @entries.get_or_insert(key, []).push((id, name)) }
-}
-
-fn Index.find(self, name: Name) -> List<JournalId> {
-  claim every issn in name.issns {
-    every id: JournalId {
-      if is_indexed(self, issn, id) { result.has(id) }
-    }
-  }
-
-  var found = Set<JournalId>()
-  keys = keys_of(name)
-  for at, key in keys {
-    invariant every issn in keys[..at] {
-      every id: JournalId {
-        if name.issns.has(issn) and is_indexed(self, issn, id) { found.has(id) }
-      }
-    }
-
-    named = @entries.get(key) else continue
-    spec earlier = found
-    for done, (id, other) in named {
-      invariant every it in earlier { found.has(it) }
-      invariant every it in named[..done] {
-        if name.issns.has(key) and it.1.issns.has(key) { found.has(it.0) }
-      }
-
-      if edits.are_same(name, other) { found.add(id) }
-    }
-  }
-
-  found.keys()
-}
-
 spec fn has_issn(library: Register, id: JournalId, issn: Text) -> Bool {
   library.journals.get(id) is some(journal)
     and (journal.first_name.issns.has(issn)
       or any rename in journal.renames { rename.name.issns.has(issn) })
-}
-
-// Whether every journal can be looked up by each of its ISSNs.
-spec fn covers(index: Index, library: Register) -> Bool {
-  every issn: Text {
-    every id: JournalId {
-      if has_issn(library, id, issn) { is_indexed(index, issn, id) }
-    }
-  }
-}
-
-fn index_of(library: Register) -> Index {
-  claim covers(result, library)
-
-  var index = Index {}
-  for id, journal in library.journals {
-    invariant every issn: Text {
-      every done: JournalId {
-        if has_issn(library, done, issn) and not _rest.has(done) { is_indexed(index, issn, done) }
-      }
-    }
-
-    names = journal.names()
-    spec earlier = index
-    for at, name in names {
-      invariant every issn: Text {
-        every other: JournalId {
-          if is_indexed(earlier, issn, other) { is_indexed(index, issn, other) }
-        }
-      }
-
-      invariant every it in names[..at] {
-        every issn in it.issns { is_indexed(index, issn, id) }
-      }
-
-      index.add(id, name)
-    }
-  }
-
-  index
 }
 
 // Whether any two journals that share an ISSN `after` already shared it `before`.
@@ -155,10 +63,60 @@ spec fn adds_nothing_else(before: Register, after: Register, package: PackageId)
   }
 }
 
+spec fn holds(library: Register, id: JournalId, holding: Holding) -> Bool {
+  library.journals.get(id) is some(journal) and journal.holdings.has(holding)
+}
+
+// Whether all that the package has of each journal comes from a line for that journal.
+spec fn has_only(library: Register, package: PackageId, lines: [Line]) -> Bool {
+  every id: JournalId {
+    every holding: Holding {
+      if holds(library, id, holding) and holding.package() == package {
+        any line in lines { line.holding == holding and is_match(library, id, line.name) }
+      }
+    }
+  }
+}
+
+// Whether the line's years went to its journal, which is one that was there `before` if any was.
+spec fn is_used(before: Register, after: Register, line: Line) -> Bool {
+  any id: JournalId {
+    is_match(after, id, line.name) and holds(after, id, line.holding) and every other: JournalId {
+      if is_match(before, other, line.name) { other == id }
+    }
+  }
+}
+
+spec fn is_left_out(library: Register, line: Line, skipped: [Skipped]) -> Bool {
+  skipped.any(it => it.number == line.number) and any a: JournalId {
+    any b: JournalId {
+      a != b and is_match(library, a, line.name) and is_match(library, b, line.name)
+    }
+  }
+}
+
+// Whether each name still matches the journals that it did.
+spec fn matches_no_fewer(before: Register, after: Register) -> Bool {
+  every name: Name {
+    every id: JournalId {
+      if is_match(before, id, name) { is_match(after, id, name) }
+    }
+  }
+}
+
 pub fn replace_titles(edit library: Register, list: TitleList) -> Outcome {
+  claim succeeds == (old library).packages.has(list.package)
   claim shares_no_more(old library, library)
   claim loses_nothing(old library, library, [list.package])
   claim adds_nothing_else(old library, library, list.package)
+
+  // The package's old years are gone, and it has each line's, unless the line matches two journals.
+  claim if succeeds { has_only(library, list.package, list.lines) }
+  claim if succeeds {
+    every line in list.lines {
+      is_used(old library, library, line) or is_left_out(library, line, result.skipped)
+    }
+  }
 
   package = list.package
   if not library.packages.has(package) { fail gone("package") }
@@ -169,14 +127,18 @@ pub fn replace_titles(edit library: Register, list: TitleList) -> Outcome {
   }
 
   library.empty_package(package)
-  var index = index_of(library)
+  var index = name_index.of(library)
   size_before = library.journals.size
   var listed = Set<JournalId>(), skipped = copy list.skipped, namesakes = List<Line>()
-  for line in list.lines {
-    // The index knows each ISSN's journals, so a line that would share one out matches two.
-    invariant covers(index, library) and shares_no_more(old library, library)
+  for at, line in list.lines {
+    invariant shares_no_more(old library, library)
     invariant loses_nothing(old library, library, [package])
     invariant adds_nothing_else(old library, library, package)
+    invariant mirrors(index, library) and matches_no_fewer(old library, library)
+    invariant has_only(library, package, list.lines)
+    invariant every done in list.lines[..at] {
+      is_used(old library, library, done) or is_left_out(library, done, skipped)
+    }
 
     found = index.find(line.name)
     if found.size > 1 {
@@ -184,7 +146,7 @@ pub fn replace_titles(edit library: Register, list: TitleList) -> Outcome {
       continue
     }
 
-    if found.is_empty() and index.entries.has(words.key(line.name.title)) { namesakes.push(line) }
+    if found.is_empty() and index.has_title(line.name.title) { namesakes.push(line) }
     listed.add(use_line(edit library, edit index, line, found.first()))
   }
 
@@ -205,25 +167,110 @@ fn use_line(
   line: Line,
   matched: JournalId?,
 ) -> JournalId {
-  proved require covers(index, library)
+  proved require mirrors(index, library)
+  proved require every id: JournalId { is_match(library, id, line.name) == (matched == id) }
+  proved require line.holding.package() is some(package) and library.packages.has(package)
 
-  // No other journal has any of the line's ISSNs.
-  proved require every issn in line.name.issns {
-    every id: JournalId {
-      if has_issn(library, id, issn) { matched == id }
+  claim succeeds and (matched is none or matched == result)
+  claim mirrors(index, library) and matches_no_fewer(old library, library)
+  claim succeeds and is_match(library, result, line.name)
+  claim shares_no_more(old library, library) and loses_nothing(old library, library, [])
+  claim line.holding.package() is some(package) and adds_nothing_else(old library, library, package)
+  claim succeeds and every id: JournalId {
+    every holding: Holding {
+      holds(library, id, holding)
+        == (holds(old library, id, holding) or id == result and holding == line.holding)
     }
   }
 
-  claim if succeeds { covers(index, library) }
-  claim shares_no_more(old library, library)
-  claim loses_nothing(old library, library, [])
-  claim if line.holding.package() is some(package) {
-    adds_nothing_else(old library, library, package)
+  id = if matched is some(known) {
+    teach_issns(edit library, edit index, known, line.name)
+    known
+  } else {
+    add_journal(edit library, edit index, line.name)
   }
 
-  id = matched else library.add_journal(line.name)
-  if matched is none { index.add(id, line.name) }
-  if library.learn_issns(id, line.name) is some(fuller) { index.add(id, fuller) }
-  library.add_holding(id, line.holding)
+  add_years(edit library, id, line.holding)
   id
+}
+
+// Whether only names and ISSNs have been added, and none that another journal has.
+spec fn only_gains_names(before: Register, after: Register) -> Bool {
+  shares_no_more(before, after)
+    and loses_nothing(before, after, [])
+    and matches_no_fewer(before, after)
+    and after.packages == before.packages
+    and every id, journal in after.journals {
+      if before.journals.get(id) is some(earlier) {
+        journal.holdings == earlier.holdings
+          and journal.began == earlier.began
+          and journal.ceased == earlier.ceased
+      } else {
+        journal.holdings.size == 0 and journal.began is none and journal.ceased is none
+      }
+    }
+}
+
+fn add_journal(edit library: Register, edit index: Index, name: Name) -> JournalId {
+  proved require mirrors(index, library)
+  proved require every id: JournalId { not is_match(library, id, name) }
+
+  claim mirrors(index, library)
+  claim only_gains_names(old library, library)
+  claim is_match(library, result, name)
+
+  proof an_issn_matches(library, name)
+  id = library.add_journal(name)
+  index.add(id, name)
+  id
+}
+
+fn teach_issns(edit library: Register, edit index: Index, id: JournalId, name: Name) {
+  proved require mirrors(index, library)
+  proved require every other: JournalId { is_match(library, other, name) == (other == id) }
+
+  claim succeeds
+  claim mirrors(index, library)
+  claim only_gains_names(old library, library)
+
+  proof an_issn_matches(library, name)
+  if library.learn_issns(id, name) is some(fuller) { index.add(id, fuller) }
+}
+
+// A line matches every journal that has one of its ISSNs, so one that would share an ISSN out
+// matches two.
+proof fn an_issn_matches(library: Register, name: Name) {
+  claim every issn in name.issns {
+    every id: JournalId {
+      if has_issn(library, id, issn) { is_match(library, id, name) }
+    }
+  }
+}
+
+fn add_years(edit library: Register, id: JournalId, holding: Holding) {
+  proved require library.journals.has(id)
+  proved require holding.package() is some(package) and library.packages.has(package)
+
+  claim succeeds
+  claim every other, before in (old library).journals {
+    library.journals.get(other) is some(after)
+      and after.first_name == before.first_name
+      and after.renames == before.renames
+  }
+
+  claim every name: Name {
+    every other: JournalId {
+      is_match(library, other, name) == is_match(old library, other, name)
+    }
+  }
+
+  claim shares_no_more(old library, library) and loses_nothing(old library, library, [])
+  claim holding.package() is some(package) and adds_nothing_else(old library, library, package)
+  claim every other: JournalId {
+    every it: Holding {
+      holds(library, other, it) == (holds(old library, other, it) or other == id and it == holding)
+    }
+  }
+
+  library.add_holding(id, holding)
 }

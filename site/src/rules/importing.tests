@@ -2,6 +2,7 @@ import ./example
 import ./helpers { month, on_shelf, owned, title_list, title_list_with_online }
 import ./journals { Journal, Rename }
 import ./notation
+import ./edits
 
 const lantern = PackageId(3)
 
@@ -130,7 +131,15 @@ test "a run of lists gives the same journals and ISSNs as a plain version" (
     }
 
     list = kbart.read(title_list_with_online(lines.map(it => it.line())), package)
-    expect replace_titles(edit library, list).namesakes.map(it => it.number) == namesakes
+    had = library.journals.values().map(it => it.is_in(package))
+    outcome = replace_titles(edit library, list)
+    expect outcome.namesakes.map(it => it.number) == namesakes
+    expect outcome.known == model[..had.size].count(it => it.lines > 0)
+    expect outcome.added == model.size - had.size
+    expect outcome.dropped
+      == List.filled_by(had.size, at => had[at] and model[at].lines == 0).count(it => it)
+    expect outcome.skipped.size == lines.size - model.sum(it => it.lines)
+
     journals = library.journals.values()
     expect journals.map(it => Model { names: it.names(), lines: lines_in(it, package) }) == model
     for issn in Issn.all {

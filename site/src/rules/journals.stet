@@ -27,6 +27,9 @@ pub fn Journal.history(self) -> List<Rename> { @renames.sorted_by(rename => rena
 // Every name that the journal has had, beginning with its first.
 pub fn Journal.names(self) -> List<Name> {
   claim result.has(@first_name) and every rename in @renames { result.has(rename.name) }
+  claim every name in result {
+    name == @first_name or @renames.any(rename => rename.name == name)
+  }
 
   [@first_name] + @history().map(rename => rename.name)
 }
@@ -44,6 +47,18 @@ pub fn Journal.former_titles(self) -> List<Text> {
 
 pub fn Journal.has_issn(self, issn: Str) -> Bool {
   @first_name.issns.has(issn) or @renames.any(rename => rename.name.issns.has(issn))
+}
+
+// Two names are the same journal's if they share an ISSN, or a title when either has no ISSN.
+pub spec fn are_alike(a: Name, b: Name) -> Bool {
+  opaque
+  (any issn in a.issns { b.issns.has(issn) })
+    or (a.issns.size == 0 or b.issns.size == 0) and words.key(a.title) == words.key(b.title)
+}
+
+pub spec fn answers_to(journal: Journal, name: Name) -> Bool {
+  are_alike(name, journal.first_name)
+    or any rename in journal.renames { are_alike(name, rename.name) }
 }
 
 // Whether `after` has each name of `before`, with its date and all its ISSNs.
@@ -70,6 +85,11 @@ pub fn Journal.learn_issns(edit self, listed: Name) -> Name? {
     if @has_issn(issn) and not (old self).has_issn(issn) {
       listed.issns.has(issn) and result is some(fuller) and fuller.issns.has(issn)
     }
+  }
+
+  claim every name: Name {
+    answers_to(self, name)
+      == (answers_to(old self, name) or result is some(fuller) and are_alike(name, fuller))
   }
 
   lacking = listed.issns.filter(issn => not @has_issn(issn))

@@ -95,7 +95,8 @@ pub fn Register.save_package(edit self, take package: Package) {
 
 // Takes a package's years off every journal, and leaves all the other holdings as they were.
 pub fn Register.empty_package(edit self, package: PackageId) {
-  claim @packages == old @packages
+  claim identical(@packages, old @packages)
+  claim every id: JournalId { @journals.has(id) == (old @journals).has(id) }
   claim every id, before in old @journals { @journals.get(id) == without_package(before, package) }
   claim every _, journal in @journals { not journal.is_in(package) }
 
