@@ -1,6 +1,6 @@
 // Finds the journal that a citation, or a few typed words, refers to.
 import ./edges
-import ./journals { Journal, Name }
+import ./journals { Journal, JournalId, Name }
 import ./notation
 import ./words { Word }
 
@@ -26,7 +26,89 @@ pub data Match { journal: Journal, sighting: Sighting }
 // A citation's text, its words, and its words with the minor ones left in.
 type Citation { text: Str, cited: List<Word>, all: List<Word> }
 
-pub fn Match.is_trusted(self) -> Bool { @sighting.basis.trust > 0 }
+fn Citation.new(text: Str) -> Citation {
+  Citation { text, cited: words.of(text), all: words.with_minor(text) }
+}
+
+pub fn Match.is_trusted(self) -> Bool {
+  claim result == (@sighting.basis is :issn | :title | :abbreviated | :begun)
+
+  @sighting.basis.trust > 0
+}
+
+// The match to answer for: the journal that was picked, or else the likeliest that's trusted.
+pub fn answered(matches: [Match], picked: JournalId?) -> read Match? {
+  claim if result is some(found) {
+    matches.has(found) and (picked == found.journal.id or picked is none and found.is_trusted())
+  }
+
+  claim (result is none) == every found in matches {
+    if picked is some(id) { found.journal.id != id } else { not found.is_trusted() }
+  }
+
+  matches.first_where(it => if picked is some(id) { it.journal.id == id } else { it.is_trusted() })
+}
+
+// Until someone picks a journal, the page answers only for a name that the citation clearly gives.
+pub proof fn offers_wait_to_be_picked(all: [Journal], citation: Str) {
+  claim if answered(find(all, citation), none) is some(found) {
+    all.has(found.journal)
+      and found.journal.names().has(found.sighting.name)
+      and is_clear(found.sighting, Citation(citation))
+  }
+}
+
+// Whether a citation gives a name clearly enough to be answered unasked.
+spec fn is_clear(seen: Sighting, citation: Citation) -> Bool {
+  opaque
+  title = words.of(seen.name.title)
+  match seen.basis {
+    :issn => seen.name.issns.any(issn => has_issn(citation.text, issn))
+    :title | :abbreviated => seen.name.title == citation.text
+      or is_set_apart(title, citation.cited, seen.start, seen.basis)
+        and has_clear_ends(seen, title, citation)
+    :begun => only_begins(title, citation.cited)
+    :doubted | :mentioned | :clipped => false
+  }
+}
+
+// Whether the title's words stand side by side from `start`, with a break on either side.
+spec fn is_set_apart(title: [Word], cited: [Word], start: Size, basis: Basis) -> Bool {
+  0 < title.size <= cited.size - start
+    and is_break(cited, start, periods: true)
+    and is_break(cited, start + title.size, periods: basis == :title)
+    and every at, word in title {
+      cited[start + at].text == word.text
+        or basis == :abbreviated
+          and title.size > 1
+          and abbreviates(cited[start + at].text, word.text)
+    }
+}
+
+// Whether no lone word comes before the title, and either a number, a label or a date follows it,
+// or it's typed with nothing but a date.
+spec fn has_clear_ends(seen: Sighting, title: [Word], citation: Citation) -> Bool {
+  (first, after) = extent(seen.name, title, citation, seen.start)
+  is_alone = every at, word in citation.cited {
+    seen.start <= at < seen.start + title.size or edges.is_date_part(word)
+  }
+
+  not edges.follows_lone_word(citation.all, first)
+    and (is_alone or after <= citation.all.size and edges.can_follow_title(citation.all[after..]))
+}
+
+// Whether nothing was typed but a date and the beginnings of the title's words, one of three
+// letters.
+spec fn only_begins(title: [Word], cited: [Word]) -> Bool {
+  (any word in cited {
+    word.text.size >= 3 and title.any(it => it.text.starts_with(word.text))
+  })
+    and every word in cited {
+      word.is_number()
+        or notation.month_number(word.text) is not none
+        or title.any(it => it.text.starts_with(word.text))
+    }
+}
 
 // The journals that `citation` may refer to, with the likeliest first.
 pub fn find(all: [Journal], citation: Str) -> List<Match> {
@@ -38,13 +120,25 @@ pub fn find(all: [Journal], citation: Str) -> List<Match> {
     }
   }
 
-  read = Citation { text: citation, cited: words.of(citation), all: words.with_minor(citation) }
+  claim every found in result {
+    all.has(found.journal)
+      and found.journal.names().has(found.sighting.name)
+      and (if found.is_trusted() { is_clear(found.sighting, Citation(citation)) })
+  }
+
+  read = Citation(citation)
   matches = all.filter_map(journal => best_match(journal, read))
   doubted = matches.filter(it => it.sighting.basis is :doubted).map(it => it.sighting)
   matches.map(it => it.yielding_to(doubted, citation)).sorted_by(it => it.sighting.rank())
 }
 
 fn best_match(journal: Journal, citation: Citation) -> Match? {
+  claim if result is some(found) {
+    found.journal == journal
+      and journal.names().has(found.sighting.name)
+      and (if found.is_trusted() { is_clear(found.sighting, citation) })
+  }
+
   claim if journal.names().any(name => name.title == citation.text) {
     result is some(found)
       and found.journal == journal
@@ -64,6 +158,12 @@ fn best_match(journal: Journal, citation: Citation) -> Match? {
 // Doubt about the likeliest title mustn't hand the answer to a less likely one that ends inside it
 // or before it, such as Immunity in "Stress. Brain, Behavior, and Immunity, 26".
 fn Match.yielding_to(self, doubted: [Sighting], citation: Str) -> Match {
+  claim result.journal == @journal and result.sighting.name == @sighting.name
+  claim identical(result, self)
+    or result.sighting.basis is :mentioned
+      and @sighting.basis is not :issn
+      and @sighting.name.title != citation
+
   seen = @sighting
   if seen.basis is :issn or not @is_trusted() or seen.name.title == citation { return self }
 
@@ -85,6 +185,10 @@ fn Sighting.rank(self) -> (Int, Int, Int, Int) {
 }
 
 fn sight(name: Name, citation: Citation) -> Sighting? {
+  claim if result is some(it) {
+    it.name == name and (it.basis.trust == 0 or is_clear(it, citation))
+  }
+
   if name.issns.any(issn => has_issn(citation.text, issn)) {
     return Sighting { name, basis: :issn }
   }
@@ -94,6 +198,10 @@ fn sight(name: Name, citation: Citation) -> Sighting? {
 
   var seen = List<Sighting>(), is_inside_citation = false
   for start in 0..cited.size {
+    invariant every it in seen {
+      it.name == name and (it.basis.trust == 0 or is_clear(it, citation))
+    }
+
     end = start + title.size
     found = basis_at(title, cited, start) else continue
     (first, after) = extent(name, title, citation, start)
@@ -140,6 +248,8 @@ fn extent(name: Name, title: [Word], citation: Citation, start: Size) -> (Size, 
 }
 
 fn sight_clipped(name: Name, title: [Word], citation: Citation) -> Sighting? {
+  claim if result is some(seen) { seen.name == name and seen.basis is :clipped }
+
   if title.size < 2 { return none }
 
   for first in reverse 0..citation.all.size {
@@ -179,6 +289,10 @@ fn has_issn(citation: Str, issn: Str) -> Bool {
 }
 
 fn basis_at(title: [Word], cited: [Word], start: Size) -> Basis? {
+  claim if result is some(basis) and basis != :mentioned and title.size > 0 {
+    basis is :title | :abbreviated and is_set_apart(title, cited, start, basis)
+  }
+
   end = start + title.size
   if end > cited.size { return none }
 
@@ -214,8 +328,15 @@ fn is_break(cited: [Word], at: Size, periods: Bool = true) -> Bool {
 
 // Whether each word that was typed, apart from a date, begins one of the title's.
 fn is_begun(title: [Word], cited: [Word]) -> Bool {
+  claim if result { only_begins(title, cited) }
+
   typed = cited.filter(word => not word.is_number())
-  begins = typed.filter(word => title.any(it => it.text.starts_with(word.text)))
-  dates = typed.count(word => not begins.has(word) and notation.month_number(word.text) is not none)
-  begins.any(word => word.text.size >= 3) and begins.size + dates == typed.size
+  typed.any(word => word.text.size >= 3 and begins_one_of(title, word))
+    and typed.all(
+      word => begins_one_of(title, word) or notation.month_number(word.text) is not none
+    )
+}
+
+fn begins_one_of(title: [Word], word: Word) -> Bool {
+  title.any(it => it.text.starts_with(word.text))
 }

@@ -48,12 +48,7 @@ pub view Find(edit citation: Text = "") at "/" in Layout {
 view Results(citation: Str, matches: [Match]) {
   var picked: JournalId? = none
   var shows_all = false
-  live shown = matches.first_where(it => if @picked is some(id) {
-    it.journal.id == id
-  } else {
-    it.is_trusted()
-  })
-
+  live shown = titles.answered(matches, @picked)
   live others = matches.filter(it => it.journal.id != @shown?.journal.id)
   live offered = if @shows_all { @others.size } else { min(@others.size, most_suggestions) }
 
