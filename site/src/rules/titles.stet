@@ -19,8 +19,16 @@ pub table Basis | trust: Int {
   clipped       | 0
 }
 
-// The name takes up the citation's words from `start` to just before `end`.
-pub data Sighting { name: Name, basis: Basis, start: Size = 0, end: Size = 0 }
+// The name takes up the citation's words from `start` to just before `end`. If the citation has it
+// word for word, minor words and all, `spelled_out` is how many words that is.
+pub data Sighting {
+  name: Name,
+  basis: Basis,
+  start: Size = 0,
+  end: Size = 0,
+  spelled_out: Size = 0,
+}
+
 pub data Match { journal: Journal, sighting: Sighting }
 
 // A citation's text, its words, and its words with the minor ones left in.
@@ -56,6 +64,20 @@ pub proof fn offers_wait_to_be_picked(all: [Journal], citation: Str) {
       and found.journal.names().has(found.sighting.name)
       and is_clear(found.sighting, Citation(citation))
   }
+}
+
+// A title that's typed as it's recorded is never answered for a journal that hasn't had it, unless
+// it has that journal's ISSN in it.
+pub proof fn a_typed_title_is_answered(all: [Journal], citation: Str) {
+  claim if find(all, citation) returns matches
+      and any journal in all { has_had(journal, citation) } {
+    answered(matches, none) is some(found)
+      and (found.sighting.name.title == citation or found.sighting.basis is :issn)
+  }
+}
+
+spec fn has_had(journal: Journal, title: Str) -> Bool {
+  journal.first_name.title == title or journal.renames.any(it => it.name.title == title)
 }
 
 // Whether a citation gives a name clearly enough to be answered unasked.
@@ -126,13 +148,23 @@ pub fn find(all: [Journal], citation: Str) -> List<Match> {
       and (if found.is_trusted() { is_clear(found.sighting, Citation(citation)) })
   }
 
+  claim if any journal in all { has_had(journal, citation) } {
+    result.first() is some(found)
+      and found.is_trusted()
+      and (found.sighting.name.title == citation or found.sighting.basis is :issn)
+  }
+
   read = Citation(citation)
   matches = all.filter_map(journal => best_match(journal, read))
   doubted = matches.filter(it => it.sighting.basis is :doubted).map(it => it.sighting)
-  matches.map(it => it.yielding_to(doubted, citation)).sorted_by(it => it.sighting.rank())
+  matches.map(it => it.yielding_to(doubted, citation)).sorted_by(it => it.sighting.order(citation))
 }
 
 fn best_match(journal: Journal, citation: Citation) -> Match? {
+  claim if result is some(found) and found.is_trusted() {
+    found.sighting.end <= citation.cited.size
+  }
+
   claim if result is some(found) {
     found.journal == journal
       and journal.names().has(found.sighting.name)
@@ -144,6 +176,9 @@ fn best_match(journal: Journal, citation: Citation) -> Match? {
       and found.journal == journal
       and found.is_trusted()
       and found.sighting.name.title == citation.text
+      and found.sighting.basis is :title
+      and found.sighting.start == 0
+      and found.sighting.end == citation.cited.size
   }
 
   names = journal.names()
@@ -184,7 +219,13 @@ fn Sighting.rank(self) -> (Int, Int, Int, Int) {
   (-@basis.trust, -@length(), Int(@basis), -Int(@start))
 }
 
+// Titles such as "Nature" and "La Nature" have the same rank, so the one that's as written wins.
+fn Sighting.order(self, citation: Str) -> ((Int, Int, Int, Int), Bool, Int) {
+  (@rank(), @name.title != citation, -Int(@spelled_out))
+}
+
 fn sight(name: Name, citation: Citation) -> Sighting? {
+  claim if result is some(it) and it.basis.trust > 0 { it.end <= citation.cited.size }
   claim if result is some(it) {
     it.name == name and (it.basis.trust == 0 or is_clear(it, citation))
   }
@@ -202,6 +243,8 @@ fn sight(name: Name, citation: Citation) -> Sighting? {
       it.name == name and (it.basis.trust == 0 or is_clear(it, citation))
     }
 
+    invariant every it in seen { it.end <= cited.size }
+
     end = start + title.size
     found = basis_at(title, cited, start) else continue
     (first, after) = extent(name, title, citation, start)
@@ -212,7 +255,9 @@ fn sight(name: Name, citation: Citation) -> Sighting? {
     if not is_typed_alone { is_inside_citation = true }
 
     is_ended = is_typed_alone or edges.can_follow_title(citation.all[after..])
-    seen.push(Sighting { name, basis: cautious(found, is_ended, is_after_lone_word), start, end })
+    basis = cautious(found, is_ended, is_after_lone_word)
+    spelled_out = words_spelled_out(name, citation.all[first..after])
+    seen.push(Sighting { name, basis, start, end, spelled_out })
   }
 
   // "Phys. Chem. Chem. Phys." isn't Chemical Physics, though each word begins one of that title's.
@@ -245,6 +290,11 @@ fn extent(name: Name, title: [Word], citation: Citation, start: Size) -> (Size, 
   }
 
   (first, after)
+}
+
+fn words_spelled_out(name: Name, given: [Word]) -> Size {
+  own = words.with_minor(name.title)
+  if own.map(word => word.text) == given.map(word => word.text) { own.size } else { 0 }
 }
 
 fn sight_clipped(name: Name, title: [Word], citation: Citation) -> Sighting? {

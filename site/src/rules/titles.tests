@@ -62,6 +62,23 @@ fn trusted_in(all: [Journal], citation: Str) -> List<Text> {
   find(all, citation).filter(it => it.is_trusted()).map(it => it.sighting.name.title)
 }
 
+test "of titles that differ only in minor words, the one that's written is answered" {
+  titles: List<Text> = [
+    "La Nature", "Nature", "Journal for Tides", "Journal of Tides", "Hands", "Hands On",
+  ]
+  for all in [titled(titles), titled(titles.reversed())] {
+    for title in titles {
+      for citation in [
+        title,
+        "{title.lower_ascii()} 1990",
+        "Ray, P. (1990). Tall waves. {title}, 99.",
+      ] {
+        expect answered(find(all, citation), none)?.journal.title() == title
+      }
+    }
+  }
+}
+
 // What may come before a title, and whether a journal's whole title can be seen to begin there.
 table Lead            | text: Str                        | is_clear: Bool {
   nothing             | ""                               | true
