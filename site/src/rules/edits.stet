@@ -2,7 +2,7 @@
 // What's being replaced is found by its value, since another tab may have moved it.
 import ./holdings { Holding, PackageId }
 import ./joining
-import ./journals { Journal, JournalId, Name, Rename, are_alike }
+import ./journals { Journal, JournalId, Name, Rename, answers_to, are_alike }
 import ./months { Month }
 import ./notation { Mistake }
 import ./register { Package, Price, Register, gone }
@@ -20,8 +20,11 @@ pub fn are_same(a: Name, b: Name) -> Bool {
 
 // Another journal that has, or once had, this name.
 pub fn namesake(library: Register, name: Name, besides: JournalId?) -> Journal? {
+  claim (result is none)
+    == every id, journal in library.journals { id == besides or not answers_to(journal, name) }
+
   for id, journal in library.journals {
-    if id != besides and journal.names().any(other => are_same(other, name)) { return journal }
+    if id != besides and journal.names().any(other => are_same(name, other)) { return journal }
   }
 
   none
@@ -56,7 +59,22 @@ fn with_details(journal: Journal, details: Details) -> Journal {
   Journal { ..journal, first_name: details.name, began: details.began, ceased: details.ceased }
 }
 
+// Whether every journal still has just the holdings that it had.
+spec fn keeps_holdings(before: Register, after: Register) -> Bool {
+  every id, journal in before.journals {
+    after.journals.get(id) is some(kept) and kept.holdings == journal.holdings
+  }
+}
+
+// Whether no journal but `owner` has that name.
+spec fn is_free(library: Register, name: Name, owner: JournalId?) -> Bool {
+  every id, journal in library.journals { id == owner or not answers_to(journal, name) }
+}
+
 pub fn add_journal(edit library: Register, details: Details) -> JournalId {
+  claim keeps_holdings(old library, library)
+  claim if succeeds { is_free(old library, details.name, none) }
+
   check_name(library, details.name, none)
   check_dates(with_details(Journal { id: JournalId(0), first_name: details.name }, details))
   id = library.add_journal(details.name)
@@ -65,6 +83,12 @@ pub fn add_journal(edit library: Register, details: Details) -> JournalId {
 }
 
 pub fn set_details(edit library: Register, id: JournalId, details: Details) {
+  claim keeps_holdings(old library, library)
+  claim if succeeds {
+    (old library).journals.get(id)?.first_name == details.name
+      or is_free(old library, details.name, id)
+  }
+
   journal = library.journal(id)
   if details.name != journal.first_name { check_name(library, details.name, id) }
   changed = with_details(journal, details)
@@ -74,6 +98,13 @@ pub fn set_details(edit library: Register, id: JournalId, details: Details) {
 
 // With no `before`, this adds a name change, and with no `after` it removes one.
 pub fn replace_rename(edit library: Register, id: JournalId, before: Rename?, after: Rename?) {
+  claim keeps_holdings(old library, library)
+  claim if succeeds and after is some(rename) {
+    library.journals.get(id) is some(journal)
+      and journal.renames.has(rename)
+      and (before?.name == rename.name or is_free(old library, rename.name, id))
+  }
+
   if after is some(rename) and rename.name != before?.name { check_name(library, rename.name, id) }
 
   var journal = library.journal(id)
@@ -137,6 +168,17 @@ fn check_nothing_stranded(record: Journal, whole: Journal) {
 }
 
 pub fn replace_holding(edit library: Register, id: JournalId, before: Holding?, after: Holding?) {
+  // Only the holding that was opened can go.
+  claim every other, journal in (old library).journals {
+    library.journals.get(other) is some(kept) and every holding in journal.holdings {
+      kept.holdings.has(holding) or other == id and before == holding
+    }
+  }
+
+  claim if succeeds and after is some(holding) {
+    library.journals.get(id) is some(journal) and journal.holdings.has(holding)
+  }
+
   var journal = library.journal(id)
   if not swap_in(edit journal.holdings, before, after) { fail gone("holding") }
   library.save_journal(journal)

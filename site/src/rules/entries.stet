@@ -60,6 +60,8 @@ pub fn wall(length: Str, unit: Unit) -> Wall? {
 }
 
 pub fn holding(take source: Source, years: Str) -> Holding {
+  claim if succeeds and result.source is :owned(_) { not result.years.has(months.latest) }
+
   run = notation.read_run(years)
 
   // Ownership that ran "to the present" would keep growing after its package had been canceled,

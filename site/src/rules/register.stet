@@ -119,6 +119,11 @@ pub fn Register.remove_package(edit self, package: PackageId) {
     }
   }
 
+  claim every id, before in old @journals { @journals.get(id) == without_package(before, package) }
+  claim every id: PackageId {
+    @packages.get(id) == if id == package { none } else { (old @packages).get(id) }
+  }
+
   @empty_package(package)
   @packages.retain((other, _) => other != package)
 }
