@@ -88,6 +88,15 @@ test "a title inside a longer one is offered, and answered only once it's picked
   expect tab.is_visible("2001 can be read today")
 }
 
+test "a pick doesn't outlast its citation" {
+  tab = open_tab("/")
+  _ = look_up(tab, "Wu (2001). Sand. Arctic Coastal Systems, 3.")
+  tab.click("Coastal Systems")
+  expect answered(tab) == ["Coastal Systems"]
+  tab.type("Where can I read it?", "Wu (2002). Mud. Tropical Coastal Systems, 4.")
+  expect answered(tab) == [] and offers(tab) == ["Coastal Systems"]
+}
+
 test "a title that ends another journal's abbreviation is only offered" {
   tab = open_with(well_known)
   expect look_up(tab, "Lee, K. Tumor margins. Br. J. Cancer 107, 1–9 (2012).") == not_sure
