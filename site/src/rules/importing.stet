@@ -134,7 +134,11 @@ pub fn replace_titles(edit library: Register, list: TitleList) -> Outcome {
     invariant shares_no_more(old library, library)
     invariant loses_nothing(old library, library, [package])
     invariant adds_nothing_else(old library, library, package)
+
+    // Names only gain ISSNs, so a line that matched a journal goes on matching it.
     invariant mirrors(index, library) and matches_no_fewer(old library, library)
+
+    // The package was emptied, so all that it has came from a line.
     invariant has_only(library, package, list.lines)
     invariant every done in list.lines[..at] {
       is_used(old library, library, done) or is_left_out(library, done, skipped)

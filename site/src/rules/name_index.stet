@@ -64,17 +64,7 @@ fn Index.add_all(edit self, id: JournalId, names: [Name]) {
     }
   }
 
-  for at, name in names {
-    invariant every sought: Name {
-      every other: JournalId {
-        finds(self, sought, other)
-          == (finds(old self, sought, other)
-            or other == id and names[..at].any(it => are_alike(sought, it)))
-      }
-    }
-
-    @add(id, name)
-  }
+  for name in names { @add(id, name) }
 }
 
 pub fn Index.add(edit self, id: JournalId, name: Name) {

@@ -55,9 +55,6 @@ proof fn lengths_count_months(stretches: [Stretch]) {
     rest = stretches[..stretches.size - 1]
     lengths_count_months(rest)
     counted_before(last, months.latest + 1)
-    prove months.all().count(month => stretches.any(it => it.has(month)))
-      == months.all().count(month => rest.any(it => it.has(month)))
-        + months.all().count(month => last.has(month))
   }
 }
 
@@ -156,11 +153,6 @@ pub fn Run.filter(self, is_wanted: pure fn(Month) -> Bool) -> Run {
 
   var kept = List<Stretch>()
   for at, stretch in @stretches {
-    invariant every month: Month {
-      kept.any(it => it.has(month))
-        == (@stretches[..at].any(it => it.has(month)) and is_wanted(month))
-    }
-
     for next in Int(stretch.first)..stretch.last + 1 {
       invariant every month: Month {
         kept.any(it => it.has(month))
