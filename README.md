@@ -28,7 +28,7 @@ An ISSN is answered at once, and so is just a title or the beginnings of its wor
 - Straight before it there's no lone word ending in a period, such as "J." or "Mol.". A lone word is made of letters, and has punctuation or the start of the text just before it. A minor word in between, as in "J. of Cancer", doesn't hide it, and it counts even if it could be a month, as in "Mar. Drugs 2014".
 - No likelier title, which takes it in or comes after it, was held back just by a lone word. The longer title is the likelier, and then the later.
 
-Any other title that's seen is only offered under "Did you mean", and is answered once it's picked. So a one-word article title may cost a click. With offers and no answer, the page says "Not sure which journal this is."
+Any other title that's seen is only offered under "Did you mean", and is answered once it's picked. So a one-word article title may cost a click. Of two titles that differ only in minor words, such as *Nature* and *La Nature*, the one that's written is answered. With offers and no answer, the page says "Not sure which journal this is."
 
 A title of several words is also offered when they appear in order and side by side, each whole or cut short, even to one letter, and one keeps three letters or more, as in "N Engl J Med". Minor words such as "of" are ignored, unless one begins the title's next word and has a period or nothing after it, as in "Mater. Des." Inside a citation, an abbreviation that only this rule knows is never answered unasked.
 
@@ -48,19 +48,27 @@ A line whose title is in the register, but whose ISSNs all differ, may really be
 
 ## The rules, and what's proved
 
-These are proved for every register, selection and date, of the code in site/src/rules.
+These are proved for every register, selection and date, of the code in site/src/rules. They say what a function gives when it returns, and not that it never panics. No proof covers what a screen passes to these functions, or does with their answers.
 
-- **Owned years survive any cancellation,** and so do shelved ones: each such month that has been published stays readable. They also stay in the register when a package is deleted. (losses.stet, register.stet)
+- **Owned years survive any cancellation,** and so do shelved ones: each such month that has been published stays readable. They also stay in the register when a package is deleted. Changing a journal's details or names takes no holding, and changing a holding takes no other. (losses.stet, register.stet, edits.stet)
 - **Losses are for the whole selection.** A month is lost exactly when it can be read with every package, and can't without the selected ones. If a readable month isn't called lost, a holding that stays really offers it, so two canceled packages never cover for each other. No journal that loses a month, today or next year, is left out of the report. (losses.stet)
+- **The figures count each lost month once.** The totals of months and journals, today and next year, are what counting one month at a time gives. Each package's own figure is how much the total of months changes with its tick. The notes under a loss have just the months that they describe. (losses.stet, runs.stet)
+- **The spreadsheet** has a row for each lost stretch and no other, and the rows add up to the totals. Turning a row into text is only tested. (loss_sheet.stet)
 - **The saving** is the sum of the selected packages' prices, each counted once. (register.stet)
-- **A renamed journal is found under each of its titles,** when the title is entered just as it's recorded. Finding one inside a citation, in other case or accents, abbreviated or by ISSN is only tested, and so are which match comes first and whether it's answered or only offered. (titles.stet)
-- **An import never gives one ISSN to two journals,** and takes no name, ISSN, shelf, owned year or other package's year from any. Which journal a line goes to, which name gains its ISSN and which lines get a warning are only tested, against a plain version. (importing.stet)
-- **Gaps are never smoothed over.** Combining holdings adds no month and drops none, and a year with one unreadable month is never called readable. Joining two records keeps just the months that one of them had, within the dates of the joined journal. (runs.stet, journals.stet, access.stet, joining.stet)
-- **A citation's months** are offered through exactly the holdings that have them today. Reading the date out of the citation is only tested, and so is the list of embargoes that will lift. (access.stet)
+- **A citation's months** are called readable, partly readable, unreadable or unpublished just when that's so of those that have come out. They're offered through exactly the holdings that have them today. The embargoes that are listed have just the withheld months that will open, with the date of the first. Reading the date out of the citation is only tested. (access.stet)
+- **A renamed journal is found under each of its titles,** when the title is entered just as it's recorded. The answer is then for a journal that has had that very title, unless the text also has a journal's ISSN in it. Finding one inside a citation, in other case or accents, abbreviated or by ISSN is only tested, and so is which of several is then answered. (titles.stet)
+- **A title that's only offered isn't answered until it's picked.** Unasked, a journal is answered only for its ISSN, its title or the beginnings of its words typed alone, or a title that meets the first three conditions under "When a citation is answered". The fourth is only tested. So are the helpers that this claim shares with the code, which recognize a word, an abbreviation, a break, a lone word, a label, a date and an ISSN, and where a title's own minor words end. (titles.stet)
+- **An import gives a package just its list's years.** None of its old years stays unless a line has it. Each line's years go to a journal that it matches, which is the register's own if there is one. A line is left out only if it matches two journals, counting those that the list adds, and it's then reported. The import is refused only if the package has gone. (importing.stet, name_index.stet)
+- **An import adds and takes no other holding,** whether a shelf, an owned year or another package's. It changes no journal's dates, takes no name or ISSN, and never gives one ISSN to two journals. Reading the lines from the file is only tested, and so is when two titles count as the same. Which journals are added, which name gains an ISSN, and the preview's counts and warnings are tested against a plain version. (importing.stet, kbart.stet)
+- **Gaps are never smoothed over.** Combining holdings adds no month and drops none. A journal's gaps are exactly the published months that can't be read, from its beginning or else its first recorded month. Its line in the list of journals is given each such month as a gap, and each readable one in just one color, the safest that applies. No axis cuts off a gap in that line, or a lost month on a loss's card. Where a bar lands on the screen is only tested. (runs.stet, journals.stet, overview.stet, axis.stet, losses.stet)
+- **Joining two records** keeps every name, and just the months that each record had within its own dates, from the same source. After a join, every owned or shelved month of both still counts, except that a run with no end stops where its record or the joined journal ceased. No other journal changes, and a refused join changes nothing. The months that a journal's page points out as outside its dates are proved too. That a sound join is accepted is only tested. (joining.stet, edits.stet, journals.stet)
+- **The forms** refuse a new name that another journal has, and owned years with no end. A restored backup isn't checked for either. (edits.stet, entries.stet)
 
 It's also proved, in app.stet, that the function which swaps in a backup, the example or an empty register is only called after a yes.
 
-**Only tested:** reading and writing years, prices and KBART files; the totals of lost months and each package's own figure, which are compared with a month-by-month model; the notes under each loss; saving, Undo and two tabs at once; and all that the page draws. The page tests compare its figures with answers worked out by hand, and one uses 2,000 titles in three packages.
+**Checked at run time:** a saved register or a backup isn't loaded if a holding names an unknown package.
+
+**Only tested,** besides what's named above: reading and writing years and prices; the checks on a journal's dates; saving, Undo and two tabs at once; and all that the page draws. The page tests compare its figures with answers worked out by hand, and one uses 2,000 titles in three packages. Another measures the bars of ten registers in a real browser, and compares each month with a model.
 
 ## Where the brief was silent
 
@@ -69,6 +77,8 @@ It's also proved, in app.stet, that the function which swaps in a backup, the ex
 - "Lost next year" compares canceling with keeping, in the same month next year. So it includes issues that are still to come, and leaves out years that a rolling window would have dropped anyway. Prices are taken to stay the same.
 - Owned years need an end, since ownership "to the present" would go on growing after a cancellation. A print run may be open, and is then taken to keep arriving.
 - Months before a journal began or after it ceased don't count, and its page points out any that are recorded. Until a journal is marked as ceased, the years after its last holding are a gap.
+- Joining two records cuts each one's holdings to its own dates, so that an old title's "to the present" doesn't spread over the new one's years. A package's years outside those dates are dropped. If owned or shelved years would be, or would fall outside the joined journal's dates, the join is refused until the holding or the dates are corrected.
+- A month that a rolling window will drop before its embargo lifts isn't listed as opening.
 - Two journals may share a title only if both have ISSNs and those differ.
 
 ## The code
