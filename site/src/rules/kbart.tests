@@ -1,4 +1,4 @@
-import ./helpers { in_months, in_package, in_years, title_list }
+import ./helpers { in_months, in_package, in_years, month, title_list }
 
 fn read_lines(lines: [Text]) -> TitleList { read(title_list(lines), PackageId(1)) }
 
@@ -47,4 +47,13 @@ test "another kind of file is refused" {
 
 test "no cell makes the reader panic" (date: Text, embargo: Text) {
   _ = read_lines(["A||{date}||", "B||1990||{embargo}", "C||1990||P{embargo}D"])
+}
+
+test "an embargo in days withholds the month that it reaches into" {
+  [days_30, days_365] = read_lines(["A||1990||P30D", "B||1990||P365D"]).lines else panic("left out")
+  today = month("Mar 2027")
+
+  // On March 2, the issue of February 15 is 15 days old, and that of last March 20 is 347.
+  expect not days_30.holding.offered(today).has(month("Feb 2027"))
+  expect not days_365.holding.offered(today).has(month("Mar 2026"))
 }
