@@ -1,3 +1,4 @@
+import time
 import ./helpers { in_months, in_package, in_years, month, title_list }
 
 fn read_lines(lines: [Text]) -> TitleList { read(title_list(lines), PackageId(1)) }
@@ -56,4 +57,34 @@ test "an embargo in days withholds the month that it reaches into" {
   // On March 2, the issue of February 15 is 15 days old, and that of last March 20 is 347.
   expect not days_30.holding.offered(today).has(month("Feb 2027"))
   expect not days_365.holding.offered(today).has(month("Mar 2026"))
+}
+
+type Days = Int where 31 <= it <= 1500
+
+// Months differ in length, so a wall of whole months may be out by this many days.
+const leeway = 3
+
+// For each day of four years, the ages in days of the oldest and the newest issue that's offered.
+fn ages_offered(embargo: Str) -> List<(Int, Int)> {
+  holding = read_lines(["A||1990||{embargo}"]).lines[0].holding
+  first_day(month("2025")).through(first_day(month("2029"))).map(today => {
+    this_month = months.of(today.year, today.month) else panic("that's no month")
+    offered = holding.offered(this_month).stretches[0]
+    (oldest, after) = (first_day(offered.first), first_day(min(offered.last, this_month) + 1))
+    (today.day_number() - oldest.day_number(), today.day_number() - after.day_number() + 1)
+  })
+}
+
+fn first_day(of: months.Month) -> time.Date {
+  time.Date.of(months.year_of(of), months.number_of(of), 1) else panic("that's no date")
+}
+
+test "a wall in days never offers what the publisher doesn't, and is no stricter than that needs" (
+  days: Days,
+) {
+  newest = ages_offered("P{days}D").map(ages => ages.1).min() else panic("there are no days")
+  expect days - leeway <= newest <= days + 31 + leeway
+
+  oldest = ages_offered("R{days}D").map(ages => ages.0).max() else panic("there are no days")
+  expect days - 31 - leeway <= oldest < days + leeway
 }
