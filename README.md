@@ -73,7 +73,7 @@ It's also proved, in app.stet, that the function which swaps in a backup, the ex
 ## Where the brief was silent
 
 - Time is counted in months. A citation with only a year means all of that year's months that have come out. Volume numbers aren't used.
-- A package may withhold its latest months or calendar years, offer only its latest, or both. The present month or year counts as one, so in March a 12-month embargo ends with last March. KBART's days are rounded to months in the direction that promises less.
+- A package may withhold its latest months or calendar years, offer only its latest, or both. The present month or year counts as one, so in March a 12-month embargo ends with last March. KBART's days are rounded to months in the direction that promises less, give or take the few days by which months differ. So P30D withholds this month and the last.
 - "Lost next year" compares canceling with keeping, in the same month next year. So it includes issues that are still to come, and leaves out years that a rolling window would have dropped anyway. Prices are taken to stay the same.
 - Owned years need an end, since ownership "to the present" would go on growing after a cancellation. A print run may be open, and is then taken to keep arriving.
 - Months before a journal began or after it ceased don't count, and its page points out any that are recorded. Until a journal is marked as ceased, the years after its last holding are a gap.

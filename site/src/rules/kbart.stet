@@ -121,13 +121,14 @@ fn read_embargo(text: Str, package: PackageId) -> Terms {
 fn read_wall(code: Str) -> Wall? {
   if code.size < 3 or code[0] is not 'P' | 'R' { return none }
   count = try (try code.slice(1, code.size - 1)).parse_digits(10)
-  if count > 99_999 { return none }
+  if not (1 <= count <= 99_999) { return none }
 
-  // Days are rounded to months in the direction that promises less.
+  // Days are rounded to months in the direction that promises less. A wall counts the present
+  // month, which may only just have begun, so an embargo needs that one on top of its days.
   (length, unit) = match code[code.size - 1] {
     'Y' => (count, Unit.years)
     'M' => (count, Unit.months)
-    'D' if code[0] == 'P' => ((count * 12).ceil_div(365), Unit.months)
+    'D' if code[0] == 'P' => ((count * 12).ceil_div(365) + 1, Unit.months)
     'D' => (count * 12 / 365, Unit.months)
     else => return none
   }

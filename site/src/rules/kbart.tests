@@ -16,9 +16,9 @@ test "dates and embargoes are read as KBART defines them" {
   expect list.lines.map(line => line.holding) == [
     in_package(1, "Mar 1997-2004"),
     in_package(1, "1990-", withholds: in_years(1)),
-    in_package(1, "1990-Jun 2001", withholds: in_months(1), offers_only: in_years(10)),
+    in_package(1, "1990-Jun 2001", withholds: in_months(2), offers_only: in_years(10)),
     in_package(1, "1990-", offers_only: in_months(5)),
-    in_package(1, "1990-", withholds: in_months(12)),
+    in_package(1, "1990-", withholds: in_months(13)),
   ]
 }
 
