@@ -133,3 +133,21 @@ test "two tabs keep each other's changes, and Undo can't erase them" {
   tab.visit("/journals")
   expect tab.count(css("tbody .journal-title")) == 10
 }
+
+test "a journal's details that another tab has changed aren't overwritten" {
+  (tab, other) = (open_tab("/"), open_tab("/"))
+  for each in [tab, other] {
+    open_journal(each, "Urban Transport Studies")
+    each.click("Edit details")
+  }
+
+  save(other, [("ISSNs", "9900-707X, 9900-7088")])
+  save(tab, [("Began", "1990")])
+  expect tab.texts(css(".names small")) == ["At first · ISSN 9900-707X, 9900-7088"]
+  expect problem(tab) == "That journal has been changed or deleted in another tab."
+
+  tab.click("Close")
+  tab.click("Edit details")
+  save(tab, [("Began", "1990")])
+  expect other.is_visible("Published since 1990")
+}

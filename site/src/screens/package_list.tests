@@ -58,3 +58,12 @@ test "deleting a ticked package leaves the owned years, and takes it out of the 
   open_journal(tab, "Materials Letters and Methods")
   expect coverage(tab) == ["2001–2016", "1986–2000, Jan 2017–Mar 2027", "2005–2014"]
 }
+
+test "a price that another tab has changed isn't overwritten" {
+  (tab, other) = (open_tab("/packages/3"), open_tab("/packages/3"))
+  for each in [tab, other] { each.click("Edit details") }
+  save(other, [("Yearly price", "12000")])
+  save(tab, [("Name", "Lamp Archive")])
+  expect other.is_visible("$12,000 a year for 3 journals")
+  expect problem(tab) == "That package has been changed or deleted in another tab."
+}
