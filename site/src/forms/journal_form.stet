@@ -11,6 +11,8 @@ import ./form_dialog { Field, FormDialog }
 
 // With no `journal`, this adds one.
 pub view JournalForm(journal: Journal?, on.close) {
+  // `journal` follows the register, which another tab may change.
+  var opened = journal.map(edits.details_of)
   var title: Text = journal?.first_name.title else ""
   var issns = journal?.first_name.issns.join(", ") else ""
   var began = journal?.began.map(notation.start_text) else ""
@@ -25,8 +27,8 @@ pub view JournalForm(journal: Journal?, on.close) {
       ceased: entries.date(@ceased)?.last,
     }
 
-    if journal?.id is some(id) {
-      library.change("Saved the journal.", it => edits.set_details(edit it, id, details))
+    if journal?.id is some(id) and copy @opened is some(before) {
+      library.change("Saved the journal.", it => edits.set_details(edit it, id, before, details))
     } else {
       added =
         library.change("Added {details.name.title}.", it => edits.add_journal(edit it, details))

@@ -7,13 +7,15 @@ import ./form_dialog { Field, FormDialog }
 
 // With no `package`, this adds one.
 pub view PackageForm(package: Package?, on.close) {
+  // `package` follows the register, which another tab may change.
+  var opened = copy package
   var name: Text = package?.name else ""
   var price = package.map(it => "{it.yearly_price}") else ""
   var problem: Text? = none
 
   fn save() {
     (typed_name, yearly_price) = (entries.package_name(@name), entries.price(@price))
-    existing = package?.id
+    existing = copy @opened
     id = library.change(
       "Saved {typed_name}.",
       it => edits.put_package(edit it, existing, typed_name, yearly_price),

@@ -55,6 +55,10 @@ fn check_dates(journal: Journal) {
   }
 }
 
+pub fn details_of(journal: Journal) -> Details {
+  Details { name: journal.first_name, began: journal.began, ceased: journal.ceased }
+}
+
 fn with_details(journal: Journal, details: Details) -> Journal {
   Journal { ..journal, first_name: details.name, began: details.began, ceased: details.ceased }
 }
@@ -82,11 +86,18 @@ pub fn add_journal(edit library: Register, details: Details) -> JournalId {
   id
 }
 
-pub fn set_details(edit library: Register, id: JournalId, details: Details) {
+pub fn set_details(edit library: Register, id: JournalId, before: Details, details: Details) {
   claim keeps_holdings(old library, library)
   claim if succeeds {
     (old library).journals.get(id)?.first_name == details.name
       or is_free(old library, details.name, id)
+  }
+
+  // Only the details that were opened can go.
+  claim if succeeds {
+    (old library).journals.get(id) is some(journal)
+      and journal == with_details(journal, before)
+      and library.journals.get(id) == with_details(journal, details)
   }
 
   journal = library.journal(id)
@@ -103,6 +114,13 @@ pub fn replace_rename(edit library: Register, id: JournalId, before: Rename?, af
     library.journals.get(id) is some(journal)
       and journal.renames.has(rename)
       and (before?.name == rename.name or is_free(old library, rename.name, id))
+  }
+
+  // Only the name change that was opened can go.
+  claim every other, journal in (old library).journals {
+    library.journals.get(other) is some(kept) and every rename in journal.renames {
+      kept.renames.has(rename) or other == id and before == rename
+    }
   }
 
   if after is some(rename) and rename.name != before?.name { check_name(library, rename.name, id) }
@@ -184,13 +202,25 @@ pub fn replace_holding(edit library: Register, id: JournalId, before: Holding?, 
   library.save_journal(journal)
 }
 
-// With no `id`, this adds a package. Packages are shown only by name, so no two may share one.
+// With no `before`, this adds a package. Packages are shown only by name, so no two may share one.
 pub fn put_package(
   edit library: Register,
-  id: PackageId?,
+  before: Package?,
   name: Str,
   yearly_price: Price,
 ) -> PackageId {
+  // Only the name and the price that were opened can go.
+  claim every other, package in (old library).packages {
+    library.packages.get(other) == package or before == package
+  }
+
+  claim if succeeds {
+    library.packages.get(result) is some(saved)
+      and saved.name == name
+      and saved.yearly_price == yearly_price
+  }
+
+  id = before?.id
   if library.packages.any((other, it) => other != id and words.key(it.name) == words.key(name)) {
     fail Mistake { message: "There's already a package with that name." }
   }

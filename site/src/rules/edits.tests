@@ -43,7 +43,7 @@ test "dates that contradict each other are refused, and change nothing" {
     expect replace_rename(edit library, id, none, renamed(since, "Surf")) fails Mistake { .. }
   }
 
-  expect set_details(edit library, id, Details {
+  expect set_details(edit library, id, details_of(library.journal(id)), Details {
     ..details("Tides"),
     began: month("1991"),
   }) fails Mistake { .. }
