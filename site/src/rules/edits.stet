@@ -101,6 +101,7 @@ pub fn set_details(edit library: Register, id: JournalId, before: Details, detai
   }
 
   journal = library.journal(id)
+  if details_of(journal) != before { fail gone("journal") }
   if details.name != journal.first_name { check_name(library, details.name, id) }
   changed = with_details(journal, details)
   check_dates(changed)
@@ -219,6 +220,8 @@ pub fn put_package(
       and saved.name == name
       and saved.yearly_price == yearly_price
   }
+
+  if before is some(opened) and library.packages.get(opened.id) != opened { fail gone("package") }
 
   id = before?.id
   if library.packages.any((other, it) => other != id and words.key(it.name) == words.key(name)) {
