@@ -82,3 +82,17 @@ test "a change that can't be saved isn't announced as done" {
   tab.visit("/journals")
   expect tab.count(css("tbody .journal-title")) == 10
 }
+
+test "after a save has failed, Undo doesn't erase what another tab has saved since" {
+  (tab, other) = (open_tab("/journals"), open_tab("/journals"))
+  tab.set_storage_full(true)
+  tab.click("Add journal")
+  save(tab, [("Title", "Peat Notes")])
+  tab.set_storage_full(false)
+  other.click("Add journal")
+  save(other, [("Title", "Reed Notes")])
+
+  tab.click("Undo")
+  other.visit("/journals")
+  expect other.is_visible("Reed Notes")
+}
