@@ -1,0 +1,42 @@
+import test_tabs { BrowserTab, open_tab }
+import ./steps { save }
+
+with test_tabs
+
+type Side = left | right
+type Step = add | add_while_full | undo | redo
+type Steps = List<(Side, Step)> where it.size <= 6
+
+fn is_saved(tab: BrowserTab, title: Str) -> Bool {
+  tab.stored(:local, "register")?.contains(title) == true
+}
+
+fn add(tab: BrowserTab, title: Str) {
+  tab.click("Journals")
+  tab.click("Add journal")
+  save(tab, [("Title", title)])
+}
+
+test "whatever one tab does, it never takes away a journal that the other has saved" (
+  steps: Steps,
+) {
+  set_time_limit(120s)
+  tabs = [open_tab("/journals"), open_tab("/journals")]
+  var added = List<(Side, Text)>()
+  for at, (side, step) in steps {
+    tab = tabs[Int(side)]
+    theirs = added.filter(((adder, title)) => adder != side and is_saved(tab, title))
+    match step {
+      :add | :add_while_full => {
+        tab.set_storage_full(step == :add_while_full)
+        add(tab, "Notes {at}")
+        tab.set_storage_full(false)
+        added.push((side, "Notes {at}"))
+      }
+      :undo => if not tab.is_disabled("Undo") { tab.click("Undo") }
+      :redo => if not tab.is_disabled("Redo") { tab.click("Redo") }
+    }
+
+    expect theirs.all(((_, title)) => is_saved(tab, title))
+  }
+}
