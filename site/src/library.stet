@@ -50,12 +50,18 @@ pub fn replace_all(replacement: Register) {
 
 pub fn undo_change() {
   var current = copy @register
-  if @history.undo(edit current) { @saved.set(current) }
+  if @history.undo(edit current) { go_to(current) }
 }
 
 pub fn redo_change() {
   var current = copy @register
-  if @history.redo(edit current) { @saved.set(current) }
+  if @history.redo(edit current) { go_to(current) }
+}
+
+// Unlike the slot's `set`, this never saves over a change that this tab hasn't heard of.
+fn go_to(version: Register) {
+  seen = copy @register
+  @saved.change(current => if current == seen { current = copy version })
 }
 
 // Cents are shown only if there are some.

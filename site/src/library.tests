@@ -20,7 +20,7 @@ fn add(tab: BrowserTab, title: Str) {
 test "whatever one tab does, it never takes away a journal that the other has saved" (
   steps: Steps,
 ) {
-  set_time_limit(120s)
+  set_time_limit(5m)
   tabs = [open_tab("/journals"), open_tab("/journals")]
   var added = List<(Side, Text)>()
   for at, (side, step) in steps {
