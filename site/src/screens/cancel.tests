@@ -1,7 +1,7 @@
 // Every figure here was worked out by hand from rules/example.stet, for March 2027.
 import test_tabs { BrowserTab, css, open_tab }
 import ../rules/helpers { title_list }
-import ../steps { choose_file, has_bar, open_journal, summary }
+import ../steps { choose_file, has_bar, open_journal, save, summary }
 
 with test_tabs
 
@@ -145,4 +145,18 @@ test "years that a canceled window was about to drop are pointed out" {
   tab.click("Cancellations")
   tab.click("Current Issues Online")
   expect tab.is_visible("Would have rolled out of the package within a year anyway: 2023")
+}
+
+test "a new package doesn't inherit the tick of one that was undone" {
+  tab = open_tab("/packages")
+  tab.click("Add package")
+  save(tab, [("Name", "Beacon"), ("Yearly price", "100")])
+  tab.click("Try canceling")
+  tab.click("Undo")
+
+  tab.click("Packages")
+  tab.click("Add package")
+  save(tab, [("Name", "Compass"), ("Yearly price", "200")])
+  tab.click("Cancellations")
+  expect summary(tab)[0] == "$0"
 }
