@@ -3,6 +3,7 @@ import json { Json }
 import storage
 import ./library
 import ./rules/holdings { PackageId }
+import ./rules/register { Package }
 
 data Selection { ticked: List<PackageId> = [] }
 Selection is Json
@@ -20,3 +21,12 @@ pub fn set_canceled(id: PackageId, is_canceled: Bool) {
 }
 
 pub fn clear() { @saved.set(Selection {}) }
+
+// Undo and Redo can hand a package's id to another, so a tick goes with the package that it was
+// for.
+pub fn untick_replaced(before: [Package]) {
+  for package in before {
+    is_replaced = library.register.packages.get(package.id)?.name != package.name
+    if is_replaced and @saved.value.ticked.has(package.id) { set_canceled(package.id, false) }
+  }
+}

@@ -4,6 +4,7 @@ import widgets/dialog
 import widgets/toasts
 import widgets/tooltips
 import ../library
+import ../selection
 import ./backup
 
 pub view Layout(children: view()) {
@@ -23,7 +24,7 @@ pub view Layout(children: view()) {
           aria-label="Undo"
           data-tip="Undo"
           disabled={not library.can_undo}
-          on.click={library.undo_change()}
+          on.click={undo()}
         >
           <Icon name={icons.undo_2}/>
         </button>
@@ -32,7 +33,7 @@ pub view Layout(children: view()) {
           aria-label="Redo"
           data-tip="Redo"
           disabled={not library.can_redo}
-          on.click={library.redo_change()}
+          on.click={redo()}
         >
           <Icon name={icons.redo_2}/>
         </button>
@@ -56,6 +57,18 @@ pub view Layout(children: view()) {
     <toasts.ToastList/>
     <tooltips.Tooltips/>
   </div>
+}
+
+fn undo() {
+  before = copy library.packages
+  library.undo_change()
+  selection.untick_replaced(before)
+}
+
+fn redo() {
+  before = copy library.packages
+  library.redo_change()
+  selection.untick_replaced(before)
 }
 
 view Section(href: Href, segment: Str, icon: icons.Drawing, children: view()) {
