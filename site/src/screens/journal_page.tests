@@ -151,3 +151,45 @@ test "a journal's details that another tab has changed aren't overwritten" {
   save(tab, [("Began", "1990")])
   expect other.is_visible("Published since 1990")
 }
+
+test "a join is refused if the title isn't the other record's first, or comes after its next" {
+  tab = open_tab("/")
+  open_journal(tab, "Annals of Applied Acoustics")
+  tab.click("Record a name change")
+  for (title, since) in [
+    ("Coastal Systems", "2005"),
+    ("Coastal Systems", "1990"),
+    ("Estuarine Research Quarterly", "2005"),
+  ] {
+    save(tab, [("New title", title), ("First used in", since)])
+    tab.click("Join them")
+    expect tab.texts(css("h1")) == ["Annals of Applied Acoustics"]
+    expect problem(tab)
+      == "That record was called Estuarine Research Quarterly until 1998. To join the two, enter that title and an earlier date."
+  }
+
+  save(tab, [("First used in", "1990")])
+  tab.click("Join them")
+  expect tab.texts(css("h1")) == ["Coastal Systems"]
+}
+
+test "a join keeps an ISSN that's entered with the new title" {
+  tab = open_tab("/")
+  open_journal(tab, "Annals of Applied Acoustics")
+  tab.click("Record a name change")
+  tab.type("ISSNs", "9900-707X, 9900-7088")
+  save(tab, [("New title", "Urban Transport Studies"), ("First used in", "1991")])
+  tab.click("Join them")
+  expect tab.texts(css(".names small"))[1] == "From 1991 · ISSN 9900-707X, 9900-7088"
+}
+
+test "a join is refused if the new name fits two records" {
+  tab = open_tab("/")
+  open_journal(tab, "Annals of Applied Acoustics")
+  tab.click("Record a name change")
+  tab.type("ISSNs", "9900-707X, 9900-8084")
+  save(tab, [("New title", "Urban Transport Studies"), ("First used in", "1991")])
+  tab.click("Join them")
+  expect problem(tab)
+    == "That title or ISSN also fits Revue d’économie rurale. Enter just the ISSNs of the record to join."
+}
