@@ -5,7 +5,6 @@ import ../library
 import ../rules/edits { Details }
 import ../rules/entries
 import ../rules/journals { Journal, JournalId, Rename }
-import ../rules/months { Month }
 import ../rules/notation { Mistake }
 import ./form_dialog { Field, FormDialog }
 
@@ -82,21 +81,22 @@ pub view RenameForm(id: JournalId, rename: Rename?, on.close) {
     start = entries.date(@since)
       else fail Mistake { message: "Enter when the new title was first used." }
 
-    if rename is none and edits.namesake(library.register, name, id) is some(successor) {
-      await offer_to_join(copy successor, start.first)
+    change = Rename { since: start.first, name }
+    if rename is none and edits.namesake(library.register, change.name, id) is some(successor) {
+      await offer_to_join(copy successor, change)
     } else {
-      replace_with(Rename { since: start.first, name }, "Saved the name change.")
+      replace_with(change, "Saved the name change.")
     }
   }
 
   // Title lists give a journal's old and new titles a line each, so both may have a record.
-  fn offer_to_join(successor: Journal, start: Month) {
+  fn offer_to_join(successor: Journal, change: Rename) {
     (earlier, later) = (id, successor.id)
     question = "{successor.title()} already has a record. Join the two?"
     detail = "They'll be one journal, with the names and the holdings of both."
     if not await dialog.confirm(question, detail: detail, accept: "Join them") { return }
 
-    library.change("Joined the two records.", it => edits.join(edit it, earlier, later, start))
+    library.change("Joined the two records.", it => edits.join(edit it, earlier, later, change))
     await on.close()
   }
 

@@ -132,7 +132,8 @@ pub fn replace_rename(edit library: Register, id: JournalId, before: Rename?, af
   library.save_journal(journal)
 }
 
-pub fn join(edit library: Register, earlier: JournalId, later: JournalId, since: Month) {
+// `change` is the name change that was entered, and `later` is the record that has its name.
+pub fn join(edit library: Register, earlier: JournalId, later: JournalId, change: Rename) {
   require earlier != later
 
   claim if fails { identical(library, old library) }
@@ -146,13 +147,24 @@ pub fn join(edit library: Register, earlier: JournalId, later: JournalId, since:
       and (old library).journals.get(later) is some(second)
       and library.journals.get(earlier) is some(whole)
       and not library.journals.has(later)
-      and whole == joining.joined(first, second, since)
+      and whole == joining.joined(first, second, change.since)
       and keeps_lasting(first, whole)
       and keeps_lasting(second, whole)
   }
 
+  // The journal takes the name that was entered, and only then the later record's other names.
+  claim if succeeds {
+    library.journals.get(earlier) is some(whole)
+      and whole.renames.any(it => it.since == change.since and are_alike(change.name, it.name))
+      and change.name.issns.all(issn => whole.has_issn(issn))
+      and (old library).journals.get(later) is some(second)
+      and second.renames.all(it => it.since > change.since)
+  }
+
+  claim if succeeds { is_free(library, change.name, earlier) }
+
   (first, second) = (library.journal(earlier), library.journal(later))
-  journal = joining.joined(first, second, since)
+  journal = joining.joined(first, second, change.since)
   check_dates(journal)
   check_nothing_stranded(first, journal)
   check_nothing_stranded(second, journal)

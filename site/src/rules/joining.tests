@@ -22,7 +22,7 @@ fn join(earlier: Journal, later: Journal) -> Journal {
   (first, second) = (library.add_journal(earlier.first_name), library.add_journal(later.first_name))
   library.save_journal(Journal { ..earlier, id: first })
   library.save_journal(Journal { ..later, id: second })
-  edits.join(edit library, first, second, month("2000"))
+  edits.join(edit library, first, second, Rename { since: month("2000"), name: later.first_name })
   library.journal(first)
 }
 
