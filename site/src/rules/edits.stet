@@ -2,7 +2,7 @@
 // What's being replaced is found by its value, since another tab may have moved it.
 import ./holdings { Holding, PackageId }
 import ./joining
-import ./journals { Journal, JournalId, Name, Rename, answers_to, are_alike }
+import ./journals { Journal, JournalId, Name, Rename, answers_to, are_alike, keeps_names }
 import ./months { Month }
 import ./notation { Mistake }
 import ./register { Package, Price, Register, gone }
@@ -147,7 +147,7 @@ pub fn join(edit library: Register, earlier: JournalId, later: JournalId, change
       and (old library).journals.get(later) is some(second)
       and library.journals.get(earlier) is some(whole)
       and not library.journals.has(later)
-      and whole == joining.joined(first, second, change.since)
+      and whole == joining.joined(first, with_issns(second, change.name), change.since)
       and keeps_lasting(first, whole)
       and keeps_lasting(second, whole)
   }
@@ -164,12 +164,49 @@ pub fn join(edit library: Register, earlier: JournalId, later: JournalId, change
   claim if succeeds { is_free(library, change.name, earlier) }
 
   (first, second) = (library.journal(earlier), library.journal(later))
-  journal = joining.joined(first, second, change.since)
+  check_successor(second, change)
+  check_no_third(library, change.name, [earlier, later])
+  journal = joining.joined(first, with_issns(second, change.name), change.since)
   check_dates(journal)
   check_nothing_stranded(first, journal)
   check_nothing_stranded(second, journal)
   library.save_journal(journal)
   library.remove_journal(later)
+}
+
+// A record can carry a journal on only from its own first name.
+fn check_successor(record: Journal, change: Rename) {
+  is_first = are_same(change.name, record.first_name)
+  if is_first and record.renames.all(it => it.since > change.since) { return }
+
+  next = record.history().first() else fail gone("journal")
+  fail Mistake {
+    message: "That record was called {record.first_name.title} until {notation.start_text(next.since)}. To join the two, enter that title and an earlier date.",
+  }
+}
+
+fn check_no_third(library: Register, name: Name, pair: [JournalId]) {
+  claim if succeeds {
+    every id, journal in library.journals { pair.has(id) or not answers_to(journal, name) }
+  }
+
+  for id, other in library.journals {
+    if not pair.has(id) and other.names().any(it => are_same(name, it)) {
+      fail Mistake {
+        message: "That title or ISSN also fits {other.title()}. Enter just the ISSNs of the record to join.",
+      }
+    }
+  }
+}
+
+// The record's first name gains the ISSNs that were entered, if it has no name with them.
+fn with_issns(record: Journal, entered: Name) -> Journal {
+  claim result == Journal { ..record, first_name: result.first_name }
+  claim keeps_names(record, result) and entered.issns.all(issn => result.has_issn(issn))
+  claim if are_alike(entered, record.first_name) { are_alike(entered, result.first_name) }
+
+  issns = record.first_name.issns + entered.issns.filter(issn => not record.has_issn(issn))
+  Journal { ..record, first_name: Name { ..record.first_name, issns } }
 }
 
 // Whether each owned or shelved month of a record still counts in the `whole` journal. Only a run
