@@ -1,4 +1,4 @@
-import test_tabs { css, open_tab }
+import test_tabs { BrowserTab, css, open_tab }
 import ../steps { coverage, look_up, open_journal, problem, save }
 
 with test_tabs
@@ -192,4 +192,30 @@ test "a join is refused if the new name fits two records" {
   tab.click("Join them")
   expect problem(tab)
     == "That title or ISSN also fits Revue d’économie rurale. Enter just the ISSNs of the record to join."
+}
+
+fn join_question(tab: BrowserTab, title: Str, since: Str) -> Text {
+  tab.click("Record a name change")
+  save(tab, [("New title", title), ("First used in", since)])
+  tab.texts(css("dialog")).last() else ""
+}
+
+test "a join says first that the old title's run to the present will count for the new one" {
+  tab = open_tab("/")
+  open_journal(tab, "Annals of Applied Acoustics")
+  expect join_question(tab, "Revue d’économie rurale", "2000").contains(
+    "Annals of Applied Acoustics runs “to the present” in Meridian Science Complete, and that will count for the new title too. If it shouldn't, cancel and enter when the old title ceased."
+  )
+}
+
+test "a join says first which of a package's years it will drop" {
+  tab = open_tab("/")
+  open_journal(tab, "Revue d’économie rurale")
+  tab.click("Edit details")
+  save(tab, [("Ceased", "2005")])
+  question = join_question(tab, "Urban Transport Studies", "2006")
+  expect question.contains(
+    "It will drop 2006–2008, which a package has of Revue d’économie rurale outside that record's dates."
+  )
+  expect not question.contains("to the present")
 }
