@@ -4,6 +4,7 @@ import widgets/dialog
 import ../library
 import ../rules/edits { Details }
 import ../rules/entries
+import ../rules/joining
 import ../rules/journals { Journal, JournalId, Rename }
 import ../rules/notation { Mistake }
 import ./form_dialog { Field, FormDialog }
@@ -93,7 +94,7 @@ pub view RenameForm(id: JournalId, rename: Rename?, on.close) {
   fn offer_to_join(successor: Journal, change: Rename) {
     (earlier, later) = (id, successor.id)
     question = "{successor.title()} already has a record. Join the two?"
-    detail = "They'll be one journal, with the names and the holdings of both."
+    detail = join_detail(library.register.journal(earlier), successor)
     if not await dialog.confirm(question, detail: detail, accept: "Join them") { return }
 
     library.change("Joined the two records.", it => edits.join(edit it, earlier, later, change))
@@ -123,6 +124,27 @@ pub view RenameForm(id: JournalId, rename: Rename?, on.close) {
       hint="A year or a month, such as 1998 or Jul 1998."
     />
   </FormDialog>
+}
+
+// What a join will do, including what it does to years that the two records had.
+fn join_detail(earlier: Journal, later: Journal) -> Text {
+  var detail = "They'll be one journal, with the names and the holdings of both."
+  for record in [earlier, later] {
+    dropped = joining.dropped(record)
+    if dropped.is_empty() { continue }
+    detail.add(
+      " It will drop {notation.run_text(dropped)}, which a package has of {record.title()} outside that record's dates."
+    )
+  }
+
+  places = joining.continued(earlier).map(holding => library.register.label(holding))
+  if not places.is_empty() {
+    detail.add(
+      " {earlier.title()} runs “to the present” in {places.join(" and ")}, and that will count for the new title too. If it shouldn't, cancel and enter when the old title ceased."
+    )
+  }
+
+  detail
 }
 
 view NameFields(label: Str, edit title: Text, edit issns: Text) {

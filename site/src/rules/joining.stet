@@ -81,29 +81,43 @@ pub proof fn joining_keeps_coverage(
 }
 
 // The packages' months that a join drops from one record.
-pub fn dropped(record: Journal) -> Run { runs.empty() }
+pub fn dropped(record: Journal) -> Run {
+  claim every month: Month {
+    result.has(month) == any holding in record.holdings {
+      holding.source is :package(_) and is_stray(record, holding.years, month)
+    }
+  }
+
+  licensed = record.holdings.filter(holding => holding.source is :package(_))
+  runs.union(licensed.map(it => record.stray_in(it.years)))
+}
 
 // The holdings of the earlier record that will run on under the new title, without end.
-pub fn continued(earlier: Journal) -> List<Holding> { [] }
+pub fn continued(earlier: Journal) -> List<Holding> {
+  within_life(earlier).filter(holding => holding.years.has(months.latest))
+}
 
 // Those two lists are all that someone has to be told before a join. It takes no other month from a
 // package, except to end a ceased title's "to the present", and gives no other run to the new title
 // for good.
 pub proof fn nothing_else_changes(earlier: Journal, later: Journal, since: Month, month: Month) {
   spec whole = joined(earlier, later, since)
-  claim is_kept_or_dropped(earlier, whole, month) and is_kept_or_dropped(later, whole, month)
+  claim every record in [earlier, later] {
+    if dropped(record) returns told { is_kept_or_told(record, whole, told, month) }
+  }
+
   claim every source: Source {
     records(whole, source, months.latest)
       == (counts(later, source, months.latest) or continued(earlier).any(it => it.source == source))
   }
 }
 
-spec fn is_kept_or_dropped(record: Journal, whole: Journal, month: Month) -> Bool {
+spec fn is_kept_or_told(record: Journal, whole: Journal, told: Run, month: Month) -> Bool {
   every holding in record.holdings {
     every stretch in holding.years.stretches {
       if holding.source is :package(_) and stretch.has(month) {
         records(whole, holding.source, month)
-          or dropped(record).has(month)
+          or told.has(month)
           or stretch.last == months.latest and month > (record.ceased else months.latest)
       }
     }
