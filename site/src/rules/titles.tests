@@ -236,3 +236,15 @@ test "cut words aren't offered out of order, apart, or for a title of one word" 
 test "no citation makes the search panic" (citation: Text, title: Text) {
   _ = find(titled([title]), citation)
 }
+
+test "a citation's month isn't taken for the journal October" {
+  all = titled(["Nature", "October"])
+  expect trusted_in(all, "Ray, P. “Tall waves.” Nature 371 (October 1994): 1-9.") == ["Nature"]
+  expect trusted_in(all, "Nature October 1994") == ["Nature"]
+  expect trusted_in(all, "Ray, P. “Tall waves.” Coral Notes 3 (October 1994): 1-9.") == []
+
+  // The journal itself is answered when it's typed, and offered when it's cited.
+  expect trusted_in(all, "October 1994") == ["October"]
+  expect found_in(all, "Krauss, R. (1979). Sculpture in the field. October, 8, 31-44.")
+    == ["October (mentioned)"]
+}
