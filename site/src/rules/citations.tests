@@ -1,0 +1,49 @@
+// Whole citations in the usual styles, built from drawn parts, and read back.
+import time
+import ./helpers { journal_with }
+import ./journals { Journal }
+import ./titles
+
+type Style = apa | chicago | mla | vancouver | nature | elsevier | harvard | agps | acs | publisher
+type Year = Int where 1900 <= it <= 2026
+type MonthNumber = Int where 1 <= it <= 12
+type Volume = Int where 1 <= it <= 2100
+type Page = Int where 1 <= it <= 20_000
+type PageCount = Int where 1 <= it <= 60
+
+data Article { year: Year, month: MonthNumber, volume: Volume, page: Page, length: PageCount }
+
+fn Article.cited(self, style: Style, journal: Str, title: Str = "Tall waves") -> Text {
+  (year, volume, pages) = (@year, @volume, "{@page}-{@page + @length}")
+  date = "{time.month_names[@month - 1]} {year}"
+  match style {
+    :apa => "Ray, P. ({year}). {title}. {journal}, {volume}(2), {pages}."
+    :chicago => "Ray, P. “{title}.” {journal} {volume}, no. 2 ({date}): {pages}."
+    :mla => "Ray, P. “{title}.” {journal}, vol. {volume}, no. 2, {date}, pp. {pages}."
+    :vancouver => "Ray P. {title}. {journal}. {year};{volume}(2):{pages}."
+    :nature => "Ray, P. {title}. {journal} {volume}, {pages} ({year})."
+    :elsevier => "P. Ray, {title}, {journal} {volume} ({year}) {pages}."
+    :harvard => "Ray, P., {year}. {title}. {journal} {volume}, {pages}."
+    :agps => "Ray, P {year}, '{title}', {journal}, vol. {volume}, no. 2, pp. {pages}."
+    :acs => "Ray, P. {title}. {journal} {year}, {volume} (2), {pages}."
+    :publisher => "{title}, {journal}, Volume {volume}, Issue 2, {date}, Pages {pages}"
+  }
+}
+
+fn answered(all: [Journal], citation: Str) -> Text? {
+  matches = titles.find(all, citation)
+  titles.answered(matches, none)?.journal.title()
+}
+
+test "no journal is answered for a citation's date, numbers or labels" (article: Article) {
+  labels: List<Text> = ["Spring", "Volume", "Vol", "Issue", "No", "Pages", "PP"]
+  numbers = [2, article.year, article.volume, article.page].map(number => "{number}")
+  decoys = (labels + numbers + time.month_names.map(name => "{name}")).map(
+    title => journal_with([], title)
+  )
+  for style in Style.all {
+    citation = article.cited(style, "Tides")
+    expect answered(decoys + [journal_with([], "Tides")], citation) == "Tides"
+    expect answered(decoys, citation) is none
+  }
+}
