@@ -26,6 +26,7 @@ An ISSN is answered at once, and so is just a title or the beginnings of its wor
 - It's set apart from the words around it by punctuation or a number.
 - Straight after it, apart from punctuation, comes a number, a volume or issue label, a date, an ISSN or the end of the text. A label that's also an ordinary word, such as "volume" or "no", needs its number, and so does a month or a season.
 - Straight before it there's no lone word ending in a period, such as "J." or "Mol.". A lone word is made of letters, and has punctuation or the start of the text just before it. A minor word in between, as in "J. of Cancer", doesn't hide it, and it counts even if it could be a month, as in "Mar. Drugs 2014".
+- It isn't made just of months, seasons, numbers or labels, as *October*, *Volume* and *19* are. Those could be the citation's own.
 - No likelier title, which takes it in or comes after it, was held back just by a lone word. The longer title is the likelier, and then the later.
 
 Any other title that's seen is only offered under "Did you mean", and is answered once it's picked. So a one-word article title may cost a click. Of two titles that differ only in minor words, such as *Nature* and *La Nature*, the one that's written is answered. With offers and no answer, the page says "Not sure which journal this is."
@@ -57,7 +58,7 @@ These are proved for every register, selection and date, of the code in site/src
 - **The saving** is the sum of the selected packages' prices, each counted once. (register.stet)
 - **A citation's months** are called readable, partly readable, unreadable or unpublished just when that's so of those that have come out. They're offered through exactly the holdings that have them today. The embargoes that are listed have just the withheld months that will open, with the date of the first. Reading the date out of the citation is only tested. (access.stet)
 - **A renamed journal is found under each of its titles,** when the title is entered just as it's recorded. The answer is then for a journal that has had that very title, unless the text also has a journal's ISSN in it. Finding one inside a citation, in other case or accents, abbreviated or by ISSN is only tested, and so is which of several is then answered. (titles.stet)
-- **A title that's only offered isn't answered until it's picked.** Unasked, a journal is answered only for its ISSN, its title or the beginnings of its words typed alone, or a title that meets the first three conditions under "When a citation is answered". The fourth is only tested. So are the helpers that this claim shares with the code, which recognize a word, an abbreviation, a break, a lone word, a label, a date and an ISSN, and where a title's own minor words end. (titles.stet)
+- **A title that's only offered isn't answered until it's picked.** Unasked, a journal is answered only for its ISSN, its title or the beginnings of its words typed alone, or a title that meets the first four conditions under "When a citation is answered". The fifth is only tested. So are the helpers that this claim shares with the code, which recognize a word, an abbreviation, a break, a lone word, a label, a date and an ISSN, and where a title's own minor words end. (titles.stet)
 - **An import gives a package just its list's years.** None of its old years stays unless a line has it. Each line's years go to a journal that it matches, which is the register's own if there is one. A line is left out only if it matches two journals, counting those that the list adds, and it's then reported. The import is refused only if the package has gone. (importing.stet, name_index.stet)
 - **An import adds and takes no other holding,** whether a shelf, an owned year or another package's. It changes no journal's dates, takes no name or ISSN, and never gives one ISSN to two journals. Reading the lines from the file is only tested, and so is when two titles count as the same. Which journals are added, which name gains an ISSN, and the preview's counts and warnings are tested against a plain version. (importing.stet, kbart.stet)
 - **Gaps are never smoothed over.** Combining holdings adds no month and drops none. A journal's gaps are exactly the published months that can't be read, from its beginning or else its first recorded month. Its line in the list of journals is given each such month as a gap, and each readable one in just one color, the safest that applies. No axis cuts off a gap in that line, or a lost month on a loss's card. Where a bar lands on the screen is only tested. (runs.stet, journals.stet, overview.stet, axis.stet, losses.stet)

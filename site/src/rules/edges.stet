@@ -37,6 +37,18 @@ fn is_label(word: Word, next: Word?) -> Bool {
   }
 }
 
+// Whether the words from `start` to just before `end` could all be the citation's own date, numbers
+// and labels. There are journals called October, Volume and 19.
+pub fn is_numbering(cited: [Word], start: Size, end: Int) -> Bool {
+  for at in start..end {
+    word = cited[at]
+    is_page_label = word.text is "p" | "pp" | "page" | "pages" | "article"
+    if not (is_date_part(word) or is_label(word, cited.get(at + 1)) or is_page_label) { return false }
+  }
+
+  true
+}
+
 pub fn is_date_part(word: Word) -> Bool { word.is_number() or is_time_of_year(word) }
 
 fn is_time_of_year(word: Word) -> Bool {

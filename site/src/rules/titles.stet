@@ -107,8 +107,8 @@ spec fn is_set_apart(title: [Word], cited: [Word], start: Size, basis: Basis) ->
     }
 }
 
-// Whether no lone word comes before the title, and either a number, a label or a date follows it,
-// or it's typed with nothing but a date.
+// Whether no lone word comes before the title, and either it's typed with nothing but a date, or a
+// number, a label or a date follows it and it isn't one itself.
 spec fn has_clear_ends(seen: Sighting, title: [Word], citation: Citation) -> Bool {
   (first, after) = extent(seen.name, title, citation, seen.start)
   is_alone = every at, word in citation.cited {
@@ -116,7 +116,10 @@ spec fn has_clear_ends(seen: Sighting, title: [Word], citation: Citation) -> Boo
   }
 
   not edges.follows_lone_word(citation.all, first)
-    and (is_alone or after <= citation.all.size and edges.can_follow_title(citation.all[after..]))
+    and (is_alone
+      or after <= citation.all.size
+        and edges.can_follow_title(citation.all[after..])
+        and not edges.is_numbering(citation.cited, seen.start, seen.start + title.size))
 }
 
 // Whether nothing was typed but a date and the beginnings of the title's words, one of three
@@ -254,7 +257,8 @@ fn sight(name: Name, citation: Citation) -> Sighting? {
       and cited[end..].all(edges.is_date_part)
     if not is_typed_alone { is_inside_citation = true }
 
-    is_ended = is_typed_alone or edges.can_follow_title(citation.all[after..])
+    is_ended = is_typed_alone
+      or edges.can_follow_title(citation.all[after..]) and not edges.is_numbering(cited, start, end)
     basis = cautious(found, is_ended, is_after_lone_word)
     spelled_out = words_spelled_out(name, citation.all[first..after])
     seen.push(Sighting { name, basis, start, end, spelled_out })
