@@ -248,3 +248,38 @@ test "a citation's month isn't taken for the journal October" {
   expect found_in(all, "Krauss, R. (1979). Sculpture in the field. October, 8, 31-44.")
     == ["October (mentioned)"]
 }
+
+fn with_molecular_medicine() -> List<Journal> {
+  name = Name { title: "Journal of Molecular Medicine", issns: ["1432-1440"] }
+  titled(["Cancer"]) + [Journal { id: JournalId(2), first_name: name }]
+}
+
+test "pages and a PubMed number aren't taken for an ISSN" {
+  for ending in ["1432-1440.", "11432-14409.", "1-9. PMID: 14321440"] {
+    expect trusted_in(with_molecular_medicine(), "Lee K. Tumor margins. Cancer. 2005;104:{ending}")
+      == ["Cancer"]
+  }
+}
+
+test "an ISSN that looks like pages is answered if it's labeled or alone, and is otherwise offered" {
+  all = with_molecular_medicine()
+  for citation in [
+    "1432-1440", "14321440", "1432–1440, Mar 2005", "2005 1432-1440", "JMM 2005, ISSN 1432-1440",
+    "JMM 2005, eISSN 14321440", "JMM 2005. ISSN (online): 1432-1440",
+  ] {
+    expect trusted_in(all, citation) == ["Journal of Molecular Medicine"]
+  }
+
+  expect find(all, "JMM 2005, 1432-1440").map(it => it.is_trusted()) == [false]
+}
+
+test "an ISSN that can't be pages is answered wherever it stands" {
+  name = Name { title: "Tides", issns: ["0140-6736", "1365-294X", "1476-4687"] }
+  all = [Journal { id: JournalId(1), first_name: name }]
+  for ending in [
+    "0140-6736", "01406736", "1365-294x", "1365294X", "1476-4687",
+    "doi:10.1016/S0140-6736(05)67483-1", "doi:10.1111/j.1365-294X.2005.02553.x",
+  ] {
+    expect trusted_in(all, "Ray P. Tall waves. 2005;3:1. {ending}") == ["Tides"]
+  }
+}
