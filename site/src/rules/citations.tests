@@ -1,8 +1,9 @@
 // Whole citations in the usual styles, built from drawn parts, and read back.
 import time
 import ./helpers { journal_with }
-import ./journals { Journal }
+import ./journals { Journal, Name }
 import ./titles
+import ./words
 
 type Style = apa | chicago | mla | vancouver | nature | elsevier | harvard | agps | acs | publisher
 type Year = Int where 1900 <= it <= 2026
@@ -45,5 +46,33 @@ test "no journal is answered for a citation's date, numbers or labels" (article:
     citation = article.cited(style, "Tides")
     expect answered(decoys + [journal_with([], "Tides")], citation) == "Tides"
     expect answered(decoys, citation) is none
+  }
+}
+
+// Each ISSN whose digits stand side by side somewhere in the text, whatever is around them.
+fn issns_hidden_in(text: Str) -> List<Text> {
+  digits = text.replace("-", "")
+  List
+    .filled_by(digits.size, at => digits.slice(at, min(at + 8, digits.size)) else "")
+    .filter_map(words.read_issn)
+}
+
+type PubMedNumber = Int where 10_000_000 <= it <= 45_000_000
+
+test "no journal is answered for an ISSN in a citation's pages or PubMed number" (
+  article: Article,
+  number: PubMedNumber,
+  style: Style,
+) {
+  // One in eleven has the right check digit.
+  for step in 1..=22 {
+    citation = "{Article { ..article, length: step }.cited(style, "Tides")} PMID: {number + step}"
+    decoy = Journal {
+      ..journal_with([]),
+      first_name: Name { title: "Decoy", issns: issns_hidden_in(citation) },
+    }
+
+    expect answered([decoy, journal_with([], "Tides")], citation) == "Tides"
+    expect answered([decoy], citation) is none
   }
 }
