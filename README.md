@@ -21,7 +21,9 @@ A first visit shows an invented library. "Start your own register", at the foot 
 
 ## When a citation is answered
 
-An ISSN is answered at once, and so is just a title or the beginnings of its words, with or without a date. A title that's seen inside a citation, in full or abbreviated, is answered unasked only if all of these hold:
+An ISSN is answered at once, and so is just a title or the beginnings of its words, with or without a date. But one that could be pages, such as 1432-1440, or a PubMed number is only offered, unless it's labeled "ISSN" or has nothing but a date with it.
+
+A title that's seen inside a citation, in full or abbreviated, is answered unasked only if all of these hold:
 
 - It's set apart from the words around it by punctuation or a number.
 - Straight after it, apart from punctuation, comes a number, a volume or issue label, a date, an ISSN or the end of the text. A label that's also an ordinary word, such as "volume" or "no", needs its number, and so does a month or a season.

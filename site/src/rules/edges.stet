@@ -30,12 +30,14 @@ fn is_label(word: Word, next: Word?) -> Bool {
   is_numbered = next?.is_number() == true
   is_roman = next is some(numeral) and numeral.text.bytes.all(byte => "ivxlc".has(byte))
   match word.text {
-    "vol" | "issn" | "eissn" | "pissn" => true
+    "vol" => true
     "volume" | "v" | "tome" | "t" | "bd" | "issue" => is_numbered or is_roman
     "number" | "no" | "nº" | "n" | "nr" | "iss" | "heft" => is_numbered
-    else => false
+    else => is_issn_label(word)
   }
 }
+
+pub fn is_issn_label(word: Word) -> Bool { word.text is "issn" | "eissn" | "pissn" }
 
 // Whether the words from `start` to just before `end` could all be the citation's own date, numbers
 // and labels. There are journals called October, Volume and 19.

@@ -1,4 +1,5 @@
 // Finds the journal that a citation, or a few typed words, refers to.
+import ./cited_issns { Issns }
 import ./edges
 import ./journals { Journal, JournalId, Name }
 import ./notation
@@ -8,7 +9,8 @@ import ./words { Word }
 // One that's `doubted` stands where a journal's title would, but after a lone word, as Cancer does
 // in "Br. J. Cancer 107". One that's `mentioned` is part of a longer phrase, as Hydrology is in
 // "Journal of Applied Hydrology". One that's `clipped` has words so short that they could be an
-// author's initials, as in "N Engl J Med".
+// author's initials, as in "N Engl J Med". One that's `numbered` has an ISSN that could as well be
+// the citation's pages.
 pub table Basis | trust: Int {
   issn          | 3
   title         | 2
@@ -17,6 +19,7 @@ pub table Basis | trust: Int {
   doubted       | 0
   mentioned     | 0
   clipped       | 0
+  numbered      | 0
 }
 
 // The name takes up the citation's words from `start` to just before `end`. If the citation has it
@@ -31,11 +34,12 @@ pub data Sighting {
 
 pub data Match { journal: Journal, sighting: Sighting }
 
-// A citation's text, its words, and its words with the minor ones left in.
-type Citation { text: Str, cited: List<Word>, all: List<Word> }
+// A citation's text, its words, its words with the minor ones left in, and its ISSNs.
+type Citation { text: Str, cited: List<Word>, all: List<Word>, issns: Issns }
 
 fn Citation.new(text: Str) -> Citation {
-  Citation { text, cited: words.of(text), all: words.with_minor(text) }
+  cited = words.of(text)
+  Citation { text, cited, all: words.with_minor(text), issns: cited_issns.find(cited) }
 }
 
 pub fn Match.is_trusted(self) -> Bool {
@@ -85,12 +89,12 @@ spec fn is_clear(seen: Sighting, citation: Citation) -> Bool {
   opaque
   title = words.of(seen.name.title)
   match seen.basis {
-    :issn => seen.name.issns.any(issn => has_issn(citation.text, issn))
+    :issn => seen.name.issns.any(issn => citation.issns.sure.has(issn))
     :title | :abbreviated => seen.name.title == citation.text
       or is_set_apart(title, citation.cited, seen.start, seen.basis)
         and has_clear_ends(seen, title, citation)
     :begun => only_begins(title, citation.cited)
-    :doubted | :mentioned | :clipped => false
+    :doubted | :mentioned | :clipped | :numbered => false
   }
 }
 
@@ -233,8 +237,19 @@ fn sight(name: Name, citation: Citation) -> Sighting? {
     it.name == name and (it.basis.trust == 0 or is_clear(it, citation))
   }
 
-  if name.issns.any(issn => has_issn(citation.text, issn)) {
+  if name.issns.any(issn => citation.issns.sure.has(issn)) {
     return Sighting { name, basis: :issn }
+  }
+
+  is_possible = name.issns.any(issn => citation.issns.possible.has(issn))
+  sight_title(name, citation)
+    else if is_possible { Sighting { name, basis: :numbered } } else { none }
+}
+
+fn sight_title(name: Name, citation: Citation) -> Sighting? {
+  claim if result is some(it) and it.basis.trust > 0 { it.end <= citation.cited.size }
+  claim if result is some(it) {
+    it.name == name and (it.basis.trust == 0 or is_clear(it, citation))
   }
 
   (title, cited) = (words.of(name.title), citation.cited)
@@ -335,11 +350,6 @@ fn clipped_end(title: [Word], all: [Word], first: Size) -> Size? {
   }
 
   none
-}
-
-fn has_issn(citation: Str, issn: Str) -> Bool {
-  capitals = citation.upper_ascii().replace("–", "-")
-  capitals.contains(issn) or capitals.words().list().has(issn.replace("-", ""))
 }
 
 fn basis_at(title: [Word], cited: [Word], start: Size) -> Basis? {

@@ -64,6 +64,7 @@ fn recognition(found: Match) -> Text {
     :title => "Found under {which}"
     :abbreviated => "Found as an abbreviation of {which}"
     :begun | :doubted | :mentioned | :clipped => "A guess, from words in {which}"
+    :numbered => "A guess, from a number that may be its ISSN"
   }
 }
 

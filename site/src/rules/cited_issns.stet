@@ -1,0 +1,46 @@
+// Picks a citation's ISSNs out from among its other numbers. One in eleven of those that are as long
+// has the right check digit by chance.
+import ./edges
+import ./words { Word }
+
+// A `possible` one could as well be a range of pages or a PubMed number.
+pub data Issns { sure: List<Text> = [], possible: List<Text> = [] }
+
+// Two numbers that are further apart than this aren't an article's first and last page.
+const most_pages = 500
+
+pub fn find(cited: [Word]) -> Issns {
+  is_alone = cited.all(edges.is_date_part)
+  var found = Issns {}
+  for at, word in cited {
+    issn = issn_from(cited[at..]) else continue
+    is_labeled = cited[max(0, at - 2)..at].any(edges.is_issn_label)
+    if is_alone or is_labeled or not could_be_other(issn, has_hyphen: word.text.size == 4) {
+      found.sure.push(issn)
+    } else {
+      found.possible.push(issn)
+    }
+  }
+
+  found
+}
+
+// The ISSN that these words begin with. A hyphen starts a new word, and so does a final X.
+fn issn_from(rest: [Word]) -> Text? {
+  var code = ""
+  for word in rest {
+    is_part = code.is_empty()
+      or code.size == 4 and word.before is "-" | "–" | "‐"
+      or code.size == 7 and word.before == "" and word.text == "x"
+    if not is_part { break }
+    code.add(word.text)
+  }
+
+  words.read_issn(code)
+}
+
+fn could_be_other(issn: Str, has_hyphen: Bool = true) -> Bool {
+  [some(first), some(last)] = issn.split('-').list().map(half => half.parse_digits(10))
+    else return false
+  first >= 1000 and (not has_hyphen or first < last <= first + most_pages)
+}
