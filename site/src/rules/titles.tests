@@ -283,3 +283,10 @@ test "an ISSN that can't be pages is answered wherever it stands" {
     expect trusted_in(all, "Ray P. Tall waves. 2005;3:1. {ending}") == ["Tides"]
   }
 }
+
+test "an author's initials aren't taken for a whole abbreviation" {
+  all = titled(["The Quarterly Journal", "AI Journal"])
+  expect found_in(all, "Wang, Q. J. (1997). Tall waves. Coral Notes, 2.") == []
+  expect trusted_in(all, "Ray P. Tall waves. Quart J. 1997;2:1.") == ["The Quarterly Journal"]
+  expect trusted_in(all, "Ray P. Tall waves. AI J. 1997;2:1.") == ["AI Journal"]
+}
