@@ -76,3 +76,14 @@ test "no journal is answered for an ISSN in a citation's pages or PubMed number"
     expect answered([decoy], citation) is none
   }
 }
+
+test "no journal is answered for an author's initials" {
+  starts: List<Text> = ["American", "British", "Journal", "Quarterly", "Zeitschrift"]
+  decoys = starts.flat_map(first => starts.map(second => journal_with([], "{first} {second}")))
+  for first in 'A'..='Z' {
+    for second in 'A'..='Z' {
+      citation = "Wang, {Char(first)}. {Char(second)}. (1997). Tall waves. Tides, 2."
+      expect answered(decoys, citation) is none
+    }
+  }
+}
