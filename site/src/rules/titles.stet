@@ -360,13 +360,17 @@ fn basis_at(title: [Word], cited: [Word], start: Size) -> Basis? {
   end = start + title.size
   if end > cited.size { return none }
 
-  var is_in_full = true
+  var is_in_full = true, has_stem = false
   for at, word in title {
     given = cited[start + at].text
+    if given == word.text or given.size >= 3 { has_stem = true }
     if given == word.text { continue }
     if title.size == 1 or not abbreviates(given, word.text) { return none }
     is_in_full = false
   }
+
+  // "Q. J." by itself is someone's initials.
+  if not has_stem { return none }
 
   // A period may end a full title, but after "Phys. Rev." it could be followed by "Lett."
   is_whole = is_break(cited, start, periods: true) and is_break(cited, end, periods: is_in_full)
