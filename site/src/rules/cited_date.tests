@@ -1,4 +1,5 @@
 import ./helpers { journal_with, month }
+import ./journals { Journal, Name }
 
 fn date_in(citation: Str, title: Str = "Tides") -> Text {
   found = titles.find([journal_with([], title)], citation).first() else return "no journal"
@@ -41,4 +42,38 @@ test "pages, issues, links and days of access are never taken for the date" {
 
 test "no citation makes the reader panic" (citation: Text) {
   _ = date_in("{citation}, Tides, {citation}")
+}
+
+test "a volume of four digits isn't the date" {
+  for citation in [
+    "Ray, P. (2016). Mice and men. Brain Research, 1650, 12–20.",
+    "Ray, P. Mice and men. Brain Res. 1650, 12–20 (2016).",
+    "P. Ray, Mice and men, Brain Res. 1650 (2016) 12–20.",
+    "Ray, P. (2016). Mice and men. Brain Research, 1650, 147150. https://doi.org/10.1016/j.1",
+    "Ray, P. (2016) 'Mice and men', Brain Research, vol. 12, article 1845.",
+  ] {
+    expect date_in(citation, title: "Brain Research") == "2016"
+  }
+}
+
+test "a word of the journal's title or the article's isn't the month" {
+  expect date_in("Ray P. Red algae. Bot Mar. 1994;37:1-9.", title: "Botanica Marina") == "1994"
+  expect date_in("Ray, P 1994, 'May flies', Tides, vol. 3, pp. 1-9.") == "1994"
+}
+
+test "the day that an article was looked up isn't its date" {
+  expect date_in("Ray, P 1994, 'Waves', Tides, vol. 3, pp. 1-9, viewed 3 March 2020.") == "1994"
+  expect date_in("Ray, P. (1994) 'Waves', Tides, 3. (Accessed: 3rd March 2020).") == "1994"
+  expect date_in("Ray P. The most cited. Tides. 1994;3:1.") == "1994"
+}
+
+test "an ISSN at the end doesn't change the date that's read" {
+  journal = Journal {
+    ..journal_with([]),
+    first_name: Name { title: "Tides", issns: ["9900-1012"] },
+  }
+
+  citation = "Ray P. The flood of March 1953. Tides. 1994;3:1. ISSN 9900-1012"
+  sighting = titles.find([journal], citation)[0].sighting
+  expect find(citation, sighting, month("Mar 2027")) == notation.whole_year(1994)
 }
