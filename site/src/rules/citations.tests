@@ -1,7 +1,10 @@
 // Whole citations in the usual styles, built from drawn parts, and read back.
 import time
-import ./helpers { journal_with }
+import ./cited_date
+import ./helpers { journal_with, month }
 import ./journals { Journal, Name }
+import ./months
+import ./notation
 import ./titles
 import ./words
 
@@ -84,6 +87,50 @@ test "no journal is answered for an author's initials" {
     for second in 'A'..='Z' {
       citation = "Wang, {Char(first)}. {Char(second)}. (1997). Tall waves. Tides, 2."
       expect answered(decoys, citation) is none
+    }
+  }
+}
+
+table Cited     | title: Str            | text: Str {
+  plain         | "Tides"               | "Tides"
+  abbreviated   | "Brain Research"      | "Brain Res."
+  ends_in_month | "Botanica Marina"     | "Bot. Mar."
+  with_a_year   | "Science 2000 Review" | "Science 2000 Review"
+}
+
+const article_titles: List<Text> = [
+  "Tall waves",
+  "May flies",
+  "The 1918 pandemic",
+  "The flood of March 1953",
+  "The most cited",
+]
+
+const endings: List<Text> = [
+  "", " ISSN 9900-1012", " https://doi.org/10.1999/tid.2001.12", " Viewed 3 March 2027.",
+  " (Accessed: 3rd March 2027).", " Retrieved on March 3rd, 2027.", " [cited 2027 Mar 3]",
+]
+
+test "the date that's read is the article's own, in every style" (article: Article, cited: Cited) {
+  journal = Journal {
+    ..journal_with([]),
+    first_name: Name { title: cited.title, issns: ["9900-1012"] },
+  }
+
+  for style in Style.all {
+    expected = if style is :chicago | :mla | :publisher {
+      months.of(article.year, article.month).map(notation.one_month)
+    } else {
+      notation.whole_year(article.year)
+    }
+
+    for title in article_titles {
+      for ending in endings {
+        citation = "{article.cited(style, cited.text, title)}{ending}"
+        sighting = titles.find([journal], citation)[0].sighting
+        expect (citation, cited_date.find(citation, sighting, month("Mar 2027")))
+          == (citation, expected)
+      }
     }
   }
 }
