@@ -64,6 +64,7 @@ test "a word of the journal's title or the article's isn't the month" {
 test "the day that an article was looked up isn't its date" {
   expect date_in("Ray, P 1994, 'Waves', Tides, vol. 3, pp. 1-9, viewed 3 March 2020.") == "1994"
   expect date_in("Ray, P. (1994) 'Waves', Tides, 3. (Accessed: 3rd March 2020).") == "1994"
+  expect date_in("Ray, P. Waves. Retrieved March 3, 2020, from Tides") == "no date"
   expect date_in("Ray P. The most cited. Tides. 1994;3:1.") == "1994"
 }
 

@@ -237,17 +237,22 @@ fn sight(name: Name, citation: Citation) -> Sighting? {
     it.name == name and (it.basis.trust == 0 or is_clear(it, citation))
   }
 
+  seen = sight_title(name, citation)
   if name.issns.any(issn => citation.issns.sure.has(issn)) {
+    // Where the title stands is kept, since the date is read by it.
+    if seen is some(title) and title.basis is not :mentioned {
+      return Sighting { ..title, basis: :issn }
+    }
+
     return Sighting { name, basis: :issn }
   }
 
   is_possible = name.issns.any(issn => citation.issns.possible.has(issn))
-  sight_title(name, citation)
-    else if is_possible { Sighting { name, basis: :numbered } } else { none }
+  if seen is none and is_possible { Sighting { name, basis: :numbered } } else { seen }
 }
 
 fn sight_title(name: Name, citation: Citation) -> Sighting? {
-  claim if result is some(it) and it.basis.trust > 0 { it.end <= citation.cited.size }
+  claim if result is some(it) { it.end <= citation.cited.size }
   claim if result is some(it) {
     it.name == name and (it.basis.trust == 0 or is_clear(it, citation))
   }
@@ -317,7 +322,9 @@ fn words_spelled_out(name: Name, given: [Word]) -> Size {
 }
 
 fn sight_clipped(name: Name, title: [Word], citation: Citation) -> Sighting? {
-  claim if result is some(seen) { seen.name == name and seen.basis is :clipped }
+  claim if result is some(seen) {
+    seen.name == name and seen.basis is :clipped and seen.end <= citation.cited.size
+  }
 
   if title.size < 2 { return none }
 
