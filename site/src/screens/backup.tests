@@ -1,4 +1,8 @@
+import json
 import test_tabs { css, open_tab }
+import ../rules/example
+import ../rules/helpers { owned }
+import ../rules/journals { JournalId }
 import ../steps { choose_file, coverage, look_up, open_journal, save, summary }
 
 with test_tabs
@@ -95,4 +99,20 @@ test "after a save has failed, Undo doesn't erase what another tab has saved sin
   tab.click("Undo")
   other.visit("/journals")
   expect other.is_visible("Reed Notes")
+}
+
+test "a backup with owned years that never end says so before it's restored" {
+  var library = example.library()
+  library.add_holding(JournalId(6), owned("2015-"))
+  tab = open_tab("/")
+  tab.click("Backup")
+  choose_file(tab, json.encode(library).bytes)
+  expect tab.has_text(
+    css("dialog"),
+    "It has a mistake to correct, and maybe more. Coastal Systems: Owned years need an end.",
+  )
+
+  tab.click("Cancel")
+  choose_file(tab, json.encode(example.library()).bytes)
+  expect tab.is_visible("This replaces the 8 journals and 5 packages that are here now.")
 }
