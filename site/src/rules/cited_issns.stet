@@ -1,5 +1,5 @@
-// Picks a citation's ISSNs out from among its other numbers. One in eleven of those that are as long
-// has the right check digit by chance.
+// Picks a citation's ISSNs out from among its other numbers. One in eleven of those that are as
+// long has the right check digit by chance.
 import ./edges
 import ./words { Word }
 
@@ -40,7 +40,7 @@ fn issn_from(rest: [Word]) -> Text? {
 }
 
 fn could_be_other(issn: Str, has_hyphen: Bool = true) -> Bool {
-  [some(first), some(last)] = issn.split('-').list().map(half => half.parse_digits(10))
-    else return false
+  [some(first), some(last)] =
+    issn.split('-').list().map(half => half.parse_digits(10)) else return false
   first >= 1000 and (not has_hyphen or first < last <= first + most_pages)
 }

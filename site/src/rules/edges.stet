@@ -45,7 +45,9 @@ pub fn is_numbering(cited: [Word], start: Size, end: Int) -> Bool {
   for at in start..end {
     word = cited[at]
     is_page_label = word.text is "p" | "pp" | "page" | "pages" | "article"
-    if not (is_date_part(word) or is_label(word, cited.get(at + 1)) or is_page_label) { return false }
+    if not (is_date_part(word) or is_label(word, cited.get(at + 1)) or is_page_label) {
+      return false
+    }
   }
 
   true
