@@ -8,6 +8,7 @@ import uploads
 import widgets/dialog
 import widgets/toasts
 import ../library
+import ../rules/audit
 import ../rules/example
 import ../rules/register { Register }
 import ../selection
@@ -70,7 +71,13 @@ action restore(file: File) {
 pub fn start_empty() { await offer("Start an empty register?", register.empty()) }
 
 fn offer(question: Str, take replacement: Register) {
-  detail = "This replaces the {contents(library.register)} that are here now."
+  var detail = "This replaces the {contents(library.register)} that are here now."
+
+  // A backup may be all that's left, so one with a mistake can still be restored, and then mended.
+  if audit.first_mistake(replacement) is some(mistake) {
+    detail.add(" It has a mistake to correct, and maybe more. {mistake}")
+  }
+
   if not await dialog.confirm(question, detail: detail, accept: "Replace", is_destructive: true) {
     return
   }
