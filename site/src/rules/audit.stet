@@ -1,7 +1,10 @@
 // Looks over a register that didn't come through the forms, for what they would have refused.
+import ./edits
+import ./entries
 import ./journals { Journal, JournalId }
 import ./months
-import ./name_index { is_match }
+import ./name_index { Index, finds, is_match }
+import ./notation { Mistake }
 import ./register { Register }
 
 pub fn first_mistake(library: Register) -> Text? {
@@ -11,7 +14,33 @@ pub fn first_mistake(library: Register) -> Text? {
     }
   }
 
+  index = name_index.of(library)
+  for _, journal in library.journals {
+    invariant every id, done in library.journals {
+      _rest.has(id) or has_sound_years(done) and has_own_names(library, id, done)
+    }
+
+    check_journal(journal, index) catch mistake { return "{journal.title()}: {mistake.message}" }
+  }
+
   none
+}
+
+fn check_journal(journal: Journal, index: Index) {
+  claim if succeeds { has_sound_years(journal) }
+  claim if succeeds {
+    every name in journal.names() {
+      every id: JournalId { id == journal.id or not finds(index, name, id) }
+    }
+  }
+
+  edits.check_dates(journal)
+  for holding in journal.holdings { entries.check_ending(holding) }
+  for name in journal.names() {
+    if index.find(name).any(id => id != journal.id) {
+      fail Mistake { message: "Another journal has its title or ISSN." }
+    }
+  }
 }
 
 spec fn has_sound_years(journal: Journal) -> Bool {

@@ -35,7 +35,7 @@ fn check_name(library: Register, name: Name, owner: JournalId?) {
   fail Mistake { message: "That title or ISSN is already in the register, under {other.title()}." }
 }
 
-fn check_dates(journal: Journal) {
+pub fn check_dates(journal: Journal) {
   (began, ceased) = (journal.began else months.earliest, journal.ceased else months.latest)
   if ceased < began {
     fail Mistake { message: "A journal can't cease before it begins." }

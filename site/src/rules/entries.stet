@@ -62,13 +62,15 @@ pub fn wall(length: Str, unit: Unit) -> Wall? {
 pub fn holding(take source: Source, years: Str) -> Holding {
   claim if succeeds and result.source is :owned(_) { not result.years.has(months.latest) }
 
-  run = notation.read_run(years)
+  entered = Holding { source, years: notation.read_run(years) }
+  check_ending(entered)
+  entered
+}
 
-  // Ownership that ran "to the present" would keep growing after its package had been canceled,
-  // and would hide next year's loss.
-  if source is :owned(_) and run.has(months.latest) {
+// Ownership that ran "to the present" would keep growing after its package had been canceled, and
+// would hide next year's loss.
+pub fn check_ending(entered: Holding) {
+  if entered.source is :owned(_) and entered.years.has(months.latest) {
     fail Mistake { message: "Owned years need an end. Give the last one that's been paid for." }
   }
-
-  Holding { source, years: run }
 }

@@ -1,3 +1,4 @@
+import ./audit
 import ./example
 import ./helpers { month, on_shelf, owned, title_list, title_list_with_online }
 import ./journals { Journal, Rename }
@@ -142,6 +143,7 @@ test "a run of lists gives the same journals and ISSNs as a plain version" (
 
     journals = library.journals.values()
     expect journals.map(it => Model { names: it.names(), lines: lines_in(it, package) }) == model
+    expect audit.first_mistake(library) is none
     for issn in Issn.all {
       expect journals.count(it => it.names().any(name => name.issns.has(issn.text))) <= 1
     }
