@@ -160,3 +160,17 @@ test "a new package doesn't inherit the tick of one that was undone" {
   tab.click("Cancellations")
   expect summary(tab)[0] == "$0"
 }
+
+test "a journal that changed only its ISSN has no former title, on any screen" {
+  tab = open_tab("/")
+  open_journal(tab, "Revue d’économie rurale")
+  tab.click("Record a name change")
+  tab.type("ISSNs", "9900-7088")
+  save(tab, [("New title", "Revue d’économie rurale"), ("First used in", "2005")])
+  tab.click("Cancellations")
+  tab.click("Omnia Academic Search")
+  for address in ["/cancel", "/journals", "/packages/2"] {
+    tab.visit(address)
+    expect tab.texts(css(".titles")).has("Revue d’économie rurale")
+  }
+}
