@@ -19,7 +19,7 @@ pub view LossCard(loss: Loss) {
   <article class="sheet loss">
     <div class="titles">
       <h2><a class="journal-title" href="/journals/{Int(@journal.id)}">{@journal.title()}</a></h2>
-      if not @journal.renames.is_empty() {
+      if not @journal.former_titles().is_empty() {
         <small class="muted">"Formerly {@journal.former_titles().join(", ")}"</small>
       }
     </div>
