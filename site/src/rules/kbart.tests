@@ -88,3 +88,21 @@ test "a wall in days never offers what the publisher doesn't, and is no stricter
   oldest = ages_offered("R{days}D").map(ages => ages.0).max() else panic("there are no days")
   expect days - 31 - leeway <= oldest < days + leeway
 }
+
+test "a list with all of KBART's 25 columns is read" {
+  rows: List<Text> = [
+    "publication_title|print_identifier|online_identifier|date_first_issue_online|num_first_vol_online|num_first_issue_online|date_last_issue_online|num_last_vol_online|num_last_issue_online|title_url|first_author|title_id|embargo_info|coverage_depth|notes|publisher_name|publication_type|date_monograph_published_print|date_monograph_published_online|monograph_volume|monograph_edition|first_editor|parent_publication_title_id|preceding_publication_title_id|access_type",
+    "Estuarine Research Quarterly|9900-1012||1972-01-01|1|1|1997-10-01|26|4|https://example.org/erq||erq||fulltext||Meridian|serial||||||||P",
+    "Coastal Systems|9900-1020|9900-707X|1998-03-01|27|1||||https://example.org/cs||cs|P1Y|fulltext|Excludes reviews|Meridian|serial|||||||erq|P",
+    "Salt Wedges|978-0-00-000000-2||||||||https://example.org/sw|Okafor|sw||fulltext||Meridian|monograph|2001|2010||2||||P",
+  ]
+
+  list = read(rows.join("\n").replace("|", "\t"), PackageId(1))
+  expect list.lines.map(line => line.name) == [
+    Name { title: "Estuarine Research Quarterly", issns: ["9900-1012"] },
+    Name { title: "Coastal Systems", issns: ["9900-1020", "9900-707X"] },
+  ]
+  expect list.lines.map(line => line.holding)
+    == [in_package(1, "1972-Oct 1997"), in_package(1, "Mar 1998-", withholds: in_years(1))]
+  expect list.skipped == [Skipped { number: 4, reason: "It's a book." }]
+}
