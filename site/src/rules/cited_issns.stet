@@ -3,7 +3,7 @@
 import ./edges
 import ./words { Word }
 
-// A `possible` one could as well be a range of pages or a PubMed number.
+// A `possible` one could as well be a range of pages, a PubMed number or part of a link.
 pub data Issns { sure: List<Text> = [], possible: List<Text> = [] }
 
 // Two numbers that are further apart than this aren't an article's first and last page.
@@ -15,7 +15,7 @@ pub fn find(cited: [Word]) -> Issns {
   for at, word in cited {
     issn = issn_from(cited[at..]) else continue
     is_labeled = cited[max(0, at - 2)..at].any(edges.is_issn_label)
-    if is_alone or is_labeled or not could_be_other(issn, has_hyphen: word.text.size == 4) {
+    if is_alone or is_labeled or not could_be_other(issn, word) {
       found.sure.push(issn)
     } else {
       found.possible.push(issn)
@@ -39,7 +39,12 @@ fn issn_from(rest: [Word]) -> Text? {
   words.read_issn(code)
 }
 
-fn could_be_other(issn: Str, has_hyphen: Bool = true) -> Bool {
+// `start` is the word that the ISSN begins with.
+fn could_be_other(issn: Str, start: Word) -> Bool {
+  has_hyphen = start.text.size == 4
+  is_in_link = start.position > 0 and not start.follows(" \n")
+  if is_in_link and not has_hyphen { return true }
+
   [some(first), some(last)] =
     issn.split('-').list().map(half => half.parse_digits(10)) else return false
   first >= 1000 and (not has_hyphen or first < last <= first + most_pages)

@@ -290,3 +290,10 @@ test "an author's initials aren't taken for a whole abbreviation" {
   expect trusted_in(all, "Ray P. Tall waves. Quart J. 1997;2:1.") == ["The Quarterly Journal"]
   expect trusted_in(all, "Ray P. Tall waves. AI J. 1997;2:1.") == ["AI Journal"]
 }
+
+test "eight digits inside a link are only offered" {
+  name = Name { title: "Tides", issns: ["0140-6736"] }
+  all = [Journal { id: JournalId(1), first_name: name }]
+  expect found_in(all, "Coral Notes. 2005;3:1. doi:10.1097/01406736-200501000")
+    == ["Tides (numbered)"]
+}
