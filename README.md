@@ -9,19 +9,29 @@ A library's register of journals, packages and print runs. It shows which years 
 
 A host should answer unknown paths, such as /cancel, with index.html.
 
+## Open questions for the owner
+
+Each of these can give a wrong answer today. The brief doesn't settle them.
+
+1. **Should an old title's "to the present" stop at its name change?** It goes on counting for the new title, unless the old record had a Ceased date when they were joined. If the package really stops there, a loss is hidden. A join warns of it, but a later import of such a line doesn't. Stopping it would drop shelves and packages that do go on.
+2. **Should a tie between two journals be answered?** "Phys Rev" fits *Physical Review* and *Physiological Reviews* equally, and so does a title that two journals share. The first in the alphabet is answered, and the other offered. The alternative is "Not sure which journal this is."
+3. **Should an import match titles that differ in minor words?** That lets "Lancet" match *The Lancet*. But a line for *La Nature* with no ISSN gives its years to *Nature*, with no warning. The preview could list such lines.
+4. **Should an import record a line's other title?** If a journal kept its ISSN through a name change, both lines' years go to one record, but the second title isn't found until the change is entered by hand. Recording it would also make a name of each variant that a publisher uses.
+5. **Should a name change show that a journal had begun?** With no Began date, a change in 2000 and holdings from 2010, no gap is shown before 2010.
+
 ## Using it
 
 A first visit shows an invented library. "Start your own register", at the foot of the page, empties it.
 
 - **Find.** Paste a citation, or type a journal and a year, to see where it can be read today and when an embargo will lift. The page says how it recognized the journal, and the date that it read can be corrected.
 - **Cancellations.** Tick packages to see the saving, and each stretch that would vanish today and in the same month next year. Each package says what ticking it would change, given the other ticks. The stretches can be downloaded as a spreadsheet.
-- **Journals.** Record titles, name changes, and holdings: a package's years, a print run, or years that are owned. Write years as `1971–1984, Jun 1987–1990, 1995–present`. A name change to a title that has its own record offers to join the two.
+- **Journals.** Record titles, name changes, and holdings: a package's years, a print run, or years that are owned. Write years as `1971–1984, Jun 1987–1990, 1995–present`. A name change to a title that has its own record offers to join the two, and says first which years that will drop or carry on.
 - **Packages.** Record prices, and import a publisher's KBART title list, which replaces that package's years.
-- **Backup.** The register is kept only in this browser, which has room for about 5 MB, so download a copy. Undo goes back 30 changes, until the page is reloaded or another tab makes one.
+- **Backup.** The register is kept only in this browser, which has room for about 5 MB, so download a copy. Undo goes back 30 changes, until the page is reloaded or another tab makes one. A backup that breaks the forms' rules can be restored, after a warning that names its first mistake.
 
 ## When a citation is answered
 
-An ISSN is answered at once, and so is just a title or the beginnings of its words, with or without a date. But one that could be pages, such as 1432-1440, or a PubMed number is only offered, unless it's labeled "ISSN" or has nothing but a date with it.
+An ISSN is answered at once, and so is just a title or the beginnings of its words, with or without a date. But one that could be pages, such as 1432-1440, a PubMed number or part of a link is only offered, unless it's labeled "ISSN" or has nothing but a date with it.
 
 A title that's seen inside a citation, in full or abbreviated, is answered unasked only if all of these hold:
 
@@ -40,6 +50,8 @@ These can still be misread, mostly when the cited journal isn't in the register:
 - The end of a longer title, after a comma or after a period that ends no lone word. "Brain, Behavior, and Immunity, 26" is answered for *Immunity*, and "Br J. Cancer 107" for *Cancer*.
 - A title in the article's own, with a number after it, as in "Lee K. Cancer, 1990 to now." That can also win over a journal in the register whose title is shorter, or is only offered.
 - A citation with no author or article, whose words all begin those of another title. "J. Appl. Phys. 48" is answered for *Japanese Journal of Applied Physics*, and the page calls that a guess.
+
+The date can be misread too, when an issue's number looks like a year and stands apart in brackets, as in "12 (1845)". An issue of two months is answered for one of them.
 
 ## How a title list is matched
 
@@ -64,14 +76,14 @@ These are proved for every register, selection and date, of the code in site/src
 - **An import gives a package just its list's years.** None of its old years stays unless a line has it. Each line's years go to a journal that it matches, which is the register's own if there is one. A line is left out only if it matches two journals, counting those that the list adds, and it's then reported. The import is refused only if the package has gone. (importing.stet, name_index.stet)
 - **An import adds and takes no other holding,** whether a shelf, an owned year or another package's. It changes no journal's dates, takes no name or ISSN, and never gives one ISSN to two journals. Reading the lines from the file is only tested, and so is when two titles count as the same. Which journals are added, which name gains an ISSN, and the preview's counts and warnings are tested against a plain version. (importing.stet, kbart.stet)
 - **Gaps are never smoothed over.** Combining holdings adds no month and drops none. A journal's gaps are exactly the published months that can't be read, from its beginning or else its first recorded month. Its line in the list of journals is given each such month as a gap, and each readable one in just one color, the safest that applies. No axis cuts off a gap in that line, or a lost month on a loss's card. Where a bar lands on the screen is only tested. (runs.stet, journals.stet, overview.stet, axis.stet, losses.stet)
-- **Joining two records** keeps every name, and just the months that each record had within its own dates, from the same source. After a join, every owned or shelved month of both still counts, except that a run with no end stops where its record or the joined journal ceased. No other journal changes, and a refused join changes nothing. The months that a journal's page points out as outside its dates are proved too. That a sound join is accepted is only tested. (joining.stet, edits.stet, journals.stet)
-- **The forms** refuse a new name that another journal has, and owned years with no end. A restored backup isn't checked for either. (edits.stet, entries.stet)
+- **Joining two records** keeps every name, and just the months that each record had within its own dates, from the same source. After a join, every owned or shelved month of both still counts, except that a run with no end stops where its record or the joined journal ceased. No other journal changes, and a refused join changes nothing. From the date that was entered, the journal has a name that matches the one entered, and it has the entered ISSNs. The later record's other names come after that. The lists behind the warning have every package month that's dropped, apart from a ceased title's "to the present", and every run with no end that carries on. The months that a journal's page points out as outside its dates are proved too. That a sound join is accepted is only tested, and so is the warning's text. (joining.stet, edits.stet, journals.stet)
+- **The forms** refuse a new name that another journal has, and owned years with no end. A backup in which no mistake is found has neither. Saving a form replaces only the details, name change, holding or package that it's told were opened, so not what another tab has put there since. That the forms pass what they opened, and that a sound backup gets no warning, are only tested. (edits.stet, entries.stet, audit.stet)
 
 It's also proved, in app.stet, that the function which swaps in a backup, the example or an empty register is only called after a yes.
 
 **Checked at run time:** a saved register or a backup isn't loaded if a holding names an unknown package.
 
-**Only tested,** besides what's named above: reading and writing years and prices; the checks on a journal's dates; saving, Undo and two tabs at once; and all that the page draws. The page tests compare its figures with answers worked out by hand, and one uses 2,000 titles in three packages. Another measures the bars of ten registers in a real browser, and compares each month with a model.
+**Only tested,** besides what's named above: reading and writing years and prices; the checks on a journal's dates; saving, Undo, the ticks and two tabs at once; and all that the page draws. The page tests compare its figures with answers worked out by hand, and one uses 2,000 titles in three packages. Another measures the bars of ten registers in a real browser, and compares each month with a model.
 
 ## Where the brief was silent
 
@@ -80,8 +92,10 @@ It's also proved, in app.stet, that the function which swaps in a backup, the ex
 - "Lost next year" compares canceling with keeping, in the same month next year. So it includes issues that are still to come, and leaves out years that a rolling window would have dropped anyway. Prices are taken to stay the same.
 - Owned years need an end, since ownership "to the present" would go on growing after a cancellation. A print run may be open, and is then taken to keep arriving.
 - Months before a journal began or after it ceased don't count, and its page points out any that are recorded. Until a journal is marked as ceased, the years after its last holding are a gap.
-- Joining two records cuts each one's holdings to its own dates, so that an old title's "to the present" doesn't spread over the new one's years. A package's years outside those dates are dropped. If owned or shelved years would be, or would fall outside the joined journal's dates, the join is refused until the holding or the dates are corrected.
+- Joining two records cuts each one's holdings to its own dates, so that an old title's "to the present" doesn't spread over the new one's years. A package's years outside those dates are dropped. If owned or shelved years would be, or would fall outside the joined journal's dates, the join is refused until the holding or the dates are corrected. It's also refused unless the new name is the other record's first and fits no third, so a merger of two journals can't be recorded as a join.
 - A month that a rolling window will drop before its embargo lifts isn't listed as opening.
+- Undo and Redo untick a package that they remove or rename.
+- A tab that couldn't save, and has since fallen behind another, keeps its own copy and doesn't save it over the other's.
 - Two journals may share a title only if both have ISSNs and those differ.
 
 ## The code
