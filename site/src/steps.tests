@@ -1,6 +1,7 @@
 // Steps and questions that the page tests share. Their clock starts on March 1, 2027, and a first
 // visit shows the example library.
 import test_tabs { BrowserTab, css }
+import ./rules/helpers { title_list_with_online }
 
 pub fn look_up(tab: BrowserTab, citation: Str) -> Text {
   tab.visit("/")
@@ -36,4 +37,11 @@ pub fn coverage(tab: BrowserTab) -> List<Text> { tab.texts(css(".facts dd")) }
 pub fn choose_file(tab: BrowserTab, contents: [u8]) {
   tab.add_file("chosen.txt", "text/plain", contents)
   tab.type(css("input[type=file]"), "chosen.txt")
+}
+
+// Imports a title list into Lantern Archive. A line has a title, two ISSNs, two dates and an embargo.
+pub fn import_lines(tab: BrowserTab, lines: [Text]) {
+  tab.visit("/packages/3")
+  choose_file(tab, title_list_with_online(lines).bytes)
+  tab.click("Save")
 }

@@ -1,6 +1,6 @@
 import test_tabs { BrowserTab, css, open_blank_tab, open_tab, wait }
 import ../rules/helpers { title_list }
-import ../steps { choose_file, has_bar, look_up }
+import ../steps { choose_file, has_bar, import_lines, look_up }
 
 with test_tabs
 
@@ -178,4 +178,44 @@ test "the cited year, the names and the readable years are drawn where they belo
   expect drawn.map(box => (1970.0 + (box.x - track.x) / track.width * 58.0).round())
     == [1993.0, 1972.0, 1998.0]
   expect drawn.map(box => (box.width / track.width * 58.0).round()) == [1.0, 26.0, 29.0]
+}
+
+const look_alikes: List<Text> = [
+  "Forum|8800-001X||1950|1970|",
+  "Forum|8800-0028||1980||",
+  "Physical Review|||1950||",
+  "Physiological Reviews|||1950||",
+]
+
+test "a title that two journals share is answered only once one is picked, or by its ISSN" {
+  tab = open_tab("/")
+  import_lines(tab, look_alikes)
+  for citation in ["Forum", "Forum 1990"] {
+    expect look_up(tab, citation) == not_sure
+    expect answered(tab) == [] and offers(tab) == ["Forum (8800-001X)", "Forum (8800-0028)"]
+  }
+
+  tab.click("Forum (8800-0028)")
+  expect tab.is_visible("1990 can be read today")
+  expect look_up(tab, "8800-0028 1990") == "1990 can be read today"
+  expect look_up(tab, "Forum, 8800-001X, 1990") == "1990 can't be read here today"
+}
+
+test "an abbreviation that fits two journals is answered for neither" {
+  tab = open_tab("/")
+  import_lines(tab, look_alikes)
+  expect look_up(tab, "Phys Rev 1960") == not_sure
+  expect answered(tab) == [] and offers(tab) == ["Physical Review", "Physiological Reviews"]
+  expect look_up(tab, "Physiol Rev 1960") == "1960 can be read today"
+  expect answered(tab) == ["Physiological Reviews"]
+}
+
+test "the offers are centered under the message" {
+  tab = open_tab("/")
+  tab.resize(1280, 900)
+  expect look_up(tab, "Wu (2001). Sand. Arctic Coastal Systems, 3.") == not_sure
+  message = tab.bounding_box(css(".empty strong"))
+  [label, offer] = tab.bounding_boxes(css(".suggestions > *")) else panic("there's no offer")
+  expect (label.x + offer.x + offer.width - 2.0 * message.x - message.width).abs() < 2.0
+  expect offer.y > message.y
 }
