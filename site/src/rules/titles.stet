@@ -70,6 +70,13 @@ pub proof fn offers_wait_to_be_picked(all: [Journal], citation: Str) {
   }
 }
 
+// No journal is answered unasked while another fits as well.
+pub proof fn a_tie_is_not_answered(all: [Journal], citation: Str) {
+  claim if find(all, citation) returns matches and answered(matches, none) is some(found) {
+    matches.count(it => it.sighting.order(citation) <= found.sighting.order(citation)) == 1
+  }
+}
+
 // A title that's typed as it's recorded is never answered for a journal that hasn't had it, unless
 // it has that journal's ISSN in it.
 pub proof fn a_typed_title_is_answered(all: [Journal], citation: Str) {

@@ -1,5 +1,6 @@
 import ./example
-import ./helpers { journal_with }
+import ./helpers { journal_with, month }
+import ./journals { Rename }
 
 // Each match as "the name that was seen (how)".
 fn found_in(all: [Journal], citation: Str) -> List<Text> {
@@ -296,4 +297,56 @@ test "eight digits inside a link are only offered" {
   all = [Journal { id: JournalId(1), first_name: name }]
   expect found_in(all, "Coral Notes. 2005;3:1. doi:10.1097/01406736-200501000")
     == ["Tides (numbered)"]
+}
+
+// These often fit a citation equally, or nearly so.
+table Similar   | title: Str              | short: Str {
+  forum         | "Forum"                 | "for"
+  the_forum     | "The Forum"             | "foru"
+  le_forum      | "Le Forum"              | "le forum"
+  physical      | "Physical Review"       | "Phys Rev"
+  physiological | "Physiological Reviews" | "Physiol. Rev."
+}
+
+data Renamed { first: Similar, later: Similar, has_issn: Bool }
+type Few = List<Renamed> where it.size <= 4
+
+const issns: List<Text> = ["8800-001X", "8800-0028", "8800-0036", "8800-0044"]
+
+fn journals_of(drawn: [Renamed]) -> List<Journal> {
+  List.filled_by(drawn.size, at => Journal {
+    id: JournalId(at),
+    first_name: Name {
+      title: drawn[at].first.title,
+      issns: if drawn[at].has_issn { [issns[at]] } else { [] },
+    },
+    renames: [Rename { since: month("1990"), name: Name { title: drawn[at].later.title } }],
+  })
+}
+
+fn with_names_swapped(journal: Journal) -> Journal {
+  renames = [Rename { since: month("1990"), name: journal.first_name }]
+  Journal { ..journal, first_name: journal.renames[0].name, renames }
+}
+
+fn answered_id(all: [Journal], citation: Str) -> JournalId? {
+  answered(find(all, citation), none)?.journal.id
+}
+
+test "the answer doesn't depend on the order of the journals, or of their names" (
+  drawn: Few,
+  cited: Similar,
+) {
+  all = journals_of(drawn)
+  for text in [cited.title, cited.short] {
+    for citation in [
+      "{text}",
+      "{text} 1990",
+      "Ray, P. (1990). Tall waves. {text}, 99.",
+      "{text} 1990, ISSN {issns[0]}, ISSN {issns[1]}",
+    ] {
+      expect answered_id(all.reversed(), citation) == answered_id(all, citation)
+      expect answered_id(all.map(with_names_swapped), citation) == answered_id(all, citation)
+    }
+  }
 }
