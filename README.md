@@ -14,7 +14,6 @@ A host should answer unknown paths, such as /cancel, with index.html.
 Each of these can give a wrong answer today. The brief doesn't settle them.
 
 1. **Should an old title's "to the present" stop at its name change?** It goes on counting for the new title, unless the old record had a Ceased date when they were joined. If the package really stops there, a loss is hidden. A join warns of it, but a later import of such a line doesn't. Stopping it would drop shelves and packages that do go on.
-2. **Should a tie between two journals be answered?** "Phys Rev" fits *Physical Review* and *Physiological Reviews* equally, and so does a title that two journals share. The first in the alphabet is answered, and the other offered. The alternative is "Not sure which journal this is."
 3. **Should an import match titles that differ in minor words?** That lets "Lancet" match *The Lancet*. But a line for *La Nature* with no ISSN gives its years to *Nature*, with no warning. The preview could list such lines.
 4. **Should an import record a line's other title?** If a journal kept its ISSN through a name change, both lines' years go to one record, but the second title isn't found until the change is entered by hand. Recording it would also make a name of each variant that a publisher uses.
 5. **Should a name change show that a journal had begun?** With no Began date, a change in 2000 and holdings from 2010, no gap is shown before 2010.
@@ -45,6 +44,8 @@ Any other title that's seen is only offered under "Did you mean", and is answere
 
 A title of several words is also offered when they appear in order and side by side, each whole or cut short, even to one letter, and one keeps three letters or more, as in "N Engl J Med". Minor words such as "of" are ignored, unless one begins the title's next word and has a period or nothing after it, as in "Mater. Des." Inside a citation, an abbreviation that only this rule knows is never answered unasked.
 
+When the likeliest journals fit equally, none is answered and each is offered. That's so of "Phys Rev" for *Physical Review* and *Physiological Reviews*, of a title that two journals share, and of a citation with two journals' ISSNs and neither's title. A title that's typed alone, letter for letter, still wins over one that differs in case or punctuation. Offers that would look alike are told apart by an ISSN, then by the journal's latest title, and then by the number in its page's address.
+
 These can still be misread, mostly when the cited journal isn't in the register:
 
 - The end of a longer title, after a comma or after a period that ends no lone word. "Brain, Behavior, and Immunity, 26" is answered for *Immunity*, and "Br J. Cancer 107" for *Cancer*.
@@ -71,7 +72,8 @@ These are proved for every register, selection and date, of the code in site/src
 - **The spreadsheet** has a row for each lost stretch and no other, and the rows add up to the totals. Turning a row into text is only tested. (loss_sheet.stet)
 - **The saving** is the sum of the selected packages' prices, each counted once. (register.stet)
 - **A citation's months** are called readable, partly readable, unreadable or unpublished just when that's so of those that have come out. They're offered through exactly the holdings that have them today. The embargoes that are listed have just the withheld months that will open, with the date of the first. Reading the date out of the citation is only tested. (access.stet)
-- **A renamed journal is found under each of its titles,** when the title is entered just as it's recorded. The answer is then for a journal that has had that very title, unless the text also has a journal's ISSN in it. Finding one inside a citation, in other case or accents, abbreviated or by ISSN is only tested, and so is which of several is then answered. (titles.stet)
+- **A renamed journal is found under each of its titles,** when the title is entered just as it's recorded. Unless the text also has a journal's ISSN in it, that journal is then answered if no other has had that very title, and none is answered otherwise. Finding one inside a citation, in other case or accents, abbreviated or by ISSN is only tested, and so is which of several is then answered. (titles.stet)
+- **A tie isn't answered.** Unasked, a journal is answered just when it's trusted and ranks above every other that was found. The ranking itself is only tested, as is that the order of the journals and their names makes no difference, and that offers look different. (titles.stet, offers.stet)
 - **A title that's only offered isn't answered until it's picked.** Unasked, a journal is answered only for its ISSN, its title or the beginnings of its words typed alone, or a title that meets the first four conditions under "When a citation is answered". The fifth is only tested. So are the helpers that this claim shares with the code, which recognize a word, an abbreviation, a break, a lone word, a label, a date and an ISSN, and where a title's own minor words end. (titles.stet)
 - **An import gives a package just its list's years.** None of its old years stays unless a line has it. Each line's years go to a journal that it matches, which is the register's own if there is one. A line is left out only if it matches two journals, counting those that the list adds, and it's then reported. The import is refused only if the package has gone. (importing.stet, name_index.stet)
 - **An import adds and takes no other holding,** whether a shelf, an owned year or another package's. It changes no journal's dates, takes no name or ISSN, and never gives one ISSN to two journals. Reading the lines from the file is only tested, and so is when two titles count as the same. Which journals are added, which name gains an ISSN, and the preview's counts and warnings are tested against a plain version. (importing.stet, kbart.stet)

@@ -23,13 +23,15 @@ pub table Basis | trust: Int {
 }
 
 // The name takes up the citation's words from `start` to just before `end`. If the citation has it
-// word for word, minor words and all, `spelled_out` is how many words that is.
+// word for word, minor words and all, `spelled_out` is how many words that is. If
+// `is_exact`, the citation is just the title as it's recorded.
 pub data Sighting {
   name: Name,
   basis: Basis,
   start: Size = 0,
   end: Size = 0,
   spelled_out: Size = 0,
+  is_exact: Bool = false,
 }
 
 pub data Match { journal: Journal, sighting: Sighting }
@@ -48,17 +50,28 @@ pub fn Match.is_trusted(self) -> Bool {
   @sighting.basis.trust > 0
 }
 
-// The match to answer for: the journal that was picked, or else the likeliest that's trusted.
+// The match to answer for: the journal that was picked, or else the likeliest, if it's trusted and
+// no other is as likely.
 pub fn answered(matches: [Match], picked: JournalId?) -> read Match? {
   claim if result is some(found) {
-    matches.has(found) and (picked == found.journal.id or picked is none and found.is_trusted())
+    matches.has(found)
+      and (picked == found.journal.id or picked is none and stands_out(found, matches))
   }
 
   claim (result is none) == every found in matches {
-    if picked is some(id) { found.journal.id != id } else { not found.is_trusted() }
+    if picked is some(id) { found.journal.id != id } else { not stands_out(found, matches) }
   }
 
-  matches.first_where(it => if picked is some(id) { it.journal.id == id } else { it.is_trusted() })
+  if picked is some(id) { return matches.first_where(it => it.journal.id == id) }
+
+  likeliest = try matches.min_by(it => it.sighting.order())
+  is_tied = matches.count(it => it.sighting.order() == likeliest.sighting.order()) > 1
+  if likeliest.is_trusted() and not is_tied { likeliest } else { none }
+}
+
+// Whether it's trusted, and is the only match that's as likely as it is.
+spec fn stands_out(found: Match, matches: [Match]) -> Bool {
+  found.is_trusted() and matches.count(it => it.sighting.order() <= found.sighting.order()) == 1
 }
 
 // Until someone picks a journal, the page answers only for a name that the citation clearly gives.
@@ -73,17 +86,25 @@ pub proof fn offers_wait_to_be_picked(all: [Journal], citation: Str) {
 // No journal is answered unasked while another fits as well.
 pub proof fn a_tie_is_not_answered(all: [Journal], citation: Str) {
   claim if find(all, citation) returns matches and answered(matches, none) is some(found) {
-    matches.count(it => it.sighting.order(citation) <= found.sighting.order(citation)) == 1
+    matches.count(it => it.sighting.order() <= found.sighting.order()) == 1
   }
 }
 
 // A title that's typed as it's recorded is never answered for a journal that hasn't had it, unless
-// it has that journal's ISSN in it.
+// it has that journal's ISSN in it. With no ISSN in it, it's answered just when one journal has had
+// it.
 pub proof fn a_typed_title_is_answered(all: [Journal], citation: Str) {
   claim if find(all, citation) returns matches
-      and any journal in all { has_had(journal, citation) } {
-    answered(matches, none) is some(found)
-      and (found.sighting.name.title == citation or found.sighting.basis is :issn)
+      and (any journal in all { has_had(journal, citation) })
+      and answered(matches, none) is some(found) {
+    found.sighting.name.title == citation or found.sighting.basis is :issn
+  }
+
+  spec owners = all.count(journal => has_had(journal, citation))
+  claim if find(all, citation) returns matches
+      and owners > 0
+      and matches.all(it => it.sighting.basis is not :issn) {
+    (answered(matches, none) is not none) == (owners == 1)
   }
 }
 
@@ -171,7 +192,7 @@ pub fn find(all: [Journal], citation: Str) -> List<Match> {
   read = Citation(citation)
   matches = all.filter_map(journal => best_match(journal, read))
   doubted = matches.filter(it => it.sighting.basis is :doubted).map(it => it.sighting)
-  matches.map(it => it.yielding_to(doubted, citation)).sorted_by(it => it.sighting.order(citation))
+  matches.map(it => it.yielding_to(doubted)).sorted_by(it => it.sighting.order())
 }
 
 fn best_match(journal: Journal, citation: Citation) -> Match? {
@@ -197,24 +218,25 @@ fn best_match(journal: Journal, citation: Citation) -> Match? {
 
   names = journal.names()
   if names.first_where(name => name.title == citation.text) is some(name) {
-    return Match { journal, sighting: Sighting { name, basis: :title, end: citation.cited.size } }
+    exact = Sighting { name, basis: :title, end: citation.cited.size, is_exact: true }
+    return Match { journal, sighting: exact }
   }
 
-  sighting = try names.filter_map(name => sight(name, citation)).min_by(it => it.rank())
+  sighting = try names.filter_map(name => sight(name, citation)).min_by(it => it.order())
   Match { journal, sighting }
 }
 
 // Doubt about the likeliest title mustn't hand the answer to a less likely one that ends inside it
 // or before it, such as Immunity in "Stress. Brain, Behavior, and Immunity, 26".
-fn Match.yielding_to(self, doubted: [Sighting], citation: Str) -> Match {
+fn Match.yielding_to(self, doubted: [Sighting]) -> Match {
   claim result.journal == @journal and result.sighting.name == @sighting.name
   claim identical(result, self)
     or result.sighting.basis is :mentioned
       and @sighting.basis is not :issn
-      and @sighting.name.title != citation
+      and not @sighting.is_exact
 
   seen = @sighting
-  if seen.basis is :issn or not @is_trusted() or seen.name.title == citation { return self }
+  if seen.basis is :issn or not @is_trusted() or seen.is_exact { return self }
 
   is_outdone =
     doubted.any(it => it.end >= seen.end and (it.length(), it.end) > (seen.length(), seen.end))
@@ -234,8 +256,8 @@ fn Sighting.rank(self) -> (Int, Int, Int, Int) {
 }
 
 // Titles such as "Nature" and "La Nature" have the same rank, so the one that's as written wins.
-fn Sighting.order(self, citation: Str) -> ((Int, Int, Int, Int), Bool, Int) {
-  (@rank(), @name.title != citation, -Int(@spelled_out))
+fn Sighting.order(self) -> ((Int, Int, Int, Int), Bool, Int) {
+  (@rank(), not @is_exact, -Int(@spelled_out))
 }
 
 fn sight(name: Name, citation: Citation) -> Sighting? {

@@ -12,3 +12,4 @@
 
 .examples { display: flex; flex-wrap: wrap; align-items: center; justify-content: center; gap: 0.5rem }
 .examples button, .suggestions button { border-radius: 1rem }
+.suggestions.is-centered { justify-content: center }

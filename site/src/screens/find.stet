@@ -4,6 +4,7 @@ import ../library
 import ../parts/timeline { Lane, Legend, OverviewBars, Timeline }
 import ../rules/example
 import ../rules/journals { JournalId }
+import ../rules/offers
 import ../rules/overview
 import ../rules/titles { Match }
 import ./answer { Answer }
@@ -50,6 +51,7 @@ view Results(citation: Str, matches: [Match]) {
   var shows_all = false
   live shown = titles.answered(matches, @picked)
   live others = matches.filter(it => it.journal.id != @shown?.journal.id)
+  live labels = offers.labels(matches)
   live offered = if @shows_all { @others.size } else { min(@others.size, most_suggestions) }
 
   if @shown is some(found) {
@@ -66,11 +68,11 @@ view Results(citation: Str, matches: [Match]) {
     </div>
   }
   if not @others.is_empty() {
-    <div class="row suggestions">
+    <div class="row suggestions" class.is-centered={@shown is none}>
       <span class="muted">"Did you mean"</span>
       for other in @others[..@offered] key other.journal.id {
         <button class="small" on.click={@picked = other.journal.id}>
-          {suggestion(other, matches)}
+          {@labels[other.journal.id]}
         </button>
       }
       if @others.size > @offered {
@@ -80,13 +82,6 @@ view Results(citation: Str, matches: [Match]) {
       }
     </div>
   }
-}
-
-// Different journals that share a title are told apart by an ISSN.
-fn suggestion(found: Match, all: [Match]) -> Text {
-  name = found.sighting.name
-  is_shared = all.count(other => other.sighting.name.title == name.title) > 1
-  if is_shared and name.issns.first() is some(issn) { "{name.title} ({issn})" } else { name.title }
 }
 
 view Glance() {
