@@ -1,7 +1,7 @@
 import test_tabs { BrowserTab, css, open_tab, wait }
 import ../rules/helpers { title_list, title_list_with_online }
 import ../rules/words
-import ../steps { choose_file, problem }
+import ../steps { choose_file, import_lines, look_up, open_journal, problem, save }
 
 with test_tabs
 
@@ -114,4 +114,90 @@ test "the preview warns of a journal that another tab adds while it's open" {
   other.click("Save")
   wait(1s)
   expect warnings(tab) == ["Line 2, Peat Notes, will be a second journal with that title."]
+}
+
+const under_one_issn: List<Text> = [
+  "Alder Notes|8800-001X||1990|1999|",
+  "Birch Papers|8800-001X||2000||",
+]
+
+const not_found = "No journal in the register has that title."
+
+fn also_listed(tab: BrowserTab) -> List<Text> {
+  open_journal(tab, "Alder Notes")
+  tab.texts(css(".other-titles li"))
+}
+
+test "a new title that kept the old ISSN finds its journal, until it's removed" {
+  tab = open_tab("/")
+  for _ in 0..2 {
+    import_lines(tab, under_one_issn)
+    expect journal_count(tab) == 9
+    for citation in ["Birch Papers 2005", "Lee K. Bark in winter. Birch Papers. 2005;6:1-9."] {
+      expect look_up(tab, citation) == "2005 can be read today"
+      expect tab.texts(css("article h2")) == ["Alder Notes"]
+      expect tab.is_visible("Found under its other title, Birch Papers")
+    }
+
+    expect also_listed(tab) == ["Birch Papers"]
+    expect tab.is_visible("Also listed as") and tab.count(css(".names li")) == 1
+  }
+
+  tab.click("Remove the title Birch Papers")
+  expect not tab.is_visible("Also listed as")
+  expect look_up(tab, "Birch Papers 2005") == not_found
+}
+
+test "Undo takes back an other title, and brings back one that was removed" {
+  tab = open_tab("/")
+  import_lines(tab, ["Estuary Letters|9900-1012||1972|1997|"])
+  tab.click("Coastal Systems")
+  tab.click("Remove the title Estuary Letters")
+  tab.click("Undo")
+  expect tab.texts(css(".other-titles li")) == ["Estuary Letters"]
+  tab.click("Undo")
+  expect look_up(tab, "Estuary Letters 1980") == not_found
+}
+
+test "an other title matches no line, and the preview warns of a second journal with it" {
+  tab = open_tab("/")
+  import_lines(tab, under_one_issn)
+  choose_lines(tab, harbor, ["Birch Papers|||1960|1970|"])
+  expect warnings(tab) == ["Line 2, Birch Papers, will be a second journal with that title."]
+  tab.click("Save")
+  expect journal_count(tab) == 10
+  expect look_up(tab, "Alder Notes 1965") == "1965 can't be read here today"
+
+  expect look_up(tab, "Birch Papers 1965") == "Not sure which journal this is."
+  expect tab.texts(css(".suggestions button")) == ["Birch Papers (Alder Notes)", "Birch Papers"]
+  tab.click("Birch Papers")
+  expect tab.is_visible("1965 can be read today")
+}
+
+test "an other title blocks no name in a form, and goes if it becomes the journal's own" {
+  tab = open_tab("/")
+  import_lines(tab, under_one_issn)
+  tab.click("Journals")
+  tab.click("Add journal")
+  save(tab, [("Title", "Birch Papers")])
+  expect journal_count(tab) == 10 and also_listed(tab) == ["Birch Papers"]
+
+  tab.click("Record a name change")
+  save(tab, [("New title", "Birch Papers"), ("First used in", "2000")])
+  tab.click("Join them")
+  expect tab.count(css(".names li")) == 2 and not tab.is_visible("Also listed as")
+}
+
+test "the tables' searches find a journal under an other title" {
+  tab = open_tab("/")
+  import_lines(tab, under_one_issn + ["Peat Notes|||1990||"])
+  for (address, search) in [
+    (lantern, "Search its titles"),
+    ("/journals", "Search titles and ISSNs"),
+  ] {
+    tab.visit(address)
+    tab.type(search, "birch")
+    wait(1s)
+    expect tab.texts(css("tbody .journal-title")) == ["Alder Notes"]
+  }
 }
