@@ -4,6 +4,7 @@ import ./helpers { month, on_shelf, owned, title_list, title_list_with_online }
 import ./journals { Journal, Rename }
 import ./notation
 import ./edits
+import ./titles
 
 const lantern = PackageId(3)
 
@@ -146,6 +147,34 @@ test "a run of lists gives the same journals and ISSNs as a plain version" (
     expect audit.first_mistake(library) is none
     for issn in Issn.all {
       expect journals.count(it => it.names().any(name => name.issns.has(issn.text))) <= 1
+    }
+  }
+}
+
+// Some of these count as the same title, and some have no word to search by.
+const spellings: List<Text> = [
+  "tides", "The Tides", "Les Tides", "reefs", "Reefs, 1990", "peat", "The", "THE", "?!", "Of the",
+]
+
+type Spelling = Int where 0 <= it < 10
+
+test "after an import, each line's title finds the journal that got its years" (
+  recorded: List<Recorded>,
+  lists: List<List<(Spelling, Issn?)>>,
+) {
+  var library = register_of(recorded)
+  for turn, drawn in lists {
+    // Each line has a year of its own.
+    lines = List.filled_by(
+      drawn.size,
+      at => "{spellings[drawn[at].0]}|{drawn[at].1?.text else ""}|{1800 + at}|{1800 + at}|",
+    )
+
+    list = kbart.read(title_list(lines), PackageId(turn % 2 + 1))
+    skipped = replace_titles(edit library, list).skipped.map(it => it.number)
+    for line in list.lines.filter(it => not skipped.has(it.number)) {
+      found = titles.find(library.journals.values(), line.name.title)
+      expect found.any(it => it.journal.holdings.has(line.holding))
     }
   }
 }
