@@ -15,7 +15,6 @@ Each of these can give a wrong answer today. The brief doesn't settle them.
 
 1. **Should an old title's "to the present" stop at its name change?** It goes on counting for the new title, unless the old record had a Ceased date when they were joined. If the package really stops there, a loss is hidden. A join warns of it, but a later import of such a line doesn't. Stopping it would drop shelves and packages that do go on.
 3. **Should an import match titles that differ in minor words?** That lets "Lancet" match *The Lancet*. But a line for *La Nature* with no ISSN gives its years to *Nature*, with no warning. The preview could list such lines.
-4. **Should an import record a line's other title?** If a journal kept its ISSN through a name change, both lines' years go to one record, but the second title isn't found until the change is entered by hand. Recording it would also make a name of each variant that a publisher uses.
 5. **Should a name change show that a journal had begun?** With no Began date, a change in 2000 and holdings from 2010, no gap is shown before 2010.
 
 ## Using it
@@ -42,6 +41,8 @@ A title that's seen inside a citation, in full or abbreviated, is answered unask
 
 Any other title that's seen is only offered under "Did you mean", and is answered once it's picked. So a one-word article title may cost a click. Of two titles that differ only in minor words, such as *Nature* and *La Nature*, the one that's written is answered. With offers and no answer, the page says "Not sure which journal this is."
 
+A title that has only minor words or punctuation isn't seen inside a citation, but is found when it's typed alone.
+
 A title of several words is also offered when they appear in order and side by side, each whole or cut short, even to one letter, and one keeps three letters or more, as in "N Engl J Med". Minor words such as "of" are ignored, unless one begins the title's next word and has a period or nothing after it, as in "Mater. Des." Inside a citation, an abbreviation that only this rule knows is never answered unasked.
 
 When the likeliest journals fit equally, none is answered and each is offered. That's so of "Phys Rev" for *Physical Review* and *Physiological Reviews*, of a title that two journals share, and of a citation with two journals' ISSNs and neither's title. A title that's typed alone, letter for letter, still wins over one that differs in case or punctuation. Offers that would look alike are told apart by an ISSN, then by the journal's latest title, and then by the number in its page's address.
@@ -60,7 +61,9 @@ A line belongs to the journal that has one of its ISSNs, or that has its title i
 
 When a line shares an ISSN with one of a journal's names, that name gains the line's other valid ISSN, unless the journal already has it. If several names share it, the one with the line's title gains, or else the earliest. The new ISSN counts for later lines, later lists and searches, and Undo takes it back with the import. A line that's matched by title alone adds no ISSN.
 
-A line whose title is in the register, but whose ISSNs all differ, may really be another journal, so it's added as one. The preview lists each line that will do that, by number and title. If it's the same journal, close the preview and add the ISSN on the journal's page first. Otherwise the two records won't cover for each other, and a cancellation may show a loss that isn't real.
+If a line matches by ISSN and its title is none of the journal's, the title is kept, once. The journal's page shows it under "Also listed as", where it can be removed, though a later list can bring it back. Such an *other title* finds the journal as a name does, in a citation or a table's search. It has no date or ISSN, blocks no name in a form, and matches no line. It stays through imports, joins and backups, and goes if it becomes one of the journal's names. Undo takes it back.
+
+A line whose title is in the register, but only with different ISSNs or as an other title, may really be another journal, so it's added as one. The preview lists each line that will do that, by number and title. If it's the same journal, close the preview and add the ISSN or the name change on the journal's page first. Otherwise the two records won't cover for each other, and a cancellation may show a loss that isn't real.
 
 ## The rules, and what's proved
 

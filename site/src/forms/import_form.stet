@@ -81,7 +81,7 @@ view Preview(outcome: Outcome) {
   if not outcome.namesakes.is_empty() {
     <div class="alert warning namesakes">
       <p>
-        "These titles are in the register with other ISSNs. If one is the same journal, close this and add its ISSN on the journal's page first."
+        "These titles are in the register with other ISSNs, or only under “Also listed as”. If one is the same journal, close this and add its ISSN or its name change on the journal's page first."
       </p>
       <ul>
         for line in outcome.namesakes key line.number {

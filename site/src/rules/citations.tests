@@ -111,10 +111,18 @@ const endings: List<Text> = [
   " (Accessed: 3rd March 2027).", " Retrieved on March 3rd, 2027.", " [cited 2027 Mar 3]",
 ]
 
-test "the date that's read is the article's own, in every style" (article: Article, cited: Cited) {
+test "the date that's read is the article's own, in every style" (
+  article: Article,
+  cited: Cited,
+  is_other_title: Bool,
+) {
   journal = Journal {
     ..journal_with([]),
-    first_name: Name { title: cited.title, issns: ["9900-1012"] },
+    first_name: Name {
+      title: if is_other_title { "Zoology" } else { cited.title },
+      issns: ["9900-1012"],
+    },
+    other_titles: if is_other_title { [cited.title] } else { [] },
   }
 
   for style in Style.all {

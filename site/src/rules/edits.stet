@@ -97,7 +97,7 @@ pub fn set_details(edit library: Register, id: JournalId, before: Details, detai
   claim if succeeds {
     (old library).journals.get(id) is some(journal)
       and journal == with_details(journal, before)
-      and library.journals.get(id) == with_details(journal, details)
+      and library.journals.get(id) == with_details(journal, details).tidied()
   }
 
   journal = library.journal(id)
@@ -105,7 +105,7 @@ pub fn set_details(edit library: Register, id: JournalId, before: Details, detai
   if details.name != journal.first_name { check_name(library, details.name, id) }
   changed = with_details(journal, details)
   check_dates(changed)
-  library.save_journal(changed)
+  library.save_journal(changed.tidied())
 }
 
 // With no `before`, this adds a name change, and with no `after` it removes one.
@@ -129,6 +129,18 @@ pub fn replace_rename(edit library: Register, id: JournalId, before: Rename?, af
   var journal = library.journal(id)
   if not swap_in(edit journal.renames, before, after) { fail gone("name change") }
   check_dates(journal)
+  library.save_journal(journal.tidied())
+}
+
+pub fn remove_other_title(edit library: Register, id: JournalId, title: Str) {
+  claim if succeeds {
+    (old library).journals.get(id) is some(journal)
+      and library.journals.get(id)
+        == Journal { ..journal, other_titles: journal.other_titles.filter(it => it != title) }
+  }
+
+  var journal = library.journal(id)
+  journal.other_titles.retain(it => it != title)
   library.save_journal(journal)
 }
 

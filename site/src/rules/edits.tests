@@ -68,3 +68,27 @@ test "a holding is replaced where it was, unless it has already changed" {
   expect replace_holding(edit library, id, on_shelf("1980"), none) fails Mistake { .. }
   expect library.journal(id).holdings == [on_shelf("1981"), owned("1990")]
 }
+
+fn add_listed(edit library: Register, title: Str, others: [Text]) -> JournalId {
+  id = add_journal(edit library, details(title))
+  for other in others { library.learn_title(id, other) }
+  id
+}
+
+test "an other title goes when it becomes a name, and the rest stay" {
+  var library = register.empty()
+  id = add_listed(edit library, "Tides", ["Waves", "Surf", "Foam"])
+  replace_rename(edit library, id, none, renamed("1990", "The Waves"))
+  expect library.journal(id).other_titles == ["Surf", "Foam"]
+  set_details(edit library, id, details("Tides"), details("SURF"))
+  replace_rename(edit library, id, renamed("1990", "The Waves"), none)
+  expect library.journal(id).other_titles == ["Foam"]
+}
+
+test "a join keeps both records' other titles once, apart from those that are now names" {
+  var library = register.empty()
+  earlier = add_listed(edit library, "Tides", ["Waves", "Surf", "Foam"])
+  later = add_listed(edit library, "Waves", ["Tides", "FOAM", "Spray"])
+  join(edit library, earlier, later, renamed("1990", "Waves"))
+  expect library.journal(earlier).other_titles == ["Surf", "Foam", "Spray"]
+}

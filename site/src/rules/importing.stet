@@ -4,6 +4,7 @@ import ./journals { Journal, JournalId, Name, is_canceled, keeps_names }
 import ./kbart { Line, Skipped, TitleList }
 import ./name_index { Index, is_match, mirrors }
 import ./register { Register, gone }
+import ./words
 
 // The package ends up with `known` journals that the register had and `added` new ones, and no
 // longer has the `dropped` ones. Each of the `namesakes` added a journal whose title another has.
@@ -34,11 +35,12 @@ spec fn shares_no_more(before: Register, after: Register) -> Bool {
   }
 }
 
-// Whether each journal still has its names, its ISSNs, and every holding outside those packages.
+// Whether each journal still has its titles, its ISSNs, and every holding outside those packages.
 spec fn loses_nothing(before: Register, after: Register, emptied: [PackageId]) -> Bool {
   every id, journal in before.journals {
     after.journals.get(id) is some(kept)
       and keeps_names(journal, kept)
+      and journal.other_titles.all(title => kept.other_titles.has(title))
       and every holding in journal.holdings {
         is_canceled(holding, emptied) or kept.holdings.has(holding)
       }
@@ -128,6 +130,8 @@ pub fn replace_titles(edit library: Register, list: TitleList) -> Outcome {
 
   library.empty_package(package)
   var index = name_index.of(library)
+  names = library.journals.values().flat_map(journal => journal.search_names())
+  var titles_in_use = Set.of(names.map(name => words.key(name.title)))
   size_before = library.journals.size
   var listed = Set<JournalId>(), skipped = copy list.skipped, namesakes = List<Line>()
   for at, line in list.lines {
@@ -150,7 +154,9 @@ pub fn replace_titles(edit library: Register, list: TitleList) -> Outcome {
       continue
     }
 
-    if found.is_empty() and index.has_title(line.name.title) { namesakes.push(line) }
+    title = words.key(line.name.title)
+    if found.is_empty() and titles_in_use.has(title) { namesakes.push(line) }
+    titles_in_use.add(title)
     listed.add(use_line(edit library, edit index, line, found.first()))
   }
 
@@ -189,6 +195,7 @@ fn use_line(
 
   id = if matched is some(known) {
     teach_issns(edit library, edit index, known, line.name)
+    teach_title(edit library, known, line.name.title)
     known
   } else {
     add_journal(edit library, edit index, line.name)
@@ -239,6 +246,20 @@ fn teach_issns(edit library: Register, edit index: Index, id: JournalId, name: N
 
   proof an_issn_matches(library, name)
   if library.learn_issns(id, name) is some(fuller) { index.add(id, fuller) }
+}
+
+fn teach_title(edit library: Register, id: JournalId, title: Str) {
+  proved require library.journals.has(id)
+
+  claim succeeds
+  claim only_gains_names(old library, library)
+  claim every name: Name {
+    every other: JournalId {
+      is_match(library, other, name) == is_match(old library, other, name)
+    }
+  }
+
+  library.learn_title(id, title)
 }
 
 // A line matches every journal that has one of its ISSNs, so one that would share an ISSN out

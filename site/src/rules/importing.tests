@@ -85,8 +85,16 @@ fn register_of(recorded: [Recorded]) -> Register {
   library
 }
 
-// A plain version of an import, which has each journal's names and its number of lines.
-data Model { names: List<Name>, lines: Int = 0 }
+// A plain version of an import, which has each journal's titles and its number of lines.
+data Model { names: List<Name>, others: List<Text> = [], lines: Int = 0 }
+
+fn Model.has(self, title: Str) -> Bool {
+  @names.any(name => name.title == title) or @others.has(title)
+}
+
+fn model_of(journal: Journal) -> Model {
+  Model { names: journal.names(), others: journal.other_titles }
+}
 
 fn shares_issn(a: Name, b: Name) -> Bool { a.issns.any(issn => b.issns.has(issn)) }
 
@@ -102,6 +110,7 @@ fn take_line(edit all: List<Model>, line: Name) {
   at = is_match.find(true) else return all.push(Model { names: [line], lines: 1 })
   edit journal = all[at]
   journal.lines += 1
+  if not journal.has(line.title) { journal.others.push(line.title) }
   gainer = journal.names.find_where(name => shares_issn(name, line) and name.title == line.title)
     else journal.names.find_where(name => shares_issn(name, line))
     else return
@@ -123,12 +132,12 @@ test "a run of lists gives the same journals and ISSNs as a plain version" (
   var library = register_of(recorded)
   for turn, lines in lists {
     package = PackageId(turn % 2 + 1)
-    var model = library.journals.values().map(it => Model { names: it.names() })
+    var model = library.journals.values().map(model_of)
     var namesakes = List<Int>()
     for at, line in lines {
       size_before = model.size
       take_line(edit model, line.name())
-      is_shared = model.count(it => it.names.any(name => name.title == line.title.name)) > 1
+      is_shared = model.count(it => it.has(line.title.name)) > 1
       if model.size > size_before and is_shared { namesakes.push(at + 2) }
     }
 
@@ -143,7 +152,7 @@ test "a run of lists gives the same journals and ISSNs as a plain version" (
     expect outcome.skipped.size == lines.size - model.sum(it => it.lines)
 
     journals = library.journals.values()
-    expect journals.map(it => Model { names: it.names(), lines: lines_in(it, package) }) == model
+    expect journals.map(it => Model { ..model_of(it), lines: lines_in(it, package) }) == model
     expect audit.first_mistake(library) is none
     for issn in Issn.all {
       expect journals.count(it => it.names().any(name => name.issns.has(issn.text))) <= 1
@@ -177,4 +186,11 @@ test "after an import, each line's title finds the journal that got its years" (
       expect found.any(it => it.journal.holdings.has(line.holding))
     }
   }
+}
+
+test "a title is kept once, however it's written, and not if it's one of the journal's names" {
+  var library = example.library()
+  given: List<Text> = ["Shores", "SHORES", "The Shores", "coastal systems", "Bays"]
+  _ = bring_in(edit library, given.map(title => "{title}|9900-1012|1985|1985|"))
+  expect library.journal(JournalId(6)).other_titles == ["Shores", "Bays"]
 }

@@ -20,12 +20,19 @@ pub fn joined(earlier: Journal, later: Journal, since: Month) -> Journal {
   claim every rename in later.renames { result.renames.has(rename) }
   claim result.id == earlier.id and result.began == earlier.began and result.ceased == later.ceased
 
+  // An other title stays, unless it's now one of the journal's names.
+  claim every title in earlier.other_titles { result.is_listed_as(title) }
+  claim every title in later.other_titles { result.is_listed_as(title) }
+  claim every title in result.other_titles { not result.is_named(title) }
+
   Journal {
     ..earlier,
     renames: earlier.renames + [Rename { since, name: later.first_name }] + later.renames,
     ceased: later.ceased,
     holdings: within_life(earlier) + within_life(later),
-  }
+    other_titles: earlier.other_titles
+      + later.other_titles.filter(it => not earlier.is_listed_as(it)),
+  }.tidied()
 }
 
 pub spec fn records(journal: Journal, source: Source, month: Month) -> Bool {

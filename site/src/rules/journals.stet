@@ -12,6 +12,7 @@ pub data Name { title: Text, issns: List<Text> = [] }
 pub data Rename { since: Month, name: Name }
 
 // `began` is none if nobody has recorded it, and `ceased` while the journal is still published.
+// `other_titles` came from title lists, under one of its ISSNs. They find it, but aren't its names.
 pub data Journal {
   key id: JournalId,
   first_name: Name,
@@ -19,6 +20,7 @@ pub data Journal {
   began: Month? = none,
   ceased: Month? = none,
   holdings: List<Holding> = [],
+  other_titles: List<Text> = [],
 }
 
 // The renames, from the earliest to the latest.
@@ -43,6 +45,31 @@ pub fn Journal.title(self) -> Text { @name_in(months.latest).title }
 
 pub fn Journal.former_titles(self) -> List<Text> {
   @names().map(name => name.title).filter(title => title != @title())
+}
+
+// What a search goes by. An other title has no ISSN of its own, so it may be cited with any of
+// them.
+pub fn Journal.search_names(self) -> List<Name> {
+  names = @names()
+  names + @other_titles.map(title => Name { title, issns: names.flat_map(name => name.issns) })
+}
+
+// All its titles, for a table's search.
+pub fn Journal.search_text(self) -> Text { @search_names().map(name => name.title).join(", ") }
+
+// Whether one of its names has that title, or one that's taken to be the same.
+pub fn Journal.is_named(self, title: Str) -> Bool {
+  words.are_same(@first_name.title, title)
+    or @renames.any(rename => words.are_same(rename.name.title, title))
+}
+
+pub fn Journal.is_listed_as(self, title: Str) -> Bool {
+  @is_named(title) or @other_titles.any(other => words.are_same(other, title))
+}
+
+// An other title goes once it has become one of the journal's names.
+pub fn Journal.tidied(self) -> Journal {
+  Journal { ..self, other_titles: @other_titles.filter(title => not @is_named(title)) }
 }
 
 pub fn Journal.has_issn(self, issn: Str) -> Bool {

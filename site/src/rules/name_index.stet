@@ -137,5 +137,3 @@ pub fn Index.find(self, name: Name) -> List<JournalId> {
 
   found.keys()
 }
-
-pub fn Index.has_title(self, title: Str) -> Bool { @entries.has(words.key(title)) }

@@ -27,7 +27,7 @@ pub fn labels(matches: [Match]) -> Map<JournalId, Text> {
 fn detail_of(found: Match, detail: Detail) -> Text? {
   (name, journal) = (found.sighting.name, found.journal)
   match detail {
-    :issn => name.issns.first()
+    :issn => if found.is_by_other_title() { none } else { name.issns.first() }
     :latest_title => if journal.title() != name.title { journal.title() } else { none }
     :record => "record {Int(journal.id)}"
   }

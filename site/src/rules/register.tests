@@ -28,7 +28,15 @@ test "the saving counts each selected package once, and ignores any that have go
 }
 
 test "a register reads back as it was saved" {
-  expect json.try_decode<Register>(json.encode(small_register())) == small_register()
+  var register = small_register()
+  register.learn_title(JournalId(3), "Waves")
+  expect json.try_decode<Register>(json.encode(register)) == register
+}
+
+test "a register from before there were other titles still opens" {
+  saved = json.encode(small_register())
+  expect saved.contains(`,"other_titles":[]`)
+  expect json.try_decode<Register>(saved.replace(`,"other_titles":[]`, "")) == small_register()
 }
 
 test "a saved register that names an unknown package isn't loaded" {

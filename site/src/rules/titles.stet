@@ -50,6 +50,8 @@ pub fn Match.is_trusted(self) -> Bool {
   @sighting.basis.trust > 0
 }
 
+pub fn Match.is_by_other_title(self) -> Bool { @journal.other_titles.has(@sighting.name.title) }
+
 // The match to answer for: the journal that was picked, or else the likeliest, if it's trusted and
 // no other is as likely.
 pub fn answered(matches: [Match], picked: JournalId?) -> read Match? {
@@ -78,7 +80,7 @@ spec fn stands_out(found: Match, matches: [Match]) -> Bool {
 pub proof fn offers_wait_to_be_picked(all: [Journal], citation: Str) {
   claim if answered(find(all, citation), none) is some(found) {
     all.has(found.journal)
-      and found.journal.names().has(found.sighting.name)
+      and found.journal.search_names().has(found.sighting.name)
       and is_clear(found.sighting, Citation(citation))
   }
 }
@@ -109,7 +111,9 @@ pub proof fn a_typed_title_is_answered(all: [Journal], citation: Str) {
 }
 
 spec fn has_had(journal: Journal, title: Str) -> Bool {
-  journal.first_name.title == title or journal.renames.any(it => it.name.title == title)
+  journal.first_name.title == title
+    or journal.renames.any(it => it.name.title == title)
+    or journal.other_titles.has(title)
 }
 
 // Whether a citation gives a name clearly enough to be answered unasked.
@@ -171,15 +175,14 @@ spec fn only_begins(title: [Word], cited: [Word]) -> Bool {
 pub fn find(all: [Journal], citation: Str) -> List<Match> {
   // A journal is found under each title that it has ever had.
   claim every journal in all {
-    if journal.first_name.title == citation
-        or journal.renames.any(it => it.name.title == citation) {
+    if has_had(journal, citation) {
       any found in result { found.journal == journal and found.is_trusted() }
     }
   }
 
   claim every found in result {
     all.has(found.journal)
-      and found.journal.names().has(found.sighting.name)
+      and found.journal.search_names().has(found.sighting.name)
       and (if found.is_trusted() { is_clear(found.sighting, Citation(citation)) })
   }
 
@@ -202,11 +205,11 @@ fn best_match(journal: Journal, citation: Citation) -> Match? {
 
   claim if result is some(found) {
     found.journal == journal
-      and journal.names().has(found.sighting.name)
+      and journal.search_names().has(found.sighting.name)
       and (if found.is_trusted() { is_clear(found.sighting, citation) })
   }
 
-  claim if journal.names().any(name => name.title == citation.text) {
+  claim if has_had(journal, citation.text) {
     result is some(found)
       and found.journal == journal
       and found.is_trusted()
@@ -216,7 +219,7 @@ fn best_match(journal: Journal, citation: Citation) -> Match? {
       and found.sighting.end == citation.cited.size
   }
 
-  names = journal.names()
+  names = journal.search_names()
   if names.first_where(name => name.title == citation.text) is some(name) {
     exact = Sighting { name, basis: :title, end: citation.cited.size, is_exact: true }
     return Match { journal, sighting: exact }
@@ -287,7 +290,11 @@ fn sight_title(name: Name, citation: Citation) -> Sighting? {
   }
 
   (title, cited) = (words.of(name.title), citation.cited)
-  if title.is_empty() { return none }
+  if title.is_empty() {
+    // A title such as "?!" has no word to be seen by inside a citation.
+    is_typed = words.are_same(name.title, citation.text)
+    return if is_typed { Sighting { name, basis: :mentioned } } else { none }
+  }
 
   var seen = List<Sighting>(), is_inside_citation = false
   for start in 0..cited.size {

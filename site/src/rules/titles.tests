@@ -350,3 +350,16 @@ test "the answer doesn't depend on the order of the journals, or of their names"
     }
   }
 }
+
+test "an other title is seen by just the same rules as a name" {
+  for cited in Cited.all {
+    listed = Journal { ..journal_with([], "Zoology"), other_titles: [cited.title] }
+    for lead in Lead.all {
+      for tail in Tail.all {
+        citation = "{lead.text}{cited.text}{tail.text}"
+        expect find([listed], citation).map(it => it.sighting)
+          == find(titled([cited.title]), citation).map(it => it.sighting)
+      }
+    }
+  }
+}

@@ -62,6 +62,8 @@ pub fn key(title: Str) -> Text {
   if joined.is_empty() { text_search.fold(title.trim()) } else { joined }
 }
 
+pub fn are_same(a: Str, b: Str) -> Bool { a == b or key(a) == key(b) }
+
 // Reads an ISSN, with or without its hyphen, if its check digit is right.
 pub fn read_issn(text: Str) -> Text? {
   code = text.trim().replace("-", "").replace("–", "").upper_ascii()

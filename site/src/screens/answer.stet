@@ -57,8 +57,16 @@ fn try_reading(date: Str) -> Run? {
 // Says how the journal was recognized, so that a wrong guess gets noticed.
 fn recognition(found: Match) -> Text {
   title = found.sighting.name.title
-  is_former = title != found.journal.title()
-  which = if is_former { "its former title, {title}" } else { "its title" }
+  is_other = found.is_by_other_title()
+  is_former = not is_other and title != found.journal.title()
+  which = if is_other {
+    "its other title, {title}"
+  } else if is_former {
+    "its former title, {title}"
+  } else {
+    "its title"
+  }
+
   match found.sighting.basis {
     :issn => if is_former { "Found by the ISSN of {which}" } else { "Found by its ISSN" }
     :title => "Found under {which}"

@@ -11,8 +11,8 @@ import ../rules/months { Month }
 import ../rules/overview
 import ./layout { Layout }
 
-// `former` and `issns` are there so that the table's search finds a journal under any of them.
-data Row { id: Int, title: Text, former: Text, issns: Text, gaps: Int }
+// `searched` and `issns` are there so that the table's search finds a journal under any of them.
+data Row { id: Int, title: Text, former: Text, searched: Text, issns: Text, gaps: Int }
 Row is fields.Fields
 
 fn row_for(journal: Journal, today: Month) -> Row {
@@ -20,6 +20,7 @@ fn row_for(journal: Journal, today: Month) -> Row {
     id: Int(journal.id),
     title: journal.title(),
     former: journal.former_titles().join(", "),
+    searched: journal.search_text(),
     issns: journal.names().flat_map(name => name.issns).join(" "),
     gaps: journal.missing(today).stretches.size,
   }
@@ -30,7 +31,7 @@ pub view JournalList() at "/journals" in Layout {
   live axis = overview.axis_for(library.journals, calendar.today)
   live rows = library.journals.map(journal => row_for(journal, calendar.today))
   live columns = [
-    data_table.column("title", "Journal", cell_class: "wrap", also_shows: ["former", "issns"]),
+    data_table.column("title", "Journal", cell_class: "wrap", also_shows: ["searched", "issns"]),
     data_table.column("coverage", "Coverage", cell_class: "coverage", has_data: false),
     data_table.column("gaps", "Gaps", cell_class: "wide-only", searchable: false),
   ]

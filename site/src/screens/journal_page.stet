@@ -1,11 +1,13 @@
 // One journal: its holdings on a timeline, its gaps and its names.
 import icons { Icon }
+import widgets/toasts
 import ../calendar
 import ../forms/holding_form { HoldingForm }
 import ../forms/journal_form { JournalForm, RenameForm }
 import ../library
 import ../parts/lanes { HoldingLane, NameLane, ReadableLane }
 import ../parts/timeline { Legend, Timeline }
+import ../rules/edits
 import ../rules/holdings { Holding }
 import ../rules/journals { Journal, JournalId, Name, Rename }
 import ../rules/notation
@@ -150,7 +152,29 @@ view Names(journal: Journal, on.open: Editing) {
         />
       }
     </ul>
+    if not journal.other_titles.is_empty() { <OtherTitles journal={journal}/> }
   </div>
+}
+
+view OtherTitles(journal: Journal) {
+  fn remove(title: Str) {
+    (id, done) = (journal.id, "Removed {title}. Undo brings it back.")
+    library.change(done, it => edits.remove_other_title(edit it, id, title)) catch mistake {
+      toasts.show(mistake.message, kind: :error)
+    }
+  }
+
+  <h3>"Also listed as"</h3>
+  <ul class="list other-titles">
+    for index, title in journal.other_titles key index {
+      <li>
+        <div>{title}</div>
+        <button class="ghost icon small" aria-label="Remove the title {title}" on.click={remove(title)}>
+          <Icon name={icons.x}/>
+        </button>
+      </li>
+    }
+  </ul>
 }
 
 view NameRow(name: Name, when: Str, on.open) {

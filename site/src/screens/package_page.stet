@@ -18,7 +18,7 @@ import ../rules/register { Package }
 import ../selection
 import ./layout { Layout }
 
-data Row { id: Int, title: Text, former: Text, terms: Text, only_here: Text }
+data Row { id: Int, title: Text, former: Text, searched: Text, terms: Text, only_here: Text }
 Row is fields.Fields
 
 fn row_for(journal: Journal, package: PackageId, today: Month) -> Row {
@@ -26,6 +26,7 @@ fn row_for(journal: Journal, package: PackageId, today: Month) -> Row {
     id: Int(journal.id),
     title: journal.title(),
     former: journal.former_titles().join(", "),
+    searched: journal.search_text(),
     terms: journal.holdings.filter(it => it.package() == package).map(lanes.terms_text).join("; "),
     only_here: notation.run_text(losses.lost(journal, [package], today)),
   }
@@ -72,7 +73,7 @@ view Record(package: Package) {
 view Titles(package: PackageId, carried: [Journal]) {
   live rows = carried.map(journal => row_for(journal, package, calendar.today))
   live columns = [
-    data_table.column("title", "Journal", cell_class: "wrap", also_shows: ["former"]),
+    data_table.column("title", "Journal", cell_class: "wrap", also_shows: ["searched"]),
     data_table.column("terms", "Years in this package", sortable: false, cell_class: "wrap"),
     data_table.column("only_here", "Found nowhere else", sortable: false, cell_class: "wrap"),
   ]
