@@ -201,3 +201,24 @@ test "the tables' searches find a journal under an other title" {
     expect tab.texts(css("tbody .journal-title")) == ["Alder Notes"]
   }
 }
+
+test "two lines that share only the placeholder 0000-0000 are two journals" {
+  tab = open_tab("/")
+  import_lines(tab, [
+    "Alder Notes|8800-001X|0000-0000|1990|1995|",
+    "Birch Papers|8800-0028|0000-0000|2000|2005|",
+  ])
+  expect journal_count(tab) == 10
+  for (title, issn) in [("Alder Notes", "8800-001X"), ("Birch Papers", "8800-0028")] {
+    open_journal(tab, title)
+    expect tab.texts(css(".names small")) == ["At first · ISSN {issn}"]
+  }
+
+  expect look_up(tab, "Alder Notes 2002") == "2002 can't be read here today"
+  expect look_up(tab, "Birch Papers 2002") == "2002 can be read today"
+
+  tab.click("Journals")
+  tab.click("Add journal")
+  save(tab, [("Title", "Peat Notes"), ("ISSNs", "0000-0000")])
+  expect problem(tab) == "“0000-0000” isn't an ISSN. It's a placeholder, so leave it out."
+}
