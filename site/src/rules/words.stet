@@ -64,8 +64,14 @@ pub fn key(title: Str) -> Text {
 
 pub fn are_same(a: Str, b: Str) -> Bool { a == b or key(a) == key(b) }
 
+// Publishers put this where a journal has no ISSN. Its check digit happens to be right.
+pub const placeholder_issn = "0000-0000"
+
 // Reads an ISSN, with or without its hyphen, if its check digit is right.
 pub fn read_issn(text: Str) -> Text? {
+  // Lists, citations and forms all get their ISSNs here.
+  claim result != placeholder_issn
+
   code = text.trim().replace("-", "").replace("–", "").upper_ascii()
   if code.size != 8 { return none }
 

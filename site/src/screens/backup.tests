@@ -1,9 +1,9 @@
 import json
 import test_tabs { css, open_tab }
 import ../rules/example
-import ../rules/helpers { owned }
-import ../rules/journals { JournalId }
-import ../steps { choose_file, coverage, look_up, open_journal, save, summary }
+import ../rules/helpers { month, owned }
+import ../rules/journals { JournalId, Name, Rename }
+import ../steps { choose_file, coverage, import_lines, look_up, open_journal, save, summary }
 
 with test_tabs
 
@@ -115,4 +115,30 @@ test "a backup with owned years that never end says so before it's restored" {
   tab.click("Cancel")
   choose_file(tab, json.encode(example.library()).bytes)
   expect tab.is_visible("This replaces the 8 journals and 5 packages that are here now.")
+}
+
+test "the placeholder is no ISSN in an older register or backup, under any name" {
+  var library = example.library()
+  id = library.add_journal(Name { title: "Alder Notes", issns: ["0000-0000"] })
+  later = Name { title: "Birch Papers", issns: ["0000-0000", "8800-0028"] }
+  var journal = library.journal(id)
+  journal.renames.push(Rename { since: month("2000"), name: later })
+  library.save_journal(journal)
+
+  tab = open_tab("/")
+  if each(false, true) {
+    tab.click("Backup")
+    choose_file(tab, json.encode(library).bytes)
+    tab.click("Replace")
+  } else {
+    tab.store(:local, "register", json.encode(library))
+  }
+
+  // A name that has no ISSN is matched by its title.
+  import_lines(tab, ["Alder Notes|8800-001X||1990|1995|"])
+  expect look_up(tab, "Birch Papers 1992") == "1992 can be read today"
+  expect look_up(tab, "0000-0000") == "No journal in the register has that title."
+  open_journal(tab, "Birch Papers")
+  expect tab.texts(css(".names small")) == ["At first", "From 2000 · ISSN 8800-0028"]
+  expect tab.stored_keys(:local).filter(key => key.starts_with("register")) == ["register"]
 }
