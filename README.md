@@ -59,6 +59,8 @@ The date can be misread too, when an issue's number looks like a year and stands
 
 A line belongs to the journal that has one of its ISSNs, or that has its title if either of them has no ISSN. A line that matches two journals is left out, and the preview says so.
 
+The placeholder 0000-0000 is no ISSN. It's ignored in a list or a citation, refused in a form, and left out when an older register or backup is opened. Journals that it merged before stay as one until they're corrected by hand.
+
 When a line shares an ISSN with one of a journal's names, that name gains the line's other valid ISSN, unless the journal already has it. If several names share it, the one with the line's title gains, or else the earliest. The new ISSN counts for later lines, later lists and searches, and Undo takes it back with the import. A line that's matched by title alone adds no ISSN.
 
 If a line matches by ISSN and its title is none of the journal's, the title is kept, once. The journal's page shows it under "Also listed as", where it can be removed, though a later list can bring it back. Such an *other title* finds the journal as a name does, in a citation or a table's search. It has no date or ISSN, blocks no name in a form, and matches no line. It stays through imports, joins and backups, and goes if it becomes one of the journal's names. Undo takes it back.

@@ -25,7 +25,10 @@ pub live is_unreadable = @saved.is_unreadable
 pub live has_save_failed = @saved.has_failed
 pub live can_undo = @history.can_undo()
 pub live can_redo = @history.can_redo()
-pub live register = @saved.value
+
+// If the slot dropped the placeholder as it read, it would keep a second copy of the whole
+// register.
+pub live register = @saved.value.without_placeholder()
 pub live is_example = @register.is_example
 pub live currency_code = @register.currency.name.upper_ascii()
 pub live journals = by_title(@register.journals.values())
@@ -34,7 +37,7 @@ pub live packages = by_name(@register.packages.values())
 // Makes a change as one step for Undo, and announces it as `done`. If it fails, nothing changes.
 pub fn change<R: Owned>(done: Str, make_change: pure fn(edit Register) -> R fails Mistake) -> R {
   (before, outcome) = @saved.change(current => {
-    var changed = copy current
+    var changed = current.without_placeholder()
     made = make_change(edit changed)
     (replace(edit current, changed), made)
   })
@@ -60,7 +63,7 @@ pub fn redo_change() {
 
 // Unlike the slot's `set`, this never saves over a change that this tab hasn't heard of.
 fn go_to(version: Register) {
-  seen = copy @register
+  seen = copy @saved.value
   @saved.change(current => if current == seen { current = copy version })
 }
 

@@ -14,14 +14,21 @@ pub fn name(title: Str, issns: Str) -> Name {
 
   var codes = List<Text>()
   for typed in issns.replace(",", " ").replace(";", " ").words() {
-    code = words.read_issn(typed) else fail Mistake {
-      message: "“{typed}” isn't an ISSN. It has eight digits, and the last one checks the others.",
-    }
-
+    code = words.read_issn(typed) else fail not_an_issn(typed)
     if not codes.has(code) { codes.push(code) }
   }
 
   Name { title: trimmed, issns: codes }
+}
+
+fn not_an_issn(typed: Str) -> Mistake {
+  why = if typed == words.placeholder_issn {
+    "It's a placeholder, so leave it out."
+  } else {
+    "It has eight digits, and the last one checks the others."
+  }
+
+  Mistake { message: "“{typed}” isn't an ISSN. {why}" }
 }
 
 pub fn package_name(text: Str) -> Text {

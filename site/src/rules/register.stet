@@ -3,6 +3,7 @@ import json { Json }
 import ./holdings { Holding, PackageId }
 import ./journals { Journal, JournalId, Name }
 import ./notation { Mistake }
+import ./words
 
 pub type Money = Decimal(2)
 pub type Price = Money where 0 <= it <= 1_000_000_000
@@ -32,6 +33,19 @@ fn has_known_packages(journal: Journal, packages: Map<PackageId, Package>) -> Bo
 }
 
 pub fn empty() -> Register { Register { next_id: 1 } }
+
+// An older register or backup may have the placeholder among its ISSNs.
+pub fn Register.without_placeholder(self) -> Register {
+  var library = self
+  for _, edit journal in library.journals {
+    journal.first_name.issns.retain(issn => issn != words.placeholder_issn)
+    for edit rename in journal.renames {
+      rename.name.issns.retain(issn => issn != words.placeholder_issn)
+    }
+  }
+
+  library
+}
 
 // Another tab may have deleted what a form is about.
 pub fn gone(thing: Str) -> Mistake {

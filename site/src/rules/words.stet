@@ -82,10 +82,12 @@ pub fn read_issn(text: Str) -> Text? {
   }
 
   if sum % 11 != 0 { return none }
-  "{code.first_bytes(4)}-{try code.slice(4, 8)}"
+  issn = "{code.first_bytes(4)}-{try code.slice(4, 8)}"
+  if issn == placeholder_issn { none } else { issn }
 }
 
 expect key("The Journal of Art & Design") == key("journal of art and design")
 expect key("Revue d’Économie rurale") == "revue economie rurale"
 expect key("Physical Review D") != key("Physical Review")
 expect read_issn(" 9900707x") == "9900-707X" and read_issn("9900-7071") is none
+expect read_issn("0000-0000") is none and read_issn("00000000") is none

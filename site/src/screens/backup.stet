@@ -62,7 +62,7 @@ action restore(file: File) {
 
   text = await Files.read_text(file)
   if json.try_decode<Register>(text else "") is some(found) {
-    await offer("Restore {contents(found)}?", found)
+    await offer("Restore {contents(found)}?", found.without_placeholder())
   } else {
     toasts.show("That file isn't a backup of a register.", kind: :error)
   }

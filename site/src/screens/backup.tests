@@ -140,5 +140,20 @@ test "the placeholder is no ISSN in an older register or backup, under any name"
   expect look_up(tab, "0000-0000") == "No journal in the register has that title."
   open_journal(tab, "Birch Papers")
   expect tab.texts(css(".names small")) == ["At first", "From 2000 · ISSN 8800-0028"]
+
+  // A second copy would take up half the browser's room.
   expect tab.stored_keys(:local).filter(key => key.starts_with("register")) == ["register"]
+}
+
+test "Undo and Redo work in a register that has the placeholder" {
+  var library = example.library()
+  id = library.add_journal(Name { title: "Alder Notes", issns: ["0000-0000"] })
+  tab = open_tab("/journals/{Int(id)}")
+  tab.store(:local, "register", json.encode(library))
+  tab.click("Edit details")
+  save(tab, [("Began", "1990")])
+  tab.click("Undo")
+  expect tab.is_visible("Still published") and tab.texts(css(".names small")) == ["At first"]
+  tab.click("Redo")
+  expect tab.is_visible("Published since 1990")
 }
