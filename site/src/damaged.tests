@@ -52,3 +52,85 @@ test "every screen warns of a damaged register" {
     expect is_warning(tab)
   }
 }
+
+// The last has what a careless download would change.
+const damaged_texts: List<Text> = [cut_short, "", "\u{feff} [\"é\"\r\n\u{0}\n"]
+
+type Damage = Int where 0 <= it < 3
+
+type Step =
+  | damage(Damage)
+  | damage_unheard_and_add(Damage)
+  | add
+  | add_while_full
+  | undo
+  | reload
+  | start_empty
+  | say_no
+  | say_yes
+
+type Steps = List<(Bool, Step)> where it.size <= 6
+
+// The damaged texts that the browser holds, under any key.
+fn held(tab: BrowserTab) -> List<Text> {
+  stored = tab.stored_keys(:local).filter_map(key => tab.stored(:local, key))
+  damaged_texts.filter(text => stored.has(text)).sorted()
+}
+
+// What each of the page's warnings downloads.
+fn offered(tab: BrowserTab) -> List<Text> {
+  before = tab.downloads().size
+  for at in 0..tab.count(css(".damage")) {
+    tab.click(css(".damage:nth-child({at + 1}) button", text: "Download the damaged register"))
+  }
+
+  tab.downloads()[before..].map(file => file.body.utf8_lossy())
+}
+
+fn ask_to_discard(tab: BrowserTab, answer: Str) {
+  tab.click(css(".damage:first-child button", text: "Discard the damaged register"))
+  tab.click(answer)
+}
+
+test "both tabs offer each damaged text that the browser holds, and only a yes takes one" (
+  first: Damage,
+  steps: Steps,
+) {
+  set_time_limit(5m)
+  tabs = [open_damaged(damaged_texts[first]), open_tab("/journals")]
+  for at, (is_second, step) in steps {
+    tab = tabs[Int(is_second)]
+    var expected = held(tab)
+    match step {
+      :damage(which) => {
+        tab.store(:local, "register", damaged_texts[which])
+        expected = held(tab)
+      }
+      :damage_unheard_and_add(which) => {
+        tab.store(:local, "register", damaged_texts[which], is_heard: false)
+        expected = held(tab)
+        add(tab, "Notes {at}")
+      }
+      :add | :add_while_full => {
+        tab.set_storage_full(step == :add_while_full)
+        add(tab, "Notes {at}")
+        tab.set_storage_full(false)
+      }
+      :undo => if not tab.is_disabled("Undo") { tab.click("Undo") }
+      :reload => tab.reload()
+      :start_empty => {
+        tab.click("Backup")
+        tab.click("Start empty")
+        tab.click("Replace")
+      }
+      :say_no => if not expected.is_empty() { ask_to_discard(tab, "Cancel") }
+      :say_yes => if offered(tab).first() is some(text) {
+        ask_to_discard(tab, "Discard")
+        expected.retain(other => other != text)
+      }
+    }
+
+    expect held(tab) == expected
+    for each_tab in tabs { expect offered(each_tab).sorted() == expected }
+  }
+}
