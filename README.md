@@ -26,6 +26,7 @@ A first visit shows an invented library. "Start your own register", at the foot 
 - **Journals.** Record titles, name changes, and holdings: a package's years, a print run, or years that are owned. Write years as `1971–1984, Jun 1987–1990, 1995–present`. A name change to a title that has its own record offers to join the two, and says first which years that will drop or carry on.
 - **Packages.** Record prices, and import a publisher's KBART title list, which replaces that package's years.
 - **Backup.** The register is kept only in this browser, which has room for about 5 MB, so download a copy. Undo goes back 30 changes, until the page is reloaded or another tab makes one. A backup that breaks the forms' rules can be restored, after a warning that names its first mistake.
+- **A damaged register.** If the saved register can't be read, the example is shown, and the text is kept. Every screen says so for as long as the browser holds it, and offers to download it as it is, or to discard it after a yes. If there are several, each is offered. One that's too large to keep beside a new register stops changes from being saved until it's discarded. A tab that couldn't save for that reason, and has since fallen behind another, puts the text back at its next change, so reload it first.
 
 ## When a citation is answered
 
@@ -86,7 +87,7 @@ These are proved for every register, selection and date, of the code in site/src
 - **Joining two records** keeps every name, and just the months that each record had within its own dates, from the same source. After a join, every owned or shelved month of both still counts, except that a run with no end stops where its record or the joined journal ceased. No other journal changes, and a refused join changes nothing. From the date that was entered, the journal has a name that matches the one entered, and it has the entered ISSNs. The later record's other names come after that. The lists behind the warning have every package month that's dropped, apart from a ceased title's "to the present", and every run with no end that carries on. The months that a journal's page points out as outside its dates are proved too. That a sound join is accepted is only tested, and so is the warning's text. (joining.stet, edits.stet, journals.stet)
 - **The forms** refuse a new name that another journal has, and owned years with no end. A backup in which no mistake is found has neither. Saving a form replaces only the details, name change, holding or package that it's told were opened, so not what another tab has put there since. That the forms pass what they opened, and that a sound backup gets no warning, are only tested. (edits.stet, entries.stet, audit.stet)
 
-It's also proved, in app.stet, that the function which swaps in a backup, the example or an empty register is only called after a yes.
+It's also proved, in app.stet, that the function which swaps in a backup, the example or an empty register is only called after a yes, and so is the one that discards a damaged register. That no save loses one is only tested.
 
 **Checked at run time:** a saved register or a backup isn't loaded if a holding names an unknown package.
 

@@ -2,6 +2,7 @@
 // state is in library.stet, and each file in screens/ draws one address.
 import calls { CallError }
 import widgets/dialog
+import ./damaged
 import ./library
 import ./screens/backup
 import ./screens/cancel
@@ -14,6 +15,9 @@ import ./screens/package_page
 
 // An empty register, the example or a backup takes the place of someone's work only if they agree.
 claim before library.replace_all(_) { dialog.confirm returned true }
+
+// A damaged register is discarded only after a yes.
+claim before damaged.discard(_) { dialog.confirm returned true }
 
 view NotFound(error: CallError) at else in Layout {
   <title>"Not found · Coverage Register"</title>

@@ -1,4 +1,4 @@
-import test_tabs { BrowserTab, css, open_tab }
+import test_tabs { BrowserTab, css, open_tab, wait }
 import ./steps { save }
 
 with test_tabs
@@ -30,7 +30,7 @@ test "a damaged register can be downloaded after a change, and goes only after a
   expect tab.is_visible("Peat Notes") and is_warning(tab)
 
   tab.click("Download the damaged register")
-  expect tab.downloads().map(file => file.body.utf8_lossy()) == [cut_short]
+  expect tab.downloads().map(file => file.text()) == [cut_short]
   tab.click("Discard the damaged register")
   tab.click("Cancel")
   expect tab.is_visible("Download the damaged register")
@@ -51,6 +51,35 @@ test "every screen warns of a damaged register" {
     tab.visit(address)
     expect is_warning(tab)
   }
+}
+
+test "a damaged register that leaves no room can be discarded, and the changes are then saved" {
+  tab = open_damaged(cut_short)
+  tab.set_storage_full(true)
+  add(tab, "Peat Notes")
+  expect tab.count(css("main [role=alert]")) == 2
+  tab.click("Discard the damaged register")
+  tab.set_storage_full(false)
+  tab.click("Discard")
+  expect tab.count(css("main [role=alert]")) == 0
+  tab.visit("/journals")
+  expect tab.is_visible("Peat Notes") and not is_warning(tab)
+}
+
+test "a tab that fell behind warns of the text that it puts back, and keeps the other's work" {
+  (tab, other) = (open_damaged(cut_short), open_tab("/journals"))
+  tab.set_storage_full(true)
+  add(tab, "Peat Notes")
+  tab.set_storage_full(false)
+  add(other, "Reed Notes")
+  ask_to_discard(tab, "Discard")
+  add(tab, "Moss Notes")
+  expect offered(tab) == [cut_short]
+
+  tab.visit("/journals")
+  ask_to_discard(tab, "Discard")
+  add(tab, "Moss Notes")
+  expect held(tab) == [] and tab.stored(:local, "register")?.contains("Reed Notes") == true
 }
 
 // The last has what a careless download would change.
@@ -79,12 +108,14 @@ fn held(tab: BrowserTab) -> List<Text> {
 
 // What each of the page's warnings downloads.
 fn offered(tab: BrowserTab) -> List<Text> {
+  // A browser drops a tab's eleventh download in one second.
+  wait(1s)
   before = tab.downloads().size
   for at in 0..tab.count(css(".damage")) {
     tab.click(css(".damage:nth-child({at + 1}) button", text: "Download the damaged register"))
   }
 
-  tab.downloads()[before..].map(file => file.body.utf8_lossy())
+  tab.downloads()[before..].map(file => file.text())
 }
 
 fn ask_to_discard(tab: BrowserTab, answer: Str) {
@@ -101,6 +132,7 @@ test "both tabs offer each damaged text that the browser holds, and only a yes t
   for at, (is_second, step) in steps {
     tab = tabs[Int(is_second)]
     var expected = held(tab)
+    has_failed = tab.has_text(css("main"), "This browser couldn't save")
     match step {
       :damage(which) => {
         tab.store(:local, "register", damaged_texts[which])
@@ -130,7 +162,10 @@ test "both tabs offer each damaged text that the browser holds, and only a yes t
       }
     }
 
-    expect held(tab) == expected
-    for each_tab in tabs { expect offered(each_tab).sorted() == expected }
+    // A tab that couldn't save over a damaged text sets it aside again when it next tries.
+    tries_again = has_failed and step is :add | :damage_unheard_and_add(_) | :undo | :start_empty
+    expect expected.all(text => held(tab).has(text))
+    expect held(tab).size - expected.size <= Int(tries_again)
+    for each_tab in tabs { expect offered(each_tab).sorted() == held(tab) }
   }
 }

@@ -11,11 +11,15 @@ import ./rules/register { Money, Package, Register }
 // Each step is a whole copy of the register.
 const undo_steps = 30
 
+pub const storage_key = "register"
+
+// How often this tab has tried to save.
+pub var saves = 0
 var history = undo.History<Register>.new(undo_steps)
 
 // Undo mustn't erase what another tab has done.
 live saved = storage.slot(
-  "register",
+  storage_key,
   example.library(),
   shows_notice: false,
   on.outside_change: @history.clear(),
@@ -42,6 +46,7 @@ pub fn change<R: Owned>(done: Str, make_change: pure fn(edit Register) -> R fail
     (replace(edit current, changed), made)
   })
 
+  @saves += 1
   if before != @register { @history.record(before) }
   if not @has_save_failed { toasts.show(done, kind: :success) }
   outcome
@@ -49,6 +54,11 @@ pub fn change<R: Owned>(done: Str, make_change: pure fn(edit Register) -> R fail
 
 pub fn replace_all(replacement: Register) {
   change("Replaced the register.", it => it = copy replacement)
+}
+
+// Saves the changes that couldn't be saved before, over whatever is there.
+pub fn save_unsaved() {
+  if @has_save_failed { @saved.set(copy @saved.value) }
 }
 
 pub fn undo_change() {
@@ -65,6 +75,7 @@ pub fn redo_change() {
 fn go_to(version: Register) {
   seen = copy @saved.value
   @saved.change(current => if current == seen { current = copy version })
+  @saves += 1
 }
 
 // Cents are shown only if there are some.

@@ -4,6 +4,7 @@ import widgets/dialog
 import widgets/toasts
 import widgets/tooltips
 import ../library
+import ../parts/damage_warning { DamageWarnings }
 import ../selection
 import ./backup
 
@@ -40,11 +41,7 @@ pub view Layout(children: view()) {
       </div>
     </header>
     <main class="flow">
-      if library.is_unreadable {
-        <p class="alert danger" role="alert">
-          "The saved register couldn't be read, so this is the example. Restore a backup if you have one."
-        </p>
-      }
+      <DamageWarnings/>
       if library.has_save_failed {
         <p class="alert danger" role="alert">
           "This browser couldn't save the latest changes. Download a backup before you close the page."
