@@ -222,3 +222,29 @@ test "two lines that share only the placeholder 0000-0000 are two journals" {
   save(tab, [("Title", "Peat Notes"), ("ISSNs", "0000-0000")])
   expect problem(tab) == "“0000-0000” isn't an ISSN. It's a placeholder, so leave it out."
 }
+
+test "the preview lists each line that may hide a loss, and counts it all the same" {
+  tab = open_tab("/")
+  for (title, issn) in [("Nature", "8800-0036"), ("The Lancet", "")] {
+    tab.click("Journals")
+    tab.click("Add journal")
+    save(tab, [("Title", title), ("ISSNs", issn)])
+  }
+
+  choose_lines(tab, lantern, [
+    "Estuarine Research Quarterly|9900-1012||1972||",
+    "Bulletin of Tropical Medicine|9900-4046||1964|1988|",
+    "La Nature|||1900|1950|",
+    "Lancet|||1950||",
+  ])
+  expect tab.texts(css(".doubts li")) == [
+    "Line 2, Estuarine Research Quarterly, is a former title with no last date, and will count for Coastal Systems too.",
+    "Line 4, La Nature, differs in minor words, and will go to Nature.",
+  ]
+
+  tab.click("Save")
+  for citation in ["Coastal Systems 2020", "Nature 1920"] {
+    _ = look_up(tab, citation)
+    expect tab.texts(css(".route strong")).has("Lantern Archive")
+  }
+}
