@@ -1,4 +1,5 @@
 // Replaces a package's years with those of a title list.
+import ./doubts { Doubt }
 import ./holdings { Holding, PackageId }
 import ./journals { Journal, JournalId, Name, is_canceled, keeps_names }
 import ./kbart { Line, Skipped, TitleList }
@@ -14,6 +15,7 @@ pub data Outcome {
   dropped: Int,
   skipped: List<Skipped>,
   namesakes: List<Line> = [],
+  doubts: List<Doubt> = [],
 }
 
 spec fn has_issn(library: Register, id: JournalId, issn: Text) -> Bool {
