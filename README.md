@@ -13,8 +13,6 @@ A host should answer unknown paths, such as /cancel, with index.html.
 
 Each of these can give a wrong answer today. The brief doesn't settle them.
 
-1. **Should an old title's "to the present" stop at its name change?** It goes on counting for the new title, unless the old record had a Ceased date when they were joined. If the package really stops there, a loss is hidden. A join warns of it, but a later import of such a line doesn't. Stopping it would drop shelves and packages that do go on.
-3. **Should an import match titles that differ in minor words?** That lets "Lancet" match *The Lancet*. But a line for *La Nature* with no ISSN gives its years to *Nature*, with no warning. The preview could list such lines.
 5. **Should a name change show that a journal had begun?** With no Began date, a change in 2000 and holdings from 2010, no gap is shown before 2010.
 
 ## Using it
@@ -59,6 +57,11 @@ The date can be misread too, when an issue's number looks like a year and stands
 ## How a title list is matched
 
 A line belongs to the journal that has one of its ISSNs, or that has its title if either of them has no ISSN. A line that matches two journals is left out, and the preview says so.
+
+Two kinds of line are counted though they may hide a loss, and the preview lists each by number, with its title and its journal's:
+
+- A line with no last date, under a former title of its journal. It counts for the later titles too.
+- A line that's matched by title alone, and differs in minor words from the title that it matched, as *La Nature* does from *Nature*. A leading "The", or "and" for "&", is no difference.
 
 The placeholder 0000-0000 is no ISSN. It's ignored in a list or a citation, refused in a form, and left out when an older register or backup is opened. Journals that it merged before stay as one until they're corrected by hand.
 

@@ -3,6 +3,7 @@ import icons { Icon }
 import uploads
 import widgets/toasts
 import ../library
+import ../rules/doubts { Doubt }
 import ../rules/holdings { PackageId }
 import ../rules/importing { Outcome }
 import ../rules/kbart { TitleList }
@@ -92,6 +93,16 @@ view Preview(outcome: Outcome) {
       </ul>
     </div>
   }
+  if not outcome.doubts.is_empty() {
+    <div class="alert warning doubts">
+      <p>
+        "These lines may give a journal years that the package hasn't got, which can hide a loss. If one is wrong, correct it in the list, or on the journal's page afterwards."
+      </p>
+      <ul>
+        for index, doubt in outcome.doubts key index { <li>{doubt_text(doubt)}</li> }
+      </ul>
+    </div>
+  }
   if not @skipped.is_empty() {
     <details>
       <summary>"{@skipped.size.with_noun("line", "lines")} will be left out"</summary>
@@ -104,4 +115,13 @@ view Preview(outcome: Outcome) {
     </details>
   }
   <p class="muted">"Shelves, owned years and other packages stay as they are."</p>
+}
+
+fn doubt_text(doubt: Doubt) -> Text {
+  which = "Line {doubt.line.number}, {doubt.line.name.title},"
+  match doubt.reason {
+    :runs_on =>
+      "{which} is a former title with no last date, and will count for {doubt.journal} too."
+    :reworded => "{which} differs in minor words, and will go to {doubt.journal}."
+  }
 }

@@ -1,5 +1,9 @@
 // The lines of a title list that are used, but may give a journal years that it hasn't got.
+import ./edits
+import ./journals { Journal }
 import ./kbart { Line }
+import ./months
+import ./words
 
 // A line that `runs_on` has no last date, under a former title. One that's `reworded` was matched
 // by its title alone, which differs in minor words.
@@ -7,3 +11,41 @@ pub type Reason = runs_on | reworded
 
 // `journal` is the latest title of the journal that the line goes to.
 pub data Doubt { line: Line, journal: Text, reason: Reason }
+
+// `journal` is the one that the line matched, before it has gained anything from it.
+pub fn of(line: Line, journal: Journal) -> List<Doubt> {
+  var reasons = List<Reason>()
+  if line.holding.years.has(months.latest) and is_former(line.name.title, journal) {
+    reasons.push(:runs_on)
+  }
+
+  if is_reworded(line, journal) { reasons.push(:reworded) }
+  reasons.map(reason => Doubt { line, journal: journal.title(), reason })
+}
+
+// Several of a journal's titles may count as this one. It's the one that's most like it, and then
+// the latest.
+fn is_former(title: Str, journal: Journal) -> Bool {
+  if journal.renames.is_empty() { return false }
+
+  alike = journal.names().map(name => name.title).filter(it => words.are_same(it, title))
+  closest = alike.reversed()
+    .min_by(it => (every_word(it) != every_word(title), wording(it) != wording(title)))
+  closest is some(found) and found != journal.title()
+}
+
+fn is_reworded(line: Line, journal: Journal) -> Bool {
+  if line.name.issns.any(issn => journal.has_issn(issn)) { return false }
+
+  matched = journal.names().filter(name => edits.are_same(line.name, name))
+  matched.all(name => wording(name.title) != wording(line.name.title))
+}
+
+fn every_word(title: Str) -> List<Text> { words.with_minor(title).map(word => word.text) }
+
+// A leading "The", or "&" for "and", makes no difference.
+fn wording(title: Str) -> List<Text> {
+  var all = every_word(title.replace("&", " and "))
+  if all.first() == "the" { _ = all.remove(0) }
+  all
+}

@@ -136,6 +136,7 @@ pub fn replace_titles(edit library: Register, list: TitleList) -> Outcome {
   var titles_in_use = Set.of(names.map(name => words.key(name.title)))
   size_before = library.journals.size
   var listed = Set<JournalId>(), skipped = copy list.skipped, namesakes = List<Line>()
+  var doubted = List<Doubt>()
   for at, line in list.lines {
     invariant shares_no_more(old library, library)
     invariant loses_nothing(old library, library, [package])
@@ -159,6 +160,7 @@ pub fn replace_titles(edit library: Register, list: TitleList) -> Outcome {
     title = words.key(line.name.title)
     if found.is_empty() and titles_in_use.has(title) { namesakes.push(line) }
     titles_in_use.add(title)
+    if found.first() is some(id) { doubted.extend(doubts.of(line, library.journal(id))) }
     listed.add(use_line(edit library, edit index, line, found.first()))
   }
 
@@ -169,6 +171,7 @@ pub fn replace_titles(edit library: Register, list: TitleList) -> Outcome {
     dropped: carried.count(id => not listed.has(id)),
     skipped: skipped.sorted_by(it => it.number),
     namesakes,
+    doubts: doubted,
   }
 }
 
