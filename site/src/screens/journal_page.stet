@@ -169,7 +169,11 @@ view OtherTitles(journal: Journal) {
     for index, title in journal.other_titles key index {
       <li>
         <div>{title}</div>
-        <button class="ghost icon small" aria-label="Remove the title {title}" on.click={remove(title)}>
+        <button
+          class="ghost icon small"
+          aria-label="Remove the title {title}"
+          on.click={remove(title)}
+        >
           <Icon name={icons.x}/>
         </button>
       </li>

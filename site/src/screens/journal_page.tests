@@ -1,5 +1,5 @@
 import test_tabs { BrowserTab, css, open_tab }
-import ../steps { coverage, look_up, open_journal, problem, save }
+import ../steps { coverage, has_bar, look_up, open_journal, problem, save }
 
 with test_tabs
 
@@ -218,4 +218,32 @@ test "a join says first which of a package's years it will drop" {
     "It will drop 2006–2008, which a package has of Revue d’économie rurale outside that record's dates."
   )
   expect not question.contains("to the present")
+}
+
+test "with no Began date, every screen counts gaps from the first name change" {
+  tab = open_tab("/journals")
+  tab.click("Add journal")
+  save(tab, [("Title", "Alder Notes")])
+  tab.click("Record a name change")
+  save(tab, [("New title", "Birch Papers"), ("First used in", "2000")])
+  tab.click("Add holding")
+  save(tab, [("Package", "Lantern Archive"), ("Years", "2010-present")])
+  expect coverage(tab)[1] == "2000–2009"
+  for address in [tab.address(), "/", "/journals", "/?citation=Alder+Notes"] {
+    tab.visit(address)
+    expect has_bar(tab, "Gap: 2000–2009")
+  }
+
+  tab.click("Cancellations")
+  tab.click("Lantern Archive")
+  expect tab.count(css(".loss .bar[aria-label=\"Gap: 2000–2009\"]")) == 2
+
+  open_journal(tab, "Birch Papers")
+  tab.click("Add holding")
+  tab.click("On the shelf")
+  save(tab, [("Years", "1995-1996")])
+  expect coverage(tab)[1] == "1997–2009"
+  tab.click("Edit details")
+  save(tab, [("Began", "1990")])
+  expect coverage(tab)[1] == "1990–1994, 1997–2009"
 }
