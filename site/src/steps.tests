@@ -39,7 +39,8 @@ pub fn choose_file(tab: BrowserTab, contents: [u8]) {
   tab.type(css("input[type=file]"), "chosen.txt")
 }
 
-// Imports a title list into Lantern Archive. A line has a title, two ISSNs, two dates and an embargo.
+// Imports a title list into Lantern Archive. A line has a title, two ISSNs, two dates and an
+// embargo.
 pub fn import_lines(tab: BrowserTab, lines: [Text]) {
   tab.visit("/packages/3")
   choose_file(tab, title_list_with_online(lines).bytes)

@@ -11,7 +11,9 @@ pub view DamageWarnings() {
       <p>
         "The saved register couldn't be read. This browser still has its damaged text, which may be your only copy."
         if damaged.texts.size > 1 { " It's {at + 1} of {damaged.texts.size}." }
-        if library.is_unreadable { " The example is shown in its place. Restore a backup if you have one." }
+        if library.is_unreadable {
+          " The example is shown in its place. Restore a backup if you have one."
+        }
       </p>
       <div class="row">
         <button on.click={Files.download(File([text], "coverage-register-damaged.txt"))}>
