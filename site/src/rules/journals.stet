@@ -213,6 +213,15 @@ pub fn Journal.missing(self, today: Month) -> Run {
     }
   }
 
+  // A name change shows that the journal had begun, so no later month is passed over.
+  claim every rename in @renames {
+    every month: Month {
+      if rename.since <= month and is_published(self, month, today) {
+        result.has(month) != can_read(self, month, today, [])
+      }
+    }
+  }
+
   claim every month: Month {
     result.has(month)
       == (is_expected(self, month)
