@@ -13,7 +13,6 @@ A host should answer unknown paths, such as /cancel, with index.html.
 
 Each of these can give a wrong answer today. The brief doesn't settle them.
 
-5. **Should a name change show that a journal had begun?** With no Began date, a change in 2000 and holdings from 2010, no gap is shown before 2010.
 
 ## Using it
 
@@ -86,7 +85,7 @@ These are proved for every register, selection and date, of the code in site/src
 - **A title that's only offered isn't answered until it's picked.** Unasked, a journal is answered only for its ISSN, its title or the beginnings of its words typed alone, or a title that meets the first four conditions under "When a citation is answered". The fifth is only tested. So are the helpers that this claim shares with the code, which recognize a word, an abbreviation, a break, a lone word, a label, a date and an ISSN, and where a title's own minor words end. (titles.stet)
 - **An import gives a package just its list's years.** None of its old years stays unless a line has it. Each line's years go to a journal that it matches, which is the register's own if there is one. A line is left out only if it matches two journals, counting those that the list adds, and it's then reported. The import is refused only if the package has gone. (importing.stet, name_index.stet)
 - **An import adds and takes no other holding,** whether a shelf, an owned year or another package's. It changes no journal's dates, takes no name or ISSN, and never gives one ISSN to two journals. Reading the lines from the file is only tested, and so is when two titles count as the same. Which journals are added, which name gains an ISSN, and the preview's counts and warnings are tested against a plain version. (importing.stet, kbart.stet)
-- **Gaps are never smoothed over.** Combining holdings adds no month and drops none. A journal's gaps are exactly the published months that can't be read, from its beginning or else its first recorded month. Its line in the list of journals is given each such month as a gap, and each readable one in just one color, the safest that applies. No axis cuts off a gap in that line, or a lost month on a loss's card. Where a bar lands on the screen is only tested. (runs.stet, journals.stet, overview.stet, axis.stet, losses.stet)
+- **Gaps are never smoothed over.** Combining holdings adds no month and drops none. A journal's gaps are exactly the published months that can't be read, from its beginning, or else from its first recorded month or its first name change, whichever is earlier. Its line in the list of journals is given each such month as a gap, and each readable one in just one color, the safest that applies. No axis cuts off a gap in that line, or a lost month on a loss's card. Where a bar lands on the screen is only tested. (runs.stet, journals.stet, overview.stet, axis.stet, losses.stet)
 - **Joining two records** keeps every name, and just the months that each record had within its own dates, from the same source. After a join, every owned or shelved month of both still counts, except that a run with no end stops where its record or the joined journal ceased. No other journal changes, and a refused join changes nothing. From the date that was entered, the journal has a name that matches the one entered, and it has the entered ISSNs. The later record's other names come after that. The lists behind the warning have every package month that's dropped, apart from a ceased title's "to the present", and every run with no end that carries on. The months that a journal's page points out as outside its dates are proved too. That a sound join is accepted is only tested, and so is the warning's text. (joining.stet, edits.stet, journals.stet)
 - **The forms** refuse a new name that another journal has, and owned years with no end. A backup in which no mistake is found has neither. Saving a form replaces only the details, name change, holding or package that it's told were opened, so not what another tab has put there since. That the forms pass what they opened, and that a sound backup gets no warning, are only tested. (edits.stet, entries.stet, audit.stet)
 

@@ -195,7 +195,8 @@ pub fn Journal.readable(self, today: Month, canceled: [PackageId] = []) -> Run {
 }
 
 // The published months that can't be read anywhere. If it isn't known when the journal began, they
-// are counted from the first month that any holding records.
+// are counted from the first month that any holding records, or the first name change if that's
+// earlier.
 pub fn Journal.missing(self, today: Month) -> Run {
   claim every month: Month {
     if result.has(month) {
@@ -236,7 +237,8 @@ pub fn Journal.missing(self, today: Month) -> Run {
 // Whether the journal is known to have begun by then.
 pub spec fn is_expected(journal: Journal, month: Month) -> Bool {
   if journal.began is some(began) { return began <= month }
-  any holding in journal.holdings { holding.years.stretches.any(it => it.first <= month) }
+  journal.renames.any(rename => rename.since <= month)
+    or any holding in journal.holdings { holding.years.stretches.any(it => it.first <= month) }
 }
 
 pub fn Journal.first_known(self) -> Month? {
@@ -244,7 +246,9 @@ pub fn Journal.first_known(self) -> Month? {
     is_expected(self, month) == (result is some(first) and first <= month)
   }
 
-  @began else @holdings.flat_map(holding => holding.years.stretches).map(it => it.first).min()
+  if @began is some(began) { return began }
+  recorded = @holdings.flat_map(holding => holding.years.stretches).map(it => it.first)
+  (recorded + @renames.map(rename => rename.since)).min()
 }
 
 pub fn Journal.is_in(self, package: PackageId) -> Bool {
