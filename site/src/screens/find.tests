@@ -219,3 +219,16 @@ test "the offers are centered under the message" {
   expect (label.x + offer.x + offer.width - 2.0 * message.x - message.width).abs() < 2.0
   expect offer.y > message.y
 }
+
+test "a title's ’s is found with either apostrophe, or with none" {
+  tab = open_tab("/")
+  import_lines(tab, ["Journal of Women's Health|||1992||"])
+  for citation in [
+    "Lee K. Sleep in midlife. J Womens Health. 2005;14:1-9.",
+    "Journal of Womens Health 2005",
+    "Journal of Women’s Health 2005",
+  ] {
+    expect look_up(tab, citation) == "2005 can be read today"
+    expect answered(tab) == ["Journal of Women's Health"]
+  }
+}
