@@ -1,5 +1,5 @@
 import test_tabs { css, open_tab, wait }
-import ../steps { has_bar }
+import ../steps { has_bar, import_lines }
 
 with test_tabs
 
@@ -38,4 +38,21 @@ test "a journal's line shows how each year is held, where it falls on the axis" 
   (track, gap) = (tab.bounding_box(css(".track")), tab.bounding_box(css(".bar.ink-missing")))
   expect ((gap.x - track.x) / track.width * 78.0).round() == 35.0
   expect (gap.width / track.width * 78.0).round() == 2.0
+}
+
+test "a table's search takes a final ’s the same way however it's written" {
+  tab = open_tab("/")
+  title = "Journal of Women{each("", "'", "’")}s Health"
+  import_lines(tab, ["{title}|||1992||", "Peat Notes|||1990||"])
+  for (address, search) in [
+    ("/packages/3", "Search its titles"),
+    ("/journals", "Search titles and ISSNs"),
+  ] {
+    tab.visit(address)
+    for typed in ["womens health", "women's health", "Women’s"] {
+      tab.type(search, typed)
+      wait(1s)
+      expect tab.texts(css("tbody .journal-title")) == [title]
+    }
+  }
 }
