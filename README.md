@@ -106,6 +106,7 @@ It's also proved, in app.stet, that the function which swaps in a backup, the ex
 - A month that a rolling window will drop before its embargo lifts isn't listed as opening.
 - Undo and Redo untick a package that they remove or rename.
 - A tab that couldn't save, and has since fallen behind another, keeps its own copy and doesn't save it over the other's.
+- Titles are compared without case, accents, punctuation or minor words, and a word's final "'s" is the same with either apostrophe or with none. Packages' names are compared in that way too.
 - Two journals may share a title only if both have ISSNs and those differ.
 
 ## The code

@@ -54,8 +54,12 @@ pub fn Journal.search_names(self) -> List<Name> {
   names + @other_titles.map(title => Name { title, issns: names.flat_map(name => name.issns) })
 }
 
-// All its titles, for a table's search.
-pub fn Journal.search_text(self) -> Text { @search_names().map(name => name.title).join(", ") }
+// All its titles, for a table's search. That goes letter by letter, so it needs a final "'s"
+// written both ways.
+pub fn Journal.search_text(self) -> Text {
+  titles = @search_names().map(name => name.title).join(", ")
+  "{words.without_possessives(titles)}, {words.with_possessives(titles)}"
+}
 
 // Whether one of its names has that title, or one that's taken to be the same.
 pub fn Journal.is_named(self, title: Str) -> Bool {

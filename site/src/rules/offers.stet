@@ -1,7 +1,7 @@
 // What to call each journal that's offered for a citation, so that no two look alike.
-import text_search
 import ./journals { JournalId }
 import ./titles { Match }
+import ./words
 
 // These are added in turn, to the labels that still look like another.
 type Detail = issn | latest_title | record
@@ -10,12 +10,12 @@ pub fn labels(matches: [Match]) -> Map<JournalId, Text> {
   var all = Map.of(matches, found => (found.journal.id, found.sighting.name.title))
   for detail in Detail.all {
     var counts = Map<Text, Int>()
-    for _, label in all { counts.get_or_insert(text_search.fold(label), 0) += 1 }
+    for _, label in all { counts.get_or_insert(words.folded(label), 0) += 1 }
     if counts.size == all.size { break }
 
     for found in matches {
       edit label = all[found.journal.id]
-      if counts[text_search.fold(label)] > 1 and detail_of(found, detail) is some(text) {
+      if counts[words.folded(label)] > 1 and detail_of(found, detail) is some(text) {
         label.add(" ({text})")
       }
     }

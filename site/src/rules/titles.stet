@@ -24,7 +24,7 @@ pub table Basis | trust: Int {
 
 // The name takes up the citation's words from `start` to just before `end`. If the citation has it
 // word for word, minor words and all, `spelled_out` is how many words that is. If
-// `is_exact`, the citation is just the title as it's recorded.
+// `is_exact`, the citation is just the title, letter for letter.
 pub data Sighting {
   name: Name,
   basis: Basis,
@@ -36,13 +36,22 @@ pub data Sighting {
 
 pub data Match { journal: Journal, sighting: Sighting }
 
-// A citation's text, its words, its words with the minor ones left in, and its ISSNs.
-type Citation { text: Str, cited: List<Word>, all: List<Word>, issns: Issns }
+// A citation's text without possessives, its words, its words with the minor ones left in, and its
+// ISSNs.
+type Citation { text: Text, cited: List<Word>, all: List<Word>, issns: Issns }
 
 fn Citation.new(text: Str) -> Citation {
   cited = words.of(text)
-  Citation { text, cited, all: words.with_minor(text), issns: cited_issns.find(cited) }
+  Citation {
+    text: words.without_possessives(text),
+    cited,
+    all: words.with_minor(text),
+    issns: cited_issns.find(cited),
+  }
 }
+
+// Whether the citation is that title letter for letter, apart from how a final "'s" is written.
+fn Citation.is_just(self, title: Str) -> Bool { words.without_possessives(title) == @text }
 
 pub fn Match.is_trusted(self) -> Bool {
   claim result == (@sighting.basis is :issn | :title | :abbreviated | :begun)
@@ -97,12 +106,12 @@ pub proof fn a_tie_is_not_answered(all: [Journal], citation: Str) {
 // it.
 pub proof fn a_typed_title_is_answered(all: [Journal], citation: Str) {
   claim if find(all, citation) returns matches
-      and (any journal in all { has_had(journal, citation) })
+      and (any journal in all { has_had(journal, Citation(citation)) })
       and answered(matches, none) is some(found) {
-    found.sighting.name.title == citation or found.sighting.basis is :issn
+    Citation(citation).is_just(found.sighting.name.title) or found.sighting.basis is :issn
   }
 
-  spec owners = all.count(journal => has_had(journal, citation))
+  spec owners = all.count(journal => has_had(journal, Citation(citation)))
   claim if find(all, citation) returns matches
       and owners > 0
       and matches.all(it => it.sighting.basis is not :issn) {
@@ -110,10 +119,10 @@ pub proof fn a_typed_title_is_answered(all: [Journal], citation: Str) {
   }
 }
 
-spec fn has_had(journal: Journal, title: Str) -> Bool {
-  journal.first_name.title == title
-    or journal.renames.any(it => it.name.title == title)
-    or journal.other_titles.has(title)
+spec fn has_had(journal: Journal, typed: Citation) -> Bool {
+  typed.is_just(journal.first_name.title)
+    or journal.renames.any(it => typed.is_just(it.name.title))
+    or journal.other_titles.any(title => typed.is_just(title))
 }
 
 // Whether a citation gives a name clearly enough to be answered unasked.
@@ -122,7 +131,7 @@ spec fn is_clear(seen: Sighting, citation: Citation) -> Bool {
   title = words.of(seen.name.title)
   match seen.basis {
     :issn => seen.name.issns.any(issn => citation.issns.sure.has(issn))
-    :title | :abbreviated => seen.name.title == citation.text
+    :title | :abbreviated => citation.is_just(seen.name.title)
       or is_set_apart(title, citation.cited, seen.start, seen.basis)
         and has_clear_ends(seen, title, citation)
     :begun => only_begins(title, citation.cited)
@@ -175,7 +184,7 @@ spec fn only_begins(title: [Word], cited: [Word]) -> Bool {
 pub fn find(all: [Journal], citation: Str) -> List<Match> {
   // A journal is found under each title that it has ever had.
   claim every journal in all {
-    if has_had(journal, citation) {
+    if has_had(journal, Citation(citation)) {
       any found in result { found.journal == journal and found.is_trusted() }
     }
   }
@@ -186,10 +195,10 @@ pub fn find(all: [Journal], citation: Str) -> List<Match> {
       and (if found.is_trusted() { is_clear(found.sighting, Citation(citation)) })
   }
 
-  claim if any journal in all { has_had(journal, citation) } {
+  claim if any journal in all { has_had(journal, Citation(citation)) } {
     result.first() is some(found)
       and found.is_trusted()
-      and (found.sighting.name.title == citation or found.sighting.basis is :issn)
+      and (Citation(citation).is_just(found.sighting.name.title) or found.sighting.basis is :issn)
   }
 
   read = Citation(citation)
@@ -209,18 +218,18 @@ fn best_match(journal: Journal, citation: Citation) -> Match? {
       and (if found.is_trusted() { is_clear(found.sighting, citation) })
   }
 
-  claim if has_had(journal, citation.text) {
+  claim if has_had(journal, citation) {
     result is some(found)
       and found.journal == journal
       and found.is_trusted()
-      and found.sighting.name.title == citation.text
+      and citation.is_just(found.sighting.name.title)
       and found.sighting.basis is :title
       and found.sighting.start == 0
       and found.sighting.end == citation.cited.size
   }
 
   names = journal.search_names()
-  if names.first_where(name => name.title == citation.text) is some(name) {
+  if names.first_where(name => citation.is_just(name.title)) is some(name) {
     exact = Sighting { name, basis: :title, end: citation.cited.size, is_exact: true }
     return Match { journal, sighting: exact }
   }

@@ -17,8 +17,8 @@ pub fn of(text: Str) -> List<Word> { without_minor(with_minor(text)) }
 // A word is all letters or all digits, so "1994a" is two.
 pub fn with_minor(text: Str) -> List<Word> {
   var found = List<Word>(), gap = ""
-  for letter in text_search.fold(text).chars {
-    if not (unicode.is_letter(letter) or letter.is_digit()) {
+  for letter in folded(text).chars {
+    if not is_in_word(letter) {
       gap.push_char(letter)
     } else if gap.is_empty() and found.last()?.is_number() == letter.is_digit() {
       found[found.size - 1].text.push_char(letter)
@@ -28,6 +28,43 @@ pub fn with_minor(text: Str) -> List<Word> {
   }
 
   found
+}
+
+fn is_in_word(letter: Char) -> Bool { unicode.is_letter(letter) or letter.is_digit() }
+
+// The text in lower case, without accents, and with "women's" as "womens".
+pub fn folded(text: Str) -> Text { without_possessives(text_search.fold(text)) }
+
+// Drops the apostrophe of each word's final "'s".
+pub fn without_possessives(text: Str) -> Text {
+  if not (text.contains("'") or text.contains("’")) { return text }
+
+  letters = text.chars.list()
+  var kept = ""
+  for at, letter in letters {
+    is_dropped = letter is '\'' | '’' and follows_word(letters, at) and is_final_s(letters, at + 1)
+    if not is_dropped { kept.push_char(letter) }
+  }
+
+  kept
+}
+
+// Puts an apostrophe before each word's final "s" that has none.
+pub fn with_possessives(text: Str) -> Text {
+  letters = text.chars.list()
+  var marked = ""
+  for at, letter in letters {
+    if is_final_s(letters, at) and follows_word(letters, at) { marked.add("'") }
+    marked.push_char(letter)
+  }
+
+  marked
+}
+
+fn follows_word(letters: [Char], at: Size) -> Bool { at > 0 and is_in_word(letters[at - 1]) }
+
+fn is_final_s(letters: [Char], at: Int) -> Bool {
+  letters.get(at) is some('s' | 'S') and letters.get(at + 1).map(unicode.is_letter) != true
 }
 
 fn without_minor(all: [Word]) -> List<Word> {
@@ -59,7 +96,7 @@ pub fn Word.follows(self, marks: Str) -> Bool {
 // Two titles with the same key are taken to be the same.
 pub fn key(title: Str) -> Text {
   joined = of(title).map(word => word.text).join(" ")
-  if joined.is_empty() { text_search.fold(title.trim()) } else { joined }
+  if joined.is_empty() { folded(title.trim()) } else { joined }
 }
 
 pub fn are_same(a: Str, b: Str) -> Bool { a == b or key(a) == key(b) }
