@@ -42,7 +42,7 @@ spec fn loses_nothing(before: Register, after: Register, emptied: [PackageId]) -
   every id, journal in before.journals {
     after.journals.get(id) is some(kept)
       and keeps_names(journal, kept)
-      and journal.other_titles.all(title => kept.other_titles.has(title))
+      and (every title in journal.other_titles { kept.other_titles.has(title) })
       and every holding in journal.holdings {
         is_canceled(holding, emptied) or kept.holdings.has(holding)
       }
@@ -82,12 +82,29 @@ spec fn has_only(library: Register, package: PackageId, lines: [Line]) -> Bool {
   }
 }
 
-// Whether the line's years went to its journal, which is one that was there `before` if any was.
+// Whether the journal has that title, as a name or as an other title.
+spec fn is_titled(library: Register, id: JournalId, title: Str) -> Bool {
+  library.journals.get(id) is some(journal)
+    and (is_same_title(journal.first_name.title, title)
+      or (any rename in journal.renames { is_same_title(rename.name.title, title) })
+      or any other in journal.other_titles { is_same_title(other, title) })
+}
+
+spec fn is_same_title(a: Str, b: Str) -> Bool {
+  opaque
+  words.are_same(a, b)
+}
+
+// Whether the line's years and title went to its journal, which is one that was there `before` if
+// any was.
 spec fn is_used(before: Register, after: Register, line: Line) -> Bool {
   any id: JournalId {
-    is_match(after, id, line.name) and holds(after, id, line.holding) and every other: JournalId {
-      if is_match(before, other, line.name) { other == id }
-    }
+    is_match(after, id, line.name)
+      and holds(after, id, line.holding)
+      and is_titled(after, id, line.name.title)
+      and every other: JournalId {
+        if is_match(before, other, line.name) { other == id }
+      }
   }
 }
 
@@ -104,6 +121,14 @@ spec fn matches_no_fewer(before: Register, after: Register) -> Bool {
   every name: Name {
     every id: JournalId {
       if is_match(before, id, name) { is_match(after, id, name) }
+    }
+  }
+}
+
+spec fn titled_no_fewer(before: Register, after: Register) -> Bool {
+  every title: Text {
+    every id: JournalId {
+      if is_titled(before, id, title) { is_titled(after, id, title) }
     }
   }
 }
@@ -189,6 +214,8 @@ fn use_line(
   claim succeeds and (matched is none or matched == result)
   claim mirrors(index, library) and matches_no_fewer(old library, library)
   claim succeeds and is_match(library, result, line.name)
+  claim succeeds and is_titled(library, result, line.name.title)
+  claim titled_no_fewer(old library, library)
   claim shares_no_more(old library, library) and loses_nothing(old library, library, [])
   claim line.holding.package() is some(package) and adds_nothing_else(old library, library, package)
   claim succeeds and every id: JournalId {
@@ -206,6 +233,7 @@ fn use_line(
     add_journal(edit library, edit index, line.name)
   }
 
+  prove loses_nothing(old library, library, [])
   add_years(edit library, id, line.holding)
   id
 }
@@ -233,7 +261,7 @@ fn add_journal(edit library: Register, edit index: Index, name: Name) -> Journal
 
   claim mirrors(index, library)
   claim only_gains_names(old library, library)
-  claim is_match(library, result, name)
+  claim is_match(library, result, name) and is_titled(library, result, name.title)
 
   proof an_issn_matches(library, name)
   id = library.add_journal(name)
@@ -256,8 +284,14 @@ fn teach_issns(edit library: Register, edit index: Index, id: JournalId, name: N
 fn teach_title(edit library: Register, id: JournalId, title: Str) {
   proved require library.journals.has(id)
 
-  claim succeeds
+  claim succeeds and is_titled(library, id, title)
   claim only_gains_names(old library, library)
+  claim every other, before in (old library).journals {
+    library.journals.get(other) is some(after)
+      and after.first_name == before.first_name
+      and after.renames == before.renames
+  }
+
   claim every name: Name {
     every other: JournalId {
       is_match(library, other, name) == is_match(old library, other, name)

@@ -20,9 +20,15 @@ pub fn joined(earlier: Journal, later: Journal, since: Month) -> Journal {
   claim every rename in later.renames { result.renames.has(rename) }
   claim result.id == earlier.id and result.began == earlier.began and result.ceased == later.ceased
 
-  // An other title stays, unless it's now one of the journal's names.
-  claim every title in earlier.other_titles { result.is_listed_as(title) }
-  claim every title in later.other_titles { result.is_listed_as(title) }
+  // An other title stays, unless it's now one of the journal's names, or both records had it.
+  claim every title in earlier.other_titles {
+    result.other_titles.has(title) or result.is_named(title)
+  }
+
+  claim every title in later.other_titles {
+    result.other_titles.has(title) or result.is_named(title) or earlier.is_listed_as(title)
+  }
+
   claim every title in result.other_titles { not result.is_named(title) }
 
   Journal {

@@ -117,6 +117,24 @@ pub proof fn a_typed_title_is_answered(all: [Journal], citation: Str) {
       and matches.all(it => it.sighting.basis is not :issn) {
     (answered(matches, none) is not none) == (owners == 1)
   }
+
+  // The exact titles are as likely as each other, and likelier than the rest.
+  if find(all, citation) returns matches and matches.all(it => it.sighting.basis is not :issn) {
+    prove every exact in matches {
+      if exact.sighting.is_exact {
+        every other in matches {
+          (other.sighting.order() <= exact.sighting.order()) == other.sighting.is_exact
+        }
+      }
+    }
+
+    prove every exact in matches {
+      if exact.sighting.is_exact {
+        matches.count(it => it.sighting.order() <= exact.sighting.order())
+          == matches.count(it => it.sighting.is_exact)
+      }
+    }
+  }
 }
 
 spec fn has_had(journal: Journal, typed: Citation) -> Bool {
@@ -190,43 +208,64 @@ pub fn find(all: [Journal], citation: Str) -> List<Match> {
   }
 
   claim every found in result {
-    all.has(found.journal)
-      and found.journal.search_names().has(found.sighting.name)
-      and (if found.is_trusted() { is_clear(found.sighting, Citation(citation)) })
+    all.has(found.journal) and is_sound(found, Citation(citation))
   }
 
-  claim if any journal in all { has_had(journal, Citation(citation)) } {
-    result.first() is some(found)
-      and found.is_trusted()
-      and (Citation(citation).is_just(found.sighting.name.title) or found.sighting.basis is :issn)
-  }
+  claim result.count(it => it.sighting.is_exact)
+    == all.count(journal => has_had(journal, Citation(citation)))
 
-  read = Citation(citation)
-  matches = all.filter_map(journal => best_match(journal, read))
+  matches = best_matches(all, Citation(citation))
   doubted = matches.filter(it => it.sighting.basis is :doubted).map(it => it.sighting)
-  matches.map(it => it.yielding_to(doubted)).sorted_by(it => it.sighting.order())
+  weighed = matches.map(it => it.yielding_to(doubted))
+  prove weighed.count(it => it.sighting.is_exact) == matches.count(it => it.sighting.is_exact)
+  weighed.sorted_by(it => it.sighting.order())
+}
+
+// Whether it's for one of the journal's names, which is trusted only if the citation is clear.
+spec fn is_sound(found: Match, citation: Citation) -> Bool {
+  found.journal.search_names().has(found.sighting.name)
+    and (if found.is_trusted() { is_clear(found.sighting, citation) })
+    and is_ranked_fairly(found, citation)
+}
+
+// Whether a title that's typed exactly takes up the whole citation, and no other takes up more.
+spec fn is_ranked_fairly(found: Match, citation: Citation) -> Bool {
+  (seen, size) = (found.sighting, citation.cited.size)
+  if not has_had(found.journal, citation) {
+    return not seen.is_exact and (seen.basis.trust == 0 or seen.end <= size)
+  }
+
+  citation.is_just(seen.name.title)
+    and seen == Sighting { name: seen.name, basis: :title, end: size, is_exact: true }
+}
+
+fn best_matches(all: [Journal], citation: Citation) -> List<Match> {
+  claim every found in result { all.has(found.journal) and is_sound(found, citation) }
+  claim every journal in all {
+    if has_had(journal, citation) { result.any(it => it.journal == journal) }
+  }
+
+  claim result.count(it => it.sighting.is_exact) == all.count(it => has_had(it, citation))
+
+  var matches = List<Match>()
+  for at, journal in all {
+    invariant every found in matches { all.has(found.journal) and is_sound(found, citation) }
+    invariant every done in all[..at] {
+      if has_had(done, citation) { matches.any(it => it.journal == done) }
+    }
+
+    invariant matches.count(it => it.sighting.is_exact)
+      == all[..at].count(it => has_had(it, citation))
+
+    if best_match(journal, citation) is some(found) { matches.push(found) }
+  }
+
+  matches
 }
 
 fn best_match(journal: Journal, citation: Citation) -> Match? {
-  claim if result is some(found) and found.is_trusted() {
-    found.sighting.end <= citation.cited.size
-  }
-
-  claim if result is some(found) {
-    found.journal == journal
-      and journal.search_names().has(found.sighting.name)
-      and (if found.is_trusted() { is_clear(found.sighting, citation) })
-  }
-
-  claim if has_had(journal, citation) {
-    result is some(found)
-      and found.journal == journal
-      and found.is_trusted()
-      and citation.is_just(found.sighting.name.title)
-      and found.sighting.basis is :title
-      and found.sighting.start == 0
-      and found.sighting.end == citation.cited.size
-  }
+  claim if result is some(found) { found.journal == journal and is_sound(found, citation) }
+  claim if has_had(journal, citation) { result is not none }
 
   names = journal.search_names()
   if names.first_where(name => citation.is_just(name.title)) is some(name) {
@@ -275,7 +314,7 @@ fn Sighting.order(self) -> ((Int, Int, Int, Int), Bool, Int) {
 fn sight(name: Name, citation: Citation) -> Sighting? {
   claim if result is some(it) and it.basis.trust > 0 { it.end <= citation.cited.size }
   claim if result is some(it) {
-    it.name == name and (it.basis.trust == 0 or is_clear(it, citation))
+    it.name == name and not it.is_exact and (it.basis.trust == 0 or is_clear(it, citation))
   }
 
   seen = sight_title(name, citation)
@@ -295,7 +334,7 @@ fn sight(name: Name, citation: Citation) -> Sighting? {
 fn sight_title(name: Name, citation: Citation) -> Sighting? {
   claim if result is some(it) { it.end <= citation.cited.size }
   claim if result is some(it) {
-    it.name == name and (it.basis.trust == 0 or is_clear(it, citation))
+    it.name == name and not it.is_exact and (it.basis.trust == 0 or is_clear(it, citation))
   }
 
   (title, cited) = (words.of(name.title), citation.cited)
@@ -308,7 +347,7 @@ fn sight_title(name: Name, citation: Citation) -> Sighting? {
   var seen = List<Sighting>(), is_inside_citation = false
   for start in 0..cited.size {
     invariant every it in seen {
-      it.name == name and (it.basis.trust == 0 or is_clear(it, citation))
+      it.name == name and not it.is_exact and (it.basis.trust == 0 or is_clear(it, citation))
     }
 
     invariant every it in seen { it.end <= cited.size }
@@ -368,7 +407,10 @@ fn words_spelled_out(name: Name, given: [Word]) -> Size {
 
 fn sight_clipped(name: Name, title: [Word], citation: Citation) -> Sighting? {
   claim if result is some(seen) {
-    seen.name == name and seen.basis is :clipped and seen.end <= citation.cited.size
+    seen.name == name
+      and not seen.is_exact
+      and seen.basis is :clipped
+      and seen.end <= citation.cited.size
   }
 
   if title.size < 2 { return none }
