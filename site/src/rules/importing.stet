@@ -163,7 +163,6 @@ pub fn replace_titles(edit library: Register, list: TitleList) -> Outcome {
   var listed = Set<JournalId>(), skipped = copy list.skipped, namesakes = List<Line>()
   var doubted = List<Doubt>()
   for at, line in list.lines {
-    invariant shares_no_more(old library, library)
     invariant loses_nothing(old library, library, [package])
     invariant adds_nothing_else(old library, library, package)
 

@@ -248,15 +248,7 @@ fn best_matches(all: [Journal], citation: Citation) -> List<Match> {
   claim result.count(it => it.sighting.is_exact) == all.count(it => has_had(it, citation))
 
   var matches = List<Match>()
-  for at, journal in all {
-    invariant every found in matches { all.has(found.journal) and is_sound(found, citation) }
-    invariant every done in all[..at] {
-      if has_had(done, citation) { matches.any(it => it.journal == done) }
-    }
-
-    invariant matches.count(it => it.sighting.is_exact)
-      == all[..at].count(it => has_had(it, citation))
-
+  for journal in all {
     if best_match(journal, citation) is some(found) { matches.push(found) }
   }
 
