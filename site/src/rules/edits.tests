@@ -71,7 +71,7 @@ test "a holding is replaced where it was, unless it has already changed" {
 
 fn add_listed(edit library: Register, title: Str, others: [Text]) -> JournalId {
   id = add_journal(edit library, details(title))
-  for other in others { library.learn_title(id, other) }
+  for other in others { library.add_other_title(id, other) }
   id
 }
 

@@ -182,10 +182,11 @@ pub fn replace_titles(edit library: Register, list: TitleList) -> Outcome {
     }
 
     title = words.key(line.name.title)
-    if found.is_empty() and titles_in_use.has(title) { namesakes.push(line) }
+    is_new_title = not titles_in_use.has(title)
     titles_in_use.add(title)
+    if found.is_empty() and not is_new_title { namesakes.push(line) }
     if found.first() is some(id) { doubted.extend(doubts.of(line, library.journal(id))) }
-    listed.add(use_line(edit library, edit index, line, found.first()))
+    listed.add(use_line(edit library, edit index, line, found.first(), is_new_title))
   }
 
   added = library.journals.size - size_before
@@ -205,6 +206,7 @@ fn use_line(
   edit index: Index,
   line: Line,
   matched: JournalId?,
+  is_new_title: Bool,
 ) -> JournalId {
   proved require mirrors(index, library)
   proved require every id: JournalId { is_match(library, id, line.name) == (matched == id) }
@@ -226,13 +228,13 @@ fn use_line(
 
   id = if matched is some(known) {
     teach_issns(edit library, edit index, known, line.name)
-    teach_title(edit library, known, line.name.title)
+    teach_title(edit library, known, line.name.title, is_new_title)
     known
   } else {
     add_journal(edit library, edit index, line.name)
   }
 
-  prove loses_nothing(old library, library, [])
+  prove loses_nothing(old library, library, []) and titled_no_fewer(old library, library)
   add_years(edit library, id, line.holding)
   id
 }
@@ -242,6 +244,7 @@ spec fn only_gains_names(before: Register, after: Register) -> Bool {
   shares_no_more(before, after)
     and loses_nothing(before, after, [])
     and matches_no_fewer(before, after)
+    and titled_no_fewer(before, after)
     and after.packages == before.packages
     and every id, journal in after.journals {
       if before.journals.get(id) is some(earlier) {
@@ -280,7 +283,9 @@ fn teach_issns(edit library: Register, edit index: Index, id: JournalId, name: N
   if library.learn_issns(id, name) is some(fuller) { index.add(id, fuller) }
 }
 
-fn teach_title(edit library: Register, id: JournalId, title: Str) {
+// A series may list thousands of titles under one ISSN, so they aren't searched for one that's new
+// to the whole register.
+fn teach_title(edit library: Register, id: JournalId, title: Str, is_new_title: Bool) {
   proved require library.journals.has(id)
 
   claim succeeds and is_titled(library, id, title)
@@ -297,7 +302,9 @@ fn teach_title(edit library: Register, id: JournalId, title: Str) {
     }
   }
 
-  library.learn_title(id, title)
+  if is_new_title or not library.journal(id).is_listed_as(title) {
+    library.add_other_title(id, title)
+  }
 }
 
 // A line matches every journal that has one of its ISSNs, so one that would share an ISSN out
@@ -328,6 +335,7 @@ fn add_years(edit library: Register, id: JournalId, holding: Holding) {
   }
 
   claim shares_no_more(old library, library) and loses_nothing(old library, library, [])
+  claim titled_no_fewer(old library, library)
   claim holding.package() is some(package) and adds_nothing_else(old library, library, package)
   claim every other: JournalId {
     every it: Holding {

@@ -194,3 +194,10 @@ test "a title is kept once, however it's written, and not if it's one of the jou
   _ = bring_in(edit library, given.map(title => "{title}|9900-1012|1985|1985|"))
   expect library.journal(JournalId(6)).other_titles == ["Shores", "Bays"]
 }
+
+test "two thousand titles under one ISSN are each kept once" {
+  var library = example.library()
+  lines = List.filled_by(2000, number => "Notes on Subject {number}|9900-1012|1985|1985|")
+  for _ in 0..2 { _ = bring_in(edit library, lines) }
+  expect library.journal(JournalId(6)).other_titles.size == 2000
+}

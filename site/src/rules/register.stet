@@ -88,10 +88,8 @@ pub fn Register.learn_issns(edit self, id: JournalId, listed: Name) -> Name? {
   fuller
 }
 
-// Keeps a title that the journal isn't yet listed under.
-pub fn Register.learn_title(edit self, id: JournalId, title: Str) {
+pub fn Register.add_other_title(edit self, id: JournalId, title: Str) {
   var journal = @journal(id)
-  if journal.is_listed_as(title) { return }
   journal.other_titles.push(title)
   @save_journal(journal)
 }

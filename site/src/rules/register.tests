@@ -29,7 +29,7 @@ test "the saving counts each selected package once, and ignores any that have go
 
 test "a register reads back as it was saved" {
   var register = small_register()
-  register.learn_title(JournalId(3), "Waves")
+  register.add_other_title(JournalId(3), "Waves")
   expect json.try_decode<Register>(json.encode(register)) == register
 }
 
