@@ -13,3 +13,4 @@
 .examples { display: flex; flex-wrap: wrap; align-items: center; justify-content: center; gap: 0.5rem }
 .examples button, .suggestions button { border-radius: 1rem }
 .suggestions.is-centered { justify-content: center }
+.suggestions button { height: auto; max-width: 100%; padding-block: 0.25rem; white-space: normal; overflow-wrap: anywhere }

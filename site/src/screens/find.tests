@@ -220,6 +220,14 @@ test "the offers are centered under the message" {
   expect offer.y > message.y
 }
 
+test "a long offer fits a phone" {
+  tab = open_tab("/")
+  tab.resize(360, 740)
+  title = "Proceedings of the Northern Society for Alder and Birch Studies"
+  import_lines(tab, ["{title}|8800-001X||1950||", "{title}|8800-0028||1950||"])
+  expect look_up(tab, title) == not_sure and not tab.overflows_horizontally(css("html"))
+}
+
 test "a title's ’s is found with either apostrophe, or with none" {
   tab = open_tab("/")
   import_lines(tab, ["Journal of Women's Health|||1992||"])
