@@ -11,8 +11,8 @@ A host should answer unknown paths, such as /cancel, with index.html.
 
 ## Open questions for the owner
 
-Each of these can give a wrong answer today. The brief doesn't settle them.
-
+1. **Should the preview list a line with no last date that has a former name's ISSN, but another title?** "Estuarine Res. Q." with that journal's old ISSN counts for *Coastal Systems* too, and isn't listed, since its title isn't a former one. Listing it would also catch each variant of a title that kept its ISSN.
+2. **Should case alone break a tie?** With journals called *Forum* and *FORUM*, "Forum" typed alone is answered for the first, and the second is offered. "Forum 1990" is a tie.
 
 ## Using it
 
@@ -43,7 +43,7 @@ A title that has only minor words or punctuation isn't seen inside a citation, b
 
 A title of several words is also offered when they appear in order and side by side, each whole or cut short, even to one letter, and one keeps three letters or more, as in "N Engl J Med". Minor words such as "of" are ignored, unless one begins the title's next word and has a period or nothing after it, as in "Mater. Des." Inside a citation, an abbreviation that only this rule knows is never answered unasked.
 
-When the likeliest journals fit equally, none is answered and each is offered. That's so of "Phys Rev" for *Physical Review* and *Physiological Reviews*, of a title that two journals share, and of a citation with two journals' ISSNs and neither's title. A title that's typed alone, letter for letter, still wins over one that differs in case or punctuation. Offers that would look alike are told apart by an ISSN, then by the journal's latest title, and then by the number in its page's address.
+When the likeliest journals fit equally, none is answered and each is offered. That's so of "Phys Rev" for *Physical Review* and *Physiological Reviews*, of a title that two journals share, and of a citation with two journals' ISSNs and neither's title. A title that's typed alone, letter for letter, wins over one that differs in case or punctuation. Offers that would look alike are told apart by an ISSN, then by the journal's latest title, and then by the number in its page's address.
 
 These can still be misread, mostly when the cited journal isn't in the register:
 
@@ -80,13 +80,14 @@ These are proved for every register, selection and date, of the code in site/src
 - **The spreadsheet** has a row for each lost stretch and no other, and the rows add up to the totals. Turning a row into text is only tested. (loss_sheet.stet)
 - **The saving** is the sum of the selected packages' prices, each counted once. (register.stet)
 - **A citation's months** are called readable, partly readable, unreadable or unpublished just when that's so of those that have come out. They're offered through exactly the holdings that have them today. The embargoes that are listed have just the withheld months that will open, with the date of the first. Reading the date out of the citation is only tested. (access.stet)
-- **A renamed journal is found under each of its titles,** when the title is entered just as it's recorded. Unless the text also has a journal's ISSN in it, that journal is then answered if no other has had that very title, and none is answered otherwise. Finding one inside a citation, in other case or accents, abbreviated or by ISSN is only tested, and so is which of several is then answered. (titles.stet)
-- **A tie isn't answered.** Unasked, a journal is answered just when it's trusted and ranks above every other that was found. The ranking itself is only tested, as is that the order of the journals and their names makes no difference, and that offers look different. (titles.stet, offers.stet)
+- **A renamed journal is found under each of its titles,** and each that it's also listed as, when the title is entered just as it's recorded. Unless the text also has a journal's ISSN in it, that journal is then answered if no other has had that very title, and none is answered otherwise. A title that differs just in the apostrophe of a final "'s" counts as that very title, by a helper that's only tested. Finding one inside a citation, in other case or accents, abbreviated or by ISSN is only tested, and so is which of several is then answered. (titles.stet)
+- **A tie isn't answered.** Unasked, a journal is answered just when it ranks above every other that was found, and isn't one that's only offered. The ranking itself is only tested, as is that the order of the journals and their names makes no difference, and that offers look different. (titles.stet, offers.stet)
 - **A title that's only offered isn't answered until it's picked.** Unasked, a journal is answered only for its ISSN, its title or the beginnings of its words typed alone, or a title that meets the first four conditions under "When a citation is answered". The fifth is only tested. So are the helpers that this claim shares with the code, which recognize a word, an abbreviation, a break, a lone word, a label, a date and an ISSN, and where a title's own minor words end. (titles.stet)
-- **An import gives a package just its list's years.** None of its old years stays unless a line has it. Each line's years go to a journal that it matches, which is the register's own if there is one. A line is left out only if it matches two journals, counting those that the list adds, and it's then reported. The import is refused only if the package has gone. (importing.stet, name_index.stet)
-- **An import adds and takes no other holding,** whether a shelf, an owned year or another package's. It changes no journal's dates, takes no name or ISSN, and never gives one ISSN to two journals. Reading the lines from the file is only tested, and so is when two titles count as the same. Which journals are added, which name gains an ISSN, and the preview's counts and warnings are tested against a plain version. (importing.stet, kbart.stet)
+- **An import gives a package just its list's years.** None of its old years stays unless a line has it. Each line's years go to a journal that it matches, which is the register's own if there is one. That journal then has the line's title, or one that counts as the same, as a name or an other title. That typing the line's title finds it is only tested. A line is left out only if it matches two journals, counting those that the list adds, and it's then reported. The import is refused only if the package has gone. (importing.stet, name_index.stet)
+- **An import adds and takes no other holding,** whether a shelf, an owned year or another package's. It changes no journal's dates, takes no name, other title or ISSN, and never gives one ISSN to two journals. Reading the lines from the file is only tested, and so is when two titles count as the same. Which journals are added, which name gains an ISSN, which other titles are kept, and the preview's counts and warnings of a second journal are tested against a plain version. Its list of lines that may hide a loss is tested against a table of cases. (importing.stet, kbart.stet, doubts.stet)
+- **The placeholder 0000-0000 is never read as an ISSN,** by the one function that lists, citations and forms use. Leaving it out of an older register is only tested. (words.stet)
 - **Gaps are never smoothed over.** Combining holdings adds no month and drops none. A journal's gaps are exactly the published months that can't be read, from its beginning, or else from its first recorded month or its first name change, whichever is earlier. Its line in the list of journals is given each such month as a gap, and each readable one in just one color, the safest that applies. No axis cuts off a gap in that line, or a lost month on a loss's card. Where a bar lands on the screen is only tested. (runs.stet, journals.stet, overview.stet, axis.stet, losses.stet)
-- **Joining two records** keeps every name, and just the months that each record had within its own dates, from the same source. After a join, every owned or shelved month of both still counts, except that a run with no end stops where its record or the joined journal ceased. No other journal changes, and a refused join changes nothing. From the date that was entered, the journal has a name that matches the one entered, and it has the entered ISSNs. The later record's other names come after that. The lists behind the warning have every package month that's dropped, apart from a ceased title's "to the present", and every run with no end that carries on. The months that a journal's page points out as outside its dates are proved too. That a sound join is accepted is only tested, and so is the warning's text. (joining.stet, edits.stet, journals.stet)
+- **Joining two records** keeps every name, each other title that isn't now a name or a repeat, and just the months that each record had within its own dates, from the same source. After a join, every owned or shelved month of both still counts, except that a run with no end stops where its record or the joined journal ceased. No other journal changes, and a refused join changes nothing. From the date that was entered, the journal has a name that matches the one entered, and it has the entered ISSNs. The later record's remaining names come after that. The lists behind the warning have every package month that's dropped, apart from a ceased title's "to the present", and every run with no end that carries on. The months that a journal's page points out as outside its dates are proved too. That a sound join is accepted is only tested, and so is the warning's text. (joining.stet, edits.stet, journals.stet)
 - **The forms** refuse a new name that another journal has, and owned years with no end. A backup in which no mistake is found has neither. Saving a form replaces only the details, name change, holding or package that it's told were opened, so not what another tab has put there since. That the forms pass what they opened, and that a sound backup gets no warning, are only tested. (edits.stet, entries.stet, audit.stet)
 
 It's also proved, in app.stet, that the function which swaps in a backup, the example or an empty register is only called after a yes, and so is the one that discards a damaged register. That no save loses one is only tested.
@@ -106,11 +107,11 @@ It's also proved, in app.stet, that the function which swaps in a backup, the ex
 - A month that a rolling window will drop before its embargo lifts isn't listed as opening.
 - Undo and Redo untick a package that they remove or rename.
 - A tab that couldn't save, and has since fallen behind another, keeps its own copy and doesn't save it over the other's.
-- Titles are compared without case, accents, punctuation or minor words, and a word's final "'s" is the same with either apostrophe or with none. Packages' names are compared in that way too.
+- Forms and imports compare titles without case, accents, punctuation or minor words, and packages' names too. There and in every search, a word's final "'s" is the same with either apostrophe or with none.
 - Two journals may share a title only if both have ISSNs and those differ.
 
 ## The code
 
-In site/src, rules/ has the types and plain functions, with no page in them. library.stet, selection.stet and calendar.stet have the state. screens/ has the addresses, forms/ the dialogs, and parts/ the timeline. Tests are beside what they test.
+In site/src, rules/ has the types and plain functions, with no page in them. library.stet, damaged.stet, selection.stet and calendar.stet have the state. screens/ has the addresses, forms/ the dialogs, and parts/ the timeline and other shared views. Tests are beside what they test.
 
 The page uses Stet's look, data_table, undo, dialog, toasts, tooltips, uploads and icons. It leaves out combobox, because a citation is pasted whole and its matches should stay in view, and a library has few enough packages for a plain select. It leaves out tabs and menus, since each screen has an address, and shortcuts, since it has none of its own.

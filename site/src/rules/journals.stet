@@ -68,7 +68,9 @@ pub fn Journal.is_named(self, title: Str) -> Bool {
 }
 
 pub fn Journal.is_listed_as(self, title: Str) -> Bool {
-  @other_titles.has(title) or @is_named(title) or @other_titles.any(other => words.are_same(other, title))
+  @other_titles.has(title)
+    or @is_named(title)
+    or @other_titles.any(other => words.are_same(other, title))
 }
 
 // An other title goes once it has become one of the journal's names.

@@ -23,8 +23,8 @@ pub table Basis | trust: Int {
 }
 
 // The name takes up the citation's words from `start` to just before `end`. If the citation has it
-// word for word, minor words and all, `spelled_out` is how many words that is. If
-// `is_exact`, the citation is just the title, letter for letter.
+// word for word, minor words and all, `spelled_out` is how many words that is. If `is_exact`, the
+// citation is just the title, letter for letter.
 pub data Sighting {
   name: Name,
   basis: Basis,
