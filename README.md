@@ -9,11 +9,6 @@ A library's register of journals, packages and print runs. It shows which years 
 
 A host should answer unknown paths, such as /cancel, with index.html.
 
-## Open questions for the owner
-
-1. **Should the preview list a line with no last date that has a former name's ISSN, but another title?** "Estuarine Res. Q." with that journal's old ISSN counts for *Coastal Systems* too, and isn't listed, since its title isn't a former one. Listing it would also catch each variant of a title that kept its ISSN.
-2. **Should case alone break a tie?** With journals called *Forum* and *FORUM*, "Forum" typed alone is answered for the first, and the second is offered. "Forum 1990" is a tie.
-
 ## Using it
 
 A first visit shows an invented library. "Start your own register", at the foot of the page, empties it.
@@ -22,6 +17,7 @@ A first visit shows an invented library. "Start your own register", at the foot 
 - **Cancellations.** Tick packages to see the saving, and each stretch that would vanish today and in the same month next year. Each package says what ticking it would change, given the other ticks. The stretches can be downloaded as a spreadsheet.
 - **Journals.** Record titles, name changes, and holdings: a package's years, a print run, or years that are owned. Write years as `1971–1984, Jun 1987–1990, 1995–present`. A name change to a title that has its own record offers to join the two, and says first which years that will drop or carry on.
 - **Packages.** Record prices, and import a publisher's KBART title list, which replaces that package's years.
+- **Collections.** Import a publisher's list of years that are owned, or the catalog's list of print runs. See "Collections" below.
 - **Backup.** The register is kept only in this browser, which has room for about 5 MB, so download a copy. Undo goes back 30 changes, until the page is reloaded or another tab makes one. A backup that breaks the forms' rules can be restored, after a warning that names its first mistake.
 - **A damaged register.** If the saved register can't be read, the example is shown, and the text is kept. Every screen says so for as long as the browser holds it, and offers to download it as it is, or to discard it after a yes. If there are several, each is offered. One that's too large to keep beside a new register stops changes from being saved until it's discarded. A tab that couldn't save for that reason, and has since fallen behind another, puts the text back at its next change, so reload it first.
 
@@ -59,7 +55,7 @@ A line belongs to the journal that has one of its ISSNs, or that has its title i
 
 Two kinds of line are counted though they may hide a loss, and the preview lists each by number, with its title and its journal's:
 
-- A line with no last date, under a former title of its journal. It counts for the later titles too.
+- A line with no last date, under a former title of its journal. It counts for the later titles too. So does one with a former name's ISSN and another title, which is listed unless it has the journal's latest title or one of that name's ISSNs.
 - A line that's matched by title alone, and differs in minor words from the title that it matched, as *La Nature* does from *Nature*. A leading "The", or "and" for "&", is no difference.
 
 The placeholder 0000-0000 is no ISSN. It's ignored in a list or a citation, refused in a form, and left out when an older register or backup is opened. Journals that it merged before stay as one until they're corrected by hand.
@@ -69,6 +65,24 @@ When a line shares an ISSN with one of a journal's names, that name gains the li
 If a line matches by ISSN and its title is none of the journal's, the title is kept, once. The journal's page shows it under "Also listed as", where it can be removed, though a later list can bring it back. Such an *other title* finds the journal as a name does, in a citation or a table's search. It has no date or ISSN, blocks no name in a form, and matches no line. It stays through imports, joins and backups, and goes if it becomes one of the journal's names. Undo takes it back.
 
 A line whose title is in the register, but only with different ISSNs or as an other title, may really be another journal, so it's added as one. The preview lists each line that will do that, by number and title. If it's the same journal, close the preview and add the ISSN or the name change on the journal's page first. Otherwise the two records won't cover for each other, and a cancellation may show a loss that isn't real.
+
+## Collections
+
+A collection is owned or print, which is fixed when it's added. It has no price and can't be canceled. Its name is one that no other collection has, compared as packages' names are. Its years count everywhere as typed ones do, under the line's place, or else the collection's present name. One of its holdings can be corrected or removed on the journal's page, but keeps its kind and its collection, so the next import replaces it too.
+
+**Files.** A collection imports a KBART list or a comma-separated file, in UTF-8. Their lines are matched as a package's are. One that can't be read is left out whole, and each is listed by its row number, with the heading as 1. So is a KBART line with an embargo or a rolling window. A file with no usable line is refused.
+
+A comma-separated file needs the columns Title and Years, and may have ISSN and Place, in any order and case. Others are ignored. A file that has one of those four twice is refused. An ISSN cell may have several, and whatever in it isn't a valid ISSN is ignored, as in a KBART list. A row is left out if it has a misplaced quote, or text beyond the heading's last column.
+
+**Years** are written as in the holding form, or as a catalog writes whole volumes: `v.1(1971)-v.14(1984), v.17(1987)-`. Only the bracketed years count, and each counts whole. Nothing more is guessed, so a catalog statement is left out if it has:
+
+- issue numbers, as in `v.1:no.3(1971)`, or split years, as in `v.1(1971/72)`;
+- a note, as in `v.1(1971)-v.14(1984) lacks v.5`, or any other part that isn't a volume with its year;
+- two parts with no whole year between them, as in `v.1(1971)-v.5(1973), v.7(1974)-`, since its gap would vanish.
+
+**Paid through.** Each import into an owned collection needs the year or month that's been paid through, no later than next year. A year means its December. Each line is cut there, and one with nothing left is left out and adds no journal. The preview counts the used lines that were cut. Print runs may stay open.
+
+**Importing again** replaces the collection's years, and deleting it removes them and keeps the journals. Both first show each journal's stretches that would stop being safe from any cancellation, and which of those couldn't then be read at all today. A month is safe if it has come out, and is owned or on a shelf. If there are any, they can be downloaded as a spreadsheet, and have to be accepted with a tick, which is cleared whenever they change. Undo takes back either in one step.
 
 ## The rules, and what's proved
 
