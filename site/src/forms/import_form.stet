@@ -122,6 +122,8 @@ fn doubt_text(doubt: Doubt) -> Text {
   match doubt.reason {
     :runs_on =>
       "{which} is a former title with no last date, and will count for {doubt.journal} too."
+    :former_issn =>
+      "{which} has a former title's ISSN and no last date, and will count for {doubt.journal} too."
     :reworded => "{which} differs in minor words, and will go to {doubt.journal}."
   }
 }

@@ -248,3 +248,16 @@ test "the preview lists each line that may hide a loss, and counts it all the sa
     expect tab.texts(css(".route strong")).has("Lantern Archive")
   }
 }
+
+test "the preview lists an open line with a former name's ISSN and another title" {
+  tab = open_tab("/")
+  choose_lines(tab, lantern, [
+    "Estuarine Res. Q.|9900-1012||1972||",
+    "Coastal Syst.|9900-1020||1998||",
+    "Coastal Systems|9900-1012||1998||",
+    "Estuarine and Coastal|9900-1012|9900-1020|1972||",
+  ])
+  expect tab.texts(css(".doubts li")) == [
+    "Line 2, Estuarine Res. Q., has a former title's ISSN and no last date, and will count for Coastal Systems too.",
+  ]
+}

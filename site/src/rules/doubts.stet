@@ -1,13 +1,14 @@
 // The lines of a title list that are used, but may give a journal years that it hasn't got.
 import ./edits
-import ./journals { Journal }
+import ./journals { Journal, Name }
 import ./kbart { Line }
 import ./months
 import ./words
 
-// A line that `runs_on` has no last date, under a former title. One that's `reworded` was matched
-// by its title alone, which differs in minor words.
-pub type Reason = runs_on | reworded
+// A line that `runs_on` has no last date, under a former title. A `former_issn` is the same, under
+// just a former name's ISSN. One that's `reworded` was matched by its title alone, which differs in
+// minor words.
+pub type Reason = runs_on | former_issn | reworded
 
 // `journal` is the latest title of the journal that the line goes to.
 pub data Doubt { line: Line, journal: Text, reason: Reason }
@@ -15,8 +16,12 @@ pub data Doubt { line: Line, journal: Text, reason: Reason }
 // `journal` is the one that the line matched, before it has gained anything from it.
 pub fn of(line: Line, journal: Journal) -> List<Doubt> {
   var reasons = List<Reason>()
-  if line.holding.years.has(months.latest) and is_former(line.name.title, journal) {
-    reasons.push(:runs_on)
+  if line.holding.years.has(months.latest) {
+    if is_former(line.name.title, journal) {
+      reasons.push(:runs_on)
+    } else if has_only_former_issn(line.name, journal) {
+      reasons.push(:former_issn)
+    }
   }
 
   if is_reworded(line, journal) { reasons.push(:reworded) }
@@ -32,6 +37,13 @@ fn is_former(title: Str, journal: Journal) -> Bool {
   closest = alike.reversed()
     .min_by(it => (every_word(it) != every_word(title), wording(it) != wording(title)))
   closest is some(found) and found != journal.title()
+}
+
+fn has_only_former_issn(listed: Name, journal: Journal) -> Bool {
+  latest = journal.name_in(months.latest)
+  listed.issns.any(issn => journal.has_issn(issn))
+    and not listed.issns.any(issn => latest.issns.has(issn))
+    and not words.are_same(listed.title, latest.title)
 }
 
 fn is_reworded(line: Line, journal: Journal) -> Bool {

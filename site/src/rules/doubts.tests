@@ -77,3 +77,20 @@ test "a line is listed if it's matched to a journal that an earlier line added" 
   expect doubts_of([], ["Nature|8800-001X|1950||", "La Nature||1900|1950|"])
     == [(3, "Nature", :reworded)]
 }
+
+test "an open line with a former name's ISSN is listed, unless it has the latest title or ISSN" {
+  names = [
+    Name { title: "Tides", issns: ["8800-001X", "8800-0036"] },
+    Name { title: "Waves", issns: ["8800-0028", "8800-0036"] },
+  ]
+  expect doubts_of(names, [
+    "Tid.|8800-001X|1950||",
+    "Tid.|8800-001X|1950|2020|",
+    "THE WAVES|8800-001X|1950||",
+    "Wav.|8800-0028|1950||",
+    "Tid.|8800-0036|1950||",
+    "Tides|8800-0028|1950||",
+    "Tid.|8800-001X|1950||",
+  ]) == [(2, "Waves", :former_issn), (7, "Waves", :runs_on), (8, "Waves", :former_issn)]
+  expect doubts_of(names[..1], ["Tid.|8800-001X|1950||"]) == []
+}
