@@ -1,11 +1,11 @@
 // The changes that the forms make. Each is refused if it would contradict the rest of the register.
 // What's being replaced is found by its value, since another tab may have moved it.
-import ./holdings { Holding, PackageId }
+import ./holdings { CollectionId, CollectionKind, Holding, PackageId }
 import ./joining
 import ./journals { Journal, JournalId, Name, Rename, answers_to, are_alike, keeps_names }
 import ./months { Month }
 import ./notation { Mistake }
-import ./register { Package, Price, Register, gone }
+import ./register { Collection, Package, Price, Register, gone }
 import ./words
 
 pub data Details { name: Name, began: Month? = none, ceased: Month? = none }
@@ -292,6 +292,41 @@ pub fn put_package(
   existing = id else return library.add_package(name, yearly_price)
   library.save_package(Package { id: existing, name, yearly_price })
   existing
+}
+
+pub fn add_collection(edit library: Register, name: Str, kind: CollectionKind) -> CollectionId {
+  claim library.journals == (old library).journals
+  claim succeeds == is_free_for_collection(old library, name, none)
+
+  check_collection_name(library, name, none)
+  library.add_collection(name, kind)
+}
+
+pub fn rename_collection(edit library: Register, before: Collection, name: Str) {
+  claim library.journals == (old library).journals
+  claim succeeds
+    == ((old library).collections.get(before.id) == before
+      and is_free_for_collection(old library, name, before.id))
+
+  // Only the name that was opened can go, and the kind stays.
+  claim every id, collection in (old library).collections {
+    library.collections.get(id)
+      == if succeeds and id == before.id { Collection { ..before, name } } else { collection }
+  }
+
+  if library.collections.get(before.id) != before { fail gone("collection") }
+  check_collection_name(library, name, before.id)
+  library.rename_collection(before.id, name)
+}
+
+spec fn is_free_for_collection(library: Register, name: Str, owner: CollectionId?) -> Bool {
+  every id, other in library.collections { id == owner or words.key(other.name) != words.key(name) }
+}
+
+fn check_collection_name(library: Register, name: Str, owner: CollectionId?) {
+  if library.collections.any((id, it) => id != owner and words.key(it.name) == words.key(name)) {
+    fail Mistake { message: "There's already a collection with that name." }
+  }
 }
 
 // Returns false if `before` isn't there.

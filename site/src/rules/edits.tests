@@ -92,3 +92,15 @@ test "a join keeps both records' other titles once, apart from those that are no
   join(edit library, earlier, later, renamed("1990", "Waves"))
   expect library.journal(earlier).other_titles == ["Surf", "Foam", "Spray"]
 }
+
+test "a collection has a name that no other has, and only the one that was opened is renamed" {
+  var library = register.empty()
+  for name in ["Annex", "Store"] { _ = add_collection(edit library, name, :print) }
+  expect add_collection(edit library, "the ANNEX", :owned) fails Mistake { .. }
+
+  annex = copy library.collections.values()[0]
+  expect rename_collection(edit library, annex, "store") fails Mistake { .. }
+  rename_collection(edit library, annex, "The Annex")
+  expect rename_collection(edit library, annex, "Depot") fails Mistake { .. }
+  expect library.collections.values().map(it => it.name) == ["The Annex", "Store"]
+}

@@ -1,5 +1,5 @@
 // Short ways to write the journals that the rules' tests need.
-import ./holdings { Holding, PackageId, Terms, Wall }
+import ./holdings { CollectionId, Holding, PackageId, Terms, Wall }
 import ./journals { Journal, JournalId, Name }
 import ./months { Month }
 import ./notation
@@ -24,6 +24,10 @@ pub fn on_shelf(years: Str) -> Holding {
 
 pub fn owned(years: Str) -> Holding {
   Holding { source: :owned("Archive"), years: notation.read_run(years) }
+}
+
+pub fn collected(id: CollectionId, holding: Holding) -> Holding {
+  Holding { ..holding, collection: id }
 }
 
 pub fn journal_with(take holdings: List<Holding>, title: Str = "Tides", id: Int = 1) -> Journal {

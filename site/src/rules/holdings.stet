@@ -4,6 +4,7 @@ import ./months { Month }
 import ./runs { Run }
 
 pub type PackageId = distinct Int
+pub type CollectionId = distinct Int
 
 pub const max_wall = 999
 
@@ -49,7 +50,22 @@ pub data Terms { package: PackageId, withholds: Wall? = none, offers_only: Wall?
 // Only a package has walls or can be canceled. `place` says where to go to read the others.
 pub type Source = package(Terms) | shelf(place: Text) | owned(place: Text)
 
-pub data Holding { source: Source, years: Run }
+// An owned or shelved holding has a `collection` if it was imported, and none if it was typed.
+pub data Holding { source: Source, years: Run, collection: CollectionId? = none }
+  where collection is none or source is not :package(_)
+
+pub type CollectionKind = owned | print
+
+// What a title list can be imported into.
+pub type Supplier = package(PackageId) | collection(CollectionId, CollectionKind)
+
+pub fn Holding.supplier(self) -> Supplier? {
+  match @source {
+    :package(terms) => Supplier.package(terms.package)
+    :shelf(_) => Supplier.collection(try @collection, :print)
+    :owned(_) => Supplier.collection(try @collection, :owned)
+  }
+}
 
 pub fn Holding.package(self) -> PackageId? {
   if @source is :package(terms) { terms.package } else { none }

@@ -155,7 +155,7 @@ pub fn replace_titles(edit library: Register, list: TitleList) -> Outcome {
     if journal.is_in(package) { carried.push(id) }
   }
 
-  library.empty_package(package)
+  library.remove_years(:package(package))
   var index = name_index.of(library)
   names = library.journals.values().flat_map(journal => journal.search_names())
   var titles_in_use = Set.of(names.map(name => words.key(name.title)))

@@ -1,5 +1,5 @@
 // A journal is one record through all its changes of name, and its holdings belong to that record.
-import ./holdings { Holding, PackageId, offers }
+import ./holdings { Holding, PackageId, Supplier, offers }
 import ./months { Month }
 import ./runs { Run, Stretch }
 import ./words
@@ -259,6 +259,10 @@ pub fn Journal.first_known(self) -> Month? {
 
 pub fn Journal.is_in(self, package: PackageId) -> Bool {
   @holdings.any(holding => holding.package() == package)
+}
+
+pub fn Journal.is_from(self, supplier: Supplier) -> Bool {
+  @holdings.any(holding => holding.supplier() == supplier)
 }
 
 // Months that a holding records from before the journal began, or after it ceased. They aren't

@@ -1,6 +1,6 @@
-// The library's journals and packages. This is the value that's saved.
+// The library's journals, packages and collections. This is the value that's saved.
 import json { Json }
-import ./holdings { Holding, PackageId }
+import ./holdings { CollectionId, CollectionKind, Holding, PackageId, Supplier }
 import ./journals { Journal, JournalId, Name }
 import ./notation { Mistake }
 import ./words
@@ -11,9 +11,15 @@ pub type Currency = usd | eur | gbp | cad | aud | nzd | chf | sek | inr | zar
 
 pub data Package { key id: PackageId, name: Text, yearly_price: Price }
 
+// A list of years that are owned, or of print runs.
+pub data Collection { key id: CollectionId, name: Text, kind: CollectionKind }
+
+pub fn Collection.supplier(self) -> Supplier { :collection(@id, @kind) }
+
 pub type Register {
   pub readonly journals: Map<JournalId, Journal> = Map(),
   pub readonly packages: Map<PackageId, Package> = Map(),
+  pub readonly collections: Map<CollectionId, Collection> = Map(),
   pub currency: Currency = :usd,
   pub is_example: Bool = false,
   next_id: Int,
@@ -23,6 +29,10 @@ pub type Register {
   // Nothing is ever read through a package that has been deleted.
   // allow(slow-guard): the two loops visit each holding once between them.
   claim every _, journal in @journals { has_known_packages(journal, @packages) }
+  claim every id, collection in @collections { collection.id == id and Int(id) < @next_id }
+  // A collection's holdings are all of its kind, and none outlasts it.
+  // allow(slow-guard): the two loops visit each holding once between them.
+  claim every _, journal in @journals { has_known_collections(journal, @collections) }
 
 pub Register is Json
 
@@ -30,6 +40,20 @@ fn has_known_packages(journal: Journal, packages: Map<PackageId, Package>) -> Bo
   journal.holdings.all(
     holding => holding.source is not :package(terms) or packages.has(terms.package)
   )
+}
+
+fn has_known_collections(journal: Journal, collections: Map<CollectionId, Collection>) -> Bool {
+  journal.holdings.all(
+    holding => holding.supplier() is not some(:collection(id, kind))
+      or collections.get(id)?.kind == kind
+  )
+}
+
+pub fn Register.has(self, supplier: Supplier) -> Bool {
+  match supplier {
+    :package(id) => @packages.has(id)
+    :collection(id, kind) => @collections.get(id)?.kind == kind
+  }
 }
 
 pub fn empty() -> Register { Register { next_id: 1 } }
@@ -71,6 +95,7 @@ pub fn Register.save_journal(edit self, take journal: Journal) {
 
   if not @journals.has(journal.id) { fail gone("journal") }
   if not has_known_packages(journal, @packages) { fail gone("package") }
+  if not has_known_collections(journal, @collections) { fail gone("collection") }
   id = journal.id
   @journals[id] = journal
 }
@@ -113,20 +138,36 @@ pub fn Register.save_package(edit self, take package: Package) {
   @packages[id] = package
 }
 
-// Takes a package's years off every journal, and leaves all the other holdings as they were.
-pub fn Register.empty_package(edit self, package: PackageId) {
-  claim identical(@packages, old @packages)
+pub fn Register.add_collection(edit self, name: Str, kind: CollectionKind) -> CollectionId {
+  claim not (old @collections).has(result)
+  claim @collections.get(result) == Collection { id: result, name, kind }
+
+  id = CollectionId(@next_id)
+  @next_id += 1
+  @collections[id] = Collection { id, name, kind }
+  id
+}
+
+pub fn Register.rename_collection(edit self, id: CollectionId, name: Str) {
+  collection = @collections.get(id) else fail gone("collection")
+  @collections[id] = Collection { ..collection, name }
+}
+
+// Takes a package's or a collection's years off every journal, and leaves all the other holdings as
+// they were.
+pub fn Register.remove_years(edit self, supplier: Supplier) {
+  claim identical(@packages, old @packages) and identical(@collections, old @collections)
   claim every id: JournalId { @journals.has(id) == (old @journals).has(id) }
-  claim every id, before in old @journals { @journals.get(id) == without_package(before, package) }
-  claim every _, journal in @journals { not journal.is_in(package) }
+  claim every id, before in old @journals { @journals.get(id) == without(before, supplier) }
+  claim every _, journal in @journals { not journal.is_from(supplier) }
 
   for _, edit journal in @journals {
-    journal.holdings.retain(holding => holding.package() != package)
+    journal.holdings.retain(holding => holding.supplier() != supplier)
   }
 }
 
-spec fn without_package(journal: Journal, package: PackageId) -> Journal {
-  Journal { ..journal, holdings: journal.holdings.filter(holding => holding.package() != package) }
+pub spec fn without(journal: Journal, supplier: Supplier) -> Journal {
+  Journal { ..journal, holdings: journal.holdings.filter(it => it.supplier() != supplier) }
 }
 
 pub fn Register.remove_package(edit self, package: PackageId) {
@@ -139,13 +180,25 @@ pub fn Register.remove_package(edit self, package: PackageId) {
     }
   }
 
-  claim every id, before in old @journals { @journals.get(id) == without_package(before, package) }
+  claim every id, before in old @journals {
+    @journals.get(id) == without(before, :package(package))
+  }
+
+  claim @collections == old @collections
   claim every id: PackageId {
     @packages.get(id) == if id == package { none } else { (old @packages).get(id) }
   }
 
-  @empty_package(package)
+  @remove_years(:package(package))
   @packages.retain((other, _) => other != package)
+}
+
+pub fn Register.remove_collection(edit self, collection: Collection) {
+  claim succeeds == (old self).has(collection.supplier())
+
+  if not @has(collection.supplier()) { fail gone("collection") }
+  @remove_years(collection.supplier())
+  @collections.retain((other, _) => other != collection.id)
 }
 
 // What canceling would save in a year. A package counts once, however often it's listed.
@@ -158,11 +211,20 @@ pub fn Register.saving(self, canceled: [PackageId]) -> Money {
 
 pub fn Register.yearly_spend(self) -> Money { @saving(@packages.keys()) }
 
-// What a holding is called: its package's name, or else its place.
+pub fn Register.collection_of(self, holding: Holding) -> read Collection? {
+  @collections.get(try holding.collection)
+}
+
+// What a holding is called: its package's name, or its place, or else its collection's name.
 pub fn Register.label(self, holding: Holding) -> Text {
+  collection = @collection_of(holding)
   match holding.source {
     :package(terms) => (@packages.get(terms.package) else panic("the package is unknown")).name
-    :shelf(place) => if place.is_empty() { "On the shelf" } else { place }
-    :owned(place) => if place.is_empty() { "Owned permanently" } else { place }
+    :shelf(place) => if place.is_empty() { collection?.name else "On the shelf" } else { place }
+    :owned(place) => if place.is_empty() {
+      collection?.name else "Owned permanently"
+    } else {
+      place
+    }
   }
 }

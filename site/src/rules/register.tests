@@ -1,4 +1,4 @@
-import ./helpers { in_package, on_shelf, owned }
+import ./helpers { collected, in_package, on_shelf, owned }
 
 // It has packages 1 and 2, and journal 3.
 fn small_register() -> Register {
@@ -43,4 +43,48 @@ test "a saved register that names an unknown package isn't loaded" {
   saved = json.encode(small_register())
   expect saved.contains(`"package":2`)
   expect json.try_decode<Register>(saved.replace(`"package":2`, `"package":7`)) is none
+}
+
+// The same, with a year of the journal in the print collection 4.
+fn with_annex() -> Register {
+  var register = small_register()
+  annex = register.add_collection("Annex", :print)
+  register.add_holding(JournalId(3), collected(annex, on_shelf("1981")))
+  register
+}
+
+test "a collection's holding goes under its place, or else the collection's present name" {
+  var register = with_annex()
+  placed = collected(CollectionId(4), on_shelf("1981"))
+  unplaced = Holding { ..placed, source: :shelf("") }
+  expect [placed, unplaced].map(it => register.label(it)) == ["Stacks", "Annex"]
+  register.rename_collection(CollectionId(4), "Depot")
+  expect [placed, unplaced].map(it => register.label(it)) == ["Stacks", "Depot"]
+}
+
+test "deleting a collection takes its own years and no others" {
+  var register = with_annex()
+  register.remove_collection(register.collections.values()[0])
+  expect register.journals == small_register().journals and register.collections.is_empty()
+}
+
+test "a holding can't name a collection that's unknown, or of the other kind" {
+  var register = with_annex()
+  for holding in [
+    collected(CollectionId(9), on_shelf("1990")),
+    collected(CollectionId(4), owned("1990")),
+  ] {
+    expect register.add_holding(JournalId(3), holding) fails Mistake { .. }
+  }
+
+  saved = json.encode(register)
+  expect json.try_decode<Register>(saved) == register
+  expect json.try_decode<Register>(saved.replace(`"collection":4`, `"collection":9`)) is none
+  expect json.try_decode<Register>(saved.replace(`"print"`, `"owned"`)) is none
+}
+
+test "a register from before there were collections still opens" {
+  older = json.encode(small_register()).replace(`,"collections":[]`, "")
+  expect not older.contains("collection")
+  expect json.try_decode<Register>(older) == small_register()
 }
