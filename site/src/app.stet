@@ -6,6 +6,8 @@ import ./damaged
 import ./library
 import ./screens/backup
 import ./screens/cancel
+import ./screens/collection_list
+import ./screens/collection_page
 import ./screens/find
 import ./screens/journal_list
 import ./screens/journal_page

@@ -11,7 +11,7 @@ test "every screen fits a phone" {
   tab.click("Meridian Science Complete")
   for address in [
     "/", "/?citation=tropical+health+1990", "/cancel", "/journals", "/journals/6", "/packages",
-    "/packages/2", "/backup",
+    "/packages/2", "/collections", "/backup",
   ] {
     tab.visit(address)
     expect not tab.overflows_horizontally(css("html"))

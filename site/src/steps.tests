@@ -2,6 +2,7 @@
 // visit shows the example library.
 import test_tabs { BrowserTab, css }
 import ./rules/helpers { title_list_with_online }
+import ./rules/holdings { CollectionKind }
 
 pub fn look_up(tab: BrowserTab, citation: Str) -> Text {
   tab.visit("/")
@@ -45,4 +46,16 @@ pub fn import_lines(tab: BrowserTab, lines: [Text]) {
   tab.visit("/packages/3")
   choose_file(tab, title_list_with_online(lines).bytes)
   tab.click("Save")
+}
+
+// Adds a collection, which leaves the tab on its page.
+pub fn add_collection(tab: BrowserTab, name: Str, kind: CollectionKind) {
+  tab.click("Collections")
+  tab.click("Add collection")
+  save(tab, [("Name", name), ("Kind", kind.label)])
+}
+
+// Each row of the screen's own table, with "|" between its cells.
+pub fn table_rows(tab: BrowserTab, columns: Size) -> List<Text> {
+  tab.texts(css("tbody td")).chunks(columns).map(cells => cells.join("|"))
 }

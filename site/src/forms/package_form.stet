@@ -14,7 +14,7 @@ pub view PackageForm(package: Package?, on.close) {
   var problem: Text? = none
 
   fn save() {
-    (typed_name, yearly_price) = (entries.package_name(@name), entries.price(@price))
+    (typed_name, yearly_price) = (entries.name_of("package", @name), entries.price(@price))
     existing = copy @opened
     id = library.change(
       "Saved {typed_name}.",

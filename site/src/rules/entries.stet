@@ -31,9 +31,10 @@ fn not_an_issn(typed: Str) -> Mistake {
   Mistake { message: "“{typed}” isn't an ISSN. {why}" }
 }
 
-pub fn package_name(text: Str) -> Text {
+// `thing` is "package" or "collection".
+pub fn name_of(thing: Str, text: Str) -> Text {
   trimmed = unicode.trim(text)
-  if trimmed.is_empty() { fail Mistake { message: "Enter the package's name." } }
+  if trimmed.is_empty() { fail Mistake { message: "Enter the {thing}'s name." } }
   trimmed
 }
 

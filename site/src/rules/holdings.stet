@@ -54,7 +54,10 @@ pub type Source = package(Terms) | shelf(place: Text) | owned(place: Text)
 pub data Holding { source: Source, years: Run, collection: CollectionId? = none }
   where collection is none or source is not :package(_)
 
-pub type CollectionKind = owned | print
+pub table CollectionKind | label: Str {
+  owned | "Owned permanently"
+  print | "In print"
+}
 
 // What a title list can be imported into.
 pub type Supplier = package(PackageId) | collection(CollectionId, CollectionKind)

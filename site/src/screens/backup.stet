@@ -49,7 +49,10 @@ pub view Backup() at "/backup" in Layout {
 }
 
 fn contents(all: Register) -> Text {
-  "{all.journals.size.with_noun("journal", "journals")} and {all.packages.size.with_noun("package", "packages")}"
+  journals = all.journals.size.with_noun("journal", "journals")
+  packages = all.packages.size.with_noun("package", "packages")
+  if all.collections.is_empty() { return "{journals} and {packages}" }
+  "{journals}, {packages} and {all.collections.size.with_noun("collection", "collections")}"
 }
 
 fn download() {
