@@ -6,7 +6,8 @@ import ../library
 import ../rules/doubts { Doubt }
 import ../rules/holdings { PackageId }
 import ../rules/importing { Outcome }
-import ../rules/kbart { TitleList }
+import ../rules/kbart
+import ../rules/lists { TitleList }
 import ../rules/notation { Mistake }
 import ../rules/register { Register }
 import ./form_dialog { FormDialog }
@@ -28,7 +29,10 @@ pub view ImportButton(package: PackageId) {
   }
 
   fn read(text: Text?) {
-    list = kbart.read(text else fail Mistake { message: "That file isn't UTF-8 text." }, package)
+    list = kbart.read(
+      text else fail Mistake { message: "That file isn't UTF-8 text." },
+      :package(package),
+    )
     (@pending, @problem) = (list, none)
   }
 

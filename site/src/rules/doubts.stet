@@ -1,7 +1,7 @@
 // The lines of a title list that are used, but may give a journal years that it hasn't got.
 import ./edits
 import ./journals { Journal, Name }
-import ./kbart { Line }
+import ./lists { Line }
 import ./months
 import ./words
 
@@ -16,7 +16,7 @@ pub data Doubt { line: Line, journal: Text, reason: Reason }
 // `journal` is the one that the line matched, before it has gained anything from it.
 pub fn of(line: Line, journal: Journal) -> List<Doubt> {
   var reasons = List<Reason>()
-  if line.holding.years.has(months.latest) {
+  if line.is_open() {
     if is_former(line.name.title, journal) {
       reasons.push(:runs_on)
     } else if has_only_former_issn(line.name, journal) {

@@ -1,6 +1,7 @@
 import ./helpers { month, title_list }
 import ./importing
 import ./journals { Journal, Name, Rename }
+import ./kbart
 import ./register
 
 // Imports the lines into a register that has one journal with these names, or none.
@@ -17,7 +18,7 @@ fn doubts_of(names: [Name], lines: [Text]) -> List<(Int, Text, Reason)> {
     library.save_journal(Journal { id, first_name, renames })
   }
 
-  outcome = importing.replace_titles(edit library, kbart.read(title_list(lines), package))
+  outcome = importing.replace_titles(edit library, kbart.read(title_list(lines), :package(package)))
   outcome.doubts.map(it => (it.line.number, it.journal, it.reason))
 }
 

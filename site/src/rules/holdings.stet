@@ -55,8 +55,8 @@ pub data Holding { source: Source, years: Run, collection: CollectionId? = none 
   where collection is none or source is not :package(_)
 
 pub table CollectionKind | label: Str {
-  owned | "Owned permanently"
-  print | "In print"
+  owned                  | "Owned permanently"
+  print                  | "In print"
 }
 
 // What a title list can be imported into.
@@ -67,6 +67,16 @@ pub fn Holding.supplier(self) -> Supplier? {
     :package(terms) => Supplier.package(terms.package)
     :shelf(_) => Supplier.collection(try @collection, :print)
     :owned(_) => Supplier.collection(try @collection, :owned)
+  }
+}
+
+pub fn in_collection(id: CollectionId, kind: CollectionKind, place: Str, years: Run) -> Holding {
+  claim result.supplier() == Supplier.collection(id, kind) and result.years == years
+
+  Holding {
+    source: if kind is :owned { :owned(place) } else { :shelf(place) },
+    years,
+    collection: id,
   }
 }
 

@@ -1,14 +1,15 @@
-// Replaces a package's years with those of a title list.
+// Replaces a package's or a collection's years with those of a title list.
 import ./doubts { Doubt }
-import ./holdings { Holding, PackageId }
-import ./journals { Journal, JournalId, Name, is_canceled, keeps_names }
-import ./kbart { Line, Skipped, TitleList }
+import ./holdings { Holding, Supplier }
+import ./journals { Journal, JournalId, Name, keeps_names }
+import ./lists { Line, Skipped, TitleList }
 import ./name_index { Index, is_match, mirrors }
 import ./register { Register, gone }
 import ./words
 
-// The package ends up with `known` journals that the register had and `added` new ones, and no
+// The supplier ends up with `known` journals that the register had and `added` new ones, and no
 // longer has the `dropped` ones. Each of the `namesakes` added a journal whose title another has.
+// `cut` counts the used lines that had unpaid months.
 pub data Outcome {
   known: Int,
   added: Int,
@@ -16,6 +17,7 @@ pub data Outcome {
   skipped: List<Skipped>,
   namesakes: List<Line> = [],
   doubts: List<Doubt> = [],
+  cut: Int = 0,
 }
 
 spec fn has_issn(library: Register, id: JournalId, issn: Text) -> Bool {
@@ -37,45 +39,47 @@ spec fn shares_no_more(before: Register, after: Register) -> Bool {
   }
 }
 
-// Whether each journal still has its titles, its ISSNs, and every holding outside those packages.
-spec fn loses_nothing(before: Register, after: Register, emptied: [PackageId]) -> Bool {
+// Whether each journal still has its titles, its ISSNs, and every holding but the `emptied` one's.
+spec fn loses_nothing(before: Register, after: Register, emptied: Supplier?) -> Bool {
   every id, journal in before.journals {
     after.journals.get(id) is some(kept)
       and keeps_names(journal, kept)
       and (every title in journal.other_titles { kept.other_titles.has(title) })
       and every holding in journal.holdings {
-        is_canceled(holding, emptied) or kept.holdings.has(holding)
+        emptied is not none and holding.supplier() == emptied or kept.holdings.has(holding)
       }
   }
 }
 
-spec fn outside(journal: Journal, package: PackageId) -> [Holding] {
-  journal.holdings.filter(holding => holding.package() != package)
+spec fn outside(journal: Journal, supplier: Supplier) -> [Holding] {
+  journal.holdings.filter(holding => holding.supplier() != supplier)
 }
 
-// Whether each journal has just the dates and holdings that it had, outside the package. A new one
+// Whether each journal has just the dates and holdings that it had, outside the supplier. A new one
 // has none.
-spec fn adds_nothing_else(before: Register, after: Register, package: PackageId) -> Bool {
-  after.packages == before.packages and every id, journal in after.journals {
-    if before.journals.get(id) is some(earlier) {
-      outside(journal, package) == outside(earlier, package)
-        and journal.began == earlier.began
-        and journal.ceased == earlier.ceased
-    } else {
-      outside(journal, package).size == 0 and journal.began is none and journal.ceased is none
+spec fn adds_nothing_else(before: Register, after: Register, supplier: Supplier) -> Bool {
+  after.packages == before.packages
+    and after.collections == before.collections
+    and every id, journal in after.journals {
+      if before.journals.get(id) is some(earlier) {
+        outside(journal, supplier) == outside(earlier, supplier)
+          and journal.began == earlier.began
+          and journal.ceased == earlier.ceased
+      } else {
+        outside(journal, supplier).size == 0 and journal.began is none and journal.ceased is none
+      }
     }
-  }
 }
 
 spec fn holds(library: Register, id: JournalId, holding: Holding) -> Bool {
   library.journals.get(id) is some(journal) and journal.holdings.has(holding)
 }
 
-// Whether all that the package has of each journal comes from a line for that journal.
-spec fn has_only(library: Register, package: PackageId, lines: [Line]) -> Bool {
+// Whether all that the supplier has of each journal comes from a line for that journal.
+spec fn has_only(library: Register, supplier: Supplier, lines: [Line]) -> Bool {
   every id: JournalId {
     every holding: Holding {
-      if holds(library, id, holding) and holding.package() == package {
+      if holds(library, id, holding) and holding.supplier() == supplier {
         any line in lines { line.holding == holding and is_match(library, id, line.name) }
       }
     }
@@ -134,43 +138,46 @@ spec fn titled_no_fewer(before: Register, after: Register) -> Bool {
 }
 
 pub fn replace_titles(edit library: Register, list: TitleList) -> Outcome {
-  claim succeeds == (old library).packages.has(list.package)
+  claim succeeds == (old library).has(list.supplier)
   claim shares_no_more(old library, library)
-  claim loses_nothing(old library, library, [list.package])
-  claim adds_nothing_else(old library, library, list.package)
+  claim loses_nothing(old library, library, list.supplier)
+  claim adds_nothing_else(old library, library, list.supplier)
 
-  // The package's old years are gone, and it has each line's, unless the line matches two journals.
-  claim if succeeds { has_only(library, list.package, list.lines) }
+  // The supplier's old years are gone, and it has each line's, unless the line matches two
+  // journals.
+  claim if succeeds { has_only(library, list.supplier, list.lines) }
   claim if succeeds {
     every line in list.lines {
       is_used(old library, library, line) or is_left_out(library, line, result.skipped)
     }
   }
 
-  package = list.package
-  if not library.packages.has(package) { fail gone("package") }
+  supplier = list.supplier
+  if not library.has(supplier) {
+    fail gone(if supplier is :package(_) { "package" } else { "collection" })
+  }
 
   var carried = List<JournalId>()
   for id, journal in library.journals {
-    if journal.is_in(package) { carried.push(id) }
+    if journal.is_from(supplier) { carried.push(id) }
   }
 
-  library.remove_years(:package(package))
+  library.remove_years(supplier)
   var index = name_index.of(library)
   names = library.journals.values().flat_map(journal => journal.search_names())
   var titles_in_use = Set.of(names.map(name => words.key(name.title)))
   size_before = library.journals.size
   var listed = Set<JournalId>(), skipped = copy list.skipped, namesakes = List<Line>()
-  var doubted = List<Doubt>()
+  var doubted = List<Doubt>(), cut = 0
   for at, line in list.lines {
-    invariant loses_nothing(old library, library, [package])
-    invariant adds_nothing_else(old library, library, package)
+    invariant loses_nothing(old library, library, supplier)
+    invariant adds_nothing_else(old library, library, supplier)
 
     // Names only gain ISSNs, so a line that matched a journal goes on matching it.
     invariant mirrors(index, library) and matches_no_fewer(old library, library)
 
-    // The package was emptied, so all that it has came from a line.
-    invariant has_only(library, package, list.lines)
+    // The supplier was emptied, so all that it has came from a line.
+    invariant has_only(library, supplier, list.lines)
     invariant every done in list.lines[..at] {
       is_used(old library, library, done) or is_left_out(library, done, skipped)
     }
@@ -186,6 +193,7 @@ pub fn replace_titles(edit library: Register, list: TitleList) -> Outcome {
     titles_in_use.add(title)
     if found.is_empty() and not is_new_title { namesakes.push(line) }
     if found.first() is some(id) { doubted.extend(doubts.of(line, library.journal(id))) }
+    if not line.unpaid.is_empty() { cut += 1 }
     listed.add(use_line(edit library, edit index, line, found.first(), is_new_title))
   }
 
@@ -197,6 +205,7 @@ pub fn replace_titles(edit library: Register, list: TitleList) -> Outcome {
     skipped: skipped.sorted_by(it => it.number),
     namesakes,
     doubts: doubted,
+    cut,
   }
 }
 
@@ -210,15 +219,16 @@ fn use_line(
 ) -> JournalId {
   proved require mirrors(index, library)
   proved require every id: JournalId { is_match(library, id, line.name) == (matched == id) }
-  proved require line.holding.package() is some(package) and library.packages.has(package)
+  proved require line.holding.supplier() is some(supplier) and library.has(supplier)
 
   claim succeeds and (matched is none or matched == result)
   claim mirrors(index, library) and matches_no_fewer(old library, library)
   claim succeeds and is_match(library, result, line.name)
   claim succeeds and is_titled(library, result, line.name.title)
   claim titled_no_fewer(old library, library)
-  claim shares_no_more(old library, library) and loses_nothing(old library, library, [])
-  claim line.holding.package() is some(package) and adds_nothing_else(old library, library, package)
+  claim shares_no_more(old library, library) and loses_nothing(old library, library, none)
+  claim line.holding.supplier() is some(supplier)
+    and adds_nothing_else(old library, library, supplier)
   claim succeeds and every id: JournalId {
     every holding: Holding {
       holds(library, id, holding)
@@ -234,7 +244,7 @@ fn use_line(
     add_journal(edit library, edit index, line.name)
   }
 
-  prove loses_nothing(old library, library, []) and titled_no_fewer(old library, library)
+  prove loses_nothing(old library, library, none) and titled_no_fewer(old library, library)
   add_years(edit library, id, line.holding)
   id
 }
@@ -242,10 +252,11 @@ fn use_line(
 // Whether only names and ISSNs have been added, and none that another journal has.
 spec fn only_gains_names(before: Register, after: Register) -> Bool {
   shares_no_more(before, after)
-    and loses_nothing(before, after, [])
+    and loses_nothing(before, after, none)
     and matches_no_fewer(before, after)
     and titled_no_fewer(before, after)
     and after.packages == before.packages
+    and after.collections == before.collections
     and every id, journal in after.journals {
       if before.journals.get(id) is some(earlier) {
         journal.holdings == earlier.holdings
@@ -319,7 +330,7 @@ proof fn an_issn_matches(library: Register, name: Name) {
 
 fn add_years(edit library: Register, id: JournalId, holding: Holding) {
   proved require library.journals.has(id)
-  proved require holding.package() is some(package) and library.packages.has(package)
+  proved require holding.supplier() is some(supplier) and library.has(supplier)
 
   claim succeeds
   claim every other, before in (old library).journals {
@@ -334,9 +345,9 @@ fn add_years(edit library: Register, id: JournalId, holding: Holding) {
     }
   }
 
-  claim shares_no_more(old library, library) and loses_nothing(old library, library, [])
+  claim shares_no_more(old library, library) and loses_nothing(old library, library, none)
   claim titled_no_fewer(old library, library)
-  claim holding.package() is some(package) and adds_nothing_else(old library, library, package)
+  claim holding.supplier() is some(supplier) and adds_nothing_else(old library, library, supplier)
   claim every other: JournalId {
     every it: Holding {
       holds(library, other, it) == (holds(old library, other, it) or other == id and it == holding)

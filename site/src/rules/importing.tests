@@ -1,7 +1,9 @@
 import ./audit
 import ./example
 import ./helpers { month, on_shelf, owned, title_list, title_list_with_online }
+import ./holdings { PackageId }
 import ./journals { Journal, Rename }
+import ./kbart
 import ./notation
 import ./edits
 import ./titles
@@ -9,7 +11,7 @@ import ./titles
 const lantern = PackageId(3)
 
 fn bring_in(edit library: Register, lines: [Text]) -> Outcome {
-  replace_titles(edit library, kbart.read(title_list(lines), lantern))
+  replace_titles(edit library, kbart.read(title_list(lines), :package(lantern)))
 }
 
 fn readable(library: Register, title: Str) -> Text {
@@ -141,7 +143,7 @@ test "a run of lists gives the same journals and ISSNs as a plain version" (
       if model.size > size_before and is_shared { namesakes.push(at + 2) }
     }
 
-    list = kbart.read(title_list_with_online(lines.map(it => it.line())), package)
+    list = kbart.read(title_list_with_online(lines.map(it => it.line())), :package(package))
     had = library.journals.values().map(it => it.is_in(package))
     outcome = replace_titles(edit library, list)
     expect outcome.namesakes.map(it => it.number) == namesakes
@@ -179,7 +181,7 @@ test "after an import, each line's title finds the journal that got its years" (
       at => "{spellings[drawn[at].0]}|{drawn[at].1?.text else ""}|{1800 + at}|{1800 + at}|",
     )
 
-    list = kbart.read(title_list(lines), PackageId(turn % 2 + 1))
+    list = kbart.read(title_list(lines), :package(PackageId(turn % 2 + 1)))
     skipped = replace_titles(edit library, list).skipped.map(it => it.number)
     for line in list.lines.filter(it => not skipped.has(it.number)) {
       found = titles.find(library.journals.values(), line.name.title)
@@ -200,4 +202,25 @@ test "two thousand titles under one ISSN are each kept once" {
   lines = List.filled_by(2000, number => "Notes on Subject {number}|9900-1012|1985|1985|")
   for _ in 0..2 { _ = bring_in(edit library, lines) }
   expect library.journal(JournalId(6)).other_titles.size == 2000
+}
+
+test "lines are cut at the month that's paid for, and only those that are used count as cut" {
+  var library = example.library()
+  id = library.add_collection("Perpetual", :owned)
+  lines = title_list([
+    "Coastal Systems|0028-0836|2010|2020-06|",
+    "Coastal Systems||2010||",
+    "Alder Notes||2020-06|2020-07|",
+    "Birch Papers||2020-07||",
+    "Estuarine Research Quarterly|9900-1012|1972||",
+  ])
+  list = kbart.read(lines, :collection(id, :owned)).paid_through(month("Jun 2020"))
+  outcome = replace_titles(edit library, list)
+  expect outcome.cut == 2 and outcome.doubts.map(it => it.line.number) == [6]
+  expect outcome.skipped.map(it => "{it.number}: {it.reason}") == [
+    "3: It matches more than one journal.",
+    "5: It begins after Jun 2020, the last month that's paid for.",
+  ]
+  expect readable(library, "Alder Notes") == "Jun 2020"
+  expect readable(library, "Birch Papers") == "unknown"
 }

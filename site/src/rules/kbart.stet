@@ -1,24 +1,11 @@
-// Reads a package's title list in KBART, the tab-separated format that publishers supply them in.
+// Reads a title list in KBART, the tab-separated format that publishers supply them in.
 import ./entries
-import ./holdings { Holding, PackageId, Terms, Unit, Wall, WallLength }
-import ./journals { Name }
+import ./holdings { Holding, PackageId, Supplier, Terms, Unit, Wall, WallLength }
+import ./lists { Line, Skipped, TitleList }
 import ./months
 import ./notation { Mistake }
-import ./runs { Stretch }
+import ./runs { Run, Stretch }
 import ./words
-
-pub data Line { number: Int, name: Name, holding: Holding }
-
-// A line that wasn't used, and why.
-pub data Skipped { key number: Int, reason: Text }
-
-pub type TitleList {
-  pub readonly package: PackageId,
-  pub readonly lines: List<Line>,
-  pub readonly skipped: List<Skipped>,
-}
-  // A list has only its own package's years, and never a shelf or an owned year.
-  claim every line in @lines { line.holding.package() == @package }
 
 // A line's cells, by the names of their columns.
 type Cells = Map<Text, Text>
@@ -28,8 +15,8 @@ const needed_columns: List<Text> = [
   "publication_title", "date_first_issue_online", "date_last_issue_online", "embargo_info",
 ]
 
-pub fn read(text: Str, package: PackageId) -> TitleList {
-  claim if succeeds { result.package == package }
+pub fn read(text: Str, supplier: Supplier) -> TitleList {
+  claim if succeeds { result.supplier == supplier }
 
   // KBART never quotes a cell, so this needs no CSV reader.
   rows = (text.strip_prefix("\u{feff}") else text).lines()
@@ -41,7 +28,7 @@ pub fn read(text: Str, package: PackageId) -> TitleList {
   var lines = List<Line>(), skipped = List<Skipped>()
   for index, row in rows {
     if index == 0 or row.is_blank() { continue }
-    line = read_line(cells_of(row, columns), index + 1, package) catch mistake {
+    line = read_line(cells_of(row, columns), index + 1, supplier) catch mistake {
       skipped.push(Skipped { number: index + 1, reason: mistake.message })
       continue
     }
@@ -49,7 +36,7 @@ pub fn read(text: Str, package: PackageId) -> TitleList {
     lines.push(line)
   }
 
-  TitleList { package, lines, skipped }
+  lists.of(supplier, lines, skipped)
 }
 
 fn cells_of(row: Str, columns: [Text]) -> Cells {
@@ -61,8 +48,8 @@ fn cells_of(row: Str, columns: [Text]) -> Cells {
 
 fn cell(cells: Cells, column: Str) -> Str { cells.get(column) else "" }
 
-fn read_line(cells: Cells, number: Int, package: PackageId) -> Line {
-  claim if succeeds { result.holding.package() == package }
+fn read_line(cells: Cells, number: Int, supplier: Supplier) -> Line {
+  claim if succeeds { result.holding.supplier() == supplier }
 
   if cell(cells, "publication_type").lower_ascii() == "monograph" {
     fail Mistake { message: "It's a book." }
@@ -82,11 +69,18 @@ fn read_line(cells: Cells, number: Int, package: PackageId) -> Line {
   last = if ending.is_empty() { months.latest } else { read_date(ending).last }
   if last < first { fail Mistake { message: "It ends before it begins." } }
 
-  terms = read_embargo(cell(cells, "embargo_info"), package)
-  Line {
-    number,
-    name,
-    holding: Holding { source: :package(terms), years: runs.between(first, last) },
+  holding = holding_for(supplier, runs.between(first, last), cell(cells, "embargo_info"))
+  Line { number, name, holding }
+}
+
+// Only a package has walls. Without its wall, a line would seem to have more years than it does.
+fn holding_for(supplier: Supplier, years: Run, embargo: Str) -> Holding {
+  match supplier {
+    :package(id) => Holding { source: :package(read_embargo(embargo, id)), years }
+    :collection(id, kind) if embargo.is_empty() => holdings.in_collection(id, kind, "", years)
+    :collection(_, _) => fail Mistake {
+      message: "It has an embargo or a rolling window, “{embargo}”.",
+    }
   }
 }
 

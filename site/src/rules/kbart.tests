@@ -1,7 +1,9 @@
 import time
 import ./helpers { in_months, in_package, in_years, month, title_list }
+import ./holdings { CollectionId }
+import ./journals { Name }
 
-fn read_lines(lines: [Text]) -> TitleList { read(title_list(lines), PackageId(1)) }
+fn read_lines(lines: [Text]) -> TitleList { read(title_list(lines), :package(PackageId(1))) }
 
 test "dates and embargoes are read as KBART defines them" {
   list = read_lines([
@@ -42,7 +44,7 @@ test "a stray carriage return spoils only its own line" {
 
 test "another kind of file is refused" {
   for text in ["", "title,from,to\nTides,1990,2000"] {
-    expect read(text, PackageId(1)) fails Mistake { .. }
+    expect read(text, :package(PackageId(1))) fails Mistake { .. }
   }
 }
 
@@ -97,7 +99,7 @@ test "a list with all of KBART's 25 columns is read" {
     "Salt Wedges|978-0-00-000000-2||||||||https://example.org/sw|Okafor|sw||fulltext||Meridian|monograph|2001|2010||2||||P",
   ]
 
-  list = read(rows.join("\n").replace("|", "\t"), PackageId(1))
+  list = read(rows.join("\n").replace("|", "\t"), :package(PackageId(1)))
   expect list.lines.map(line => line.name) == [
     Name { title: "Estuarine Research Quarterly", issns: ["9900-1012"] },
     Name { title: "Coastal Systems", issns: ["9900-1020", "9900-707X"] },
@@ -105,4 +107,19 @@ test "a list with all of KBART's 25 columns is read" {
   expect list.lines.map(line => line.holding)
     == [in_package(1, "1972-Oct 1997"), in_package(1, "Mar 1998-", withholds: in_years(1))]
   expect list.skipped == [Skipped { number: 4, reason: "It's a book." }]
+}
+
+test "a collection takes a line's years as its own kind, but no line that has a wall" {
+  text = title_list(["A||1990|2001-06|", "B||1990||P1Y", "C||1990||R10Y", "D||1990||1 year"])
+  for (kind, source) in [
+    (holdings.CollectionKind.owned, holdings.Source.owned("")),
+    (:print, :shelf("")),
+  ] {
+    list = read(text, :collection(CollectionId(1), kind))
+    expect list.lines.map(line => line.holding) == [
+      Holding { source, years: notation.read_run("1990-Jun 2001"), collection: CollectionId(1) },
+    ]
+    expect list.skipped.map(it => it.number) == [3, 4, 5]
+    expect list.skipped[0].reason == "It has an embargo or a rolling window, “P1Y”."
+  }
 }

@@ -35,7 +35,7 @@ test "a citation, a form and a list take a final ’s the same way however it's 
   details = edits.Details { name: Name { title: given } }
   expect edits.add_journal(edit library, details) fails Mistake { .. }
 
-  list = kbart.read(title_list(["{given}||1992||"]), package)
+  list = kbart.read(title_list(["{given}||1992||"]), :package(package))
   expect importing.replace_titles(edit library, list)
     == importing.Outcome { known: 1, added: 0, dropped: 0, skipped: [] }
 }

@@ -17,7 +17,9 @@ pub view Layout(children: view()) {
         <Section href="/cancel" segment="cancel" icon={icons.scissors}>"Cancellations"</Section>
         <Section href="/journals" segment="journals" icon={icons.book_open}>"Journals"</Section>
         <Section href="/packages" segment="packages" icon={icons.package}>"Packages"</Section>
-        <Section href="/collections" segment="collections" icon={icons.library}>"Collections"</Section>
+        <Section href="/collections" segment="collections" icon={icons.library}>
+          "Collections"
+        </Section>
         <Section href="/backup" segment="backup" icon={icons.archive}>"Backup"</Section>
       </nav>
       <div class="row tools">
