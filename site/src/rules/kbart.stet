@@ -15,18 +15,25 @@ const needed_columns: List<Text> = [
   "publication_title", "date_first_issue_online", "date_last_issue_online", "embargo_info",
 ]
 
+// Whether the file is meant as a KBART list, though it may lack a column.
+pub fn has_its_heading(text: Str) -> Bool { columns_of(text).any(it => needed_columns.has(it)) }
+
+fn columns_of(text: Str) -> List<Text> {
+  heading = (text.strip_prefix("\u{feff}") else text).cut('\n').0
+  heading.split('\t').list().map(it => it.trim().lower_ascii())
+}
+
 pub fn read(text: Str, supplier: Supplier) -> TitleList {
   claim if succeeds { result.supplier == supplier }
 
   // KBART never quotes a cell, so this needs no CSV reader.
-  rows = (text.strip_prefix("\u{feff}") else text).lines()
-  columns = (rows.first() else "").split('\t').list().map(it => it.trim().lower_ascii())
+  columns = columns_of(text)
   if needed_columns.first_where(name => not columns.has(name)) is some(missing) {
     fail Mistake { message: "That isn't a KBART title list. It has no column called {missing}." }
   }
 
   var lines = List<Line>(), skipped = List<Skipped>()
-  for index, row in rows {
+  for index, row in text.lines() {
     if index == 0 or row.is_blank() { continue }
     line = read_line(cells_of(row, columns), index + 1, supplier) catch mistake {
       skipped.push(Skipped { number: index + 1, reason: mistake.message })
