@@ -195,7 +195,7 @@ pub proof fn totals_count_each_lost_month(all: [Journal], canceled: [PackageId],
   claim is_tally(shown.next_year, all, canceled, months.a_year_after(today))
 }
 
-fn tally(lost_runs: [Run]) -> Tally {
+pub fn tally(lost_runs: [Run]) -> Tally {
   claim result.months == lost_runs.sum(run => count_of(run))
   claim result.journals == lost_runs.count(run => count_of(run) > 0)
 
