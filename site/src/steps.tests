@@ -59,3 +59,11 @@ pub fn add_collection(tab: BrowserTab, name: Str, kind: CollectionKind) {
 pub fn table_rows(tab: BrowserTab, columns: Size) -> List<Text> {
   tab.texts(css("tbody td")).chunks(columns).map(cells => cells.join("|"))
 }
+
+pub const accept = "I accept that these will no longer be safe"
+
+// What the open dialog says would stop being safe: its totals, and then each journal's row.
+pub fn exposed(tab: BrowserTab) -> List<Text> {
+  tab.texts(css("p.exposed, .exposed p"))
+    + tab.texts(css("dialog tbody td")).chunks(3).map(cells => cells.join("|"))
+}

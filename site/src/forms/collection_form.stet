@@ -1,9 +1,14 @@
 import router
+import ../calendar
 import ../library
+import ../rules/collecting
 import ../rules/edits
 import ../rules/entries
 import ../rules/holdings { CollectionKind }
-import ../rules/register { Collection }
+import ../rules/months { Month }
+import ../rules/register { Collection, Register }
+import ../rules/safety { Exposure }
+import ./acceptance { Acceptance }
 import ./form_dialog { Field, FormDialog }
 
 // With no `collection`, this adds one.
@@ -43,4 +48,41 @@ pub view CollectionForm(collection: Collection?, on.close) {
       </label>
     }
   </FormDialog>
+}
+
+pub view DeletionForm(collection: Collection, on.close) {
+  var accepted = List<Exposure>()
+  var problem: Text? = none
+
+  // The preview follows the register, which another tab may change before it's accepted.
+  live exposures = try_deleting(library.register, collection, calendar.today)
+
+  fn delete() {
+    (opened, ticked, today) = (copy collection, copy @accepted, calendar.today)
+    library.change(
+      "Deleted {opened.name} and its years. Undo brings them back.",
+      it => collecting.delete(edit it, opened, ticked, today),
+    )
+    router.push("/collections")
+  }
+
+  <FormDialog
+    title="Delete this collection?"
+    problem={@problem}
+    save="Delete"
+    on.save={delete() catch mistake { @problem = mistake.message }}
+    on.close={on.close()}
+  >
+    <p class="muted">
+      "Its years will go. Its journals, and their other holdings, stay as they are."
+    </p>
+    if @exposures is some(exposures) {
+      <Acceptance collection={collection.name} exposures={exposures} accepted={edit @accepted}/>
+    }
+  </FormDialog>
+}
+
+// There's no preview if the collection has already gone.
+fn try_deleting(register: Register, collection: Collection, today: Month) -> List<Exposure>? {
+  some(collecting.preview_deletion(register, collection, today)) catch _ { none }
 }

@@ -6,6 +6,7 @@ pub view FormDialog(
   title: Str,
   problem: Text?,
   remove: Str? = none,
+  save: Str = "Save",
   on.save,
   on.remove,
   on.close,
@@ -21,7 +22,7 @@ pub view FormDialog(
           <button type="button" class="ghost danger remove" on.click={on.remove()}>{label}</button>
         }
         <button type="button" on.click={on.close()}>"Close"</button>
-        <button class="primary">"Save"</button>
+        <button class="primary">{save}</button>
       </footer>
     </form>
   </dialog.AlertDialog>

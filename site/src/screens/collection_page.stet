@@ -2,7 +2,7 @@
 import fields
 import icons { Icon }
 import extra/data_table
-import ../forms/collection_form { CollectionForm }
+import ../forms/collection_form { CollectionForm, DeletionForm }
 import ../library
 import ../parts/journal_link { JournalLink }
 import ../rules/holdings { CollectionId, Holding }
@@ -44,6 +44,7 @@ pub view CollectionPage(id: Int) at "/collections/{id}" in Layout {
 
 view Record(collection: Collection) {
   var is_renaming = false
+  var is_deleting = false
   live carried = library.journals.filter(journal => journal.is_from(collection.supplier()))
 
   <title>"{collection.name} · Coverage Register"</title>
@@ -54,11 +55,13 @@ view Record(collection: Collection) {
     </hgroup>
     <div class="row">
       <button on.click={@is_renaming = true}><Icon name={icons.pencil}/>"Rename"</button>
+      <button on.click={@is_deleting = true}><Icon name={icons.trash}/>"Delete collection"</button>
     </div>
   </header>
   if @is_renaming {
     <CollectionForm key={collection.id} collection={collection} on.close={@is_renaming = false}/>
   }
+  if @is_deleting { <DeletionForm collection={collection} on.close={@is_deleting = false}/> }
   <Titles collection={collection} carried={@carried}/>
 }
 

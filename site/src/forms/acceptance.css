@@ -1,0 +1,2 @@
+.exposed { display: grid; gap: 0.25rem }
+.exposed > p { margin: 0 }
