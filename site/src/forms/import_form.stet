@@ -4,7 +4,7 @@ import uploads
 import widgets/toasts
 import ../library
 import ../rules/doubts { Doubt }
-import ../rules/holdings { PackageId }
+import ../rules/holdings { PackageId, Supplier }
 import ../rules/importing { Outcome }
 import ../rules/kbart
 import ../rules/lists { TitleList }
@@ -21,19 +21,8 @@ pub view ImportButton(package: PackageId) {
   // The preview follows the register, which another tab may change before the list is saved.
   live outcome = @pending.map(list => try_out(library.register, list)) else none
 
-  action open(file: File) {
-    restart if running
-
-    text = await Files.read_text(file)
-    read(text) catch mistake { toasts.show(mistake.message, kind: :error) }
-  }
-
-  fn read(text: Text?) {
-    list = kbart.read(
-      text else fail Mistake { message: "That file isn't UTF-8 text." },
-      :package(package),
-    )
-    (@pending, @problem) = (list, none)
+  fn read(text: Str) {
+    (@pending, @problem) = (kbart.read(text, :package(package)), none)
   }
 
   fn save() {
@@ -46,13 +35,11 @@ pub view ImportButton(package: PackageId) {
     @pending = none
   }
 
-  <uploads.FileButton
-    multiple={false}
-    data-tip="A publisher's KBART file"
-    on.files={for file in value { open(file) }}
-  >
-    <Icon name={icons.file_up}/>"Import title list"
-  </uploads.FileButton>
+  <ListButton
+    label="Import title list"
+    tip="A publisher's KBART file"
+    on.read={read(value) catch mistake { toasts.show(mistake.message, kind: :error) }}
+  />
   if @outcome is some(outcome) {
     <FormDialog
       title="Replace this package's years?"
@@ -60,9 +47,25 @@ pub view ImportButton(package: PackageId) {
       on.save={save() catch mistake { @problem = mistake.message }}
       on.close={@pending = none}
     >
-      <Preview outcome={outcome}/>
+      <Changes outcome={outcome} supplier={:package(package)}/>
+      <p class="muted">"Shelves, owned years and other packages stay as they are."</p>
     </FormDialog>
   }
+}
+
+// `on.read` gets the text of the file that's chosen.
+pub view ListButton(label: Str, tip: Str, on.read: Text) {
+  action open(file: File) {
+    restart if running
+
+    text = await Files.read_text(file)
+      else return toasts.show("That file isn't UTF-8 text.", kind: :error)
+    await on.read(text)
+  }
+
+  <uploads.FileButton multiple={false} data-tip={tip} on.files={for file in value { open(file) }}>
+    <Icon name={icons.file_up}/>{label}
+  </uploads.FileButton>
 }
 
 // There's no outcome if the package has been deleted.
@@ -71,8 +74,15 @@ fn try_out(register: Register, list: TitleList) -> Outcome? {
   some(importing.replace_titles(edit trial, list)) catch _ { none }
 }
 
-view Preview(outcome: Outcome) {
+pub view Changes(outcome: Outcome, supplier: Supplier) {
   live skipped = outcome.skipped
+
+  // A collection's file is mended row by row, so it needs every reason.
+  live reasons = if supplier is :package(_) {
+    min(@skipped.size, most_reasons)
+  } else {
+    @skipped.size
+  }
 
   <ul class="list changes">
     <li>
@@ -80,8 +90,12 @@ view Preview(outcome: Outcome) {
     </li>
     <li><div>"Journals that will be added to it"</div><b>{outcome.added.with_commas()}</b></li>
     <li>
-      <div>"Journals that will leave this package"</div><b>{outcome.dropped.with_commas()}</b>
+      <div>"Journals that will leave this {supplier.noun()}"</div>
+      <b>{outcome.dropped.with_commas()}</b>
     </li>
+    if supplier is :collection(_, :owned) {
+      <li><div>"Lines that will be cut at that date"</div><b>{outcome.cut.with_commas()}</b></li>
+    }
   </ul>
   if not outcome.namesakes.is_empty() {
     <div class="alert warning namesakes">
@@ -100,7 +114,7 @@ view Preview(outcome: Outcome) {
   if not outcome.doubts.is_empty() {
     <div class="alert warning doubts">
       <p>
-        "These lines may give a journal years that the package hasn't got, which can hide a loss. If one is wrong, correct it in the list, or on the journal's page afterwards."
+        "These lines may give a journal years that the {supplier.noun()} hasn't got, which can hide a loss. If one is wrong, correct it in the list, or on the journal's page afterwards."
       </p>
       <ul>
         for index, doubt in outcome.doubts key index { <li>{doubt_text(doubt)}</li> }
@@ -108,17 +122,16 @@ view Preview(outcome: Outcome) {
     </div>
   }
   if not @skipped.is_empty() {
-    <details>
+    <details class="skipped">
       <summary>"{@skipped.size.with_noun("line", "lines")} will be left out"</summary>
       <ul>
-        for line in @skipped[..min(@skipped.size, most_reasons)] {
+        for line in @skipped[..@reasons] {
           <li>"Line {line.number}: {line.reason}"</li>
         }
-        if @skipped.size > most_reasons { <li>"And {@skipped.size - most_reasons} more."</li> }
+        if @skipped.size > @reasons { <li>"And {@skipped.size - @reasons} more."</li> }
       </ul>
     </details>
   }
-  <p class="muted">"Shelves, owned years and other packages stay as they are."</p>
 }
 
 fn doubt_text(doubt: Doubt) -> Text {

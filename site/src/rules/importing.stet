@@ -153,10 +153,7 @@ pub fn replace_titles(edit library: Register, list: TitleList) -> Outcome {
   }
 
   supplier = list.supplier
-  if not library.has(supplier) {
-    fail gone(if supplier is :package(_) { "package" } else { "collection" })
-  }
-
+  if not library.has(supplier) { fail gone(supplier.noun()) }
   var carried = List<JournalId>()
   for id, journal in library.journals {
     if journal.is_from(supplier) { carried.push(id) }

@@ -3,6 +3,7 @@ import fields
 import icons { Icon }
 import extra/data_table
 import ../forms/collection_form { CollectionForm, DeletionForm }
+import ../forms/collection_import { CollectionImport }
 import ../library
 import ../parts/journal_link { JournalLink }
 import ../rules/holdings { CollectionId, Holding }
@@ -75,6 +76,7 @@ view Titles(collection: Collection, carried: [Journal]) {
 
   <div class="row spread">
     <data_table.Search table={@table} label="Search its titles"/>
+    <CollectionImport collection={collection}/>
   </div>
   <data_table.Table
     table={@table}
