@@ -274,3 +274,50 @@ test "a line with no last date is listed as for a package, though it's cut" {
     "Line 2, Estuarine Res. Q., has a former title's ISSN and no last date, and will count for Coastal Systems too.",
   ]
 }
+
+test "a holding keeps its collection through a join, a correction and a backup" {
+  set_time_limit(120s)
+  tab = open_tab("/")
+  add_collection(tab, "Annex", :print)
+  choose_lines(tab, ["Alder Notes||1990|1999|", "Birch Papers||2000|2005|"])
+  tab.click("Save")
+  tab.click("Alder Notes")
+  tab.click("Record a name change")
+  save(tab, [("New title", "Birch Papers"), ("First used in", "2000")])
+  tab.click("Join them")
+
+  tab.click(css(".lane:nth-child(4) .holding button"))
+  expect tab.value("Years") == "1990–1999" and tab.count(css("dialog .segmented")) == 0
+  save(tab, [("Years", "1992-1999"), ("Location", "Row 4")])
+
+  tab.click("Backup")
+  tab.click("Download a backup")
+  tab.click("Start empty")
+  tab.click("Replace")
+  tab.click("Backup")
+  choose_file(tab, tab.downloads()[0].body)
+  expect tab.is_visible("Restore 9 journals, 5 packages and 1 collection?")
+  tab.click("Replace")
+  tab.click("Birch Papers")
+  expect tab.texts(css(".holding strong")) == ["Row 4", "Annex"]
+  expect tab.texts(css(".holding .collection")) == List.filled(2, "In the collection Annex")
+
+  open_collection(tab, "Annex")
+  tab.click("Delete collection")
+  expect exposed(tab) == [
+    "14 years from 1 journal would stop being safe from any cancellation.",
+    "Of that, 14 years from 1 journal couldn't be read at all today.",
+    "Birch Papers|1992–2005|1992–2005",
+  ]
+}
+
+test "an owned collection's holding still needs an end, and can be removed" {
+  tab = open_tab("/")
+  import_perpetual(tab)
+  tab.click("Annals of Applied Acoustics")
+  tab.click("Edit Meridian perpetual")
+  save(tab, [("Years", "1995-")])
+  expect problem(tab) == "Owned years need an end. Give the last one that's been paid for."
+  tab.click("Delete holding")
+  expect coverage(tab)[2] == "Jan 1975–Jun 1983, Nov 1983–Dec 1998"
+}

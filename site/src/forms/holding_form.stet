@@ -3,7 +3,7 @@ import ../calendar
 import ../library
 import ../rules/edits
 import ../rules/entries
-import ../rules/holdings { Holding, PackageId, Source, Terms, Unit, Wall }
+import ../rules/holdings { CollectionId, Holding, PackageId, Source, Terms, Unit, Wall }
 import ../rules/journals { Journal }
 import ../rules/notation { Mistake }
 import ./form_dialog { Field, FormDialog }
@@ -20,6 +20,7 @@ data WallEntry { length: Text = "", unit: Unit = :months }
 data Entry {
   kind: Kind,
   package: Int? = none,
+  collection: CollectionId? = none,
   place: Text = "",
   years: Text = "",
   withholds: WallEntry = WallEntry {},
@@ -29,8 +30,8 @@ data Entry {
 fn entry_for(holding: Holding) -> Entry {
   years = notation.run_text(holding.years)
   match holding.source {
-    :shelf(place) => Entry { kind: :shelf, place, years }
-    :owned(place) => Entry { kind: :owned, place, years }
+    :shelf(place) => Entry { kind: :shelf, collection: holding.collection, place, years }
+    :owned(place) => Entry { kind: :owned, collection: holding.collection, place, years }
     :package(terms) => Entry {
       kind: :package,
       package: Int(terms.package),
@@ -54,7 +55,7 @@ fn Entry.holding(self) -> Holding {
     })
   }
 
-  entries.holding(source, @years)
+  entries.holding(source, @years, collection: @collection)
 }
 
 // With no `holding`, this adds one.
@@ -81,13 +82,17 @@ pub view HoldingForm(journal: Journal, holding: Holding?, on.close) {
     }}
     on.close={on.close()}
   >
-    <div class="segmented" role="group" aria-label="How it's held">
-      for kind in Kind.all {
-        <button type="button" aria-pressed={@entry.kind == kind} on.click={@entry.kind = kind}>
-          {kind.label}
-        </button>
-      }
-    </div>
+    if @entry.collection is some(id) {
+      <InCollection id={id}/>
+    } else {
+      <div class="segmented" role="group" aria-label="How it's held">
+        for kind in Kind.all {
+          <button type="button" aria-pressed={@entry.kind == kind} on.click={@entry.kind = kind}>
+            {kind.label}
+          </button>
+        }
+      </div>
+    }
     match @entry.kind {
       :package => <PackageField package={edit @entry.package}/>
       :shelf => <Field
@@ -120,6 +125,15 @@ fn preview(journal: Journal, entry: Entry) -> Text {
   holding = entry.holding() catch _ { return "What this supplies will show here." }
   supplied = journal.supplied_by(holding, calendar.today)
   "Today this supplies {if supplied.is_empty() { "nothing" } else { notation.run_text(supplied) }}."
+}
+
+// Another tab may have deleted the collection.
+view InCollection(id: CollectionId) {
+  collection = library.register.collections.get(id) else return
+
+  <p class="muted">
+    "{collection.kind.label}, in the collection {collection.name}. Its next import will replace this holding."
+  </p>
 }
 
 view PackageField(edit package: Int?) {

@@ -55,6 +55,11 @@ pub view HoldingLane(
         <div>
           <strong>{library.register.label(holding)}</strong>
           <small>{terms_text(holding)}</small>
+          if library.register.collection_of(holding) is some(collection) {
+            <small class="collection">
+              "In the collection " <a href="/collections/{Int(collection.id)}">{collection.name}</a>
+            </small>
+          }
         </div>
         children()
       </div>

@@ -259,6 +259,19 @@ pub fn replace_holding(edit library: Register, id: JournalId, before: Holding?, 
     library.journals.get(id) is some(journal) and journal.holdings.has(holding)
   }
 
+  // A correction keeps a collection's holding in it, as the same kind, and puts no other there.
+  claim if succeeds and after is some(holding) { holding.collection == before?.collection }
+  claim if succeeds
+      and after is some(holding)
+      and before is some(opened)
+      and opened.collection is not none {
+    holding.supplier() == opened.supplier()
+  }
+
+  if after is some(holding) and holding.collection != before?.collection {
+    fail Mistake { message: "A holding can't be moved into or out of a collection." }
+  }
+
   var journal = library.journal(id)
   if not swap_in(edit journal.holdings, before, after) { fail gone("holding") }
   library.save_journal(journal)

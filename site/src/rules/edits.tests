@@ -1,4 +1,4 @@
-import ./helpers { month, on_shelf, owned }
+import ./helpers { collected, month, on_shelf, owned }
 
 fn details(title: Str, issns: List<Text> = []) -> Details {
   Details { name: Name { title, issns } }
@@ -103,4 +103,23 @@ test "a collection has a name that no other has, and only the one that was opene
   rename_collection(edit library, annex, "The Annex")
   expect rename_collection(edit library, annex, "Depot") fails Mistake { .. }
   expect library.collections.values().map(it => it.name) == ["The Annex", "Store"]
+}
+
+test "a correction can't change a holding's collection, or its kind within one" {
+  var library = register.empty()
+  id = add_journal(edit library, details("Tides"))
+  (annex, store) =
+    (library.add_collection("Annex", :print), library.add_collection("Store", :print))
+  before = collected(annex, on_shelf("1990"))
+  library.add_holding(id, before)
+  for after in [
+    on_shelf("1990"),
+    collected(store, on_shelf("1990")),
+    collected(annex, owned("1990")),
+  ] {
+    expect replace_holding(edit library, id, before, after) fails Mistake { .. }
+  }
+
+  replace_holding(edit library, id, before, collected(annex, on_shelf("1991")))
+  expect library.journal(id).holdings == [collected(annex, on_shelf("1991"))]
 }

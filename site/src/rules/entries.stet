@@ -1,6 +1,6 @@
 // Turns what's typed in the forms into values, or says what's wrong with it.
 import unicode
-import ./holdings { Holding, Source, Unit, Wall, WallLength }
+import ./holdings { CollectionId, Holding, Source, Unit, Wall, WallLength }
 import ./journals { Name }
 import ./months
 import ./notation { Mistake }
@@ -67,10 +67,10 @@ pub fn wall(length: Str, unit: Unit) -> Wall? {
   fail Mistake { message: "The number of months or years has to be from 1 to {holdings.max_wall}." }
 }
 
-pub fn holding(take source: Source, years: Str) -> Holding {
+pub fn holding(take source: Source, years: Str, collection: CollectionId? = none) -> Holding {
   claim if succeeds and result.source is :owned(_) { not result.years.has(months.latest) }
 
-  entered = Holding { source, years: notation.read_run(years) }
+  entered = Holding { source, years: notation.read_run(years), collection }
   check_ending(entered)
   entered
 }

@@ -1,5 +1,5 @@
 // Joins two records that turn out to be one journal, before and after a change of name.
-import ./holdings { Holding, PackageId, Source }
+import ./holdings { Holding, PackageId, Source, Supplier }
 import ./journals { Journal, Rename, can_read, is_published, is_stray }
 import ./months { Month }
 import ./runs { Run }
@@ -11,6 +11,16 @@ pub fn joined(earlier: Journal, later: Journal, since: Month) -> Journal {
     every month: Month {
       records(result, source, month)
         == (counts(earlier, source, month) or counts(later, source, month))
+    }
+  }
+
+  // So has each collection.
+  claim every supplier: Supplier {
+    every month: Month {
+      has_from(result.holdings, supplier, month)
+        == [earlier, later].any(
+          it => has_from(it.holdings, supplier, month) and is_published(it, month, months.latest)
+        )
     }
   }
 
@@ -43,6 +53,10 @@ pub fn joined(earlier: Journal, later: Journal, since: Month) -> Journal {
 
 pub spec fn records(journal: Journal, source: Source, month: Month) -> Bool {
   any holding in journal.holdings { holding.source == source and holding.years.has(month) }
+}
+
+spec fn has_from(held: [Holding], supplier: Supplier, month: Month) -> Bool {
+  any holding in held { holding.supplier() == supplier and holding.years.has(month) }
 }
 
 pub spec fn counts(journal: Journal, source: Source, month: Month) -> Bool {
