@@ -56,6 +56,11 @@ a.journal-title:hover { text-decoration: underline }
   .journal-table .track { min-height: 1.8rem }
 }
 
+/* Between a phone and a laptop, the bar has room for just the screens' names. */
+@media (48rem < width < 62rem) {
+  .shell > header nav svg { display: none }
+}
+
 .tools { --gap: 0.1rem; flex-wrap: nowrap }
 .pair { display: grid; grid-template-columns: 1fr 1fr; align-items: start; gap: 1rem }
 .pair > * { margin: 0 }

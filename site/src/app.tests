@@ -1,7 +1,9 @@
 // Tests of the page as a whole. Each screen's own are beside it.
 import test_tabs { css, open_tab }
 import ./rules/helpers { title_list }
-import ./steps { choose_file, has_bar, look_up, open_journal, save, summary }
+import ./steps {
+  accept, add_collection, choose_file, exposed, has_bar, look_up, open_journal, save, summary,
+}
 
 with test_tabs
 
@@ -14,6 +16,14 @@ test "every screen fits a phone" {
     "/packages/2", "/collections", "/backup",
   ] {
     tab.visit(address)
+    expect not tab.overflows_horizontally(css("html"))
+  }
+}
+
+test "the bar fits a tablet" {
+  tab = open_tab("/collections")
+  for width in [768, 769, 992] {
+    tab.resize(width, 740)
     expect not tab.overflows_horizontally(css("html"))
   }
 }
@@ -50,6 +60,36 @@ test "three packages of two thousand titles each are imported, searched and canc
   expect summary(tab)[2..4] == ["58,000 years", "from 2,000 journals"]
   tab.click("Show more (1,980 to go)")
   expect tab.count(css(".loss")) == 40
+}
+
+test "three thousand owned titles are imported, imported again with less, and deleted" {
+  set_time_limit(120s)
+  tab = open_tab("/")
+  add_collection(tab, "Perpetual", :owned)
+  rows = List.filled_by(3000, number => "Journal of Subject {number} Studies,v.1(1990)-")
+  for (paid, is_less) in [("2020", false), ("2019", true)] {
+    choose_file(tab, "Title,Years\n{rows.join("\n")}".bytes)
+    tab.type("Paid through", paid)
+    if is_less {
+      expect exposed(tab)[0].starts_with("3,000 years from 3,000 journals")
+      tab.click(accept)
+    }
+
+    tab.click("Save")
+  }
+
+  tab.click("Delete collection")
+  expect exposed(tab)[0].starts_with("90,000 years from 3,000 journals")
+  tab.click(accept)
+
+  // The table's own buttons are inside the form, and mustn't send it.
+  tab.click(css("dialog button[aria-label=\"Next page\"]"))
+  expect exposed(tab)[2] == "Journal of Subject 25 Studies|1990–2019|1990–2019"
+  tab.click(css("dialog th button"))
+  tab.click("Download as a spreadsheet")
+  expect tab.downloads()[0].text().lines().size == 3001
+  tab.click("Delete")
+  expect tab.is_visible("There are no collections yet.")
 }
 
 test "clicking and typing at random never breaks the page" {

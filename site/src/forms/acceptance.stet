@@ -34,12 +34,12 @@ pub view Acceptance(collection: Str, exposures: List<Exposure>, edit accepted: L
       <p>"Of that, " <b>{tally_text(@totals.unreadable)}</b> " couldn't be read at all today."</p>
     }
   </div>
-  <Stretches exposures={exposures}/>
   <div class="row">
     <button type="button" class="small" on.click={download(exposures, collection)}>
       <Icon name={icons.download}/>"Download as a spreadsheet"
     </button>
   </div>
+  <Stretches exposures={exposures}/>
   <label>
     <input
       type="checkbox"
@@ -75,7 +75,7 @@ view Stretches(exposures: [Exposure]) {
   ]
   live table = data_table.table(@rows, row => "{row.id}", @columns, default_sort: "title")
 
-  <data_table.Table table={@table} label="Stretches that would stop being safe"/>
+  <data_table.Table table={@table} label="Stretches that would stop being safe" style.max-height="18rem"/>
   if @table.page_count > 1 { <data_table.Footer table={@table}/> }
 }
 
