@@ -62,7 +62,11 @@ fn row_for(exposure: Exposure) -> Row {
     id: Int(exposure.id),
     title: exposure.title,
     exposed: notation.run_text(exposure.exposed),
-    unreadable: if exposure.unreadable.is_empty() { "Nothing" } else { notation.run_text(exposure.unreadable) },
+    unreadable: if exposure.unreadable.is_empty() {
+      "Nothing"
+    } else {
+      notation.run_text(exposure.unreadable)
+    },
   }
 }
 
@@ -75,7 +79,11 @@ view Stretches(exposures: [Exposure]) {
   ]
   live table = data_table.table(@rows, row => "{row.id}", @columns, default_sort: "title")
 
-  <data_table.Table table={@table} label="Stretches that would stop being safe" style.max-height="18rem"/>
+  <data_table.Table
+    table={@table}
+    label="Stretches that would stop being safe"
+    style.max-height="18rem"
+  />
   if @table.page_count > 1 { <data_table.Footer table={@table}/> }
 }
 

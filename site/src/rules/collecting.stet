@@ -1,7 +1,8 @@
 // Imports into a collection, and deletes one. Either may take years that someone relies on, so it
 // has a preview, and is refused unless just those years have been accepted.
-import ./holdings { CollectionId }
-import ./importing { Outcome }
+import ./holdings { CollectionId, Holding }
+import ./importing { Outcome, holds }
+import ./journals { JournalId }
 import ./lists { TitleList }
 import ./months { Month }
 import ./name_index { is_match }
@@ -45,15 +46,11 @@ pub fn check_usable(outcome: Outcome) {
 
 // Whether every journal is still there, with just the holdings that it had outside the collection.
 spec fn changes_only(collection: CollectionId, before: Register, after: Register) -> Bool {
-  (every id, _ in before.journals { after.journals.has(id) })
-    and every id, journal in after.journals {
-      journal.holdings.filter(it => it.collection != collection)
-        == if before.journals.get(id) is some(earlier) {
-          earlier.holdings.filter(it => it.collection != collection)
-        } else {
-          []
-        }
+  (every id, _ in before.journals { after.journals.has(id) }) and every id: JournalId {
+    every holding: Holding {
+      holding.collection == collection or holds(after, id, holding) == holds(before, id, holding)
     }
+  }
 }
 
 // Whether each of the collection's months is stated by a line for its journal, and is paid for if
@@ -73,6 +70,15 @@ spec fn gives_only(chosen: Import, collection: CollectionId, library: Register) 
 }
 
 fn replace_years(edit library: Register, chosen: Import, today: Month) -> Outcome {
+  claim every id, _ in (old library).journals { library.journals.has(id) }
+  claim if succeeds and chosen.list.supplier is :collection(id, _) {
+    changes_only(id, old library, library)
+  }
+
+  claim if succeeds and chosen.list.supplier is :collection(id, _) {
+    gives_only(chosen, id, library)
+  }
+
   if chosen.list.supplier is not :collection(_, :owned) {
     return importing.replace_titles(edit library, chosen.list)
   }

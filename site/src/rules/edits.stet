@@ -284,6 +284,9 @@ pub fn put_package(
   name: Str,
   yearly_price: Price,
 ) -> PackageId {
+  claim library.journals == (old library).journals
+  claim library.collections == (old library).collections
+
   // Only the name and the price that were opened can go.
   claim every other, package in (old library).packages {
     library.packages.get(other) == package or before == package

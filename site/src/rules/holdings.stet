@@ -62,7 +62,9 @@ pub table CollectionKind | label: Str {
 // What a title list can be imported into.
 pub type Supplier = package(PackageId) | collection(CollectionId, CollectionKind)
 
-pub fn Supplier.noun(self) -> Text { if self is :package(_) { "package" } else { "collection" } }
+pub fn Supplier.noun(self) -> Text {
+  if self is :package(_) { "package" } else { "collection" }
+}
 
 pub fn Holding.supplier(self) -> Supplier? {
   match @source {

@@ -71,7 +71,7 @@ spec fn adds_nothing_else(before: Register, after: Register, supplier: Supplier)
     }
 }
 
-spec fn holds(library: Register, id: JournalId, holding: Holding) -> Bool {
+pub spec fn holds(library: Register, id: JournalId, holding: Holding) -> Bool {
   library.journals.get(id) is some(journal) and journal.holdings.has(holding)
 }
 
@@ -142,6 +142,13 @@ pub fn replace_titles(edit library: Register, list: TitleList) -> Outcome {
   claim shares_no_more(old library, library)
   claim loses_nothing(old library, library, list.supplier)
   claim adds_nothing_else(old library, library, list.supplier)
+
+  claim every id: JournalId {
+    every holding: Holding {
+      holding.supplier() == list.supplier
+        or holds(library, id, holding) == holds(old library, id, holding)
+    }
+  }
 
   // The supplier's old years are gone, and it has each line's, unless the line matches two
   // journals.

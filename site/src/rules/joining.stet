@@ -18,9 +18,7 @@ pub fn joined(earlier: Journal, later: Journal, since: Month) -> Journal {
   claim every supplier: Supplier {
     every month: Month {
       has_from(result.holdings, supplier, month)
-        == [earlier, later].any(
-          it => has_from(it.holdings, supplier, month) and is_published(it, month, months.latest)
-        )
+        == (counts_from(earlier, supplier, month) or counts_from(later, supplier, month))
     }
   }
 
@@ -59,6 +57,10 @@ spec fn has_from(held: [Holding], supplier: Supplier, month: Month) -> Bool {
   any holding in held { holding.supplier() == supplier and holding.years.has(month) }
 }
 
+spec fn counts_from(journal: Journal, supplier: Supplier, month: Month) -> Bool {
+  has_from(journal.holdings, supplier, month) and is_published(journal, month, months.latest)
+}
+
 pub spec fn counts(journal: Journal, source: Source, month: Month) -> Bool {
   records(journal, source, month) and is_published(journal, month, months.latest)
 }
@@ -83,6 +85,12 @@ fn within_life(journal: Journal) -> List<Holding> {
     every month: Month {
       result.any(it => it.source == source and it.years.has(month))
         == counts(journal, source, month)
+    }
+  }
+
+  claim every supplier: Supplier {
+    every month: Month {
+      has_from(result, supplier, month) == counts_from(journal, supplier, month)
     }
   }
 

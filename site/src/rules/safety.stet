@@ -10,10 +10,9 @@ pub data Exposure { key id: JournalId, title: Text, exposed: Run, unreadable: Ru
 
 // A month is safe if it has come out, and is owned or on a shelf.
 pub spec fn is_safe(journal: Journal, month: Month, today: Month) -> Bool {
-  is_published(journal, month, today)
-    and any holding in journal.holdings {
-      holding.source is :owned(_) | :shelf(_) and holding.years.has(month)
-    }
+  is_published(journal, month, today) and any holding in journal.holdings {
+    holding.source is :owned(_) | :shelf(_) and holding.years.has(month)
+  }
 }
 
 // That's the same as being readable with every package canceled.
@@ -69,6 +68,11 @@ pub fn exposures(before: Register, after: Register, today: Month) -> List<Exposu
 
   var found = List<Exposure>()
   for id, journal in before.journals {
+    invariant every it in found { not _rest.has(it.id) and is_true(it, before, after, today) }
+    invariant every done, earlier in before.journals {
+      _rest.has(done) or found.any(it => it.id == done) or stays_safe(earlier, after, today)
+    }
+
     kept = after.journals.get(id) else panic("the journal has gone")
     if exposure_of(journal, kept, today) is some(exposure) { found.push(exposure) }
   }

@@ -62,7 +62,9 @@ view Record(collection: Collection) {
   if @is_renaming {
     <CollectionForm key={collection.id} collection={collection} on.close={@is_renaming = false}/>
   }
-  if @is_deleting { <DeletionForm collection={collection} on.close={@is_deleting = false}/> }
+  if @is_deleting {
+    <DeletionForm collection={collection} on.close={@is_deleting = false}/>
+  }
   <Titles collection={collection} carried={@carried}/>
 }
 
