@@ -68,11 +68,11 @@ A line whose title is in the register, but only with different ISSNs or as an ot
 
 ## Collections
 
-A collection is owned or print, which is fixed when it's added. It has no price and can't be canceled. Its name is one that no other collection has, compared as packages' names are. Its years count everywhere as typed ones do, under the line's place, or else the collection's present name. One of its holdings can be corrected or removed on the journal's page, but keeps its kind and its collection, so the next import replaces it too.
+A collection is owned or print, which is fixed when it's added. It has no price and can't be canceled. Its name is one that no other collection has. Its years count everywhere as typed ones do, under the line's place, or else the collection's present name. One of its holdings can be corrected or removed on the journal's page, but keeps its kind and its collection, so the next import replaces it too.
 
 **Files.** A collection imports a KBART list or a comma-separated file, in UTF-8. Their lines are matched as a package's are. One that can't be read is left out whole, and each is listed by its row number, with the heading as 1. So is a KBART line with an embargo or a rolling window. A file with no usable line is refused.
 
-A comma-separated file needs the columns Title and Years, and may have ISSN and Place, in any order and case. Others are ignored. A file that has one of those four twice is refused. An ISSN cell may have several, and whatever in it isn't a valid ISSN is ignored, as in a KBART list. A row is left out if it has a misplaced quote, or text beyond the heading's last column.
+A comma-separated file needs the columns Title and Years, and may have ISSN and Place, in any order and case. Others are ignored. A file that has one of those four twice is refused. An ISSN cell may have several, and whatever in it isn't a valid ISSN is ignored, as in a KBART list. A row is left out if it has a misplaced quote, or text beyond the heading's last column. A blank one is passed over.
 
 **Years** are written as in the holding form, or as a catalog writes whole volumes: `v.1(1971)-v.14(1984), v.17(1987)-`. Only the bracketed years count, and each counts whole. Nothing more is guessed, so a catalog statement is left out if it has:
 
@@ -97,8 +97,12 @@ These are proved for every register, selection and date, of the code in site/src
 - **A renamed journal is found under each of its titles,** and each that it's also listed as, when the title is entered just as it's recorded. Unless the text also has a journal's ISSN in it, that journal is then answered if no other has had that very title, and none is answered otherwise. A title that differs just in the apostrophe of a final "'s" counts as that very title, by a helper that's only tested. Finding one inside a citation, in other case or accents, abbreviated or by ISSN is only tested, and so is which of several is then answered. (titles.stet)
 - **A tie isn't answered.** Unasked, a journal is answered just when it ranks above every other that was found, and isn't one that's only offered. The ranking itself is only tested, as is that the order of the journals and their names makes no difference, and that offers look different. (titles.stet, offers.stet)
 - **A title that's only offered isn't answered until it's picked.** Unasked, a journal is answered only for its ISSN, its title or the beginnings of its words typed alone, or a title that meets the first four conditions under "When a citation is answered". The fifth is only tested. So are the helpers that this claim shares with the code, which recognize a word, an abbreviation, a break, a lone word, a label, a date and an ISSN, and where a title's own minor words end. (titles.stet)
-- **An import gives a package just its list's years.** None of its old years stays unless a line has it. Each line's years go to a journal that it matches, which is the register's own if there is one. That journal then has the line's title, or one that counts as the same, as a name or an other title. That typing the line's title finds it is only tested. A line is left out only if it matches two journals, counting those that the list adds, and it's then reported. The import is refused only if the package has gone. (importing.stet, name_index.stet)
-- **An import adds and takes no other holding,** whether a shelf, an owned year or another package's. It changes no journal's dates, takes no name, other title or ISSN, and never gives one ISSN to two journals. Reading the lines from the file is only tested, and so is when two titles count as the same. Which journals are added, which name gains an ISSN, which other titles are kept, and the preview's counts and warnings of a second journal are tested against a plain version. Its list of lines that may hide a loss is tested against a table of cases. (importing.stet, kbart.stet, doubts.stet)
+- **An import gives a package or a collection just its list's years.** None of its old years stays unless a line has it. Each line's years go to a journal that it matches, which is the register's own if there is one. That journal then has the line's title, or one that counts as the same, as a name or an other title. That typing the line's title finds it is only tested. A line is left out only if it matches two journals, counting those that the list adds, and it's then reported. A package's import is refused only if the package has gone. (importing.stet, name_index.stet)
+- **An import adds and takes no other holding,** whether it's typed, or another package's or collection's. It changes no journal's dates, takes no name, other title or ISSN, and never gives one ISSN to two journals. Reading the lines from the file is only tested, and so is when two titles count as the same. Which journals are added, which name gains an ISSN, which other titles are kept, and the preview's counts and warnings of a second journal are tested against a plain version. Its list of lines that may hide a loss is tested against a table of cases. (importing.stet, kbart.stet, doubts.stet)
+- **A collection is imported or deleted only if just the months that stop being safe were accepted.** The accepted stretches have each such month and no other, name each journal once, and say truly which months can't then be read. Safe is the same as readable with every package canceled. A refusal changes nothing, and the totals count each month once. That the preview shows those stretches, and that accepting them is enough, is tested against a plain version. The tick and the spreadsheet are only tested. (collecting.stet, safety.stet)
+- **That changes no holding but the collection's,** and takes no journal. Importing into a package, deleting it or changing its details changes none of a collection's holdings. (collecting.stet, importing.stet, register.stet, edits.stet)
+- **A collection gets no month that its lines don't state,** and no owned month after the paid-through date, which is no later than next year. Cutting a line keeps all its months up to that date. Reading the lines, a catalog's years and the date is only tested, and so are the count of cut lines and the refusal of a file with no usable line. (collecting.stet, lists.stet)
+- **A holding keeps its kind and its collection** through a correction, and a join leaves each collection just the months that it had within each record's dates. No holding outlasts its collection. A collection isn't given a name that another has, and renaming it changes no holding and no kind. Backups, and the name that a holding is shown under, are only tested. (edits.stet, joining.stet, register.stet)
 - **The placeholder 0000-0000 is never read as an ISSN,** by the one function that lists, citations and forms use. Leaving it out of an older register is only tested. (words.stet)
 - **Gaps are never smoothed over.** Combining holdings adds no month and drops none. A journal's gaps are exactly the published months that can't be read, from its beginning, or else from its first recorded month or its first name change, whichever is earlier. Its line in the list of journals is given each such month as a gap, and each readable one in just one color, the safest that applies. No axis cuts off a gap in that line, or a lost month on a loss's card. Where a bar lands on the screen is only tested. (runs.stet, journals.stet, overview.stet, axis.stet, losses.stet)
 - **Joining two records** keeps every name, each other title that isn't now a name or a repeat, and just the months that each record had within its own dates, from the same source. After a join, every owned or shelved month of both still counts, except that a run with no end stops where its record or the joined journal ceased. No other journal changes, and a refused join changes nothing. From the date that was entered, the journal has a name that matches the one entered, and it has the entered ISSNs. The later record's remaining names come after that. The lists behind the warning have every package month that's dropped, apart from a ceased title's "to the present", and every run with no end that carries on. The months that a journal's page points out as outside its dates are proved too. That a sound join is accepted is only tested, and so is the warning's text. (joining.stet, edits.stet, journals.stet)
@@ -106,9 +110,9 @@ These are proved for every register, selection and date, of the code in site/src
 
 It's also proved, in app.stet, that the function which swaps in a backup, the example or an empty register is only called after a yes, and so is the one that discards a damaged register. That no save loses one is only tested.
 
-**Checked at run time:** a saved register or a backup isn't loaded if a holding names an unknown package.
+**Checked at run time:** a saved register or a backup isn't loaded if a holding names an unknown package, or a collection that's unknown or of the other kind.
 
-**Only tested,** besides what's named above: reading and writing years and prices; the checks on a journal's dates; saving, Undo, the ticks and two tabs at once; and all that the page draws. The page tests compare its figures with answers worked out by hand, and one uses 2,000 titles in three packages. Another measures the bars of ten registers in a real browser, and compares each month with a model.
+**Only tested,** besides what's named above: reading and writing years and prices; the checks on a journal's dates; saving, Undo, the ticks and two tabs at once; and all that the page draws. The page tests compare its figures with answers worked out by hand, and they go up to 2,000 titles in three packages, and 3,000 in a collection. One measures the bars of ten registers in a real browser, and compares each month with a model.
 
 ## Where the brief was silent
 
@@ -121,7 +125,7 @@ It's also proved, in app.stet, that the function which swaps in a backup, the ex
 - A month that a rolling window will drop before its embargo lifts isn't listed as opening.
 - Undo and Redo untick a package that they remove or rename.
 - A tab that couldn't save, and has since fallen behind another, keeps its own copy and doesn't save it over the other's.
-- Forms and imports compare titles without case, accents, punctuation or minor words, and packages' names too. There and in every search, a word's final "'s" is the same with either apostrophe or with none.
+- Forms and imports compare titles without case, accents, punctuation or minor words, and packages' and collections' names too. There and in every search, a word's final "'s" is the same with either apostrophe or with none.
 - Two journals may share a title only if both have ISSNs and those differ.
 
 ## The code
