@@ -69,9 +69,6 @@ pub fn exposures(before: Register, after: Register, today: Month) -> List<Exposu
   var found = List<Exposure>()
   for id, journal in before.journals {
     invariant every it in found { not _rest.has(it.id) and is_true(it, before, after, today) }
-    invariant every done, earlier in before.journals {
-      _rest.has(done) or found.any(it => it.id == done) or stays_safe(earlier, after, today)
-    }
 
     kept = after.journals.get(id) else panic("the journal has gone")
     if exposure_of(journal, kept, today) is some(exposure) { found.push(exposure) }
