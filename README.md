@@ -70,7 +70,7 @@ A line whose title is in the register, but only with different ISSNs or as an ot
 
 A collection is owned or print, which is fixed when it's added. It has no price and can't be canceled. Its name is one that no other collection has. Its years count everywhere as typed ones do, under the line's place, or else the collection's present name. One of its holdings can be corrected or removed on the journal's page, but keeps its kind and its collection, so the next import replaces it too.
 
-**Files.** A collection imports a KBART list or a comma-separated file, in UTF-8. Their lines are matched as a package's are. One that can't be read is left out whole, and each is listed by its row number, with the heading as 1. So is a KBART line with an embargo or a rolling window. A file with no usable line is refused.
+**Files.** A collection imports a KBART list or a comma-separated file, in UTF-8, which Excel calls "CSV UTF-8". Their lines are matched as a package's are. One that can't be read is left out whole, and each is listed by its row number, with the heading as 1. So is a KBART line with an embargo or a rolling window. A file with no usable line is refused.
 
 A comma-separated file needs the columns Title and Years, and may have ISSN and Place, in any order and case. Others are ignored. A file that has one of those four twice is refused. An ISSN cell may have several, and whatever in it isn't a valid ISSN is ignored, as in a KBART list. A row is left out if it has a misplaced quote, or text beyond the heading's last column. A blank one is passed over.
 
