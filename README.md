@@ -9,17 +9,29 @@ A library's register of journals, packages and print runs. It shows which years 
 
 A host should answer unknown paths, such as /cancel, with index.html.
 
+## Open question
+
+- When packages cover for each other, which should "Tick what we can spare" choose? The ticket doesn't say, so it tries the most expensive first. That isn't always the largest saving: if one package at $1,000 has the same years as two at $600, it ticks the one. Tick either of the two by hand first, and it adds the other.
+
 ## Using it
 
 A first visit shows an invented library. "Start your own register", at the foot of the page, empties it.
 
 - **Find.** Paste a citation, or type a journal and a year, to see where it can be read today and when an embargo will lift. The page says how it recognized the journal, and the date that it read can be corrected.
-- **Cancellations.** Tick packages to see the saving, and each stretch that would vanish today and in the same month next year. Each package says what ticking it would change, given the other ticks. The stretches can be downloaded as a spreadsheet.
+- **Cancellations.** Tick packages to see the saving, and each stretch that would vanish today and in the same month next year. Each package says what ticking it would change, given the other ticks. The stretches can be downloaded as a spreadsheet. A button ticks the packages that would lose nothing more. See "Tick what we can spare" below.
 - **Journals.** Record titles, name changes, and holdings: a package's years, a print run, or years that are owned. Write years as `1971–1984, Jun 1987–1990, 1995–present`. A name change to a title that has its own record offers to join the two, and says first which years that will drop or carry on.
 - **Packages.** Record prices, and import a publisher's KBART title list, which replaces that package's years.
 - **Collections.** Import a publisher's list of years that are owned, or the catalog's list of print runs. See "Collections" below.
 - **Backup.** The register is kept only in this browser, which has room for about 5 MB, so download a copy. Undo goes back 30 changes, until the page is reloaded or another tab makes one. A backup that breaks the forms' rules can be restored, after a warning that names its first mistake.
 - **A damaged register.** If the saved register can't be read, the example is shown, and the text is kept. Every screen says so for as long as the browser holds it, and offers to download it as it is, or to discard it after a yes. If there are several, each is offered. One that's too large to keep beside a new register stops changes from being saved until it's discarded. A tab that couldn't save for that reason, and has since fallen behind another, puts the text back at its next change, so reload it first.
+
+## Tick what we can spare
+
+This button, on Cancellations, ticks packages whose cancellation would lose nothing more, today or next year. What's already ticked stays ticked, and counts as canceled. It changes nothing in the register, and a second press ticks nothing more. Its ticks are ordinary ones.
+
+It tries the most expensive package first, and goes alphabetically where prices are equal. Each one that it ticks counts as canceled for the rest, so of two that only cover for each other, it ticks the first and keeps the second. It leaves alone a package with a price of zero, and one with no years recorded.
+
+The page then names the packages that it ticked, in that order, and what those save together, or says "Nothing more can be spared." Either way it names each unticked package that has no years recorded, whatever its price. The message goes when the ticks or the register next change, in any tab, and Undo doesn't bring it back. It also goes at a reload, and when the month turns, since it may then be untrue.
 
 ## When a citation is answered
 
