@@ -1,0 +1,108 @@
+// Which packages can be canceled at no cost to readers. They're tried one at a time, and each
+// that's taken counts as canceled for the rest, so two of them never cover for each other.
+import ./holdings { PackageId }
+import ./journals { Journal }
+import ./losses { is_lost }
+import ./months { Month }
+import ./register { Package }
+
+// `spared` are the packages that were newly ticked, and `without_years` the unticked ones that have
+// no years recorded.
+pub data Outcome { spared: List<Package>, without_years: List<Package> }
+
+// Adds to the ticks each package that would lose nothing more. The most expensive is tried and
+// named first, and those of one price keep the order of `packages`.
+pub fn tick_spare(
+  edit ticked: List<PackageId>,
+  all: [Journal],
+  packages: [Package],
+  today: Month,
+) -> Outcome {
+  // No tick is taken away, and the outcome names just those that were added.
+  claim ticked == old ticked + result.spared.map(it => it.id)
+  claim every package in result.spared {
+    packages.has(package) and not (old ticked).has(package.id) and is_worth_trying(all, package)
+  }
+
+  claim loses_the_same(all, old ticked, ticked, today)
+
+  // Nothing that could be spared is left.
+  claim every package in packages {
+    if is_worth_trying(all, package) and not ticked.has(package.id) {
+      not loses_the_same(all, ticked, ticked + [package.id], today)
+    }
+  }
+
+  claim every package: Package {
+    result.without_years.has(package)
+      == (packages.has(package) and not ticked.has(package.id) and not has_years(all, package.id))
+  }
+
+  claim is_by_price(result.spared) and is_by_price(result.without_years)
+
+  by_price = packages.sorted_by(package => -package.yearly_price.units)
+  var spared = List<Package>()
+  for package in by_price {
+    if ticked.has(package.id) or package.yearly_price == 0 { continue }
+    if is_recorded(all, package.id) and can_spare(all, package.id, ticked, today) {
+      ticked.push(package.id)
+      spared.push(package)
+    }
+  }
+
+  without_years = by_price.filter(it => not ticked.has(it.id) and not is_recorded(all, it.id))
+  Outcome { spared, without_years }
+}
+
+spec fn is_worth_trying(all: [Journal], package: Package) -> Bool {
+  package.yearly_price > 0 and has_years(all, package.id)
+}
+
+spec fn has_years(all: [Journal], package: PackageId) -> Bool {
+  any journal in all {
+    any holding in journal.holdings {
+      holding.source is :package(terms)
+        and terms.package == package
+        and any month: Int { holding.years.has(month) }
+    }
+  }
+}
+
+// Whether two selections lose the very same months, today and next year.
+spec fn loses_the_same(all: [Journal], a: [PackageId], b: [PackageId], today: Month) -> Bool {
+  later = months.a_year_after(today)
+  every journal in all {
+    every month: Month {
+      is_lost(journal, month, a, today) == is_lost(journal, month, b, today)
+        and is_lost(journal, month, a, later) == is_lost(journal, month, b, later)
+    }
+  }
+}
+
+spec fn is_by_price(packages: [Package]) -> Bool {
+  every at in 1..packages.size { packages[at - 1].yearly_price >= packages[at].yearly_price }
+}
+
+fn is_recorded(all: [Journal], package: PackageId) -> Bool {
+  claim result == has_years(all, package)
+
+  all.any(
+    journal => journal.holdings.any(it => it.package() == package and not it.years.is_empty())
+  )
+}
+
+// Unlike `losses.at_stake`, this stops at the first journal that would lose a month.
+fn can_spare(all: [Journal], package: PackageId, ticked: [PackageId], today: Month) -> Bool {
+  claim result == loses_the_same(all, ticked, ticked + [package], today)
+
+  with_it = ticked + [package]
+  all.all(
+    journal => not journal.is_in(package)
+      or reads_the_same(journal, ticked, with_it, today)
+        and reads_the_same(journal, ticked, with_it, months.a_year_after(today))
+  )
+}
+
+fn reads_the_same(journal: Journal, fewer: [PackageId], more: [PackageId], on: Month) -> Bool {
+  journal.readable(on, fewer).minus(journal.readable(on, more)).is_empty()
+}
