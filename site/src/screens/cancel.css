@@ -24,6 +24,9 @@
 .stake { grid-area: 2 / 2 / auto / -1; margin: 0; color: var(--muted-foreground) }
 .stake.is-free { color: var(--owned); font-weight: 600 }
 
+#spared { scroll-margin-bottom: calc(var(--look-bars) + 1rem) }
+#spared p { margin: 0 0 0.5rem; overflow-wrap: anywhere }
+
 .summary {
   display: grid;
   grid-template-columns: repeat(3, minmax(0, 1fr));

@@ -8,6 +8,7 @@ import ../rules/loss_sheet
 import ../rules/losses { Loss, Tally, Totals }
 import ../rules/months
 import ../rules/register { Package }
+import ../rules/sparing { Outcome }
 import ../selection
 import ./layout { Layout }
 import ./loss_card { LossCard }
@@ -35,9 +36,7 @@ pub view Cancel() at "/cancel" in Layout {
   <div class="planner">
     <div class="choices" role="group" aria-label="Packages to cancel">
       for package in library.packages { <Choice package={package}/> }
-      <button class="ghost" disabled={selection.canceled.is_empty()} on.click={selection.clear()}>
-        "Untick all"
-      </button>
+      <Buttons/>
     </div>
     <div class="outcome">
       <Summary totals={losses.totals(@report)}/>
@@ -92,6 +91,53 @@ fn stake_text(stake: Totals, is_ticked: Bool, ticks: Int) -> Text {
   } else {
     "Would also lose {amount}"
   }
+}
+
+view Buttons() {
+  fn tick_spare() {
+    selection.tick_spare()
+
+    // The buttons come after all the packages, so they may be at the very edge of the screen.
+    await next_draw()
+    Window.scroll_into_view("spared")
+  }
+
+  <div class="row">
+    <button on.click={await tick_spare()}>"Tick what we can spare"</button>
+    <button class="ghost" disabled={selection.canceled.is_empty()} on.click={selection.clear()}>
+      "Untick all"
+    </button>
+  </div>
+  <div id="spared" role="status">
+    if selection.outcome is some(outcome) {
+      for sentence in sentences(outcome) { <p>{sentence}</p> }
+    }
+  </div>
+}
+
+fn sentences(outcome: Outcome) -> List<Text> {
+  saving = library.money_text(library.register.saving(outcome.spared.map(it => it.id)))
+  done = if outcome.spared.is_empty() {
+    "Nothing more can be spared."
+  } else {
+    "Ticked {names_text(outcome.spared)}. That saves {saving} a year, and loses nothing more, today or next year."
+  }
+
+  if outcome.without_years.is_empty() { return [done] }
+  (has, its_list) = if outcome.without_years.size == 1 {
+    ("has", "its list")
+  } else {
+    ("have", "their lists")
+  }
+
+  [done, "{names_text(outcome.without_years)} {has} no years recorded, so import {its_list}."]
+}
+
+// Gives "Alder, Birch and Cedar".
+fn names_text(packages: [Package]) -> Text {
+  names = packages.map(it => it.name)
+  if names.size < 2 { return names.join("") }
+  "{names[..names.size - 1].join(", ")} and {names[names.size - 1]}"
 }
 
 view Summary(totals: Totals) {

@@ -1,7 +1,7 @@
 // Every figure here was worked out by hand from rules/example.stet, for March 2027.
 import test_tabs { BrowserTab, css, open_tab }
 import ../rules/helpers { title_list }
-import ../steps { choose_file, has_bar, open_journal, save, summary }
+import ../steps { add_collection, choose_file, has_bar, open_journal, save, summary }
 
 with test_tabs
 
@@ -173,4 +173,108 @@ test "a journal that changed only its ISSN has no former title, on any screen" {
     tab.visit(address)
     expect tab.texts(css(".titles")).has("Revue d’économie rurale")
   }
+}
+
+const spare = "Tick what we can spare"
+const nothing_more = "Nothing more can be spared."
+
+fn message(tab: BrowserTab) -> List<Text> { tab.texts(css("#spared p")) }
+
+fn ticks(tab: BrowserTab) -> List<Text> { tab.texts(css(".is-ticked strong")) }
+
+fn ticked_text(names: Str, saving: Str) -> Text {
+  "Ticked {names}. That saves {saving} a year, and loses nothing more, today or next year."
+}
+
+fn add_package(tab: BrowserTab, name: Str, price: Str, lines: [Text] = []) {
+  tab.click("Packages")
+  tab.click("Add package")
+  save(tab, [("Name", name), ("Yearly price", price)])
+  if not lines.is_empty() {
+    choose_file(tab, title_list(lines).bytes)
+    tab.click("Save")
+  }
+
+  tab.click("Cancellations")
+}
+
+test "the button ticks what can be spared, once, and changes nothing in the register" {
+  tab = open_tab("/cancel")
+  expect message(tab).is_empty()
+  tab.click(spare)
+  expect ticks(tab) == ["Current Issues Online"]
+  expect message(tab) == [
+    "Ticked Current Issues Online. That saves $6,800 a year, and loses nothing more, today or next year.",
+  ]
+  expect summary(tab) == ["$6,800", "of $100,850 spent", "Nothing", "Nothing"]
+
+  tab.click(spare)
+  expect message(tab) == [nothing_more] and ticks(tab) == ["Current Issues Online"]
+  expect tab.is_disabled("Undo") and tab.stored(:local, "register") is none
+}
+
+test "a package that was ticked by hand stays, and isn't named among those that were spared" {
+  tab = open_tab("/cancel")
+  tab.click("Lantern Archive")
+  lost: List<Text> = ["48 years", "from 3 journals", "48 years", "from 3 journals"]
+  expect summary(tab)[2..] == lost
+  tab.click(spare)
+  expect ticks(tab) == ["Current Issues Online", "Lantern Archive"]
+  expect message(tab) == [ticked_text("Current Issues Online", "$6,800")]
+  expect summary(tab)[0] == "$16,200" and summary(tab)[2..] == lost
+
+  tab.click("Download as a spreadsheet")
+  expect tab.downloads()[0].text().lines()[1].contains("Current Issues Online")
+}
+
+test "a print collection lets another package be spared" {
+  tab = open_tab("/")
+  add_collection(tab, "Annex", :print)
+  choose_file(tab, "Title,Years\nCoastal Systems,1996\nRevue d’économie rurale,1999-2003\n".bytes)
+  tab.click("Save")
+  tab.click("Cancellations")
+  tab.click(spare)
+  expect message(tab) == [ticked_text("Omnia Academic Search and Current Issues Online", "$28,700")]
+  expect summary(tab) == ["$28,700", "of $100,850 spent", "Nothing", "Nothing"]
+}
+
+test "a package that would lose something only next year isn't spared" {
+  tab = open_tab("/")
+  add_package(tab, "Forward", "500", ["Alder Notes||2027-06||"])
+  expect stakes(tab)[1] == "Would lose nothing today, but 10 months next year"
+  tab.click(spare)
+  expect ticks(tab) == ["Current Issues Online"]
+}
+
+test "a free package is left alone, and so are those with no years, which are named" {
+  tab = open_tab("/packages/5")
+  tab.click("Edit details")
+  save(tab, [("Yearly price", "0")])
+  add_package(tab, "Trial", "1000")
+  tab.click(spare)
+  expect ticks(tab).is_empty()
+  expect message(tab) == [nothing_more, "Trial has no years recorded, so import its list."]
+
+  add_package(tab, "Sample", "0")
+  add_package(tab, "Ticked", "5")
+  add_package(tab, "Backfile", "1.50", ["Coastal Systems|9900-1020|2005|2009|"])
+  tab.click("Ticked")
+  tab.click(spare)
+  expect message(tab) == [
+    ticked_text("Backfile", "$1.50"),
+    "Trial and Sample have no years recorded, so import their lists.",
+  ]
+}
+
+test "spared packages are named by price and then by name, and their ticks are ordinary" {
+  tab = open_tab("/")
+  add_package(tab, "Birch Backfile", "1000", ["Coastal Systems|9900-1020|2005|2009|"])
+  add_package(tab, "Alder Backfile", "1000", ["Bulletin of Tropical Medicine|9900-4046|1964|1988|"])
+  tab.click(spare)
+  expect message(tab)
+    == [ticked_text("Current Issues Online, Alder Backfile and Birch Backfile", "$8,800")]
+  tab.click("Alder Backfile")
+  expect message(tab).is_empty()
+  tab.reload()
+  expect ticks(tab) == ["Birch Backfile", "Current Issues Online"] and summary(tab)[0] == "$7,800"
 }
