@@ -53,8 +53,13 @@ test "three packages of two thousand titles each are imported, searched and canc
     == "2015 can be read today"
   expect tab.texts(css(".route strong")) == ["Omnia Academic Search"]
 
-  // Each title loses 1990 to 2019, apart from 2005.
+  // Of the three, only Lantern Archive is covered by the others.
   tab.click("Cancellations")
+  tab.click("Tick what we can spare")
+  expect tab.texts(css(".is-ticked strong")) == ["Lantern Archive"]
+  tab.click("Untick all")
+
+  // Each title loses 1990 to 2019, apart from 2005.
   tab.click("Meridian Science Complete")
   tab.click("Omnia Academic Search")
   expect summary(tab)[2..4] == ["58,000 years", "from 2,000 journals"]

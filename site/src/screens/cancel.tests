@@ -1,5 +1,5 @@
 // Every figure here was worked out by hand from rules/example.stet, for March 2027.
-import test_tabs { BrowserTab, css, open_tab }
+import test_tabs { BrowserTab, css, open_blank_tab, open_tab, wait }
 import ../rules/helpers { title_list }
 import ../steps { add_collection, choose_file, has_bar, open_journal, save, summary }
 
@@ -277,4 +277,84 @@ test "spared packages are named by price and then by name, and their ticks are o
   expect message(tab).is_empty()
   tab.reload()
   expect ticks(tab) == ["Birch Backfile", "Current Issues Online"] and summary(tab)[0] == "$7,800"
+}
+
+type Change = tick | untick_all | price | currency
+
+test "the message goes at the next change in either tab, and stays away when that's taken back" {
+  set_time_limit(120s)
+  (change, is_elsewhere) = (each(Change.tick, :untick_all, :price, :currency), each(false, true))
+  tab = open_tab("/cancel")
+  changer = if is_elsewhere { open_tab("/cancel") } else { tab }
+  tab.click(spare)
+  changer.click("Packages")
+  changer.click("Cancellations")
+  expect message(tab) == [ticked_text("Current Issues Online", "$6,800")]
+
+  match change {
+    :tick => changer.click("Lantern Archive")
+    :untick_all => changer.click("Untick all")
+    :price => {
+      changer.click("Packages")
+      changer.click("Lantern Archive")
+      changer.click("Edit details")
+      save(changer, [("Yearly price", "1")])
+    }
+    :currency => {
+      changer.click("Packages")
+      changer.type("Currency", "EUR")
+    }
+  }
+
+  changer.click("Cancellations")
+  expect message(tab).is_empty()
+  changer.click(match change {
+    :tick => "Lantern Archive"
+    :untick_all => "Current Issues Online"
+    :price | :currency => "Undo"
+  })
+
+  expect message(tab).is_empty() and ticks(tab) == ["Current Issues Online"]
+}
+
+test "the message outlasts another tab's press that ticks nothing, but not the month" {
+  set_time_limit(120s)
+
+  // February has an hour to go in Honolulu.
+  tab = open_blank_tab()
+  tab.set_time_zone("Pacific/Honolulu")
+  tab.visit("/cancel")
+  other = open_tab("/cancel")
+  tab.click(spare)
+  other.click(spare)
+  wait(2m)
+  expect message(other) == [nothing_more]
+  expect message(tab) == [ticked_text("Current Issues Online", "$6,800")]
+  wait(1h)
+  expect message(tab).is_empty()
+}
+
+test "a press keeps and counts a tick that this tab hasn't heard of yet" {
+  tab = open_tab("/cancel")
+  tab.store(:local, "selection", `{"ticked":[1]}`, is_heard: false)
+  tab.click(spare)
+  expect message(tab) == [nothing_more] and ticks(tab) == ["Meridian Science Complete"]
+}
+
+test "on a phone, the message is brought into view from under the bar" {
+  tab = open_blank_tab()
+  tab.add_touch_screen()
+  tab.resize(360, 640)
+  tab.visit("/cancel")
+
+  // Leaves just enough room for the button.
+  button = tab.bounding_box(spare)
+  height = button.y + button.height + tab.bounding_box(css("nav")).height
+  tab.resize(360, height.to_int_clamped(0, 2000) + 2)
+  tab.tap(spare)
+  wait(1s)
+  expect message(tab) == [ticked_text("Current Issues Online", "$6,800")]
+  shown = tab.bounding_box(css("#spared"))
+  expect shown.y + shown.height <= tab.bounding_box(css("nav")).y
+  expect not tab.overflows_horizontally(css("html"))
 }
