@@ -5,6 +5,7 @@ import ./journals { Journal }
 import ./losses { is_lost }
 import ./months { Month }
 import ./register { Package }
+import ./runs
 
 // `spared` are the packages that were newly ticked, and `without_years` the unticked ones that have
 // no years recorded.
@@ -93,16 +94,24 @@ fn is_recorded(all: [Journal], package: PackageId) -> Bool {
 
 // Unlike `losses.at_stake`, this stops at the first journal that would lose a month.
 fn can_spare(all: [Journal], package: PackageId, ticked: [PackageId], today: Month) -> Bool {
+  proved require not ticked.has(package)
   claim result == loses_the_same(all, ticked, ticked + [package], today)
 
   with_it = ticked + [package]
   all.all(
     journal => not journal.is_in(package)
-      or reads_the_same(journal, ticked, with_it, today)
-        and reads_the_same(journal, ticked, with_it, months.a_year_after(today))
+      or is_covered(journal, package, with_it, today)
+        and is_covered(journal, package, with_it, months.a_year_after(today))
   )
 }
 
-fn reads_the_same(journal: Journal, fewer: [PackageId], more: [PackageId], on: Month) -> Bool {
-  journal.readable(on, fewer).minus(journal.readable(on, more)).is_empty()
+// Whether each month that the package supplies is also offered by a holding that stays.
+fn is_covered(journal: Journal, package: PackageId, canceled: [PackageId], on: Month) -> Bool {
+  staying = journal.holdings.filter(it => not journals.is_canceled(it, canceled))
+  kept = runs.union(staying.map(it => it.offered(on)))
+  journal.holdings.all(holding => {
+    if holding.package() != package { return true }
+    uncovered = holding.offered(on).minus(kept)
+    uncovered.is_empty() or uncovered.shared_with(journal.published(on)).is_empty()
+  })
 }
