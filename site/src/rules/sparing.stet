@@ -30,7 +30,7 @@ pub fn tick_spare(
   // Nothing that could be spared is left.
   claim every package in packages {
     if is_worth_trying(all, package) and not ticked.has(package.id) {
-      not loses_the_same(all, ticked, ticked + [package.id], today)
+      is_needed(all, package.id, ticked, today)
     }
   }
 
@@ -43,7 +43,13 @@ pub fn tick_spare(
 
   by_price = packages.sorted_by(package => -package.yearly_price.units)
   var spared = List<Package>()
-  for package in by_price {
+  for at, package in by_price {
+    invariant every tried in by_price[..at] {
+      if is_worth_trying(all, tried) and not ticked.has(tried.id) {
+        is_needed(all, tried.id, ticked, today)
+      }
+    }
+
     if ticked.has(package.id) or package.yearly_price == 0 { continue }
     if is_recorded(all, package.id) and can_spare(all, package.id, ticked, today) {
       ticked.push(package.id)
@@ -53,6 +59,20 @@ pub fn tick_spare(
 
   without_years = by_price.filter(it => not ticked.has(it.id) and not is_recorded(all, it.id))
   Outcome { spared, without_years }
+}
+
+// A second press, with nothing changed in between, ticks nothing more. This is a function since a
+// claim can't make a call that edits.
+pub fn second_press_ticks_nothing(
+  take ticked: List<PackageId>,
+  all: [Journal],
+  packages: [Package],
+  today: Month,
+) -> Bool {
+  claim result
+
+  _ = tick_spare(edit ticked, all, packages, today)
+  tick_spare(edit ticked, all, packages, today).spared.is_empty()
 }
 
 spec fn is_worth_trying(all: [Journal], package: Package) -> Bool {
@@ -80,6 +100,20 @@ spec fn loses_the_same(all: [Journal], a: [PackageId], b: [PackageId], today: Mo
   }
 }
 
+// Whether canceling this package too would lose another month, today or next year.
+spec fn is_needed(all: [Journal], package: PackageId, ticked: [PackageId], today: Month) -> Bool {
+  any journal in all {
+    loses_more(journal, package, ticked, today)
+      or loses_more(journal, package, ticked, months.a_year_after(today))
+  }
+}
+
+spec fn loses_more(journal: Journal, package: PackageId, ticked: [PackageId], on: Month) -> Bool {
+  any month: Month {
+    is_lost(journal, month, ticked + [package], on) and not is_lost(journal, month, ticked, on)
+  }
+}
+
 spec fn is_by_price(packages: [Package]) -> Bool {
   every at in 1..packages.size { packages[at - 1].yearly_price >= packages[at].yearly_price }
 }
@@ -95,23 +129,49 @@ fn is_recorded(all: [Journal], package: PackageId) -> Bool {
 // Unlike `losses.at_stake`, this stops at the first journal that would lose a month.
 fn can_spare(all: [Journal], package: PackageId, ticked: [PackageId], today: Month) -> Bool {
   proved require not ticked.has(package)
-  claim result == loses_the_same(all, ticked, ticked + [package], today)
+  claim result == not is_needed(all, package, ticked, today)
 
-  with_it = ticked + [package]
   all.all(
     journal => not journal.is_in(package)
-      or is_covered(journal, package, with_it, today)
-        and is_covered(journal, package, with_it, months.a_year_after(today))
+      or is_covered(journal, package, ticked, today)
+        and is_covered(journal, package, ticked, months.a_year_after(today))
   )
 }
 
 // Whether each month that the package supplies is also offered by a holding that stays.
-fn is_covered(journal: Journal, package: PackageId, canceled: [PackageId], on: Month) -> Bool {
+fn is_covered(journal: Journal, package: PackageId, ticked: [PackageId], on: Month) -> Bool {
+  proved require not ticked.has(package)
+  claim result == not loses_more(journal, package, ticked, on)
+
+  canceled = ticked + [package]
   staying = journal.holdings.filter(it => not journals.is_canceled(it, canceled))
   kept = runs.union(staying.map(it => it.offered(on)))
-  journal.holdings.all(holding => {
-    if holding.package() != package { return true }
+  prove every month: Month {
+    if kept.has(month) and journals.is_published(journal, month, on) {
+      journals.can_read(journal, month, on, canceled)
+    }
+  }
+
+  for at, holding in journal.holdings {
+    invariant every seen in journal.holdings[..at] {
+      every month: Month {
+        if seen.package() == package
+            and holdings.offers(seen, month, on)
+            and journals.is_published(journal, month, on) {
+          kept.has(month)
+        }
+      }
+    }
+
+    if holding.package() != package { continue }
     uncovered = holding.offered(on).minus(kept)
-    uncovered.is_empty() or uncovered.shared_with(journal.published(on)).is_empty()
-  })
+    if uncovered.is_empty() { continue }
+    if uncovered.shared_with(journal.published(on)).stretches.first() is some(lost) {
+      prove is_lost(journal, lost.first, canceled, on)
+        and not is_lost(journal, lost.first, ticked, on)
+      return false
+    }
+  }
+
+  true
 }
