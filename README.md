@@ -105,6 +105,7 @@ These are proved for every register, selection and date, of the code in site/src
 - **The figures count each lost month once.** The totals of months and journals, today and next year, are what counting one month at a time gives. Each package's own figure is how much the total of months changes with its tick. The notes under a loss have just the months that they describe. (losses.stet, runs.stet)
 - **The spreadsheet** has a row for each lost stretch and no other, and the rows add up to the totals. Turning a row into text is only tested. (loss_sheet.stet)
 - **The saving** is the sum of the selected packages' prices, each counted once. (register.stet)
+- **"Tick what we can spare" loses nothing more.** The same months are lost after a press as before it, today and next year. It takes no tick away, and ticks no package that's free or has no years. Any other that it leaves unticked would lose another month, and a second press ticks nothing. The lists behind the message have just the packages that it ticked, and just the unticked ones with no years, the most expensive first. Which it picks of those that cover for each other is tested against a plain version. The alphabetical order, the message and when it goes, and that the register is left alone are only tested. (sparing.stet)
 - **A citation's months** are called readable, partly readable, unreadable or unpublished just when that's so of those that have come out. They're offered through exactly the holdings that have them today. The embargoes that are listed have just the withheld months that will open, with the date of the first. Reading the date out of the citation is only tested. (access.stet)
 - **A renamed journal is found under each of its titles,** and each that it's also listed as, when the title is entered just as it's recorded. Unless the text also has a journal's ISSN in it, that journal is then answered if no other has had that very title, and none is answered otherwise. A title that differs just in the apostrophe of a final "'s" counts as that very title, by a helper that's only tested. Finding one inside a citation, in other case or accents, abbreviated or by ISSN is only tested, and so is which of several is then answered. (titles.stet)
 - **A tie isn't answered.** Unasked, a journal is answered just when it ranks above every other that was found, and isn't one that's only offered. The ranking itself is only tested, as is that the order of the journals and their names makes no difference, and that offers look different. (titles.stet, offers.stet)
