@@ -98,39 +98,67 @@ A comma-separated file needs the columns Title and Years, and may have ISSN and 
 
 ## The rules, and what's proved
 
-These are proved for every register, selection and date, of the code in site/src/rules. They say what a function gives when it returns, and not that it never panics. No proof covers what a screen passes to these functions, or does with their answers.
+The rules below are proved for every register, selection and date, of the code in site/src/rules. They share these limits:
 
-- **Owned years survive any cancellation,** and so do shelved ones: each such month that has been published stays readable. They also stay in the register when a package is deleted. Changing a journal's details or names takes no holding, and changing a holding takes no other. (losses.stet, register.stet, edits.stet)
-- **Losses are for the whole selection.** A month is lost exactly when it can be read with every package, and can't without the selected ones. If a readable month isn't called lost, a holding that stays really offers it, so two canceled packages never cover for each other. No journal that loses a month, today or next year, is left out of the report. (losses.stet)
-- **The figures count each lost month once.** The totals of months and journals, today and next year, are what counting one month at a time gives. Each package's own figure is how much the total of months changes with its tick. The notes under a loss have just the months that they describe. (losses.stet, runs.stet)
-- **The spreadsheet** has a row for each lost stretch and no other, and the rows add up to the totals. Turning a row into text is only tested. (loss_sheet.stet)
-- **The saving** is the sum of the selected packages' prices, each counted once. (register.stet)
-- **"Tick what we can spare" loses nothing more.** The same months are lost after a press as before it, today and next year. It takes no tick away, and ticks no package that's free or has no years. Any other that it leaves unticked would lose another month, and a second press ticks nothing. The lists behind the message have just the packages that it ticked, and just the unticked ones with no years, the most expensive first. Which it picks of those that cover for each other is tested against a plain version. The alphabetical order, the message and when it goes, and that the register is left alone are only tested. (sparing.stet)
-- **A citation's months** are called readable, partly readable, unreadable or unpublished just when that's so of those that have come out. They're offered through exactly the holdings that have them today. The embargoes that are listed have just the withheld months that will open, with the date of the first. Reading the date out of the citation is only tested. (access.stet)
-- **A renamed journal is found under each of its titles,** and each that it's also listed as, when the title is entered just as it's recorded. Unless the text also has a journal's ISSN in it, that journal is then answered if no other has had that very title, and none is answered otherwise. A title that differs just in the apostrophe of a final "'s" counts as that very title, by a helper that's only tested. Finding one inside a citation, in other case or accents, abbreviated or by ISSN is only tested, and so is which of several is then answered. (titles.stet)
-- **A tie isn't answered.** Unasked, a journal is answered just when it ranks above every other that was found, and isn't one that's only offered. The ranking itself is only tested, as is that the order of the journals and their names makes no difference, and that offers look different. (titles.stet, offers.stet)
-- **A title that's only offered isn't answered until it's picked.** Unasked, a journal is answered only for its ISSN, its title or the beginnings of its words typed alone, or a title that meets the first four conditions under "When a citation is answered". The fifth is only tested. So are the helpers that this claim shares with the code, which recognize a word, an abbreviation, a break, a lone word, a label, a date and an ISSN, and where a title's own minor words end. (titles.stet)
-- **An import gives a package or a collection just its list's years.** None of its old years stays unless a line has it. Each line's years go to a journal that it matches, which is the register's own if there is one. That journal then has the line's title, or one that counts as the same, as a name or an other title. That typing the line's title finds it is only tested. A line is left out only if it matches two journals, counting those that the list adds, and it's then reported. A package's import is refused only if the package has gone. (importing.stet, name_index.stet)
-- **An import adds and takes no other holding,** whether it's typed, or another package's or collection's. It changes no journal's dates, takes no name, other title or ISSN, and never gives one ISSN to two journals. Reading the lines from the file is only tested, and so is when two titles count as the same. Which journals are added, which name gains an ISSN, which other titles are kept, and the preview's counts and warnings of a second journal are tested against a plain version. Its list of lines that may hide a loss is tested against a table of cases. (importing.stet, kbart.stet, doubts.stet)
-- **A collection is imported or deleted only if just the months that stop being safe were accepted.** The accepted stretches have each such month and no other, name each journal once, and say truly which months can't then be read. Safe is the same as readable with every package canceled. A refusal changes nothing, and the totals count each month once. That the preview shows those stretches, and that accepting them is enough, is tested against a plain version. The tick and the spreadsheet are only tested. (collecting.stet, safety.stet)
-- **That changes no holding but the collection's,** and takes no journal. Importing into a package, deleting it or changing its details changes none of a collection's holdings. (collecting.stet, importing.stet, register.stet, edits.stet)
-- **A collection gets no month that its lines don't state,** and no owned month after the paid-through date, which is no later than next year. Cutting a line keeps all its months up to that date. Reading the lines, a catalog's years and the date is only tested, and so are the count of cut lines and the refusal of a file with no usable line. (collecting.stet, lists.stet)
-- **A holding keeps its kind and its collection** through a correction, and a join leaves each collection just the months that it had within each record's dates. No holding outlasts its collection. A collection isn't given a name that another has, and renaming it changes no holding and no kind. Backups, and the name that a holding is shown under, are only tested. (edits.stet, joining.stet, register.stet)
-- **The placeholder 0000-0000 is never read as an ISSN,** by the one function that lists, citations and forms use. Leaving it out of an older register is only tested. (words.stet)
-- **Gaps are never smoothed over.** Combining holdings adds no month and drops none. A journal's gaps are exactly the published months that can't be read, from its beginning, or else from its first recorded month or its first name change, whichever is earlier. Its line in the list of journals is given each such month as a gap, and each readable one in just one color, the safest that applies. No axis cuts off a gap in that line, or a lost month on a loss's card. Where a bar lands on the screen is only tested. (runs.stet, journals.stet, overview.stet, axis.stet, losses.stet)
-- **Joining two records** keeps every name, each other title that isn't now a name or a repeat, and just the months that each record had within its own dates, from the same source. After a join, every owned or shelved month of both still counts, except that a run with no end stops where its record or the joined journal ceased. No other journal changes, and a refused join changes nothing. From the date that was entered, the journal has a name that matches the one entered, and it has the entered ISSNs. The later record's remaining names come after that. The lists behind the warning have every package month that's dropped, apart from a ceased title's "to the present", and every run with no end that carries on. The months that a journal's page points out as outside its dates are proved too. That a sound join is accepted is only tested, and so is the warning's text. (joining.stet, edits.stet, journals.stet)
-- **The forms** refuse a new name that another journal has, and owned years with no end. A backup in which no mistake is found has neither. Saving a form replaces only the details, name change, holding or package that it's told were opened, so not what another tab has put there since. That the forms pass what they opened, and that a sound backup gets no warning, are only tested. (edits.stet, entries.stet, audit.stet)
+- **They go by what the register records.** Reading a file, a citation's date, or typed years and prices is only tested. A line that's misread or left out can hide a loss, or make a package look spare. REVIEWS.md has known cases.
+- **They count whole months, within a journal's dates.** A list's date counts as its whole month, or its whole year if it names no month, so a shorter gap isn't seen. Years from before a journal began or after it ceased are never readable, and so never lost.
+- **They don't cover the screens.** What a screen passes to the rules, and all that it draws or says, is only tested. So is that nothing panics.
+- **When two titles count as the same** is only tested.
 
-It's also proved, in app.stet, that the function which swaps in a backup, the example or an empty register is only called after a yes, and so is the one that discards a damaged register. That no save loses one is only tested.
+### Canceling
+
+- **Owned and shelved years survive any cancellation.** Each such month that has come out stays readable, and stays in the register when a package is deleted. (losses.stet, register.stet)
+- **Losses are for the whole selection.** A month is lost exactly when it can be read with every package, and can't without the ticked ones. So two canceled packages never cover for each other. No journal that loses a month, today or next year, is left out. (losses.stet)
+- **The totals count each lost month and journal once.** A package's own figure is how much its tick changes the total of months. The notes under a loss have just the months that they describe. (losses.stet, runs.stet)
+- **The spreadsheet** has a row for each lost stretch and no other, and the rows add up to the totals. A row's text is only tested. (loss_sheet.stet)
+- **The saving** is the sum of the ticked packages' prices, each counted once. (register.stet)
+- **"Tick what we can spare" loses nothing more,** today or in the same month next year. It never unticks, and ticks no package that's free or has no years. Any other that it leaves would lose another month, and a second press ticks nothing. It reports just the packages that it ticked, and the unticked ones with no years, the most expensive first. Only tested: which it picks of those that cover for each other, the alphabetical order, when the message goes, and that the register is left alone. (sparing.stet)
+
+### Finding a citation
+
+- **The answer is right for the journal and the date that were read.** The months are called readable, partly readable, unreadable or unpublished just when that's so. Exactly the holdings that have them today are offered. Each embargo that's listed has just the withheld months that will open, and the date when the first does. (access.stet)
+- **A renamed journal is found under each of its titles,** and each that it's also listed as. This is proved for a title that's typed alone, just as it's recorded. It's answered if just one journal has had that title, unless the title has an ISSN in it. Only tested: a title with a year or inside a citation, other case or accents, a final "'s", abbreviations and ISSNs. (titles.stet)
+- **A tie isn't answered.** Until you pick one, a journal is answered only if it ranks above every other that was found. Only tested: the ranking itself, that the journals' order makes no difference, and that offers look different. (titles.stet, offers.stet)
+- **A doubtful title is only offered.** Until you pick one, a journal is answered only for its ISSN, for its title or the beginnings of its words typed alone, or for a title that meets the first four conditions under "When a citation is answered". Only tested: the fifth, and recognizing the words, abbreviations, punctuation, labels, dates and ISSNs that the conditions speak of. (titles.stet)
+
+### Importing
+
+A line that's a book, hasn't the full text or can't be read is left out before these rules apply. A package's preview counts all the lines that are left out, but names only the first 50.
+
+- **An import gives a package or a collection just its list's years.** No old year stays unless a line has it. Each line goes to a journal that it matches, which is one already in the register if any matches, and that journal is then known by the line's title too. The exception is a line that matches two journals, counting those that the list adds, and it's reported as left out. That a collection's import passes on every line is only tested. (importing.stet, name_index.stet)
+- **An import changes no other holding,** whether it's typed, or another package's or collection's. It changes no journal's dates, takes no journal, title or ISSN, and never gives one ISSN to two journals. Only tested: which journals are added, which ISSNs and other titles they gain, that typing a line's title finds its journal, and the preview's counts and warnings. (importing.stet, collecting.stet)
+- **The placeholder 0000-0000 is never read as an ISSN,** in a list, a citation or a form. Leaving it out of an older register is only tested. (words.stet)
+
+### Collections
+
+- **A collection is imported or deleted only once you accept what stops being safe.** What you accept has each such month and no other, names each journal once, and says truly which months can't then be read. The totals count each month once, and a refusal changes nothing. Only tested: that the preview and its spreadsheet show those stretches, and that the tick is enough. (collecting.stet, safety.stet)
+- **An import gives a collection no owned month after the paid-through date,** which is no later than next year. Cutting a line there keeps all its earlier months. Years that are typed or corrected on a journal's page have no such limit. Only tested: the count of cut lines, and refusing a file with no usable line. (collecting.stet, lists.stet)
+- **Deleting a collection takes all its holdings and no other,** and no journal. Changing or deleting a package takes none of a collection's. (collecting.stet, register.stet, edits.stet)
+- **A collection's holding keeps its kind and its collection** when it's corrected. A collection isn't given another's name, and renaming it changes no holding and no kind. (edits.stet)
+
+### Journals and forms
+
+- **A gap of a whole month or more is never smoothed over.** Combining holdings adds no month and drops none. A journal's gaps are exactly the months that have come out and can't be read. If its beginning isn't recorded, they're counted from its first holding or name change. (runs.stet, journals.stet)
+- **A timeline hides no gap.** A journal's line in the list gets each gap, and each readable month in the safest color that applies. No axis cuts off a gap there, or a lost month on a loss's card. (overview.stet, axis.stet, losses.stet)
+- **Joining two records keeps every title, and each record's years within its own dates,** from the same package, place or collection. The journal takes the name and ISSNs that were entered, from the date that was entered. No other journal changes, and a refused join changes nothing. That a sound join is accepted is only tested. (joining.stet, edits.stet)
+- **A join loses no owned or shelved month,** except that a run with no end stops where its record or the joined journal ceased. (edits.stet)
+- **A join warns of the package years that it removes,** apart from a ceased title's "to the present", and of each run with no end that carries on. It doesn't warn of package years that stay recorded but stop counting, because they're outside the joined journal's dates. The journal's page points those out afterward. (joining.stet, journals.stet)
+- **Changing a journal's details or names takes no holding,** though new dates can stop its years from counting. Changing a holding takes no other. (edits.stet)
+- **The forms refuse a new name that another journal has, and owned years with no end.** A backup in which no mistake is found has neither. That a sound backup gets no warning is only tested. (edits.stet, entries.stet, audit.stet)
+- **Saving a form replaces only what was opened,** and not what another tab has put there since. "Delete journal" and "Delete package" make no such check. (edits.stet)
+
+### Saved work
+
+It's proved, in app.stet, that a backup, the example or an empty register replaces yours only after a yes, and that a damaged register is discarded only after one. That no save loses a damaged register is only tested.
 
 **Checked at run time:** a saved register or a backup isn't loaded if a holding names an unknown package, or a collection that's unknown or of the other kind.
 
-**Only tested,** besides what's named above: reading and writing years and prices; the checks on a journal's dates; saving, Undo, the ticks and two tabs at once; and all that the page draws. The page tests compare its figures with answers worked out by hand, and they go up to 2,000 titles in three packages, and 3,000 in a collection. One measures the bars of ten registers in a real browser, and compares each month with a model.
+**Only tested,** besides what's named above: the checks on a journal's dates, saving, backups, Undo, the ticks, and two tabs at once. The page tests compare its figures with answers worked out by hand, and they go up to 2,000 titles in three packages, and 3,000 in a collection. One measures the bars of ten registers in a real browser, and compares each month with a model.
 
 ## Where the brief was silent
 
 - Time is counted in months. A citation with only a year means all of that year's months that have come out. Volume numbers aren't used.
-- A package may withhold its latest months or calendar years, offer only its latest, or both. The present month or year counts as one, so in March a 12-month embargo ends with last March. KBART's days are rounded to months in the direction that promises less, give or take the few days by which months differ. So P30D withholds this month and the last.
+- A package may withhold its latest months or calendar years, offer only its latest, or both. The present month or year counts as one, so in March a 12-month embargo ends with last March. An embargo or a window that's given in days is rounded to months in the direction that promises less, give or take the few days by which months differ. So P30D withholds this month and the last.
 - "Lost next year" compares canceling with keeping, in the same month next year. So it includes issues that are still to come, and leaves out years that a rolling window would have dropped anyway. Prices are taken to stay the same.
 - Owned years need an end, since ownership "to the present" would go on growing after a cancellation. A print run may be open, and is then taken to keep arriving.
 - Months before a journal began or after it ceased don't count, and its page points out any that are recorded. Until a journal is marked as ceased, the years after its last holding are a gap.
