@@ -55,3 +55,59 @@ These follow README.md or look deliberate, but could hurt. In the first seven, t
 8. **Should importing the same list twice give the same years?** Take three lines for Genetics: one with an ISSN, one with none, and one with another ISSN. All are used the first time. The second time the middle one is left out, and its years go. The preview counts it as left out.
 9. **The misreadings that README.md admits do happen, and most aren't called a guess.** "Brain, Behavior, and Immunity, 26" and "Nature Reviews. Cancer, 12" are answered as readable for *Immunity* and *Cancer*. "1983 Jun-Aug" in Annals of Applied Acoustics is called readable for June, though July and August are missing. "12 (1845)" is read as that year.
 10. **The README's open question stands.** One package at $1,000 is ticked ahead of two at $600 that have the same years.
+
+## January 9, 2027, second review, at 5b93312
+
+This one looked where the first didn't. The code hasn't changed, so the four bugs above still stand.
+
+Tried on the release build, in Chromium: joins out of order and by ISSN; some 150 citations, with split years, links, errata and look-alike titles; 20 odd files, with stray quotes, old line endings, other scripts and two lists in one; another tab's deletion or restore under an open form; the same ticks in later months; sorting inside the acceptance form; a double click; Undo's limit; future dates; odd prices and addresses; formulas in the spreadsheet; 300 packages; and a list of 30,000 titles, which overfills storage. Nothing panicked, and the arithmetic of losses showed no fault.
+
+Each case starts from the example library, in March 2027. A KBART line is given as title, print ISSN, first date and last date, with a dash for a blank.
+
+### Bugs, worst first
+
+**1. Joining a journal's middle title hides a loss, and doesn't say so first.** Add the journal Old Tides, and record a name change to New Tides in 2005. Add the package Current, at $3,000, with (New Tides, –, 2005, –). Add Backfile, at $500, with (Middle Tides, –, 1990, –). Current "Would lose 22 years 3 months". On New Tides, record a name change to Middle Tides in 1990, and join them.
+
+- Right: the question says that Backfile's run will count for New Tides too, since README.md says that a join warns "of each run with no end that carries on".
+- Seen: it warns only of Current's run, which was New Tides' all along, and never names Backfile. Afterward Backfile covers 1990 to the present, and the button ticks Current as losing nothing. The question's advice, to enter when the old title ceased, doesn't help. If Middle Tides ceased in 2004, the join is refused, because of "the name change in 2005".
+- Such a join also erases the journal's end. Give Old Tides the Ceased date 2015, and end Backfile's line in 2004. After the join, with no warning, the journal is "Still published", and its gap runs to March 2027.
+
+**2. An author's ORCID is read as an ISSN, and wins over the cited title.** Add a package with (Journal of the American Chemical Society, 0002-7863, 1879, –). Paste this, in the form that university repositories give:
+
+    Smith, J. ORCID: https://orcid.org/0000-0002-7863-1238 (1985) Salt wedges. Estuarine Research Quarterly, 14 (2). pp. 45-67.
+
+- Right: "1985 can't be read here today", as it says without the ORCID. README.md says that an unlabeled ISSN that could be part of a link is only offered.
+- Seen: it answers for the chemistry journal, "Found by its ISSN", and says "1985 can be read today". The cited journal is only offered.
+
+**3. A join by ISSN throws away the title that was entered.** Add the journal Old Tides, and a package with (JTS Online, 9900-9099, 1998, –). On Old Tides, record a name change to Journal of Tidal Science, ISSN 9900-9099, in 1998, and join them.
+
+- Right: the journal is found as Journal of Tidal Science. README.md says that it "takes the name and ISSNs that were entered", and SPEC.md that a renamed journal is found under either name.
+- Seen: its names are Old Tides and JTS Online, and it has no other title. The entered title, alone or in a citation, gets "No journal in the register has that title."
+
+**4. A citation's split year or numeric date is misread, which hides a gap.** Nothing has this journal's 1985 or 1986. Unlike bug 3 above, the first two have no rival date, only a year in the article's title.
+
+| Citation | Seen |
+|-|-|
+| `Smith, J. “The Flood of 1972.” Estuarine Research Quarterly 14 (1985–86): 45–67.` | 1972 can be read today |
+| `Smith J. The flood of 1972. Estuarine Research Quarterly. 1985-03-01;14:45.` | 1972 can be read today |
+| `Smith, J. “Salt Wedges.” Estuarine Research Quarterly 13 (1984/85): 45–67.` | 1984 can be read today |
+
+- Right: the first two can't be read, and only part of the third can. Asking "Which year?" would also do, as it does for "(1984-85)" when the article's title has no year. README.md admits this only of an issue of two months.
+
+**5. A series under one ISSN takes minutes to import.** Make a list of 8,000 lines, (Proceedings of Workshop N on Things, 0302-9743, Y, Y), with N from 0 to 7,999 and Y from 1975 to 2024. Import it into a new package. Then import it into a second, with "workshop" in lower case, as another supplier might write it.
+
+- Right: about a second. The same 8,000 lines with no ISSN take that for the preview and the save together.
+- Seen: the first import takes 10 seconds to preview and 10 to save. The second takes 105 and 93, with the page frozen.
+
+### For the owner to decide
+
+These follow README.md or look deliberate, but could hurt.
+
+1. **Should "next year" mean all of it?** One package, at $5,000, has a journal with the embargo P6M, and another, at $500, has it with P1Y. In March the button ticks the first, which "loses nothing more, today or next year". With the same ticks the page shows a month lost in July 2027, and six in December. Only the two Marches are compared.
+2. **Should a KBART line with a last volume, but no last date, run to the present?** A line for the Revue from 1968, with `num_last_vol_online` 14, becomes "1968–present" with no warning. With Coastal Systems' 1996 in the same list, the button then ticks Omnia, as in the first review's bug 1.
+3. **Should a gap count when it's written on two rows?** `v.1(1972)-v.13(1984)` and `v.15(1985)-v.20(1990)` would be left out if they were in one cell, since volume 14's gap would vanish. On two rows they're used, unwarned, and 1985 "can be read today".
+4. **Should "Delete journal" ask first?** One click deletes Coastal Systems with its owned and shelved years, and after a reload Undo is gone. Taking such years by way of a collection needs a tick.
+5. **Should a package's preview say which years it takes?** A list that cuts each of Lantern Archive's three journals to two years is previewed as 3 known, 0 added and 0 leaving. A list whose only line matches two journals is saved, and empties the package, though one with no readable line is refused.
+6. **Should an open preview or question outlast another tab's change?** A preview opened for Meridian stayed open while another tab restored a backup, and then replaced the years of the backup's first package. A join's question didn't gain its warning when another tab gave the old title a run to the present.
+7. **Should a line break in a collection's cell be pointed out?** Two ditto marks (`"`) in the Place column of a handwritten file make the rows between them one place. Their years aren't imported, and no line is reported as left out.
+8. **One misreading that README.md admits happens even when the cited journal is in the register.** With both *Chemical Physics* and *Journal of Chemical Physics* recorded, `Smith A 2005 Tides in water J. Chem. Phys. 12 45`, in IOP's style, is answered for the former, and isn't called a guess.
