@@ -358,3 +358,35 @@ test "on a phone, the message is brought into view from under the bar" {
   expect shown.y + shown.height <= tab.bounding_box(css("nav")).y
   expect not tab.overflows_horizontally(css("html"))
 }
+
+fn choose_download(tab: BrowserTab, last_line: Str) {
+  lines: List<Text> = [
+    "publication_title|date_first_issue_online|date_last_issue_online|embargo_info",
+    "Coastal Systems|1996|1996|",
+    last_line,
+  ]
+  choose_file(tab, lines.join("\n").replace("|", "\t").bytes)
+}
+
+test "a list that's cut short is refused, so it can't make a package look spare" {
+  refusal = "That list seems to be cut short at line 3. Download it again."
+  tab = open_tab("/")
+  add_package(tab, "Reseller", "500")
+  tab.click("Packages")
+  tab.click("Reseller")
+  saved = tab.stored(:local, "register")
+  choose_download(tab, "Revue d’économie rurale|1968")
+  expect tab.is_visible(refusal) and tab.count(css("dialog")) == 0
+  expect tab.stored(:local, "register") == saved
+
+  choose_download(tab, "Revue d’économie rurale|1968|1981|")
+  tab.click("Save")
+  tab.click("Cancellations")
+  tab.click(spare)
+  expect message(tab) == [ticked_text("Current Issues Online", "$6,800")]
+
+  tab.reload()
+  add_collection(tab, "Annex", :print)
+  choose_download(tab, "Revue d’économie rurale|1968")
+  expect tab.is_visible(refusal) and tab.count(css("dialog")) == 0
+}
