@@ -123,3 +123,33 @@ test "a collection takes a line's years as its own kind, but no line that has a 
     expect list.skipped[0].reason == "It has an embargo or a rolling window, “P1Y”."
   }
 }
+
+data Drawn { ends: Bool, has_embargo: Bool, is_abstracts: Bool }
+type Download = List<Drawn> where it.size <= 3
+
+fn Drawn.row(self) -> Text {
+  (last, embargo) = (if @ends { "1981-06" } else { "" }, if @has_embargo { "R10Y;P1Y" } else { "" })
+  "Tides|1968-03|{last}|{embargo}|{if @is_abstracts { "abstracts" } else { "fulltext" }}|A note"
+}
+
+test "wherever a download stops, it's refused or has only lines that the whole list has" (
+  drawn: Download,
+  is_crlf: Bool,
+) {
+  heading = "publication_title|date_first_issue_online|date_last_issue_online|embargo_info|coverage_depth|notes"
+  rows = [heading] + drawn.map(it => it.row())
+  text = rows.map(row => row + (if is_crlf { "\r\n" } else { "\n" })).join("").replace("|", "\t")
+  for supplier in [Supplier.package(PackageId(1)), :collection(CollectionId(1), :print)] {
+    whole = read(text, supplier)
+    for size in heading.size..=text.size {
+      part = text.first_bytes(size)
+      list = read(part, supplier) catch mistake {
+        expect mistake.message.contains("cut short at line {part.lines().size}.")
+        expect not (part.ends_with("\n") or part.ends_with("A note"))
+        continue
+      }
+
+      expect list.lines == whole.lines[..min(list.lines.size, whole.lines.size)]
+    }
+  }
+}
