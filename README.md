@@ -61,6 +61,15 @@ These can still be misread, mostly when the cited journal isn't in the register:
 
 The date can be misread too, when an issue's number looks like a year and stands apart in brackets, as in "12 (1845)". An issue of two months is answered for one of them.
 
+## A list that's cut short
+
+A KBART list, for a package or a collection, is refused if its last line has no line break and fewer cells than the heading. The page says that it seems cut short, and at which line. A blank line doesn't count. These cuts can't be seen, so compare the file's end with the publisher's:
+
+- One at the end of a line. The later titles are just missing.
+- One inside the last column, or just before its text. If that column is the last date, the embargo or the depth, the line may get years that it hasn't got.
+- One in a file that has since been saved again, with a line break or blank cells added.
+- Any in a comma-separated file, where `1971-1984` may become `1971-`.
+
 ## How a title list is matched
 
 A line belongs to the journal that has one of its ISSNs, or that has its title if either of them has no ISSN. A line that matches two journals is left out, and the preview says so.

@@ -32,8 +32,19 @@ pub fn read(text: Str, supplier: Supplier) -> TitleList {
     fail Mistake { message: "That isn't a KBART title list. It has no column called {missing}." }
   }
 
+  // The cells that a download never reached would read as blank, which means "to the present".
+  rows = text.lines()
+  if rows.last() is some(last)
+      and not text.ends_with("\n")
+      and not last.is_blank()
+      and last.split('\t').list().size < columns.size {
+    fail Mistake {
+      message: "That list seems to be cut short at line {rows.size}. Download it again.",
+    }
+  }
+
   var lines = List<Line>(), skipped = List<Skipped>()
-  for index, row in text.lines() {
+  for index, row in rows {
     if index == 0 or row.is_blank() { continue }
     line = read_line(cells_of(row, columns), index + 1, supplier) catch mistake {
       skipped.push(Skipped { number: index + 1, reason: mistake.message })

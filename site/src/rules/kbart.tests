@@ -153,3 +153,12 @@ test "wherever a download stops, it's refused or has only lines that the whole l
     }
   }
 }
+
+test "a line may leave off its last cells if a line break follows, and a blank one always may" {
+  text = title_list(["A||1990", "B||1990|1995"])
+  for ending in ["", " ", "C||1990|||"] {
+    list = read(text + ending.replace("|", "\t"), :package(PackageId(1)))
+    expect list.lines[..2].map(it => it.holding)
+      == [in_package(1, "1990-"), in_package(1, "1990-1995")]
+  }
+}
