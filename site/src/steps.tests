@@ -1,7 +1,7 @@
 // Steps and questions that the page tests share. Their clock starts on March 1, 2027, and a first
 // visit shows the example library.
 import test_tabs { BrowserTab, css }
-import ./rules/helpers { title_list_with_online }
+import ./rules/helpers { title_list, title_list_with_online }
 import ./rules/holdings { CollectionKind }
 
 pub fn look_up(tab: BrowserTab, citation: Str) -> Text {
@@ -46,6 +46,19 @@ pub fn import_lines(tab: BrowserTab, lines: [Text]) {
   tab.visit("/packages/3")
   choose_file(tab, title_list_with_online(lines).bytes)
   tab.click("Save")
+}
+
+// Adds a package and imports its lines, if it has any, which leaves the tab on Cancellations.
+pub fn add_package(tab: BrowserTab, name: Str, price: Str, lines: [Text] = []) {
+  tab.click("Packages")
+  tab.click("Add package")
+  save(tab, [("Name", name), ("Yearly price", price)])
+  if not lines.is_empty() {
+    choose_file(tab, title_list(lines).bytes)
+    tab.click("Save")
+  }
+
+  tab.click("Cancellations")
 }
 
 // Adds a collection, which leaves the tab on its page.

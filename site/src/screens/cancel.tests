@@ -1,7 +1,7 @@
 // Every figure here was worked out by hand from rules/example.stet, for March 2027.
 import test_tabs { BrowserTab, css, open_blank_tab, open_tab, wait }
 import ../rules/helpers { title_list }
-import ../steps { add_collection, choose_file, has_bar, open_journal, save, summary }
+import ../steps { add_collection, add_package, choose_file, has_bar, open_journal, save, summary }
 
 with test_tabs
 
@@ -184,18 +184,6 @@ fn ticks(tab: BrowserTab) -> List<Text> { tab.texts(css(".is-ticked strong")) }
 
 fn ticked_text(names: Str, saving: Str) -> Text {
   "Ticked {names}. That saves {saving} a year, and loses nothing more, today or next year."
-}
-
-fn add_package(tab: BrowserTab, name: Str, price: Str, lines: [Text] = []) {
-  tab.click("Packages")
-  tab.click("Add package")
-  save(tab, [("Name", name), ("Yearly price", price)])
-  if not lines.is_empty() {
-    choose_file(tab, title_list(lines).bytes)
-    tab.click("Save")
-  }
-
-  tab.click("Cancellations")
 }
 
 test "the button ticks what can be spared, once, and changes nothing in the register" {

@@ -1,5 +1,5 @@
 import test_tabs { BrowserTab, css, open_tab }
-import ../steps { coverage, has_bar, look_up, open_journal, problem, save }
+import ../steps { add_package, coverage, has_bar, look_up, open_journal, problem, save }
 
 with test_tabs
 
@@ -218,6 +218,53 @@ test "a join says first which of a package's years it will drop" {
     "It will drop 2006–2008, which a package has of Revue d’économie rurale outside that record's dates."
   )
   expect not question.contains("to the present")
+}
+
+// Old Tides became New Tides in 2005, and Middle Tides has a record of its own.
+fn open_with_middle_title(ceased: Str, backfile_ends: Str) -> BrowserTab {
+  tab = open_tab("/journals")
+  tab.click("Add journal")
+  save(tab, [("Title", "Old Tides"), ("Ceased", ceased)])
+  tab.click("Record a name change")
+  save(tab, [("New title", "New Tides"), ("First used in", "2005")])
+  add_package(tab, "Current", "3000", ["New Tides||2005||"])
+  add_package(tab, "Backfile", "500", ["Middle Tides||1990|{backfile_ends}|"])
+  open_journal(tab, "New Tides")
+  tab
+}
+
+test "joining a middle title names just its open run, which ends if the title has ceased" {
+  set_time_limit(120s)
+  tab = open_with_middle_title("", "")
+  question = join_question(tab, "Middle Tides", "1990")
+  expect question.contains(
+    "Middle Tides runs “to the present” in Backfile, and that will count for New Tides too. If it shouldn't, cancel and enter when Middle Tides ceased."
+  )
+  expect not question.contains("Current")
+
+  tab.click("Cancel")
+  open_journal(tab, "Middle Tides")
+  tab.click("Edit details")
+  save(tab, [("Ceased", "2004")])
+  open_journal(tab, "New Tides")
+  again = join_question(tab, "Middle Tides", "1990")
+  expect not again.contains("Backfile") and not again.contains("Current")
+  tab.click("Join them")
+  expect tab.is_visible("Still published") and has_bar(tab, "In a package: 1990–2004")
+
+  tab.click("Cancellations")
+  expect tab.texts(css(".stake")).has("Would lose 22 years 3 months")
+  tab.click("Tick what we can spare")
+  expect tab.texts(css(".is-ticked strong")) == ["Current Issues Online"]
+}
+
+test "joining a middle title leaves the journal's Ceased date" {
+  set_time_limit(120s)
+  tab = open_with_middle_title("2015", "2004")
+  _ = join_question(tab, "Middle Tides", "1990")
+  tab.click("Join them")
+  expect tab.is_visible("Ceased in 2015") and coverage(tab)[..2] == ["1990–2015", "None"]
+  expect tab.count(css(".names li")) == 3
 }
 
 test "with no Began date, every screen counts gaps from the first name change" {
