@@ -6,6 +6,7 @@ import ../rules/edits { Details }
 import ../rules/entries
 import ../rules/joining
 import ../rules/journals { Journal, JournalId, Rename }
+import ../rules/months { Month }
 import ../rules/notation { Mistake }
 import ./form_dialog { Field, FormDialog }
 
@@ -94,7 +95,7 @@ pub view RenameForm(id: JournalId, rename: Rename?, on.close) {
   fn offer_to_join(successor: Journal, change: Rename) {
     (earlier, later) = (id, successor.id)
     question = "{successor.title()} already has a record. Join the two?"
-    detail = join_detail(library.register.journal(earlier), successor)
+    detail = join_detail(library.register.journal(earlier), successor, change.since)
     if not await dialog.confirm(question, detail: detail, accept: "Join them") { return }
 
     library.change("Joined the two records.", it => edits.join(edit it, earlier, later, change))
@@ -127,7 +128,7 @@ pub view RenameForm(id: JournalId, rename: Rename?, on.close) {
 }
 
 // What a join will do, including what it does to years that the two records had.
-fn join_detail(earlier: Journal, later: Journal) -> Text {
+fn join_detail(earlier: Journal, later: Journal, since: Month) -> Text {
   var detail = "They'll be one journal, with the names and the holdings of both."
   for record in [earlier, later] {
     dropped = joining.dropped(record)
@@ -137,7 +138,7 @@ fn join_detail(earlier: Journal, later: Journal) -> Text {
     )
   }
 
-  places = joining.continued(earlier).map(holding => library.register.label(holding))
+  places = joining.carried_on(earlier, later, since).map(it => library.register.label(it.holding))
   if not places.is_empty() {
     detail.add(
       " {earlier.title()} runs “to the present” in {places.join(" and ")}, and that will count for the new title too. If it shouldn't, cancel and enter when the old title ceased."

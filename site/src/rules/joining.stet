@@ -1,6 +1,6 @@
 // Joins two records that turn out to be one journal, before and after a change of name.
 import ./holdings { Holding, PackageId, Source, Supplier }
-import ./journals { Journal, Rename, can_read, is_published, is_stray }
+import ./journals { Journal, JournalId, Rename, can_read, is_published, is_stray }
 import ./months { Month }
 import ./runs { Run }
 
@@ -26,7 +26,11 @@ pub fn joined(earlier: Journal, later: Journal, since: Month) -> Journal {
   claim result.renames.has(Rename { since, name: later.first_name })
   claim every rename in earlier.renames { result.renames.has(rename) }
   claim every rename in later.renames { result.renames.has(rename) }
-  claim result.id == earlier.id and result.began == earlier.began and result.ceased == later.ceased
+  claim result.id == earlier.id and result.began == earlier.began
+
+  // The journal ceases when the record with its latest title does.
+  claim result.ceased
+    == if keeps_latest_title(earlier, later, since) { earlier.ceased } else { later.ceased }
 
   // An other title stays, unless it's now one of the journal's names, or both records had it.
   claim every title in earlier.other_titles {
@@ -47,6 +51,13 @@ pub fn joined(earlier: Journal, later: Journal, since: Month) -> Journal {
     other_titles: earlier.other_titles
       + later.other_titles.filter(it => not earlier.is_listed_as(it)),
   }.tidied()
+}
+
+// Whether `later` has only middle titles, since `earlier` has one that comes after them all.
+spec fn keeps_latest_title(earlier: Journal, later: Journal, since: Month) -> Bool {
+  any own in earlier.renames {
+    own.since > since and every other in later.renames { own.since > other.since }
+  }
 }
 
 pub spec fn records(journal: Journal, source: Source, month: Month) -> Bool {
@@ -127,23 +138,57 @@ pub fn dropped(record: Journal) -> Run {
   runs.union(licensed.map(it => record.stray_in(it.years)))
 }
 
-// The holdings of the earlier record that will run on under the new title, without end.
-pub fn continued(earlier: Journal) -> List<Holding> {
-  within_life(earlier).filter(holding => holding.years.has(months.latest))
+// One record's run "to the present", which will count for the title that the other record has had
+// `since` that month.
+pub data Carried { record: JournalId, holding: Holding, since: Month }
+
+// The open runs that will newly count for a later title, once for each such title.
+pub fn carried_on(earlier: Journal, later: Journal, since: Month) -> List<Carried> {
+  claim every run: Carried { result.has(run) == is_carried_on(run, earlier, later, since) }
+
+  within_life(earlier)
+    .filter(holding => holding.years.has(months.latest))
+    .map(holding => Carried { record: earlier.id, holding, since })
+}
+
+// Every title of `later` comes after the first of `earlier`, and so may some of that one's own.
+pub spec fn is_carried_on(run: Carried, earlier: Journal, later: Journal, since: Month) -> Bool {
+  whole = joined(earlier, later, since)
+  (run.since == since or later.renames.any(it => it.since == run.since))
+      and counts_under(run, earlier, whole)
+    or run.since > since
+      and earlier.renames.any(it => it.since == run.since)
+      and counts_under(run, later, whole)
+}
+
+// Whether it's an open run of that record, with a month that counts while the `whole` journal has
+// that title.
+spec fn counts_under(run: Carried, record: Journal, whole: Journal) -> Bool {
+  run.record == record.id and record.holdings.has(run.holding) and any month: Month {
+    run.holding.years.stretches.any(it => it.last == months.latest and it.has(month))
+      and is_published(record, month, months.latest)
+      and is_published(whole, month, months.latest)
+      and run.since <= month
+      and not whole.renames.any(it => run.since < it.since <= month)
+  }
 }
 
 // Those two lists are all that someone has to be told before a join. It takes no other month from a
-// package, except to end a ceased title's "to the present", and gives no other run to the new title
-// for good.
+// package, except to end a ceased title's "to the present", and gives no other run to the latest
+// title for good.
 pub proof fn nothing_else_changes(earlier: Journal, later: Journal, since: Month, month: Month) {
   spec whole = joined(earlier, later, since)
   claim every record in [earlier, later] {
     if dropped(record) returns told { is_kept_or_told(record, whole, told, month) }
   }
 
+  spec latest = if keeps_latest_title(earlier, later, since) { earlier } else { later }
   claim every source: Source {
-    records(whole, source, months.latest)
-      == (counts(later, source, months.latest) or continued(earlier).any(it => it.source == source))
+    if carried_on(earlier, later, since) returns told {
+      if counts(whole, source, months.latest) {
+        counts(latest, source, months.latest) or told.any(it => it.holding.source == source)
+      }
+    }
   }
 }
 
