@@ -19,7 +19,7 @@ A first visit shows an invented library. "Start your own register", at the foot 
 
 - **Find.** Paste a citation, or type a journal and a year, to see where it can be read today and when an embargo will lift. The page says how it recognized the journal, and the date that it read can be corrected.
 - **Cancellations.** Tick packages to see the saving, and each stretch that would vanish today and in the same month next year. Each package says what ticking it would change, given the other ticks. The stretches can be downloaded as a spreadsheet. A button ticks the packages that would lose nothing more. See "Tick what we can spare" below.
-- **Journals.** Record titles, name changes, and holdings: a package's years, a print run, or years that are owned. Write years as `1971–1984, Jun 1987–1990, 1995–present`. A name change to a title that has its own record offers to join the two, and says first which years that will drop or carry on.
+- **Journals.** Record titles, name changes, and holdings: a package's years, a print run, or years that are owned. Write years as `1971–1984, Jun 1987–1990, 1995–present`. A name change to a title that has its own record offers to join the two, and says first which years that will drop or carry on. See "Joining two records" below.
 - **Packages.** Record prices, and import a publisher's KBART title list, which replaces that package's years.
 - **Collections.** Import a publisher's list of years that are owned, or the catalog's list of print runs. See "Collections" below.
 - **Backup.** The register is kept only in this browser, which has room for about 5 MB, so download a copy. Undo goes back 30 changes, until the page is reloaded or another tab makes one. A backup that breaks the forms' rules can be restored, after a warning that names its first mistake.
@@ -60,6 +60,14 @@ These can still be misread, mostly when the cited journal isn't in the register:
 - A citation with no author or article, whose words all begin those of another title. "J. Appl. Phys. 48" is answered for *Japanese Journal of Applied Physics*, and the page calls that a guess.
 
 The date can be misread too, when an issue's number looks like a year and stands apart in brackets, as in "12 (1845)". An issue of two months is answered for one of them.
+
+## Joining two records
+
+A join cuts each record's holdings to its own dates, so that a ceased title's "to the present" doesn't spread over the next one's years. A package's years outside those dates are dropped. If owned or shelved years would be, or would fall outside the joined journal's dates, the join is refused until the holding or the dates are corrected. It's also refused unless the new name is the other record's first and fits no third, so a merger of two journals can't be recorded as a join.
+
+The other record may be a middle title. The joined journal ceases when the record with its latest title does.
+
+The question names just the open runs that will newly count for a later title. That's a run "to the present" of either record, if a month of it will count while the journal has a later title from the other. So one is still named if its record ceased after that title began. A holding doesn't record which title it came under, so one that begins before a middle title ends is named too.
 
 ## A list that's cut short
 
@@ -151,7 +159,8 @@ A line that's a book, hasn't the full text or can't be read is left out before t
 - **A timeline hides no gap.** A journal's line in the list gets each gap, and each readable month in the safest color that applies. No axis cuts off a gap there, or a lost month on a loss's card. (overview.stet, axis.stet, losses.stet)
 - **Joining two records keeps every title, and each record's years within its own dates,** from the same package, place or collection. The journal takes the name and ISSNs that were entered, from the date that was entered. No other journal changes, and a refused join changes nothing. That a sound join is accepted is only tested. (joining.stet, edits.stet)
 - **A join loses no owned or shelved month,** except that a run with no end stops where its record or the joined journal ceased. (edits.stet)
-- **A join warns of the package years that it removes,** apart from a ceased title's "to the present", and of each run with no end that carries on. It doesn't warn of package years that stay recorded but stop counting, because they're outside the joined journal's dates. The journal's page points those out afterward. (joining.stet, journals.stet)
+- **A join names just the open runs that it carries on to a later title,** and the joined journal ceases when the record with its latest title does. (joining.stet)
+- **A join warns of the package years that it removes,** apart from a ceased title's "to the present". It doesn't warn of package years that stay recorded but stop counting, because they're outside the joined journal's dates. The journal's page points those out afterward. (joining.stet, journals.stet)
 - **Changing a journal's details or names takes no holding,** though new dates can stop its years from counting. Changing a holding takes no other. (edits.stet)
 - **The forms refuse a new name that another journal has, and owned years with no end.** A backup in which no mistake is found has neither. That a sound backup gets no warning is only tested. (edits.stet, entries.stet, audit.stet)
 - **Saving a form replaces only what was opened,** and not what another tab has put there since. "Delete journal" and "Delete package" make no such check. (edits.stet)
@@ -171,7 +180,6 @@ It's proved, in app.stet, that a backup, the example or an empty register replac
 - "Lost next year" compares canceling with keeping, in the same month next year. So it includes issues that are still to come, and leaves out years that a rolling window would have dropped anyway. Prices are taken to stay the same.
 - Owned years need an end, since ownership "to the present" would go on growing after a cancellation. A print run may be open, and is then taken to keep arriving.
 - Months before a journal began or after it ceased don't count, and its page points out any that are recorded. Until a journal is marked as ceased, the years after its last holding are a gap.
-- Joining two records cuts each one's holdings to its own dates, so that an old title's "to the present" doesn't spread over the new one's years. A package's years outside those dates are dropped. If owned or shelved years would be, or would fall outside the joined journal's dates, the join is refused until the holding or the dates are corrected. It's also refused unless the new name is the other record's first and fits no third, so a merger of two journals can't be recorded as a join.
 - A month that a rolling window will drop before its embargo lifts isn't listed as opening.
 - Undo and Redo untick a package that they remove or rename.
 - A tab that couldn't save, and has since fallen behind another, keeps its own copy and doesn't save it over the other's.

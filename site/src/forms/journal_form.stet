@@ -138,15 +138,33 @@ fn join_detail(earlier: Journal, later: Journal, since: Month) -> Text {
     )
   }
 
-  places = joining.carried_on(earlier, later, since).map(it => library.register.label(it.holding))
-  if not places.is_empty() {
+  carried = joining.carried_on(earlier, later, since)
+  for record in [earlier, later] {
+    own = carried.filter(it => it.record == record.id)
+    first = own.map(it => it.since).min() else continue
+    places = each_once(own.map(it => library.register.label(it.holding)))
+    (old_title, new_title): (Text, Text) = if record.id == earlier.id {
+      ("the old title", "the new title")
+    } else {
+      (record.title(), each_once(own.map(it => earlier.name_in(it.since).title)))
+    }
+
+    // A record can't cease before its own last name change.
+    remedy: Text = if record.renames.any(it => it.since > first) {
+      "correct those years"
+    } else {
+      "enter when {old_title} ceased"
+    }
+
     detail.add(
-      " {earlier.title()} runs “to the present” in {places.join(" and ")}, and that will count for the new title too. If it shouldn't, cancel and enter when the old title ceased."
+      " {record.title()} runs “to the present” in {places}, and that will count for {new_title} too. If it shouldn't, cancel and {remedy}."
     )
   }
 
   detail
 }
+
+fn each_once(names: [Text]) -> Text { Set.of(names).keys().join(" and ") }
 
 view NameFields(label: Str, edit title: Text, edit issns: Text) {
   <Field label={label} text={edit @title} autofocus/>

@@ -26,6 +26,10 @@ pub fn joined(earlier: Journal, later: Journal, since: Month) -> Journal {
   claim result.renames.has(Rename { since, name: later.first_name })
   claim every rename in earlier.renames { result.renames.has(rename) }
   claim every rename in later.renames { result.renames.has(rename) }
+  claim every rename in result.renames {
+    rename.since == since or earlier.renames.has(rename) or later.renames.has(rename)
+  }
+
   claim result.id == earlier.id and result.began == earlier.began
 
   // The journal ceases when the record with its latest title does.
@@ -43,10 +47,12 @@ pub fn joined(earlier: Journal, later: Journal, since: Month) -> Journal {
 
   claim every title in result.other_titles { not result.is_named(title) }
 
+  added = [Rename { since, name: later.first_name }] + later.renames
+  is_middle = earlier.renames.any(own => added.all(it => it.since < own.since))
   Journal {
     ..earlier,
-    renames: earlier.renames + [Rename { since, name: later.first_name }] + later.renames,
-    ceased: later.ceased,
+    renames: earlier.renames + added,
+    ceased: if is_middle { earlier.ceased } else { later.ceased },
     holdings: within_life(earlier) + within_life(later),
     other_titles: earlier.other_titles
       + later.other_titles.filter(it => not earlier.is_listed_as(it)),
@@ -144,16 +150,55 @@ pub data Carried { record: JournalId, holding: Holding, since: Month }
 
 // The open runs that will newly count for a later title, once for each such title.
 pub fn carried_on(earlier: Journal, later: Journal, since: Month) -> List<Carried> {
-  claim every run: Carried { result.has(run) == is_carried_on(run, earlier, later, since) }
+  claim if joined(earlier, later, since) returns both {
+    every run: Carried {
+      result.has(run) == is_carried_on(run, earlier, later, since, both)
+    }
+  }
 
-  within_life(earlier)
-    .filter(holding => holding.years.has(months.latest))
-    .map(holding => Carried { record: earlier.id, holding, since })
+  whole = joined(earlier, later, since)
+  added = [since] + later.renames.map(it => it.since)
+  following = earlier.renames.map(it => it.since).filter(it => it > since)
+  running_under_any(added, earlier, whole) + running_under_any(following, later, whole)
+}
+
+fn running_under_any(starts: [Month], record: Journal, whole: Journal) -> List<Carried> {
+  claim every run: Carried {
+    result.has(run) == (starts.has(run.since) and counts_under(run, record, whole))
+  }
+
+  starts.flat_map(since => running_under(since, record, whole))
+}
+
+fn running_under(since: Month, record: Journal, whole: Journal) -> List<Carried> {
+  claim every run: Carried {
+    result.has(run) == (run.since == since and counts_under(run, record, whole))
+  }
+
+  counted = whole.months_named_from(since)
+    .shared_with(whole.published(months.latest))
+    .shared_with(record.published(months.latest))
+  record.holdings
+    .filter(holding => open_part(holding.years).meets(counted))
+    .map(holding => Carried { record: record.id, holding, since })
+}
+
+fn open_part(years: Run) -> Run {
+  claim every month: Month {
+    result.has(month) == years.stretches.any(it => it.last == months.latest and it.has(month))
+  }
+
+  runs.of(years.stretches.filter(it => it.last == months.latest))
 }
 
 // Every title of `later` comes after the first of `earlier`, and so may some of that one's own.
-pub spec fn is_carried_on(run: Carried, earlier: Journal, later: Journal, since: Month) -> Bool {
-  whole = joined(earlier, later, since)
+pub spec fn is_carried_on(
+  run: Carried,
+  earlier: Journal,
+  later: Journal,
+  since: Month,
+  whole: Journal,
+) -> Bool {
   (run.since == since or later.renames.any(it => it.since == run.since))
       and counts_under(run, earlier, whole)
     or run.since > since
@@ -187,6 +232,19 @@ pub proof fn nothing_else_changes(earlier: Journal, later: Journal, since: Month
     if carried_on(earlier, later, since) returns told {
       if counts(whole, source, months.latest) {
         counts(latest, source, months.latest) or told.any(it => it.holding.source == source)
+      }
+    }
+  }
+
+  if whole.renames.max_by(it => it.since) is some(last) {
+    prove every holding in earlier.holdings + later.holdings {
+      every record in [earlier, later] {
+        if record.holdings.has(holding)
+            and holding.years.has(months.latest)
+            and is_published(record, months.latest, months.latest)
+            and is_published(whole, months.latest, months.latest) {
+          counts_under(Carried { record: record.id, holding, since: last.since }, record, whole)
+        }
       }
     }
   }

@@ -1,5 +1,6 @@
 import ./edits
 import ./helpers { in_package, journal_with, month, on_shelf, owned }
+import ./journals { Name }
 import ./notation { Mistake, run_text }
 import ./register
 
@@ -64,4 +65,36 @@ test "a package's years are cut to their record's dates, and pointed out beyond 
 
   expect journal.holdings == [in_package(1, "1990-1999"), in_package(1, "1975-1984")]
   expect run_text(journal.stray()) == "1975–1979"
+}
+
+fn renamed(journal: Journal, since: Str, title: Str) -> Journal {
+  rename = Rename { since: month(since), name: Name { title } }
+  Journal { ..journal, renames: journal.renames + [rename] }
+}
+
+// Each run that a join from 2000 would name, with the title that it will newly count for.
+fn named(earlier: Journal, later: Journal) -> List<Text> {
+  whole = joined(earlier, later, month("2000"))
+  carried_on(earlier, later, month("2000"))
+    .map(it => "{run_text(it.holding.years)} for {whole.name_in(it.since).title}")
+}
+
+test "an open run is named if its record ceased too late to keep it from the next title" {
+  waves = record("Waves", "", [in_package(1, "1995-")])
+  held: List<Holding> = [in_package(1, "1990-"), on_shelf("1980-2010")]
+  expect named(record("Tides", "1980-1999", held), waves) == []
+  expect named(record("Tides", "1980-Jan 2000", held), waves) == ["1990–present for Waves"]
+}
+
+test "an open run is named only for the other record's titles that it reaches" {
+  held: List<Holding> = [in_package(1, "1990-"), in_package(1, "1980-2002, 2005-")]
+  tides = renamed(record("Tides", "", held), "2005", "Surf")
+  waves = record("Waves", "", [on_shelf("2000-")])
+  expect named(tides, waves) == ["1990–present for Waves", "2000–present for Surf"]
+
+  // The two records' titles take turns, and the last is the one that has ceased.
+  foam = renamed(record("Waves", "2000-2020", [on_shelf("2010-")]), "2010", "Foam")
+  expect named(tides, foam)
+    == ["1990–present for Waves", "1990–present for Foam", "1980–2002, 2005–present for Foam"]
+  expect joined(tides, foam, month("2000")).ceased == month("Dec 2020")
 }

@@ -40,6 +40,16 @@ pub fn Journal.name_in(self, month: Month) -> Name {
   @history().last_where(rename => rename.since <= month)?.name else @first_name
 }
 
+// The months from one name change until the next.
+pub fn Journal.months_named_from(self, since: Month) -> Run {
+  claim every month: Month {
+    result.has(month) == (since <= month and not @renames.any(it => since < it.since <= month))
+  }
+
+  next = @renames.map(it => it.since).filter(it => it > since).min()
+  runs.between(since, if next is some(change) { change - 1 } else { months.latest })
+}
+
 // The latest of its titles.
 pub fn Journal.title(self) -> Text { @name_in(months.latest).title }
 

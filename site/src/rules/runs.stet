@@ -147,6 +147,12 @@ pub fn Run.shared_with(self, other: Run) -> Run {
   @minus(other.opposite())
 }
 
+pub fn Run.meets(self, other: Run) -> Bool {
+  claim result == any month: Month { @has(month) and other.has(month) }
+
+  not @shared_with(other).is_empty()
+}
+
 // The months that pass a test. It asks about each one, so it's only for short runs.
 pub fn Run.filter(self, is_wanted: pure fn(Month) -> Bool) -> Run {
   claim every month: Month { result.has(month) == (@has(month) and is_wanted(month)) }

@@ -208,6 +208,14 @@ test "a join says first that the old title's run to the present will count for t
   )
 }
 
+test "a join names a run of the first title that will count for the middle one" {
+  tab = open_tab("/")
+  open_journal(tab, "Coastal Systems")
+  expect join_question(tab, "Revue d’économie rurale", "1996").contains(
+    "Coastal Systems runs “to the present” in Meridian Science Complete and Omnia Academic Search, and that will count for the new title too. If it shouldn't, cancel and correct those years. Revue d’économie rurale runs “to the present” in Harbor Humanities, and that will count for Coastal Systems too."
+  )
+}
+
 test "a join says first which of a package's years it will drop" {
   tab = open_tab("/")
   open_journal(tab, "Revue d’économie rurale")
