@@ -216,6 +216,22 @@ test "a join names a run of the first title that will count for the middle one" 
   )
 }
 
+test "a join is refused if another tab has added an open run since the question was asked" {
+  (tab, other) = (open_tab("/"), open_tab("/"))
+  for each in [tab, other] { open_journal(each, "Annals of Applied Acoustics") }
+  expect not join_question(tab, "Revue d’économie rurale", "2000").contains("Harbor")
+  other.click("Add holding")
+  save(other, [("Package", "Harbor Humanities"), ("Years", "1980-present")])
+  tab.click("Join them")
+  expect tab.texts(css("h1")) == ["Annals of Applied Acoustics"]
+  expect problem(tab) == "That journal has been changed or deleted in another tab."
+
+  tab.click("Save")
+  expect tab.has_text(css("body"), "in Meridian Science Complete and Harbor Humanities")
+  tab.click("Join them")
+  expect tab.texts(css("h1")) == ["Revue d’économie rurale"]
+}
+
 test "a join says first which of a package's years it will drop" {
   tab = open_tab("/")
   open_journal(tab, "Revue d’économie rurale")
