@@ -4,9 +4,8 @@ import widgets/dialog
 import ../library
 import ../rules/edits { Details }
 import ../rules/entries
-import ../rules/joining
+import ../rules/joining { Carried }
 import ../rules/journals { Journal, JournalId, Rename }
-import ../rules/months { Month }
 import ../rules/notation { Mistake }
 import ./form_dialog { Field, FormDialog }
 
@@ -95,10 +94,15 @@ pub view RenameForm(id: JournalId, rename: Rename?, on.close) {
   fn offer_to_join(successor: Journal, change: Rename) {
     (earlier, later) = (id, successor.id)
     question = "{successor.title()} already has a record. Join the two?"
-    detail = join_detail(library.register.journal(earlier), successor, change.since)
+    record = library.register.journal(earlier)
+    carried = joining.carried_on(record, successor, change.since)
+    detail = join_detail(record, successor, carried)
     if not await dialog.confirm(question, detail: detail, accept: "Join them") { return }
 
-    library.change("Joined the two records.", it => edits.join(edit it, earlier, later, change))
+    library.change(
+      "Joined the two records.",
+      it => edits.join(edit it, earlier, later, change, carried),
+    )
     await on.close()
   }
 
@@ -128,7 +132,7 @@ pub view RenameForm(id: JournalId, rename: Rename?, on.close) {
 }
 
 // What a join will do, including what it does to years that the two records had.
-fn join_detail(earlier: Journal, later: Journal, since: Month) -> Text {
+fn join_detail(earlier: Journal, later: Journal, carried: [Carried]) -> Text {
   var detail = "They'll be one journal, with the names and the holdings of both."
   for record in [earlier, later] {
     dropped = joining.dropped(record)
@@ -138,7 +142,6 @@ fn join_detail(earlier: Journal, later: Journal, since: Month) -> Text {
     )
   }
 
-  carried = joining.carried_on(earlier, later, since)
   for record in [earlier, later] {
     own = carried.filter(it => it.record == record.id)
     first = own.map(it => it.since).min() else continue

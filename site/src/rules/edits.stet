@@ -1,7 +1,7 @@
 // The changes that the forms make. Each is refused if it would contradict the rest of the register.
 // What's being replaced is found by its value, since another tab may have moved it.
 import ./holdings { CollectionId, CollectionKind, Holding, PackageId }
-import ./joining
+import ./joining { Carried }
 import ./journals { Journal, JournalId, Name, Rename, answers_to, are_alike, keeps_names }
 import ./months { Month }
 import ./notation { Mistake }
@@ -145,7 +145,14 @@ pub fn remove_other_title(edit library: Register, id: JournalId, title: Str) {
 }
 
 // `change` is the name change that was entered, and `later` is the record that has its name.
-pub fn join(edit library: Register, earlier: JournalId, later: JournalId, change: Rename) {
+// `named` has the open runs that the question named.
+pub fn join(
+  edit library: Register,
+  earlier: JournalId,
+  later: JournalId,
+  change: Rename,
+  named: [Carried],
+) {
   require earlier != later
 
   claim if fails { identical(library, old library) }
@@ -162,6 +169,16 @@ pub fn join(edit library: Register, earlier: JournalId, later: JournalId, change
       and whole == joining.joined(first, with_issns(second, change.name), change.since)
       and keeps_lasting(first, whole)
       and keeps_lasting(second, whole)
+  }
+
+  // No open run is carried on to a later title unless it was named first.
+  claim if succeeds {
+    (old library).journals.get(earlier) is some(first)
+      and (old library).journals.get(later) is some(second)
+      and library.journals.get(earlier) is some(whole)
+      and every run: Carried {
+        if joining.is_carried_on(run, first, second, change.since, whole) { named.has(run) }
+      }
   }
 
   // The journal takes the name that was entered, and only then the later record's other names.

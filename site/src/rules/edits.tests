@@ -89,7 +89,7 @@ test "a join keeps both records' other titles once, apart from those that are no
   var library = register.empty()
   earlier = add_listed(edit library, "Tides", ["Waves", "Surf", "Foam"])
   later = add_listed(edit library, "Waves", ["Tides", "FOAM", "Spray"])
-  join(edit library, earlier, later, renamed("1990", "Waves"))
+  join(edit library, earlier, later, renamed("1990", "Waves"), [])
   expect library.journal(earlier).other_titles == ["Surf", "Foam", "Spray"]
 }
 

@@ -23,7 +23,9 @@ fn join(earlier: Journal, later: Journal) -> Journal {
   (first, second) = (library.add_journal(earlier.first_name), library.add_journal(later.first_name))
   library.save_journal(Journal { ..earlier, id: first })
   library.save_journal(Journal { ..later, id: second })
-  edits.join(edit library, first, second, Rename { since: month("2000"), name: later.first_name })
+  change = Rename { since: month("2000"), name: later.first_name }
+  carried = carried_on(library.journal(first), library.journal(second), change.since)
+  edits.join(edit library, first, second, change, carried)
   library.journal(first)
 }
 
