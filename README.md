@@ -67,7 +67,7 @@ A join cuts each record's holdings to its own dates, so that a ceased title's "t
 
 The other record may be a middle title. The joined journal ceases when the record with its latest title does.
 
-The question names just the open runs that will newly count for a later title. That's a run "to the present" of either record, if a month of it will count while the journal has a later title from the other. So one is still named if its record ceased after that title began. A holding doesn't record which title it came under, so one that begins before a middle title ends is named too.
+The question names just the open runs that will newly count for a later title. That's a run "to the present" of either record, if a month of it will count while the journal has a later title from the other. So one is still named if its record ceased after that title began. A holding doesn't record which title it came under, so one that begins before a middle title ends is named too. If another tab changes which runs those are while the question is up, the join is refused, and Save asks again.
 
 ## A list that's cut short
 
@@ -159,7 +159,7 @@ A line that's a book, hasn't the full text or can't be read is left out before t
 - **A timeline hides no gap.** A journal's line in the list gets each gap, and each readable month in the safest color that applies. No axis cuts off a gap there, or a lost month on a loss's card. (overview.stet, axis.stet, losses.stet)
 - **Joining two records keeps every title, and each record's years within its own dates,** from the same package, place or collection. The journal takes the name and ISSNs that were entered, from the date that was entered. No other journal changes, and a refused join changes nothing. That a sound join is accepted is only tested. (joining.stet, edits.stet)
 - **A join loses no owned or shelved month,** except that a run with no end stops where its record or the joined journal ceased. (edits.stet)
-- **A join names just the open runs that it carries on to a later title,** and the joined journal ceases when the record with its latest title does. (joining.stet)
+- **A join names just the open runs that it carries on to a later title,** and isn't saved unless each of them was named. The joined journal ceases when the record with its latest title does. (joining.stet, edits.stet)
 - **A join warns of the package years that it removes,** apart from a ceased title's "to the present". It doesn't warn of package years that stay recorded but stop counting, because they're outside the joined journal's dates. The journal's page points those out afterward. (joining.stet, journals.stet)
 - **Changing a journal's details or names takes no holding,** though new dates can stop its years from counting. Changing a holding takes no other. (edits.stet)
 - **The forms refuse a new name that another journal has, and owned years with no end.** A backup in which no mistake is found has neither. That a sound backup gets no warning is only tested. (edits.stet, entries.stet, audit.stet)

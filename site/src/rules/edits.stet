@@ -195,10 +195,12 @@ pub fn join(
   (first, second) = (library.journal(earlier), library.journal(later))
   check_successor(second, change)
   check_no_third(library, change.name, [earlier, later])
-  journal = joining.joined(first, with_issns(second, change.name), change.since)
+  successor = with_issns(second, change.name)
+  journal = joining.joined(first, successor, change.since)
   check_dates(journal)
   check_nothing_stranded(first, journal)
   check_nothing_stranded(second, journal)
+  if joining.carried_on(first, successor, change.since) != named { fail gone("journal") }
   library.save_journal(journal)
   library.remove_journal(later)
 }
