@@ -183,6 +183,23 @@ test "a join keeps an ISSN that's entered with the new title" {
   expect tab.texts(css(".names small"))[1] == "From 1991 · ISSN 9900-707X, 9900-7088"
 }
 
+test "a join by ISSN takes the title that was entered, and keeps the record's own" {
+  tab = open_tab("/")
+  add_package(tab, "Reseller", "500", ["JTS Online|9900-9099|1998||"])
+  tab.click("Journals")
+  tab.click("Add journal")
+  save(tab, [("Title", "Old Tides")])
+  tab.click("Record a name change")
+  tab.type("ISSNs", "9900-9099")
+  save(tab, [("New title", "Journal of Tidal Science"), ("First used in", "1998")])
+  tab.click("Join them")
+  expect tab.texts(css("h1")) == ["Journal of Tidal Science"]
+  expect tab.texts(css(".other-titles li")) == ["JTS Online"]
+  for title in ["Journal of Tidal Science", "JTS Online", "Old Tides"] {
+    expect look_up(tab, "{title} 2000") == "2000 can be read today"
+  }
+}
+
 test "a join is refused if the new name fits two records" {
   tab = open_tab("/")
   open_journal(tab, "Annals of Applied Acoustics")
