@@ -190,6 +190,19 @@ pub fn join(
       and second.renames.all(it => it.since > change.since)
   }
 
+  // It has the title that was entered, and every title that either record had.
+  claim if succeeds {
+    (old library).journals.get(earlier) is some(first)
+      and (old library).journals.get(later) is some(second)
+      and library.journals.get(earlier) is some(whole)
+      and whole.renames.any(
+        it => it.since == change.since and has_title(it.name, change.name, second)
+      )
+      and every title: Text {
+        if first.is_listed_as(title) or second.is_listed_as(title) { whole.is_listed_as(title) }
+      }
+  }
+
   claim if succeeds { is_free(library, change.name, earlier) }
 
   (first, second) = (library.journal(earlier), library.journal(later))
@@ -203,6 +216,13 @@ pub fn join(
   if joining.carried_on(first, successor, change.since) != named { fail gone("journal") }
   library.save_journal(journal)
   library.remove_journal(later)
+}
+
+// Only a record that was matched by its title alone may keep its own spelling of it.
+spec fn has_title(name: Name, entered: Name, record: Journal) -> Bool {
+  name.title == entered.title
+    or words.are_same(name.title, entered.title)
+      and not entered.issns.any(issn => record.first_name.issns.has(issn))
 }
 
 // A record can carry a journal on only from its own first name.

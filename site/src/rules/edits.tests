@@ -1,4 +1,5 @@
 import ./helpers { collected, month, on_shelf, owned }
+import ./titles
 
 fn details(title: Str, issns: List<Text> = []) -> Details {
   Details { name: Name { title, issns } }
@@ -91,6 +92,32 @@ test "a join keeps both records' other titles once, apart from those that are no
   later = add_listed(edit library, "Waves", ["Tides", "FOAM", "Spray"])
   join(edit library, earlier, later, renamed("1990", "Waves"), [])
   expect library.journal(earlier).other_titles == ["Surf", "Foam", "Spray"]
+}
+
+test "a joined journal is answered for the title that was entered, and each that a record had" {
+  spellings: List<Text> = ["Waves", "The WAVES", "Les Waves", "Surf", "Foam", "Tides"]
+  (recorded, entered) = (spellings[each(0..5)], spellings[each(0..6)])
+  issns: List<Text> = if each(true, false) { ["9900-1012"] } else { [] }
+
+  var library = register.empty()
+  earlier = add_listed(edit library, "Tides", ["Ripples"])
+  later = add_journal(edit library, details(recorded, ["9900-1012"]))
+  if recorded != "Foam" { library.add_other_title(later, "Foam") }
+  replace_rename(edit library, later, none, renamed("2000", "Spray"))
+
+  change = Rename { since: month("1990"), name: Name { title: entered, issns } }
+  if issns.is_empty() and not words.are_same(recorded, entered) {
+    expect join(edit library, earlier, later, change, []) fails Mistake { .. }
+    return
+  }
+
+  join(edit library, earlier, later, change, [])
+  expect library.journal(earlier).name_in(month("1990")).title
+    == if issns.is_empty() { recorded } else { entered }
+  for title in [entered, recorded, "Tides", "Ripples", "Foam", "Spray"] {
+    matches = titles.find(library.journals.values(), "{title} 1995")
+    expect titles.answered(matches, none)?.journal.id == earlier
+  }
 }
 
 test "a collection has a name that no other has, and only the one that was opened is renamed" {
