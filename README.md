@@ -65,6 +65,8 @@ The date can be misread too, when an issue's number looks like a year and stands
 
 A join cuts each record's holdings to its own dates, so that a ceased title's "to the present" doesn't spread over the next one's years. A package's years outside those dates are dropped. If owned or shelved years would be, or would fall outside the joined journal's dates, the join is refused until the holding or the dates are corrected. It's also refused unless the new name is the other record's first and fits no third, so a merger of two journals can't be recorded as a join.
 
+If an ISSN that's entered is the other record's, the name change has the title that was entered, and the record's own is kept under "Also listed as", unless the two count as the same. If only the title matches, the record keeps its spelling.
+
 The other record may be a middle title. The joined journal ceases when the record with its latest title does.
 
 The question names just the open runs that will newly count for a later title. That's a run "to the present" of either record, if a month of it will count while the journal has a later title from the other. So one is still named if its record ceased after that title began. A holding doesn't record which title it came under, so one that begins before a middle title ends is named too. If another tab changes which runs those are while the question is up, the join is refused, and Save asks again.
@@ -157,7 +159,7 @@ A line that's a book, hasn't the full text or can't be read is left out before t
 
 - **A gap of a whole month or more is never smoothed over.** Combining holdings adds no month and drops none. A journal's gaps are exactly the months that have come out and can't be read. If its beginning isn't recorded, they're counted from its first holding or name change. (runs.stet, journals.stet)
 - **A timeline hides no gap.** A journal's line in the list gets each gap, and each readable month in the safest color that applies. No axis cuts off a gap there, or a lost month on a loss's card. (overview.stet, axis.stet, losses.stet)
-- **Joining two records keeps every title, and each record's years within its own dates,** from the same package, place or collection. The journal takes the name and ISSNs that were entered, from the date that was entered. No other journal changes, and a refused join changes nothing. That a sound join is accepted is only tested. (joining.stet, edits.stet)
+- **Joining two records keeps every title, and each record's years within its own dates,** from the same package, place or collection. The journal takes the title and ISSNs that were entered, from the date that was entered, though a record that's matched by title alone keeps its spelling. Of titles that count as the same, it may keep only one, and that the rest still find it is only tested. No other journal changes, and a refused join changes nothing. That a sound join is accepted is only tested. (joining.stet, edits.stet)
 - **A join loses no owned or shelved month,** except that a run with no end stops where its record or the joined journal ceased. (edits.stet)
 - **A join names just the open runs that it carries on to a later title,** and isn't saved unless each of them was named. The joined journal ceases when the record with its latest title does. (joining.stet, edits.stet)
 - **A join warns of the package years that it removes,** apart from a ceased title's "to the present". It doesn't warn of package years that stay recorded but stop counting, because they're outside the joined journal's dates. The journal's page points those out afterward. (joining.stet, journals.stet)

@@ -2,7 +2,7 @@
 // What's being replaced is found by its value, since another tab may have moved it.
 import ./holdings { CollectionId, CollectionKind, Holding, PackageId }
 import ./joining { Carried }
-import ./journals { Journal, JournalId, Name, Rename, answers_to, are_alike, keeps_names }
+import ./journals { Journal, JournalId, Name, Rename, answers_to, are_alike, keeps_titles }
 import ./months { Month }
 import ./notation { Mistake }
 import ./register { Collection, Package, Price, Register, gone }
@@ -166,7 +166,7 @@ pub fn join(
       and (old library).journals.get(later) is some(second)
       and library.journals.get(earlier) is some(whole)
       and not library.journals.has(later)
-      and whole == joining.joined(first, with_issns(second, change.name), change.since)
+      and whole == joining.joined(first, with_name(second, change.name), change.since)
       and keeps_lasting(first, whole)
       and keeps_lasting(second, whole)
   }
@@ -198,9 +198,8 @@ pub fn join(
       and whole.renames.any(
         it => it.since == change.since and has_title(it.name, change.name, second)
       )
-      and every title: Text {
-        if first.is_listed_as(title) or second.is_listed_as(title) { whole.is_listed_as(title) }
-      }
+      and keeps_titles(first, whole)
+      and keeps_titles(second, whole)
   }
 
   claim if succeeds { is_free(library, change.name, earlier) }
@@ -208,14 +207,44 @@ pub fn join(
   (first, second) = (library.journal(earlier), library.journal(later))
   check_successor(second, change)
   check_no_third(library, change.name, [earlier, later])
-  successor = with_issns(second, change.name)
+  library.save_journal(checked_join(first, second, change, named))
+  library.remove_journal(later)
+}
+
+fn checked_join(first: Journal, second: Journal, change: Rename, named: [Carried]) -> Journal {
+  proved require are_alike(change.name, second.first_name)
+
+  claim if succeeds {
+    result == joining.joined(first, with_name(second, change.name), change.since)
+      and result.id == first.id
+  }
+
+  claim if succeeds {
+    change.name.issns.all(issn => result.has_issn(issn)) and any it in result.renames {
+      it.since == change.since
+        and are_alike(change.name, it.name)
+        and has_title(it.name, change.name, second)
+    }
+  }
+
+  claim if succeeds {
+    keeps_lasting(first, result) and keeps_lasting(second, result)
+  }
+
+  claim if succeeds { keeps_titles(first, result) and keeps_titles(second, result) }
+  claim if succeeds {
+    every run: Carried {
+      if joining.is_carried_on(run, first, second, change.since, result) { named.has(run) }
+    }
+  }
+
+  successor = with_name(second, change.name)
   journal = joining.joined(first, successor, change.since)
   check_dates(journal)
   check_nothing_stranded(first, journal)
   check_nothing_stranded(second, journal)
   if joining.carried_on(first, successor, change.since) != named { fail gone("journal") }
-  library.save_journal(journal)
-  library.remove_journal(later)
+  journal
 }
 
 // Only a record that was matched by its title alone may keep its own spelling of it.
@@ -227,6 +256,10 @@ spec fn has_title(name: Name, entered: Name, record: Journal) -> Bool {
 
 // A record can carry a journal on only from its own first name.
 fn check_successor(record: Journal, change: Rename) {
+  claim if succeeds {
+    are_alike(change.name, record.first_name) and record.renames.all(it => it.since > change.since)
+  }
+
   is_first = are_same(change.name, record.first_name)
   if is_first and record.renames.all(it => it.since > change.since) { return }
 
@@ -250,14 +283,31 @@ fn check_no_third(library: Register, name: Name, pair: [JournalId]) {
   }
 }
 
-// The record's first name gains the ISSNs that were entered, if it has no name with them.
-fn with_issns(record: Journal, entered: Name) -> Journal {
-  claim result == Journal { ..record, first_name: result.first_name }
-  claim keeps_names(record, result) and entered.issns.all(issn => result.has_issn(issn))
-  claim if are_alike(entered, record.first_name) { are_alike(entered, result.first_name) }
+// The record's first name gains the ISSNs that were entered, if it has no name with them. If it was
+// matched by ISSN it takes the entered title too, and its own becomes an other title.
+fn with_name(record: Journal, entered: Name) -> Journal {
+  claim result
+    == Journal { ..record, first_name: result.first_name, other_titles: result.other_titles }
+  claim every issn in record.first_name.issns + entered.issns { result.has_issn(issn) }
+  claim if are_alike(entered, record.first_name) {
+    are_alike(entered, result.first_name) and has_title(result.first_name, entered, record)
+  }
 
-  issns = record.first_name.issns + entered.issns.filter(issn => not record.has_issn(issn))
-  Journal { ..record, first_name: Name { ..record.first_name, issns } }
+  claim result.first_name.title == record.first_name.title
+    or result.other_titles.has(record.first_name.title)
+  claim every title in record.other_titles { result.other_titles.has(title) }
+
+  own = record.first_name
+  issns = own.issns + entered.issns.filter(issn => not record.has_issn(issn))
+  if not entered.issns.any(issn => own.issns.has(issn)) {
+    return Journal { ..record, first_name: Name { ..own, issns } }
+  }
+
+  Journal {
+    ..record,
+    first_name: Name { title: entered.title, issns },
+    other_titles: [own.title] + record.other_titles,
+  }
 }
 
 // Whether each owned or shelved month of a record still counts in the `whole` journal. Only a run

@@ -1,6 +1,6 @@
 // Joins two records that turn out to be one journal, before and after a change of name.
 import ./holdings { Holding, PackageId, Source, Supplier }
-import ./journals { Journal, JournalId, Rename, can_read, is_published, is_stray }
+import ./journals { Journal, JournalId, Rename, can_read, is_published, is_stray, keeps_titles }
 import ./months { Month }
 import ./runs { Run }
 
@@ -46,6 +46,7 @@ pub fn joined(earlier: Journal, later: Journal, since: Month) -> Journal {
   }
 
   claim every title in result.other_titles { not result.is_named(title) }
+  claim keeps_titles(earlier, result) and keeps_titles(later, result)
 
   added = [Rename { since, name: later.first_name }] + later.renames
   is_middle = earlier.renames.any(own => added.all(it => it.since < own.since))

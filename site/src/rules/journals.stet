@@ -83,6 +83,23 @@ pub fn Journal.is_listed_as(self, title: Str) -> Bool {
     or @other_titles.any(other => words.are_same(other, title))
 }
 
+// Whether `after` has each title of `before`, or one that's taken to be the same, as a name or as
+// an other title.
+pub spec fn keeps_titles(before: Journal, after: Journal) -> Bool {
+  opaque
+  goes_by(after, before.first_name.title)
+    and (every rename in before.renames { goes_by(after, rename.name.title) })
+    and every title in before.other_titles { goes_by(after, title) }
+}
+
+spec fn goes_by(journal: Journal, title: Str) -> Bool {
+  is_same_title(journal.first_name.title, title)
+    or (any rename in journal.renames { is_same_title(rename.name.title, title) })
+    or any other in journal.other_titles { is_same_title(other, title) }
+}
+
+spec fn is_same_title(a: Str, b: Str) -> Bool { a == b or words.key(a) == words.key(b) }
+
 // An other title goes once it has become one of the journal's names.
 pub fn Journal.tidied(self) -> Journal {
   Journal { ..self, other_titles: @other_titles.filter(title => not @is_named(title)) }
