@@ -240,3 +240,27 @@ test "a title's ’s is found with either apostrophe, or with none" {
     expect answered(tab) == ["Journal of Women's Health"]
   }
 }
+
+const which_year = "Which year?"
+
+fn years_offered(tab: BrowserTab) -> List<Text> { tab.texts(css(".dates button")) }
+
+test "a citation that could be from either of two years is answered for the one that's picked" {
+  tab = open_tab("/")
+  reply =
+    "Smith, John. 1985. “A Reply to Jones (1984).” Estuarine Research Quarterly 14 (2): 45–67."
+  expect look_up(tab, reply) == which_year and years_offered(tab) == ["1984", "1985"]
+  expect tab.count(css(".route")) == 0 and tab.value("Cited date") == ""
+  tab.click("1985")
+  expect tab.is_visible("1985 can't be read here today") and tab.value("Cited date") == "1985"
+  tab.click("1984")
+  expect tab.is_visible("1984 can be read today")
+
+  wedges = "Smith, J. (1985). Salt wedges. Estuarine Research Quarterly, 14(2), 45–67."
+  tab.type("Where can I read it?", "{wedges} Published online: 3 March 2010.")
+  expect tab.is_visible(which_year) and years_offered(tab) == ["1985", "Mar 2010"]
+  expect look_up(tab, "{wedges} Accessed 3 March 2020.") == "1985 can't be read here today"
+  expect years_offered(tab) == []
+  expect look_up(tab, "Haas R. Echoes in empty halls. Ann Appl Acoust. 1983;25:1990-2004.")
+    == "Only part of 1983 can be read"
+}
