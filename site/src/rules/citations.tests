@@ -5,6 +5,7 @@ import ./helpers { journal_with, month }
 import ./journals { Journal, Name }
 import ./months
 import ./notation
+import ./runs { Stretch }
 import ./titles
 import ./words
 
@@ -137,7 +138,45 @@ test "the date that's read is the article's own, in every style" (
         citation = "{article.cited(style, cited.text, title)}{ending}"
         sighting = titles.find([journal], citation)[0].sighting
         expect (citation, cited_date.find(citation, sighting, month("Mar 2027")))
-          == (citation, expected)
+          == (citation, [expected].filter_map(it => it))
+      }
+    }
+  }
+}
+
+fn dates_in(citation: Str) -> List<Stretch> {
+  sighting = titles.find([journal_with([], "Tides")], citation)[0].sighting
+  cited_date.find(citation, sighting, month("Mar 2027"))
+}
+
+// Ways to give another year, in the article's title or after the citation.
+const rival_titles: List<Text> = [
+  "A reply to Jones (YEAR)",
+  "Waves, YEAR",
+  "YEAR and after",
+  "The flood of March YEAR",
+]
+
+const rival_endings: List<Text> = [
+  " Published online: 3 March YEAR.",
+  " Epub YEAR Mar 3.",
+  " (Original work published YEAR)",
+  " Reprinted in YEAR.",
+  " Posted 03/01/YEAR.",
+  " Accessed 3 March 2027. First issued YEAR.",
+]
+
+test "a citation with two years is answered for neither, and both are offered" (
+  article: Article,
+  other: Year,
+) {
+  for style in Style.all {
+    citations = rival_titles.map(title => article.cited(style, "Tides", title))
+      + rival_endings.map(ending => article.cited(style, "Tides") + ending)
+    for citation in citations.map(it => it.replace("YEAR", "{other}")) {
+      offered = dates_in(citation).map(it => months.year_of(it.first))
+      for year in [article.year, other] {
+        expect (citation, offered.count(it => it == year)) == (citation, 1)
       }
     }
   }

@@ -13,7 +13,7 @@ const access_words = 5
 
 // The date is a whole year, or one month if the citation names it. `title` is where the journal's
 // name was seen, since that may have a number of its own.
-pub fn find(citation: Str, title: Sighting, today: Month) -> Stretch? {
+pub fn find(citation: Str, title: Sighting, today: Month) -> List<Stretch> {
   cited = words.of(citation)
   var best: Stretch? = none, best_weight = 0
   for at, word in cited {
@@ -28,7 +28,7 @@ pub fn find(citation: Str, title: Sighting, today: Month) -> Stretch? {
     if weight > best_weight { (best, best_weight) = (date, weight) }
   }
 
-  best
+  if best is some(date) { [date] } else { [] }
 }
 
 // Whether four digits are a page, an issue, part of an ISSN or a link, or when it was looked up.

@@ -3,7 +3,8 @@ import ./journals { Journal, Name }
 
 fn date_in(citation: Str, title: Str = "Tides") -> Text {
   found = titles.find([journal_with([], title)], citation).first() else return "no journal"
-  notation.stretch_text(find(citation, found.sighting, month("Mar 2027")) else return "no date")
+  dates = find(citation, found.sighting, month("Mar 2027"))
+  if dates.is_empty() { "no date" } else { dates.map(notation.stretch_text).join(" or ") }
 }
 
 test "the date is found in each of the usual styles" {
@@ -76,5 +77,5 @@ test "an ISSN at the end doesn't change the date that's read" {
 
   citation = "Ray P. The flood of March 1953. Tides. 1994;3:1. ISSN 9900-1012"
   sighting = titles.find([journal], citation)[0].sighting
-  expect find(citation, sighting, month("Mar 2027")) == notation.whole_year(1994)
+  expect find(citation, sighting, month("Mar 2027")).map(notation.stretch_text) == ["1994"]
 }

@@ -17,7 +17,7 @@ import ../rules/titles { Match }
 pub view Answer(citation: Str, found: Match) {
   // The date that was read from the citation can be corrected.
   var date =
-    cited_date.find(citation, found.sighting, calendar.today).map(notation.stretch_text) else ""
+    cited_date.find(citation, found.sighting, calendar.today).first().map(notation.stretch_text) else ""
   live cited = try_reading(@date)
   live journal = found.journal
   live axis = overview.axis_for([@journal], calendar.today)
