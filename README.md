@@ -59,7 +59,17 @@ These can still be misread, mostly when the cited journal isn't in the register:
 - A title in the article's own, with a number after it, as in "Lee K. Cancer, 1990 to now." That can also win over a journal in the register whose title is shorter, or is only offered.
 - A citation with no author or article, whose words all begin those of another title. "J. Appl. Phys. 48" is answered for *Japanese Journal of Applied Physics*, and the page calls that a guess.
 
-The date can be misread too, when an issue's number looks like a year and stands apart in brackets, as in "12 (1845)". An issue of two months is answered for one of them.
+## A citation's date
+
+If dates in different years could each be the article's, none is answered. The page asks "Which year?", and offers each as a button. Any number from 1665 to five years ahead could be, unless it's in the journal's title, or is plainly a page, an issue, a volume, part of an ISSN or a link, or a day of access. So a year in the article's title costs a click, and so does a lone page or volume with no label, as in "12(3), 1845".
+
+Of several dates in one year, those after the journal's title count, unless they're labeled "online", "published" or the like. If there are none, they all count. The answer is for the first of their months to the last.
+
+These can still be misread, so look at "Cited date":
+
+- The article's year may be passed over, and then any other date is answered unasked. That happens if it's written as an issue or a page would be, as in "14(1985)", "14: 1985", "no. 1985" or "1985 – 14", is joined to a word or a link, or comes just after a word such as "cited" or "viewed". A year of two digits, or in Roman numerals, isn't seen at all.
+- If the citation doesn't give the article's year, another is answered, such as one in its title, or an issue's number that stands apart, as in "12 (1845)".
+- An issue of two months is answered for one of them.
 
 ## Joining two records
 
@@ -136,6 +146,7 @@ The rules below are proved for every register, selection and date, of the code i
 ### Finding a citation
 
 - **The answer is right for the journal and the date that were read.** The months are called readable, partly readable, unreadable or unpublished just when that's so. Exactly the holdings that have them today are offered. Each embargo that's listed has just the withheld months that will open, and the date when the first does. (access.stet)
+- **Each year that was seen in a citation is offered,** however unlikely. Only tested: which numbers are seen as years, and that the page asks when there are several. (cited_date.stet)
 - **A renamed journal is found under each of its titles,** and each that it's also listed as. This is proved for a title that's typed alone, just as it's recorded. It's answered if just one journal has had that title, unless the title has an ISSN in it. Only tested: a title with a year or inside a citation, other case or accents, a final "'s", abbreviations and ISSNs. (titles.stet)
 - **A tie isn't answered.** Until you pick one, a journal is answered only if it ranks above every other that was found. Only tested: the ranking itself, that the journals' order makes no difference, and that offers look different. (titles.stet, offers.stet)
 - **A doubtful title is only offered.** Until you pick one, a journal is answered only for its ISSN, for its title or the beginnings of its words typed alone, or for a title that meets the first four conditions under "When a citation is answered". Only tested: the fifth, and recognizing the words, abbreviations, punctuation, labels, dates and ISSNs that the conditions speak of. (titles.stet)

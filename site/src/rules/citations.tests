@@ -99,20 +99,27 @@ table Cited     | title: Str            | text: Str {
   with_a_year   | "Science 2000 Review" | "Science 2000 Review"
 }
 
-const article_titles: List<Text> = [
-  "Tall waves",
-  "May flies",
-  "The 1918 pandemic",
-  "The flood of March 1953",
-  "The most cited",
+// Each with the year that's in it.
+const article_titles: List<(Text, Int?)> = [
+  ("Tall waves", none),
+  ("May flies", none),
+  ("The 1918 pandemic", 1918),
+  ("The flood of 1953", 1953),
+  ("The most cited", none),
 ]
+
+// The numbers after the journal's title that have no label, and could as well be the year.
+fn Article.bare_years(self, style: Style) -> List<Int> {
+  if style is :mla | :vancouver | :agps | :publisher { return [] }
+  [Int(@volume)].filter(it => 1665 <= it <= 2032)
+}
 
 const endings: List<Text> = [
   "", " ISSN 9900-1012", " https://doi.org/10.1999/tid.2001.12", " Viewed 3 March 2027.",
   " (Accessed: 3rd March 2027).", " Retrieved on March 3rd, 2027.", " [cited 2027 Mar 3]",
 ]
 
-test "the date that's read is the article's own, in every style" (
+test "the dates that are read are the article's own and any bare year, in every style" (
   article: Article,
   cited: Cited,
   is_other_title: Bool,
@@ -127,18 +134,22 @@ test "the date that's read is the article's own, in every style" (
   }
 
   for style in Style.all {
-    expected = if style is :chicago | :mla | :publisher {
+    bare = article.bare_years(style)
+    own = if style is :chicago | :mla | :publisher and not bare.has(article.year) {
       months.of(article.year, article.month).map(notation.one_month)
     } else {
       notation.whole_year(article.year)
     }
 
-    for title in article_titles {
+    for (title, in_title) in article_titles {
+      years = Set.of(bare + [Int(article.year), in_title else article.year]).keys().sorted()
+      expected =
+        years.filter_map(it => if it == article.year { own } else { notation.whole_year(it) })
       for ending in endings {
         citation = "{article.cited(style, cited.text, title)}{ending}"
         sighting = titles.find([journal], citation)[0].sighting
         expect (citation, cited_date.find(citation, sighting, month("Mar 2027")))
-          == (citation, [expected].filter_map(it => it))
+          == (citation, expected)
       }
     }
   }

@@ -8,23 +8,45 @@ fn date_in(citation: Str, title: Str = "Tides") -> Text {
 }
 
 test "the date is found in each of the usual styles" {
-  expect date_in("Ray, P. (1994a). Waves. Tides, 12(3), 1845.") == "1994"
+  expect date_in("Ray, P. (1994a). Waves. Tides, 12(3), 1845-1850.") == "1994"
   expect date_in("Ray, P. (1994, March 12). Waves. Tides, 12.") == "Mar 1994"
   expect date_in("Ray, P. “Waves.” Tides, vol. 12, no. 3, Sept. 1994, pp. 1845-67.") == "Sep 1994"
   expect date_in("Ray P. Waves. Tides. 1994 Sep 3;12(1845):1990-2004.") == "Sep 1994"
-  expect date_in("Ray, P. 1994. Waves. Tides 12, 1845.") == "1994"
+  expect date_in("Ray, P. 1994. Waves. Tides 12, 845.") == "1994"
   expect date_in("P. Ray, Tides 12, 1845 (June 1994)") == "Jun 1994"
   expect date_in("Tides, June 3, 1994") == "Jun 1994"
   expect date_in("1994 tides") == "1994"
-  expect date_in("Ray P. The flood (1953). T Res. 1994;12:1", title: "Tidal Research") == "1994"
+  expect date_in("Science 2000, 1994", title: "Science 2000") == "1994"
 }
 
-test "a year in the article's or the journal's title isn't the date" {
-  expect date_in("Ray P. The 1918 pandemic. Tides. 1994;12:1") == "1994"
-  expect date_in("Ray P. 1918 and after. Tides. 1994;12:1") == "1994"
-  expect date_in("Ray, P. The flood (1953) revisited. Tides, vol. 12, 1994.") == "1994"
-  expect date_in("Ray P. Waves, 1914. Tides. 1994;12:3") == "1994"
-  expect date_in("Science 2000, 1994", title: "Science 2000") == "1994"
+test "a year in the article's title is offered beside its own" {
+  expect date_in("Ray P. The 1918 pandemic. Tides. 1994;12:1") == "1918 or 1994"
+  expect date_in("Ray P. 1918 and after. Tides. 1994;12:1") == "1918 or 1994"
+  expect date_in("Ray, P. The flood (1953) revisited. Tides, vol. 12, 1994.") == "1953 or 1994"
+  expect date_in("Ray P. Waves, 1914. Tides. 1994;12:3") == "1914 or 1994"
+  expect date_in("Ray P. The flood (1953). T Res. 1994;12:1", title: "Tidal Research")
+    == "1953 or 1994"
+}
+
+test "a bare page or volume is offered, since a year could stand in its place" {
+  expect date_in("Ray, P. (1994a). Waves. Tides, 12(3), 1845.") == "1845 or 1994"
+  expect date_in("Ray, P. 1994. Waves. Tides 12, 1845.") == "1845 or 1994"
+  expect date_in("Ray, P. (2016). Waves. Tides, 1750, 12–20.") == "1750 or 2016"
+  for ending in [
+    ", 14(2), 1985.", ", 1985, 12–20.", ", 14, 45–67, 1985.", ".1985;14:45", ", 14:45-67,1985",
+    ", Spring issue 1985", ", 1.3.1985", ", no. 2/1985", ", vol. 14 – 1985",
+  ] {
+    expect date_in("Smith, J.: Comment on Jones (1984), Tides{ending}") == "1984 or 1985"
+  }
+
+  expect date_in("Ray, P. “The most cited” (1985). Tides. Online 2010") == "1985 or 2010"
+}
+
+test "of dates in one year, the issue's is taken, or else all their months" {
+  expect date_in("Ray, P. (1994). Waves. Tides, 12, June 1994.") == "Jun 1994"
+  expect date_in("Ray P. Waves. Tides. 1994 Jun;12:1. Epub 1994 Mar 3.") == "Jun 1994"
+  expect date_in("Ray, P. (1994). Waves. Tides, 12. Published online: 3 March 1994.") == "1994"
+  expect date_in("Ray P. Waves. Tides. 1994 Jun;12:1. Erratum: 1994 Sep") == "Jun–Sep 1994"
 }
 
 test "an author called May isn't a month" {
@@ -34,10 +56,27 @@ test "an author called May isn't a month" {
 
 test "pages, issues, links and days of access are never taken for the date" {
   for citation in [
-    "Tides 12: 1845", "Tides 12(1845)", "Tides, 1990-2004", "Tides, p. 1990", "Tides, e1994",
-    "Tides, doi:10.1999/tid.2001.12", "Tides. Accessed 3 May 2020", "Tides 2450",
+    "Tides 12: 1845",
+    "Tides 12(1845)",
+    "Tides, 1990-2004",
+    "Tides, p. 1990",
+    "Tides, e1994",
+    "Tides, doi:10.1999/tid.2001.12",
+    "Tides. Accessed 3 May 2020",
+    "Tides 2450",
+    "Tides, Vol. 14, page 1990",
+    "Tides, Volume 1750, Issue 1845",
+    "Tides 12(Suppl):1845",
+    "Tides, https://example.org/a_2001?year=2002",
+    "Tides, arXiv:2001.01234",
+    "Tides, ISSN 9900-2027",
+    "Tides. Date of access: 3 Mar. 2020",
+    "Tides. Accessed 03/03/2020",
+    "Tides. Downloaded on 3 March 2020",
+    "Tides. Retrieved from JSTOR on March 3, 2020",
   ] {
     expect date_in(citation) == "no date"
+    expect date_in("Ray, P. (1994). Waves. {citation}") == "1994"
   }
 }
 
@@ -75,7 +114,12 @@ test "an ISSN at the end doesn't change the date that's read" {
     first_name: Name { title: "Tides", issns: ["9900-1012"] },
   }
 
-  citation = "Ray P. The flood of March 1953. Tides. 1994;3:1. ISSN 9900-1012"
-  sighting = titles.find([journal], citation)[0].sighting
-  expect find(citation, sighting, month("Mar 2027")).map(notation.stretch_text) == ["1994"]
+  for (citation, expected) in [
+    ("Ray P. The flood (1953). Tides. 1994 Jun;3:1.", "1953 or Jun 1994"),
+    ("Ray, P. 1994. The flood (1953). Zs. f. G. 3, p. 1845.", "1953 or 1994"),
+  ] {
+    numbered = "{citation} ISSN 9900-1012"
+    dates = find(numbered, titles.find([journal], numbered)[0].sighting, month("Mar 2027"))
+    expect dates.map(notation.stretch_text).join(" or ") == expected
+  }
 }

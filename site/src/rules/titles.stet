@@ -34,6 +34,11 @@ pub data Sighting {
   is_exact: Bool = false,
 }
 
+pub fn Sighting.has(self, at: Int) -> Bool { @start <= at < @end }
+
+// A name that's found by its ISSN, or by the beginnings of its words, has no place in the citation.
+pub fn Sighting.comes_before(self, at: Int) -> Bool { 0 < @end <= at }
+
 pub data Match { journal: Journal, sighting: Sighting }
 
 // A citation's text without possessives, its words, its words with the minor ones left in, and its

@@ -93,6 +93,8 @@ pub fn Word.follows(self, marks: Str) -> Bool {
   false
 }
 
+pub fn Word.follows_dash(self) -> Bool { @before.trim() is "-" | "–" | "—" }
+
 // Two titles with the same key are taken to be the same.
 pub fn key(title: Str) -> Text {
   joined = of(title).map(word => word.text).join(" ")

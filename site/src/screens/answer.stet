@@ -15,9 +15,9 @@ import ../rules/runs { Run }
 import ../rules/titles { Match }
 
 pub view Answer(citation: Str, found: Match) {
-  // The date that was read from the citation can be corrected.
-  var date =
-    cited_date.find(citation, found.sighting, calendar.today).first().map(notation.stretch_text) else ""
+  // The date that was read from the citation can be corrected. Of several, none is taken unasked.
+  var date = only(dates_in(citation, found))
+  live dates = dates_in(citation, found)
   live cited = try_reading(@date)
   live journal = found.journal
   live axis = overview.axis_for([@journal], calendar.today)
@@ -36,9 +36,17 @@ pub view Answer(citation: Str, found: Match) {
       if @cited is some(wanted) {
         <Verdict journal={@journal} cited={wanted}/>
       } else {
-        <Undated journal={@journal}/>
+        <Undated journal={@journal} has_choice={@dates.size > 1}/>
       }
     </div>
+    if @dates.size > 1 {
+      <div class="row dates">
+        <span class="muted">"The article could be from"</span>
+        for choice in @dates {
+          <button aria-pressed={@date == choice} on.click={@date = choice}>{choice}</button>
+        }
+      </div>
+    }
     <Timeline axis={@axis} marked={@cited else runs.empty()}>
       <NameLane axis={@axis} journal={@journal}/>
       for index, holding in @journal.holdings key index {
@@ -48,6 +56,14 @@ pub view Answer(citation: Str, found: Match) {
     </Timeline>
     <Legend inks={[:owned, :shelf, :package, :withheld, :missing]}/>
   </article>
+}
+
+fn dates_in(citation: Str, found: Match) -> List<Text> {
+  cited_date.find(citation, found.sighting, calendar.today).map(notation.stretch_text)
+}
+
+fn only(dates: [Text]) -> Text {
+  if dates is [date] { date } else { "" }
 }
 
 fn try_reading(date: Str) -> Run? {
@@ -76,13 +92,16 @@ fn recognition(found: Match) -> Text {
   }
 }
 
-view Undated(journal: Journal) {
+view Undated(journal: Journal, has_choice: Bool) {
   live readable = journal.readable(calendar.today)
 
   <div class="verdict">
     <Icon name={icons.calendar}/>
     <div>
-      <h3>"Which year? Enter a cited date, such as 1994 or Mar 1994."</h3>
+      <h3>
+        "Which year?"
+        if not has_choice { " Enter a cited date, such as 1994 or Mar 1994." }
+      </h3>
       <p>
         if @readable.is_empty() {
           "None of this journal can be read today."
