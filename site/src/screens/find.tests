@@ -264,3 +264,37 @@ test "a citation that could be from either of two years is answered for the one 
   expect look_up(tab, "Haas R. Echoes in empty halls. Ann Appl Acoust. 1983;25:1990-2004.")
     == "Only part of 1983 can be read"
 }
+
+test "an author isn't a month, and a span of months or a split year counts whole" {
+  tab = open_tab("/")
+  for (citation, answer) in [
+    (
+      "Li, Jun. 1983. “Empty halls.” Annals of Applied Acoustics 25 (3): 45–67.",
+      "Only part of 1983 can be read",
+    ),
+    (
+      "Haas, R. (1983, June). Empty halls. Annals of Applied Acoustics, 25(3), 1–9.",
+      "Jun 1983 can be read today",
+    ),
+    ("Jun 1983 Annals of Applied Acoustics", "Jun 1983 can be read today"),
+    (
+      "Haas R. Empty halls. Annals of Applied Acoustics. 1983 Jun-Aug;25(3):1-9.",
+      "Only part of Jun–Aug 1983 can be read",
+    ),
+    (
+      "Smith, J. “Salt Wedges.” Estuarine Research Quarterly 13 (1984/85): 45–67.",
+      "Only part of 1984–1985 can be read",
+    ),
+    (
+      "Smith, J. “Salt Wedges.” Estuarine Research Quarterly 14 (1985–86): 45–67.",
+      "1985–1986 can't be read here today",
+    ),
+    (
+      "Smith J. Salt wedges. Estuarine Research Quarterly. 1985-03-01;14:45.",
+      "Mar 1985 can't be read here today",
+    ),
+  ] {
+    tab.type("Where can I read it?", citation)
+    expect tab.texts(css(".verdict h3")) == [answer]
+  }
+}
