@@ -104,7 +104,7 @@ const article_titles: List<(Text, Int?)> = [
   ("Tall waves", none),
   ("May flies", none),
   ("The 1918 pandemic", 1918),
-  ("The flood of 1953", 1953),
+  ("The flood of March 1953", 1953),
   ("The most cited", none),
 ]
 
@@ -189,6 +189,81 @@ test "a citation with two years is answered for neither, and both are offered" (
       for year in [article.year, other] {
         expect (citation, offered.count(it => it == year)) == (citation, 1)
       }
+    }
+  }
+}
+
+test "the author's name makes no difference to the date" (article: Article, name: MonthNumber) {
+  full = time.month_names[name - 1]
+  for style in Style.all {
+    citation = article.cited(style, "Tides")
+    for author in ["Li, {full}.", "Li, {full.first_bytes(3)}.", "Cyert, R., and J. {full}."] {
+      renamed = citation.replace("Ray, P.", author).replace("Ray, P ", "{author} ")
+      expect (renamed, dates_in(renamed)) == (renamed, dates_in(citation))
+    }
+  }
+}
+
+type MonthCount = Int where 1 <= it <= 11
+
+// The usual ways to write an issue's months, each with the months that it means.
+fn issue_dates(first: months.Month, last: months.Month) -> List<(Text, Stretch)> {
+  (from, to) = (months.short_name(first), months.short_name(last))
+  (year, last_year) = (months.year_of(first), months.year_of(last))
+  spans: List<Text> = [
+    "{year} {from}-{to}",
+    "{year} {from} 28-{to} 3",
+    "{year} {from}-{last_year} {to}",
+    "{from}–{to} {last_year}",
+    "{from}./{to}. {last_year}",
+    "{from} and {to} {last_year}",
+    "{from} to {to} {last_year}",
+    "{from} 28–{to} 3, {last_year}",
+    "28 {from}–3 {to} {last_year}",
+    "{from} {year}–{to} {last_year}",
+    "28 {from} {year}–3 {to} {last_year}",
+    "{from} 28, {year} to {to} 3, {last_year}",
+  ]
+
+  day = "{year}-{months.number_of(first).zero_pad(2)}-28"
+  spans.map(it => (it, Stretch { first, last })) + [(day, notation.one_month(first))]
+}
+
+test "every month of an issue's date counts, and no other" (
+  year: Year,
+  number: MonthNumber,
+  more: MonthCount,
+) {
+  first = months.of(year, number) else panic("that's no month")
+  for (date, meant) in issue_dates(first, first + more) {
+    for citation in [
+      "Ray P. Tall waves. Tides. {date};25(3):1-9.",
+      "Ray, P. “Tall waves.” Tides 25, no. 3 ({date}): 1–9.",
+      "Ray, P. ({date}). Tall waves. Tides, 25(3), 1–9.",
+      "Tides {date}",
+      "{date} Tides",
+    ] {
+      expect (citation, dates_in(citation)) == (citation, [meant])
+    }
+  }
+}
+
+test "a split year counts whole in brackets, and outside them both years are offered" {
+  year = each(1900..=2026)
+  [one, other] = [year, year + 1].filter_map(notation.whole_year) else panic("that's no year")
+  for next in ["{year + 1}", ((year + 1) % 100).zero_pad(2)] {
+    for date in ["{year}/{next}", "{year}–{next}", "{year} - {next}"] {
+      for citation in [
+        "Ray, P. “Tall waves.” Tides 25 ({date}): 1–9.",
+        "Ray, P. “Tall waves.” Tides 25({date}): 1–9.",
+        "Ray, P. “Tall waves.” Tides 25 (Winter {date}): 1–9.",
+        "Ray, P. [{date}]. Tall waves. Tides, 25(3), 1–9.",
+      ] {
+        expect (citation, dates_in(citation))
+          == (citation, [Stretch { first: one.first, last: other.last }])
+      }
+
+      expect dates_in("Ray P. Tall waves. Tides. {date};25:1-9.") == [one, other]
     }
   }
 }
