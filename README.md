@@ -63,13 +63,18 @@ These can still be misread, mostly when the cited journal isn't in the register:
 
 If dates in different years could each be the article's, none is answered. The page asks "Which year?", and offers each as a button. Any number from 1665 to five years ahead could be, unless it's in the journal's title, or is plainly a page, an issue, a volume, part of an ISSN or a link, or a day of access. So a year in the article's title costs a click, and so does a lone page or volume with no label, as in "12(3), 1845".
 
+Before the journal's title, a month counts only in brackets with its year, or when just a date and a title are typed. Otherwise the whole year is taken. If the journal is found by its ISSN alone, any month may be before its title.
+
+A span of months counts whole, as in "1983 Jun-Aug" or "Dec 1984–Jan 1985", and so does a split year in brackets, as in "(1984/85)". Outside brackets, a split year asks which. "1985-03-01" is March 1985. A season, or a date such as "01/03/1985", is its whole year.
+
 Of several dates in one year, those after the journal's title count, unless they're labeled "online", "published" or the like. If there are none, they all count. The answer is for the first of their months to the last.
 
 These can still be misread, so look at "Cited date":
 
 - The article's year may be passed over, and then any other date is answered unasked. That happens if it's written as an issue or a page would be, as in "14(1985)", "14: 1985", "no. 1985" or "1985 – 14", is joined to a word or a link, or comes just after a word such as "cited" or "viewed". A year of two digits, or in Roman numerals, isn't seen at all.
 - If the citation doesn't give the article's year, another is answered, such as one in its title, or an issue's number that stands apart, as in "12 (1845)".
-- An issue of two months is answered for one of them.
+- A name is read as a month if it's next to the year in brackets or after the journal's title, as in "(Li, Jun. 1983)".
+- Outside brackets, "1984-86" and "2005-09" are taken for pages. "Dec–Jan 1985" is taken to begin in 1984, and "Winter 1985" not to. Of a span that has a season, or a month that isn't in English, only the English months count.
 
 ## Joining two records
 

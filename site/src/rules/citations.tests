@@ -111,7 +111,11 @@ const article_titles: List<(Text, Int?)> = [
 // The numbers after the journal's title that have no label, and could as well be the year.
 fn Article.bare_years(self, style: Style) -> List<Int> {
   if style is :mla | :vancouver | :agps | :publisher { return [] }
-  [Int(@volume)].filter(it => 1665 <= it <= 2032)
+
+  // Two pages in a row could be a split year.
+  has_two = @length == 1 and 1665 <= @page <= 2031 and style != :chicago
+  pages: List<Int> = if has_two { [@page, @page + 1] } else { [] }
+  [Int(@volume)].filter(it => 1665 <= it <= 2032) + pages
 }
 
 const endings: List<Text> = [

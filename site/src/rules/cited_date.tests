@@ -72,6 +72,7 @@ test "pages, issues, links and days of access are never taken for the date" {
     "Tides, ISSN 9900-2027",
     "Tides. Date of access: 3 Mar. 2020",
     "Tides. Accessed 03/03/2020",
+    "Tides. Accessed Mon., 3 March 2020",
     "Tides. Downloaded on 3 March 2020",
     "Tides. Retrieved from JSTOR on March 3, 2020",
   ] {
@@ -122,4 +123,69 @@ test "an ISSN at the end doesn't change the date that's read" {
     dates = find(numbered, titles.find([journal], numbered)[0].sighting, month("Mar 2027"))
     expect dates.map(notation.stretch_text).join(" or ") == expected
   }
+}
+
+test "before the journal's title, a month counts only in brackets with its year, or typed alone" {
+  for citation in [
+    "Ray, P. (June 1983). Waves. Tides, 25.",
+    "Ray, P. (3 June 1983) Waves. Tides, 25.",
+    "Ray, P. [1983, June 3]. Waves. Tides, 25.",
+    "3 June 1983, Tides",
+    "1983 June tid",
+  ] {
+    expect date_in(citation) == "Jun 1983"
+  }
+
+  for citation in [
+    "Bloch, Marc. 1983. Waves. Tides 25.",
+    "Smith, A., and R. M. May, 1983: Waves. Tides, 25.",
+    "Ray, P. 1983, June. Waves. Tides, 25.",
+    "Ray, P. 1983 (June). Waves. Tides, 25.",
+    "Ray P. 1983-06-01. Waves. Tides, 25.",
+    "May, 1983. Tides 25: 1–9.",
+    "(Li, Jun. 1983. Empty halls. Tides 25)",
+  ] {
+    expect date_in(citation) == "1983"
+  }
+}
+
+test "with an ISSN and no title, any month could be an author" {
+  name = Name { title: "Tides", issns: ["9900-707X"] }
+  for (citation, expected) in [
+    ("Li, Jun. 1983. Empty halls. Zs. f. G. 25. ISSN 9900-707X", "1983"),
+    ("Li, W. Empty halls. Zs. f. G. 25 (June 1983). ISSN 9900-707X", "Jun 1983"),
+    ("ISSN 9900-707X, June 1983", "Jun 1983"),
+  ] {
+    found = titles.find([Journal { ..journal_with([]), first_name: name }], citation)
+    expect find(citation, found[0].sighting, month("Mar 2027")).map(notation.stretch_text)
+      == [expected]
+  }
+}
+
+test "a year and a number may be a month, several years or pages" {
+  expect date_in("Tides, 1985-03") == "Mar 1985" and date_in("Tides, 1985/3") == "1985"
+  expect date_in("Tides 14 (1984–1986)") == "1984–1986" and date_in("Tides (1984/5)") == "1984–1985"
+  expect date_in("Ray, P. (1985). Waves. Tides, 14 (pp. 1990-2004).") == "1985"
+  expect date_in("Ray, P. (1985). Waves. Tides (ISSN 1996-2002), 14, 1990-94.") == "1985"
+}
+
+const pieces: List<Text> = [
+  "1665", "1984", "1985", "85", "03", "3", "10", "Jan", "Dec", "to", "the", "Tides", "p", "cited",
+  " ", " ", "-", "/", ".", ", ", "(", ")", ":", ";",
+]
+
+type Piece = Int where 0 <= it < 24
+
+test "whatever is typed, each date that's offered reads back from its button" (drawn: List<Piece>) {
+  text = drawn.map(it => pieces[it]).join("")
+  for citation in ["{text}, Tides", "Tides, {text}"] {
+    found = titles.find([journal_with([])], citation).first() else continue
+    for date in find(citation, found.sighting, month("Mar 2027")) {
+      expect notation.read_run(notation.stretch_text(date)).stretches == [date]
+    }
+  }
+}
+
+test "a title that's cut to minor words, at the very end, leaves the date readable" {
+  expect date_in("Ray (1994). Des. For.", title: "Design Forest") == "1994"
 }

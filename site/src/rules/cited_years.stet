@@ -1,5 +1,6 @@
 // Tells a citation's years from its other numbers of four digits. Only one that's plainly something
 // else is passed over, since that can leave another date to be answered unasked.
+import ./edges
 import ./months { Month }
 import ./notation
 import ./titles { Sighting }
@@ -13,23 +14,27 @@ const first_journal_year = 1665
 // How far before its year a label may begin, as in "Accessed Monday, March 3rd, 2020".
 const label_words = 5
 
-// The year that the word `at` could be.
+// The year that the word `at` could be. If a dash and a number follow, it may yet be a first page.
 pub fn year_at(cited: [Word], at: Size, title: Sighting, today: Month) -> Int? {
   if title.has(at) or not has_four_digits(cited[at]) { return none }
   year = try cited[at].text.parse_digits(10)
   if year < first_journal_year or is_far_ahead(year, today) { return none }
 
-  if cited.get(at + 1) is some(next) and next.is_number() and next.follows_dash() { return none }
+  if cited.get(at + 1) is some(next) and title.name.issns.has("{year}-{next.text}") { return none }
   is_other = at > 0
     and (is_numbering(cited, at, title) or is_in_link(cited, at) or is_access(cited, at, title))
   if is_other { none } else { year }
 }
 
-fn is_far_ahead(year: Int, today: Month) -> Bool { year > months.year_of(today) + years_ahead }
+pub fn is_far_ahead(year: Int, today: Month) -> Bool { year > months.year_of(today) + years_ahead }
 
 fn has_four_digits(word: Word) -> Bool { word.text.size == 4 and word.is_number() }
 
 pub fn is_day(word: Word) -> Bool { word.is_number() and word.text.size <= 2 }
+
+pub fn is_range_end(word: Word) -> Bool {
+  word.is_number() and (word.follows_dash() or word.before == "/")
+}
 
 fn is_month(word: Word) -> Bool { notation.month_number(word.text) is not none }
 
@@ -37,13 +42,16 @@ fn is_month(word: Word) -> Bool { notation.month_number(word.text) is not none }
 fn is_numbering(cited: [Word], at: Size, title: Sighting) -> Bool {
   (word, previous) = (cited[at], cited[at - 1])
   if word.before == "" { return not is_month(previous) }
-  if word.before.contains("):") { return true }
+  if word.before.contains("):") or edges.is_issn_label(previous) { return true }
   if not previous.is_number() { return is_labeled(cited, at, title) }
 
   // "3.1.1985" and "3/1/1985" are dates.
   if word.follows_dash() or word.before is "." | "/" { return not is_day(previous) }
+
+  // "12(1845)" has an issue, but "13(1984/85)" has a split year.
+  if word.before == "(" { return cited.get(at + 1).map(is_range_end) != true }
   word.follows(":")
-    or word.before is "(" | ";"
+    or word.before == ";"
     or title.comes_before(at - 1) and word.follows(",") and begins_bracketed_date(cited[at + 1..])
 }
 
@@ -60,7 +68,7 @@ fn is_labeled(cited: [Word], at: Size, title: Sighting) -> Bool {
 
   label = cited[at - 1]
   match label.text {
-    "p" | "pp" | "page" | "pages" | "no" | "vol" | "article" => true
+    "p" | "pp" | "page" | "pages" | "no" | "iss" | "vol" | "art" | "article" => true
 
     // "Spring issue 1985" has a year.
     "issue" | "number" | "volume" =>
@@ -104,8 +112,8 @@ fn label_of(cited: [Word], at: Size, title: Sighting) -> List<Text> {
   var label = List<Text>()
   for here in reverse max(0, at - label_words)..at {
     (word, next) = (cited[here], cited[here + 1])
-    is_ended = next.follows("\"")
-      or next.follows(".") and next.follows(" \n") and not (is_day(word) or is_month(word))
+    is_ended = next.follows("\"')")
+      or next.before.contains(". ") and not (is_day(word) or is_month(word))
     if is_ended or has_four_digits(word) or title.has(here) { break }
     label.push(word.text)
   }
