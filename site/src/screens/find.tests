@@ -298,3 +298,15 @@ test "an author isn't a month, and a span of months or a split year counts whole
     expect tab.texts(css(".verdict h3")) == [answer]
   }
 }
+
+test "an author's ORCID isn't taken for a journal's ISSN" {
+  tab = open_tab("/")
+  import_lines(tab, ["Journal of the American Chemical Society|0002-7863||1879||"])
+  for link in ["https://orcid.org/", ""] {
+    expect look_up(
+      tab,
+      "Smith, J. ORCID: {link}0000-0002-7863-1238 (1985) Salt wedges. Estuarine Research Quarterly, 14 (2). pp. 45-67.",
+    ) == "1985 can't be read here today"
+    expect answered(tab) == ["Coastal Systems"] and offers(tab) == []
+  }
+}
