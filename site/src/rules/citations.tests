@@ -81,6 +81,36 @@ test "no journal is answered for an ISSN in a citation's pages or PubMed number"
   }
 }
 
+type Block = Int where 0 <= it <= 10
+type Digits = Int where 0 <= it <= 9999
+
+test "no journal is even offered for a part of an ORCID, and it's no date" (
+  block: Block,
+  third: Digits,
+  fourth: Digits,
+  is_newer: Bool,
+) {
+  // Among these last digits, each group has one that makes it end a valid ISSN.
+  for last in "0123456789X".chars {
+    groups: List<Text> = [
+      if is_newer { "0009" } else { "0000" },
+      block.zero_pad(4),
+      "{(third / 10).zero_pad(3)}{last.to_digit(10) else 0}",
+      "{(fourth / 10).zero_pad(3)}{last}",
+    ]
+    name = Name { title: "Decoy", issns: issns_hidden_in(groups.join("")) }
+    decoy = Journal { ..journal_with([]), first_name: name }
+    for orcid in [groups.join("-"), groups.join("–"), groups.join("- "), groups.join("")] {
+      for lead in ["", "ORCID: ", "ORCID: https://orcid.org/"] {
+        citation = "Ray, P. {lead}{orcid} (1994) Tall waves. Tides, 14 (2). pp. 45-67."
+        expect (citation, titles.find([decoy], citation).size) == (citation, 0)
+        expect titles.find([decoy], "{lead}{orcid}").is_empty()
+        expect dates_in(citation).map(notation.stretch_text) == ["1994"]
+      }
+    }
+  }
+}
+
 test "no journal is answered for an author's initials" {
   starts: List<Text> = ["American", "British", "Journal", "Quarterly", "Zeitschrift"]
   decoys = starts.flat_map(first => starts.map(second => journal_with([], "{first} {second}")))

@@ -275,11 +275,13 @@ test "an ISSN that looks like pages is answered if it's labeled or alone, and is
 }
 
 test "an ISSN that can't be pages is answered wherever it stands" {
-  name = Name { title: "Tides", issns: ["0140-6736", "1365-294X", "1476-4687"] }
+  name = Name { title: "Tides", issns: ["0140-6736", "1365-294X", "1476-4687", "0009-2665"] }
   all = [Journal { id: JournalId(1), first_name: name }]
   for ending in [
     "0140-6736", "01406736", "1365-294x", "1365294X", "1476-4687",
     "doi:10.1016/S0140-6736(05)67483-1", "doi:10.1111/j.1365-294X.2005.02553.x",
+    "doi:10.17323/0140-6736-2005-0012", "doi:10.17323/0009-2665-2005-0012",
+    "0000-0002-1825-0097 0140-6736",
   ] {
     expect trusted_in(all, "Ray P. Tall waves. 2005;3:1. {ending}") == ["Tides"]
   }
