@@ -35,7 +35,7 @@ The page then names the packages that it ticked, in that order, and what those s
 
 ## When a citation is answered
 
-An ISSN is answered at once, and so is just a title or the beginnings of its words, with or without a date. But one that could be pages, such as 1432-1440, a PubMed number or part of a link is only offered, unless it's labeled "ISSN" or has nothing but a date with it.
+An ISSN is answered at once, and so is just a title or the beginnings of its words, with or without a date. But one that could be pages, such as 1432-1440, a PubMed number or part of a link is only offered, unless it's labeled "ISSN" or has nothing but a date with it. No part of an author's ORCID is an ISSN, with or without its link.
 
 A title that's seen inside a citation, in full or abbreviated, is answered unasked only if all of these hold:
 

@@ -14,6 +14,7 @@ pub fn find(cited: [Word]) -> Issns {
   var found = Issns {}
   for at, word in cited {
     issn = issn_from(cited[at..]) else continue
+    if is_in_orcid(cited, at) { continue }
     is_labeled = cited[max(0, at - 2)..at].any(edges.is_issn_label)
     if is_alone or is_labeled or not could_be_other(issn, word) {
       found.sure.push(issn)
@@ -37,6 +38,26 @@ fn issn_from(rest: [Word]) -> Text? {
   }
 
   words.read_issn(code)
+}
+
+fn is_in_orcid(cited: [Word], at: Size) -> Bool {
+  for start in max(0, at - 3)..=at {
+    if begins_orcid(cited[start..]) { return true }
+  }
+
+  false
+}
+
+// An ORCID has four groups of four, and the last may end in X. Every one begins 0000-00 or 0009-00,
+// which tells it from a DOI such as 10.17323/1813-8918-2019-0012.
+fn begins_orcid(rest: [Word]) -> Bool {
+  [first, second, third, fourth, ..] = rest else return false
+  first.text is "0000" | "0009"
+    and second.text.starts_with("00")
+    and rest[1..4].all(word => word.is_number() and word.follows_dash())
+    and second.text.size == 4
+    and third.text.size == 4
+    and (fourth.text.size == 4 or fourth.text.size == 3 and rest.get(4)?.text == "x")
 }
 
 // `start` is the word that the ISSN begins with.
