@@ -57,6 +57,13 @@ test "the wrong file, or a list with nothing usable, leaves the package alone" {
   expect tab.count(css("tbody .journal-title")) == 3
 }
 
+test "a list whose every line matches two journals leaves the package alone" {
+  tab = open_tab("/")
+  import_lines(tab, ["X|9900-1020|9900-2027|1990||"])
+  expect problem(tab) == "No line can be used, so the package was left as it is."
+  expect tab.count(css("tbody .journal-title")) == 3 and tab.is_disabled("Undo")
+}
+
 test "a journal that two lists give different ISSNs for stays one, and loses nothing" {
   tab = open_tab("/")
   choose_lines(tab, lantern, [with_both_issns])
