@@ -8,7 +8,6 @@ import ../rules/holdings { PackageId, Supplier }
 import ../rules/importing { Outcome }
 import ../rules/kbart
 import ../rules/lists { TitleList }
-import ../rules/notation { Mistake }
 import ../rules/register { Register }
 import ./form_dialog { FormDialog }
 
@@ -27,11 +26,7 @@ pub view ImportButton(package: PackageId) {
 
   fn save() {
     list = copy (@pending else return)
-    if list.lines.is_empty() {
-      fail Mistake { message: "No line can be used, so the package was left as it is." }
-    }
-
-    _ = library.change("Imported the title list.", it => importing.replace_titles(edit it, list))
+    library.change("Imported the title list.", it => importing.save_package_list(edit it, list))
     @pending = none
   }
 

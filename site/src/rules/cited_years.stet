@@ -112,8 +112,8 @@ fn label_of(cited: [Word], at: Size, title: Sighting) -> List<Text> {
   var label = List<Text>()
   for here in reverse max(0, at - label_words)..at {
     (word, next) = (cited[here], cited[here + 1])
-    is_ended = next.follows("\"')")
-      or next.before.contains(". ") and not (is_day(word) or is_month(word))
+    is_ended =
+      next.follows("\"')") or next.before.contains(". ") and not (is_day(word) or is_month(word))
     if is_ended or has_four_digits(word) or title.has(here) { break }
     label.push(word.text)
   }

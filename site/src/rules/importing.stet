@@ -4,6 +4,7 @@ import ./holdings { Holding, Supplier }
 import ./journals { Journal, JournalId, Name, keeps_names }
 import ./lists { Line, Skipped, TitleList }
 import ./name_index { Index, is_match, mirrors }
+import ./notation { Mistake }
 import ./register { Register, gone }
 import ./words
 
@@ -135,6 +136,20 @@ spec fn titled_no_fewer(before: Register, after: Register) -> Bool {
       if is_titled(before, id, title) { is_titled(after, id, title) }
     }
   }
+}
+
+pub fn save_package_list(edit library: Register, list: TitleList) {
+  // A list never empties its package.
+  claim if fails { identical(library, old library) }
+  claim if succeeds {
+    any _, journal in library.journals { journal.is_from(list.supplier) }
+  }
+
+  if list.lines.is_empty() {
+    fail Mistake { message: "No line can be used, so the package was left as it is." }
+  }
+
+  _ = replace_titles(edit library, list)
 }
 
 pub fn replace_titles(edit library: Register, list: TitleList) -> Outcome {
