@@ -97,7 +97,7 @@ A KBART list, for a package or a collection, is refused if its last line has no 
 
 ## How a title list is matched
 
-A line belongs to the journal that has one of its ISSNs, or that has its title if either of them has no ISSN. A line that matches two journals is left out, and the preview says so.
+A line belongs to the journal that has one of its ISSNs, or that has its title if either of them has no ISSN. A line that matches two journals is left out, and the preview says so. A list with no line left is refused.
 
 Two kinds of line are counted though they may hide a loss, and the preview lists each by number, with its title and its journal's:
 
@@ -161,6 +161,7 @@ The rules below are proved for every register, selection and date, of the code i
 A line that's a book, hasn't the full text or can't be read is left out before these rules apply. A package's preview counts all the lines that are left out, but names only the first 50.
 
 - **An import gives a package or a collection just its list's years.** No old year stays unless a line has it. Each line goes to a journal that it matches, which is one already in the register if any matches, and that journal is then known by the line's title too. The exception is a line that matches two journals, counting those that the list adds, and it's reported as left out. That a collection's import passes on every line is only tested. (importing.stet, name_index.stet)
+- **A list never empties a package,** and one that's refused changes nothing. That a sound one is accepted is only tested. (importing.stet)
 - **An import changes no other holding,** whether it's typed, or another package's or collection's. It changes no journal's dates, takes no journal, title or ISSN, and never gives one ISSN to two journals. Only tested: which journals are added, which ISSNs and other titles they gain, that typing a line's title finds its journal, and the preview's counts and warnings. (importing.stet, collecting.stet)
 - **The placeholder 0000-0000 is never read as an ISSN,** in a list, a citation or a form. Leaving it out of an older register is only tested. (words.stet)
 

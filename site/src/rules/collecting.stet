@@ -39,7 +39,7 @@ pub fn save_import(edit library: Register, chosen: Import, accepted: [Exposure],
 }
 
 pub fn check_usable(outcome: Outcome) {
-  if outcome.known + outcome.added == 0 {
+  if not outcome.uses_a_line() {
     fail Mistake { message: "No line can be used, so the collection stays as it is." }
   }
 }

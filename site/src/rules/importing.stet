@@ -21,6 +21,9 @@ pub data Outcome {
   cut: Int = 0,
 }
 
+// A line that can be read may still be left out, if it matches two journals.
+pub fn Outcome.uses_a_line(self) -> Bool { @known + @added > 0 }
+
 spec fn has_issn(library: Register, id: JournalId, issn: Text) -> Bool {
   library.journals.get(id) is some(journal)
     and (journal.first_name.issns.has(issn)
@@ -138,18 +141,21 @@ spec fn titled_no_fewer(before: Register, after: Register) -> Bool {
   }
 }
 
+spec fn supplies_any(library: Register, supplier: Supplier) -> Bool {
+  any id: JournalId { any holding: Holding { holds(library, id, holding) and holding.supplier() == supplier } }
+}
+
 pub fn save_package_list(edit library: Register, list: TitleList) {
   // A list never empties its package.
   claim if fails { identical(library, old library) }
-  claim if succeeds {
-    any _, journal in library.journals { journal.is_from(list.supplier) }
-  }
+  claim if succeeds { supplies_any(library, list.supplier) }
 
-  if list.lines.is_empty() {
+  var changed = copy library
+  if not replace_titles(edit changed, list).uses_a_line() {
     fail Mistake { message: "No line can be used, so the package was left as it is." }
   }
 
-  _ = replace_titles(edit library, list)
+  library = changed
 }
 
 pub fn replace_titles(edit library: Register, list: TitleList) -> Outcome {
@@ -173,6 +179,8 @@ pub fn replace_titles(edit library: Register, list: TitleList) -> Outcome {
       is_used(old library, library, line) or is_left_out(library, line, result.skipped)
     }
   }
+
+  claim if succeeds and result.uses_a_line() { supplies_any(library, list.supplier) }
 
   supplier = list.supplier
   if not library.has(supplier) { fail gone(supplier.noun()) }
@@ -200,6 +208,8 @@ pub fn replace_titles(edit library: Register, list: TitleList) -> Outcome {
     invariant every done in list.lines[..at] {
       is_used(old library, library, done) or is_left_out(library, done, skipped)
     }
+
+    invariant listed.size == 0 or supplies_any(library, supplier)
 
     found = index.find(line.name)
     if found.size > 1 {
