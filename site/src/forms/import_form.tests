@@ -64,6 +64,18 @@ test "a list whose every line matches two journals leaves the package alone" {
   expect tab.count(css("tbody .journal-title")) == 3 and tab.is_disabled("Undo")
 }
 
+test "a line whose depth is Full Text is used, and one with only abstracts isn't" {
+  tab = open_tab(lantern)
+  choose_file(
+    tab,
+    title_list(["Alder Notes||1990|||Full Text", "Birch Papers||1990|||abstracts"]).bytes,
+  )
+  tab.click("1 line will be left out")
+  expect tab.is_visible("Line 3: It doesn't have the full text.")
+  tab.click("Save")
+  expect tab.texts(css("tbody .journal-title")) == ["Alder Notes"]
+}
+
 test "a journal that two lists give different ISSNs for stays one, and loses nothing" {
   tab = open_tab("/")
   choose_lines(tab, lantern, [with_both_issns])
