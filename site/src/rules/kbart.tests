@@ -162,3 +162,18 @@ test "a line may leave off its last cells if a line break follows, and a blank o
       == [in_package(1, "1990-"), in_package(1, "1990-1995")]
   }
 }
+
+type Spacing = tight | space | no_break_space
+
+test "case and spaces in the depth make no difference" (marks: List<(Bool, Spacing)>) {
+  for (depth, is_used) in [("fulltext", true), ("abstracts", false), ("selectedarticles", false)] {
+    var written = ""
+    for at, letter in depth.chars.list() {
+      (is_upper, spacing) = marks.get(at) else (false, Spacing.tight)
+      written.add(if is_upper { "{letter}".upper_ascii() } else { "{letter}" })
+      written.add(["", " ", "\u{a0}"][Int(spacing)])
+    }
+
+    expect read_lines(["A||1990|||{written}"]).lines.size == if is_used { 1 } else { 0 }
+  }
+}
