@@ -97,6 +97,8 @@ A KBART list, for a package or a collection, is refused if its last line has no 
 
 ## How a title list is matched
 
+A KBART line is used only if its depth is blank or "fulltext", whatever its case and spaces.
+
 A line belongs to the journal that has one of its ISSNs, or that has its title if either of them has no ISSN. A line that matches two journals is left out, and the preview says so. A list with no line left is refused.
 
 Two kinds of line are counted though they may hide a loss, and the preview lists each by number, with its title and its journal's:

@@ -73,7 +73,7 @@ fn read_line(cells: Cells, number: Int, supplier: Supplier) -> Line {
     fail Mistake { message: "It's a book." }
   }
 
-  if cell(cells, "coverage_depth").lower_ascii() is not "" | "fulltext" {
+  if words.folded(cell(cells, "coverage_depth")).replace(" ", "") is not "" | "fulltext" {
     fail Mistake { message: "It doesn't have the full text." }
   }
 
