@@ -275,6 +275,18 @@ test "a line with no last date is listed as for a package, though it's cut" {
   ]
 }
 
+test "an owned line is said to count for a later title only if it's paid for that far" {
+  tab = open_tab("/")
+  add_collection(tab, "Perpetual", :owned)
+  choose_lines(tab, ["Estuarine Research Quarterly|9900-1012|1972||"])
+  tab.type("Paid through", "1990")
+  expect counts(tab) == ["1", "0", "0", "1"] and tab.texts(css(".doubts li")) == []
+  tab.type("Paid through", "2020")
+  expect tab.texts(css(".doubts li")) == [
+    "Line 2, Estuarine Research Quarterly, is a former title with no last date, and will count for Coastal Systems too.",
+  ]
+}
+
 test "a holding keeps its collection through a join, a correction and a backup" {
   set_time_limit(120s)
   tab = open_tab("/")
