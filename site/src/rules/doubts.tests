@@ -95,3 +95,32 @@ test "an open line with a former name's ISSN is listed, unless it has the latest
   ]) == [(2, "Waves", :former_issn), (7, "Waves", :runs_on), (8, "Waves", :former_issn)]
   expect doubts_of(names[..1], ["Tid.|8800-001X|1950||"]) == []
 }
+
+test "a cut line is listed just when it reaches a later title, and with the last that it reaches" {
+  all = [
+    Name { title: "Tides", issns: ["8800-001X"] },
+    Name { title: "Waves", issns: ["8800-0028"] },
+    Name { title: "Surf", issns: ["8800-0036"] },
+  ]
+  (own, is_by_issn) = (each(0..3), each(false, true))
+  (paid, reached) =
+    each(("Dec 1989", 0), ("Jan 1990", 1), ("Jun 2000", 1), ("Jul 2000", 2), ("Dec 2020", 2))
+
+  var library = register.empty()
+  collection = library.add_collection("Perpetual", :owned)
+  id = library.add_journal(all[0])
+  library.save_journal(Journal {
+    id,
+    first_name: all[0],
+    renames: [
+      Rename { since: month("Jul 2000"), name: all[2] },
+      Rename { since: month("Jan 1990"), name: all[1] },
+    ],
+  })
+
+  line = if is_by_issn { "Abbr.|{all[own].issns[0]}|1950||" } else { "{all[own].title}||1950||" }
+  list = kbart.read(title_list([line]), :collection(collection, :owned)).paid_through(month(paid))
+  found = importing.replace_titles(edit library, list).doubts.map(it => (it.journal, it.reason))
+  reason: Reason = if is_by_issn { :former_issn } else { :runs_on }
+  expect found == if reached > own { [(all[reached].title, reason)] } else { [] }
+}
