@@ -103,7 +103,7 @@ A line belongs to the journal that has one of its ISSNs, or that has its title i
 
 Two kinds of line are counted though they may hide a loss, and the preview lists each by number, with its title and its journal's:
 
-- A line with no last date, under a former title of its journal. It counts for the later titles too. So does one with a former name's ISSN and another title, which is listed unless it has the journal's latest title or one of that name's ISSNs.
+- A line with no last date, under a former title of its journal. It counts for the later titles too. So does one with a former name's ISSN and another title, which is listed unless it has the journal's latest title or one of that name's ISSNs. An owned line that's cut at the paid-through date is listed only if it still reaches a later title, and the last that it reaches is named.
 - A line that's matched by title alone, and differs in minor words from the title that it matched, as *La Nature* does from *Nature*. A leading "The", or "and" for "&", is no difference.
 
 The placeholder 0000-0000 is no ISSN. It's ignored in a list or a citation, refused in a form, and left out when an older register or backup is opened. Journals that it merged before stay as one until they're corrected by hand.

@@ -10,33 +10,52 @@ import ./words
 // minor words.
 pub type Reason = runs_on | former_issn | reworded
 
-// `journal` is the latest title of the journal that the line goes to.
+// `journal` is the latest title of the journal that the line goes to. If the line runs on and is
+// cut, it's the latest that the line reaches.
 pub data Doubt { line: Line, journal: Text, reason: Reason }
 
 // `journal` is the one that the line matched, before it has gained anything from it.
 pub fn of(line: Line, journal: Journal) -> List<Doubt> {
-  var reasons = List<Reason>()
-  if line.is_open() {
-    if is_former(line.name.title, journal) {
-      reasons.push(:runs_on)
-    } else if has_only_former_issn(line.name, journal) {
-      reasons.push(:former_issn)
-    }
+  var found = List<Doubt>()
+  if line.is_open() and running_on(line, journal) is some(doubt) { found.push(doubt) }
+  if is_reworded(line, journal) {
+    found.push(Doubt { line, journal: journal.title(), reason: :reworded })
   }
 
-  if is_reworded(line, journal) { reasons.push(:reworded) }
-  reasons.map(reason => Doubt { line, journal: journal.title(), reason })
+  found
+}
+
+fn running_on(line: Line, journal: Journal) -> Doubt? {
+  if former_title(line.name.title, journal) is some(former) {
+    later = try later_title(line, journal, name => name.title == former)
+    return Doubt { line, journal: later, reason: :runs_on }
+  }
+
+  if not has_only_former_issn(line.name, journal) { return none }
+  later = try later_title(line, journal, name => name.issns.any(issn => line.name.issns.has(issn)))
+  Doubt { line, journal: later, reason: :former_issn }
+}
+
+// The last title after the line's own that its months reach.
+fn later_title(line: Line, journal: Journal, is_own: fn(Name) -> Bool) -> Text? {
+  own = try journal.names().find_where(is_own)
+  for rename in reverse journal.history()[own..] {
+    is_reached = line.holding.years.meets(journal.months_named_from(rename.since))
+    if is_reached and not is_own(rename.name) { return rename.name.title }
+  }
+
+  none
 }
 
 // Several of a journal's titles may count as this one. It's the one that's most like it, and then
 // the latest.
-fn is_former(title: Str, journal: Journal) -> Bool {
-  if journal.renames.is_empty() { return false }
+fn former_title(title: Str, journal: Journal) -> Text? {
+  if journal.renames.is_empty() { return none }
 
   alike = journal.names().map(name => name.title).filter(it => words.are_same(it, title))
-  closest = alike.reversed()
+  closest = try alike.reversed()
     .min_by(it => (every_word(it) != every_word(title), wording(it) != wording(title)))
-  closest is some(found) and found != journal.title()
+  if closest == journal.title() { none } else { closest }
 }
 
 fn has_only_former_issn(listed: Name, journal: Journal) -> Bool {
