@@ -11,7 +11,7 @@ A host should answer unknown paths, such as /cancel, with index.html.
 
 ## Open question
 
-- When packages cover for each other, which should "Tick what we can spare" choose? The ticket doesn't say, so it tries the most expensive first. That isn't always the largest saving: if one package at $1,000 has the same years as two at $600, it ticks the one. Tick either of the two by hand first, and it adds the other.
+- Should a year inside the article's own title be offered, even in a phrase such as "The 1918 pandemic"? The ticket's list of what's no date doesn't have it, and passing over one that was the article's would call a gap readable. So it's offered, and costs a click.
 
 ## Using it
 
@@ -29,7 +29,9 @@ A first visit shows an invented library. "Start your own register", at the foot 
 
 This button, on Cancellations, ticks packages whose cancellation would lose nothing more, today or next year. What's already ticked stays ticked, and counts as canceled. It changes nothing in the register, and a second press ticks nothing more. Its ticks are ordinary ones.
 
-It tries the most expensive package first, and goes alphabetically where prices are equal. Each one that it ticks counts as canceled for the rest, so of two that only cover for each other, it ticks the first and keeps the second. It leaves alone a package with a price of zero, and one with no years recorded.
+It tries the most expensive package first, and goes alphabetically where prices are equal. That order is settled, though it isn't always the largest saving: if one package at $1,000 has the same years as two at $600, it ticks the one. Tick either of the two by hand first, and it adds the other.
+
+Each one that it ticks counts as canceled for the rest, so of two that only cover for each other, it ticks the first and keeps the second. It leaves alone a package with a price of zero, and one with no years recorded.
 
 The page then names the packages that it ticked, in that order, and what those save together, or says "Nothing more can be spared." Either way it names each unticked package that has no years recorded, whatever its price. The message goes when the ticks or the register next change, in any tab, and Undo doesn't bring it back. It also goes at a reload, and when the month turns, since it may then be untrue.
 
@@ -56,6 +58,7 @@ When the likeliest journals fit equally, none is answered and each is offered. T
 These can still be misread, mostly when the cited journal isn't in the register:
 
 - The end of a longer title, after a comma or after a period that ends no lone word. "Brain, Behavior, and Immunity, 26" is answered for *Immunity*, and "Br J. Cancer 107" for *Cancer*.
+- The end of an abbreviation that has no punctuation before it. "Tides in water J. Chem. Phys. 12" is answered for *Chemical Physics*, even if *Journal of Chemical Physics* is in the register.
 - A title in the article's own, with a number after it, as in "Lee K. Cancer, 1990 to now." That can also win over a journal in the register whose title is shorter, or is only offered.
 - A citation with no author or article, whose words all begin those of another title. "J. Appl. Phys. 48" is answered for *Japanese Journal of Applied Physics*, and the page calls that a guess.
 
@@ -132,11 +135,39 @@ A comma-separated file needs the columns Title and Years, and may have ISSN and 
 
 **Importing again** replaces the collection's years, and deleting it removes them and keeps the journals. Both first show each journal's stretches that would stop being safe from any cancellation, and which of those couldn't then be read at all today. A month is safe if it has come out, and is owned or on a shelf. If there are any, they can be downloaded as a spreadsheet, and have to be accepted with a tick, which is cleared whenever they change. Undo takes back either in one step.
 
+## Limits
+
+Each of these can hide a loss or a gap, and so make a package look spare. REVIEWS.md has examples of most. The cuts that can't be seen in a list, and what can be misread in a citation, are in their own sections above.
+
+Time:
+
+- Part of a month counts as all of it, and a list's bare year as all twelve months, so a shorter gap isn't seen.
+- "Next year" is only the same month next year. A loss in another month, or in a later year, isn't shown.
+- Typed owned years have no limit, so a slip such as 2004-2041 covers for a subscription.
+
+Lists:
+
+- A line that's left out counts for nothing, and the button doesn't know of it. A package's preview names only the first 50.
+- Years outside a journal's dates count for nothing, and only the journal's page says so.
+- A line with no last date runs to the present, even if it has a last volume.
+- A record with no ISSN takes every line with its title, so two journals can cover for each other. A supplement with its parent's ISSN covers for the parent.
+- A line with no ISSN may be used once, and left out of the next import because two journals now have its title.
+- A package's preview doesn't say which years it takes. If another tab restores a backup while it's open, it may replace another package's.
+- In a collection's file, a missing volume isn't seen if the years on either side are on separate rows. Two stray quotes make the rows between them one cell, and those aren't reported.
+
+Journals:
+
+- A join doesn't warn of package years that fall outside the joined journal's dates, and so stop counting. Nor does it name a run that has an end, or one that reaches back to an earlier title, though those count for the other record's titles too.
+- If another tab changes a record while a join's question is up, only the open runs are checked again, and not the package years that it will drop.
+- "Delete journal" takes owned and shelved years without asking, and Undo is gone after a reload.
+
+**The page can freeze** on a list with thousands of titles under one ISSN. 8,000 take about 20 seconds, and over three minutes if a second list spells them in another case.
+
 ## The rules, and what's proved
 
 The rules below are proved for every register, selection and date, of the code in site/src/rules. They share these limits:
 
-- **They go by what the register records.** Reading a file, a citation's date, or typed years and prices is only tested. A line that's misread or left out can hide a loss, or make a package look spare. REVIEWS.md has known cases.
+- **They go by what the register records.** Reading a file, a citation's date, or typed years and prices is only tested. A line that's misread or left out can hide a loss, or make a package look spare. See "Limits" above.
 - **They count whole months, within a journal's dates.** A list's date counts as its whole month, or its whole year if it names no month, so a shorter gap isn't seen. Years from before a journal began or after it ceased are never readable, and so never lost.
 - **They don't cover the screens.** What a screen passes to the rules, and all that it draws or says, is only tested. So is that nothing panics.
 - **When two titles count as the same** is only tested.
