@@ -142,7 +142,11 @@ spec fn titled_no_fewer(before: Register, after: Register) -> Bool {
 }
 
 spec fn supplies_any(library: Register, supplier: Supplier) -> Bool {
-  any id: JournalId { any holding: Holding { holds(library, id, holding) and holding.supplier() == supplier } }
+  any id: JournalId {
+    any holding: Holding {
+      holds(library, id, holding) and holding.supplier() == supplier
+    }
+  }
 }
 
 pub fn save_package_list(edit library: Register, list: TitleList) {

@@ -43,7 +43,13 @@ pub view Answer(citation: Str, found: Match) {
       <div class="row dates">
         <span class="muted">"The article could be from"</span>
         for choice in @dates {
-          <button aria-pressed={@date == choice} on.click={@date = choice}>{choice}</button>
+          <button
+            class.primary={@date == choice}
+            aria-pressed={@date == choice}
+            on.click={@date = choice}
+          >
+            {choice}
+          </button>
         }
       </div>
     }
