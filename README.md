@@ -161,7 +161,7 @@ Journals:
 - If another tab changes a record while a join's question is up, only the open runs are checked again, and not the package years that it will drop.
 - "Delete journal" takes owned and shelved years without asking, and Undo is gone after a reload.
 
-**The page can freeze** on a list with thousands of titles under one ISSN. 8,000 take about 20 seconds, and over three minutes if a second list spells them in another case.
+**The page can freeze** on a list with thousands of titles under one ISSN. 8,000 take about 20 seconds, and over three minutes if a second list spells them in another case. So can joining two such series.
 
 ## The rules, and what's proved
 

@@ -95,7 +95,8 @@ pub view RenameForm(id: JournalId, rename: Rename?, on.close) {
     (earlier, later) = (id, successor.id)
     question = "{successor.title()} already has a record. Join the two?"
     record = library.register.journal(earlier)
-    carried = joining.carried_on(record, successor, change.since)
+    whole = joining.with_history_of(record, successor, change.since)
+    carried = joining.carried_on(record, successor, change.since, whole)
     detail = join_detail(record, successor, carried)
     if not await dialog.confirm(question, detail: detail, accept: "Join them") { return }
 

@@ -238,12 +238,11 @@ fn checked_join(first: Journal, second: Journal, change: Rename, named: [Carried
     }
   }
 
-  successor = with_name(second, change.name)
-  journal = joining.joined(first, successor, change.since)
+  journal = joining.joined(first, with_name(second, change.name), change.since)
   check_dates(journal)
   check_nothing_stranded(first, journal)
   check_nothing_stranded(second, journal)
-  if joining.carried_on(first, successor, change.since) != named { fail gone("journal") }
+  if joining.carried_on(first, second, change.since, journal) != named { fail gone("journal") }
   journal
 }
 

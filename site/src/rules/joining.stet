@@ -48,16 +48,23 @@ pub fn joined(earlier: Journal, later: Journal, since: Month) -> Journal {
   claim every title in result.other_titles { not result.is_named(title) }
   claim keeps_titles(earlier, result) and keeps_titles(later, result)
 
+  Journal {
+    ..with_history_of(earlier, later, since),
+    holdings: within_life(earlier) + within_life(later),
+    other_titles: earlier.other_titles
+      + later.other_titles.filter(it => not earlier.is_listed_as(it)),
+  }.tidied()
+}
+
+// The earlier record, with the joined journal's names and dates.
+pub fn with_history_of(earlier: Journal, later: Journal, since: Month) -> Journal {
   added = [Rename { since, name: later.first_name }] + later.renames
   is_middle = earlier.renames.any(own => added.all(it => it.since < own.since))
   Journal {
     ..earlier,
     renames: earlier.renames + added,
     ceased: if is_middle { earlier.ceased } else { later.ceased },
-    holdings: within_life(earlier) + within_life(later),
-    other_titles: earlier.other_titles
-      + later.other_titles.filter(it => not earlier.is_listed_as(it)),
-  }.tidied()
+  }
 }
 
 // Whether `later` has only middle titles, since `earlier` has one that comes after them all.
@@ -149,15 +156,13 @@ pub fn dropped(record: Journal) -> Run {
 // `since` that month.
 pub data Carried { record: JournalId, holding: Holding, since: Month }
 
-// The open runs that will newly count for a later title, once for each such title.
-pub fn carried_on(earlier: Journal, later: Journal, since: Month) -> List<Carried> {
-  claim if joined(earlier, later, since) returns both {
-    every run: Carried {
-      result.has(run) == is_carried_on(run, earlier, later, since, both)
-    }
+// The open runs that will newly count for a later title, once for each such title. `whole` has the
+// joined journal's names and dates.
+pub fn carried_on(earlier: Journal, later: Journal, since: Month, whole: Journal) -> List<Carried> {
+  claim every run: Carried {
+    result.has(run) == is_carried_on(run, earlier, later, since, whole)
   }
 
-  whole = joined(earlier, later, since)
   added = [since] + later.renames.map(it => it.since)
   following = earlier.renames.map(it => it.since).filter(it => it > since)
   running_under_any(added, earlier, whole) + running_under_any(following, later, whole)
@@ -230,7 +235,7 @@ pub proof fn nothing_else_changes(earlier: Journal, later: Journal, since: Month
 
   spec latest = if keeps_latest_title(earlier, later, since) { earlier } else { later }
   claim every source: Source {
-    if carried_on(earlier, later, since) returns told {
+    if carried_on(earlier, later, since, whole) returns told {
       if counts(whole, source, months.latest) {
         counts(latest, source, months.latest) or told.any(it => it.holding.source == source)
       }

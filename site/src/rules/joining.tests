@@ -24,7 +24,8 @@ fn join(earlier: Journal, later: Journal) -> Journal {
   library.save_journal(Journal { ..earlier, id: first })
   library.save_journal(Journal { ..later, id: second })
   change = Rename { since: month("2000"), name: later.first_name }
-  carried = carried_on(library.journal(first), library.journal(second), change.since)
+  (one, other) = (library.journal(first), library.journal(second))
+  carried = carried_on(one, other, change.since, with_history_of(one, other, change.since))
   edits.join(edit library, first, second, change, carried)
   library.journal(first)
 }
@@ -77,7 +78,7 @@ fn renamed(journal: Journal, since: Str, title: Str) -> Journal {
 // Each run that a join from 2000 would name, with the title that it will newly count for.
 fn named(earlier: Journal, later: Journal) -> List<Text> {
   whole = joined(earlier, later, month("2000"))
-  carried_on(earlier, later, month("2000"))
+  carried_on(earlier, later, month("2000"), whole)
     .map(it => "{run_text(it.holding.years)} for {whole.name_in(it.since).title}")
 }
 
