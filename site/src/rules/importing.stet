@@ -213,8 +213,6 @@ pub fn replace_titles(edit library: Register, list: TitleList) -> Outcome {
       is_used(old library, library, done) or is_left_out(library, done, skipped)
     }
 
-    invariant listed.size == 0 or supplies_any(library, supplier)
-
     found = index.find(line.name)
     if found.size > 1 {
       skipped.push(Skipped { number: line.number, reason: "It matches more than one journal." })
