@@ -184,7 +184,7 @@ The rules below are proved for every register, selection and date, of the code i
 ### Finding a citation
 
 - **The answer is right for the journal and the date that were read.** The months are called readable, partly readable, unreadable or unpublished just when that's so. Exactly the holdings that have them today are offered. Each embargo that's listed has just the withheld months that will open, and the date when the first does. (access.stet)
-- **Each year that was seen in a citation is offered,** however unlikely. Only tested: which numbers are seen as years, and that the page asks when there are several. (cited_date.stet)
+- **No date that was read from a citation is passed over for another year's,** however unlikely it is. Only tested: reading the dates, which months of a year count, and that the page asks when there are several. (cited_date.stet)
 - **A renamed journal is found under each of its titles,** and each that it's also listed as. This is proved for a title that's typed alone, just as it's recorded. It's answered if just one journal has had that title, unless the title has an ISSN in it. Only tested: a title with a year or inside a citation, other case or accents, a final "'s", abbreviations and ISSNs. (titles.stet)
 - **A tie isn't answered.** Until you pick one, a journal is answered only if it ranks above every other that was found. Only tested: the ranking itself, that the journals' order makes no difference, and that offers look different. (titles.stet, offers.stet)
 - **A doubtful title is only offered.** Until you pick one, a journal is answered only for its ISSN, for its title or the beginnings of its words typed alone, or for a title that meets the first four conditions under "When a citation is answered". Only tested: the fifth, and recognizing the words, abbreviations, punctuation, labels, dates and ISSNs that the conditions speak of. (titles.stet)

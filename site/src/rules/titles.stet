@@ -36,7 +36,7 @@ pub data Sighting {
 
 pub fn Sighting.has(self, at: Int) -> Bool { @start <= at < @end }
 
-// A name that's found by its ISSN, or by the beginnings of its words, has no place in the citation.
+// A name that's found only by its ISSN or its words' beginnings has no place in the citation.
 pub fn Sighting.comes_before(self, at: Int) -> Bool { 0 < @end <= at }
 
 pub data Match { journal: Journal, sighting: Sighting }
