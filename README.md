@@ -9,10 +9,6 @@ A library's register of journals, packages and print runs. It shows which years 
 
 A host should answer unknown paths, such as /cancel, with index.html.
 
-## Open question
-
-- Should a year inside the article's own title be offered, even in a phrase such as "The 1918 pandemic"? The ticket's list of what's no date doesn't have it, and passing over one that was the article's would call a gap readable. So it's offered, and costs a click.
-
 ## Using it
 
 A first visit shows an invented library. "Start your own register", at the foot of the page, empties it.
@@ -64,7 +60,7 @@ These can still be misread, mostly when the cited journal isn't in the register:
 
 ## A citation's date
 
-If dates in different years could each be the article's, none is answered. The page asks "Which year?", and offers each as a button. Any number from 1665 to five years ahead could be, unless it's in the journal's title, or is plainly a page, an issue, a volume, part of an ISSN or a link, or a day of access. So a year in the article's title costs a click, and so does a lone page or volume with no label, as in "12(3), 1845".
+If dates in different years could each be the article's, none is answered. The page asks "Which year?", and offers each as a button. Any number from 1665 to five years ahead could be, unless it's in the journal's title, or is plainly a page, an issue, a volume, part of an ISSN or a link, or a day of access. So a year in the article's own title is offered, even in a phrase such as "The 1918 pandemic". That costs a click, and so does a lone page or volume with no label, as in "12(3), 1845".
 
 Before the journal's title, a month counts only in brackets with its year, or when just a date and a title are typed. Otherwise the whole year is taken. If the journal is found by its ISSN alone, any month may be before its title.
 
