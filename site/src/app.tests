@@ -1,8 +1,8 @@
 // Tests of the page as a whole. Each screen's own are beside it.
 import test_tabs { css, open_tab }
-import ./rules/helpers { title_list }
 import ./steps {
-  accept, add_collection, choose_file, exposed, has_bar, look_up, open_journal, save, summary,
+  accept, add_collection, choose_file, exposed, has_bar, import_lines, look_up, open_journal, save,
+  summary,
 }
 
 with test_tabs
@@ -43,10 +43,8 @@ test "three packages of two thousand titles each are imported, searched and canc
   set_time_limit(120s)
   tab = open_tab("/")
   for (package, years) in [(1, "1990|2009"), (2, "2000|2019"), (3, "2005|2005")] {
-    tab.visit("/packages/{package}")
     lines = List.filled_by(2000, number => "Journal of Subject {number} Studies||{years}|")
-    choose_file(tab, title_list(lines).bytes)
-    tab.click("Save")
+    import_lines(tab, "/packages/{package}", lines)
   }
 
   expect look_up(tab, "Ray (2015). Tall waves. Journal of Subject 1234 Studies, 3.")

@@ -1,5 +1,5 @@
 import test_tabs { BrowserTab, css, open_tab, wait }
-import ./steps { save }
+import ./steps { add_journal }
 
 with test_tabs
 
@@ -12,12 +12,6 @@ fn open_damaged(text: Str) -> BrowserTab {
   tab
 }
 
-fn add(tab: BrowserTab, title: Str) {
-  tab.click("Journals")
-  tab.click("Add journal")
-  save(tab, [("Title", title)])
-}
-
 fn is_warning(tab: BrowserTab) -> Bool {
   tab.texts(css("main [role=alert]")).any(it => it.contains("The saved register couldn't be read"))
 }
@@ -25,7 +19,7 @@ fn is_warning(tab: BrowserTab) -> Bool {
 test "a damaged register can be downloaded after a change, and goes only after a yes" {
   tab = open_damaged(cut_short)
   expect is_warning(tab)
-  add(tab, "Peat Notes")
+  add_journal(tab, "Peat Notes")
   tab.visit("/journals")
   expect tab.is_visible("Peat Notes") and is_warning(tab)
 
@@ -44,7 +38,7 @@ test "a damaged register can be downloaded after a change, and goes only after a
 
 test "every screen warns of a damaged register" {
   tab = open_damaged(cut_short)
-  add(tab, "Peat Notes")
+  add_journal(tab, "Peat Notes")
   for address in [
     "/", "/cancel", "/journals", "/journals/6", "/packages", "/packages/2", "/backup", "/nowhere",
   ] {
@@ -56,7 +50,7 @@ test "every screen warns of a damaged register" {
 test "a damaged register that leaves no room can be discarded, and the changes are then saved" {
   tab = open_damaged(cut_short)
   tab.set_storage_full(true)
-  add(tab, "Peat Notes")
+  add_journal(tab, "Peat Notes")
   expect tab.count(css("main [role=alert]")) == 2
   tab.click("Discard the damaged register")
   tab.set_storage_full(false)
@@ -69,16 +63,16 @@ test "a damaged register that leaves no room can be discarded, and the changes a
 test "a tab that fell behind warns of the text that it puts back, and keeps the other's work" {
   (tab, other) = (open_damaged(cut_short), open_tab("/journals"))
   tab.set_storage_full(true)
-  add(tab, "Peat Notes")
+  add_journal(tab, "Peat Notes")
   tab.set_storage_full(false)
-  add(other, "Reed Notes")
+  add_journal(other, "Reed Notes")
   ask_to_discard(tab, "Discard")
-  add(tab, "Moss Notes")
+  add_journal(tab, "Moss Notes")
   expect offered(tab) == [cut_short]
 
   tab.visit("/journals")
   ask_to_discard(tab, "Discard")
-  add(tab, "Moss Notes")
+  add_journal(tab, "Moss Notes")
   expect held(tab) == [] and tab.stored(:local, "register")?.contains("Reed Notes") == true
 }
 
@@ -141,11 +135,11 @@ test "both tabs offer each damaged text that the browser holds, and only a yes t
       :damage_unheard_and_add(which) => {
         tab.store(:local, "register", damaged_texts[which], is_heard: false)
         expected = held(tab)
-        add(tab, "Notes {at}")
+        add_journal(tab, "Notes {at}")
       }
       :add | :add_while_full => {
         tab.set_storage_full(step == :add_while_full)
-        add(tab, "Notes {at}")
+        add_journal(tab, "Notes {at}")
         tab.set_storage_full(false)
       }
       :undo => if not tab.is_disabled("Undo") { tab.click("Undo") }

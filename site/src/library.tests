@@ -1,5 +1,5 @@
 import test_tabs { BrowserTab, open_tab }
-import ./steps { save }
+import ./steps { add_journal }
 
 with test_tabs
 
@@ -9,12 +9,6 @@ type Steps = List<(Side, Step)> where it.size <= 6
 
 fn is_saved(tab: BrowserTab, title: Str) -> Bool {
   tab.stored(:local, "register")?.contains(title) == true
-}
-
-fn add(tab: BrowserTab, title: Str) {
-  tab.click("Journals")
-  tab.click("Add journal")
-  save(tab, [("Title", title)])
 }
 
 test "whatever one tab does, it never takes away a journal that the other has saved" (
@@ -29,7 +23,7 @@ test "whatever one tab does, it never takes away a journal that the other has sa
     match step {
       :add | :add_while_full => {
         tab.set_storage_full(step == :add_while_full)
-        add(tab, "Notes {at}")
+        add_journal(tab, "Notes {at}")
         tab.set_storage_full(false)
         added.push((side, "Notes {at}"))
       }

@@ -1,15 +1,9 @@
 import test_tabs { BrowserTab, css, open_tab }
-import ./steps { save }
+import ./steps { add_package, save }
 
 with test_tabs
 
 type Step = add | undo | redo
-
-fn add_package(tab: BrowserTab, name: Str) {
-  tab.click("Packages")
-  tab.click("Add package")
-  save(tab, [("Name", name), ("Yearly price", "1")])
-}
 
 // In a register that's started empty, Beacon has the id of one of the example's packages.
 test "whatever two steps follow an Undo, a tick never moves to another package" {
@@ -22,11 +16,11 @@ test "whatever two steps follow an Undo, a tick never moves to another package" 
     tab.click("Replace")
   }
 
-  add_package(tab, "Beacon")
+  add_package(tab, "Beacon", "1")
   tab.click("Try canceling")
   for at, step in [Step.undo, first, second] {
     match step {
-      :add => add_package(tab, "Package {at}")
+      :add => add_package(tab, "Package {at}", "1")
       :undo => if not tab.is_disabled("Undo") { tab.click("Undo") }
       :redo => if not tab.is_disabled("Redo") { tab.click("Redo") }
     }

@@ -1,8 +1,13 @@
 // Steps and questions that the page tests share. Their clock starts on March 1, 2027, and a first
 // visit shows the example library.
 import test_tabs { BrowserTab, css }
-import ./rules/helpers { title_list, title_list_with_online }
+import ./rules/helpers { title_list }
 import ./rules/holdings { CollectionKind }
+
+// The pages of three of the example's packages.
+pub const meridian = "/packages/1"
+pub const lantern = "/packages/3"
+pub const harbor = "/packages/4"
 
 pub fn look_up(tab: BrowserTab, citation: Str) -> Text {
   tab.visit("/")
@@ -40,25 +45,35 @@ pub fn choose_file(tab: BrowserTab, contents: [u8]) {
   tab.type(css("input[type=file]"), "chosen.txt")
 }
 
-// Imports a title list into Lantern Archive. A line has a title, two ISSNs, two dates and an
-// embargo.
-pub fn import_lines(tab: BrowserTab, lines: [Text]) {
-  tab.visit("/packages/3")
-  choose_file(tab, title_list_with_online(lines).bytes)
+// Chooses a KBART list. Its lines are written as for `title_list`.
+pub fn choose_lines(tab: BrowserTab, lines: [Text], with_online: Bool = false) {
+  choose_file(tab, title_list(lines, with_online: with_online).bytes)
+}
+
+// Imports such a list into the package whose page is at the address `into`.
+pub fn import_lines(tab: BrowserTab, into: Str, lines: [Text], with_online: Bool = false) {
+  tab.visit(into)
+  choose_lines(tab, lines, with_online: with_online)
   tab.click("Save")
 }
 
-// Adds a package and imports its lines, if it has any, which leaves the tab on Cancellations.
+// Adds a journal, with any other `details` of its form, which leaves the tab on its page.
+pub fn add_journal(tab: BrowserTab, title: Str, details: [(Text, Text)] = []) {
+  tab.click("Journals")
+  tab.click("Add journal")
+  tab.type("Title", title)
+  save(tab, details)
+}
+
+// Adds a package and imports its lines, if it has any, which leaves the tab on its page.
 pub fn add_package(tab: BrowserTab, name: Str, price: Str, lines: [Text] = []) {
   tab.click("Packages")
   tab.click("Add package")
   save(tab, [("Name", name), ("Yearly price", price)])
   if not lines.is_empty() {
-    choose_file(tab, title_list(lines).bytes)
+    choose_lines(tab, lines)
     tab.click("Save")
   }
-
-  tab.click("Cancellations")
 }
 
 // Adds a collection, which leaves the tab on its page.
@@ -74,6 +89,7 @@ pub fn table_rows(tab: BrowserTab, columns: Size) -> List<Text> {
 }
 
 pub const accept = "I accept that these will no longer be safe"
+pub const unticked = "Tick that you accept the stretches that would stop being safe."
 
 // What the open dialog says would stop being safe: its totals, and then each journal's row.
 pub fn exposed(tab: BrowserTab) -> List<Text> {

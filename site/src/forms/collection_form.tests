@@ -4,7 +4,7 @@ import ../rules/example
 import ../rules/holdings
 import ../rules/journals { JournalId }
 import ../rules/notation
-import ../steps { accept, add_collection, coverage, exposed, open_journal, problem, save }
+import ../steps { accept, add_collection, coverage, exposed, open_journal, problem, save, unticked }
 
 with test_tabs
 
@@ -20,8 +20,6 @@ fn open_annex() -> BrowserTab {
   tab.store(:local, "register", json.encode(all))
   tab
 }
-
-const unticked = "Tick that you accept the stretches that would stop being safe."
 
 test "deleting a collection shows what would stop being safe, needs a tick, and is undone in one step" {
   tab = open_annex()

@@ -1,16 +1,12 @@
 import test_tabs { BrowserTab, css, open_tab, wait }
-import ../rules/helpers { title_list }
 import ../steps {
-  accept, add_collection, choose_file, coverage, exposed, look_up, open_journal, problem, save,
-  summary, table_rows,
+  accept, add_collection, choose_file, choose_lines, coverage, exposed, look_up, open_journal,
+  problem, save, summary, table_rows, unticked,
 }
 
 with test_tabs
 
 const nothing_exposed = "Nothing would stop being safe from any cancellation."
-const unticked = "Tick that you accept the stretches that would stop being safe."
-
-fn choose_lines(tab: BrowserTab, lines: [Text]) { choose_file(tab, title_list(lines).bytes) }
 
 fn choose_rows(tab: BrowserTab, rows: [Text]) {
   choose_file(tab, "\u{feff}{rows.join("\r\n")}\r\n".bytes)

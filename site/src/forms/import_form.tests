@@ -1,19 +1,14 @@
 import test_tabs { BrowserTab, css, open_tab, wait }
-import ../rules/helpers { title_list, title_list_with_online }
 import ../rules/words
-import ../steps { choose_file, import_lines, look_up, open_journal, problem, save }
+import ../steps {
+  add_journal, choose_file, choose_lines, harbor, import_lines, lantern, look_up, open_journal,
+  problem, save,
+}
 
 with test_tabs
 
-const lantern = "/packages/3"
-const harbor = "/packages/4"
 const with_both_issns = "Urban Transport Studies|9900-707X|9900-7088|1991|1995|"
 const with_online_issn = "Urban Transport Studies||9900-7088|1991||"
-
-fn choose_lines(tab: BrowserTab, package: Str, lines: [Text]) {
-  tab.visit(package)
-  choose_file(tab, title_list_with_online(lines).bytes)
-}
 
 fn journal_count(tab: BrowserTab) -> Int {
   tab.visit("/journals")
@@ -24,20 +19,20 @@ fn warnings(tab: BrowserTab) -> List<Text> { tab.texts(css(".namesakes li")) }
 
 test "a title list is previewed, changes nothing until it's saved, and can be undone" {
   tab = open_tab(lantern)
-  list = title_list([
+  lines: List<Text> = [
     "Estuarine Research Quarterly||1985|1990|",
     "Peat Notes||1990||P2Y",
     "Moss||2000||",
     "Reed||||",
-  ])
-  choose_file(tab, list.bytes)
+  ]
+  choose_lines(tab, lines)
   expect tab.texts(css(".changes b")) == ["1", "2", "3"]
   tab.click("1 line will be left out")
   expect tab.is_visible("Line 5: It has no first date.")
   tab.click("Close")
   expect tab.is_visible("Annals of Applied Acoustics") and tab.is_disabled("Undo")
 
-  choose_file(tab, list.bytes)
+  choose_lines(tab, lines)
   tab.click("Save")
   expect tab.texts(css("tbody .journal-title")) == ["Coastal Systems", "Moss", "Peat Notes"]
   expect tab.texts(css("tbody td:nth-child(3)")) == ["1985–1986", "Jan 2000–Mar 2027", "1990–2025"]
@@ -51,7 +46,7 @@ test "the wrong file, or a list with nothing usable, leaves the package alone" {
   expect tab.is_visible("That file isn't UTF-8 text.")
   choose_file(tab, "title,from".bytes)
   expect tab.is_visible("That isn't a KBART title list. It has no column called publication_title.")
-  choose_file(tab, title_list(["Reed||||"]).bytes)
+  choose_lines(tab, ["Reed||||"])
   tab.click("Save")
   expect problem(tab) == "No line can be used, so the package was left as it is."
   expect tab.count(css("tbody .journal-title")) == 3
@@ -59,17 +54,14 @@ test "the wrong file, or a list with nothing usable, leaves the package alone" {
 
 test "a list whose every line matches two journals leaves the package alone" {
   tab = open_tab("/")
-  import_lines(tab, ["X|9900-1020|9900-2027|1990||"])
+  import_lines(tab, lantern, ["X|9900-1020|9900-2027|1990||"], with_online: true)
   expect problem(tab) == "No line can be used, so the package was left as it is."
   expect tab.count(css("tbody .journal-title")) == 3 and tab.is_disabled("Undo")
 }
 
 test "a line whose depth is Full Text is used, and one with only abstracts isn't" {
   tab = open_tab(lantern)
-  choose_file(
-    tab,
-    title_list(["Alder Notes||1990|||Full Text", "Birch Papers||1990|||abstracts"]).bytes,
-  )
+  choose_lines(tab, ["Alder Notes||1990|||Full Text", "Birch Papers||1990|||abstracts"])
   tab.click("1 line will be left out")
   expect tab.is_visible("Line 3: It doesn't have the full text.")
   tab.click("Save")
@@ -78,9 +70,9 @@ test "a line whose depth is Full Text is used, and one with only abstracts isn't
 
 test "a journal that two lists give different ISSNs for stays one, and loses nothing" {
   tab = open_tab("/")
-  choose_lines(tab, lantern, [with_both_issns])
-  tab.click("Save")
-  choose_lines(tab, harbor, [with_online_issn])
+  import_lines(tab, lantern, [with_both_issns], with_online: true)
+  tab.visit(harbor)
+  choose_lines(tab, [with_online_issn], with_online: true)
   expect tab.texts(css(".changes b"))[..2] == ["1", "0"] and warnings(tab) == []
   tab.click("Save")
   expect journal_count(tab) == 8
@@ -94,8 +86,7 @@ test "a journal that two lists give different ISSNs for stays one, and loses not
 
 test "an ISSN that a list brought finds its journal, until the import is undone" {
   tab = open_tab("/")
-  choose_lines(tab, lantern, [with_both_issns])
-  tab.click("Save")
+  import_lines(tab, lantern, [with_both_issns], with_online: true)
   tab.click("Find")
   tab.type("Where can I read it?", "9900-7088 1993")
   expect tab.texts(css("article h2")) == ["Urban Transport Studies"]
@@ -105,8 +96,8 @@ test "an ISSN that a list brought finds its journal, until the import is undone"
 }
 
 test "the preview says which line will be a second journal with its title" {
-  tab = open_tab("/")
-  choose_lines(tab, harbor, [with_online_issn])
+  tab = open_tab(harbor)
+  choose_lines(tab, [with_online_issn], with_online: true)
   expect tab.texts(css(".changes b"))[..2] == ["0", "1"]
   expect warnings(tab)
     == ["Line 2, Urban Transport Studies, will be a second journal with that title."]
@@ -117,7 +108,8 @@ test "the preview says which line will be a second journal with its title" {
 test "every such line is listed, however many there are, and under a former title too" {
   tab = open_tab("/")
   issns = List.filled_by(999, number => "9911{number.zero_pad(4)}").filter_map(words.read_issn)
-  choose_lines(tab, harbor, issns.map(issn => "tropical health||{issn}|1991||"))
+  tab.visit(harbor)
+  choose_lines(tab, issns.map(issn => "tropical health||{issn}|1991||"), with_online: true)
   expect issns.size > most_reasons
   expect warnings(tab) == List.filled_by(
     issns.size,
@@ -126,18 +118,17 @@ test "every such line is listed, however many there are, and under a former titl
 }
 
 test "the preview warns of a journal that another tab adds while it's open" {
-  (tab, other) = (open_tab("/"), open_tab("/"))
-  choose_lines(tab, harbor, ["Peat Notes||9900-7088|1991||"])
+  (tab, other) = (open_tab(harbor), open_tab("/"))
+  choose_lines(tab, ["Peat Notes||9900-7088|1991||"], with_online: true)
   expect warnings(tab) == []
-  choose_lines(other, lantern, ["Peat Notes|0028-0836||1991||"])
-  other.click("Save")
+  import_lines(other, lantern, ["Peat Notes|0028-0836|1991||"])
   wait(1s)
   expect warnings(tab) == ["Line 2, Peat Notes, will be a second journal with that title."]
 }
 
 const under_one_issn: List<Text> = [
-  "Alder Notes|8800-001X||1990|1999|",
-  "Birch Papers|8800-001X||2000||",
+  "Alder Notes|8800-001X|1990|1999|",
+  "Birch Papers|8800-001X|2000||",
 ]
 
 const not_found = "No journal in the register has that title."
@@ -150,7 +141,7 @@ fn also_listed(tab: BrowserTab) -> List<Text> {
 test "a new title that kept the old ISSN finds its journal, until it's removed" {
   tab = open_tab("/")
   for _ in 0..2 {
-    import_lines(tab, under_one_issn)
+    import_lines(tab, lantern, under_one_issn)
     expect journal_count(tab) == 9
     for citation in ["Birch Papers 2005", "Lee K. Bark in winter. Birch Papers. 2005;6:1-9."] {
       expect look_up(tab, citation) == "2005 can be read today"
@@ -169,7 +160,7 @@ test "a new title that kept the old ISSN finds its journal, until it's removed" 
 
 test "Undo takes back an other title, and brings back one that was removed" {
   tab = open_tab("/")
-  import_lines(tab, ["Estuary Letters|9900-1012||1972|1997|"])
+  import_lines(tab, lantern, ["Estuary Letters|9900-1012|1972|1997|"])
   tab.click("Coastal Systems")
   tab.click("Remove the title Estuary Letters")
   tab.click("Undo")
@@ -180,8 +171,9 @@ test "Undo takes back an other title, and brings back one that was removed" {
 
 test "an other title matches no line, and the preview warns of a second journal with it" {
   tab = open_tab("/")
-  import_lines(tab, under_one_issn)
-  choose_lines(tab, harbor, ["Birch Papers|||1960|1970|"])
+  import_lines(tab, lantern, under_one_issn)
+  tab.visit(harbor)
+  choose_lines(tab, ["Birch Papers||1960|1970|"])
   expect warnings(tab) == ["Line 2, Birch Papers, will be a second journal with that title."]
   tab.click("Save")
   expect journal_count(tab) == 10
@@ -195,10 +187,8 @@ test "an other title matches no line, and the preview warns of a second journal 
 
 test "an other title blocks no name in a form, and goes if it becomes the journal's own" {
   tab = open_tab("/")
-  import_lines(tab, under_one_issn)
-  tab.click("Journals")
-  tab.click("Add journal")
-  save(tab, [("Title", "Birch Papers")])
+  import_lines(tab, lantern, under_one_issn)
+  add_journal(tab, "Birch Papers")
   expect journal_count(tab) == 10 and also_listed(tab) == ["Birch Papers"]
 
   tab.click("Record a name change")
@@ -209,7 +199,7 @@ test "an other title blocks no name in a form, and goes if it becomes the journa
 
 test "the tables' searches find a journal under an other title" {
   tab = open_tab("/")
-  import_lines(tab, under_one_issn + ["Peat Notes|||1990||"])
+  import_lines(tab, lantern, under_one_issn + ["Peat Notes||1990||"])
   for (address, search) in [
     (lantern, "Search its titles"),
     ("/journals", "Search titles and ISSNs"),
@@ -223,10 +213,12 @@ test "the tables' searches find a journal under an other title" {
 
 test "two lines that share only the placeholder 0000-0000 are two journals" {
   tab = open_tab("/")
-  import_lines(tab, [
-    "Alder Notes|8800-001X|0000-0000|1990|1995|",
-    "Birch Papers|8800-0028|0000-0000|2000|2005|",
-  ])
+  import_lines(
+    tab,
+    lantern,
+    ["Alder Notes|8800-001X|0000-0000|1990|1995|", "Birch Papers|8800-0028|0000-0000|2000|2005|"],
+    with_online: true,
+  )
   expect journal_count(tab) == 10
   for (title, issn) in [("Alder Notes", "8800-001X"), ("Birch Papers", "8800-0028")] {
     open_journal(tab, title)
@@ -236,25 +228,22 @@ test "two lines that share only the placeholder 0000-0000 are two journals" {
   expect look_up(tab, "Alder Notes 2002") == "2002 can't be read here today"
   expect look_up(tab, "Birch Papers 2002") == "2002 can be read today"
 
-  tab.click("Journals")
-  tab.click("Add journal")
-  save(tab, [("Title", "Peat Notes"), ("ISSNs", "0000-0000")])
+  add_journal(tab, "Peat Notes", [("ISSNs", "0000-0000")])
   expect problem(tab) == "“0000-0000” isn't an ISSN. It's a placeholder, so leave it out."
 }
 
 test "the preview lists each line that may hide a loss, and counts it all the same" {
   tab = open_tab("/")
   for (title, issn) in [("Nature", "8800-0036"), ("The Lancet", "")] {
-    tab.click("Journals")
-    tab.click("Add journal")
-    save(tab, [("Title", title), ("ISSNs", issn)])
+    add_journal(tab, title, [("ISSNs", issn)])
   }
 
-  choose_lines(tab, lantern, [
-    "Estuarine Research Quarterly|9900-1012||1972||",
-    "Bulletin of Tropical Medicine|9900-4046||1964|1988|",
-    "La Nature|||1900|1950|",
-    "Lancet|||1950||",
+  tab.visit(lantern)
+  choose_lines(tab, [
+    "Estuarine Research Quarterly|9900-1012|1972||",
+    "Bulletin of Tropical Medicine|9900-4046|1964|1988|",
+    "La Nature||1900|1950|",
+    "Lancet||1950||",
   ])
   expect tab.texts(css(".doubts li")) == [
     "Line 2, Estuarine Research Quarterly, is a former title with no last date, and will count for Coastal Systems too.",
@@ -269,13 +258,17 @@ test "the preview lists each line that may hide a loss, and counts it all the sa
 }
 
 test "the preview lists an open line with a former name's ISSN and another title" {
-  tab = open_tab("/")
-  choose_lines(tab, lantern, [
-    "Estuarine Res. Q.|9900-1012||1972||",
-    "Coastal Syst.|9900-1020||1998||",
-    "Coastal Systems|9900-1012||1998||",
-    "Estuarine and Coastal|9900-1012|9900-1020|1972||",
-  ])
+  tab = open_tab(lantern)
+  choose_lines(
+    tab,
+    [
+      "Estuarine Res. Q.|9900-1012||1972||",
+      "Coastal Syst.|9900-1020||1998||",
+      "Coastal Systems|9900-1012||1998||",
+      "Estuarine and Coastal|9900-1012|9900-1020|1972||",
+    ],
+    with_online: true,
+  )
   expect tab.texts(css(".doubts li")) == [
     "Line 2, Estuarine Res. Q., has a former title's ISSN and no last date, and will count for Coastal Systems too.",
   ]

@@ -1,7 +1,7 @@
 // Whole citations in the usual styles, built from drawn parts, and read back.
 import time
 import ./cited_date
-import ./helpers { journal_with, month }
+import ./helpers { journal_for, journal_with, month }
 import ./journals { Journal, Name }
 import ./months
 import ./notation
@@ -35,11 +35,6 @@ fn Article.cited(self, style: Style, journal: Str, title: Str = "Tall waves") ->
   }
 }
 
-fn answered(all: [Journal], citation: Str) -> Text? {
-  matches = titles.find(all, citation)
-  titles.answered(matches, none)?.journal.title()
-}
-
 test "no journal is answered for a citation's date, numbers or labels" (article: Article) {
   labels: List<Text> = ["Spring", "Volume", "Vol", "Issue", "No", "Pages", "PP"]
   numbers = [2, article.year, article.volume, article.page].map(number => "{number}")
@@ -48,8 +43,8 @@ test "no journal is answered for a citation's date, numbers or labels" (article:
   )
   for style in Style.all {
     citation = article.cited(style, "Tides")
-    expect answered(decoys + [journal_with([], "Tides")], citation) == "Tides"
-    expect answered(decoys, citation) is none
+    expect journal_for(decoys + [journal_with([], "Tides")], citation)?.title() == "Tides"
+    expect journal_for(decoys, citation) is none
   }
 }
 
@@ -76,8 +71,8 @@ test "no journal is answered for an ISSN in a citation's pages or PubMed number"
       first_name: Name { title: "Decoy", issns: issns_hidden_in(citation) },
     }
 
-    expect answered([decoy, journal_with([], "Tides")], citation) == "Tides"
-    expect answered([decoy], citation) is none
+    expect journal_for([decoy, journal_with([], "Tides")], citation)?.title() == "Tides"
+    expect journal_for([decoy], citation) is none
   }
 }
 
@@ -117,7 +112,7 @@ test "no journal is answered for an author's initials" {
   for first in 'A'..='Z' {
     for second in 'A'..='Z' {
       citation = "Wang, {Char(first)}. {Char(second)}. (1997). Tall waves. Tides, 2."
-      expect answered(decoys, citation) is none
+      expect journal_for(decoys, citation) is none
     }
   }
 }

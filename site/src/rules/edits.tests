@@ -1,5 +1,4 @@
-import ./helpers { collected, month, on_shelf, owned }
-import ./titles
+import ./helpers { collected, journal_for, month, on_shelf, owned }
 
 fn details(title: Str, issns: List<Text> = []) -> Details {
   Details { name: Name { title, issns } }
@@ -115,8 +114,7 @@ test "a joined journal is answered for the title that was entered, and each that
   expect library.journal(earlier).name_in(month("1990")).title
     == if issns.is_empty() { recorded } else { entered }
   for title in [entered, recorded, "Tides", "Ripples", "Foam", "Spray"] {
-    matches = titles.find(library.journals.values(), "{title} 1995")
-    expect titles.answered(matches, none)?.journal.id == earlier
+    expect journal_for(library.journals.values(), "{title} 1995")?.id == earlier
   }
 }
 

@@ -1,8 +1,9 @@
-// Short ways to write the journals that the rules' tests need.
+// Short ways to write the journals and lists that the rules' tests need, and to ask about them.
 import ./holdings { CollectionId, Holding, PackageId, Terms, Wall }
 import ./journals { Journal, JournalId, Name }
 import ./months { Month }
 import ./notation
+import ./titles
 
 pub fn month(text: Str) -> Month {
   (notation.read_date(text) else panic("that's no date")).first
@@ -38,15 +39,15 @@ pub fn in_months(length: holdings.WallLength) -> Wall { Wall { length, unit: :mo
 
 pub fn in_years(length: holdings.WallLength) -> Wall { Wall { length, unit: :years } }
 
-// A KBART file, from lines whose cells are separated by "|".
-pub fn title_list(lines: [Text]) -> Text { kbart_file("print_identifier", lines) }
-
-// The same, with a cell for the online ISSN after the print one's.
-pub fn title_list_with_online(lines: [Text]) -> Text {
-  kbart_file("print_identifier|online_identifier", lines)
+// A KBART file, from lines whose cells are separated by "|". A line has a title, a print ISSN, two
+// dates, an embargo and a depth. `with_online` puts an online ISSN after the print one.
+pub fn title_list(lines: [Text], with_online: Bool = false) -> Text {
+  issns = if with_online { "print_identifier|online_identifier" } else { "print_identifier" }
+  header = "publication_title|{issns}|date_first_issue_online|date_last_issue_online|embargo_info|coverage_depth"
+  "\u{feff}{header}\r\n{lines.join("\r\n")}\r\n".replace("|", "\t")
 }
 
-fn kbart_file(identifiers: Str, lines: [Text]) -> Text {
-  header = "publication_title|{identifiers}|date_first_issue_online|date_last_issue_online|embargo_info|coverage_depth"
-  "\u{feff}{header}\r\n{lines.join("\r\n")}\r\n".replace("|", "\t")
+// The journal that a citation is answered for, before any is picked.
+pub fn journal_for(all: [Journal], citation: Str) -> Journal? {
+  titles.answered(titles.find(all, citation), none)?.journal
 }

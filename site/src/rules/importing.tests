@@ -1,6 +1,6 @@
 import ./audit
 import ./example
-import ./helpers { month, on_shelf, owned, title_list, title_list_with_online }
+import ./helpers { month, on_shelf, owned, title_list }
 import ./holdings { PackageId }
 import ./journals { Journal, Rename }
 import ./kbart
@@ -143,7 +143,8 @@ test "a run of lists gives the same journals and ISSNs as a plain version" (
       if model.size > size_before and is_shared { namesakes.push(at + 2) }
     }
 
-    list = kbart.read(title_list_with_online(lines.map(it => it.line())), :package(package))
+    text = title_list(lines.map(it => it.line()), with_online: true)
+    list = kbart.read(text, :package(package))
     had = library.journals.values().map(it => it.is_in(package))
     outcome = replace_titles(edit library, list)
     expect outcome.namesakes.map(it => it.number) == namesakes

@@ -1,5 +1,5 @@
 import ./example
-import ./helpers { journal_with, month }
+import ./helpers { journal_for, journal_with, month }
 import ./journals { Rename }
 
 // Each match as "the name that was seen (how)".
@@ -74,7 +74,7 @@ test "of titles that differ only in minor words, the one that's written is answe
         "{title.lower_ascii()} 1990",
         "Ray, P. (1990). Tall waves. {title}, 99.",
       ] {
-        expect answered(find(all, citation), none)?.journal.title() == title
+        expect journal_for(all, citation)?.title() == title
       }
     }
   }
@@ -331,10 +331,6 @@ fn with_names_swapped(journal: Journal) -> Journal {
   Journal { ..journal, first_name: journal.renames[0].name, renames }
 }
 
-fn answered_id(all: [Journal], citation: Str) -> JournalId? {
-  answered(find(all, citation), none)?.journal.id
-}
-
 test "the answer doesn't depend on the order of the journals, or of their names" (
   drawn: Few,
   cited: Similar,
@@ -347,8 +343,9 @@ test "the answer doesn't depend on the order of the journals, or of their names"
       "Ray, P. (1990). Tall waves. {text}, 99.",
       "{text} 1990, ISSN {issns[0]}, ISSN {issns[1]}",
     ] {
-      expect answered_id(all.reversed(), citation) == answered_id(all, citation)
-      expect answered_id(all.map(with_names_swapped), citation) == answered_id(all, citation)
+      expect journal_for(all.reversed(), citation)?.id == journal_for(all, citation)?.id
+      expect journal_for(all.map(with_names_swapped), citation)?.id
+        == journal_for(all, citation)?.id
     }
   }
 }

@@ -1,11 +1,10 @@
 import ./edits
-import ./helpers { journal_with, title_list }
+import ./helpers { journal_for, journal_with, title_list }
 import ./importing
-import ./journals { Journal, JournalId, Name }
+import ./journals { Name }
 import ./kbart
 import ./notation { Mistake }
 import ./register
-import ./titles
 
 const apostrophes: List<Text> = ["", "'", "’"]
 
@@ -14,10 +13,6 @@ const possessives: List<Text> = [
   "Journal of Women_s Health", "Harper_s", "CHILDREN_S BOOKS", "Men_s and Women_s Lives",
   "Alzheimer_s & Dementia", "The 1990_s Review", "L'Atelier_s Notes",
 ]
-
-fn answered(all: [Journal], citation: Str) -> JournalId? {
-  titles.answered(titles.find(all, citation), none)?.journal.id
-}
 
 test "a citation, a form and a list take a final ’s the same way however it's written" {
   title = each(possessives)
@@ -28,8 +23,8 @@ test "a citation, a form and a list take a final ’s the same way however it's 
   id = library.add_journal(Name { title: recorded })
   twins = [journal_with([], recorded, 1), journal_with([], given, 2)]
   for citation in [given, "{given} 2005", "Lee K. Sleep in midlife. {given}. 2005;14:1-9."] {
-    expect answered(library.journals.values(), citation) == id
-    expect answered(twins, citation) is none
+    expect journal_for(library.journals.values(), citation)?.id == id
+    expect journal_for(twins, citation) is none
   }
 
   details = edits.Details { name: Name { title: given } }

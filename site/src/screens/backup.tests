@@ -3,7 +3,9 @@ import test_tabs { css, open_tab }
 import ../rules/example
 import ../rules/helpers { month, owned }
 import ../rules/journals { JournalId, Name, Rename }
-import ../steps { choose_file, coverage, import_lines, look_up, open_journal, save, summary }
+import ../steps {
+  choose_file, coverage, import_lines, lantern, look_up, open_journal, save, summary,
+}
 
 with test_tabs
 
@@ -135,7 +137,7 @@ test "the placeholder is no ISSN in an older register or backup, under any name"
   }
 
   // A name that has no ISSN is matched by its title.
-  import_lines(tab, ["Alder Notes|8800-001X||1990|1995|"])
+  import_lines(tab, lantern, ["Alder Notes|8800-001X|1990|1995|"])
   expect look_up(tab, "Birch Papers 1992") == "1992 can be read today"
   expect look_up(tab, "0000-0000") == "No journal in the register has that title."
   open_journal(tab, "Birch Papers")

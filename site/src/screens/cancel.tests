@@ -1,7 +1,9 @@
 // Every figure here was worked out by hand from rules/example.stet, for March 2027.
 import test_tabs { BrowserTab, css, open_blank_tab, open_tab, wait }
-import ../rules/helpers { title_list }
-import ../steps { add_collection, add_package, choose_file, has_bar, open_journal, save, summary }
+import ../steps {
+  add_collection, add_package, choose_file, has_bar, import_lines, lantern, open_journal, save,
+  summary,
+}
 
 with test_tabs
 
@@ -125,9 +127,7 @@ fn open_with_only_the_window() -> BrowserTab {
 
 test "a rolling window that's the only other source makes a loss that starts next year" {
   tab = open_with_only_the_window()
-  tab.visit("/packages/3")
-  choose_file(tab, title_list(["Urban Transport Studies||2023|2023|"]).bytes)
-  tab.click("Save")
+  import_lines(tab, lantern, ["Urban Transport Studies||2023|2023|"])
 
   tab.click("Cancellations")
   expect stakes(tab)[2] == "Would lose nothing today, but 1 year next year"
@@ -229,6 +229,7 @@ test "a print collection lets another package be spared" {
 test "a package that would lose something only next year isn't spared" {
   tab = open_tab("/")
   add_package(tab, "Forward", "500", ["Alder Notes||2027-06||"])
+  tab.click("Cancellations")
   expect stakes(tab)[1] == "Would lose nothing today, but 10 months next year"
   tab.click(spare)
   expect ticks(tab) == ["Current Issues Online"]
@@ -239,6 +240,7 @@ test "a free package is left alone, and so are those with no years, which are na
   tab.click("Edit details")
   save(tab, [("Yearly price", "0")])
   add_package(tab, "Trial", "1000")
+  tab.click("Cancellations")
   tab.click(spare)
   expect ticks(tab).is_empty()
   expect message(tab) == [nothing_more, "Trial has no years recorded, so import its list."]
@@ -246,6 +248,7 @@ test "a free package is left alone, and so are those with no years, which are na
   add_package(tab, "Sample", "0")
   add_package(tab, "Ticked", "5")
   add_package(tab, "Backfile", "1.50", ["Coastal Systems|9900-1020|2005|2009|"])
+  tab.click("Cancellations")
   tab.click("Ticked")
   tab.click(spare)
   expect message(tab) == [
@@ -258,6 +261,7 @@ test "spared packages are named by price and then by name, and their ticks are o
   tab = open_tab("/")
   add_package(tab, "Birch Backfile", "1000", ["Coastal Systems|9900-1020|2005|2009|"])
   add_package(tab, "Alder Backfile", "1000", ["Bulletin of Tropical Medicine|9900-4046|1964|1988|"])
+  tab.click("Cancellations")
   tab.click(spare)
   expect message(tab)
     == [ticked_text("Current Issues Online, Alder Backfile and Birch Backfile", "$8,800")]
@@ -347,27 +351,21 @@ test "on a phone, the message is brought into view from under the bar" {
   expect not tab.overflows_horizontally(css("html"))
 }
 
-fn choose_download(tab: BrowserTab, last_line: Str) {
-  lines: List<Text> = [
-    "publication_title|date_first_issue_online|date_last_issue_online|embargo_info",
-    "Coastal Systems|1996|1996|",
-    last_line,
-  ]
-  choose_file(tab, lines.join("\n").replace("|", "\t").bytes)
-}
-
 test "a list that's cut short is refused, so it can't make a package look spare" {
+  cut_short = """
+    publication_title\tdate_first_issue_online\tdate_last_issue_online\tembargo_info
+    Coastal Systems\t1996\t1996\t
+    Revue d’économie rurale\t1968
+    """
   refusal = "That list seems to be cut short at line 3. Download it again."
   tab = open_tab("/")
   add_package(tab, "Reseller", "500")
-  tab.click("Packages")
-  tab.click("Reseller")
   saved = tab.stored(:local, "register")
-  choose_download(tab, "Revue d’économie rurale|1968")
+  choose_file(tab, cut_short.bytes)
   expect tab.is_visible(refusal) and tab.count(css("dialog")) == 0
   expect tab.stored(:local, "register") == saved
 
-  choose_download(tab, "Revue d’économie rurale|1968|1981|")
+  choose_file(tab, "{cut_short}\t1981\t".bytes)
   tab.click("Save")
   tab.click("Cancellations")
   tab.click(spare)
@@ -375,6 +373,6 @@ test "a list that's cut short is refused, so it can't make a package look spare"
 
   tab.reload()
   add_collection(tab, "Annex", :print)
-  choose_download(tab, "Revue d’économie rurale|1968")
+  choose_file(tab, cut_short.bytes)
   expect tab.is_visible(refusal) and tab.count(css("dialog")) == 0
 }

@@ -1,6 +1,5 @@
 import test_tabs { BrowserTab, css, open_blank_tab, open_tab, wait }
-import ../rules/helpers { title_list }
-import ../steps { choose_file, has_bar, import_lines, look_up }
+import ../steps { has_bar, import_lines, lantern, look_up, meridian }
 
 with test_tabs
 
@@ -18,9 +17,8 @@ const well_known: List<Text> = [
 
 // Adds these journals, each in a package from 1950 to the present.
 fn open_with(titles: [Text]) -> BrowserTab {
-  tab = open_tab("/packages/1")
-  choose_file(tab, title_list(titles.map(title => "{title}||1950||")).bytes)
-  tab.click("Save")
+  tab = open_tab("/")
+  import_lines(tab, meridian, titles.map(title => "{title}||1950||"))
   tab
 }
 
@@ -181,15 +179,15 @@ test "the cited year, the names and the readable years are drawn where they belo
 }
 
 const look_alikes: List<Text> = [
-  "Forum|8800-001X||1950|1970|",
-  "Forum|8800-0028||1980||",
-  "Physical Review|||1950||",
-  "Physiological Reviews|||1950||",
+  "Forum|8800-001X|1950|1970|",
+  "Forum|8800-0028|1980||",
+  "Physical Review||1950||",
+  "Physiological Reviews||1950||",
 ]
 
 test "a title that two journals share is answered only once one is picked, or by its ISSN" {
   tab = open_tab("/")
-  import_lines(tab, look_alikes)
+  import_lines(tab, lantern, look_alikes)
   for citation in ["Forum", "Forum 1990"] {
     expect look_up(tab, citation) == not_sure
     expect answered(tab) == [] and offers(tab) == ["Forum (8800-001X)", "Forum (8800-0028)"]
@@ -203,7 +201,7 @@ test "a title that two journals share is answered only once one is picked, or by
 
 test "an abbreviation that fits two journals is answered for neither" {
   tab = open_tab("/")
-  import_lines(tab, look_alikes)
+  import_lines(tab, lantern, look_alikes)
   expect look_up(tab, "Phys Rev 1960") == not_sure
   expect answered(tab) == [] and offers(tab) == ["Physical Review", "Physiological Reviews"]
   expect look_up(tab, "Physiol Rev 1960") == "1960 can be read today"
@@ -224,13 +222,13 @@ test "a long offer fits a phone" {
   tab = open_tab("/")
   tab.resize(360, 740)
   title = "Proceedings of the Northern Society for Alder and Birch Studies"
-  import_lines(tab, ["{title}|8800-001X||1950||", "{title}|8800-0028||1950||"])
+  import_lines(tab, lantern, ["{title}|8800-001X|1950||", "{title}|8800-0028|1950||"])
   expect look_up(tab, title) == not_sure and not tab.overflows_horizontally(css("html"))
 }
 
 test "a title's ’s is found with either apostrophe, or with none" {
   tab = open_tab("/")
-  import_lines(tab, ["Journal of Women's Health|||1992||"])
+  import_lines(tab, lantern, ["Journal of Women's Health||1992||"])
   for citation in [
     "Lee K. Sleep in midlife. J Womens Health. 2005;14:1-9.",
     "Journal of Womens Health 2005",
@@ -301,7 +299,7 @@ test "an author isn't a month, and a span of months or a split year counts whole
 
 test "an author's ORCID isn't taken for a journal's ISSN" {
   tab = open_tab("/")
-  import_lines(tab, ["Journal of the American Chemical Society|0002-7863||1879||"])
+  import_lines(tab, lantern, ["Journal of the American Chemical Society|0002-7863|1879||"])
   for link in ["https://orcid.org/", ""] {
     expect look_up(
       tab,

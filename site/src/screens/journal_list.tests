@@ -1,5 +1,5 @@
 import test_tabs { css, open_tab, wait }
-import ../steps { has_bar, import_lines }
+import ../steps { has_bar, import_lines, lantern }
 
 with test_tabs
 
@@ -43,7 +43,7 @@ test "a journal's line shows how each year is held, where it falls on the axis" 
 test "a table's search takes a final ’s the same way however it's written" {
   tab = open_tab("/")
   title = "Journal of Women{each("", "'", "’")}s Health"
-  import_lines(tab, ["{title}|||1992||", "Peat Notes|||1990||"])
+  import_lines(tab, lantern, ["{title}||1992||", "Peat Notes||1990||"])
   for (address, search) in [
     ("/packages/3", "Search its titles"),
     ("/journals", "Search titles and ISSNs"),

@@ -1,5 +1,7 @@
 import test_tabs { BrowserTab, css, open_tab }
-import ../steps { add_package, coverage, has_bar, look_up, open_journal, problem, save }
+import ../steps {
+  add_journal, add_package, coverage, has_bar, look_up, open_journal, problem, save,
+}
 
 with test_tabs
 
@@ -14,8 +16,7 @@ test "a journal's page gives its coverage, its gaps and its names" {
 
 test "a new journal that's renamed is found under both names, after a reload too" {
   tab = open_tab("/journals")
-  tab.click("Add journal")
-  save(tab, [("Title", "Peat Notes"), ("Began", "1980")])
+  add_journal(tab, "Peat Notes", [("Began", "1980")])
   expect coverage(tab) == ["None", "Jan 1980–Mar 2027", "None"]
   tab.click("Record a name change")
   save(tab, [("New title", "Wetland Science"), ("First used in", "Jul 2001")])
@@ -186,9 +187,7 @@ test "a join keeps an ISSN that's entered with the new title" {
 test "a join by ISSN takes the title that was entered, and keeps the record's own" {
   tab = open_tab("/")
   add_package(tab, "Reseller", "500", ["JTS Online|9900-9099|1998||"])
-  tab.click("Journals")
-  tab.click("Add journal")
-  save(tab, [("Title", "Old Tides")])
+  add_journal(tab, "Old Tides")
   tab.click("Record a name change")
   tab.type("ISSNs", "9900-9099")
   save(tab, [("New title", "Journal of Tidal Science"), ("First used in", "1998")])
@@ -264,8 +263,7 @@ test "a join says first which of a package's years it will drop" {
 // Old Tides became New Tides in 2005, and Middle Tides has a record of its own.
 fn open_with_middle_title(ceased: Str, backfile_ends: Str) -> BrowserTab {
   tab = open_tab("/journals")
-  tab.click("Add journal")
-  save(tab, [("Title", "Old Tides"), ("Ceased", ceased)])
+  add_journal(tab, "Old Tides", [("Ceased", ceased)])
   tab.click("Record a name change")
   save(tab, [("New title", "New Tides"), ("First used in", "2005")])
   add_package(tab, "Current", "3000", ["New Tides||2005||"])
@@ -310,8 +308,7 @@ test "joining a middle title leaves the journal's Ceased date" {
 
 test "with no Began date, every screen counts gaps from the first name change" {
   tab = open_tab("/journals")
-  tab.click("Add journal")
-  save(tab, [("Title", "Alder Notes")])
+  add_journal(tab, "Alder Notes")
   tab.click("Record a name change")
   save(tab, [("New title", "Birch Papers"), ("First used in", "2000")])
   tab.click("Add holding")
