@@ -1,8 +1,8 @@
 import test_tabs { BrowserTab, css, open_tab, wait }
 import ../rules/words
 import ../steps {
-  add_journal, choose_file, choose_lines, harbor, import_lines, lantern, look_up, open_journal,
-  problem, save,
+  add_collection, add_journal, add_package, choose_file, choose_lines, harbor, import_lines,
+  lantern, look_up, open_journal, problem, save,
 }
 
 with test_tabs
@@ -50,6 +50,34 @@ test "the wrong file, or a list with nothing usable, leaves the package alone" {
   tab.click("Save")
   expect problem(tab) == "No line can be used, so the package was left as it is."
   expect tab.count(css("tbody .journal-title")) == 3
+}
+
+test "a list that's cut short is refused, so it can't make a package look spare" {
+  cut_short = """
+    publication_title\tdate_first_issue_online\tdate_last_issue_online\tembargo_info
+    Coastal Systems\t1996\t1996\t
+    Revue d’économie rurale\t1968
+    """
+  refusal = "That list seems to be cut short at line 3. Download it again."
+  tab = open_tab("/")
+  add_package(tab, "Reseller", "500")
+  saved = tab.stored(:local, "register")
+  choose_file(tab, cut_short.bytes)
+  expect tab.is_visible(refusal) and tab.count(css("dialog")) == 0
+  expect tab.stored(:local, "register") == saved
+
+  choose_file(tab, "{cut_short}\t1981\t".bytes)
+  tab.click("Save")
+  tab.click("Cancellations")
+  tab.click("Tick what we can spare")
+  expect tab.texts(css("#spared p")) == [
+    "Ticked Current Issues Online. That saves $6,800 a year, and loses nothing more, today or next year.",
+  ]
+
+  tab.reload()
+  add_collection(tab, "Annex", :print)
+  choose_file(tab, cut_short.bytes)
+  expect tab.is_visible(refusal) and tab.count(css("dialog")) == 0
 }
 
 test "a list whose every line matches two journals leaves the package alone" {

@@ -350,29 +350,3 @@ test "on a phone, the message is brought into view from under the bar" {
   expect shown.y + shown.height <= tab.bounding_box(css("nav")).y
   expect not tab.overflows_horizontally(css("html"))
 }
-
-test "a list that's cut short is refused, so it can't make a package look spare" {
-  cut_short = """
-    publication_title\tdate_first_issue_online\tdate_last_issue_online\tembargo_info
-    Coastal Systems\t1996\t1996\t
-    Revue d’économie rurale\t1968
-    """
-  refusal = "That list seems to be cut short at line 3. Download it again."
-  tab = open_tab("/")
-  add_package(tab, "Reseller", "500")
-  saved = tab.stored(:local, "register")
-  choose_file(tab, cut_short.bytes)
-  expect tab.is_visible(refusal) and tab.count(css("dialog")) == 0
-  expect tab.stored(:local, "register") == saved
-
-  choose_file(tab, "{cut_short}\t1981\t".bytes)
-  tab.click("Save")
-  tab.click("Cancellations")
-  tab.click(spare)
-  expect message(tab) == [ticked_text("Current Issues Online", "$6,800")]
-
-  tab.reload()
-  add_collection(tab, "Annex", :print)
-  choose_file(tab, cut_short.bytes)
-  expect tab.is_visible(refusal) and tab.count(css("dialog")) == 0
-}
