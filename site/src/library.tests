@@ -1,4 +1,4 @@
-import test_tabs { BrowserTab, open_tab }
+import test_tabs { BrowserTab, css, open_tab }
 import ./steps { add_journal }
 
 with test_tabs
@@ -33,4 +33,14 @@ test "whatever one tab does, it never takes away a journal that the other has sa
 
     expect theirs.all(((_, title)) => is_saved(tab, title))
   }
+}
+
+test "Undo goes back thirty changes, and no further" {
+  set_time_limit(5m)
+  tab = open_tab("/journals")
+  for number in 1..=31 { add_journal(tab, "Reed {number}") }
+  tab.click("Journals")
+  for _ in 0..30 { tab.click("Undo") }
+  expect tab.is_disabled("Undo")
+  expect tab.texts(css("tbody .journal-title")).filter(it => it.starts_with("Reed")) == ["Reed 1"]
 }

@@ -52,6 +52,26 @@ test "the wrong file, or a list with nothing usable, leaves the package alone" {
   expect tab.count(css("tbody .journal-title")) == 3
 }
 
+test "a package's preview counts every line that's left out, but names only the first fifty" {
+  tab = open_tab(lantern)
+  choose_lines(tab, ["Alder Notes||1990||"] + List.filled_by(52, at => "Reed {at}||||"))
+  tab.click("52 lines will be left out")
+  expect tab.texts(css(".skipped li"))[49..] == ["Line 52: It has no first date.", "And 2 more."]
+}
+
+test "a list with no usable line is refused at Save for a package, and at once for a collection" {
+  tab = open_tab(lantern)
+  choose_lines(tab, ["Reed||||"])
+  expect problem(tab) == ""
+  tab.click("Save")
+  expect problem(tab) == "No line can be used, so the package was left as it is."
+  tab.click("Close")
+
+  add_collection(tab, "Annex", :print)
+  choose_lines(tab, ["Reed||||"])
+  expect problem(tab) == "No line can be used, so the collection stays as it is."
+}
+
 test "a list that's cut short is refused, so it can't make a package look spare" {
   cut_short = """
     publication_title\tdate_first_issue_online\tdate_last_issue_online\tembargo_info

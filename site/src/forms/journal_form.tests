@@ -200,6 +200,26 @@ test "a join says first which of a package's years it will drop" {
   expect not question.contains("to the present")
 }
 
+test "a join names the years that it drops of each record, and then the open runs" {
+  tab = open_tab("/")
+  add_journal(tab, "Old Tides", [("Began", "1972")])
+  add_journal(tab, "New Tides", [("Began", "1998")])
+  add_package(tab, "Early", "500", ["Old Tides||1960||", "New Tides||1990|2005|"])
+  package_page = tab.address()
+  open_journal(tab, "Old Tides")
+  expect join_question(tab, "New Tides", "1998").contains(
+    [
+      "It will drop 1960–1971, which a package has of Old Tides outside that record's dates.",
+      "It will drop 1990–1997, which a package has of New Tides outside that record's dates.",
+      "Old Tides runs “to the present” in Early,",
+    ].join(" ")
+  )
+
+  tab.click("Join them")
+  tab.visit(package_page)
+  expect tab.texts(css("tbody td:nth-child(2)")) == ["1972–present; 1998–2005"]
+}
+
 // Old Tides became New Tides in 2005, and Middle Tides has a record of its own.
 fn open_with_middle_title(ceased: Str, backfile_ends: Str) -> BrowserTab {
   tab = open_tab("/journals")

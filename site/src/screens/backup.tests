@@ -65,6 +65,18 @@ test "starting empty asks first, and every screen then says what to do" {
   expect look_up(tab, "Coastal Systems 1990") == "No journal in the register has that title."
 }
 
+test "loading the example asks first, and clears the ticks" {
+  tab = open_tab("/cancel")
+  tab.click("Current Issues Online")
+  expect tab.texts(css(".is-ticked .stake")) == ["Keeping it would rescue nothing"]
+  tab.click("Backup")
+  tab.click("Load the example")
+  expect tab.is_visible("This replaces the 8 journals and 5 packages that are here now.")
+  tab.click("Replace")
+  tab.click("Cancellations")
+  expect tab.count(css(".is-ticked")) == 0 and summary(tab)[0] == "$0"
+}
+
 test "the page says so if what was saved is damaged" {
   tab = open_tab("/")
   tab.store(:local, "register", "\{\"journals\":")

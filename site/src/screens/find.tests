@@ -1,5 +1,5 @@
 import test_tabs { BrowserTab, css, open_blank_tab, open_tab, wait }
-import ../steps { has_bar, import_lines, lantern, look_up, meridian }
+import ../steps { add_journal, has_bar, import_lines, lantern, look_up, meridian }
 
 with test_tabs
 
@@ -77,6 +77,46 @@ test "a citation with no year, a year too early or an unknown journal is told so
   _ = look_up(tab, "Coastal Systems 1960")
   expect tab.is_visible("The journal began in 1972.")
   expect look_up(tab, "Coral Notes 1990") == "No journal in the register has that title."
+}
+
+test "a year after the journal ceased, or one that's still to come, has no issue" {
+  tab = open_tab("/")
+  add_journal(tab, "Old Tides", [("Began", "1972"), ("Ceased", "1990")])
+  expect look_up(tab, "Old Tides 1995") == "There's no issue from 1995"
+  expect tab.is_visible("The journal ceased in 1990.")
+  expect look_up(tab, "Old Tides") == "Which year? Enter a cited date, such as 1994 or Mar 1994."
+  expect tab.is_visible("None of this journal can be read today.")
+  expect look_up(tab, "Coastal Systems 2029") == "There's no issue from 2029"
+  expect tab.is_visible("That's still to come.")
+}
+
+test "with no citation, the first ten journals are shown, and a link to them all" {
+  tab = open_tab("/")
+  import_lines(tab, meridian, [
+    "Alder Notes||1990||",
+    "Birch Papers||1990||",
+    "Cedar Letters||1990||",
+  ])
+  tab.click("Find")
+  shown = tab.texts(css(".journal-title"))
+  expect shown.size == 10
+  expect [shown[0], shown[9]] == ["Agrarian History Review of the North", "Revue d’économie rurale"]
+  tab.click("See all 11 journals")
+  expect tab.address() == "/journals"
+}
+
+test "a volume or issue label may follow a title, but only some need no comma before them" {
+  tab = open_tab("/")
+  for citation in [
+    "Coastal Systems, Heft 3, 2010",
+    "Coastal Systems, tome XIV, 2010",
+    "Coastal Systems vol 3, 2010",
+  ] {
+    expect look_up(tab, citation) == "2010 can be read today"
+  }
+
+  expect look_up(tab, "Coastal Systems Heft 3, 2010") == not_sure
+  expect offers(tab) == ["Coastal Systems"]
 }
 
 test "a title inside a longer one is offered, and answered only once it's picked" {
