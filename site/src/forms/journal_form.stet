@@ -83,7 +83,7 @@ pub view RenameForm(id: JournalId, rename: Rename?, on.close) {
       else fail Mistake { message: "Enter when the new title was first used." }
 
     change = Rename { since: start.first, name }
-    if rename is none and edits.namesake(library.register, change.name, id) is some(successor) {
+    if rename is none and edits.namesake(library.register, change.name, [id]) is some(successor) {
       await offer_to_join(copy successor, change)
     } else {
       replace_with(change, "Saved the name change.")

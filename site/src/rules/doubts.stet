@@ -1,5 +1,4 @@
 // The lines of a title list that are used, but may give a journal years that it hasn't got.
-import ./edits
 import ./journals { Journal, Name }
 import ./lists { Line }
 import ./months
@@ -68,7 +67,7 @@ fn has_only_former_issn(listed: Name, journal: Journal) -> Bool {
 fn is_reworded(line: Line, journal: Journal) -> Bool {
   if line.name.issns.any(issn => journal.has_issn(issn)) { return false }
 
-  matched = journal.names().filter(name => edits.are_same(line.name, name))
+  matched = journal.names().filter(name => line.name.matches(name))
   matched.all(name => wording(name.title) != wording(line.name.title))
 }
 

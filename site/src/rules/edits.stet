@@ -10,28 +10,20 @@ import ./words
 
 pub data Details { name: Name, began: Month? = none, ceased: Month? = none }
 
-// Different journals can share a title, and are then told apart by their ISSNs.
-pub fn are_same(a: Name, b: Name) -> Bool {
-  claim result == are_alike(a, b)
-
-  if a.issns.any(issn => b.issns.has(issn)) { return true }
-  (a.issns.is_empty() or b.issns.is_empty()) and words.key(a.title) == words.key(b.title)
-}
-
-// Another journal that has, or once had, this name.
-pub fn namesake(library: Register, name: Name, besides: JournalId?) -> Journal? {
+// A journal that has, or once had, this name, `besides` those that are known to.
+pub fn namesake(library: Register, name: Name, besides: [JournalId]) -> Journal? {
   claim (result is none)
-    == every id, journal in library.journals { id == besides or not answers_to(journal, name) }
+    == every id, journal in library.journals { besides.has(id) or not answers_to(journal, name) }
 
   for id, journal in library.journals {
-    if id != besides and journal.names().any(other => are_same(name, other)) { return journal }
+    if not besides.has(id) and journal.names().any(other => name.matches(other)) { return journal }
   }
 
   none
 }
 
-fn check_name(library: Register, name: Name, owner: JournalId?) {
-  other = namesake(library, name, owner) else return
+fn check_name(library: Register, name: Name, besides: [JournalId]) {
+  other = namesake(library, name, besides) else return
   fail Mistake { message: "That title or ISSN is already in the register, under {other.title()}." }
 }
 
@@ -79,7 +71,7 @@ pub fn add_journal(edit library: Register, details: Details) -> JournalId {
   claim keeps_holdings(old library, library)
   claim if succeeds { is_free(old library, details.name, none) }
 
-  check_name(library, details.name, none)
+  check_name(library, details.name, [])
   check_dates(with_details(Journal { id: JournalId(0), first_name: details.name }, details))
   id = library.add_journal(details.name)
   library.save_journal(with_details(library.journal(id), details))
@@ -102,7 +94,7 @@ pub fn set_details(edit library: Register, id: JournalId, before: Details, detai
 
   journal = library.journal(id)
   if details_of(journal) != before { fail gone("journal") }
-  if details.name != journal.first_name { check_name(library, details.name, id) }
+  if details.name != journal.first_name { check_name(library, details.name, [id]) }
   changed = with_details(journal, details)
   check_dates(changed)
   library.save_journal(changed.tidied())
@@ -124,7 +116,9 @@ pub fn replace_rename(edit library: Register, id: JournalId, before: Rename?, af
     }
   }
 
-  if after is some(rename) and rename.name != before?.name { check_name(library, rename.name, id) }
+  if after is some(rename) and rename.name != before?.name {
+    check_name(library, rename.name, [id])
+  }
 
   var journal = library.journal(id)
   if not swap_in(edit journal.renames, before, after) { fail gone("name change") }
@@ -259,7 +253,7 @@ fn check_successor(record: Journal, change: Rename) {
     are_alike(change.name, record.first_name) and record.renames.all(it => it.since > change.since)
   }
 
-  is_first = are_same(change.name, record.first_name)
+  is_first = change.name.matches(record.first_name)
   if is_first and record.renames.all(it => it.since > change.since) { return }
 
   next = record.history().first() else fail gone("journal")
@@ -273,12 +267,9 @@ fn check_no_third(library: Register, name: Name, pair: [JournalId]) {
     every id, journal in library.journals { pair.has(id) or not answers_to(journal, name) }
   }
 
-  for id, other in library.journals {
-    if not pair.has(id) and other.names().any(it => are_same(name, it)) {
-      fail Mistake {
-        message: "That title or ISSN also fits {other.title()}. Enter just the ISSNs of the record to join.",
-      }
-    }
+  third = namesake(library, name, pair) else return
+  fail Mistake {
+    message: "That title or ISSN also fits {third.title()}. Enter just the ISSNs of the record to join.",
   }
 }
 

@@ -116,6 +116,14 @@ pub spec fn are_alike(a: Name, b: Name) -> Bool {
     or (a.issns.size == 0 or b.issns.size == 0) and words.key(a.title) == words.key(b.title)
 }
 
+// Different journals can share a title, and are then told apart by their ISSNs.
+pub fn Name.matches(self, other: Name) -> Bool {
+  claim result == are_alike(self, other)
+
+  if @issns.any(issn => other.issns.has(issn)) { return true }
+  (@issns.is_empty() or other.issns.is_empty()) and words.key(@title) == words.key(other.title)
+}
+
 pub spec fn answers_to(journal: Journal, name: Name) -> Bool {
   are_alike(name, journal.first_name)
     or any rename in journal.renames { are_alike(name, rename.name) }

@@ -1,6 +1,5 @@
 // The journals' names, under each ISSN and each title's key. A title list may have thousands of
 // lines, and looks each one up here.
-import ./edits
 import ./journals { JournalId, Name, answers_to, are_alike }
 import ./register { Register }
 import ./words
@@ -131,7 +130,7 @@ pub fn Index.find(self, name: Name) -> List<JournalId> {
             or named[..done].any(it => it.0 == sought and are_alike(name, it.1)))
       }
 
-      if edits.are_same(name, other) { found.add(id) }
+      if name.matches(other) { found.add(id) }
     }
   }
 
