@@ -83,26 +83,24 @@ pub view RenameForm(id: JournalId, rename: Rename?, on.close) {
       else fail Mistake { message: "Enter when the new title was first used." }
 
     change = Rename { since: start.first, name }
-    if rename is none and edits.namesake(library.register, change.name, [id]) is some(successor) {
-      await offer_to_join(copy successor, change)
+    if rename is none and edits.namesake(library.register, change.name, [id]) is some(later) {
+      await offer_to_join(copy later, change)
     } else {
       replace_with(change, "Saved the name change.")
     }
   }
 
   // Title lists give a journal's old and new titles a line each, so both may have a record.
-  fn offer_to_join(successor: Journal, change: Rename) {
-    (earlier, later) = (id, successor.id)
-    question = "{successor.title()} already has a record. Join the two?"
-    record = library.register.journal(earlier)
-    whole = joining.with_history_of(record, successor, change.since)
-    carried = joining.carried_on(record, successor, change.since, whole)
-    detail = join_detail(record, successor, carried)
+  fn offer_to_join(later: Journal, change: Rename) {
+    earlier = library.register.journal(id)
+    carried = joining.carried_on(earlier, later, change.since)
+    question = "{later.title()} already has a record. Join the two?"
+    detail = join_detail(earlier, later, carried)
     if not await dialog.confirm(question, detail: detail, accept: "Join them") { return }
 
     library.change(
       "Joined the two records.",
-      it => edits.join(edit it, earlier, later, change, carried),
+      it => joining.join(edit it, earlier.id, later.id, change, carried),
     )
     await on.close()
   }

@@ -1,8 +1,8 @@
-// The changes that the forms make. Each is refused if it would contradict the rest of the register.
-// What's being replaced is found by its value, since another tab may have moved it.
+// The changes that the forms make, apart from a join. Each is refused if it would contradict the
+// rest of the register. What's being replaced is found by its value, since another tab may have
+// moved it.
 import ./holdings { CollectionId, CollectionKind, Holding, PackageId }
-import ./joining { Carried }
-import ./journals { Journal, JournalId, Name, Rename, answers_to, are_alike, keeps_titles }
+import ./journals { Journal, JournalId, Name, Rename, answers_to }
 import ./months { Month }
 import ./notation { Mistake }
 import ./register { Collection, Package, Price, Register, gone }
@@ -63,7 +63,7 @@ spec fn keeps_holdings(before: Register, after: Register) -> Bool {
 }
 
 // Whether no journal but `owner` has that name.
-spec fn is_free(library: Register, name: Name, owner: JournalId?) -> Bool {
+pub spec fn is_free(library: Register, name: Name, owner: JournalId?) -> Bool {
   every id, journal in library.journals { id == owner or not answers_to(journal, name) }
 }
 
@@ -136,194 +136,6 @@ pub fn remove_other_title(edit library: Register, id: JournalId, title: Str) {
   var journal = library.journal(id)
   journal.other_titles.retain(it => it != title)
   library.save_journal(journal)
-}
-
-// `change` is the name change that was entered, and `later` is the record that has its name.
-// `named` has the open runs that the question named.
-pub fn join(
-  edit library: Register,
-  earlier: JournalId,
-  later: JournalId,
-  change: Rename,
-  named: [Carried],
-) {
-  require earlier != later
-
-  claim if fails { identical(library, old library) }
-  claim library.packages == (old library).packages
-  claim every id: JournalId {
-    if id != earlier and id != later { library.journals.get(id) == (old library).journals.get(id) }
-  }
-
-  claim if succeeds {
-    (old library).journals.get(earlier) is some(first)
-      and (old library).journals.get(later) is some(second)
-      and library.journals.get(earlier) is some(whole)
-      and not library.journals.has(later)
-      and whole == joining.joined(first, with_name(second, change.name), change.since)
-      and keeps_lasting(first, whole)
-      and keeps_lasting(second, whole)
-  }
-
-  // No open run is carried on to a later title unless it was named first.
-  claim if succeeds {
-    (old library).journals.get(earlier) is some(first)
-      and (old library).journals.get(later) is some(second)
-      and library.journals.get(earlier) is some(whole)
-      and every run: Carried {
-        if joining.is_carried_on(run, first, second, change.since, whole) { named.has(run) }
-      }
-  }
-
-  // The journal takes the name that was entered, and only then the later record's other names.
-  claim if succeeds {
-    library.journals.get(earlier) is some(whole)
-      and whole.renames.any(it => it.since == change.since and are_alike(change.name, it.name))
-      and change.name.issns.all(issn => whole.has_issn(issn))
-      and (old library).journals.get(later) is some(second)
-      and second.renames.all(it => it.since > change.since)
-  }
-
-  // It has the title that was entered, and every title that either record had.
-  claim if succeeds {
-    (old library).journals.get(earlier) is some(first)
-      and (old library).journals.get(later) is some(second)
-      and library.journals.get(earlier) is some(whole)
-      and whole.renames.any(
-        it => it.since == change.since and has_title(it.name, change.name, second)
-      )
-      and keeps_titles(first, whole)
-      and keeps_titles(second, whole)
-  }
-
-  claim if succeeds { is_free(library, change.name, earlier) }
-
-  (first, second) = (library.journal(earlier), library.journal(later))
-  check_successor(second, change)
-  check_no_third(library, change.name, [earlier, later])
-  library.save_journal(checked_join(first, second, change, named))
-  library.remove_journal(later)
-}
-
-fn checked_join(first: Journal, second: Journal, change: Rename, named: [Carried]) -> Journal {
-  proved require are_alike(change.name, second.first_name)
-
-  claim if succeeds {
-    result == joining.joined(first, with_name(second, change.name), change.since)
-      and result.id == first.id
-  }
-
-  claim if succeeds {
-    change.name.issns.all(issn => result.has_issn(issn)) and any it in result.renames {
-      it.since == change.since
-        and are_alike(change.name, it.name)
-        and has_title(it.name, change.name, second)
-    }
-  }
-
-  claim if succeeds {
-    keeps_lasting(first, result) and keeps_lasting(second, result)
-  }
-
-  claim if succeeds { keeps_titles(first, result) and keeps_titles(second, result) }
-  claim if succeeds {
-    every run: Carried {
-      if joining.is_carried_on(run, first, second, change.since, result) { named.has(run) }
-    }
-  }
-
-  journal = joining.joined(first, with_name(second, change.name), change.since)
-  check_dates(journal)
-  check_nothing_stranded(first, journal)
-  check_nothing_stranded(second, journal)
-  if joining.carried_on(first, second, change.since, journal) != named { fail gone("journal") }
-  journal
-}
-
-// Only a record that was matched by its title alone may keep its own spelling of it.
-spec fn has_title(name: Name, entered: Name, record: Journal) -> Bool {
-  name.title == entered.title
-    or words.are_same(name.title, entered.title)
-      and not entered.issns.any(issn => record.first_name.issns.has(issn))
-}
-
-// A record can carry a journal on only from its own first name.
-fn check_successor(record: Journal, change: Rename) {
-  claim if succeeds {
-    are_alike(change.name, record.first_name) and record.renames.all(it => it.since > change.since)
-  }
-
-  is_first = change.name.matches(record.first_name)
-  if is_first and record.renames.all(it => it.since > change.since) { return }
-
-  next = record.history().first() else fail gone("journal")
-  fail Mistake {
-    message: "That record was called {record.first_name.title} until {notation.start_text(next.since)}. To join the two, enter that title and an earlier date.",
-  }
-}
-
-fn check_no_third(library: Register, name: Name, pair: [JournalId]) {
-  claim if succeeds {
-    every id, journal in library.journals { pair.has(id) or not answers_to(journal, name) }
-  }
-
-  third = namesake(library, name, pair) else return
-  fail Mistake {
-    message: "That title or ISSN also fits {third.title()}. Enter just the ISSNs of the record to join.",
-  }
-}
-
-// The record's first name gains the ISSNs that were entered, if it has no name with them. If it was
-// matched by ISSN it takes the entered title too, and its own becomes an other title.
-fn with_name(record: Journal, entered: Name) -> Journal {
-  claim result
-    == Journal { ..record, first_name: result.first_name, other_titles: result.other_titles }
-  claim every issn in record.first_name.issns + entered.issns { result.has_issn(issn) }
-  claim if are_alike(entered, record.first_name) {
-    are_alike(entered, result.first_name) and has_title(result.first_name, entered, record)
-  }
-
-  claim result.first_name.title == record.first_name.title
-    or result.other_titles.has(record.first_name.title)
-  claim every title in record.other_titles { result.other_titles.has(title) }
-
-  own = record.first_name
-  issns = own.issns + entered.issns.filter(issn => not record.has_issn(issn))
-  if not entered.issns.any(issn => own.issns.has(issn)) {
-    return Journal { ..record, first_name: Name { ..own, issns } }
-  }
-
-  Journal {
-    ..record,
-    first_name: Name { title: entered.title, issns },
-    other_titles: [own.title] + record.other_titles,
-  }
-}
-
-// Whether each owned or shelved month of a record still counts in the `whole` journal. Only a run
-// with no end may be cut short, where one of them ceased.
-spec fn keeps_lasting(record: Journal, whole: Journal) -> Bool {
-  every holding in record.holdings {
-    every stretch in holding.years.stretches {
-      every month: Month {
-        if holding.source is :owned(_) | :shelf(_) and stretch.has(month) {
-          joining.counts(whole, holding.source, month)
-            or stretch.last == months.latest
-              and month > min(record.ceased else months.latest, whole.ceased else months.latest)
-        }
-      }
-    }
-  }
-}
-
-fn check_nothing_stranded(record: Journal, whole: Journal) {
-  stranded = joining.stranded(record, whole)
-  if stranded.is_empty() { return }
-
-  years = notation.run_text(stranded)
-  fail Mistake {
-    message: "Joining would lose {years}, which {record.title()} has owned or shelved. Correct the holding, or when the records began and ceased, and try again.",
-  }
 }
 
 pub fn replace_holding(edit library: Register, id: JournalId, before: Holding?, after: Holding?) {

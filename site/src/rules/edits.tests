@@ -1,4 +1,4 @@
-import ./helpers { collected, journal_for, month, on_shelf, owned }
+import ./helpers { collected, month, on_shelf, owned }
 
 fn details(title: Str, issns: List<Text> = []) -> Details {
   Details { name: Name { title, issns } }
@@ -69,53 +69,15 @@ test "a holding is replaced where it was, unless it has already changed" {
   expect library.journal(id).holdings == [on_shelf("1981"), owned("1990")]
 }
 
-fn add_listed(edit library: Register, title: Str, others: [Text]) -> JournalId {
-  id = add_journal(edit library, details(title))
-  for other in others { library.add_other_title(id, other) }
-  id
-}
-
 test "an other title goes when it becomes a name, and the rest stay" {
   var library = register.empty()
-  id = add_listed(edit library, "Tides", ["Waves", "Surf", "Foam"])
+  id = add_journal(edit library, details("Tides"))
+  for other in ["Waves", "Surf", "Foam"] { library.add_other_title(id, other) }
   replace_rename(edit library, id, none, renamed("1990", "The Waves"))
   expect library.journal(id).other_titles == ["Surf", "Foam"]
   set_details(edit library, id, details("Tides"), details("SURF"))
   replace_rename(edit library, id, renamed("1990", "The Waves"), none)
   expect library.journal(id).other_titles == ["Foam"]
-}
-
-test "a join keeps both records' other titles once, apart from those that are now names" {
-  var library = register.empty()
-  earlier = add_listed(edit library, "Tides", ["Waves", "Surf", "Foam"])
-  later = add_listed(edit library, "Waves", ["Tides", "FOAM", "Spray"])
-  join(edit library, earlier, later, renamed("1990", "Waves"), [])
-  expect library.journal(earlier).other_titles == ["Surf", "Foam", "Spray"]
-}
-
-test "a joined journal is answered for the title that was entered, and each that a record had" {
-  spellings: List<Text> = ["Waves", "The WAVES", "Les Waves", "Surf", "Foam", "Tides"]
-  (recorded, entered) = (spellings[each(0..5)], spellings[each(0..6)])
-  issns: List<Text> = if each(true, false) { ["9900-1012"] } else { [] }
-
-  var library = register.empty()
-  earlier = add_listed(edit library, "Tides", ["Ripples"])
-  later = add_journal(edit library, details(recorded, ["9900-1012"]))
-  if recorded != "Foam" { library.add_other_title(later, "Foam") }
-  replace_rename(edit library, later, none, renamed("2000", "Spray"))
-
-  change = Rename { since: month("1990"), name: Name { title: entered, issns } }
-  if issns.is_empty() and not words.are_same(recorded, entered) {
-    expect join(edit library, earlier, later, change, []) fails Mistake { .. }
-    return
-  }
-
-  join(edit library, earlier, later, change, [])
-  expect library.journal(earlier).name_in(month("1990")).title
-    == if issns.is_empty() { recorded } else { entered }
-  for title in [entered, recorded, "Tides", "Ripples", "Foam", "Spray"] {
-    expect journal_for(library.journals.values(), "{title} 1995")?.id == earlier
-  }
 }
 
 test "a collection has a name that no other has, and only the one that was opened is renamed" {

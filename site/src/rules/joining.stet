@@ -1,10 +1,213 @@
-// Joins two records that turn out to be one journal, before and after a change of name.
+// Joins two records that turn out to be one journal, before and after a change of name. The
+// `earlier` record is the one that's being renamed, and the `later` already has the new name.
+// Together they make the `whole` journal. The question that's asked first names the years that
+// will be `dropped`, and the runs that will be `carried_on`.
+import ./edits { is_free }
 import ./holdings { Holding, PackageId, Source, Supplier }
-import ./journals { Journal, JournalId, Rename, can_read, is_published, is_stray, keeps_titles }
+import ./journals {
+  Journal, JournalId, Name, Rename, answers_to, are_alike, can_read, is_published, is_stray,
+  keeps_titles,
+}
 import ./months { Month }
+import ./notation { Mistake }
+import ./register { Register, gone }
 import ./runs { Run }
+import ./words
 
-pub fn joined(earlier: Journal, later: Journal, since: Month) -> Journal {
+// `change` is the name change that was entered, and the later record has its name.
+// `named` has the open runs that the question named.
+pub fn join(
+  edit library: Register,
+  earlier_id: JournalId,
+  later_id: JournalId,
+  change: Rename,
+  named: [Carried],
+) {
+  require earlier_id != later_id
+
+  claim if fails { identical(library, old library) }
+  claim library.packages == (old library).packages
+  claim every id: JournalId {
+    if id != earlier_id and id != later_id {
+      library.journals.get(id) == (old library).journals.get(id)
+    }
+  }
+
+  claim if succeeds {
+    (old library).journals.get(earlier_id) is some(earlier)
+      and (old library).journals.get(later_id) is some(later)
+      and library.journals.get(earlier_id) is some(whole)
+      and not library.journals.has(later_id)
+      and whole == joined(earlier, with_name(later, change.name), change.since)
+      and keeps_lasting(earlier, whole)
+      and keeps_lasting(later, whole)
+  }
+
+  // No open run is carried on to a later title unless it was named first.
+  claim if succeeds {
+    (old library).journals.get(earlier_id) is some(earlier)
+      and (old library).journals.get(later_id) is some(later)
+      and library.journals.get(earlier_id) is some(whole)
+      and every run: Carried {
+        if is_carried_on(run, earlier, later, change.since, whole) { named.has(run) }
+      }
+  }
+
+  // The journal takes the name that was entered, and only then the later record's other names.
+  claim if succeeds {
+    library.journals.get(earlier_id) is some(whole)
+      and whole.renames.any(it => it.since == change.since and are_alike(change.name, it.name))
+      and change.name.issns.all(issn => whole.has_issn(issn))
+      and (old library).journals.get(later_id) is some(later)
+      and later.renames.all(it => it.since > change.since)
+  }
+
+  // It has the title that was entered, and every title that either record had.
+  claim if succeeds {
+    (old library).journals.get(earlier_id) is some(earlier)
+      and (old library).journals.get(later_id) is some(later)
+      and library.journals.get(earlier_id) is some(whole)
+      and whole.renames.any(
+        it => it.since == change.since and has_title(it.name, change.name, later)
+      )
+      and keeps_titles(earlier, whole)
+      and keeps_titles(later, whole)
+  }
+
+  claim if succeeds { is_free(library, change.name, earlier_id) }
+
+  (earlier, later) = (library.journal(earlier_id), library.journal(later_id))
+  check_successor(later, change)
+  check_no_third(library, change.name, [earlier_id, later_id])
+  library.save_journal(checked_join(earlier, later, change, named))
+  library.remove_journal(later_id)
+}
+
+fn checked_join(earlier: Journal, later: Journal, change: Rename, named: [Carried]) -> Journal {
+  proved require are_alike(change.name, later.first_name)
+
+  claim if succeeds {
+    result == joined(earlier, with_name(later, change.name), change.since)
+      and result.id == earlier.id
+  }
+
+  claim if succeeds {
+    change.name.issns.all(issn => result.has_issn(issn)) and any it in result.renames {
+      it.since == change.since
+        and are_alike(change.name, it.name)
+        and has_title(it.name, change.name, later)
+    }
+  }
+
+  claim if succeeds {
+    keeps_lasting(earlier, result) and keeps_lasting(later, result)
+  }
+
+  claim if succeeds {
+    keeps_titles(earlier, result) and keeps_titles(later, result)
+  }
+
+  claim if succeeds {
+    every run: Carried {
+      if is_carried_on(run, earlier, later, change.since, result) { named.has(run) }
+    }
+  }
+
+  whole = joined(earlier, with_name(later, change.name), change.since)
+  edits.check_dates(whole)
+  check_nothing_stranded(earlier, whole)
+  check_nothing_stranded(later, whole)
+  if carried_on(earlier, later, change.since) != named { fail gone("journal") }
+  whole
+}
+
+// Only a record that was matched by its title alone may keep its own spelling of it.
+spec fn has_title(name: Name, entered: Name, later: Journal) -> Bool {
+  name.title == entered.title
+    or words.are_same(name.title, entered.title)
+      and not entered.issns.any(issn => later.first_name.issns.has(issn))
+}
+
+// Whether each owned or shelved month of a record still counts in the `whole` journal. Only a run
+// with no end may be cut short, where one of them ceased.
+spec fn keeps_lasting(record: Journal, whole: Journal) -> Bool {
+  every holding in record.holdings {
+    every stretch in holding.years.stretches {
+      every month: Month {
+        if holding.source is :owned(_) | :shelf(_) and stretch.has(month) {
+          counts(whole, holding.source, month)
+            or stretch.last == months.latest
+              and month > min(record.ceased else months.latest, whole.ceased else months.latest)
+        }
+      }
+    }
+  }
+}
+
+// A record can carry a journal on only from its own first name.
+fn check_successor(later: Journal, change: Rename) {
+  claim if succeeds {
+    are_alike(change.name, later.first_name) and later.renames.all(it => it.since > change.since)
+  }
+
+  is_first = change.name.matches(later.first_name)
+  if is_first and later.renames.all(it => it.since > change.since) { return }
+
+  next = later.history().first() else fail gone("journal")
+  fail Mistake {
+    message: "That record was called {later.first_name.title} until {notation.start_text(next.since)}. To join the two, enter that title and an earlier date.",
+  }
+}
+
+fn check_no_third(library: Register, name: Name, pair: [JournalId]) {
+  claim if succeeds {
+    every id, journal in library.journals { pair.has(id) or not answers_to(journal, name) }
+  }
+
+  third = edits.namesake(library, name, pair) else return
+  fail Mistake {
+    message: "That title or ISSN also fits {third.title()}. Enter just the ISSNs of the record to join.",
+  }
+}
+
+fn check_nothing_stranded(record: Journal, whole: Journal) {
+  lost = stranded(record, whole)
+  if lost.is_empty() { return }
+
+  years = notation.run_text(lost)
+  fail Mistake {
+    message: "Joining would lose {years}, which {record.title()} has owned or shelved. Correct the holding, or when the records began and ceased, and try again.",
+  }
+}
+
+// The later record's first name gains the ISSNs that were entered, if it has no name with them. If
+// it was matched by ISSN it takes the entered title too, and its own becomes an other title.
+fn with_name(later: Journal, entered: Name) -> Journal {
+  claim result
+    == Journal { ..later, first_name: result.first_name, other_titles: result.other_titles }
+  claim every issn in later.first_name.issns + entered.issns { result.has_issn(issn) }
+  claim if are_alike(entered, later.first_name) {
+    are_alike(entered, result.first_name) and has_title(result.first_name, entered, later)
+  }
+
+  claim result.first_name.title == later.first_name.title
+    or result.other_titles.has(later.first_name.title)
+  claim every title in later.other_titles { result.other_titles.has(title) }
+
+  own = later.first_name
+  issns = own.issns + entered.issns.filter(issn => not later.has_issn(issn))
+  if not entered.issns.any(issn => own.issns.has(issn)) {
+    return Journal { ..later, first_name: Name { ..own, issns } }
+  }
+
+  Journal {
+    ..later,
+    first_name: Name { title: entered.title, issns },
+    other_titles: [own.title] + later.other_titles,
+  }
+}
+
+fn joined(earlier: Journal, later: Journal, since: Month) -> Journal {
   // Whatever the joined dates are, each source has just the months that it had in one of the
   // records.
   claim every source: Source {
@@ -57,7 +260,7 @@ pub fn joined(earlier: Journal, later: Journal, since: Month) -> Journal {
 }
 
 // The earlier record, with the joined journal's names and dates.
-pub fn with_history_of(earlier: Journal, later: Journal, since: Month) -> Journal {
+fn with_history_of(earlier: Journal, later: Journal, since: Month) -> Journal {
   added = [Rename { since, name: later.first_name }] + later.renames
   is_middle = earlier.renames.any(own => added.all(it => it.since < own.since))
   Journal {
@@ -74,7 +277,7 @@ spec fn keeps_latest_title(earlier: Journal, later: Journal, since: Month) -> Bo
   }
 }
 
-pub spec fn records(journal: Journal, source: Source, month: Month) -> Bool {
+spec fn records(journal: Journal, source: Source, month: Month) -> Bool {
   any holding in journal.holdings { holding.source == source and holding.years.has(month) }
 }
 
@@ -86,13 +289,13 @@ spec fn counts_from(journal: Journal, supplier: Supplier, month: Month) -> Bool 
   has_from(journal.holdings, supplier, month) and is_published(journal, month, months.latest)
 }
 
-pub spec fn counts(journal: Journal, source: Source, month: Month) -> Bool {
+spec fn counts(journal: Journal, source: Source, month: Month) -> Bool {
   records(journal, source, month) and is_published(journal, month, months.latest)
 }
 
 // The owned and shelved months of one record that wouldn't count in the `whole` journal. No title
 // list can bring those back.
-pub fn stranded(record: Journal, whole: Journal) -> Run {
+fn stranded(record: Journal, whole: Journal) -> Run {
   claim every month: Month {
     result.has(month) == any holding in record.holdings {
       holding.source is not :package(_)
@@ -156,13 +359,14 @@ pub fn dropped(record: Journal) -> Run {
 // `since` that month.
 pub data Carried { record: JournalId, holding: Holding, since: Month }
 
-// The open runs that will newly count for a later title, once for each such title. `whole` has the
-// joined journal's names and dates.
-pub fn carried_on(earlier: Journal, later: Journal, since: Month, whole: Journal) -> List<Carried> {
+// The open runs that will newly count for a later title, once for each such title.
+pub fn carried_on(earlier: Journal, later: Journal, since: Month) -> List<Carried> {
   claim every run: Carried {
-    result.has(run) == is_carried_on(run, earlier, later, since, whole)
+    result.has(run) == is_carried_on(run, earlier, later, since, joined(earlier, later, since))
   }
 
+  // Only its names and dates matter here, and its other titles can be slow to merge.
+  whole = with_history_of(earlier, later, since)
   added = [since] + later.renames.map(it => it.since)
   following = earlier.renames.map(it => it.since).filter(it => it > since)
   running_under_any(added, earlier, whole) + running_under_any(following, later, whole)
@@ -198,7 +402,7 @@ fn open_part(years: Run) -> Run {
 }
 
 // Every title of `later` comes after the first of `earlier`, and so may some of that one's own.
-pub spec fn is_carried_on(
+spec fn is_carried_on(
   run: Carried,
   earlier: Journal,
   later: Journal,
@@ -224,9 +428,9 @@ spec fn counts_under(run: Carried, record: Journal, whole: Journal) -> Bool {
   }
 }
 
-// Those two lists are all that someone has to be told before a join. It takes no other month from a
-// package, except to end a ceased title's "to the present", and gives no other run to the latest
-// title for good.
+// What's `dropped` and what's `carried_on` are all that someone has to be told before a join. It
+// takes no other month from a package, except to end a ceased title's "to the present", and gives
+// no other run to the latest title for good.
 pub proof fn nothing_else_changes(earlier: Journal, later: Journal, since: Month, month: Month) {
   spec whole = joined(earlier, later, since)
   claim every record in [earlier, later] {
@@ -235,7 +439,7 @@ pub proof fn nothing_else_changes(earlier: Journal, later: Journal, since: Month
 
   spec latest = if keeps_latest_title(earlier, later, since) { earlier } else { later }
   claim every source: Source {
-    if carried_on(earlier, later, since, whole) returns told {
+    if carried_on(earlier, later, since) returns told {
       if counts(whole, source, months.latest) {
         counts(latest, source, months.latest) or told.any(it => it.holding.source == source)
       }

@@ -1,8 +1,5 @@
-import ./edits
-import ./helpers { in_package, journal_with, month, on_shelf, owned }
-import ./journals { Name }
-import ./notation { Mistake, run_text }
-import ./register
+import ./helpers { in_package, journal_for, journal_with, month, on_shelf, owned }
+import ./notation { run_text }
 
 // A record's dates are written as a run, such as "1980-1999", or are blank if they aren't known.
 fn record(title: Str, dates: Str, take held: List<Holding>) -> Journal {
@@ -16,22 +13,27 @@ fn record(title: Str, dates: Str, take held: List<Holding>) -> Journal {
   }
 }
 
-// Joins the two as the form does, with the new title used from 2000.
-fn join(earlier: Journal, later: Journal) -> Journal {
+// Joins the two as the form does, with the new title used from 2000. It's the later record's own,
+// unless another is `entered`.
+fn after_joining(earlier: Journal, later: Journal, entered: Name? = none) -> Journal {
   var library = register.empty()
   _ = library.add_package("Large", 1)
-  (first, second) = (library.add_journal(earlier.first_name), library.add_journal(later.first_name))
-  library.save_journal(Journal { ..earlier, id: first })
-  library.save_journal(Journal { ..later, id: second })
-  change = Rename { since: month("2000"), name: later.first_name }
-  (one, other) = (library.journal(first), library.journal(second))
-  carried = carried_on(one, other, change.since, with_history_of(one, other, change.since))
-  edits.join(edit library, first, second, change, carried)
-  library.journal(first)
+  (earlier_id, later_id) = (add_record(edit library, earlier), add_record(edit library, later))
+  change = Rename { since: month("2000"), name: entered else later.first_name }
+  carried = carried_on(library.journal(earlier_id), library.journal(later_id), change.since)
+  join(edit library, earlier_id, later_id, change, carried)
+  expect library.journals.keys() == [earlier_id]
+  library.journal(earlier_id)
+}
+
+fn add_record(edit library: Register, journal: Journal) -> JournalId {
+  id = library.add_journal(journal.first_name)
+  library.save_journal(Journal { ..journal, id })
+  id
 }
 
 fn refusal(earlier: Journal, later: Journal) -> Text {
-  _ = join(earlier, later) catch Mistake(mistake) { return mistake.message.cut('.').0 }
+  _ = after_joining(earlier, later) catch Mistake(mistake) { return mistake.message.cut('.').0 }
   "They were joined."
 }
 
@@ -50,18 +52,18 @@ test "a join is refused if such years would fall outside the joined journal's da
 }
 
 test "a run with no end stops with its own record, or with the joined journal" {
-  ceased = join(
+  ceased = after_joining(
     record("Tides", "1980-1999", [on_shelf("1990-")]),
     record("Waves", "2000-", [owned("2005")]),
   )
   expect ceased.holdings == [on_shelf("1990-1999"), owned("2005")]
 
-  open = join(record("Tides", "", [on_shelf("1990-")]), record("Waves", "2000-2010", []))
+  open = after_joining(record("Tides", "", [on_shelf("1990-")]), record("Waves", "2000-2010", []))
   expect run_text(open.readable(month("Mar 2027"))) == "1990–2010" and open.stray().is_empty()
 }
 
 test "a package's years are cut to their record's dates, and pointed out beyond the joined ones" {
-  journal = join(
+  journal = after_joining(
     record("Tides", "1980-1999", [in_package(1, "1990-2005")]),
     record("Waves", "", [in_package(1, "1975-1984")]),
   )
@@ -78,7 +80,7 @@ fn renamed(journal: Journal, since: Str, title: Str) -> Journal {
 // Each run that a join from 2000 would name, with the title that it will newly count for.
 fn named(earlier: Journal, later: Journal) -> List<Text> {
   whole = joined(earlier, later, month("2000"))
-  carried_on(earlier, later, month("2000"), whole)
+  carried_on(earlier, later, month("2000"))
     .map(it => "{run_text(it.holding.years)} for {whole.name_in(it.since).title}")
 }
 
@@ -100,4 +102,36 @@ test "an open run is named only for the other record's titles that it reaches" {
   expect named(tides, foam)
     == ["1990–present for Waves", "1990–present for Foam", "1980–2002, 2005–present for Foam"]
   expect joined(tides, foam, month("2000")).ceased == month("Dec 2020")
+}
+
+fn listed_as(title: Str, take other_titles: List<Text>, issns: List<Text> = []) -> Journal {
+  Journal { ..journal_with([]), first_name: Name { title, issns }, other_titles }
+}
+
+test "a join keeps both records' other titles once, apart from those that are now names" {
+  earlier = listed_as("Tides", ["Waves", "Surf", "Foam"])
+  later = listed_as("Waves", ["Tides", "FOAM", "Spray"])
+  expect after_joining(earlier, later).other_titles == ["Surf", "Foam", "Spray"]
+}
+
+test "a joined journal is answered for the title that was entered, and each that a record had" {
+  spellings: List<Text> = ["Waves", "The WAVES", "Les Waves", "Surf", "Foam", "Tides"]
+  (recorded, entered) = (spellings[each(0..5)], spellings[each(0..6)])
+  issns: List<Text> = if each(true, false) { ["9900-1012"] } else { [] }
+
+  earlier = listed_as("Tides", ["Ripples"])
+  others: List<Text> = if recorded == "Foam" { [] } else { ["Foam"] }
+  later = renamed(listed_as(recorded, others, ["9900-1012"]), "2010", "Spray")
+
+  name = Name { title: entered, issns }
+  if issns.is_empty() and not words.are_same(recorded, entered) {
+    expect after_joining(earlier, later, name) fails Mistake { .. }
+    return
+  }
+
+  whole = after_joining(earlier, later, name)
+  expect whole.name_in(month("2000")).title == if issns.is_empty() { recorded } else { entered }
+  for title in [entered, recorded, "Tides", "Ripples", "Foam", "Spray"] {
+    expect journal_for([whole], "{title} 2005") == whole
+  }
 }
