@@ -33,56 +33,32 @@ pub fn join(
     }
   }
 
+  // The two records become the one that `checked_join` gives, so all its claims hold of that.
   claim if succeeds {
     (old library).journals.get(earlier_id) is some(earlier)
       and (old library).journals.get(later_id) is some(later)
-      and library.journals.get(earlier_id) is some(whole)
+      and are_alike(change.name, later.first_name)
+      and checked_join(earlier, later, change, named) returns whole
+      and library.journals.get(earlier_id) == whole
       and not library.journals.has(later_id)
-      and whole == joined(earlier, with_name(later, change.name), change.since)
-      and keeps_lasting(earlier, whole)
-      and keeps_lasting(later, whole)
   }
 
-  // No open run is carried on to a later title unless it was named first.
+  // The name that was entered comes before the later record's other names, and is no third's.
   claim if succeeds {
-    (old library).journals.get(earlier_id) is some(earlier)
-      and (old library).journals.get(later_id) is some(later)
-      and library.journals.get(earlier_id) is some(whole)
-      and every run: Carried {
-        if is_carried_on(run, earlier, later, change.since, whole) { named.has(run) }
-      }
-  }
-
-  // The journal takes the name that was entered, and only then the later record's other names.
-  claim if succeeds {
-    library.journals.get(earlier_id) is some(whole)
-      and whole.renames.any(it => it.since == change.since and are_alike(change.name, it.name))
-      and change.name.issns.all(issn => whole.has_issn(issn))
-      and (old library).journals.get(later_id) is some(later)
+    (old library).journals.get(later_id) is some(later)
       and later.renames.all(it => it.since > change.since)
-  }
-
-  // It has the title that was entered, and every title that either record had.
-  claim if succeeds {
-    (old library).journals.get(earlier_id) is some(earlier)
-      and (old library).journals.get(later_id) is some(later)
-      and library.journals.get(earlier_id) is some(whole)
-      and whole.renames.any(
-        it => it.since == change.since and has_title(it.name, change.name, later)
-      )
-      and keeps_titles(earlier, whole)
-      and keeps_titles(later, whole)
   }
 
   claim if succeeds { is_free(library, change.name, earlier_id) }
 
   (earlier, later) = (library.journal(earlier_id), library.journal(later_id))
   check_successor(later, change)
-  check_no_third(library, change.name, [earlier_id, later_id])
+  check_no_third(library, change.name, earlier_id, later_id)
   library.save_journal(checked_join(earlier, later, change, named))
   library.remove_journal(later_id)
 }
 
+// The part of a join that needs only its two records.
 fn checked_join(earlier: Journal, later: Journal, change: Rename, named: [Carried]) -> Journal {
   proved require are_alike(change.name, later.first_name)
 
@@ -91,6 +67,7 @@ fn checked_join(earlier: Journal, later: Journal, change: Rename, named: [Carrie
       and result.id == earlier.id
   }
 
+  // The journal takes the name that was entered.
   claim if succeeds {
     change.name.issns.all(issn => result.has_issn(issn)) and any it in result.renames {
       it.since == change.since
@@ -107,17 +84,19 @@ fn checked_join(earlier: Journal, later: Journal, change: Rename, named: [Carrie
     keeps_titles(earlier, result) and keeps_titles(later, result)
   }
 
+  // No open run is carried on to a later title unless it was named first.
   claim if succeeds {
     every run: Carried {
       if is_carried_on(run, earlier, later, change.since, result) { named.has(run) }
     }
   }
 
-  whole = joined(earlier, with_name(later, change.name), change.since)
+  as_entered = with_name(later, change.name)
+  whole = joined(earlier, as_entered, change.since)
   edits.check_dates(whole)
   check_nothing_stranded(earlier, whole)
   check_nothing_stranded(later, whole)
-  if carried_on(earlier, later, change.since) != named { fail gone("journal") }
+  if carried_on(earlier, as_entered, change.since) != named { fail gone("journal") }
   whole
 }
 
@@ -159,12 +138,14 @@ fn check_successor(later: Journal, change: Rename) {
   }
 }
 
-fn check_no_third(library: Register, name: Name, pair: [JournalId]) {
+fn check_no_third(library: Register, name: Name, earlier_id: JournalId, later_id: JournalId) {
   claim if succeeds {
-    every id, journal in library.journals { pair.has(id) or not answers_to(journal, name) }
+    every id, journal in library.journals {
+      id == earlier_id or id == later_id or not answers_to(journal, name)
+    }
   }
 
-  third = edits.namesake(library, name, pair) else return
+  third = edits.namesake(library, name, [earlier_id, later_id]) else return
   fail Mistake {
     message: "That title or ISSN also fits {third.title()}. Enter just the ISSNs of the record to join.",
   }
