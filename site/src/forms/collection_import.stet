@@ -2,16 +2,18 @@
 import widgets/toasts
 import ../calendar
 import ../library
+import ../parts/list_button { ListButton }
+import ../parts/list_changes { ListChanges }
 import ../rules/collecting { Import, Preview }
 import ../rules/collection_file
 import ../rules/entries
+import ../rules/importing
 import ../rules/lists { TitleList }
 import ../rules/months { Month }
 import ../rules/register { Collection, Register }
 import ../rules/safety { Exposure }
 import ./acceptance { Acceptance }
 import ./form_dialog { Field, FormDialog }
-import ./import_form { Changes, ListButton }
 
 pub view CollectionImport(collection: Collection) {
   var pending: TitleList? = none
@@ -24,18 +26,18 @@ pub view CollectionImport(collection: Collection) {
     }}
   />
   if @pending is some(list) {
-    <ImportForm collection={collection} list={list} on.close={@pending = none}/>
+    <CollectionImportForm collection={collection} list={list} on.close={@pending = none}/>
   }
 }
 
-view ImportForm(collection: Collection, list: TitleList, on.close) {
+view CollectionImportForm(collection: Collection, list: TitleList, on.close) {
   var paid = ""
   var accepted = List<Exposure>()
   var problem: Text? = none
 
   // The preview follows the register, which another tab may change before the list is saved.
   live trial = try_out(library.register, list, @paid, calendar.today)
-  live refusal = if @trial is :previewed(preview) { refusal_of(preview) } else { none }
+  live refusal = if @trial is :previewed(preview) { refusal_of(preview, list) } else { none }
 
   fn save() {
     (chosen, ticked, today) = (import_of(list, @paid), copy @accepted, calendar.today)
@@ -64,7 +66,7 @@ view ImportForm(collection: Collection, list: TitleList, on.close) {
     match @trial {
       :waiting(reason) => if @problem is none { <p class="muted">{reason}</p> }
       :previewed(preview) => {
-        <Changes outcome={preview.outcome} supplier={list.supplier}/>
+        <ListChanges outcome={preview.outcome} supplier={list.supplier}/>
         if @refusal is none {
           <Acceptance
             collection={collection.name}
@@ -90,7 +92,7 @@ fn try_out(register: Register, list: TitleList, paid: Str, today: Month) -> Tria
   }
 }
 
-fn refusal_of(preview: Preview) -> Text? {
-  collecting.check_usable(preview.outcome) catch mistake { return mistake.message }
+fn refusal_of(preview: Preview, list: TitleList) -> Text? {
+  importing.check_usable(preview.outcome, list.supplier) catch mistake { return mistake.message }
   none
 }

@@ -33,15 +33,9 @@ pub fn save_import(edit library: Register, chosen: Import, accepted: [Exposure],
   }
 
   var changed = copy library
-  check_usable(replace_years(edit changed, chosen, today))
+  importing.check_usable(replace_years(edit changed, chosen, today), chosen.list.supplier)
   check_accepted(safety.exposures(library, changed, today), accepted)
   library = changed
-}
-
-pub fn check_usable(outcome: Outcome) {
-  if not outcome.uses_a_line() {
-    fail Mistake { message: "No line can be used, so the collection stays as it is." }
-  }
 }
 
 // Whether every journal is still there, with just the holdings that it had outside the collection.

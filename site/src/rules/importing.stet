@@ -155,11 +155,20 @@ pub fn save_package_list(edit library: Register, list: TitleList) {
   claim if succeeds { supplies_any(library, list.supplier) }
 
   var changed = copy library
-  if not replace_titles(edit changed, list).uses_a_line() {
-    fail Mistake { message: "No line can be used, so the package was left as it is." }
+  check_usable(replace_titles(edit changed, list), list.supplier)
+  library = changed
+}
+
+// A package's dialog says this after Save, and a collection's says it before.
+pub fn check_usable(outcome: Outcome, supplier: Supplier) {
+  if outcome.uses_a_line() { return }
+
+  message = match supplier {
+    :package(_) => "No line can be used, so the package was left as it is."
+    :collection(_, _) => "No line can be used, so the collection stays as it is."
   }
 
-  library = changed
+  fail Mistake { message }
 }
 
 pub fn replace_titles(edit library: Register, list: TitleList) -> Outcome {

@@ -4,8 +4,8 @@ import icons { Icon }
 import router
 import extra/data_table
 import ../calendar
-import ../forms/import_form { ImportButton }
 import ../forms/package_form { PackageForm }
+import ../forms/package_import { PackageImport }
 import ../library
 import ../parts/journal_link { JournalLink }
 import ../parts/lanes
@@ -81,7 +81,7 @@ view Titles(package: PackageId, carried: [Journal]) {
 
   <div class="row spread">
     <data_table.Search table={@table} label="Search its titles"/>
-    <ImportButton package={package}/>
+    <PackageImport package={package}/>
   </div>
   <data_table.Table
     table={@table}

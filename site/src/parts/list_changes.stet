@@ -1,75 +1,11 @@
-// Brings in a package's title list, after showing what that will change.
-import icons { Icon }
-import uploads
-import widgets/toasts
-import ../library
+// What importing a list will change, for a package's or a collection's preview.
 import ../rules/doubts { Doubt }
-import ../rules/holdings { PackageId, Supplier }
+import ../rules/holdings { Supplier }
 import ../rules/importing { Outcome }
-import ../rules/kbart
-import ../rules/lists { TitleList }
-import ../rules/register { Register }
-import ./form_dialog { FormDialog }
 
-const most_reasons = 50
+pub const most_reasons = 50
 
-pub view ImportButton(package: PackageId) {
-  var pending: TitleList? = none
-  var problem: Text? = none
-
-  // The preview follows the register, which another tab may change before the list is saved.
-  live outcome = @pending.map(list => try_out(library.register, list)) else none
-
-  fn read(text: Str) {
-    (@pending, @problem) = (kbart.read(text, :package(package)), none)
-  }
-
-  fn save() {
-    list = copy (@pending else return)
-    library.change("Imported the title list.", it => importing.save_package_list(edit it, list))
-    @pending = none
-  }
-
-  <ListButton
-    label="Import title list"
-    tip="A publisher's KBART file"
-    on.read={read(value) catch mistake { toasts.show(mistake.message, kind: :error) }}
-  />
-  if @outcome is some(outcome) {
-    <FormDialog
-      title="Replace this package's years?"
-      problem={@problem}
-      on.save={save() catch mistake { @problem = mistake.message }}
-      on.close={@pending = none}
-    >
-      <Changes outcome={outcome} supplier={:package(package)}/>
-      <p class="muted">"Shelves, owned years and other packages stay as they are."</p>
-    </FormDialog>
-  }
-}
-
-// `on.read` gets the text of the file that's chosen.
-pub view ListButton(label: Str, tip: Str, on.read: Text) {
-  action open(file: File) {
-    restart if running
-
-    text = await Files.read_text(file)
-      else return toasts.show("That file isn't UTF-8 text.", kind: :error)
-    await on.read(text)
-  }
-
-  <uploads.FileButton multiple={false} data-tip={tip} on.files={for file in value { open(file) }}>
-    <Icon name={icons.file_up}/>{label}
-  </uploads.FileButton>
-}
-
-// There's no outcome if the package has been deleted.
-fn try_out(register: Register, list: TitleList) -> Outcome? {
-  var trial = copy register
-  some(importing.replace_titles(edit trial, list)) catch _ { none }
-}
-
-pub view Changes(outcome: Outcome, supplier: Supplier) {
+pub view ListChanges(outcome: Outcome, supplier: Supplier) {
   live skipped = outcome.skipped
 
   // A collection's file is mended row by row, so it needs every reason.

@@ -1,4 +1,5 @@
 import test_tabs { BrowserTab, css, open_tab, wait }
+import ../parts/list_changes { most_reasons }
 import ../rules/words
 import ../steps {
   add_collection, add_journal, add_package, choose_file, choose_lines, harbor, import_lines,
