@@ -4,7 +4,8 @@ import ../library
 import ../parts/list_button { ListButton }
 import ../parts/list_changes { ListChanges }
 import ../rules/holdings { PackageId }
-import ../rules/importing { Outcome }
+import ../rules/import_report { Outcome }
+import ../rules/importing
 import ../rules/kbart
 import ../rules/lists { TitleList }
 import ../rules/register { Register }

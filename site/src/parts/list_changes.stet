@@ -1,7 +1,7 @@
 // What importing a list will change, for a package's or a collection's preview.
 import ../rules/doubts { Doubt }
 import ../rules/holdings { Supplier }
-import ../rules/importing { Outcome }
+import ../rules/import_report { Outcome }
 
 pub const most_reasons = 50
 

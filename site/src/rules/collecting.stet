@@ -1,7 +1,8 @@
 // Imports into a collection, and deletes one. Either may take years that someone relies on, so it
 // has a preview, and is refused unless just those years have been accepted.
 import ./holdings { CollectionId, Holding }
-import ./importing { Outcome, holds }
+import ./import_report { Outcome }
+import ./importing { holds }
 import ./journals { JournalId }
 import ./lists { TitleList }
 import ./months { Month }

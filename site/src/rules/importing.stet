@@ -1,28 +1,12 @@
 // Replaces a package's or a collection's years with those of a title list.
-import ./doubts { Doubt }
 import ./holdings { Holding, Supplier }
+import ./import_report { Outcome, Report }
 import ./journals { Journal, JournalId, Name, keeps_names }
 import ./lists { Line, Skipped, TitleList }
 import ./name_index { Index, is_match, mirrors }
 import ./notation { Mistake }
 import ./register { Register, gone }
 import ./words
-
-// The supplier ends up with `known` journals that the register had and `added` new ones, and no
-// longer has the `dropped` ones. Each of the `namesakes` added a journal whose title another has.
-// `cut` counts the used lines that had unpaid months.
-pub data Outcome {
-  known: Int,
-  added: Int,
-  dropped: Int,
-  skipped: List<Skipped>,
-  namesakes: List<Line> = [],
-  doubts: List<Doubt> = [],
-  cut: Int = 0,
-}
-
-// A line that can be read may still be left out, if it matches two journals.
-pub fn Outcome.uses_a_line(self) -> Bool { @known + @added > 0 }
 
 spec fn has_issn(library: Register, id: JournalId, issn: Text) -> Bool {
   library.journals.get(id) is some(journal)
@@ -197,18 +181,9 @@ pub fn replace_titles(edit library: Register, list: TitleList) -> Outcome {
 
   supplier = list.supplier
   if not library.has(supplier) { fail gone(supplier.noun()) }
-  var carried = List<JournalId>()
-  for id, journal in library.journals {
-    if journal.is_from(supplier) { carried.push(id) }
-  }
-
+  var report = Report(library, list)
   library.remove_years(supplier)
-  var index = name_index.of(library)
-  names = library.journals.values().flat_map(journal => journal.search_names())
-  var titles_in_use = Set.of(names.map(name => words.key(name.title)))
-  size_before = library.journals.size
-  var listed = Set<JournalId>(), skipped = copy list.skipped, namesakes = List<Line>()
-  var doubted = List<Doubt>(), cut = 0
+  var index = name_index.of(library), titles_in_use = title_keys(library)
   for at, line in list.lines {
     invariant loses_nothing(old library, library, supplier)
     invariant adds_nothing_else(old library, library, supplier)
@@ -218,35 +193,28 @@ pub fn replace_titles(edit library: Register, list: TitleList) -> Outcome {
 
     // The supplier was emptied, so all that it has came from a line.
     invariant has_only(library, supplier, list.lines)
+    invariant report.listed.is_empty() or supplies_any(library, supplier)
     invariant every done in list.lines[..at] {
-      is_used(old library, library, done) or is_left_out(library, done, skipped)
+      is_used(old library, library, done) or is_left_out(library, done, report.skipped)
     }
 
     found = index.find(line.name)
     if found.size > 1 {
-      skipped.push(Skipped { number: line.number, reason: "It matches more than one journal." })
+      report.leave_out(line, "It matches more than one journal.")
       continue
     }
 
-    title = words.key(line.name.title)
-    is_new_title = not titles_in_use.has(title)
-    titles_in_use.add(title)
-    if found.is_empty() and not is_new_title { namesakes.push(line) }
-    if found.first() is some(id) { doubted.extend(doubts.of(line, library.journal(id))) }
-    if not line.unpaid.is_empty() { cut += 1 }
-    listed.add(use_line(edit library, edit index, line, found.first(), is_new_title))
+    is_new_title = titles_in_use.add(words.key(line.name.title))
+    report.look_over(line, library, found.first(), is_new_title)
+    report.count(line, use_line(edit library, edit index, line, found.first(), is_new_title))
   }
 
-  added = library.journals.size - size_before
-  Outcome {
-    known: listed.size - added,
-    added,
-    dropped: carried.count(id => not listed.has(id)),
-    skipped: skipped.sorted_by(it => it.number),
-    namesakes,
-    doubts: doubted,
-    cut,
-  }
+  report.outcome(library)
+}
+
+fn title_keys(library: Register) -> Set<Text> {
+  names = library.journals.values().flat_map(journal => journal.search_names())
+  Set.of(names.map(name => words.key(name.title)))
 }
 
 // Adds the line to the journal that it matched, or else to a new one.

@@ -1,5 +1,6 @@
 import ./edits
 import ./helpers { journal_for, journal_with, title_list }
+import ./import_report { Outcome }
 import ./importing
 import ./journals { Name }
 import ./kbart
@@ -32,7 +33,7 @@ test "a citation, a form and a list take a final ’s the same way however it's 
 
   list = kbart.read(title_list(["{given}||1992||"]), :package(package))
   expect importing.replace_titles(edit library, list)
-    == importing.Outcome { known: 1, added: 0, dropped: 0, skipped: [] }
+    == Outcome { known: 1, added: 0, dropped: 0, skipped: [] }
 }
 
 test "any other apostrophe still parts two words" {
