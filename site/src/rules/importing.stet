@@ -1,7 +1,7 @@
 // Replaces a package's or a collection's years with those of a title list.
 import ./holdings { Holding, Supplier }
 import ./import_report { Outcome, Report }
-import ./journals { Journal, JournalId, Name, keeps_names }
+import ./journals { Journal, JournalId, Name, goes_by, keeps_names }
 import ./lists { Line, Skipped, TitleList }
 import ./name_index { Index, is_match, mirrors }
 import ./notation { Mistake }
@@ -74,17 +74,9 @@ spec fn has_only(library: Register, supplier: Supplier, lines: [Line]) -> Bool {
   }
 }
 
-// Whether the journal has that title, as a name or as an other title.
 spec fn is_titled(library: Register, id: JournalId, title: Str) -> Bool {
-  library.journals.get(id) is some(journal)
-    and (is_same_title(journal.first_name.title, title)
-      or (any rename in journal.renames { is_same_title(rename.name.title, title) })
-      or any other in journal.other_titles { is_same_title(other, title) })
-}
-
-spec fn is_same_title(a: Str, b: Str) -> Bool {
   opaque
-  words.are_same(a, b)
+  library.journals.get(id) is some(journal) and goes_by(journal, title)
 }
 
 // Whether the line's years and title went to its journal, which is one that was there `before` if
@@ -206,10 +198,35 @@ pub fn replace_titles(edit library: Register, list: TitleList) -> Outcome {
 
     is_new_title = titles_in_use.add(words.key(line.name.title))
     report.look_over(line, library, found.first(), is_new_title)
-    report.count(line, use_line(edit library, edit index, line, found.first(), is_new_title))
+    spec before = library
+    id = use_line(edit library, edit index, line, found.first(), is_new_title)
+    prove is_used(old library, library, line)
+    proof stays_settled(old library, before, library, list.lines[..at], report.skipped)
+    report.count(line, id)
   }
 
   report.outcome(library)
+}
+
+// A later line takes nothing back from those that are `done`.
+proof fn stays_settled(
+  original: Register,
+  before: Register,
+  after: Register,
+  done: [Line],
+  skipped: [Skipped],
+) {
+  require matches_no_fewer(before, after) and titled_no_fewer(before, after)
+  require every id: JournalId {
+    every holding: Holding {
+      if holds(before, id, holding) { holds(after, id, holding) }
+    }
+  }
+
+  claim every line in done {
+    (if is_used(original, before, line) { is_used(original, after, line) })
+      and if is_left_out(before, line, skipped) { is_left_out(after, line, skipped) }
+  }
 }
 
 fn title_keys(library: Register) -> Set<Text> {

@@ -92,7 +92,8 @@ pub spec fn keeps_titles(before: Journal, after: Journal) -> Bool {
     and every title in before.other_titles { goes_by(after, title) }
 }
 
-spec fn goes_by(journal: Journal, title: Str) -> Bool {
+// Whether the journal has that title, as a name or as an other title.
+pub spec fn goes_by(journal: Journal, title: Str) -> Bool {
   is_same_title(journal.first_name.title, title)
     or (any rename in journal.renames { is_same_title(rename.name.title, title) })
     or any other in journal.other_titles { is_same_title(other, title) }
