@@ -1,10 +1,10 @@
 // Reads the dates that could be a cited article's.
 import ./cited_years { is_day, is_range_end }
-import ./edges
 import ./months { Month }
 import ./notation
 import ./runs { Stretch }
 import ./titles { Sighting }
+import ./vocabulary
 import ./words { Word }
 
 // How far before its year a bracket may open, as in "(December 28, 1984 to January 3, 1985)".
@@ -96,8 +96,8 @@ fn is_typed_alone(cited: [Word], title: Sighting) -> Bool {
   if 0 < title.end < cited.size { return false }
 
   for at, word in cited {
-    is_issn = edges.is_issn_label(word) or word.text == "x"
-    if not (title.has(at) or edges.is_date_part(word) or is_linking(word) or is_issn) {
+    is_issn = vocabulary.is_issn_label(word) or word.text == "x"
+    if not (title.has(at) or vocabulary.is_date_part(word) or is_linking(word) or is_issn) {
       return false
     }
   }

@@ -1,6 +1,6 @@
 // Picks a citation's ISSNs out from among its other numbers. One in eleven of those that are as
 // long has the right check digit by chance.
-import ./edges
+import ./vocabulary
 import ./words { Word }
 
 // A `possible` one could as well be a range of pages, a PubMed number or part of a link.
@@ -10,12 +10,12 @@ pub data Issns { sure: List<Text> = [], possible: List<Text> = [] }
 const most_pages = 500
 
 pub fn find(cited: [Word]) -> Issns {
-  is_alone = cited.all(edges.is_date_part)
+  is_alone = cited.all(vocabulary.is_date_part)
   var found = Issns {}
   for at, word in cited {
     issn = issn_from(cited[at..]) else continue
     if is_in_orcid(cited, at) { continue }
-    is_labeled = cited[max(0, at - 2)..at].any(edges.is_issn_label)
+    is_labeled = cited[max(0, at - 2)..at].any(vocabulary.is_issn_label)
     if is_alone or is_labeled or not could_be_other(issn, word) {
       found.sure.push(issn)
     } else {

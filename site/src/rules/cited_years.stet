@@ -1,9 +1,8 @@
 // Tells a citation's years from its other numbers of four digits. Only one that's plainly something
 // else is passed over, since that can leave another date to be answered unasked.
-import ./edges
 import ./months { Month }
-import ./notation
 import ./titles { Sighting }
+import ./vocabulary { is_month }
 import ./words { Word }
 
 // A larger number is more likely to be a page than an article that's still to appear.
@@ -22,7 +21,7 @@ pub fn year_at(cited: [Word], at: Size, title: Sighting, today: Month) -> Int? {
 
   if cited.get(at + 1) is some(next) and title.name.issns.has("{year}-{next.text}") { return none }
   is_other = at > 0
-    and (is_numbering(cited, at, title) or is_in_link(cited, at) or is_access(cited, at, title))
+    and (is_other_number(cited, at, title) or is_in_link(cited, at) or is_access(cited, at, title))
   if is_other { none } else { year }
 }
 
@@ -36,13 +35,11 @@ pub fn is_range_end(word: Word) -> Bool {
   word.is_number() and (word.follows_dash() or word.before == "/")
 }
 
-fn is_month(word: Word) -> Bool { notation.month_number(word.text) is not none }
-
 // Whether what comes before it shows it to be a page, an issue, a volume or the end of an ISSN.
-fn is_numbering(cited: [Word], at: Size, title: Sighting) -> Bool {
+fn is_other_number(cited: [Word], at: Size, title: Sighting) -> Bool {
   (word, previous) = (cited[at], cited[at - 1])
   if word.before == "" { return not is_month(previous) }
-  if word.before.contains("):") or edges.is_issn_label(previous) { return true }
+  if word.before.contains("):") or vocabulary.is_issn_label(previous) { return true }
   if not previous.is_number() { return is_labeled(cited, at, title) }
 
   // "3.1.1985" and "3/1/1985" are dates.
@@ -67,14 +64,10 @@ fn is_labeled(cited: [Word], at: Size, title: Sighting) -> Bool {
   if title.end == 0 and not cited[..at].any(word => word.is_number()) { return false }
 
   label = cited[at - 1]
-  match label.text {
-    "p" | "pp" | "page" | "pages" | "no" | "iss" | "vol" | "art" | "article" => true
+  if not vocabulary.is_label_maybe_of_year(label) { return vocabulary.is_label_never_of_year(label) }
 
-    // "Spring issue 1985" has a year.
-    "issue" | "number" | "volume" =>
-      not label.before.is_blank() or at - 1 == title.end or cited.get(at - 2)?.is_number() == true
-    else => false
-  }
+  // It has to stand apart from the word before it, as the "issue" of "Spring issue" doesn't.
+  not label.before.is_blank() or at - 1 == title.end or cited.get(at - 2)?.is_number() == true
 }
 
 fn is_in_link(cited: [Word], at: Size) -> Bool {

@@ -1,8 +1,9 @@
 // Finds the journal that a citation, or a few typed words, refers to.
 import ./cited_issns { Issns }
-import ./edges
+import ./edges { is_break }
 import ./journals { Journal, JournalId, Name }
 import ./notation
+import ./vocabulary { is_date_part }
 import ./words { Word }
 
 // How a name was recognized. With no trust it may be another journal, and is only ever offered.
@@ -180,14 +181,14 @@ spec fn is_set_apart(title: [Word], cited: [Word], start: Size, basis: Basis) ->
 spec fn has_clear_ends(seen: Sighting, title: [Word], citation: Citation) -> Bool {
   (first, after) = extent(seen.name, title, citation, seen.start)
   is_alone = every at, word in citation.cited {
-    seen.start <= at < seen.start + title.size or edges.is_date_part(word)
+    seen.start <= at < seen.start + title.size or is_date_part(word)
   }
 
   not edges.follows_lone_word(citation.all, first)
     and (is_alone
       or after <= citation.all.size
         and edges.can_follow_title(citation.all[after..])
-        and not edges.is_numbering(citation.cited, seen.start, seen.start + title.size))
+        and not edges.could_be_date_or_labels(citation.cited, seen.start, seen.start + title.size))
 }
 
 // Whether nothing was typed but a date and the beginnings of the title's words, one of three
@@ -353,13 +354,13 @@ fn sight_title(name: Name, citation: Citation) -> Sighting? {
     found = basis_at(title, cited, start) else continue
     (first, after) = extent(name, title, citation, start)
     is_after_lone_word = edges.follows_lone_word(citation.all, first)
-    is_typed_alone = not is_after_lone_word
-      and cited[..start].all(edges.is_date_part)
-      and cited[end..].all(edges.is_date_part)
+    is_typed_alone =
+      not is_after_lone_word and cited[..start].all(is_date_part) and cited[end..].all(is_date_part)
     if not is_typed_alone { is_inside_citation = true }
 
     is_ended = is_typed_alone
-      or edges.can_follow_title(citation.all[after..]) and not edges.is_numbering(cited, start, end)
+      or edges.can_follow_title(citation.all[after..])
+        and not edges.could_be_date_or_labels(cited, start, end)
     basis = cautious(found, is_ended, is_after_lone_word)
     spelled_out = words_spelled_out(name, citation.all[first..after])
     seen.push(Sighting { name, basis, start, end, spelled_out })
@@ -473,27 +474,13 @@ fn abbreviates(short: Str, word: Str) -> Bool {
   word.starts_with(short) and (short.size >= 3 or short is "j" | "z" | "q" | "am" | "br")
 }
 
-// Whether one part of the citation ends just before the word `at`.
-fn is_break(cited: [Word], at: Size, periods: Bool = true) -> Bool {
-  if at == 0 or at >= cited.size { return true }
-  word = cited[at]
-  word.is_number()
-    or cited[at - 1].is_number()
-    or word.text is "vol" | "volume" | "v" | "no" | "issn"
-    or word.follows(",;()[]\"“”‘?!*\n")
-    or (periods and word.follows("."))
-    or notation.month_number(word.text) is not none and cited.get(at + 1)?.is_number() == true
-}
-
 // Whether each word that was typed, apart from a date, begins one of the title's.
 fn is_begun(title: [Word], cited: [Word]) -> Bool {
   claim if result { only_begins(title, cited) }
 
   typed = cited.filter(word => not word.is_number())
   typed.any(word => word.text.size >= 3 and begins_one_of(title, word))
-    and typed.all(
-      word => begins_one_of(title, word) or notation.month_number(word.text) is not none
-    )
+    and typed.all(word => begins_one_of(title, word) or vocabulary.is_month(word))
 }
 
 fn begins_one_of(title: [Word], word: Word) -> Bool {
