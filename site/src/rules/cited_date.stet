@@ -3,7 +3,7 @@ import ./cited_years { is_day, is_range_end }
 import ./months { Month }
 import ./notation
 import ./runs { Stretch }
-import ./titles { Sighting }
+import ./sightings { Sighting }
 import ./vocabulary
 import ./words { Word }
 

@@ -1,5 +1,6 @@
 import ./helpers { journal_with, month }
 import ./journals { Journal, Name }
+import ./titles
 
 fn date_in(citation: Str, title: Str = "Tides") -> Text {
   found = titles.find([journal_with([], title)], citation).first() else return "no journal"

@@ -1,7 +1,7 @@
 // Tells a citation's years from its other numbers of four digits. Only one that's plainly something
 // else is passed over, since that can leave another date to be answered unasked.
 import ./months { Month }
-import ./titles { Sighting }
+import ./sightings { Sighting }
 import ./vocabulary { is_month }
 import ./words { Word }
 

@@ -1,6 +1,6 @@
 import ./example
 import ./helpers { journal_for, journal_with, month }
-import ./journals { Rename }
+import ./journals { Name, Rename }
 
 // Each match as "the name that was seen (how)".
 fn found_in(all: [Journal], citation: Str) -> List<Text> {
