@@ -93,7 +93,7 @@ fn dates_in(cited: [Word], title: Sighting, today: Month) -> List<Date> {
 // Whether nothing is typed but a date and then the journal's title, or a date and its ISSN.
 fn is_typed_alone(cited: [Word], title: Sighting) -> Bool {
   if title.basis is :begun { return true }
-  if 0 < title.end < cited.size { return false }
+  if title.place is some(place) and place.end < cited.size { return false }
 
   for at, word in cited {
     is_issn = vocabulary.is_issn_label(word) or word.text == "x"
@@ -109,9 +109,10 @@ fn is_typed_alone(cited: [Word], title: Sighting) -> Bool {
 fn is_bracketed(cited: [Word], at: Size, title: Sighting) -> Bool {
   gaps = cited[max(0, at - bracketed_words)..=at].map(word => word.before).join("")
   if gaps.bytes.last_where(byte => "()[]".has(byte)) is not some('(' | '[') { return false }
-  at >= title.start
+  place = title.place else return true
+  at >= place.start
     or cited[at + 1..].find_where(word => word.follows(")]")) is some(inside)
-      and at + inside < title.start
+      and at + inside < place.start
 }
 
 // Reads "1985-03-01", or "1985-03", which can't be a range since it doesn't go up.

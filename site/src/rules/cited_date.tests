@@ -190,3 +190,8 @@ test "whatever is typed, each date that's offered reads back from its button" (d
 test "a title that's cut to minor words, at the very end, leaves the date readable" {
   expect date_in("Ray (1994). Des. For.", title: "Design Forest") == "1994"
 }
+
+test "a title that's cut to minor words has no place at the very start, so no month follows it" {
+  expect date_in("Des. For. 3, Mar 1990, Ray", title: "Design Forest") == "1990"
+  expect date_in("Wu. Des. For. 3, Mar 1990, Ray", title: "Design Forest") == "Mar 1990"
+}

@@ -23,29 +23,31 @@ pub table Basis | trust: Int {
   numbered      | 0
 }
 
-// The name takes up the citation's words from `start` to just before `end`. If the citation has it
-// word for word, minor words and all, `spelled_out` is how many words that is. If `is_exact`, the
-// citation is just the title, letter for letter.
+// The citation's words from `start` to just before `end`, not counting minor ones.
+pub data Place { start: Size, end: Size }
+
+pub fn Place.length(self) -> Int { Int(@end) - @start }
+
+// A name that's found only by its ISSN or its words' beginnings has no `place` in the citation. If
+// the citation has it word for word, minor words and all, `spelled_out` is how many words that is.
+// If `is_exact`, the citation is just the title, letter for letter.
 pub data Sighting {
   name: Name,
   basis: Basis,
-  start: Size = 0,
-  end: Size = 0,
+  place: Place? = none,
   spelled_out: Size = 0,
   is_exact: Bool = false,
 }
 
-pub fn Sighting.has(self, at: Int) -> Bool { @start <= at < @end }
+pub fn Sighting.has(self, at: Int) -> Bool { @place is some(place) and place.start <= at < place.end }
 
-// A name that's found only by its ISSN or its words' beginnings has no place in the citation.
-pub fn Sighting.comes_before(self, at: Int) -> Bool { 0 < @end <= at }
-
-pub fn Sighting.length(self) -> Int { Int(@end) - @start }
+pub fn Sighting.comes_before(self, at: Int) -> Bool { @place is some(place) and place.end <= at }
 
 // Smaller is likelier. Of two titles, the longer wins, and then the later, since a citation names
 // the article before the journal.
 fn Sighting.rank(self) -> (Int, Int, Int, Int) {
-  (-@basis.trust, -@length(), Int(@basis), -Int(@start))
+  place = @place else return (-@basis.trust, 0, Int(@basis), 0)
+  (-@basis.trust, -place.length(), Int(@basis), -Int(place.start))
 }
 
 // Titles such as "Nature" and "La Nature" have the same rank, so the one that's as written wins.
@@ -70,6 +72,10 @@ pub fn Citation.new(text: Str) -> Citation {
 // Whether the citation is that title letter for letter, apart from how a final "'s" is written.
 pub fn Citation.is_just(self, title: Str) -> Bool { words.without_possessives(title) == @text }
 
+pub spec fn is_within(seen: Sighting, citation: Citation) -> Bool {
+  if seen.place is some(place) { place.end <= citation.cited.size }
+}
+
 // Whether a citation gives a name clearly enough to be answered unasked.
 pub spec fn is_clear(seen: Sighting, citation: Citation) -> Bool {
   opaque
@@ -77,8 +83,9 @@ pub spec fn is_clear(seen: Sighting, citation: Citation) -> Bool {
   match seen.basis {
     :issn => seen.name.issns.any(issn => citation.issns.sure.has(issn))
     :title | :abbreviated => citation.is_just(seen.name.title)
-      or is_set_apart(title, citation.cited, seen.start, seen.basis)
-        and has_clear_ends(seen, title, citation)
+      or seen.place is some(place)
+        and is_set_apart(title, citation.cited, place.start, seen.basis)
+        and has_clear_ends(seen.name, title, citation, place.start)
     :begun => only_begins(title, citation.cited)
     :doubted | :mentioned | :clipped | :numbered => false
   }
@@ -99,17 +106,17 @@ spec fn is_set_apart(title: [Word], cited: [Word], start: Size, basis: Basis) ->
 
 // Whether no lone word comes before the title, and either it's typed with nothing but a date, or a
 // number, a label or a date follows it and it isn't one itself.
-spec fn has_clear_ends(seen: Sighting, title: [Word], citation: Citation) -> Bool {
-  (first, after) = extent(seen.name, title, citation, seen.start)
+spec fn has_clear_ends(name: Name, title: [Word], citation: Citation, start: Size) -> Bool {
+  (first, after) = extent(name, title, citation, start)
   is_alone = every at, word in citation.cited {
-    seen.start <= at < seen.start + title.size or is_date_part(word)
+    start <= at < start + title.size or is_date_part(word)
   }
 
   not edges.follows_lone_word(citation.all, first)
     and (is_alone
       or after <= citation.all.size
         and edges.can_follow_title(citation.all[after..])
-        and not edges.could_be_date_or_labels(citation.cited, seen.start, seen.start + title.size))
+        and not edges.could_be_date_or_labels(citation.cited, start, start + title.size))
 }
 
 // Whether nothing was typed but a date and the beginnings of the title's words, one of three
@@ -126,7 +133,7 @@ spec fn only_begins(title: [Word], cited: [Word]) -> Bool {
 }
 
 pub fn sight(name: Name, citation: Citation) -> Sighting? {
-  claim if result is some(it) and it.basis.trust > 0 { it.end <= citation.cited.size }
+  claim if result is some(it) and it.basis.trust > 0 { is_within(it, citation) }
   claim if result is some(it) {
     it.name == name and not it.is_exact and (it.basis.trust == 0 or is_clear(it, citation))
   }
@@ -146,7 +153,7 @@ pub fn sight(name: Name, citation: Citation) -> Sighting? {
 }
 
 fn sight_title(name: Name, citation: Citation) -> Sighting? {
-  claim if result is some(it) { it.end <= citation.cited.size }
+  claim if result is some(it) { is_within(it, citation) }
   claim if result is some(it) {
     it.name == name and not it.is_exact and (it.basis.trust == 0 or is_clear(it, citation))
   }
@@ -164,7 +171,7 @@ fn sight_title(name: Name, citation: Citation) -> Sighting? {
       it.name == name and not it.is_exact and (it.basis.trust == 0 or is_clear(it, citation))
     }
 
-    invariant every it in seen { it.end <= cited.size }
+    invariant every it in seen { is_within(it, citation) }
 
     end = start + title.size
     found = basis_at(title, cited, start) else continue
@@ -179,7 +186,7 @@ fn sight_title(name: Name, citation: Citation) -> Sighting? {
         and not edges.could_be_date_or_labels(cited, start, end)
     basis = cautious(found, is_ended, is_after_lone_word)
     spelled_out = words_spelled_out(name, citation.all[first..after])
-    seen.push(Sighting { name, basis, start, end, spelled_out })
+    seen.push(Sighting { name, basis, place: Place { start, end }, spelled_out })
   }
 
   // "Phys. Chem. Chem. Phys." isn't Chemical Physics, though each word begins one of that title's.
@@ -224,7 +231,7 @@ fn sight_clipped(name: Name, title: [Word], citation: Citation) -> Sighting? {
     seen.name == name
       and not seen.is_exact
       and seen.basis is :clipped
-      and seen.end <= citation.cited.size
+      and is_within(seen, citation)
   }
 
   if title.size < 2 { return none }
@@ -234,7 +241,10 @@ fn sight_clipped(name: Name, title: [Word], citation: Citation) -> Sighting? {
     after = clipped_end(title, citation.all, first) else continue
     start = citation.cited.count(word => word.position < first)
     end = citation.cited.count(word => word.position < after)
-    return Sighting { name, basis: :clipped, start, end }
+
+    // One that's cut to minor words, and begins the citation, ends before the first that counts.
+    place = if end > 0 { some(Place { start, end }) } else { none }
+    return Sighting { name, basis: :clipped, place }
   }
 
   none

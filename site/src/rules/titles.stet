@@ -1,7 +1,7 @@
 // Chooses the journal that a citation, or a few typed words, refers to, from the sightings of all
 // their names.
 import ./journals { Journal, JournalId }
-import ./sightings { Citation, Sighting, is_clear, sight }
+import ./sightings { Citation, Place, Sighting, is_clear, is_within, sight }
 
 pub data Match { journal: Journal, sighting: Sighting }
 
@@ -112,7 +112,7 @@ pub fn find(all: [Journal], citation: Str) -> List<Match> {
     == all.count(journal => has_had(journal, Citation(citation)))
 
   matches = best_matches(all, Citation(citation))
-  doubted = matches.filter(it => it.sighting.basis is :doubted).map(it => it.sighting)
+  doubted = matches.filter(it => it.sighting.basis is :doubted).filter_map(it => it.sighting.place)
   weighed = matches.map(it => it.yielding_to(doubted))
   prove weighed.count(it => it.sighting.is_exact) == matches.count(it => it.sighting.is_exact)
   weighed.sorted_by(it => it.sighting.order())
@@ -127,13 +127,13 @@ spec fn is_sound(found: Match, citation: Citation) -> Bool {
 
 // Whether a title that's typed exactly takes up the whole citation, and no other takes up more.
 spec fn is_ranked_fairly(found: Match, citation: Citation) -> Bool {
-  (seen, size) = (found.sighting, citation.cited.size)
+  (seen, place) = (found.sighting, Place { start: 0, end: citation.cited.size })
   if not has_had(found.journal, citation) {
-    return not seen.is_exact and (seen.basis.trust == 0 or seen.end <= size)
+    return not seen.is_exact and (seen.basis.trust == 0 or is_within(seen, citation))
   }
 
   citation.is_just(seen.name.title)
-    and seen == Sighting { name: seen.name, basis: :title, end: size, is_exact: true }
+    and seen == Sighting { name: seen.name, basis: :title, place, is_exact: true }
 }
 
 fn best_matches(all: [Journal], citation: Citation) -> List<Match> {
@@ -158,8 +158,8 @@ fn best_match(journal: Journal, citation: Citation) -> Match? {
 
   names = journal.search_names()
   if names.first_where(name => citation.is_just(name.title)) is some(name) {
-    exact = Sighting { name, basis: :title, end: citation.cited.size, is_exact: true }
-    return Match { journal, sighting: exact }
+    place = Place { start: 0, end: citation.cited.size }
+    return Match { journal, sighting: Sighting { name, basis: :title, place, is_exact: true } }
   }
 
   sighting = try names.filter_map(name => sight(name, citation)).min_by(it => it.order())
@@ -168,7 +168,7 @@ fn best_match(journal: Journal, citation: Citation) -> Match? {
 
 // Doubt about the likeliest title mustn't hand the answer to a less likely one that ends inside it
 // or before it, such as Immunity in "Stress. Brain, Behavior, and Immunity, 26".
-fn Match.yielding_to(self, doubted: [Sighting]) -> Match {
+fn Match.yielding_to(self, doubted: [Place]) -> Match {
   claim result.journal == @journal and result.sighting.name == @sighting.name
   claim identical(result, self)
     or result.sighting.basis is :mentioned
@@ -178,11 +178,14 @@ fn Match.yielding_to(self, doubted: [Sighting]) -> Match {
   seen = @sighting
   if seen.basis is :issn or not @is_trusted() or seen.is_exact { return self }
 
-  is_outdone =
-    doubted.any(it => it.end >= seen.end and (it.length(), it.end) > (seen.length(), seen.end))
-  if is_outdone {
+  if doubted.any(it => outdoes(it, seen)) {
     Match { ..self, sighting: Sighting { ..seen, basis: :mentioned } }
   } else {
     self
   }
+}
+
+fn outdoes(doubted: Place, seen: Sighting) -> Bool {
+  place = seen.place else return true
+  doubted.end >= place.end and (doubted.length(), doubted.end) > (place.length(), place.end)
 }
