@@ -1,10 +1,10 @@
 // Shows the stretches that would stop being safe from any cancellation, and asks for a tick.
-import browser
 import fields
 import icons { Icon }
 import locale
 import extra/data_table
 import ../library
+import ../parts/spreadsheet
 import ../rules/exposure_sheet
 import ../rules/losses { Tally }
 import ../rules/months
@@ -90,7 +90,5 @@ view Stretches(exposures: [Exposure]) {
 fn download(take exposures: List<Exposure>, collection: Str) {
   locale.sort_by(edit exposures, it => it.title)
   sheet = exposure_sheet.write(exposures, library.register, collection)
-
-  // The byte order mark tells Excel that the titles are UTF-8.
-  Files.download(File(["\u{feff}{sheet}"], "no-longer-safe.csv"))
+  spreadsheet.download(sheet, "no-longer-safe.csv")
 }

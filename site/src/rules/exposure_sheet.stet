@@ -14,7 +14,7 @@ pub fn write(exposures: [Exposure], library: Register, collection: Str) -> Text 
   ])
   for it in exposures {
     journal = library.journals.get(it.id) else panic("the journal is unknown")
-    issns = journal.names().flat_map(name => name.issns).join(" ")
+    issns = journal.issns().join(" ")
     for stretch in it.exposed.stretches {
       unreadable = it.unreadable.shared_with(runs.between(stretch.first, stretch.last))
       sheet.write_row([

@@ -36,6 +36,9 @@ pub fn Journal.names(self) -> List<Name> {
   [@first_name] + @history().map(rename => rename.name)
 }
 
+// The ISSNs of all its names, beginning with its first.
+pub fn Journal.issns(self) -> List<Text> { @names().flat_map(name => name.issns) }
+
 pub fn Journal.name_in(self, month: Month) -> Name {
   @history().last_where(rename => rename.since <= month)?.name else @first_name
 }
@@ -60,8 +63,10 @@ pub fn Journal.former_titles(self) -> List<Text> {
 // What a search goes by. An other title has no ISSN of its own, so it may be cited with any of
 // them.
 pub fn Journal.search_names(self) -> List<Name> {
-  names = @names()
-  names + @other_titles.map(title => Name { title, issns: names.flat_map(name => name.issns) })
+  if @other_titles.is_empty() { return @names() }
+
+  issns = @issns()
+  @names() + @other_titles.map(title => Name { title, issns })
 }
 
 // All its titles, for a table's search. That goes letter by letter, so it needs a final "'s"

@@ -11,7 +11,7 @@ pub fn write(report: [Loss], canceled: [Text], today: Month) -> Text {
   var sheet = csv.Writer.for_people(',')
   sheet.write_row(["Journal", "ISSNs", "As of", "Lost from", "Lost to", "Months", "Canceling"])
   for row in rows(report, today) {
-    issns = row.journal.names().flat_map(name => name.issns).join(" ")
+    issns = row.journal.issns().join(" ")
     dates = [row.as_of, row.lost.first, row.lost.last].map(months.text)
     sheet.write_row(
       [row.journal.title(), issns] + dates + ["{row.lost.length()}", canceled.join("; ")]

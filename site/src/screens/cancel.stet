@@ -3,6 +3,7 @@ import browser
 import icons { Icon }
 import ../calendar
 import ../library
+import ../parts/spreadsheet
 import ../parts/timeline { Legend }
 import ../rules/loss_sheet
 import ../rules/losses { Loss, Tally, Totals }
@@ -205,7 +206,5 @@ view Losses(report: [Loss]) {
 
 fn download(report: [Loss]) {
   names = library.packages.filter(it => selection.canceled.has(it.id)).map(it => it.name)
-
-  // The byte order mark tells Excel that the titles are UTF-8.
-  Files.download(File(["\u{feff}{loss_sheet.write(report, names, calendar.today)}"], "losses.csv"))
+  spreadsheet.download(loss_sheet.write(report, names, calendar.today), "losses.csv")
 }

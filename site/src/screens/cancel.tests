@@ -105,6 +105,7 @@ test "the spreadsheet has a row for each stretch, now and next year" {
   tab = open_tab("/cancel")
   tab.click("Omnia Academic Search")
   tab.click("Download as a spreadsheet")
+  expect tab.downloads()[0].body.starts_with("\u{feff}Journal,")
   expect tab.downloads()[0].text().lines()[1..] == [
     "Revue d’économie rurale,9900-8084,Mar 2027,Jan 1999,Dec 2003,60,Omnia Academic Search",
     "Revue d’économie rurale,9900-8084,Mar 2028,Jan 1999,Dec 2003,60,Omnia Academic Search",

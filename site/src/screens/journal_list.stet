@@ -21,7 +21,7 @@ fn row_for(journal: Journal, today: Month) -> Row {
     title: journal.title(),
     former: journal.former_titles().join(", "),
     searched: journal.search_text(),
-    issns: journal.names().flat_map(name => name.issns).join(" "),
+    issns: journal.issns().join(" "),
     gaps: journal.missing(today).stretches.size,
   }
 }
