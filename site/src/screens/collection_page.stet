@@ -5,22 +5,19 @@ import extra/data_table
 import ../forms/collection_form { CollectionForm, DeletionForm }
 import ../forms/collection_import { CollectionImport }
 import ../library
-import ../parts/journal_link { JournalLink }
+import ../parts/journal_cell { JournalLink }
 import ../rules/holdings { CollectionId, Holding }
 import ../rules/journals { Journal }
 import ../rules/notation
 import ../rules/register { Collection }
 import ./layout { Layout }
 
-data Row { id: Int, title: Text, former: Text, searched: Text, years: Text }
+data Row { journal: journal_cell.Cell, years: Text }
 Row is fields.Fields
 
 fn row_for(journal: Journal, collection: CollectionId) -> Row {
   Row {
-    id: Int(journal.id),
-    title: journal.title(),
-    former: journal.former_titles().join(", "),
-    searched: journal.search_text(),
+    journal: journal_cell.of(journal),
     years: journal.holdings.filter(it => it.collection == collection).map(years_text).join("; "),
   }
 }
@@ -71,10 +68,11 @@ view Record(collection: Collection) {
 view Titles(collection: Collection, carried: [Journal]) {
   live rows = carried.map(journal => row_for(journal, collection.id))
   live columns = [
-    data_table.column("title", "Journal", cell_class: "wrap", also_shows: ["searched"]),
+    journal_cell.column(),
     data_table.column("years", "Years in this collection", sortable: false, cell_class: "wrap"),
   ]
-  live table = data_table.table(@rows, row => "{row.id}", @columns, default_sort: "title")
+  live table =
+    data_table.table(@rows, row => "{row.journal.id}", @columns, default_sort: journal_cell.title_field)
 
   <div class="row spread">
     <data_table.Search table={@table} label="Search its titles"/>
@@ -87,7 +85,7 @@ view Titles(collection: Collection, carried: [Journal]) {
   >
     view cell(row, field) {
       match field {
-        "title" => <JournalLink id={row.id} title={row.title} former={row.former}/>
+        journal_cell.title_field => <JournalLink cell={row.journal}/>
         else => "{row.years}"
       }
     }

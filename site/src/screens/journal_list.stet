@@ -4,23 +4,20 @@ import extra/data_table
 import ../calendar
 import ../forms/journal_form { JournalForm }
 import ../library
-import ../parts/journal_link { JournalLink }
+import ../parts/journal_cell { JournalLink }
 import ../parts/timeline { Legend, OverviewBars, Ruler, Track }
 import ../rules/journals { Journal, JournalId }
 import ../rules/months { Month }
 import ../rules/overview
 import ./layout { Layout }
 
-// `searched` and `issns` are there so that the table's search finds a journal under any of them.
-data Row { id: Int, title: Text, former: Text, searched: Text, issns: Text, gaps: Int }
+// `issns` is there so that the table's search finds a journal under any of them.
+data Row { journal: journal_cell.Cell, issns: Text, gaps: Int }
 Row is fields.Fields
 
 fn row_for(journal: Journal, today: Month) -> Row {
   Row {
-    id: Int(journal.id),
-    title: journal.title(),
-    former: journal.former_titles().join(", "),
-    searched: journal.search_text(),
+    journal: journal_cell.of(journal),
     issns: journal.issns().join(" "),
     gaps: journal.missing(today).stretches.size,
   }
@@ -31,11 +28,16 @@ pub view JournalList() at "/journals" in Layout {
   live axis = overview.axis_for(library.journals, calendar.today)
   live rows = library.journals.map(journal => row_for(journal, calendar.today))
   live columns = [
-    data_table.column("title", "Journal", cell_class: "wrap", also_shows: ["searched", "issns"]),
+    journal_cell.column(also_searched: ["issns"]),
     data_table.column("coverage", "Coverage", cell_class: "coverage", has_data: false),
     data_table.column("gaps", "Gaps", cell_class: "wide-only", searchable: false),
   ]
-  live table = data_table.table(@rows, row => "{row.id}", @columns, default_sort: "title")
+  live table = data_table.table(
+    @rows,
+    row => "{row.journal.id}",
+    @columns,
+    default_sort: journal_cell.title_field,
+  )
 
   <title>"Journals · Coverage Register"</title>
   <header>
@@ -69,8 +71,8 @@ pub view JournalList() at "/journals" in Layout {
     }
     view cell(row, field) {
       match field {
-        "title" => <JournalLink id={row.id} title={row.title} former={row.former}/>
-        "coverage" => if library.register.journals.get(JournalId(row.id)) is some(journal) {
+        journal_cell.title_field => <JournalLink cell={row.journal}/>
+        "coverage" => if library.register.journals.get(JournalId(row.journal.id)) is some(journal) {
           <div class="narrow-only"><Ruler axis={@axis}/></div>
           <Track axis={@axis}><OverviewBars axis={@axis} journal={journal}/></Track>
         }

@@ -7,7 +7,7 @@ import ../calendar
 import ../forms/package_form { PackageForm }
 import ../forms/package_import { PackageImport }
 import ../library
-import ../parts/journal_link { JournalLink }
+import ../parts/journal_cell { JournalLink }
 import ../parts/lanes
 import ../rules/holdings { PackageId }
 import ../rules/journals { Journal }
@@ -18,15 +18,12 @@ import ../rules/register { Package }
 import ../selection
 import ./layout { Layout }
 
-data Row { id: Int, title: Text, former: Text, searched: Text, terms: Text, only_here: Text }
+data Row { journal: journal_cell.Cell, terms: Text, only_here: Text }
 Row is fields.Fields
 
 fn row_for(journal: Journal, package: PackageId, today: Month) -> Row {
   Row {
-    id: Int(journal.id),
-    title: journal.title(),
-    former: journal.former_titles().join(", "),
-    searched: journal.search_text(),
+    journal: journal_cell.of(journal),
     terms: journal.holdings.filter(it => it.package() == package).map(lanes.terms_text).join("; "),
     only_here: notation.run_text(losses.lost(journal, [package], today)),
   }
@@ -73,11 +70,12 @@ view Record(package: Package) {
 view Titles(package: PackageId, carried: [Journal]) {
   live rows = carried.map(journal => row_for(journal, package, calendar.today))
   live columns = [
-    data_table.column("title", "Journal", cell_class: "wrap", also_shows: ["searched"]),
+    journal_cell.column(),
     data_table.column("terms", "Years in this package", sortable: false, cell_class: "wrap"),
     data_table.column("only_here", "Found nowhere else", sortable: false, cell_class: "wrap"),
   ]
-  live table = data_table.table(@rows, row => "{row.id}", @columns, default_sort: "title")
+  live table =
+    data_table.table(@rows, row => "{row.journal.id}", @columns, default_sort: journal_cell.title_field)
 
   <div class="row spread">
     <data_table.Search table={@table} label="Search its titles"/>
@@ -90,7 +88,7 @@ view Titles(package: PackageId, carried: [Journal]) {
   >
     view cell(row, field) {
       match field {
-        "title" => <JournalLink id={row.id} title={row.title} former={row.former}/>
+        journal_cell.title_field => <JournalLink cell={row.journal}/>
         "terms" => "{row.terms}"
         else => if row.only_here.is_empty() {
           <span class="muted">"Nothing"</span>
