@@ -1,5 +1,6 @@
-// A library's register of journals, packages and print runs. The rules are in rules/, the saved
-// state is in library.stet, and each file in screens/ draws one address.
+// A library's register of journals, packages and print runs. The rules are in rules/, and the
+// state is in the files beside this one. screens/ draws the addresses, with the dialogs in forms/
+// and the shared views in parts/.
 import calls { CallError }
 import widgets/dialog
 import ./damaged

@@ -246,31 +246,6 @@ pub fn Journal.readable(self, today: Month, canceled: [PackageId] = []) -> Run {
 // earlier.
 pub fn Journal.missing(self, today: Month) -> Run {
   claim every month: Month {
-    if result.has(month) {
-      is_published(self, month, today) and not can_read(self, month, today, [])
-    }
-  }
-
-  claim every earlier: Month {
-    every month: Month {
-      if can_read(self, earlier, today, [])
-          and earlier < month
-          and is_published(self, month, today) {
-        result.has(month) != can_read(self, month, today, [])
-      }
-    }
-  }
-
-  // A name change shows that the journal had begun, so no later month is passed over.
-  claim every rename in @renames {
-    every month: Month {
-      if rename.since <= month and is_published(self, month, today) {
-        result.has(month) != can_read(self, month, today, [])
-      }
-    }
-  }
-
-  claim every month: Month {
     result.has(month)
       == (is_expected(self, month)
         and is_published(self, month, today)
