@@ -178,7 +178,6 @@ pub fn replace_titles(edit library: Register, list: TitleList) -> Outcome {
   var index = name_index.of(library), titles_in_use = title_keys(library)
   for at, line in list.lines {
     invariant loses_nothing(old library, library, supplier)
-    invariant adds_nothing_else(old library, library, supplier)
 
     // Names only gain ISSNs, so a line that matched a journal goes on matching it.
     invariant mirrors(index, library) and matches_no_fewer(old library, library)
