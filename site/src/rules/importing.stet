@@ -316,6 +316,9 @@ fn teach_issns(edit library: Register, edit index: Index, id: JournalId, name: N
 
   proof an_issn_matches(library, name)
   if library.learn_issns(id, name) is some(fuller) { index.add(id, fuller) }
+  prove loses_nothing(old library, library, none)
+  prove shares_no_more(old library, library)
+  prove titled_no_fewer(old library, library)
 }
 
 // A series may list thousands of titles under one ISSN, so they aren't searched for one that's new
