@@ -1,11 +1,36 @@
 // Tests of the page as a whole. Each screen's own are beside it.
-import test_tabs { css, open_tab }
+import test_tabs { css, open_blank_tab, open_tab, wait }
 import ./steps {
-  accept, add_collection, choose_file, exposed, has_bar, import_lines, look_up, open_journal, save,
-  summary,
+  accept, add_collection, choose_file, exposed, has_bar, import_lines, look_up, lost_today,
+  open_journal, save, summary,
 }
 
 with test_tabs
+
+test "the README's examples run as shown, in any month" {
+  tab = open_blank_tab()
+  wait(24h * 31 * each(0, 4, 9, 10, 125))
+  expect look_up(tab, "Okafor, N. (1993). Salt wedges. Estuarine Research Quarterly, 22(2), 45–67.")
+    == "1993 can be read today"
+  expect tab.texts(css("article h2")) == ["Coastal Systems"]
+  expect tab.texts(css(".route strong")) == ["Omnia Academic Search", "Level 2, GC96 .E8"]
+  tab.type("Cited date", "1985")
+  expect tab.is_visible("1985 can't be read here today")
+
+  tab.click("Cancellations")
+  tab.click("Omnia Academic Search")
+  expect summary(tab)[0] == "$21,900" and summary(tab)[2..4] == ["6 years", "from 2 journals"]
+  expect lost_today(tab, "Revue d’économie rurale") == "1999–2003"
+  expect lost_today(tab, "Coastal Systems") == "1996"
+
+  materials = "Materials Letters and Methods"
+  expect lost_today(tab, materials) == "Nothing"
+  tab.click("Meridian Science Complete")
+  expect lost_today(tab, materials).starts_with("1986–2004, ")
+  expect lost_today(tab, materials).contains("2015–")
+  tab.click("Omnia Academic Search")
+  expect lost_today(tab, materials).starts_with("1986–2000, ")
+}
 
 test "every screen fits a phone" {
   tab = open_tab("/cancel")

@@ -23,6 +23,12 @@ pub fn has_bar(tab: BrowserTab, words: Str, within: Str = "") -> Bool {
 // The saving and the losses, from the top of the cancellation screen.
 pub fn summary(tab: BrowserTab) -> List<Text> { tab.texts(css(".summary dd")) }
 
+// What one journal would lose today, on the cancellation screen.
+pub fn lost_today(tab: BrowserTab, title: Str) -> Text {
+  at = tab.texts(css(".loss h2")).find(title) else return "Nothing"
+  tab.texts(css(".loss:nth-of-type({at + 1}) .stretches > div:first-child dd")).join(", ")
+}
+
 // Fills in the open form, and saves it.
 pub fn save(tab: BrowserTab, entries: [(Text, Text)]) {
   for (label, text) in entries { tab.type(label, text) }

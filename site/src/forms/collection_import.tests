@@ -1,8 +1,5 @@
 import test_tabs { BrowserTab, css, open_tab, wait }
-import ../steps {
-  accept, add_collection, choose_file, choose_lines, coverage, exposed, look_up, open_journal,
-  problem, save, summary, table_rows, unticked,
-}
+import ../steps { accept, add_collection, choose_file, choose_lines, coverage, exposed, look_up, lost_today, open_journal, problem, save, summary, table_rows, unticked }
 
 with test_tabs
 
@@ -28,12 +25,6 @@ fn routes(tab: BrowserTab, citation: Str) -> List<Text> {
 fn open_collection(tab: BrowserTab, name: Str) {
   tab.visit("/collections")
   tab.click(name)
-}
-
-// What one journal would lose today, on the cancellation screen.
-fn lost_today(tab: BrowserTab, title: Str) -> Text {
-  at = tab.texts(css(".loss h2")).find(title) else return "Nothing"
-  tab.texts(css(".loss:nth-of-type({at + 1}) .stretches > div:first-child dd")).join(", ")
 }
 
 fn import_perpetual(tab: BrowserTab) {
