@@ -18,7 +18,7 @@ When you're ready, "Start your own register", at the foot of the page, empties i
 
 ## What's proved, and what's only tested
 
-Stet's prover has checked the arithmetic for every register, selection and date. It's proved that a loss has exactly the months that would vanish, that owned and shelved years survive any cancellation, and that no gap of a month or more is smoothed over. The answer to a citation is proved right for the journal and the date that were read. It's also proved that an import changes no holdings but its own.
+For every register, selection and date, it's proved that a loss has exactly the months that would vanish, that owned and shelved years survive any cancellation, and that no gap of a month or more is smoothed over. The answer to a citation is proved right for the journal and the date that were read. It's also proved that an import changes no holdings but its own.
 
 Those proofs go by what the register records. Reading a file, a citation or what's typed in a form is only tested, and a misreading can hide a loss. The screens are only tested too, both in what they pass to the rules and in what they show. So are comparing titles, saving, Undo, two tabs at once, and that nothing panics.
 
@@ -71,7 +71,7 @@ Ticking packages shows the saving, and each stretch that would vanish today and 
 
 **"Tick what we can spare"** adds ordinary ticks. It tries the most expensive package first, and goes alphabetically where prices are equal. Each tick, yours or its own, counts as a cancellation, so of two packages that only cover for each other, it ticks the first and keeps the second. That isn't always the largest saving: if one package at $1,000 has the same years as two at $600, it ticks the one. Tick either of the two by hand first, and it adds the other.
 
-The page then gives the button's report, with what its ticks save together, or says "Nothing more can be spared." The message goes when the ticks or the register next change, in any tab, and Undo doesn't bring it back. It also goes at a reload, and when the month turns.
+The page then reports what those ticks save together, or says "Nothing more can be spared." The message goes when the ticks or the register next change, in any tab, and Undo doesn't bring it back. It also goes at a reload, and when the month turns.
 
 Proved, in losses.stet, runs.stet, loss_sheet.stet, register.stet and sparing.stet:
 
@@ -97,7 +97,7 @@ A title that's seen inside a citation, in full or abbreviated, is answered unask
 4. It isn't made just of months, seasons, numbers or labels, as *October*, *Volume* and *19* are.
 5. No likelier title, which takes it in or comes after it, was held back just by a lone word. The longer title is the likelier, and then the later.
 
-Any other title that's seen is offered under "Did you mean", and answered once it's picked. So a one-word article title may cost a click. With offers and no answer, the page says "Not sure which journal this is." A title that has only minor words or punctuation is found only when it's typed alone.
+Any other title that's seen is offered under "Did you mean", and answered once it's picked. So a one-word article title may cost a click. With only offers, the page says "Not sure which journal this is." A title that has only minor words or punctuation is found only when it's typed alone.
 
 A title of several words is also offered when they appear in order and side by side, each whole or cut short, even to one letter, and one keeps three letters or more, as in "N Engl J Med". Minor words are ignored, unless one begins the title's next word and has a period or nothing after it, as in "Mater. Des." Inside a citation, an abbreviation that only this rule knows is never answered unasked.
 
@@ -150,7 +150,7 @@ Proved, in joining.stet:
 - A join is refused unless the new name matches the other record's first, comes before its later ones and matches no third journal. So a merger of two journals can't be recorded as a join.
 - A join is refused if it would cut owned or shelved months, or leave them outside the joined journal's dates, so correct the holding or the dates first. Only a run with no end may stop, where its record or the joined journal ceased.
 - The question names the package years that will be dropped, apart from a ceased title's "to the present".
-- It also names just the open runs that will newly count for a later title. That's a run "to the present" of either record, if a month of it will count while the journal has a later title from the other. So one is still named if its record ceased after that title began. A holding doesn't record which title it came under, so one that begins before a middle title ends is named too.
+- It also names just the open runs that will newly count for a later title. That's a run "to the present" of either record, if a month of it will count while the journal has a later title from the other. So one is named even if its record ceased after that title began, or, since a holding records no title, if it begins before a middle title ends.
 - A join isn't saved unless each such run was named.
 
 Limits:
@@ -170,7 +170,7 @@ An import replaces a package's or a collection's years, after a preview. A packa
 
 - A line with no last date, under a former title of its journal, which counts for the later titles too. So does one with a former name's ISSN and another title, which is listed unless it has the journal's latest title or one of that name's ISSNs. The warning names the last title that the line reaches. An owned line that's cut at the paid-through date is listed only if it still reaches a later one.
 - A line that's matched by title alone, and differs in minor words from the title that it matched, as *La Nature* does from *Nature*. The warning names its journal. A leading "The", or "and" for "&", is no difference.
-- A line whose title is in the register, but only with different ISSNs or as an other title, which is added as a second journal. If it's really the same, close the preview and add the ISSN or the name change on the journal's page first. Otherwise the two records won't cover for each other, and a cancellation may show a loss that isn't real.
+- A line whose title is in the register, but only with different ISSNs or as an other title, which is added as a second journal. If it's really the same, close the preview and add the ISSN or the name change on the journal's page first. Otherwise the two records won't cover for each other, and may show a false loss.
 
 Proved of the lines that were read, in importing.stet, name_index.stet and collecting.stet:
 
