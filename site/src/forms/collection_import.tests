@@ -1,5 +1,8 @@
 import test_tabs { BrowserTab, css, open_tab, wait }
-import ../steps { accept, add_collection, choose_file, choose_lines, coverage, exposed, look_up, lost_today, open_journal, problem, save, summary, table_rows, unticked }
+import ../steps {
+  accept, add_collection, choose_file, choose_lines, coverage, exposed, look_up, lost_today,
+  open_journal, problem, save, summary, table_rows, unticked,
+}
 
 with test_tabs
 

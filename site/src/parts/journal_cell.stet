@@ -21,7 +21,12 @@ pub fn of(journal: Journal) -> Cell {
 
 // `also_searched` names any of the row's other fields that find the journal.
 pub fn column(also_searched: List<Text> = []) -> data_table.Column {
-  data_table.column(title_field, "Journal", cell_class: "wrap", also_shows: ["journal.searched"] + also_searched)
+  data_table.column(
+    title_field,
+    "Journal",
+    cell_class: "wrap",
+    also_shows: ["journal.searched"] + also_searched,
+  )
 }
 
 pub view JournalLink(cell: Cell) {

@@ -60,14 +60,23 @@ fn begins_bracketed_date(rest: [Word]) -> Bool {
 
 fn is_labeled(cited: [Word], at: Size, title: Sighting) -> Bool {
   // Among the authors, "P." is an initial. If the title wasn't seen, they end at the first number.
-  is_past_authors = if title.place is none { cited[..at].any(word => word.is_number()) } else { title.comes_before(at) }
+  is_past_authors = if title.place is none {
+    cited[..at].any(word => word.is_number())
+  } else {
+    title.comes_before(at)
+  }
+
   if not is_past_authors or cited[at].before.trim() is not "" | "." { return false }
 
   label = cited[at - 1]
-  if not vocabulary.is_label_maybe_of_year(label) { return vocabulary.is_label_never_of_year(label) }
+  if not vocabulary.is_label_maybe_of_year(label) {
+    return vocabulary.is_label_never_of_year(label)
+  }
 
   // It has to stand apart from the word before it, as the "issue" of "Spring issue" doesn't.
-  not label.before.is_blank() or title.place?.end == at - 1 or cited.get(at - 2)?.is_number() == true
+  not label.before.is_blank()
+    or title.place?.end == at - 1
+    or cited.get(at - 2)?.is_number() == true
 }
 
 fn is_in_link(cited: [Word], at: Size) -> Bool {

@@ -1,6 +1,8 @@
 // Says whether a title that's seen in a citation can be taken for a journal's whole title, from the
 // words on either side of it. `all` has the citation's minor words too.
-import ./vocabulary { is_date_part, is_label_after_title, is_label_that_parts, is_month, is_page_label, is_time_of_year }
+import ./vocabulary {
+  is_date_part, is_label_after_title, is_label_that_parts, is_month, is_page_label, is_time_of_year,
+}
 import ./words { Word }
 
 // Whether one part of the citation ends just before the word `at`.

@@ -39,7 +39,9 @@ pub data Sighting {
   is_exact: Bool = false,
 }
 
-pub fn Sighting.has(self, at: Int) -> Bool { @place is some(place) and place.start <= at < place.end }
+pub fn Sighting.has(self, at: Int) -> Bool {
+  @place is some(place) and place.start <= at < place.end
+}
 
 pub fn Sighting.comes_before(self, at: Int) -> Bool { @place is some(place) and place.end <= at }
 
@@ -120,7 +122,7 @@ spec fn has_clear_ends(name: Name, title: [Word], citation: Citation, start: Siz
 }
 
 // Whether nothing was typed but a date and the beginnings of the title's words, one of three
-// letters.
+// letters. It doesn't use `vocabulary.is_month`, since the code that it checks does.
 spec fn only_begins(title: [Word], cited: [Word]) -> Bool {
   (any word in cited {
     word.text.size >= 3 and title.any(it => it.text.starts_with(word.text))
@@ -228,10 +230,7 @@ fn words_spelled_out(name: Name, given: [Word]) -> Size {
 
 fn sight_clipped(name: Name, title: [Word], citation: Citation) -> Sighting? {
   claim if result is some(seen) {
-    seen.name == name
-      and not seen.is_exact
-      and seen.basis is :clipped
-      and is_within(seen, citation)
+    seen.name == name and not seen.is_exact and seen.basis is :clipped and is_within(seen, citation)
   }
 
   if title.size < 2 { return none }

@@ -27,7 +27,9 @@ pub fn is_label_after_title(word: Word, next: Word?) -> Bool {
 }
 
 // The few of those that need no punctuation to part them from the title, as in "Tides vol 3".
-pub fn is_label_that_parts(word: Word) -> Bool { word.text is "vol" | "volume" | "v" | "no" | "issn" }
+pub fn is_label_that_parts(word: Word) -> Bool {
+  word.text is "vol" | "volume" | "v" | "no" | "issn"
+}
 
 // A label that comes further on. It doesn't show that a title has ended, but it could be mistaken
 // for a journal called Pages.

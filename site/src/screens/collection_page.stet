@@ -71,8 +71,12 @@ view Titles(collection: Collection, carried: [Journal]) {
     journal_cell.column(),
     data_table.column("years", "Years in this collection", sortable: false, cell_class: "wrap"),
   ]
-  live table =
-    data_table.table(@rows, row => "{row.journal.id}", @columns, default_sort: journal_cell.title_field)
+  live table = data_table.table(
+    @rows,
+    row => "{row.journal.id}",
+    @columns,
+    default_sort: journal_cell.title_field,
+  )
 
   <div class="row spread">
     <data_table.Search table={@table} label="Search its titles"/>

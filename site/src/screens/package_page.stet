@@ -74,8 +74,12 @@ view Titles(package: PackageId, carried: [Journal]) {
     data_table.column("terms", "Years in this package", sortable: false, cell_class: "wrap"),
     data_table.column("only_here", "Found nowhere else", sortable: false, cell_class: "wrap"),
   ]
-  live table =
-    data_table.table(@rows, row => "{row.journal.id}", @columns, default_sort: journal_cell.title_field)
+  live table = data_table.table(
+    @rows,
+    row => "{row.journal.id}",
+    @columns,
+    default_sort: journal_cell.title_field,
+  )
 
   <div class="row spread">
     <data_table.Search table={@table} label="Search its titles"/>
